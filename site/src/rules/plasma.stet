@@ -1,0 +1,171 @@
+// Everything in a tube that has charge or energy. Other modules decide where things move and when
+// they meet, but can change a Plasma only by these methods, so they can't unbalance it.
+import shading { Vec2 }
+import ./collision { Effect, Percent }
+import ./gas { Energy, Gas }
+
+// A place in the tube has x along it from the cathode, and y across it from the middle. `heading`
+// has a length of 1. `last_passed` is the atom that it last met, which it can't strike again at
+// once.
+pub data Electron { at: Vec2, heading: Vec2, energy: Energy, last_passed: Size? = none }
+
+// An atom that has lost an electron.
+pub data Ion { at: Vec2, age: F32 = 0 }
+
+// An atom that has been lit, and hasn't yet given up all of its light.
+pub data Glow { at: Vec2, age: F32 = 0 }
+
+// Where charge can enter or leave the gas. The glass is divided into numbered patches.
+pub type Surface = cathode | anode | glass(patch: Size)
+
+// `glass` has the charge on each patch, where an electron's is -1. The two wires count the
+// electrons that have passed through them, less any that went the other way. `work` is the energy
+// that has been put into the tube, and `light` and `heat` have come out of it.
+pub type Plasma {
+  pub readonly gas: Gas,
+  pub readonly electrons: List<Electron> = [],
+  pub readonly ions: List<Ion> = [],
+  pub readonly glows: List<Glow> = [],
+  pub readonly glass: List<Int>,
+  pub readonly in_by_cathode: Int = 0,
+  pub readonly out_by_anode: Int = 0,
+  pub readonly work: Int = 0,
+  pub readonly light: Int = 0,
+  pub readonly heat: Int = 0,
+}
+  // The charge in the gas and on the glass is exactly what the wires have left there.
+  claim @ions.size - @electrons.size + @glass.sum() == @out_by_anode - @in_by_cathode
+  // Every glow and every ion has been paid for in full.
+  claim @work
+    == @electrons.sum(electron => electron.energy)
+      + @glows.size * @gas.glow_energy
+      + @ions.size * @gas.ion_energy
+      + @light
+      + @heat
+
+pub fn Plasma.new(gas: Gas, patch_count: Size) -> Plasma {
+  Plasma { gas, glass: List.filled(patch_count, 0) }
+}
+
+// ## The balance
+
+// The charge that's in each place. The wires have whatever has been drawn out through them.
+pub data Balance { gas: Int, glass: Int, wires: Int }
+
+pub fn Plasma.balance(self) -> Balance {
+  claim result.gas + result.glass + result.wires == 0
+
+  Balance {
+    gas: @ions.size - @electrons.size,
+    glass: @glass.sum(),
+    wires: @in_by_cathode - @out_by_anode,
+  }
+}
+
+// ## Collisions
+
+// The part of a collision that's left to chance: which way the striker and any freed electron
+// leave, and the freed one's share of the leftover energy.
+pub data Scatter { heading: Vec2, freed_heading: Vec2, share: Percent }
+
+// An electron strikes the atom that's at `atom`. Nothing else makes a glow or an ion.
+pub fn Plasma.strike(edit self, striker: Size, atom: Vec2, scatter: Scatter) -> ignorable Effect {
+  require striker < @electrons.size
+  spec carried = (old @electrons)[striker].energy
+  spec lights = old @gas.glow_energy <= carried < old @gas.ion_energy
+  spec ionizes = carried >= old @gas.ion_energy
+
+  claim @glows.size == old @glows.size + (if lights { 1 } else { 0 })
+  claim @ions.size == old @ions.size + (if ionizes { 1 } else { 0 })
+  claim @electrons.size == old @electrons.size + (if ionizes { 1 } else { 0 })
+  claim if lights { @electrons[striker].energy == carried - @gas.glow_energy }
+  claim if ionizes {
+    @electrons[striker].energy + @electrons[@electrons.size - 1].energy == carried - @gas.ion_energy
+  }
+
+  // The striker never gains by it, and neither the supply nor a bystander pays for it.
+  claim @electrons[striker].energy <= carried and @work == old @work
+  claim every other in 0..old @electrons.size {
+    other == striker or @electrons[other].energy == (old @electrons)[other].energy
+  }
+
+  impact = collision.collide(@gas, @electrons[striker].energy, scatter.share)
+  @electrons[striker].energy = impact.kept
+  @electrons[striker].heading = scatter.heading
+  match impact.effect {
+    :bounce => @heat += impact.absorbed
+    :glow => @glows.push(Glow { at: atom })
+    :ionize => {
+      @ions.push(Ion { at: atom })
+      @electrons.push(Electron {
+        at: atom,
+        heading: scatter.freed_heading,
+        energy: impact.passed_on,
+      })
+    }
+  }
+
+  impact.effect
+}
+
+// Glows that have lasted their `lifetime` are gone, and their energy has left as light.
+pub fn Plasma.shine(edit self, seconds: F32, lifetime: F32) {
+  before = @glows.size
+  for edit glow in @glows { glow.age += seconds }
+  @glows.retain(glow => glow.age < lifetime)
+  @light += (before - @glows.size) * @gas.glow_energy
+}
+
+// ## Flight
+
+// Any energy that an electron gains or loses in flight is the field's work.
+pub fn Plasma.move_electron(edit self, index: Size, take moved: Electron) {
+  @work += moved.energy - @electrons[index].energy
+  @electrons[index] = moved
+}
+
+pub fn Plasma.move_ion(edit self, index: Size, take moved: Ion) { @ions[index] = moved }
+
+// ## Surfaces
+
+// An electron is pulled out of a surface and into the gas.
+pub fn Plasma.release(edit self, surface: Surface, take electron: Electron) {
+  match surface {
+    :cathode => @in_by_cathode += 1
+    :anode => @out_by_anode -= 1
+    :glass(patch) => @glass[patch] += 1
+  }
+
+  @work += electron.energy
+  @electrons.push(electron)
+}
+
+// An electron lands on a surface and stays. The last electron takes its place in the list.
+pub fn Plasma.absorb(edit self, surface: Surface, index: Size) {
+  match surface {
+    :cathode => @in_by_cathode -= 1
+    :anode => @out_by_anode += 1
+    :glass(patch) => @glass[patch] -= 1
+  }
+
+  @heat += @electrons.swap_remove(index).energy
+}
+
+// An ion takes an electron from a surface, and is a plain atom again. The last ion takes its place
+// in the list.
+pub fn Plasma.neutralize(edit self, surface: Surface, index: Size) {
+  match surface {
+    :cathode => @in_by_cathode += 1
+    :anode => @out_by_anode -= 1
+    :glass(patch) => @glass[patch] += 1
+  }
+
+  _ = @ions.swap_remove(index)
+  @heat += @gas.ion_energy
+}
+
+// An electron creeps over the glass from one patch to another.
+pub fn Plasma.creep(edit self, from: Size, to: Size) {
+  @glass[from] += 1
+  @glass[to] -= 1
+}
