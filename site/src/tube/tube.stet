@@ -1,0 +1,75 @@
+// The shape of a glass tube. A length of 1 is about the distance between two atoms.
+//
+// A *place* in the tube has x along it from the cathode, and y across it from the middle. A *point*
+// is on the wall that the sign hangs on. The gas only uses places, so a tube can cross over itself.
+import shading { Camera2d, Vec2, direction, vec2 }
+
+pub const radius = 8
+
+// The field and the charge on the glass are kept for slices of this length.
+pub const slice_length = 4
+pub const shortest = 64
+pub const longest = 2400
+
+// The radius of the tightest bend. It's more than the tube's own, so the glass never kinks.
+pub const tightest_bend = 12
+
+// `curvature` is how far the tube turns before the next joint, in radians toward positive y.
+pub data Joint { point: Vec2, forward: Vec2, curvature: F32 }
+
+// The joints are 1 apart.
+pub data Tube { joints: List<Joint> }
+  where shortest < joints.size <= longest + 1 and joints.size % slice_length == 1
+
+// The joint after this one, which goes straight on.
+pub fn Joint.next(self) -> Joint {
+  Joint {
+    point: @point + @forward.rotate(direction(@curvature / 2)),
+    forward: @forward.rotate(direction(@curvature)).normalize_or_zero(),
+    curvature: 0,
+  }
+}
+
+pub fn Tube.length(self) -> Size { @joints.size - 1 }
+
+pub fn Tube.slice_count(self) -> Size { @length() / slice_length }
+
+// A place that's past an end counts as being in the slice at that end.
+pub fn Tube.slice_at(self, along: F32) -> Size {
+  (along / slice_length).to_int_clamped(0, @slice_count() - 1)
+}
+
+pub fn Tube.middle_of(self, slice: Size) -> Vec2 {
+  @joints[slice * slice_length + slice_length / 2].point
+}
+
+pub fn Tube.joint_at(self, along: F32) -> read Joint { @joints[along.to_int_clamped(0, @length())] }
+
+pub fn Tube.point_at(self, place: Vec2) -> Vec2 {
+  index = place.x.to_int_clamped(0, @length() - 1)
+  between(@joints[index], @joints[index + 1], place.x - F32(index), place.y)
+}
+
+// The point that's a `fraction` of the way from one joint to the next, and `across` to the side.
+pub fn between(from: Joint, to: Joint, fraction: F32, across: F32) -> Vec2 {
+  sideways = from.forward.mix(to.forward, fraction.clamp(0, 1)).perpendicular()
+  from.point.mix(to.point, fraction) + sideways * across
+}
+
+// How far along the tube it comes closest to a point.
+pub fn Tube.nearest_to(self, point: Vec2) -> F32 {
+  var nearest = 0, least = F32.max_value()
+  for index, joint in @joints {
+    distance = (joint.point - point).length()
+    if distance < least { (nearest, least) = (index, distance) }
+  }
+
+  F32(nearest)
+}
+
+// The smallest rectangle that holds the tube's bore.
+pub fn Tube.bounds(self) -> Camera2d {
+  var low = @joints[0].point, high = @joints[0].point
+  for joint in @joints { (low, high) = (low.min(joint.point), high.max(joint.point)) }
+  Camera2d { top_left: low - radius, size: high - low + vec2(2 * radius, 2 * radius) }
+}
