@@ -1,6 +1,5 @@
 import shading { vec2 }
-
-fn bent(line: [Vec2]) -> Tube { bend(line) else panic("the line is too short") }
+import ./samples { bent }
 
 fn are_near(a: Vec2, b: Vec2, tolerance: F32) -> Bool { (a - b).length() <= tolerance }
 
