@@ -9,7 +9,7 @@ pub type Percent = Int where 0 <= it <= 100
 pub data Impact { effect: Effect, kept: Energy, absorbed: Energy, passed_on: Energy = 0 }
 
 // A bounce warms the atom by one part in this many of the striker's energy.
-const bounce_loss = 50
+const bounce_loss = 64
 
 // `share` is how much of the leftover energy goes to a freed electron.
 pub fn collide(gas: Gas, energy: Energy, share: Percent) -> Impact {

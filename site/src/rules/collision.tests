@@ -14,6 +14,6 @@ test "the striker and the freed electron share what's left" {
 }
 
 test "a bounce costs little, and costs an electron at rest nothing" {
-  expect collide(:helium, 10_000_000, 0).kept == 9_800_000
+  expect collide(:helium, 10_000_000, 0).kept == 9_843_750
   expect collide(:helium, 0, 100) == Impact { effect: :bounce, kept: 0, absorbed: 0 }
 }

@@ -45,6 +45,12 @@ pub fn Tube.middle_of(self, slice: Size) -> Vec2 {
 
 pub fn Tube.joint_at(self, along: F32) -> read Joint { @joints[along.to_int_clamped(0, @length())] }
 
+// The direction from the cathode toward the anode, at a distance along the tube.
+pub fn Tube.forward_at(self, along: F32) -> Vec2 {
+  index = along.to_int_clamped(0, @length() - 1)
+  @joints[index].forward.mix(@joints[index + 1].forward, along - F32(index))
+}
+
 pub fn Tube.point_at(self, place: Vec2) -> Vec2 {
   index = place.x.to_int_clamped(0, @length() - 1)
   between(@joints[index], @joints[index + 1], place.x - F32(index), place.y)

@@ -1,0 +1,139 @@
+// A lit tube: the whole simulation, with nothing in it about drawing.
+import math { tau }
+import random
+import shading { Vec2, direction, sqrt, vec2 }
+import ../rules/gas { Gas }
+import ../rules/plasma { Electron, Plasma, Scatter }
+import ../tube/tube { Tube }
+import ./atoms { Atoms }
+import ./dials { Dials }
+import ./field { Field }
+import ./flight
+import ./walls
+
+// A glow lasts this many seconds, though its atom can be struck again sooner.
+pub const glow_seconds: F32 = 0.9
+const rest_after_glow: F32 = 0.4
+
+// How long it takes for another atom to wander into the room that an ion has left.
+const refill_seconds: F32 = 1
+
+// The most that an atom turns an electron aside, in radians.
+const widest_scatter: F32 = 0.7
+
+// At the usual voltage, the cathode gives off this many electrons a second into the thickest gas,
+// and the current has room for this many in a slice.
+const usual_emission: F32 = 38
+const usual_room: F32 = 9
+
+pub type Discharge {
+  pub readonly tube: Tube,
+  pub readonly plasma: Plasma,
+  pub readonly atoms: Atoms,
+  field: Field,
+  rng: random.Rng,
+  was_on: Bool = false,
+  emission_due: F32 = 0,
+}
+
+pub fn Discharge.new(take shape: Tube, filling: Gas, seed: Int) -> Discharge {
+  var rng = random.new(seed)
+  Discharge {
+    plasma: Plasma(filling, walls.patch_count(shape)),
+    atoms: Atoms(shape.length(), edit rng),
+    field: Field(shape.slice_count()),
+    tube: shape,
+    rng,
+  }
+}
+
+// A step should be at most a sixtieth of a second, or fast electrons jump over atoms.
+pub fn Discharge.step(edit self, dials: Dials, seconds: F32) {
+  if dials.is_on and not @was_on { @spark() }
+  @was_on = dials.is_on
+
+  @atoms.step(seconds, dials.density())
+  @field.step(@plasma, @tube, dials.mean_field(@plasma.gas), seconds)
+  @plasma.shine(seconds, glow_seconds)
+  @emit(usual_emission * dials.drive() / sqrt(dials.density()) * seconds)
+
+  // Going backward, a particle that's added or removed doesn't disturb those that are still to
+  // move.
+  room = usual_room * sqrt(dials.drive())
+  for index in reverse 0..@plasma.electrons.size { @move_electron(index, room, seconds) }
+  for index in reverse 0..@plasma.ions.size { @move_ion(index, dials.density(), seconds) }
+  walls.leak(edit @plasma, edit @rng, seconds)
+}
+
+// The jolt of switching on pulls a few electrons off the glass, and the rest multiply from those.
+fn Discharge.spark(edit self) {
+  for patch in 0..@plasma.glass.size {
+    at = walls.place_on(patch, F32(@rng.float()))
+    inward = vec2(0, -at.y.sign())
+    @plasma.release(:glass(patch), Electron { at, heading: inward, energy: gas.electronvolt })
+  }
+}
+
+fn Discharge.emit(edit self, amount: F32) {
+  @emission_due += amount
+  while @emission_due >= 1 {
+    @emission_due -= 1
+    at = vec2(0, @either_way(tube.radius * 0.75))
+    @plasma.release(:cathode, Electron { at, heading: vec2(1, 0), energy: gas.electronvolt / 10 })
+  }
+}
+
+fn Discharge.move_electron(edit self, index: Size, room: F32, seconds: F32) {
+  electron = @plasma.electrons[index]
+  here = @field.slices[@tube.slice_at(electron.at.x)]
+  moved = flight.fly(electron, @tube, here.push, seconds)
+  match walls.surface_at(@tube, moved.at) {
+    none => @pass_through_gas(index, moved, seconds)
+    some(:glass(patch))
+      if not walls.keeps_electron(@plasma.glass[patch], here.electron_crowd, room) =>
+        @plasma.move_electron(index, walls.rebound(moved))
+    some(surface) => @plasma.absorb(surface, index)
+  }
+}
+
+// An electron strikes the atom in its square if it's about to pass through it.
+fn Discharge.pass_through_gas(edit self, index: Size, take moved: Electron, seconds: F32) {
+  square = @atoms.square_at(moved.at)
+  if moved.last_struck != square
+      and @atoms.atom_in(square) is some(atom)
+      and hits(moved, atom, seconds) {
+    @plasma.move_electron(index, Electron { ..moved, last_struck: square })
+    @strike(index, square, atom)
+  } else {
+    @plasma.move_electron(index, moved)
+  }
+}
+
+fn hits(electron: Electron, atom: Vec2, seconds: F32) -> Bool {
+  offset = atom - electron.at
+  electron.heading.cross(offset).abs() < atoms.radius
+    and electron.heading.dot(offset) < atoms.radius + flight.speed(electron) * seconds
+}
+
+fn Discharge.strike(edit self, index: Size, square: Size, atom: Vec2) {
+  swerve = direction(@either_way(widest_scatter))
+  freed_heading = direction(@either_way(tau / 2))
+  heading = @plasma.electrons[index].heading.rotate(swerve)
+  match @plasma.strike(index, atom, Scatter { heading, freed_heading, share: @rng.below(50) }) {
+    :bounce => {}
+    :glow => @atoms.take_away(square, rest_after_glow)
+    :ionize => @atoms.take_away(square, refill_seconds)
+  }
+}
+
+fn Discharge.move_ion(edit self, index: Size, density: F32, seconds: F32) {
+  ion = @plasma.ions[index]
+  moved = flight.drift(ion, @field.slices[@tube.slice_at(ion.at.x)], density, seconds)
+  match walls.surface_at(@tube, moved.at) {
+    none => @plasma.move_ion(index, moved)
+    some(surface) => @plasma.neutralize(surface, index)
+  }
+}
+
+// A random number from -most to most.
+fn Discharge.either_way(edit self, most: F32) -> F32 { (F32(@rng.float()) * 2 - 1) * most }
