@@ -1,0 +1,74 @@
+// Ready-made signs. Each is one unbroken tube, like a sign that someone draws.
+import shading { Vec2, vec2 }
+import ./bending
+import ./tube { Tube }
+
+// `rounding` is how far from a corner the line may start to curve.
+pub table Sign | label: Str | rounding: F32 {
+  cocktail     | "Cocktail" | 26
+  flamingo     | "Flamingo" | 60
+  open         | "Open"     | 60
+  heart        | "Heart"    | 70
+  straight     | "Straight" | 0
+}
+
+// The corners of each sign's outline, from the cathode to the anode, as x,y pairs.
+const cocktail_outline = """
+  -72,-182 -26,-76 -12,-44 26,-50 22,-92 -20,-90 -24,-54 12,20 160,-128 -160,-128 0,32 0,140
+  -80,140 -80,168 80,168 80,140 24,140
+  """
+
+const flamingo_outline = """
+  -138,-104 -134,-138 -106,-140 -90,-176 -40,-172 -34,-120 -92,-62 -88,8 -10,34 70,18 140,22
+  80,-50 0,-66 -46,-28 6,-6 6,60 6,196 34,196 30,150 104,96 60,84 -34,96
+  """
+
+const open_outline = """
+  -150,-44 -205,-50 -215,40 -140,45 -128,-40 -172,-48 -150,-5 -100,-20 -78,-70 -84,20 -96,125
+  -124,110 -84,0 -55,-52 -10,-35 -18,40 -70,40 -50,10 -10,46 50,14 84,-25 55,-56 20,-15 40,48
+  95,30 125,-60 134,-10 118,62 150,-30 195,-52 192,45 235,25
+  """
+
+const heart_outline = """
+  -18,132 -160,0 -150,-125 -40,-135 30,-40 0,0 -30,-40 40,-135 150,-125 160,0 18,132
+  """
+
+table outline(sign: Sign) -> Str {
+  :cocktail => cocktail_outline
+  :flamingo => flamingo_outline
+  :open     => open_outline
+  :heart    => heart_outline
+  :straight => "-150,0 150,0"
+}
+
+pub fn Sign.tube(self) -> Tube {
+  corners = outline(self).words().list().map(pair => parse_corner(pair) else panic("not a corner"))
+  bending.bend(rounded(corners, @rounding)) else panic("a ready-made sign is too short")
+}
+
+fn parse_corner(pair: Str) -> Vec2? {
+  (x, some(y)) = pair.cut(',') else return none
+  vec2(F32(try x.to_int()), F32(try y.to_int()))
+}
+
+// A line that cuts each corner with a parabola.
+fn rounded(corners: [Vec2], rounding: F32) -> List<Vec2> {
+  var line: List<Vec2> = [corners[0]]
+  for index in 1..corners.size - 1 {
+    corner = corners[index]
+    from = toward(corner, corners[index - 1], rounding)
+    to = toward(corner, corners[index + 1], rounding)
+    for step in 0..=16 {
+      part = F32(step) / 16
+      line.push(from.mix(corner, part).mix(corner.mix(to, part), part))
+    }
+  }
+
+  line.push(corners[corners.size - 1])
+  line
+}
+
+// Goes a distance from one corner toward another, but no more than halfway.
+fn toward(from: Vec2, to: Vec2, distance: F32) -> Vec2 {
+  from.mix(to, min(distance / (to - from).length(), 0.5))
+}
