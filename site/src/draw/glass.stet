@@ -1,0 +1,98 @@
+// The tube itself: its glass, the glow inside it, and the electrode at each end.
+import gpu
+import graphics { RenderPass, Texture }
+import shading { Rgb, Rgba, Vec2, abs, mix, noise, rgb, saturate, sin, smoothstep, sqrt, vec2 }
+import ../tube/tube { Tube }
+import ./haze
+import ./look { Shot, bell }
+
+pub const outer_radius: F32 = 9.6
+
+// The glass goes on this far past each end of the gas, to hold an electrode.
+pub const electrode_length: F32 = 14
+
+const sheen = rgb(0.5, 0.68, 1)
+const toward_street_lamp = vec2(-0.5, -0.87)
+
+// What's blended between the corners of the strip that the tube is drawn on.
+data Corner { place: Vec2, sideways: Vec2 }
+
+pub fn draw(edit pass: RenderPass, shot: Shot, shape: Tube, glow: Texture) {
+  joints = gpu.Buffer.of(shape.joints)
+  length = shape.length()
+
+  // There's a pair of corners at each joint, and one more pair beyond each end.
+  pass.draw(
+    :triangle_strip,
+    2 * (length + 3),
+    1,
+    :premultiplied,
+    (number, _) => {
+      step = F32(number / 2) - 1
+      along = step + (step - step.clamp(0, F32(length))) * (electrode_length + outer_radius + 2)
+      across = (F32(number % 2) * 2 - 1) * tube.tightest_bend
+      index = (number / 2 - 1).clamp(0, length - 1)
+      point =
+        tube.between(joints.items()[index], joints.items()[index + 1], along - F32(index), across)
+      corner = Corner {
+        place: vec2(along, across),
+        sideways: joints.items()[index].forward.perpendicular(),
+      }
+
+      (shot.camera.project(point), corner)
+    },
+    (_, corner, _) => color_at(corner, shot, F32(length), glow),
+  )
+}
+
+fn color_at(corner: Corner, shot: Shot, length: F32, glow: Texture) -> Rgba {
+  place = corner.place
+  past_end = max(-place.x, place.x - length)
+  from_axis = vec2(max(past_end - electrode_length, 0), place.y).length()
+  brightness = haze.brightness_at(glow, place)
+
+  in_gas = shot.coverage(max(from_axis - tube.radius, past_end))
+  in_tube = shot.coverage(from_axis - outer_radius)
+  facing_lamp = corner.sideways.dot(toward_street_lamp) * place.y / outer_radius
+  light = shot.tint * (gas_light(brightness, from_axis, shot) * in_gas)
+    + glass_light(brightness, from_axis, facing_lamp, shot) * in_tube
+
+  in_metal = shot.coverage(max(from_axis - tube.radius + 0.7, -past_end))
+  metal = electrode_color(past_end, place.y, facing_lamp, shot.tint * brightness.spread)
+  (light + metal * in_metal).with_alpha(max(in_metal, in_tube * mix(0.45, 0.8, shot.nearness())))
+}
+
+// From afar the tube is a solid rod of light. From close up it's a thin mist among the atoms.
+fn gas_light(brightness: haze.Brightness, from_axis: F32, shot: Shot) -> F32 {
+  depth = saturate(1 - (from_axis / tube.radius).powi(2))
+  from_afar = (brightness.sharp * 2.2 + brightness.spread * 0.5) * (0.5 + depth * depth * 1.7)
+  from_close = (brightness.sharp * 0.17 + brightness.spread * 0.006) * (0.7 + sqrt(depth) * 0.4)
+  mix(from_afar, from_close, sqrt(shot.nearness()))
+}
+
+// The glass catches the gas's light in its thickness, and a street lamp's on its surfaces.
+fn glass_light(brightness: haze.Brightness, from_axis: F32, facing_lamp: F32, shot: Shot) -> Rgb {
+  in_wall = shot.coverage(tube.radius - from_axis)
+  line_width = max(0.1, shot.pixel)
+  surfaces = (
+    bell(from_axis - tube.radius, line_width) * 0.5
+      + bell(from_axis - outer_radius + 0.1, line_width)
+  ) * sqrt(0.1 / line_width)
+  thickness = in_wall * (0.25 + smoothstep(tube.radius, outer_radius, from_axis).powi(3) * 0.75)
+  highlight = bell(from_axis - 6.6, 0.55) * smoothstep(0.15, 0.7, facing_lamp)
+
+  caught = brightness.spread * 0.6 + brightness.sharp * 0.4
+  reflected = (surfaces * 0.3 + thickness * 0.06) * (0.75 + facing_lamp * 0.55) + highlight * 0.035
+  shot.tint * (caught * (thickness * mix(0.6, 0.13, shot.nearness()) + surfaces * 0.4))
+    + sheen * reflected
+}
+
+// A ribbed metal shell, whose face is lit by the gas.
+fn electrode_color(past_end: F32, across: F32, facing_lamp: F32, gas_light: Rgb) -> Rgb {
+  roundness = saturate(1 - (across / tube.radius).powi(2))
+  ribs = 1 - smoothstep(0.9, 1, sin(past_end * 1.1 - 1)) * 0.6
+  brushed = 0.85 + noise(vec2(past_end * 9, across * 0.3)) * 0.3
+  shine =
+    roundness * 0.07 + bell(facing_lamp - 0.25, 0.16) * 0.1 + bell(abs(across) - 1, 2.2) * 0.08
+  (sheen * shine + gas_light * (roundness * bell(past_end, 4) * 0.3)) * (ribs * brushed)
+}

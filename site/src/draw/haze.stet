@@ -1,0 +1,78 @@
+// The soft glow that many lit atoms add up to, as an eye would see it.
+import gpu
+import graphics { Texture }
+import shading { Vec2, exp, rgb, transparent, vec2 }
+import ../rules/plasma { Glow }
+import ../tube/tube
+
+// The tube is ruled into square cells of this size, in columns from the cathode.
+const cell_size = 2
+const rows = 2 * tube.radius / cell_size
+const most_columns = tube.longest / cell_size
+
+// The eye adds up light over about this many seconds.
+const persistence: F32 = 0.7
+
+// The mean number of glows in a cell of a neon tube at the usual settings, which counts as 1.
+const usual_glows: F32 = 0.13
+
+pub type Haze { cells: List<F32> }
+
+pub fn Haze.new(length: Size) -> Haze {
+  Haze { cells: List.filled(length / cell_size * rows, F32(0)) }
+}
+
+pub fn Haze.step(edit self, glows: [Glow], seconds: F32) {
+  share = seconds / persistence
+  for edit cell in @cells { cell *= 1 - share }
+  for glow in glows {
+    column = (glow.at.x / cell_size).to_int_clamped(0, @cells.size / rows - 1)
+    row = ((glow.at.y + tube.radius) / cell_size).to_int_clamped(0, rows - 1)
+    @cells[column * rows + row] += share / usual_glows
+  }
+}
+
+pub fn Haze.mean_of(self, slice: Size) -> F32 {
+  count = tube.slice_length / cell_size * rows
+  @cells[slice * count..(slice + 1) * count].sum() / F32(count)
+}
+
+// ## On the GPU
+
+// `sharp` is the light that's made at a place, and `spread` is what reaches it from nearby.
+pub data Brightness { sharp: F32, spread: F32 }
+
+pub fn new_texture() -> Texture {
+  sampler = graphics.Sampler { repeats: false, mipmaps: false }
+  graphics.create_texture_by_drawing(
+    most_columns,
+    rows,
+    transparent,
+    (edit _) => {},
+    sampler: sampler,
+  )
+}
+
+pub fn Haze.paint(self, texture: Texture) {
+  cells = gpu.Buffer.of(@cells)
+  last_column = @cells.size / rows - 1
+  texture.redraw(transparent, (edit pass) => pass.fill(pixel => {
+    var light = Vec2.zero(), weights = Vec2.zero()
+    for offset in -12..=12 {
+      column = (pixel.column() + offset).clamp(0, last_column)
+      for row in 0..rows {
+        (along, across) = (F32(offset), F32(row) + 0.5 - pixel.y)
+        weight = vec2(exp(-along * along / 4 - across * across / 3), exp(-along * along / 50))
+        light += weight * cells.items()[column * rows + row]
+        weights += weight
+      }
+    }
+
+    rgb(light.x / weights.x, light.y / weights.y, 0)
+  }))
+}
+
+pub fn brightness_at(texture: Texture, place: Vec2) -> Brightness {
+  texel = texture.sample(vec2(place.x / tube.longest, place.y / (2 * tube.radius) + 0.5))
+  Brightness { sharp: texel.r, spread: texel.g }
+}

@@ -1,0 +1,31 @@
+// The colors and the small formulas that all of the drawing shares.
+import shading { Camera2d, Rgb, exp, rgb, smoothstep }
+import ../rules/gas { Gas }
+
+pub const electron_color = rgb(0.12, 0.62, 1)
+pub const ion_color = rgb(0.95, 0.2, 0.85)
+
+pub table glow_color(filling: Gas) -> Rgb {
+  :neon    => rgb(1, 0.085, 0.02)
+  :argon   => rgb(0.26, 0.13, 1)
+  :helium  => rgb(1, 0.42, 0.19)
+  :krypton => rgb(0.32, 0.72, 0.42)
+}
+
+// What a shader knows of the picture that it's in. `pixel` is one pixel's width on the wall, and
+// `tint` is the color of the gas's light.
+pub data Shot { camera: Camera2d, pixel: F32, tint: Rgb }
+
+// This is 1 when the picture is near enough to show single atoms, and 0 when it's far off.
+pub fn Shot.nearness(self) -> F32 { smoothstep(170, 70, min(@camera.size.x, @camera.size.y)) }
+
+// How much of a pixel a shape covers, given the distance to its edge, which is negative inside.
+pub fn Shot.coverage(self, distance: F32) -> F32 {
+  smoothstep(@pixel * 0.8, -@pixel * 0.8, distance)
+}
+
+// A bell curve that's 1 at the middle.
+pub fn bell(distance: F32, width: F32) -> F32 { exp(-distance * distance / (width * width)) }
+
+// Bright light washes out toward white, as it does on film.
+pub fn develop(light: Rgb) -> Rgb { light.map(amount => 1 - exp(-amount)) }
