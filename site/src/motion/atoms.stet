@@ -2,7 +2,7 @@
 // which jiggles inside it. So an electron only has to look at the square that it's in.
 import math { tau }
 import random
-import shading { Vec2, saturate, vec2 }
+import shading { Vec2, direction, saturate, vec2 }
 import ../tube/tube
 
 pub const lanes = 2 * tube.radius
@@ -10,9 +10,15 @@ pub const radius: F32 = 0.27
 
 // An atom is there only while the gas's density is above its `rank`, so that pumping takes atoms
 // away evenly. It's also missing from when it's lit or ionized until the time `back_at`.
-type Square { center: Vec2, phase: F32, rank: F32, back_at: F64 = -1.0 }
+type Square { center: Vec2, phase: Vec2, rank: F32, back_at: F64 = -1.0 }
 
-pub type Atoms { squares: List<Square>, density: F32 = 0, time: F64 = 0.0 }
+// Every atom jiggles by its own mix of two turning `wheels`, which is cheaper than a sine for each.
+pub type Atoms {
+  squares: List<Square>,
+  density: F32 = 0,
+  time: F64 = 0.0,
+  wheels: (Vec2, Vec2) = (vec2(1, 0), vec2(1, 0)),
+}
 
 pub fn Atoms.new(length: Size, edit rng: random.Rng) -> Atoms {
   var squares = List<Square>()
@@ -20,7 +26,11 @@ pub fn Atoms.new(length: Size, edit rng: random.Rng) -> Atoms {
     (x, y) = rng.float32_pair()
     (turn, rank) = rng.float32_pair()
     corner = vec2(F32(index / lanes), F32(index % lanes - tube.radius))
-    squares.push(Square { center: corner + vec2(x, y) * 0.6 + 0.2, phase: turn * tau, rank })
+    squares.push(Square {
+      center: corner + vec2(x, y) * 0.6 + 0.2,
+      phase: direction(turn * tau),
+      rank,
+    })
   }
 
   Atoms { squares }
@@ -29,6 +39,7 @@ pub fn Atoms.new(length: Size, edit rng: random.Rng) -> Atoms {
 pub fn Atoms.step(edit self, seconds: F32, density: F32) {
   @time += seconds
   @density = density
+  @wheels = (direction(F32(@time * 2.3 % tau)), direction(F32(@time * 3.1 % tau)))
 }
 
 pub fn Atoms.square_at(self, place: Vec2) -> Size {
@@ -40,9 +51,7 @@ pub fn Atoms.square_at(self, place: Vec2) -> Size {
 pub fn Atoms.atom_in(self, index: Size) -> Vec2? {
   square = @squares[index]
   if square.rank >= @density or square.back_at > @time { return none }
-  phase = F64(square.phase)
-  jiggle = vec2(F32((@time * 2.3 + phase).sin()), F32((@time * 1.7 + phase * 7.0).sin()))
-  square.center + jiggle * 0.19
+  square.center + vec2(square.phase.dot(@wheels.0), square.phase.dot(@wheels.1)) * 0.19
 }
 
 pub fn Atoms.take_away(edit self, index: Size, seconds: F32) {

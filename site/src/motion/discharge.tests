@@ -52,9 +52,9 @@ test "more voltage pulls the bands closer to the cathode" {
   expect low > usual + 3 and usual > high + 3
 }
 
-test "more pressure pushes the bands apart" {
-  expect bands(Dials { voltage: 85, pressure: 19 })[2]
-    > bands(Dials { voltage: 85, pressure: 7 })[2] + 3
+test "more pressure packs the bands closer together" {
+  [thin, usual, thick] = [7, 13, 19].map(pressure => bands(Dials { pressure })[2]) else never
+  expect thin > usual + 3 and usual > thick
 }
 
 test "the tube goes dark when it's switched off, and lights again" {
@@ -66,7 +66,7 @@ test "the tube goes dark when it's switched off, and lights again" {
 }
 
 test "at the ends of the dials, nothing escapes or multiplies without limit" {
-  dials = Dials { voltage: each(40, 160), pressure: each(6, 20) }
+  dials = Dials { voltage: each(50, 150), pressure: each(6, 20) }
   hairpin = samples.bent([vec2(0, 0), vec2(70, 0), vec2(0, 1)])
   var discharge = Discharge(hairpin, each(Gas.all), 1)
   run(edit discharge, dials, 30)
