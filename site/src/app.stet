@@ -3,11 +3,11 @@ import browser
 import gpu
 import graphics
 import ./draw/painter { Painter }
-import ./motion/dials { Dials }
-import ./tube/signs { Sign }
-import ./world { World, step_seconds }
+import ./page/state
+import ./world { step_seconds }
 
-var screen: HTMLCanvasElement? = none
+var large_view: HTMLCanvasElement? = none
+var small_view: HTMLCanvasElement? = none
 var has_gpu: Bool? = none
 
 // A browser may take its GPU away, as after a long sleep, and then have none for a while.
@@ -24,38 +24,59 @@ task find_gpu {
 }
 
 task play {
-  run while @has_gpu == true and @screen is some(canvas)
+  run while @has_gpu == true and @large_view is some(large) and @small_view is some(small)
 
-  var world = World(Sign.cocktail.tube(), :neon)
   painter = Painter()
   var last_frame = await Window.next_frame(), unspent = step_seconds / 4
   loop {
     now = await Window.next_frame()
 
     // Steps are all the same length. A hidden tab gets no frames, so the gap is limited.
-    unspent = min(unspent + F32(now - last_frame) / 1000, 3.25 * step_seconds)
+    unspent = min(unspent + F32(now - last_frame) / 1000, 2.25 * step_seconds)
     last_frame = now
-    graphics.resize_to_display(canvas)
-    world.resize(F32(canvas.width) / F32(max(canvas.height, 1)))
+    graphics.resize_to_display(large)
+    graphics.resize_to_display(small)
+    state.resize(F32(large.width) / F32(large.height))
     while unspent >= step_seconds {
-      world.step(Dials {})
+      state.step()
       unspent -= step_seconds
     }
 
-    painter.paint(world, canvas)
+    painter.paint(state.world, large, small)
   }
 }
 
 view Page() {
-  <main>
-    <canvas
-      id="lens"
-      role="img"
-      aria-label="A neon sign on a brick wall"
-      on.mount={@screen = element}
-    ></canvas>
+  <main class="dark">
+    <LargeView/>
+    <aside><SmallView/></aside>
     if @has_gpu == false {
       <p role="alert">"This page needs a browser that has WebGPU."</p>
     }
   </main>
+}
+
+view LargeView() {
+  <canvas
+    id="lens"
+    role="img"
+    aria-label="The inside of the tube, magnified, where electrons strike atoms and light them"
+    on.mount={@large_view = element}
+    on.pointerdown={state.press(event)}
+    on.pointermove={state.move(event)}
+    on.pointerup={state.lift(event)}
+    on.pointercancel={state.cancel(event)}
+    on.wheel.prevent={state.turn_wheel(event)}
+  ></canvas>
+}
+
+view SmallView() {
+  <canvas
+    id="sign"
+    role="img"
+    aria-label="The whole sign, with a frame around the part that's magnified"
+    on.mount={@small_view = element}
+    on.pointerdown={state.aim_lens(event)}
+    on.pointermove={if event.pressure > 0.0 { state.aim_lens(event) }}
+  ></canvas>
 }

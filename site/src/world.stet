@@ -1,6 +1,6 @@
 // The sign, and the person's view of it.
-import shading { Camera2d, vec2 }
 import ./draw/haze { Haze }
+import ./lens { Lens }
 import ./motion/dials { Dials }
 import ./motion/discharge { Discharge }
 import ./rules/gas { Gas }
@@ -8,21 +8,23 @@ import ./tube/tube { Tube }
 
 pub const step_seconds: F32 = 1.0 / 60.0
 
-pub type World { pub readonly discharge: Discharge, pub readonly haze: Haze, aspect: F32 = 1 }
+pub type World { pub readonly discharge: Discharge, pub readonly haze: Haze, pub lens: Lens }
 
 pub fn World.new(take tube: Tube, filling: Gas) -> World {
-  World { haze: Haze(tube.length()), discharge: Discharge(tube, filling, 1) }
+  World { haze: Haze(tube.length()), lens: Lens(tube), discharge: Discharge(tube, filling, 1) }
 }
 
-// `aspect` is the window's width over its height.
-pub fn World.resize(edit self, aspect: F32) { @aspect = aspect }
+// Runs the tube for a while with nobody watching, so that the first picture isn't a dark one.
+pub fn World.warm_up(edit self, dials: Dials) {
+  for _ in 0..12 * 60 { @run_tube(dials, step_seconds) }
+}
 
 pub fn World.step(edit self, dials: Dials) {
-  @discharge.step(dials, step_seconds)
-  @haze.step(@discharge.plasma.glows, step_seconds)
+  @run_tube(dials, step_seconds)
+  @lens.step(@discharge.tube, step_seconds)
 }
 
-pub fn World.camera(self) -> Camera2d {
-  size = vec2(@aspect, 1) * 450
-  Camera2d { top_left: size / -2, size }
+fn World.run_tube(edit self, dials: Dials, seconds: F32) {
+  @discharge.step(dials, seconds)
+  @haze.step(@discharge.plasma.glows, seconds)
 }

@@ -55,7 +55,7 @@ pub fn draw(edit pass: RenderPass, shot: Shot, light_map: Texture, area: Camera2
     light = light_map.sample((point - area.top_left) / area.size)
 
     // From close up the wall is dim and out of focus, so that the gas stands out.
-    near = shot.nearness()
+    near = shot.nearness
     lit = color_at(point, shot.pixel + near * 7)
       * (night + shot.tint * (light.r * mix(1.1, 0.12, near)))
     lit + shot.tint * (light.g * mix(0.22, 0.035, near))

@@ -59,15 +59,16 @@ fn color_at(corner: Corner, shot: Shot, length: F32, glow: Texture) -> Rgba {
 
   in_metal = shot.coverage(max(from_axis - tube.radius + 0.7, -past_end))
   metal = electrode_color(past_end, place.y, facing_lamp, shot.tint * brightness.spread)
-  (light + metal * in_metal).with_alpha(max(in_metal, in_tube * mix(0.45, 0.8, shot.nearness())))
+  (light + metal * in_metal).with_alpha(max(in_metal, in_tube * mix(0.45, 0.8, shot.nearness)))
 }
 
 // From afar the tube is a solid rod of light. From close up it's a thin mist among the atoms.
 fn gas_light(brightness: haze.Brightness, from_axis: F32, shot: Shot) -> F32 {
   depth = saturate(1 - (from_axis / tube.radius).powi(2))
   from_afar = (brightness.sharp * 2.2 + brightness.spread * 0.5) * (0.5 + depth * depth * 1.7)
-  from_close = (brightness.sharp * 0.17 + brightness.spread * 0.006) * (0.7 + sqrt(depth) * 0.4)
-  mix(from_afar, from_close, sqrt(shot.nearness()))
+  from_close = (brightness.sharp * sqrt(max(brightness.sharp, 0)) * 0.3 + brightness.spread * 0.006)
+    * (0.7 + sqrt(depth) * 0.4)
+  mix(from_afar, from_close, sqrt(shot.nearness))
 }
 
 // The glass catches the gas's light in its thickness, and a street lamp's on its surfaces.
@@ -83,7 +84,7 @@ fn glass_light(brightness: haze.Brightness, from_axis: F32, facing_lamp: F32, sh
 
   caught = brightness.spread * 0.6 + brightness.sharp * 0.4
   reflected = (surfaces * 0.3 + thickness * 0.06) * (0.75 + facing_lamp * 0.55) + highlight * 0.035
-  shot.tint * (caught * (thickness * mix(0.6, 0.13, shot.nearness()) + surfaces * 0.4))
+  shot.tint * (caught * (thickness * mix(0.6, 0.13, shot.nearness) + surfaces * 0.4))
     + sheen * reflected
 }
 

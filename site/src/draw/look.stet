@@ -6,18 +6,16 @@ pub const electron_color = rgb(0.12, 0.62, 1)
 pub const ion_color = rgb(0.95, 0.2, 0.85)
 
 pub table glow_color(filling: Gas) -> Rgb {
-  :neon    => rgb(1, 0.085, 0.02)
+  :neon    => rgb(1, 0.07, 0.028)
   :argon   => rgb(0.26, 0.13, 1)
   :helium  => rgb(1, 0.42, 0.19)
   :krypton => rgb(0.32, 0.72, 0.42)
 }
 
 // What a shader knows of the picture that it's in. `pixel` is one pixel's width on the wall, and
-// `tint` is the color of the gas's light.
-pub data Shot { camera: Camera2d, pixel: F32, tint: Rgb }
-
-// This is 1 when the picture is near enough to show single atoms, and 0 when it's far off.
-pub fn Shot.nearness(self) -> F32 { smoothstep(170, 70, min(@camera.size.x, @camera.size.y)) }
+// `tint` is the color of the gas's light. `nearness` is 1 when the picture is near enough to show
+// single atoms, and 0 when it's far off.
+pub data Shot { camera: Camera2d, pixel: F32, nearness: F32, tint: Rgb }
 
 // How much of a pixel a shape covers, given the distance to its edge, which is negative inside.
 pub fn Shot.coverage(self, distance: F32) -> F32 {

@@ -1,7 +1,8 @@
 // Draws a World. Everything that lives on the GPU is here, so the world itself needs none.
 import browser
 import graphics { Frame, RenderPass, Texture }
-import shading { Camera2d, black, transparent }
+import shading { Camera2d, black, gray, smoothstep, transparent }
+import ../lens
 import ../world { World }
 import ./bricks
 import ./glass
@@ -14,18 +15,32 @@ pub fn Painter.new() -> Painter {
   Painter { glow: haze.new_texture(), light_map: bricks.new_light_map() }
 }
 
-pub fn Painter.paint(self, world: World, canvas: HTMLCanvasElement) {
+pub fn Painter.paint(self, world: World, large: HTMLCanvasElement, small: HTMLCanvasElement) {
   world.haze.paint(@glow)
   bricks.paint_light(@light_map, world.discharge.tube, world.haze)
+  @paint_large_view(world, Frame.new(large))
+  @paint_small_view(world, Frame.new(small))
+}
 
-  var frame = Frame.new(canvas)
-  shot = shot_of(world, world.camera(), frame)
-  scene = frame.render_to_texture(frame.width, frame.height, transparent, (edit pass) => {
-    @draw_sign(edit pass, shot, world)
+fn Painter.paint_large_view(self, world: World, take frame: Frame) {
+  shot = shot_of(world, world.lens.camera(), frame)
+  expose(frame, (edit pass) => @draw_sign(edit pass, shot, world))
+}
+
+fn Painter.paint_small_view(self, world: World, take frame: Frame) {
+  camera = lens.whole_sign(world.discharge.tube, F32(frame.width) / F32(frame.height))
+  shot = shot_of(world, camera, frame)
+  expose(frame, (edit pass) => {
+    @draw_sign(edit pass, Shot { ..shot, nearness: 0 }, world)
+    draw_outline(edit pass, shot, world.lens.camera())
   })
+}
 
+// Adds up all of a picture's light, and then develops it.
+fn expose(take frame: Frame, draw: fn(edit RenderPass)) {
+  light = frame.render_to_texture(frame.width, frame.height, transparent, draw)
   frame.render_to_screen(black, (edit pass) => {
-    pass.fill(pixel => look.develop(scene.sample(pixel.uv).rgb()))
+    pass.fill(pixel => look.develop(light.sample(pixel.uv).rgb()))
   })
 }
 
@@ -33,6 +48,7 @@ fn shot_of(world: World, camera: Camera2d, frame: Frame) -> Shot {
   Shot {
     camera,
     pixel: camera.size.y / F32(frame.height),
+    nearness: smoothstep(170, 70, min(camera.size.x, camera.size.y)),
     tint: look.glow_color(world.discharge.plasma.gas),
   }
 }
@@ -41,4 +57,13 @@ fn Painter.draw_sign(self, edit pass: RenderPass, shot: Shot, world: World) {
   pass.camera = shot.camera
   bricks.draw(edit pass, shot, @light_map, bricks.lit_area(world.discharge.tube))
   glass.draw(edit pass, shot, world.discharge.tube, @glow)
+}
+
+fn draw_outline(edit pass: RenderPass, shot: Shot, area: Camera2d) {
+  center = area.top_left + area.size / 2
+  half_width = shot.camera.size.y * 0.003
+  pass.fill_with_alpha(:alpha, pixel => {
+    outside = (pixel.position_2d() - center).abs() - area.size / 2
+    gray(2).with_alpha(shot.coverage(max(outside.x, outside.y).abs() - half_width))
+  })
 }

@@ -14,8 +14,8 @@ pub table Sign | label: Str | rounding: F32 {
 
 // The corners of each sign's outline, from the cathode to the anode, as x,y pairs.
 const cocktail_outline = """
-  -72,-182 -26,-76 -12,-44 26,-50 22,-92 -20,-90 -24,-54 12,20 160,-128 -160,-128 0,32 0,140
-  -80,140 -80,168 80,168 80,140 24,140
+  34,140 92,140 92,168 -92,168 -92,140 0,140 0,32 -160,-128 160,-128 12,20 -24,-54 -20,-90 22,-92
+  26,-50 -12,-44 -26,-76 -72,-182
   """
 
 const flamingo_outline = """

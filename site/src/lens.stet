@@ -1,0 +1,104 @@
+// The part of the sign that's in the large view. Left alone, the lens glides along the tube.
+import shading { Camera2d, Vec2, vec2 }
+import ./tube/tube { Tube }
+
+pub table Magnification | label: Str {
+  sign                  | "Sign"
+  bands                 | "Bands"
+  atoms                 | "Atoms"
+}
+
+// A span is how much of the wall the shorter side of the window shows.
+const least_span: F32 = 9
+const atoms_span: F32 = 24
+const bands_span: F32 = 60
+const most_span: F32 = 900
+
+const tour_start: F32 = 40
+const tour_speed: F32 = 1.6
+
+// The lens eases toward its goals. `toured` is how far it has glided, or none once it's been
+// placed.
+pub type Lens {
+  pub readonly center: Vec2,
+  pub readonly span: F32 = bands_span,
+  goal_center: Vec2,
+  goal_span: F32 = bands_span,
+  aspect: F32 = 1,
+  toured: F32? = tour_start,
+}
+
+pub fn Lens.new(tube: Tube) -> Lens {
+  center = tube.point_at(vec2(tour_start, 0))
+  Lens { center, goal_center: center }
+}
+
+// `aspect` is the window's width over its height.
+pub fn Lens.resize(edit self, aspect: F32) { @aspect = aspect }
+
+pub fn Lens.camera(self) -> Camera2d { camera_around(@center, @span, @aspect) }
+
+// The setting that the lens is nearest to.
+pub fn Lens.magnification(self) -> Magnification {
+  if @goal_span < 36 { :atoms } else if @goal_span < 110 { :bands } else { :sign }
+}
+
+pub fn Lens.step(edit self, tube: Tube, seconds: F32) {
+  if @toured is some(distance) {
+    // The tour goes to the anode and back.
+    length = F32(tube.length())
+    @goal_center = tube.point_at(vec2(length - (length - distance).abs(), 0))
+    @toured = (distance + tour_speed * @goal_span / bands_span * seconds) % (2 * length)
+  }
+
+  // The sign can't be dragged out of reach.
+  bounds = tube.bounds()
+  @goal_center = @goal_center.max(bounds.top_left).min(bounds.top_left + bounds.size)
+
+  // Both ease at the same rate, so that the point that's being zoomed on holds still.
+  ease = min(seconds * 6, 1)
+  @center = @center.mix(@goal_center, ease)
+  @span += (@goal_span - @span) * ease
+}
+
+pub fn Lens.magnify(edit self, level: Magnification, tube: Tube) {
+  if level == :sign {
+    whole = whole_sign(tube, @aspect)
+    @look_at(point_in(whole, vec2(0.5, 0.55)))
+    @goal_span = min(whole.size.x, whole.size.y) * 1.15
+  } else {
+    @toured = tube.nearest_to(@goal_center)
+    @goal_span = if level == :atoms { atoms_span } else { bands_span }
+  }
+}
+
+pub fn Lens.look_at(edit self, point: Vec2) { (@goal_center, @toured) = (point, none) }
+
+// Here and below, a `uv` runs from (0, 0) to (1, 1) across the picture.
+pub fn Lens.drag(edit self, uv_moved: Vec2) {
+  @center -= uv_moved * @camera().size
+  @look_at(@center)
+}
+
+pub fn Lens.zoom(edit self, scale: F32, uv: Vec2) {
+  anchor = point_in(camera_around(@goal_center, @goal_span, @aspect), uv)
+  span = (@goal_span / scale).clamp(least_span, most_span)
+  @look_at(anchor.mix(@goal_center, span / @goal_span))
+  @goal_span = span
+}
+
+pub fn point_in(camera: Camera2d, uv: Vec2) -> Vec2 { camera.top_left + uv * camera.size }
+
+// A camera that shows all of the sign, with a margin.
+pub fn whole_sign(tube: Tube, aspect: F32) -> Camera2d {
+  bounds = tube.bounds()
+  span = ((bounds.size + 70) / proportions(aspect)).max_abs_component()
+  camera_around(point_in(bounds, vec2(0.5, 0.5)), span, aspect)
+}
+
+fn camera_around(center: Vec2, span: F32, aspect: F32) -> Camera2d {
+  size = proportions(aspect) * span
+  Camera2d { top_left: center - size / 2, size }
+}
+
+fn proportions(aspect: F32) -> Vec2 { vec2(max(aspect, 1), max(1 / aspect, 1)) }

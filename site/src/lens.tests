@@ -1,0 +1,46 @@
+import ./tube/samples
+
+const corner = samples.bent([vec2(0, 0), vec2(200, 0), vec2(200, 100)])
+
+fn settle(edit lens: Lens, seconds: Int = 3) {
+  for _ in 0..seconds * 10 { lens.step(corner, 0.1) }
+}
+
+test "left alone, the lens follows the tube to the anode and comes back" {
+  var lens = Lens(corner)
+  settle(edit lens, seconds: 150)
+  expect lens.center.x.is_near(200, 1) and lens.center.y > 60
+  settle(edit lens, seconds: 150)
+  expect lens.center.x < 100 and lens.center.y.is_near(0, 0.1)
+}
+
+test "what's under the pointer stays there during a zoom" {
+  var lens = Lens(corner)
+  lens.resize(2)
+  uv = vec2(0.8, 0.6)
+  before = point_in(lens.camera(), uv)
+  lens.zoom(2, uv)
+  for _ in 0..30 {
+    lens.step(corner, 0.1)
+    expect (point_in(lens.camera(), uv) - before).length() < 0.01
+  }
+
+  expect lens.span.is_near(30, 0.01) and lens.magnification() == :atoms
+}
+
+test "the sign can't be dragged or zoomed away" {
+  var lens = Lens(corner)
+  lens.drag(vec2(50, 50))
+  lens.zoom(0.0001, vec2(0.5, 0.5))
+  settle(edit lens)
+  expect (lens.center - corner.bounds().top_left).length() < 1 and lens.span.is_near(most_span, 1)
+}
+
+test "the whole sign fits a wide window and a tall one" {
+  var lens = Lens(corner)
+  lens.resize(each(F32(0.5), F32(2.5)))
+  lens.magnify(:sign, corner)
+  settle(edit lens)
+  camera = lens.camera()
+  expect corner.joints.all(joint => camera.project(joint.point).xy().max_abs_component() < 0.9)
+}

@@ -1,0 +1,55 @@
+// What the page knows, and all that a person can do to it.
+import shading { Vec2, vec2 }
+import extra/gestures
+import ../lens { Magnification }
+import ../motion/dials { Dials }
+import ../tube/signs { Sign }
+import ../world { World }
+
+pub var world = first_world()
+var pointers = gestures.Pointers.new()
+
+fn first_world() -> World {
+  var first = World(Sign.cocktail.tube(), :neon)
+  first.warm_up(Dials {})
+  first
+}
+
+pub fn resize(aspect: F32) { @world.lens.resize(aspect) }
+
+pub fn step() { @world.step(Dials {}) }
+
+// ## The pointer in the large view
+
+pub fn press(event: PointerEvent) { @pointers.press(event) }
+
+pub fn move(event: PointerEvent) {
+  motion = @pointers.move(event) else return
+  @world.lens.drag(uv_of(event, motion.dx, motion.dy))
+  @world.lens.zoom(F32(motion.scale), uv_of(event, motion.x, motion.y))
+}
+
+pub fn lift(event: PointerEvent) { @pointers.lift(event) }
+
+pub fn cancel(event: PointerEvent) { @pointers.cancel(event) }
+
+pub fn turn_wheel(event: PointerEvent) {
+  motion = gestures.wheel(event, always_zooms: true)
+  @world.lens.zoom(F32(motion.scale), uv_of(event, motion.x, motion.y))
+}
+
+// Converts pixels to fractions of the element that an event came from.
+fn uv_of(event: PointerEvent, x: F64, y: F64) -> Vec2 {
+  vec2(F32(x / max(event.width, 1.0)), F32(y / max(event.height, 1.0)))
+}
+
+// ## The pointer in the small view
+
+// Moves the lens to the part of the tube that's nearest to the pointer.
+pub fn aim_lens(event: PointerEvent) {
+  tube = @world.discharge.tube
+  camera = lens.whole_sign(tube, F32(max(event.width, 1.0) / max(event.height, 1.0)))
+  along = tube.nearest_to(lens.point_in(camera, uv_of(event, event.x, event.y)))
+  @world.lens.look_at(tube.point_at(vec2(along, 0)))
+  if @world.lens.magnification() == :sign { @world.lens.magnify(:bands, tube) }
+}

@@ -1,0 +1,44 @@
+// Helpers for tests that open the page and look at its pictures.
+import test_tabs { BrowserTab, TestColor, css, open_blank_tab, wait }
+
+// The large view is 900 by 600, so at first a unit of the wall is 10 pixels.
+pub fn open_page() -> BrowserTab {
+  tab = open_blank_tab()
+  tab.add_gpu()
+  tab.resize(900, 600)
+  tab.set_frame_rate(30)
+  tab.visit("/")
+  wait(100ms)
+  tab
+}
+
+// A test's GPU is slow, so only the last few frames are drawn.
+pub fn watch(tab: BrowserTab, time: Duration) {
+  tab.set_gpu_drawing(false)
+  wait(time)
+  tab.set_gpu_drawing(true)
+  wait(70ms)
+}
+
+pub fn large_view() -> Text { css("#lens") }
+
+pub fn small_view() -> Text { css("#sign") }
+
+pub data Area { left: Int, top: Int, right: Int, bottom: Int, spacing: Int = 1 }
+
+pub fn colors_in(tab: BrowserTab, canvas: Str, area: Area) -> List<TestColor> {
+  var colors = List<TestColor>()
+  for y in area.top..=area.bottom by area.spacing {
+    for x in area.left..=area.right by area.spacing {
+      colors.push(tab.color_at(canvas, F64(x), F64(y)))
+    }
+  }
+
+  colors
+}
+
+pub fn is_neon(color: TestColor) -> Bool { color.r > 170 and color.r > color.b + 70 }
+
+pub fn is_white(color: TestColor) -> Bool { min(color.r, min(color.g, color.b)) > 170 }
+
+pub fn is_dark(color: TestColor) -> Bool { max(color.r, max(color.g, color.b)) < 60 }
