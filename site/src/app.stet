@@ -26,7 +26,7 @@ task find_gpu {
 task play {
   run while @has_gpu == true and @large_view is some(large) and @small_view is some(small)
 
-  painter = Painter()
+  var painter = Painter()
   var last_frame = await Window.next_frame(), unspent = step_seconds / 4
   loop {
     now = await Window.next_frame()

@@ -1,6 +1,7 @@
 import test_tabs { open_tab, wait }
 import ./viewing {
-  Area, colors_in, is_dark, is_neon, is_white, large_view, open_page, small_view, watch,
+  Area, colors_in, is_atom, is_dark, is_electron, is_ion, is_lit_atom, is_neon, is_white,
+  large_view, open_page, small_view, watch,
 }
 
 with test_tabs
@@ -38,4 +39,28 @@ test "the sign is drawn again after the GPU is lost" {
   watch(tab, 2.2s)
   expect colors_in(tab, small_view(), Area { left: 119, top: 120, right: 119, bottom: 140 })
     .any(is_neon)
+}
+
+test "the lens shows each kind of particle inside the tube, and only photons outside it" {
+  set_time_limit(2m)
+  tab = open_page()
+
+  // The cathode's face is at x = 205, and the first band is about 150 pixels from it.
+  dark_space =
+    colors_in(tab, large_view(), Area { left: 208, top: 160, right: 250, bottom: 275, spacing: 3 })
+  expect dark_space.any(is_electron) and dark_space.count(is_atom) > 10
+  expect not dark_space.any(is_lit_atom)
+  band =
+    colors_in(tab, large_view(), Area { left: 310, top: 128, right: 430, bottom: 275, spacing: 4 })
+  expect band.any(is_lit_atom) and band.any(is_ion) and band.count(is_neon) > band.size / 4
+
+  glass = colors_in(tab, large_view(), Area { left: 450, top: 286, right: 550, bottom: 287 })
+  expect glass.count(is_electron) > 20
+  cathode = tab.color_at(large_view(), 90.0, 200.0)
+  expect 70 < cathode.r < cathode.b
+
+  outside =
+    colors_in(tab, large_view(), Area { left: 380, top: 315, right: 630, bottom: 375, spacing: 3 })
+  expect 0 < outside.count(color => color.r > 130) < outside.size / 20
+  expect not outside.any(is_electron) and not outside.any(is_ion)
 }

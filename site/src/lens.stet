@@ -14,7 +14,7 @@ const atoms_span: F32 = 24
 const bands_span: F32 = 60
 const most_span: F32 = 900
 
-const tour_start: F32 = 40
+const tour_start: F32 = 36
 const tour_speed: F32 = 1.6
 
 // The lens eases toward its goals. `toured` is how far it has glided, or none once it's been
@@ -29,7 +29,7 @@ pub type Lens {
 }
 
 pub fn Lens.new(tube: Tube) -> Lens {
-  center = tube.point_at(vec2(tour_start, 0))
+  center = viewpoint(tube, tour_start, bands_span)
   Lens { center, goal_center: center }
 }
 
@@ -47,7 +47,7 @@ pub fn Lens.step(edit self, tube: Tube, seconds: F32) {
   if @toured is some(distance) {
     // The tour goes to the anode and back.
     length = F32(tube.length())
-    @goal_center = tube.point_at(vec2(length - (length - distance).abs(), 0))
+    @goal_center = viewpoint(tube, length - (length - distance).abs(), @goal_span)
     @toured = (distance + tour_speed * @goal_span / bands_span * seconds) % (2 * length)
   }
 
@@ -59,6 +59,16 @@ pub fn Lens.step(edit self, tube: Tube, seconds: F32) {
   ease = min(seconds * 6, 1)
   @center = @center.mix(@goal_center, ease)
   @span += (@goal_span - @span) * ease
+}
+
+// Averaging a stretch of the tube leans the lens into a bend, so that more of the bend is in view.
+fn viewpoint(tube: Tube, along: F32, span: F32) -> Vec2 {
+  var sum = Vec2.zero()
+  for step in -1..=1 {
+    sum += tube.point_at(vec2((along + F32(step) * span * 0.9).clamp(0, F32(tube.length())), 0))
+  }
+
+  sum / 3
 }
 
 pub fn Lens.magnify(edit self, level: Magnification, tube: Tube) {

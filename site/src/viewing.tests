@@ -42,3 +42,16 @@ pub fn is_neon(color: TestColor) -> Bool { color.r > 170 and color.r > color.b +
 pub fn is_white(color: TestColor) -> Bool { min(color.r, min(color.g, color.b)) > 170 }
 
 pub fn is_dark(color: TestColor) -> Bool { max(color.r, max(color.g, color.b)) < 60 }
+
+pub fn is_electron(color: TestColor) -> Bool { color.b > 170 and color.b > color.r + 70 }
+
+pub fn is_ion(color: TestColor) -> Bool { min(color.r, color.b) > max(color.g + 45, 130) }
+
+pub fn is_atom(color: TestColor) -> Bool {
+  40 < color.b < 110 and (color.r - color.g).abs() < 8 and color.b - color.r < 25
+}
+
+// A lit atom's core is yellower than the haze around it ever gets.
+pub fn is_lit_atom(color: TestColor) -> Bool {
+  color.r == 255 and color.g > color.b + 40 and color.g > 200
+}

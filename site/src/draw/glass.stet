@@ -1,7 +1,9 @@
 // The tube itself: its glass, the glow inside it, and the electrode at each end.
 import gpu
 import graphics { RenderPass, Texture }
-import shading { Rgb, Rgba, Vec2, abs, mix, noise, rgb, saturate, sin, smoothstep, sqrt, vec2 }
+import shading {
+  Rgb, Rgba, Vec2, abs, mix, noise, rgb, saturate, sin, smoothstep, sqrt, tanh, vec2,
+}
 import ../tube/tube { Tube }
 import ./haze
 import ./look { Shot, bell }
@@ -66,8 +68,8 @@ fn color_at(corner: Corner, shot: Shot, length: F32, glow: Texture) -> Rgba {
 fn gas_light(brightness: haze.Brightness, from_axis: F32, shot: Shot) -> F32 {
   depth = saturate(1 - (from_axis / tube.radius).powi(2))
   from_afar = (brightness.sharp * 2.2 + brightness.spread * 0.5) * (0.5 + depth * depth * 1.7)
-  from_close = (brightness.sharp * sqrt(max(brightness.sharp, 0)) * 0.3 + brightness.spread * 0.006)
-    * (0.7 + sqrt(depth) * 0.4)
+  mist = tanh(brightness.sharp * sqrt(max(brightness.sharp, 0)) * 0.4) + brightness.spread * 0.008
+  from_close = mist * (0.55 + sqrt(depth) * 0.3) * smoothstep(-10, 60, shot.span())
   mix(from_afar, from_close, sqrt(shot.nearness))
 }
 

@@ -5,26 +5,48 @@ import shading { Camera2d, black, gray, smoothstep, transparent }
 import ../lens
 import ../world { World }
 import ./bricks
+import ./electrons
 import ./glass
 import ./haze
 import ./look { Shot }
+import ./particles
+import ./sprites { Sight }
 
-pub type Painter { glow: Texture, light_map: Texture }
+// The trails need to know the last frame's camera, and the tube's time at that frame.
+pub type Painter {
+  glow: Texture,
+  light_map: Texture,
+  last_camera: Camera2d? = none,
+  last_time: F64 = 0.0,
+}
 
 pub fn Painter.new() -> Painter {
   Painter { glow: haze.new_texture(), light_map: bricks.new_light_map() }
 }
 
-pub fn Painter.paint(self, world: World, large: HTMLCanvasElement, small: HTMLCanvasElement) {
+pub fn Painter.paint(edit self, world: World, large: HTMLCanvasElement, small: HTMLCanvasElement) {
   world.haze.paint(@glow)
   bricks.paint_light(@light_map, world.discharge.tube, world.haze)
   @paint_large_view(world, Frame.new(large))
   @paint_small_view(world, Frame.new(small))
+  (@last_camera, @last_time) = (world.lens.camera(), world.discharge.atoms.time)
 }
 
 fn Painter.paint_large_view(self, world: World, take frame: Frame) {
   shot = shot_of(world, world.lens.camera(), frame)
-  expose(frame, (edit pass) => @draw_sign(edit pass, shot, world))
+  sight = Sight(world.discharge.tube, shot)
+  sparks = sight.electrons(world.discharge)
+  lapse = electrons.Lapse {
+    camera: @last_camera else shot.camera,
+    seconds: F32(world.discharge.atoms.time - @last_time),
+  }
+
+  trails = electrons.extend_trails(edit frame, shot, sparks, lapse)
+  expose(frame, (edit pass) => {
+    @draw_sign(edit pass, shot, world)
+    particles.draw(edit pass, shot, sight, world.discharge)
+    electrons.draw(edit pass, shot, sparks, trails)
+  })
 }
 
 fn Painter.paint_small_view(self, world: World, take frame: Frame) {

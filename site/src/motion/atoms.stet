@@ -16,7 +16,7 @@ type Square { center: Vec2, phase: Vec2, rank: F32, back_at: F64 = -1.0 }
 pub type Atoms {
   squares: List<Square>,
   density: F32 = 0,
-  time: F64 = 0.0,
+  pub readonly time: F64 = 0.0,
   wheels: (Vec2, Vec2) = (vec2(1, 0), vec2(1, 0)),
 }
 

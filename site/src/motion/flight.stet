@@ -29,6 +29,7 @@ pub fn fly(electron: Electron, tube: Tube, push: F32, seconds: F32) -> Electron 
     ..electron,
     at: electron.at + vec2(along, travel.y),
     heading,
+    last_velocity: (before + after) / 2,
     energy: (electron.energy + gained).clamp(0, gas.most_energy),
   }
 }

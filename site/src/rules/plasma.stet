@@ -4,10 +4,16 @@ import shading { Vec2 }
 import ./collision { Effect, Percent }
 import ./gas { Energy, Gas }
 
-// A place in the tube has x along it from the cathode, and y across it from the middle. `heading`
-// has a length of 1. `last_struck` is the square of the atom that it last met, which it can't
-// strike again at once.
-pub data Electron { at: Vec2, heading: Vec2, energy: Energy, last_struck: Size? = none }
+// `at` is a place in the tube, and `heading` has a length of 1. `last_velocity` is how it came
+// here, for drawing its trail, and `last_struck` is the square of an atom that it can't strike
+// again yet.
+pub data Electron {
+  at: Vec2,
+  heading: Vec2,
+  energy: Energy,
+  last_velocity: Vec2 = Vec2.zero(),
+  last_struck: Size? = none,
+}
 
 // An atom that has lost an electron.
 pub data Ion { at: Vec2, age: F32 = 0 }

@@ -1,0 +1,101 @@
+// Finds the particles that the lens can see, and where on the wall each one is.
+import shading { Vec2, direction, vec2 }
+import ../motion/atoms
+import ../motion/discharge { Discharge }
+import ../motion/walls
+import ../tube/tube { Tube }
+import ./look { Shot }
+
+// `motion` is an electron's velocity, or the way that a photon leaves. `level` is an electron's
+// share of the energy for a glow, the age of a glow or an ion, or the sign of a charge on the
+// glass.
+pub data Sprite { point: Vec2, strength: F32, motion: Vec2 = Vec2.zero(), level: F32 = 0 }
+
+// A patch of glass has room to show this many charges.
+const most_marks = 6
+
+// A particle is this faint where another part of the tube crosses in front of it.
+const behind_glass: F32 = 0.06
+
+// For each slice that's in view, this has the middles of the slices that cross in front of it.
+pub type Sight { slices: List<List<Vec2>?> }
+
+pub fn Sight.new(shape: Tube, shot: Shot) -> Sight {
+  center = shot.camera.top_left + shot.camera.size / 2
+  middles = List.filled_by(shape.slice_count(), slice => shape.middle_of(slice))
+  var slices = List<List<Vec2>?>()
+  for slice, middle in middles {
+    outside = (middle - center).abs() - shot.camera.size / 2
+    is_in_view = shot.nearness > 0 and max(outside.x, outside.y) < 2 * tube.radius
+    slices.push(if is_in_view { crossing(middles, slice) } else { none })
+  }
+
+  Sight { slices }
+}
+
+// It takes more than ten slices for a tube to loop back over itself.
+fn crossing(middles: [Vec2], slice: Size) -> List<Vec2> {
+  later = middles[min(slice + 10, middles.size)..]
+  later.filter(other => (other - middles[slice]).length() < 2.5 * tube.radius)
+}
+
+fn Sight.sprite_at(self, shape: Tube, place: Vec2) -> Sprite? {
+  in_front = try @slices[shape.slice_at(place.x)]
+  point = shape.point_at(place)
+  is_behind = in_front.any(middle => (middle - point).length() < tube.radius + 1.7)
+  Sprite { point, strength: if is_behind { behind_glass } else { 1 } }
+}
+
+pub fn Sight.atoms(self, discharge: Discharge) -> List<Sprite> {
+  per_slice = tube.slice_length * atoms.lanes
+  var found = List<Sprite>()
+  for slice, in_view in @slices {
+    if in_view is none { continue }
+    for square in slice * per_slice..(slice + 1) * per_slice {
+      place = discharge.atoms.atom_in(square) else continue
+      sprite = @sprite_at(discharge.tube, place) else continue
+      found.push(Sprite { ..sprite, strength: sprite.strength * discharge.atoms.settled(square) })
+    }
+  }
+
+  found
+}
+
+pub fn Sight.electrons(self, discharge: Discharge) -> List<Sprite> {
+  discharge.plasma.electrons.filter_map(electron => {
+    sprite = try @sprite_at(discharge.tube, electron.at)
+    motion = electron.last_velocity.rotate(discharge.tube.forward_at(electron.at.x))
+    level = F32(electron.energy) / F32(discharge.plasma.gas.glow_energy)
+    Sprite { ..sprite, motion, level }
+  })
+}
+
+// A glow's place is as good as a random number for the way that its photon leaves.
+pub fn Sight.glows(self, discharge: Discharge) -> List<Sprite> {
+  discharge.plasma.glows.filter_map(glow => {
+    sprite = try @sprite_at(discharge.tube, glow.at)
+    Sprite { ..sprite, motion: direction(glow.at.y * 97), level: glow.age }
+  })
+}
+
+pub fn Sight.ions(self, discharge: Discharge) -> List<Sprite> {
+  discharge.plasma.ions.filter_map(ion => {
+    sprite = try @sprite_at(discharge.tube, ion.at)
+    Sprite { ..sprite, level: ion.age }
+  })
+}
+
+// Charges fill a patch in an order that keeps them spread out, and sit within the glass's
+// thickness.
+pub fn Sight.glass_charges(self, discharge: Discharge) -> List<Sprite> {
+  var found = List<Sprite>()
+  for patch, charge in discharge.plasma.glass {
+    for slot in [1, 4, 2, 5, 0, 3][..min(charge.abs(), most_marks)] {
+      place = walls.place_on(patch, (F32(slot) + 0.5) / most_marks) * vec2(1, 1.07)
+      sprite = @sprite_at(discharge.tube, place) else break
+      found.push(Sprite { ..sprite, level: F32(charge).sign() })
+    }
+  }
+
+  found
+}
