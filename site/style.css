@@ -10,15 +10,18 @@ canvas { touch-action: none; }
 #lens { position: fixed; inset: 0; width: 100%; height: 100%; }
 #sign { display: block; width: 100%; aspect-ratio: 5 / 4; cursor: zoom-in; }
 
-aside {
+aside, .controls {
   position: fixed;
-  top: var(--edge);
-  right: var(--edge);
-  width: 15rem;
-  overflow: hidden;
   border: 1px solid #ffffff22;
   border-radius: 0.75rem;
-  background: #0b0a12e6;
+  background: #0b0a12e8;
 }
 
+aside { top: var(--edge); right: var(--edge); width: 15rem; overflow: hidden; }
+
 main > [role="alert"] { position: fixed; inset: 45% 1rem auto; text-align: center; font-size: 1.2rem; }
+
+@media (max-width: 700px), (max-height: 480px) {
+  :root { --font-size: 12px; --spacing: 3px; --edge: 0.5rem; }
+  aside { width: 8.5rem; }
+}

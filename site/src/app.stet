@@ -3,6 +3,8 @@ import browser
 import gpu
 import graphics
 import ./draw/painter { Painter }
+import ./page/controls
+import ./page/notes
 import ./page/state
 import ./world { step_seconds }
 
@@ -49,7 +51,9 @@ task play {
 view Page() {
   <main class="dark">
     <LargeView/>
-    <aside><SmallView/></aside>
+    <notes.Heading/>
+    <aside><SmallView/><notes.Ledger/></aside>
+    <controls.Controls/>
     if @has_gpu == false {
       <p role="alert">"This page needs a browser that has WebGPU."</p>
     }

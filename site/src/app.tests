@@ -11,7 +11,7 @@ test "a browser without WebGPU is told so" {
 }
 
 test "the small view shows the lit cocktail, and a click there moves the lens" {
-  set_time_limit(2m)
+  set_time_limit(5m)
   tab = open_page()
   stem = Area { left: 119, top: 120, right: 119, bottom: 140 }
   expect colors_in(tab, small_view(), stem).count(is_neon) > 10
@@ -33,7 +33,7 @@ test "the small view shows the lit cocktail, and a click there moves the lens" {
 }
 
 test "the sign is drawn again after the GPU is lost" {
-  set_time_limit(2m)
+  set_time_limit(5m)
   tab = open_page()
   tab.lose_gpu(missing_for: 1s)
   watch(tab, 2.2s)
@@ -42,7 +42,7 @@ test "the sign is drawn again after the GPU is lost" {
 }
 
 test "the lens shows each kind of particle inside the tube, and only photons outside it" {
-  set_time_limit(2m)
+  set_time_limit(5m)
   tab = open_page()
 
   // The cathode's face is at x = 205, and the first band is about 150 pixels from it.

@@ -55,3 +55,15 @@ pub fn is_atom(color: TestColor) -> Bool {
 pub fn is_lit_atom(color: TestColor) -> Bool {
   color.r == 255 and color.g > color.b + 40 and color.g > 200
 }
+
+// The straight tube runs along y = 95 in the small view, from its cathode at x = 26 to x = 211.
+pub fn open_straight_tube() -> BrowserTab {
+  tab = open_page()
+  tab.set_gpu_drawing(false)
+  tab.type("Shape", "Straight")
+  tab
+}
+
+pub fn along_straight_tube(tab: BrowserTab) -> List<TestColor> {
+  colors_in(tab, small_view(), Area { left: 28, top: 95, right: 208, bottom: 95, spacing: 2 })
+}

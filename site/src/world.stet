@@ -8,10 +8,30 @@ import ./tube/tube { Tube }
 
 pub const step_seconds: F32 = 1.0 / 60.0
 
+// How fast the tube's time runs.
+pub table Pace | label: Str | rate: F32 {
+  paused       | "Pause"    | 0
+  slow         | "Slow"     | 0.18
+  normal       | "Normal"   | 1
+}
+
 pub type World { pub readonly discharge: Discharge, pub readonly haze: Haze, pub lens: Lens }
 
 pub fn World.new(take tube: Tube, filling: Gas) -> World {
   World { haze: Haze(tube.length()), lens: Lens(tube), discharge: Discharge(tube, filling, 1) }
+}
+
+// Hangs up a new tube, and stands back to watch it light.
+pub fn World.hang(edit self, take tube: Tube) {
+  @lens.magnify(:sign, tube)
+  @install(tube, @discharge.plasma.gas)
+}
+
+pub fn World.refill(edit self, filling: Gas) { @install(@discharge.tube, filling) }
+
+fn World.install(edit self, take tube: Tube, filling: Gas) {
+  @haze = Haze(tube.length())
+  @discharge = Discharge(tube, filling, 1)
 }
 
 // Runs the tube for a while with nobody watching, so that the first picture isn't a dark one.
@@ -19,8 +39,8 @@ pub fn World.warm_up(edit self, dials: Dials) {
   for _ in 0..12 * 60 { @run_tube(dials, step_seconds) }
 }
 
-pub fn World.step(edit self, dials: Dials) {
-  @run_tube(dials, step_seconds)
+pub fn World.step(edit self, dials: Dials, pace: Pace) {
+  if pace != :paused { @run_tube(dials, step_seconds * pace.rate) }
   @lens.step(@discharge.tube, step_seconds)
 }
 

@@ -2,11 +2,15 @@
 import shading { Vec2, vec2 }
 import extra/gestures
 import ../lens { Magnification }
-import ../motion/dials { Dials }
+import ../motion/dials { Dials, Torr, Voltage }
+import ../rules/gas { Gas }
 import ../tube/signs { Sign }
-import ../world { World }
+import ../world { Pace, World }
 
 pub var world = first_world()
+pub var dials = Dials {}
+pub var pace = Pace.normal
+pub var sign = Sign.cocktail
 var pointers = gestures.Pointers.new()
 
 fn first_world() -> World {
@@ -17,7 +21,32 @@ fn first_world() -> World {
 
 pub fn resize(aspect: F32) { @world.lens.resize(aspect) }
 
-pub fn step() { @world.step(Dials {}) }
+pub fn step() { @world.step(@dials, @pace) }
+
+// ## The controls
+
+pub live filling = @world.discharge.plasma.gas
+pub live magnification = @world.lens.magnification()
+
+pub live volts =
+  (@dials.mean_field(@filling) * F32(@world.discharge.tube.length())).round().to_int_clamped()
+
+pub fn set_power(is_on: Bool) { @dials.is_on = is_on }
+
+pub fn set_voltage(voltage: Voltage) { @dials.voltage = voltage }
+
+pub fn set_pressure(pressure: Torr) { @dials.pressure = pressure }
+
+pub fn set_pace(chosen: Pace) { @pace = chosen }
+
+pub fn refill(chosen: Gas) { @world.refill(chosen) }
+
+pub fn hang(chosen: Sign) {
+  @sign = chosen
+  @world.hang(chosen.tube())
+}
+
+pub fn magnify(level: Magnification) { @world.lens.magnify(level, @world.discharge.tube) }
 
 // ## The pointer in the large view
 

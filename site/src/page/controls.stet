@@ -1,0 +1,81 @@
+// The bar of controls along the bottom of the page.
+import ../lens { Magnification }
+import ../rules/gas { Gas }
+import ../tube/signs { Sign }
+import ../world { Pace }
+import ./state
+
+pub view Controls() {
+  <div class="controls">
+    <TubeControls/>
+    <SupplyControls/>
+    <ViewControls/>
+  </div>
+}
+
+view TubeControls() {
+  <div class="group">
+    <select aria-label="Shape" value={state.sign} on.change={state.hang(value)}>
+      for sign in Sign.all { <option value={sign.name}>{sign.label}</option> }
+    </select>
+    <select aria-label="Gas" value={state.filling} on.change={state.refill(value)}>
+      for filling in Gas.all { <option value={filling.name}>{filling.label}</option> }
+    </select>
+  </div>
+}
+
+view SupplyControls() {
+  <div class="group">
+    <label class="power">
+      <span>"Power"</span>
+      <input
+        type="checkbox"
+        role="switch"
+        checked={state.dials.is_on}
+        on.change={state.set_power(checked)}
+      />
+    </label>
+    <label class="dial">
+      <span>"Voltage " <b>"{state.volts.with_commas()} V"</b></span>
+      <input
+        type="range"
+        aria-label="Voltage"
+        aria-valuetext="{state.volts} volts"
+        min="50"
+        max="150"
+        value={state.dials.voltage}
+        on.input={state.set_voltage(value)}
+      />
+    </label>
+    <label class="dial">
+      <span>"Pressure " <b>"{state.dials.pressure} torr"</b></span>
+      <input
+        type="range"
+        aria-label="Pressure"
+        min="6"
+        max="20"
+        value={state.dials.pressure}
+        on.input={state.set_pressure(value)}
+      />
+    </label>
+  </div>
+}
+
+view ViewControls() {
+  <div class="group">
+    <div class="segmented" role="group" aria-label="Magnification">
+      for level in Magnification.all {
+        <button aria-pressed={state.magnification == level} on.click={state.magnify(level)}>
+          {level.label}
+        </button>
+      }
+    </div>
+    <div class="segmented" role="group" aria-label="Pace">
+      for pace in Pace.all {
+        <button aria-pressed={state.pace == pace} on.click={state.set_pace(pace)}>
+          {pace.label}
+        </button>
+      }
+    </div>
+  </div>
+}

@@ -1,0 +1,68 @@
+import test_tabs { css, open_tab, wait }
+import ../viewing { along_straight_tube, is_neon, open_straight_tube, watch }
+
+with test_tabs
+
+test "the dials show the tube's voltage and pressure" {
+  set_time_limit(2m)
+  tab = open_tab("/")
+  tab.type("Shape", "Straight")
+  expect tab.texts(css(".dial b")) == ["194 V", "13 torr"]
+  tab.type("Voltage", "50")
+  tab.type("Pressure", "20")
+  expect tab.texts(css(".dial b")) == ["123 V", "20 torr"]
+  tab.click("Power")
+  expect tab.texts(css(".dial b")) == ["0 V", "20 torr"]
+}
+
+test "less voltage or less pressure moves the first band away from the cathode" {
+  set_time_limit(5m)
+  tab = open_straight_tube()
+  watch(tab, 6s)
+  before = along_straight_tube(tab).find_where(is_neon) else panic("the tube is dark")
+
+  (dial, setting) = each(("Voltage", "60"), ("Pressure", "6"))
+  tab.type(dial, setting)
+  watch(tab, 6s)
+  after = along_straight_tube(tab).find_where(is_neon) else panic("the tube is dark")
+  expect after > before + 1
+}
+
+test "a paused tube holds still, and goes dark once it runs with the power off" {
+  set_time_limit(5m)
+  tab = open_straight_tube()
+  watch(tab, 4s)
+  tab.click("Pause")
+  watch(tab, 100ms)
+  paused = along_straight_tube(tab)
+  expect paused.any(is_neon)
+
+  tab.click("Power")
+  watch(tab, 1s)
+  expect along_straight_tube(tab) == paused
+  tab.click("Normal")
+  watch(tab, 5s)
+  expect not along_straight_tube(tab).any(is_neon)
+}
+
+test "argon glows violet, and has its own thresholds in the key" {
+  set_time_limit(5m)
+  tab = open_straight_tube()
+  tab.type("Gas", "Argon")
+  watch(tab, 4s)
+  expect along_straight_tube(tab).count(color => color.b > 170 and color.b > color.r > color.g) > 30
+  expect tab.texts(css("li"))[1..3]
+    == ["At 13.1 eV, one can light an atom", "At 15.8 eV, it frees another electron"]
+}
+
+test "the charges on the page add up, and each has the sign that a newly lit tube gives it" {
+  set_time_limit(5m)
+  tab = open_straight_tube()
+  for _ in 0..3 {
+    wait(600ms)
+    figures = tab.texts(css("dd")).map(text => text.replace("−", "-").to_int() else never)
+    [in_gas, on_walls, by_wires, total] = figures else never
+    expect in_gas < 0 and on_walls > by_wires > 0
+    expect in_gas + on_walls + by_wires == 0 and total == 0
+  }
+}

@@ -1,0 +1,46 @@
+.neon { --glow: #ff5a26; }
+.argon { --glow: #9070ff; }
+.helium { --glow: #ffad78; }
+.krypton { --glow: #99ddad; }
+
+header {
+  position: fixed;
+  top: var(--edge);
+  left: var(--edge);
+  max-width: calc(100% - 10rem);
+  padding: 0.6em 1em 0.8em;
+  border-radius: 0.75rem;
+  background: #0b0a12b8;
+  pointer-events: none;
+}
+
+h1 {
+  margin: 0 0 0.3em;
+  font-size: 1.8em;
+  font-weight: 300;
+  letter-spacing: 0.03em;
+  color: #fff4ec;
+  text-shadow: 0 0 0.12em var(--glow), 0 0 0.45em var(--glow), 0 0 1em var(--glow);
+}
+
+ul { margin: 0; padding: 0; list-style: none; font-size: 0.93em; color: #d5d2df; }
+li { display: flex; align-items: baseline; gap: 0.6em; }
+
+li::before {
+  content: "";
+  flex: none;
+  width: 0.6em;
+  height: 0.6em;
+  border-radius: 50%;
+  background: var(--dot);
+  box-shadow: 0 0 0.5em var(--dot);
+}
+
+.electron { --dot: #61ceff; }
+.glow { --dot: var(--glow); }
+.ion { --dot: #f97ced; }
+
+dl { display: grid; grid-template-columns: 1fr auto; gap: 0; margin: 0.5em 0.8em; font-size: 0.93em; }
+dt { color: var(--muted-foreground); font-weight: 400; }
+dd { margin: 0; text-align: right; font-variant-numeric: tabular-nums; }
+.total { margin-top: 0.25em; padding-top: 0.25em; border-top: 1px solid #ffffff22; color: var(--foreground); }

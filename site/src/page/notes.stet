@@ -1,0 +1,43 @@
+// What's written over the picture: the title, the key, and the balance of charge.
+import ../rules/gas { Energy }
+import ./state
+
+pub view Heading() {
+  <header class={state.filling.name}>
+    <h1>"Inside the Neon"</h1>
+    <ul aria-label="Key">
+      <li class="electron">"Electrons speed up along the tube"</li>
+      <li class="glow">"At {electronvolts(state.filling.glow_energy)}, one can light an atom"</li>
+      <li class="ion">"At {electronvolts(state.filling.ion_energy)}, it frees another electron"</li>
+    </ul>
+  </header>
+}
+
+pub fn electronvolts(energy: Energy) -> Text { "{gas.in_electronvolts(energy).to_fixed(1)} eV" }
+
+pub view Ledger() {
+  var balance = state.world.discharge.plasma.balance()
+
+  // The figures change at every step, which is too fast to read.
+  task recount {
+    loop {
+      await sleep(250ms)
+      @balance = state.world.discharge.plasma.balance()
+    }
+  }
+
+  <dl aria-label="The balance of charge">
+    <dt>"Charge in gas"</dt><dd>{signed(@balance.gas)}</dd>
+    <dt>"On the walls"</dt><dd>{signed(@balance.glass)}</dd>
+    <dt>"Out by the wires"</dt><dd>{signed(@balance.wires)}</dd>
+    <dt class="total">"Total"</dt>
+    <dd class="total">{signed(@balance.gas + @balance.glass + @balance.wires)}</dd>
+  </dl>
+}
+
+fn signed(charge: Int) -> Text {
+  sign = if charge > 0 { "+" } else if charge < 0 { "−" } else { "" }
+  "{sign}{charge.abs().with_commas()}"
+}
+
+expect [1200, 0, -3].map(signed) == ["+1,200", "0", "−3"]
