@@ -7,7 +7,7 @@
 html, body { margin: 0; height: 100%; overflow: hidden; background: #07060c; }
 canvas { touch-action: none; }
 
-#lens { position: fixed; inset: 0; width: 100%; height: 100%; }
+#lens { position: fixed; inset: 0; width: 100%; height: 100%; cursor: crosshair; }
 #sign { display: block; width: 100%; aspect-ratio: 5 / 4; cursor: zoom-in; }
 
 aside, .controls {

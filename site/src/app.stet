@@ -70,6 +70,7 @@ view LargeView() {
     on.pointermove={state.move(event)}
     on.pointerup={state.lift(event)}
     on.pointercancel={state.cancel(event)}
+    on.pointerleave={state.leave()}
     on.wheel.prevent={state.turn_wheel(event)}
   ></canvas>
 }

@@ -52,7 +52,7 @@ pub fn Lens.step(edit self, tube: Tube, seconds: F32) {
   }
 
   // The sign can't be dragged out of reach.
-  bounds = tube.bounds()
+  bounds = tube.bounds(margin: @goal_span * 0.4)
   @goal_center = @goal_center.max(bounds.top_left).min(bounds.top_left + bounds.size)
 
   // Both ease at the same rate, so that the point that's being zoomed on holds still.
@@ -73,9 +73,10 @@ fn viewpoint(tube: Tube, along: F32, span: F32) -> Vec2 {
 
 pub fn Lens.magnify(edit self, level: Magnification, tube: Tube) {
   if level == :sign {
+    // The sign sits a little high and small, to keep clear of the controls.
     whole = whole_sign(tube, @aspect)
     @look_at(point_in(whole, vec2(0.5, 0.55)))
-    @goal_span = min(whole.size.x, whole.size.y) * 1.15
+    @goal_span = min(whole.size.x, whole.size.y) * 1.25
   } else {
     @toured = tube.nearest_to(@goal_center)
     @goal_span = if level == :atoms { atoms_span } else { bands_span }
@@ -101,8 +102,8 @@ pub fn point_in(camera: Camera2d, uv: Vec2) -> Vec2 { camera.top_left + uv * cam
 
 // A camera that shows all of the sign, with a margin.
 pub fn whole_sign(tube: Tube, aspect: F32) -> Camera2d {
-  bounds = tube.bounds()
-  span = ((bounds.size + 70) / proportions(aspect)).max_abs_component()
+  bounds = tube.bounds(margin: 35)
+  span = (bounds.size / proportions(aspect)).max_abs_component()
   camera_around(point_in(bounds, vec2(0.5, 0.5)), span, aspect)
 }
 

@@ -33,7 +33,8 @@ test "the sign can't be dragged or zoomed away" {
   lens.drag(vec2(50, 50))
   lens.zoom(0.0001, vec2(0.5, 0.5))
   settle(edit lens)
-  expect (lens.center - corner.bounds().top_left).length() < 1 and lens.span.is_near(most_span, 1)
+  expect (point_in(lens.camera(), vec2(0.9, 0.9)) - corner.bounds().top_left).length() < 1
+  expect lens.span.is_near(most_span, 1)
 }
 
 test "the whole sign fits a wide window and a tall one" {

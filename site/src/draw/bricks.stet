@@ -22,10 +22,7 @@ pub fn new_light_map() -> Texture {
 }
 
 // The part of the wall that the light map covers.
-pub fn lit_area(tube: Tube) -> Camera2d {
-  bounds = tube.bounds()
-  Camera2d { top_left: bounds.top_left - reach, size: bounds.size + 2 * reach }
-}
+pub fn lit_area(tube: Tube) -> Camera2d { tube.bounds(margin: reach) }
 
 // The map's red is the light that falls on the wall, and its green is the halo around the tube.
 pub fn paint_light(light_map: Texture, tube: Tube, haze: Haze) {

@@ -67,8 +67,10 @@ fn color_at(corner: Corner, shot: Shot, length: F32, glow: Texture) -> Rgba {
 // From afar the tube is a solid rod of light. From close up it's a thin mist among the atoms.
 fn gas_light(brightness: haze.Brightness, from_axis: F32, shot: Shot) -> F32 {
   depth = saturate(1 - (from_axis / tube.radius).powi(2))
-  from_afar = (brightness.sharp * 2.2 + brightness.spread * 0.5) * (0.5 + depth * depth * 1.7)
-  mist = tanh(brightness.sharp * sqrt(max(brightness.sharp, 0)) * 0.4) + brightness.spread * 0.008
+  from_afar =
+    brightness.sharp * (2.2 + depth * 2.2) + brightness.spread * (0.15 + depth * depth * 0.5)
+  mist =
+    tanh(brightness.sharp * sqrt(max(brightness.sharp, 0)) * 0.2) * 1.4 + brightness.spread * 0.008
   from_close = mist * (0.55 + sqrt(depth) * 0.3) * smoothstep(-10, 60, shot.span())
   mix(from_afar, from_close, sqrt(shot.nearness))
 }

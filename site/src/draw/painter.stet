@@ -8,6 +8,7 @@ import ./bricks
 import ./electrons
 import ./glass
 import ./haze
+import ./horseshoe
 import ./look { Shot }
 import ./particles
 import ./sprites { Sight }
@@ -46,6 +47,7 @@ fn Painter.paint_large_view(self, world: World, take frame: Frame) {
     @draw_sign(edit pass, shot, world)
     particles.draw(edit pass, shot, sight, world.discharge)
     electrons.draw(edit pass, shot, sparks, trails)
+    if world.magnet() is some(magnet) { horseshoe.draw(edit pass, shot, magnet) }
   })
 }
 
@@ -54,7 +56,7 @@ fn Painter.paint_small_view(self, world: World, take frame: Frame) {
   shot = shot_of(world, camera, frame)
   expose(frame, (edit pass) => {
     @draw_sign(edit pass, Shot { ..shot, nearness: 0 }, world)
-    draw_outline(edit pass, shot, world.lens.camera())
+    if world.lens.magnification() != :sign { draw_outline(edit pass, shot, world.lens.camera()) }
   })
 }
 

@@ -9,6 +9,7 @@ import ./atoms { Atoms }
 import ./dials { Dials }
 import ./field { Field }
 import ./flight
+import ./magnet { Magnet }
 import ./walls
 
 // A glow lasts this many seconds, though its atom can be struck again sooner.
@@ -48,7 +49,7 @@ pub fn Discharge.new(take shape: Tube, filling: Gas, seed: Int) -> Discharge {
 }
 
 // A step should be at most a sixtieth of a second, or fast electrons jump over atoms.
-pub fn Discharge.step(edit self, dials: Dials, seconds: F32) {
+pub fn Discharge.step(edit self, dials: Dials, seconds: F32, magnet: Magnet? = none) {
   if dials.is_on and not @was_on { @spark() }
   @was_on = dials.is_on
 
@@ -60,7 +61,7 @@ pub fn Discharge.step(edit self, dials: Dials, seconds: F32) {
   // Going backward, a particle that's added or removed doesn't disturb those that are still to
   // move.
   room = usual_room * sqrt(dials.drive())
-  for index in reverse 0..@plasma.electrons.size { @move_electron(index, room, seconds) }
+  for index in reverse 0..@plasma.electrons.size { @move_electron(index, room, magnet, seconds) }
   for index in reverse 0..@plasma.ions.size { @move_ion(index, dials.density(), seconds) }
   walls.leak(edit @plasma, edit @rng, seconds)
 }
@@ -83,10 +84,12 @@ fn Discharge.emit(edit self, amount: F32) {
   }
 }
 
-fn Discharge.move_electron(edit self, index: Size, room: F32, seconds: F32) {
-  electron = @plasma.electrons[index]
-  here = @field.slices[@tube.slice_at(electron.at.x)]
-  moved = flight.fly(electron, @tube, here.push, seconds)
+fn Discharge.move_electron(edit self, index: Size, room: F32, magnet: Magnet?, seconds: F32) {
+  slice = @tube.slice_at(@plasma.electrons[index].at.x)
+  here = @field.slices[slice]
+  var moved = flight.fly(@plasma.electrons[index], @tube, here.push, seconds)
+  if magnet is some(held) { moved = held.deflect(moved, @tube.middle_of(slice), seconds) }
+
   match walls.surface_at(@tube, moved.at) {
     none => @pass_through_gas(index, moved, seconds)
     some(:glass(patch))

@@ -77,3 +77,23 @@ test "at the ends of the dials, nothing escapes or multiplies without limit" {
   expect plasma.electrons.all(electron => walls.surface_at(hairpin, electron.at) is none)
   expect plasma.ions.all(ion => walls.surface_at(hairpin, ion.at) is none)
 }
+
+// How far the glow in the middle of the tube is to one side, on average.
+fn glow_offset(magnet: Magnet) -> F32 {
+  var discharge = lit_for(12), offsets = List<F32>()
+  for second in 0..10 {
+    for _ in 0..60 { discharge.step(Dials {}, tick, magnet: magnet) }
+    for glow in discharge.plasma.glows {
+      if second > 0 and 100 < glow.at.x < 140 { offsets.push(glow.at.y) }
+    }
+  }
+
+  offsets.sum() / F32(offsets.size)
+}
+
+test "a magnet pushes the glow against one wall or the other, but only within its reach" {
+  magnet = Magnet { point: vec2(120, 0), reach: 36, pole: :north }
+  expect glow_offset(magnet) > 5
+  expect glow_offset(Magnet { ..magnet, pole: :south }) < -5
+  expect glow_offset(Magnet { ..magnet, point: vec2(120, 40) }).abs() < 1.5
+}

@@ -23,6 +23,7 @@ h1 {
   text-shadow: 0 0 0.12em var(--glow), 0 0 0.45em var(--glow), 0 0 1em var(--glow);
 }
 
+p { max-width: 21em; margin: 0.5em 0 0; font-size: 0.86em; color: var(--muted-foreground); }
 ul { margin: 0; padding: 0; list-style: none; font-size: 0.93em; color: #d5d2df; }
 li { display: flex; align-items: baseline; gap: 0.6em; }
 

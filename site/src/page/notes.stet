@@ -10,6 +10,9 @@ pub view Heading() {
       <li class="glow">"At {electronvolts(state.filling.glow_energy)}, one can light an atom"</li>
       <li class="ion">"At {electronvolts(state.filling.ion_energy)}, it frees another electron"</li>
     </ul>
+    <p>
+      "The pointer is a magnet, and a click flips it. Drag to move, and scroll or pinch to zoom."
+    </p>
   </header>
 }
 

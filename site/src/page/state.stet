@@ -50,17 +50,29 @@ pub fn magnify(level: Magnification) { @world.lens.magnify(level, @world.dischar
 
 // ## The pointer in the large view
 
-pub fn press(event: PointerEvent) { @pointers.press(event) }
+pub fn press(event: PointerEvent) {
+  if event.button != 0 { return }
+  @pointers.press(event)
+  @world.pointer = uv_of(event, event.x, event.y)
+}
 
+// A finger can't hover, so one finger carries the magnet, and it takes two to move the lens.
 pub fn move(event: PointerEvent) {
+  @world.pointer = if @pointers.count() > 1 { none } else { uv_of(event, event.x, event.y) }
   motion = @pointers.move(event) else return
+  if event.touch and motion.pointer_count == 1 { return }
   @world.lens.drag(uv_of(event, motion.dx, motion.dy))
   @world.lens.zoom(F32(motion.scale), uv_of(event, motion.x, motion.y))
 }
 
-pub fn lift(event: PointerEvent) { @pointers.lift(event) }
+pub fn lift(event: PointerEvent) {
+  was_click = @pointers.lift(event)
+  if was_click { @world.pole = @world.pole.opposite() }
+}
 
 pub fn cancel(event: PointerEvent) { @pointers.cancel(event) }
+
+pub fn leave() { @world.pointer = none }
 
 pub fn turn_wheel(event: PointerEvent) {
   motion = gestures.wheel(event, always_zooms: true)

@@ -2,7 +2,7 @@
 //
 // A *place* in the tube has x along it from the cathode, and y across it from the middle. A *point*
 // is on the wall that the sign hangs on. The gas only uses places, so a tube can cross over itself.
-import shading { Camera2d, Vec2, direction, vec2 }
+import shading { Camera2d, Vec2, direction }
 
 pub const radius = 8
 
@@ -73,9 +73,9 @@ pub fn Tube.nearest_to(self, point: Vec2) -> F32 {
   F32(nearest)
 }
 
-// The smallest rectangle that holds the tube's bore.
-pub fn Tube.bounds(self) -> Camera2d {
+// The smallest rectangle that holds the tube's bore, with a margin on each side.
+pub fn Tube.bounds(self, margin: F32 = 0) -> Camera2d {
   var low = @joints[0].point, high = @joints[0].point
   for joint in @joints { (low, high) = (low.min(joint.point), high.max(joint.point)) }
-  Camera2d { top_left: low - radius, size: high - low + vec2(2 * radius, 2 * radius) }
+  Camera2d { top_left: low - (radius + margin), size: high - low + 2 * (radius + margin) }
 }
