@@ -19,6 +19,7 @@ aside, .controls {
 
 aside { top: var(--edge); right: var(--edge); width: 15rem; overflow: hidden; }
 
+.toasts { --toasts-inset: auto 1rem 8.5rem auto; }
 main > [role="alert"] { position: fixed; inset: 45% 1rem auto; text-align: center; font-size: 1.2rem; }
 
 @media (max-width: 700px), (max-height: 480px) {

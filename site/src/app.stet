@@ -2,6 +2,7 @@
 import browser
 import gpu
 import graphics
+import widgets/toasts
 import ./draw/painter { Painter }
 import ./page/controls
 import ./page/notes
@@ -49,11 +50,12 @@ task play {
 }
 
 view Page() {
-  <main class="dark">
+  <main class="dark" on.keydown.escape={if state.is_bending { state.toggle_bending() }}>
     <LargeView/>
     <notes.Heading/>
     <aside><SmallView/><notes.Ledger/></aside>
     <controls.Controls/>
+    <toasts.ToastList/>
     if @has_gpu == false {
       <p role="alert">"This page needs a browser that has WebGPU."</p>
     }

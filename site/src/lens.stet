@@ -12,6 +12,7 @@ pub table Magnification | label: Str {
 const least_span: F32 = 9
 const atoms_span: F32 = 24
 const bands_span: F32 = 60
+const bending_span: F32 = 520
 const most_span: F32 = 900
 
 const tour_start: F32 = 36
@@ -82,6 +83,9 @@ pub fn Lens.magnify(edit self, level: Magnification, tube: Tube) {
     @goal_span = if level == :atoms { atoms_span } else { bands_span }
   }
 }
+
+// Makes room to draw a new tube.
+pub fn Lens.stand_back(edit self) { (@goal_span, @toured) = (bending_span, none) }
 
 pub fn Lens.look_at(edit self, point: Vec2) { (@goal_center, @toured) = (point, none) }
 

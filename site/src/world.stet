@@ -1,11 +1,12 @@
 // The sign, and the person's view of it.
 import shading { Vec2 }
 import ./draw/haze { Haze }
-import ./lens { Lens }
+import ./lens { Lens, Magnification }
 import ./motion/dials { Dials }
 import ./motion/discharge { Discharge }
 import ./motion/magnet { Magnet, Pole }
 import ./rules/gas { Gas }
+import ./tube/sketch { Sketch }
 import ./tube/tube { Tube }
 
 pub const step_seconds: F32 = 1.0 / 60.0
@@ -24,6 +25,7 @@ pub type World {
   pub lens: Lens,
   pub pointer: Vec2? = none,
   pub pole: Pole = :north,
+  pub readonly sketch: Sketch? = none,
 }
 
 pub fn World.new(take tube: Tube, filling: Gas) -> World {
@@ -32,8 +34,8 @@ pub fn World.new(take tube: Tube, filling: Gas) -> World {
 
 // Hangs up a new tube, and stands back to watch it light.
 pub fn World.hang(edit self, take tube: Tube) {
-  @lens.magnify(:sign, tube)
   @install(tube, @discharge.plasma.gas)
+  @magnify(:sign)
 }
 
 pub fn World.refill(edit self, filling: Gas) { @install(@discharge.tube, filling) }
@@ -48,10 +50,29 @@ pub fn World.warm_up(edit self, dials: Dials) {
   for _ in 0..12 * 60 { @run_tube(dials, step_seconds) }
 }
 
+// Looking at the sign puts away any unfinished sketch.
+pub fn World.magnify(edit self, level: Magnification) {
+  @sketch = none
+  @lens.magnify(level, @discharge.tube)
+}
+
+pub fn World.start_sketch(edit self) {
+  @sketch = Sketch()
+  @lens.stand_back()
+}
+
+pub fn World.extend_sketch(edit self) {
+  point = @pointed_at() else return
+  if edit @sketch is some(sketch) { sketch.extend(point) }
+}
+
+// The point on the wall that's under the pointer.
+pub fn World.pointed_at(self) -> Vec2? { lens.point_in(@lens.camera(), try @pointer) }
+
 // From farther off the magnet reaches farther, so that its effect can be seen at any magnification.
 pub fn World.magnet(self) -> Magnet? {
-  point = lens.point_in(@lens.camera(), try @pointer)
-  Magnet { point, reach: @lens.span.sqrt() * 4.6, pole: @pole }
+  if @sketch is not none { return none }
+  Magnet { point: try @pointed_at(), reach: @lens.span.sqrt() * 4.6, pole: @pole }
 }
 
 pub fn World.step(edit self, dials: Dials, pace: Pace) {

@@ -46,16 +46,17 @@ pub fn paint_light(light_map: Texture, tube: Tube, haze: Haze) {
   })
 }
 
-pub fn draw(edit pass: RenderPass, shot: Shot, light_map: Texture, area: Camera2d) {
+// `light_at` gives the two kinds of light at a point, as the light map has them.
+pub inline fn draw(edit pass: RenderPass, shot: Shot, light_at: pure fn(Vec2) -> Vec2) {
   pass.fill(pixel => {
     point = pixel.position_2d()
-    light = light_map.sample((point - area.top_left) / area.size)
+    light = light_at(point)
 
     // From close up the wall is dim and out of focus, so that the gas stands out.
     near = shot.nearness
     lit = color_at(point, shot.pixel + near * 7)
-      * (night + shot.tint * (light.r * mix(1.1, 0.12, near)))
-    lit + shot.tint * (light.g * mix(0.22, 0.035, near))
+      * (night + shot.tint * (light.x * mix(1.1, 0.12, near)))
+    lit + shot.tint * (light.y * mix(0.22, 0.035, near))
   })
 }
 

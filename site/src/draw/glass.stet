@@ -1,11 +1,11 @@
 // The tube itself: its glass, the glow inside it, and the electrode at each end.
 import gpu
-import graphics { RenderPass, Texture }
+import graphics { RenderPass }
 import shading {
   Rgb, Rgba, Vec2, abs, mix, noise, rgb, saturate, sin, smoothstep, sqrt, tanh, vec2,
 }
-import ../tube/tube { Tube }
-import ./haze
+import ../tube/tube { Joint, Tube }
+import ./haze { Brightness }
 import ./look { Shot, bell }
 
 pub const outer_radius: F32 = 9.6
@@ -19,39 +19,47 @@ const toward_street_lamp = vec2(-0.5, -0.87)
 // What's blended between the corners of the strip that the tube is drawn on.
 data Corner { place: Vec2, sideways: Vec2 }
 
-pub fn draw(edit pass: RenderPass, shot: Shot, shape: Tube, glow: Texture) {
-  joints = gpu.Buffer.of(shape.joints)
-  length = shape.length()
+// A tube is sealed with its electrodes only when it's finished.
+pub type Ends = open | sealed
 
-  // There's a pair of corners at each joint, and one more pair beyond each end.
+pub inline fn draw(
+  edit pass: RenderPass,
+  shot: Shot,
+  shape: Tube,
+  ends: Ends,
+  brightness_at: pure fn(Vec2) -> Brightness,
+) {
+  joints = gpu.Buffer.of(shape.joints)
+  length = F32(shape.length())
+  overhang: F32 = if ends == :sealed { electrode_length + outer_radius + 2 } else { 0 }
   pass.draw(
     :triangle_strip,
-    2 * (length + 3),
+    2 * (shape.joints.size + 2),
     1,
     :premultiplied,
     (number, _) => {
-      step = F32(number / 2) - 1
-      along = step + (step - step.clamp(0, F32(length))) * (electrode_length + outer_radius + 2)
-      across = (F32(number % 2) * 2 - 1) * tube.tightest_bend
-      index = (number / 2 - 1).clamp(0, length - 1)
-      point =
-        tube.between(joints.items()[index], joints.items()[index + 1], along - F32(index), across)
-      corner = Corner {
-        place: vec2(along, across),
-        sideways: joints.items()[index].forward.perpendicular(),
-      }
-
+      (point, corner) = strip_corner(joints.items(), number, overhang)
       (shot.camera.project(point), corner)
     },
-    (_, corner, _) => color_at(corner, shot, F32(length), glow),
+    (_, corner, _) => color_at(corner, shot, length, brightness_at(corner.place)),
   )
 }
 
-fn color_at(corner: Corner, shot: Shot, length: F32, glow: Texture) -> Rgba {
+// There's a pair of corners at each joint, and one more pair that overhangs each end.
+fn strip_corner(joints: [Joint], number: Size, overhang: F32) -> (Vec2, Corner) {
+  pair = F32(number / 2) - 1
+  on_tube = pair.clamp(0, F32(joints.size - 1))
+  place =
+    vec2(on_tube + (pair - on_tube) * overhang, (F32(number % 2) * 2 - 1) * tube.tightest_bend)
+  index = on_tube.to_int_clamped(0, joints.size - 2)
+  point = tube.between(joints[index], joints[index + 1], place.x - F32(index), place.y)
+  (point, Corner { place, sideways: joints[index].forward.perpendicular() })
+}
+
+fn color_at(corner: Corner, shot: Shot, length: F32, brightness: Brightness) -> Rgba {
   place = corner.place
   past_end = max(-place.x, place.x - length)
   from_axis = vec2(max(past_end - electrode_length, 0), place.y).length()
-  brightness = haze.brightness_at(glow, place)
 
   in_gas = shot.coverage(max(from_axis - tube.radius, past_end))
   in_tube = shot.coverage(from_axis - outer_radius)
@@ -65,7 +73,7 @@ fn color_at(corner: Corner, shot: Shot, length: F32, glow: Texture) -> Rgba {
 }
 
 // From afar the tube is a solid rod of light. From close up it's a thin mist among the atoms.
-fn gas_light(brightness: haze.Brightness, from_axis: F32, shot: Shot) -> F32 {
+fn gas_light(brightness: Brightness, from_axis: F32, shot: Shot) -> F32 {
   depth = saturate(1 - (from_axis / tube.radius).powi(2))
   from_afar =
     brightness.sharp * (2.2 + depth * 2.2) + brightness.spread * (0.15 + depth * depth * 0.5)
@@ -76,7 +84,7 @@ fn gas_light(brightness: haze.Brightness, from_axis: F32, shot: Shot) -> F32 {
 }
 
 // The glass catches the gas's light in its thickness, and a street lamp's on its surfaces.
-fn glass_light(brightness: haze.Brightness, from_axis: F32, facing_lamp: F32, shot: Shot) -> Rgb {
+fn glass_light(brightness: Brightness, from_axis: F32, facing_lamp: F32, shot: Shot) -> Rgb {
   in_wall = shot.coverage(tube.radius - from_axis)
   line_width = max(0.1, shot.pixel)
   surfaces = (

@@ -3,6 +3,7 @@ import browser
 import graphics { Frame, RenderPass, Texture }
 import shading { Camera2d, black, gray, smoothstep, transparent }
 import ../lens
+import ../tube/sketch { Sketch }
 import ../world { World }
 import ./bricks
 import ./electrons
@@ -12,6 +13,7 @@ import ./horseshoe
 import ./look { Shot }
 import ./particles
 import ./sprites { Sight }
+import ./workbench
 
 // The trails need to know the last frame's camera, and the tube's time at that frame.
 pub type Painter {
@@ -28,7 +30,11 @@ pub fn Painter.new() -> Painter {
 pub fn Painter.paint(edit self, world: World, large: HTMLCanvasElement, small: HTMLCanvasElement) {
   world.haze.paint(@glow)
   bricks.paint_light(@light_map, world.discharge.tube, world.haze)
-  @paint_large_view(world, Frame.new(large))
+  match world.sketch {
+    some(sketch) => paint_workbench(world, sketch, Frame.new(large))
+    none => @paint_large_view(world, Frame.new(large))
+  }
+
   @paint_small_view(world, Frame.new(small))
   (@last_camera, @last_time) = (world.lens.camera(), world.discharge.atoms.time)
 }
@@ -43,7 +49,7 @@ fn Painter.paint_large_view(self, world: World, take frame: Frame) {
   }
 
   trails = electrons.extend_trails(edit frame, shot, sparks, lapse)
-  expose(frame, (edit pass) => {
+  expose(frame, shot, (edit pass) => {
     @draw_sign(edit pass, shot, world)
     particles.draw(edit pass, shot, sight, world.discharge)
     electrons.draw(edit pass, shot, sparks, trails)
@@ -54,15 +60,29 @@ fn Painter.paint_large_view(self, world: World, take frame: Frame) {
 fn Painter.paint_small_view(self, world: World, take frame: Frame) {
   camera = lens.whole_sign(world.discharge.tube, F32(frame.width) / F32(frame.height))
   shot = shot_of(world, camera, frame)
-  expose(frame, (edit pass) => {
+  expose(frame, shot, (edit pass) => {
     @draw_sign(edit pass, Shot { ..shot, nearness: 0 }, world)
     if world.lens.magnification() != :sign { draw_outline(edit pass, shot, world.lens.camera()) }
   })
 }
 
+fn paint_workbench(world: World, sketch: Sketch, take frame: Frame) {
+  shot = shot_of(world, world.lens.camera(), frame)
+  time = F32(world.discharge.atoms.time % 1000.0)
+  expose(
+    frame,
+    shot,
+    (edit pass) => workbench.draw(edit pass, shot, sketch, world.pointed_at(), time),
+  )
+}
+
 // Adds up all of a picture's light, and then develops it.
-fn expose(take frame: Frame, draw: fn(edit RenderPass)) {
-  light = frame.render_to_texture(frame.width, frame.height, transparent, draw)
+fn expose(take frame: Frame, shot: Shot, draw: fn(edit RenderPass)) {
+  light = frame.render_to_texture(frame.width, frame.height, transparent, (edit pass) => {
+    pass.camera = shot.camera
+    draw(edit pass)
+  })
+
   frame.render_to_screen(black, (edit pass) => {
     pass.fill(pixel => look.develop(light.sample(pixel.uv).rgb()))
   })
@@ -78,9 +98,15 @@ fn shot_of(world: World, camera: Camera2d, frame: Frame) -> Shot {
 }
 
 fn Painter.draw_sign(self, edit pass: RenderPass, shot: Shot, world: World) {
-  pass.camera = shot.camera
-  bricks.draw(edit pass, shot, @light_map, bricks.lit_area(world.discharge.tube))
-  glass.draw(edit pass, shot, world.discharge.tube, @glow)
+  area = bricks.lit_area(world.discharge.tube)
+  bricks.draw(edit pass, shot, point => @light_map.sample((point - area.top_left) / area.size).rg())
+  glass.draw(
+    edit pass,
+    shot,
+    world.discharge.tube,
+    :sealed,
+    place => haze.brightness_at(@glow, place),
+  )
 }
 
 fn draw_outline(edit pass: RenderPass, shot: Shot, area: Camera2d) {

@@ -1,4 +1,5 @@
 // The bar of controls along the bottom of the page.
+import icons { Icon }
 import ../lens { Magnification }
 import ../rules/gas { Gas }
 import ../tube/signs { Sign }
@@ -15,7 +16,16 @@ pub view Controls() {
 
 view TubeControls() {
   <div class="group">
-    <select aria-label="Shape" value={state.sign} on.change={state.hang(value)}>
+    <button class="primary" on.click={state.toggle_bending()}>
+      <Icon name={icons.flame}/>
+      if state.is_bending { "Stop bending" } else { "Bend a tube" }
+    </button>
+    <select
+      aria-label="Shape"
+      value={state.sign}
+      on.change={if value is some(sign) { state.hang(sign) }}
+    >
+      if state.sign is none { <option value="">"Your own"</option> }
       for sign in Sign.all { <option value={sign.name}>{sign.label}</option> }
     </select>
     <select aria-label="Gas" value={state.filling} on.change={state.refill(value)}>

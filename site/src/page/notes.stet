@@ -10,9 +10,15 @@ pub view Heading() {
       <li class="glow">"At {electronvolts(state.filling.glow_energy)}, one can light an atom"</li>
       <li class="ion">"At {electronvolts(state.filling.ion_energy)}, it frees another electron"</li>
     </ul>
-    <p>
-      "The pointer is a magnet, and a click flips it. Drag to move, and scroll or pinch to zoom."
-    </p>
+    if state.glass_left is some(percent) {
+      <p class="task">
+        "Draw one long line on the wall, and let go to light it. Glass left: {percent}%"
+      </p>
+    } else {
+      <p>
+        "The pointer is a magnet, and a click flips it. Drag to move, and scroll or pinch to zoom."
+      </p>
+    }
   </header>
 }
 

@@ -1,6 +1,7 @@
 // What the page knows, and all that a person can do to it.
 import shading { Vec2, vec2 }
 import extra/gestures
+import widgets/toasts
 import ../lens { Magnification }
 import ../motion/dials { Dials, Torr, Voltage }
 import ../rules/gas { Gas }
@@ -10,7 +11,9 @@ import ../world { Pace, World }
 pub var world = first_world()
 pub var dials = Dials {}
 pub var pace = Pace.normal
-pub var sign = Sign.cocktail
+
+// This is none while the tube is one that the person bent.
+pub var sign: Sign? = :cocktail
 var pointers = gestures.Pointers.new()
 
 fn first_world() -> World {
@@ -46,7 +49,26 @@ pub fn hang(chosen: Sign) {
   @world.hang(chosen.tube())
 }
 
-pub fn magnify(level: Magnification) { @world.lens.magnify(level, @world.discharge.tube) }
+pub fn magnify(level: Magnification) { @world.magnify(level) }
+
+// ## Bending a tube
+
+pub live is_bending = @world.sketch is not none
+pub live glass_left = @world.sketch?.percent_left()
+
+pub fn toggle_bending() {
+  if @is_bending { @world.magnify(:sign) } else { @world.start_sketch() }
+}
+
+fn finish_bending() {
+  if @world.sketch?.glass is some(tube) {
+    (@sign, @dials.is_on, @pace) = (none, true, :normal)
+    @world.hang(tube)
+  } else {
+    toasts.show("That's too short for a tube. Try a longer line.")
+    @world.start_sketch()
+  }
+}
 
 // ## The pointer in the large view
 
@@ -54,20 +76,23 @@ pub fn press(event: PointerEvent) {
   if event.button != 0 { return }
   @pointers.press(event)
   @world.pointer = uv_of(event, event.x, event.y)
+  if @pointers.count() == 1 { @world.extend_sketch() }
 }
 
 // A finger can't hover, so one finger carries the magnet, and it takes two to move the lens.
 pub fn move(event: PointerEvent) {
   @world.pointer = if @pointers.count() > 1 { none } else { uv_of(event, event.x, event.y) }
   motion = @pointers.move(event) else return
+  if @is_bending { return @world.extend_sketch() }
   if event.touch and motion.pointer_count == 1 { return }
   @world.lens.drag(uv_of(event, motion.dx, motion.dy))
   @world.lens.zoom(F32(motion.scale), uv_of(event, motion.x, motion.y))
 }
 
 pub fn lift(event: PointerEvent) {
+  if @pointers.count() == 0 { return }
   was_click = @pointers.lift(event)
-  if was_click { @world.pole = @world.pole.opposite() }
+  if @is_bending { finish_bending() } else if was_click { @world.pole = @world.pole.opposite() }
 }
 
 pub fn cancel(event: PointerEvent) { @pointers.cancel(event) }
@@ -75,6 +100,7 @@ pub fn cancel(event: PointerEvent) { @pointers.cancel(event) }
 pub fn leave() { @world.pointer = none }
 
 pub fn turn_wheel(event: PointerEvent) {
+  if @is_bending { return }
   motion = gestures.wheel(event, always_zooms: true)
   @world.lens.zoom(F32(motion.scale), uv_of(event, motion.x, motion.y))
 }
@@ -92,5 +118,5 @@ pub fn aim_lens(event: PointerEvent) {
   camera = lens.whole_sign(tube, F32(max(event.width, 1.0) / max(event.height, 1.0)))
   along = tube.nearest_to(lens.point_in(camera, uv_of(event, event.x, event.y)))
   @world.lens.look_at(tube.point_at(vec2(along, 0)))
-  if @world.lens.magnification() == :sign { @world.lens.magnify(:bands, tube) }
+  if @world.lens.magnification() == :sign { @world.magnify(:bands) }
 }

@@ -1,5 +1,5 @@
-import test_tabs { BrowserTab }
-import ../viewing { Area, colors_in, is_neon, large_view, open_straight_tube, watch }
+import test_tabs { BrowserTab, css, wait }
+import ../viewing { Area, colors_in, is_neon, large_view, open_straight_tube, small_view, watch }
 
 with test_tabs
 
@@ -53,4 +53,59 @@ test "the wheel zooms in, and the buttons show how far" {
   expect tab.attribute("Sign", "aria-pressed") == "true"
   for _ in 0..20 { tab.scroll_by(large_view(), 0.0, -300.0) }
   expect tab.attribute("Atoms", "aria-pressed") == "true"
+}
+
+fn draw_line(tab: BrowserTab, line: [(F64, F64)]) {
+  for index, (x, y) in line {
+    tab.point_at(large_view(), x, y)
+    if index == 0 { tab.pointer_down() }
+  }
+}
+
+test "a line that's drawn becomes hot glass, and then the sign" {
+  set_time_limit(5m)
+  tab = open_straight_tube()
+  tab.click("Bend a tube")
+  wait(1s)
+  draw_line(tab, [(340.0, 100.0), (340.0, 400.0), (600.0, 400.0)])
+  watch(tab, 100ms)
+  expect is_neon(tab.color_at(large_view(), 560.0, 404.0))
+  expect not is_neon(tab.color_at(large_view(), 343.0, 150.0))
+  expect tab.has_text(css("header"), "Glass left: 80%")
+
+  // The small view has an L, with nothing in its middle.
+  tab.pointer_up()
+  watch(tab, 5s)
+  expect tab.value("Shape") == "" and not tab.has_text(css("header"), "Glass left")
+  expect colors_in(tab, small_view(), Area {
+    left: 58,
+    top: 40,
+    right: 58,
+    bottom: 150,
+    spacing: 5,
+  }).any(is_neon)
+
+  expect colors_in(tab, small_view(), Area {
+    left: 70,
+    top: 166,
+    right: 170,
+    bottom: 166,
+    spacing: 5,
+  }).any(is_neon)
+
+  expect not is_neon(tab.color_at(small_view(), 119.0, 95.0))
+}
+
+test "a line that's too short is refused, and Escape goes back to the old sign" {
+  set_time_limit(5m)
+  tab = open_straight_tube()
+  tab.click("Bend a tube")
+  wait(1s)
+  draw_line(tab, [(400.0, 300.0), (430.0, 300.0)])
+  tab.pointer_up()
+  expect tab.is_visible("That's too short for a tube. Try a longer line.")
+  expect tab.has_text(css("header"), "Glass left: 100%")
+
+  tab.press("escape")
+  expect tab.value("Shape") == "straight" and not tab.has_text(css("header"), "Glass left")
 }
