@@ -56,11 +56,21 @@ test "the lens shows each kind of particle inside the tube, and only photons out
 
   glass = colors_in(tab, large_view(), Area { left: 450, top: 286, right: 550, bottom: 287 })
   expect glass.count(is_electron) > 20
-  cathode = tab.color_at(large_view(), 90.0, 200.0)
-  expect 70 < cathode.r < cathode.b
+  cathode = tab.color_at(large_view(), 90.0, 185.0)
+  expect 70 < cathode.r < cathode.b < 150
+  expect is_electron(tab.color_at(large_view(), 90.0, 200.0))
 
   outside =
     colors_in(tab, large_view(), Area { left: 380, top: 315, right: 630, bottom: 375, spacing: 3 })
   expect 0 < outside.count(color => color.r > 130) < outside.size / 20
   expect not outside.any(is_electron) and not outside.any(is_ion)
+}
+
+test "electrons come to the cathode along a wire" {
+  set_time_limit(5m)
+  tab = open_page()
+  tab.resize(1200, 600)
+  wait(70ms)
+  wire = Area { left: 60, top: 198, right: 130, bottom: 216, spacing: 3 }
+  expect colors_in(tab, large_view(), wire).any(is_electron)
 }

@@ -69,6 +69,7 @@ fn color_at(corner: Corner, shot: Shot, length: F32, brightness: Brightness) -> 
 
   in_metal = shot.coverage(max(from_axis - tube.radius + 0.7, -past_end))
   metal = electrode_color(past_end, place.y, facing_lamp, shot.tint * brightness.spread)
+    + polarity_mark(vec2(past_end - 11, place.y), place.x > 0, shot)
   (light + metal * in_metal).with_alpha(max(in_metal, in_tube * mix(0.45, 0.8, shot.nearness)))
 }
 
@@ -108,4 +109,8 @@ fn electrode_color(past_end: F32, across: F32, facing_lamp: F32, gas_light: Rgb)
   shine =
     roundness * 0.07 + bell(facing_lamp - 0.25, 0.16) * 0.1 + bell(abs(across) - 1, 2.2) * 0.08
   (sheen * shine + gas_light * (roundness * bell(past_end, 4) * 0.3)) * (ribs * brushed)
+}
+
+fn polarity_mark(offset: Vec2, is_anode: Bool, shot: Shot) -> Rgb {
+  look.charge_mark(offset, if is_anode { 1 } else { -1 }, 2, shot) * 0.7
 }

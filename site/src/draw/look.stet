@@ -33,5 +33,19 @@ pub fn distance_to_segment(point: Vec2, from: Vec2, to: Vec2) -> F32 {
   (point - from.mix(to, along)).length()
 }
 
+// A plus or a minus, in the color of that charge. `arm` is half of its width.
+pub fn charge_mark(offset: Vec2, charge: F32, arm: F32, shot: Shot) -> Rgb {
+  if charge > 0 { return ion_color * plus(offset, arm, shot) }
+  electron_color * minus(offset, arm, shot)
+}
+
+fn minus(offset: Vec2, arm: F32, shot: Shot) -> F32 {
+  shot.coverage(max(offset.x.abs() - arm, offset.y.abs() - arm * 0.24))
+}
+
+pub fn plus(offset: Vec2, arm: F32, shot: Shot) -> F32 {
+  max(minus(offset, arm, shot), minus(offset.perpendicular(), arm, shot))
+}
+
 // Bright light washes out toward white, as it does on film.
 pub fn develop(light: Rgb) -> Rgb { light.map(amount => 1 - exp(-amount)) }

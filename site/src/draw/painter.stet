@@ -13,6 +13,7 @@ import ./horseshoe
 import ./look { Shot }
 import ./particles
 import ./sprites { Sight }
+import ./wires
 import ./workbench
 
 // The trails need to know the last frame's camera, and the tube's time at that frame.
@@ -98,15 +99,11 @@ fn shot_of(world: World, camera: Camera2d, frame: Frame) -> Shot {
 }
 
 fn Painter.draw_sign(self, edit pass: RenderPass, shot: Shot, world: World) {
-  area = bricks.lit_area(world.discharge.tube)
+  tube = world.discharge.tube
+  area = bricks.lit_area(tube)
   bricks.draw(edit pass, shot, point => @light_map.sample((point - area.top_left) / area.size).rg())
-  glass.draw(
-    edit pass,
-    shot,
-    world.discharge.tube,
-    :sealed,
-    place => haze.brightness_at(@glow, place),
-  )
+  wires.draw(edit pass, shot, world.discharge)
+  glass.draw(edit pass, shot, tube, :sealed, place => haze.brightness_at(@glow, place))
 }
 
 fn draw_outline(edit pass: RenderPass, shot: Shot, area: Camera2d) {

@@ -4,7 +4,7 @@ import graphics { RenderPass }
 import shading { Quad, Rgb, Vec2, exp, rgb, saturate, sin, smoothstep, vec2 }
 import ../motion/atoms
 import ../motion/discharge { Discharge, glow_seconds }
-import ./look { Shot, bell, electron_color, ion_color }
+import ./look { Shot, bell, ion_color }
 import ./sprites { Sight, Sprite }
 
 const atom_color = rgb(0.055, 0.06, 0.1)
@@ -14,7 +14,7 @@ pub fn draw(edit pass: RenderPass, shot: Shot, sight: Sight, discharge: Discharg
   (beads, marks) = (sight.atoms(discharge), sight.glass_charges(discharge))
   (ions, glows) = (sight.ions(discharge), sight.glows(discharge))
   add_light(edit pass, shot, beads, 0.45, (offset, _) => atom(offset, shot))
-  add_light(edit pass, shot, marks, 0.5, (offset, sign) => glass_charge(offset, sign, shot))
+  add_light(edit pass, shot, marks, 0.5, (offset, sign) => look.charge_mark(offset, sign, 0.22, shot))
   add_light(edit pass, shot, ions, 2, (offset, age) => ion(offset, age, shot))
   add_light(edit pass, shot, glows, 3, (offset, age) => glow(offset, age, shot))
   pass.draw_quads(
@@ -78,24 +78,8 @@ fn photon(at: Vec2, age: F32, shot: Shot) -> Rgb {
 fn ion(offset: Vec2, age: F32, shot: Shot) -> Rgb {
   distance = offset.length()
   ring = shot.coverage((distance - 0.3).abs() - 0.02) * 0.4
-  body = max(ring, plus(offset, 0.17, shot)) * (0.5 + exp(-age * 2.5) * 3)
+  body = max(ring, look.plus(offset, 0.17, shot)) * (0.5 + exp(-age * 2.5) * 3)
   ripple = bell(distance - 1.8 * (1 - exp(-age * 5)), 0.09) * exp(-age * 9) * 1.6
   flash = bell(distance, 0.5) * exp(-age * 9) * 7
   ion_color * (body + ripple + flash)
-}
-
-fn glass_charge(offset: Vec2, sign: F32, shot: Shot) -> Rgb {
-  if sign > 0 {
-    ion_color * plus(offset, 0.22, shot)
-  } else {
-    electron_color * minus(offset, 0.22, shot)
-  }
-}
-
-fn minus(offset: Vec2, arm: F32, shot: Shot) -> F32 {
-  shot.coverage(max(offset.x.abs() - arm, offset.y.abs() - arm * 0.24))
-}
-
-fn plus(offset: Vec2, arm: F32, shot: Shot) -> F32 {
-  max(minus(offset, arm, shot), minus(offset.perpendicular(), arm, shot))
 }
