@@ -6,6 +6,7 @@ pub table Magnification | label: Str {
   sign                  | "Sign"
   bands                 | "Bands"
   atoms                 | "Atoms"
+  electron | "One electron"
 }
 
 // A span is how much of the wall the shorter side of the window shows.
@@ -18,15 +19,17 @@ const most_span: F32 = 900
 const tour_start: F32 = 36
 const tour_speed: F32 = 1.6
 
-// The lens eases toward its goals. `toured` is how far it has glided, or none once it's been
-// placed.
+// The lens is gliding along the tube, or has been put somewhere, or is chasing one electron.
+type Mode = touring(distance: F32) | placed | following
+
+// The center and the span ease toward their goals.
 pub type Lens {
   pub readonly center: Vec2,
   pub readonly span: F32 = bands_span,
   goal_center: Vec2,
   goal_span: F32 = bands_span,
   aspect: F32 = 1,
-  toured: F32? = tour_start,
+  mode: Mode = :touring(tour_start),
 }
 
 pub fn Lens.new(tube: Tube) -> Lens {
@@ -41,15 +44,16 @@ pub fn Lens.camera(self) -> Camera2d { camera_around(@center, @span, @aspect) }
 
 // The setting that the lens is nearest to.
 pub fn Lens.magnification(self) -> Magnification {
+  if @mode == :following { return :electron }
   if @goal_span < 36 { :atoms } else if @goal_span < 110 { :bands } else { :sign }
 }
 
 pub fn Lens.step(edit self, tube: Tube, seconds: F32) {
-  if @toured is some(distance) {
+  if @mode is :touring(distance) {
     // The tour goes to the anode and back.
     length = F32(tube.length())
     @goal_center = viewpoint(tube, length - (length - distance).abs(), @goal_span)
-    @toured = (distance + tour_speed * @goal_span / bands_span * seconds) % (2 * length)
+    @mode = :touring((distance + tour_speed * @goal_span / bands_span * seconds) % (2 * length))
   }
 
   // The sign can't be dragged out of reach.
@@ -73,21 +77,25 @@ fn viewpoint(tube: Tube, along: F32, span: F32) -> Vec2 {
 }
 
 pub fn Lens.magnify(edit self, level: Magnification, tube: Tube) {
-  if level == :sign {
-    // The sign sits a little high and small, to keep clear of the controls.
-    whole = whole_sign(tube, @aspect)
-    @look_at(point_in(whole, vec2(0.5, 0.55)))
-    @goal_span = min(whole.size.x, whole.size.y) * 1.25
-  } else {
-    @toured = tube.nearest_to(@goal_center)
-    @goal_span = if level == :atoms { atoms_span } else { bands_span }
+  match level {
+    :sign => {
+      // The sign sits a little high and small, to keep clear of the controls.
+      whole = whole_sign(tube, @aspect)
+      @look_at(point_in(whole, vec2(0.5, 0.55)))
+      @goal_span = min(whole.size.x, whole.size.y) * 1.25
+    }
+    :bands => (@goal_span, @mode) = (bands_span, :touring(tube.nearest_to(@goal_center)))
+    :atoms => (@goal_span, @mode) = (atoms_span, :touring(tube.nearest_to(@goal_center)))
+    :electron => (@goal_span, @mode) = (atoms_span, :following)
   }
 }
 
 // Makes room to draw a new tube.
-pub fn Lens.stand_back(edit self) { (@goal_span, @toured) = (bending_span, none) }
+pub fn Lens.stand_back(edit self) { (@goal_span, @mode) = (bending_span, :placed) }
 
-pub fn Lens.look_at(edit self, point: Vec2) { (@goal_center, @toured) = (point, none) }
+pub fn Lens.look_at(edit self, point: Vec2) { (@goal_center, @mode) = (point, :placed) }
+
+pub fn Lens.chase(edit self, point: Vec2) { @goal_center = point }
 
 // Here and below, a `uv` runs from (0, 0) to (1, 1) across the picture.
 pub fn Lens.drag(edit self, uv_moved: Vec2) {

@@ -6,6 +6,7 @@ import ./motion/dials { Dials }
 import ./motion/discharge { Discharge }
 import ./motion/magnet { Magnet, Pole }
 import ./rules/gas { Gas }
+import ./rules/plasma { Electron }
 import ./tube/sketch { Sketch }
 import ./tube/tube { Tube }
 
@@ -54,6 +55,7 @@ pub fn World.warm_up(edit self, dials: Dials) {
 pub fn World.magnify(edit self, level: Magnification) {
   @sketch = none
   @lens.magnify(level, @discharge.tube)
+  if level == :electron { @discharge.follow_one_near(@lens.center) }
 }
 
 pub fn World.start_sketch(edit self) {
@@ -77,7 +79,21 @@ pub fn World.magnet(self) -> Magnet? {
 
 pub fn World.step(edit self, dials: Dials, pace: Pace) {
   if pace != :paused { @run_tube(dials, step_seconds * pace.rate) }
+  if @lens.magnification() == :electron { @chase_electron() }
   @lens.step(@discharge.tube, step_seconds)
+}
+
+// The electron that the lens is chasing.
+pub fn World.followed(self) -> Electron? {
+  if @lens.magnification() == :electron { @discharge.followed() } else { none }
+}
+
+// When the glass or the anode takes the electron, the lens goes on with the nearest other one.
+fn World.chase_electron(edit self) {
+  match @discharge.followed() {
+    some(electron) => @lens.chase(@discharge.tube.point_at(electron.at))
+    none => @discharge.follow_one_near(@lens.center)
+  }
 }
 
 fn World.run_tube(edit self, dials: Dials, seconds: F32) {

@@ -7,6 +7,7 @@ import ../tube/sketch { Sketch }
 import ../world { World }
 import ./bricks
 import ./electrons
+import ./gauge
 import ./glass
 import ./haze
 import ./horseshoe
@@ -54,8 +55,17 @@ fn Painter.paint_large_view(self, world: World, take frame: Frame) {
     @draw_sign(edit pass, shot, world)
     particles.draw(edit pass, shot, sight, world.discharge)
     electrons.draw(edit pass, shot, sparks, trails)
-    if world.magnet() is some(magnet) { horseshoe.draw(edit pass, shot, magnet) }
+    draw_instruments(edit pass, shot, world)
   })
+}
+
+fn draw_instruments(edit pass: RenderPass, shot: Shot, world: World) {
+  if world.followed() is some(electron) {
+    point = world.discharge.tube.point_at(electron.at)
+    gauge.draw(edit pass, shot, point, electron.energy, world.discharge.plasma.gas)
+  }
+
+  if world.magnet() is some(magnet) { horseshoe.draw(edit pass, shot, magnet) }
 }
 
 fn Painter.paint_small_view(self, world: World, take frame: Frame) {

@@ -27,10 +27,14 @@ const widest_scatter: F32 = 0.7
 const usual_emission: F32 = 38
 const usual_room: F32 = 9
 
+// What the electron that's being followed has done.
+pub data Deeds { atoms_lit: Int = 0, electrons_freed: Int = 0 }
+
 pub type Discharge {
   pub readonly tube: Tube,
   pub readonly plasma: Plasma,
   pub readonly atoms: Atoms,
+  pub readonly deeds: Deeds = Deeds {},
   field: Field,
   rng: random.Rng,
   was_on: Bool = false,
@@ -46,6 +50,30 @@ pub fn Discharge.new(take shape: Tube, filling: Gas, seed: Int) -> Discharge {
     tube: shape,
     rng,
   }
+}
+
+pub fn Discharge.followed(self) -> Electron? {
+  @plasma.electrons.first_where(electron => electron.is_followed)
+}
+
+// Follows an electron near a point on the wall, in place of any other. It favors one that has half
+// of the energy for a glow, since a slow one may idle in the dark for a long time.
+pub fn Discharge.follow_one_near(edit self, point: Vec2) {
+  place = vec2(@tube.nearest_to(point), 0)
+  halfway = gas.in_electronvolts(@plasma.gas.glow_energy) / 2
+  misfits = @plasma.electrons.map(electron => {
+    (electron.at - place).length() + 2 * (gas.in_electronvolts(electron.energy) - halfway).abs()
+  })
+
+  best = misfits.find(misfits.min() else return)
+  for index in 0..misfits.size {
+    @plasma.move_electron(index, Electron {
+      ..@plasma.electrons[index],
+      is_followed: index == best,
+    })
+  }
+
+  @deeds = Deeds {}
 }
 
 // A step should be at most a sixtieth of a second, or fast electrons jump over atoms.
@@ -122,10 +150,17 @@ fn Discharge.strike(edit self, index: Size, square: Size, atom: Vec2) {
   swerve = direction(@either_way(widest_scatter))
   freed_heading = direction(@either_way(tau / 2))
   heading = @plasma.electrons[index].heading.rotate(swerve)
+  credit = if @plasma.electrons[index].is_followed { 1 } else { 0 }
   match @plasma.strike(index, atom, Scatter { heading, freed_heading, share: @rng.below(50) }) {
     :bounce => {}
-    :glow => @atoms.take_away(square, rest_after_glow)
-    :ionize => @atoms.take_away(square, refill_seconds)
+    :glow => {
+      @atoms.take_away(square, rest_after_glow)
+      @deeds.atoms_lit += credit
+    }
+    :ionize => {
+      @atoms.take_away(square, refill_seconds)
+      @deeds.electrons_freed += credit
+    }
   }
 }
 

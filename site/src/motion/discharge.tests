@@ -97,3 +97,22 @@ test "a magnet pushes the glow against one wall or the other, but only within it
   expect glow_offset(Magnet { ..magnet, pole: :south }) < -5
   expect glow_offset(Magnet { ..magnet, point: vec2(120, 40) }).abs() < 1.5
 }
+
+test "one electron is followed, and its deeds are the collisions that it paid for" {
+  var discharge = lit_for(2), paid_for = 0
+  discharge.follow_one_near(vec2(200, 0))
+  discharge.follow_one_near(vec2(20, 0))
+  expect discharge.plasma.electrons.count(electron => electron.is_followed) == 1
+
+  var before = discharge.followed() else never
+  expect (before.at - vec2(20, 0)).length() < 15
+  for _ in 0..600 {
+    discharge.step(Dials {}, tick)
+    after = discharge.followed() else break
+    expect (after.at - before.at).length() < 1.5
+    if before.energy - after.energy > 17 * gas.electronvolt { paid_for += 1 }
+    before = after
+  }
+
+  expect 0 < paid_for == discharge.deeds.atoms_lit + discharge.deeds.electrons_freed
+}

@@ -1,5 +1,8 @@
+import math { tau }
 import test_tabs { css, open_tab, wait }
-import ../viewing { along_straight_tube, is_neon, open_straight_tube, watch }
+import ../viewing {
+  along_straight_tube, is_electron, is_neon, large_view, open_page, open_straight_tube, watch,
+}
 
 with test_tabs
 
@@ -64,5 +67,25 @@ test "the charges on the page add up, and each has the sign that a newly lit tub
     [in_gas, on_walls, by_wires, total] = figures else never
     expect in_gas < 0 and on_walls > by_wires > 0
     expect in_gas + on_walls + by_wires == 0 and total == 0
+  }
+}
+
+test "the lens follows one electron, whose ring is as full as the energy that's written" {
+  set_time_limit(5m)
+  tab = open_page()
+  tab.click("One electron")
+  expect tab.attribute("Slow", "aria-pressed") == "true"
+  expect tab.has_text(css("header"), "It has lit 0 atoms, and freed 0 electrons.")
+  watch(tab, 500ms)
+  tab.click("Pause")
+  watch(tab, 1500ms)
+
+  // The ring is 42 pixels from the middle, and a full turn is 25.9 eV.
+  energy = tab.texts(css("header b"))[0].replace(" eV", "").to_float() else never
+  expect 1.5 < energy < 17.0 and tab.color_at(large_view(), 450.0, 300.0).b > 200
+  for (level, is_filled) in [(energy - 1.0, true), (energy + 1.0, false)] {
+    angle = level / 25.92 * tau
+    color = tab.color_at(large_view(), 450.0 + 42.5 * angle.sin(), 300.0 - 42.5 * angle.cos())
+    expect is_electron(color) == is_filled
   }
 }

@@ -24,7 +24,7 @@ h1 {
 }
 
 p { max-width: 21em; margin: 0.5em 0 0; font-size: 0.86em; color: var(--muted-foreground); }
-.task { max-width: 18em; font-size: 1em; color: #ffd9a8; }
+.task { max-width: 19em; font-size: 1em; font-variant-numeric: tabular-nums; color: #ffd9a8; }
 ul { margin: 0; padding: 0; list-style: none; font-size: 0.93em; color: #d5d2df; }
 li { display: flex; align-items: baseline; gap: 0.6em; }
 

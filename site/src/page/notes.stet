@@ -10,19 +10,29 @@ pub view Heading() {
       <li class="glow">"At {electronvolts(state.filling.glow_energy)}, one can light an atom"</li>
       <li class="ion">"At {electronvolts(state.filling.ion_energy)}, it frees another electron"</li>
     </ul>
-    if state.glass_left is some(percent) {
-      <p class="task">
-        "Draw one long line on the wall, and let go to light it. Glass left: {percent}%"
-      </p>
-    } else {
-      <p>
-        "The pointer is a magnet, and a click flips it. Drag to move, and scroll or pinch to zoom."
-      </p>
-    }
+    <Advice/>
   </header>
 }
 
-pub fn electronvolts(energy: Energy) -> Text { "{gas.in_electronvolts(energy).to_fixed(1)} eV" }
+view Advice() {
+  live followed = state.world.followed()
+  live deeds = state.world.discharge.deeds
+
+  if state.glass_left is some(percent) {
+    <p class="task">"Draw one long line on the wall, and let go to light it. Glass left: {percent}%"</p>
+  } else if @followed is some(electron) {
+    <p class="task">
+      "This electron has " <b>{electronvolts(electron.energy)}</b> "."
+      <br/>
+      "It has lit {@deeds.atoms_lit.with_noun("atom", "atoms")}, "
+      "and freed {@deeds.electrons_freed.with_noun("electron", "electrons")}."
+    </p>
+  } else {
+    <p>"The pointer is a magnet, and a click flips it. Drag to move, and scroll or pinch to zoom."</p>
+  }
+}
+
+fn electronvolts(energy: Energy) -> Text { "{gas.in_electronvolts(energy).to_fixed(1)} eV" }
 
 pub view Ledger() {
   var balance = state.world.discharge.plasma.balance()

@@ -49,7 +49,12 @@ pub fn hang(chosen: Sign) {
   @world.hang(chosen.tube())
 }
 
-pub fn magnify(level: Magnification) { @world.magnify(level) }
+// One electron is too quick to follow at the normal pace.
+pub fn magnify(level: Magnification) {
+  if level == :electron and @pace == :normal { @pace = :slow }
+  if level != :electron and @magnification == :electron and @pace == :slow { @pace = :normal }
+  @world.magnify(level)
+}
 
 // ## Bending a tube
 

@@ -13,6 +13,7 @@ pub data Electron {
   energy: Energy,
   last_velocity: Vec2 = Vec2.zero(),
   last_struck: Size? = none,
+  is_followed: Bool = false,
 }
 
 // An atom that has lost an electron.
