@@ -26,7 +26,9 @@ test "the small view shows the lit cocktail, and a click there moves the lens" {
   watch(tab, 1s)
   expect colors_in(tab, small_view(), beside_stem).any(is_white)
 
-  // The stem now runs down the middle of the large view.
+  // The stem now runs down the middle of the large view. Old trails only fade in frames that are
+  // drawn.
+  wait(300ms)
   middle = Area { left: 450, top: 0, right: 450, bottom: 590, spacing: 10 }
   expect colors_in(tab, large_view(), middle).any(color => color.r > 130)
   expect colors_in(tab, large_view(), Area { ..middle, left: 100, right: 100 }).all(is_dark)
@@ -62,8 +64,17 @@ test "the lens shows each kind of particle inside the tube, and only photons out
 
   outside =
     colors_in(tab, large_view(), Area { left: 380, top: 315, right: 630, bottom: 375, spacing: 3 })
-  expect 0 < outside.count(color => color.r > 130) < outside.size / 20
+  expect outside.count(color => color.r > 130) < outside.size / 20
   expect not outside.any(is_electron) and not outside.any(is_ion)
+
+  // Before long, a photon from the first band crosses a line just outside the glass.
+  line = Area { left: 280, top: 304, right: 440, bottom: 304, spacing: 2 }
+  var frames = 0
+  while not colors_in(tab, large_view(), line).any(color => color.r > 130) {
+    frames += 1
+    expect frames < 20
+    wait(34ms)
+  }
 }
 
 test "electrons come to the cathode along a wire" {

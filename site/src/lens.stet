@@ -6,7 +6,7 @@ pub table Magnification | label: Str {
   sign                  | "Sign"
   bands                 | "Bands"
   atoms                 | "Atoms"
-  electron | "One electron"
+  electron              | "One electron"
 }
 
 // A span is how much of the wall the shorter side of the window shows.

@@ -38,5 +38,11 @@ fn Gauge.color_at(self, offset: Vec2, shot: Shot) -> Rgba {
 }
 
 fn Gauge.zone_color(self, around: F32, shot: Shot) -> Rgb {
-  if around < @glow_mark { electron_color } else if around < @ion_mark { shot.tint * 2 } else { ion_color }
+  if around < @glow_mark {
+    electron_color
+  } else if around < @ion_mark {
+    shot.tint * 2
+  } else {
+    ion_color
+  }
 }

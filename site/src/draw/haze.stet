@@ -16,7 +16,9 @@ const persistence: F32 = 0.7
 // The mean number of glows in a cell of a neon tube at the usual settings, which counts as 1.
 const usual_glows: F32 = 0.13
 
-pub type Haze { cells: List<F32> }
+// `exposure` is how far the eye has opened. It keeps the bands visible in a dim tube or a dazzling
+// one.
+pub type Haze { cells: List<F32>, exposure: F32 = 1 }
 
 pub fn Haze.new(length: Size) -> Haze {
   Haze { cells: List.filled(length / cell_size * rows, F32(0)) }
@@ -30,11 +32,13 @@ pub fn Haze.step(edit self, glows: [Glow], seconds: F32) {
     row = ((glow.at.y + tube.radius) / cell_size).to_int_clamped(0, rows - 1)
     @cells[column * rows + row] += share / usual_glows
   }
+
+  @exposure = 1.6 / (0.7 + @cells.sum() / F32(@cells.size))
 }
 
 pub fn Haze.mean_of(self, slice: Size) -> F32 {
   count = tube.slice_length / cell_size * rows
-  @cells[slice * count..(slice + 1) * count].sum() / F32(count)
+  @cells[slice * count..(slice + 1) * count].sum() / F32(count) * @exposure
 }
 
 // ## On the GPU
@@ -68,7 +72,7 @@ pub fn Haze.paint(self, texture: Texture) {
       }
     }
 
-    rgb(light.x / weights.x, light.y / weights.y, 0)
+    rgb(light.x / weights.x, light.y / weights.y, 0) * @exposure
   }))
 }
 

@@ -7,9 +7,9 @@ pub const ion_color = rgb(0.95, 0.2, 0.85)
 
 pub table glow_color(filling: Gas) -> Rgb {
   :neon    => rgb(1, 0.078, 0.022)
-  :argon   => rgb(0.26, 0.13, 1)
-  :helium  => rgb(1, 0.42, 0.19)
-  :krypton => rgb(0.32, 0.72, 0.42)
+  :argon   => rgb(0.17, 0.07, 1)
+  :helium  => rgb(1, 0.29, 0.09)
+  :krypton => rgb(0.08, 0.5, 0.2)
 }
 
 // What a shader knows of the picture that it's in. `pixel` is one pixel's width on the wall, and

@@ -14,7 +14,13 @@ pub fn draw(edit pass: RenderPass, shot: Shot, sight: Sight, discharge: Discharg
   (beads, marks) = (sight.atoms(discharge), sight.glass_charges(discharge))
   (ions, glows) = (sight.ions(discharge), sight.glows(discharge))
   add_light(edit pass, shot, beads, 0.45, (offset, _) => atom(offset, shot))
-  add_light(edit pass, shot, marks, 0.5, (offset, sign) => look.charge_mark(offset, sign, 0.22, shot))
+  add_light(
+    edit pass,
+    shot,
+    marks,
+    0.5,
+    (offset, sign) => look.charge_mark(offset, sign, 0.22, shot),
+  )
   add_light(edit pass, shot, ions, 2, (offset, age) => ion(offset, age, shot))
   add_light(edit pass, shot, glows, 3, (offset, age) => glow(offset, age, shot))
   pass.draw_quads(

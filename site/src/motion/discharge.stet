@@ -24,7 +24,7 @@ const widest_scatter: F32 = 0.7
 
 // At the usual voltage, the cathode gives off this many electrons a second into the thickest gas,
 // and the current has room for this many in a slice.
-const usual_emission: F32 = 38
+const usual_emission: F32 = 29
 const usual_room: F32 = 9
 
 // What the electron that's being followed has done.

@@ -1,7 +1,7 @@
 .neon { --glow: #ff5a26; }
 .argon { --glow: #9070ff; }
 .helium { --glow: #ffad78; }
-.krypton { --glow: #99ddad; }
+.krypton { --glow: #62e0a0; }
 
 header {
   position: fixed;

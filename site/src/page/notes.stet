@@ -19,7 +19,9 @@ view Advice() {
   live deeds = state.world.discharge.deeds
 
   if state.glass_left is some(percent) {
-    <p class="task">"Draw one long line on the wall, and let go to light it. Glass left: {percent}%"</p>
+    <p class="task">
+      "Draw one long line on the wall, and let go to light it. Glass left: {percent}%"
+    </p>
   } else if @followed is some(electron) {
     <p class="task">
       "This electron has " <b>{electronvolts(electron.energy)}</b> "."
@@ -28,7 +30,9 @@ view Advice() {
       "and freed {@deeds.electrons_freed.with_noun("electron", "electrons")}."
     </p>
   } else {
-    <p>"The pointer is a magnet, and a click flips it. Drag to move, and scroll or pinch to zoom."</p>
+    <p>
+      "The pointer is a magnet, and a click flips it. Drag to move, and scroll or pinch to zoom."
+    </p>
   }
 }
 
