@@ -13,6 +13,7 @@ pub table Magnification | label: Str {
 const least_span: F32 = 9
 const atoms_span: F32 = 24
 const bands_span: F32 = 60
+const least_sign_span: F32 = 180
 const bending_span: F32 = 520
 const most_span: F32 = 900
 
@@ -82,7 +83,7 @@ pub fn Lens.magnify(edit self, level: Magnification, tube: Tube) {
       // The sign sits a little high and small, to keep clear of the controls.
       whole = whole_sign(tube, @aspect)
       @look_at(point_in(whole, vec2(0.5, 0.55)))
-      @goal_span = min(whole.size.x, whole.size.y) * 1.25
+      @goal_span = max(min(whole.size.x, whole.size.y) * 1.25, least_sign_span)
     }
     :bands => (@goal_span, @mode) = (bands_span, :touring(tube.nearest_to(@goal_center)))
     :atoms => (@goal_span, @mode) = (atoms_span, :touring(tube.nearest_to(@goal_center)))

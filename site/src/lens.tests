@@ -45,3 +45,11 @@ test "the whole sign fits a wide window and a tall one" {
   camera = lens.camera()
   expect corner.joints.all(joint => camera.project(joint.point).xy().max_abs_component() < 0.9)
 }
+
+test "even the shortest tube is seen from afar when the whole sign is asked for" {
+  stub = samples.straight(64)
+  var lens = Lens(stub)
+  lens.resize(2.5)
+  lens.magnify(:sign, stub)
+  expect lens.magnification() == :sign
+}

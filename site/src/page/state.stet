@@ -100,7 +100,10 @@ pub fn lift(event: PointerEvent) {
   if @is_bending { finish_bending() } else if was_click { @world.pole = @world.pole.opposite() }
 }
 
-pub fn cancel(event: PointerEvent) { @pointers.cancel(event) }
+pub fn cancel(event: PointerEvent) {
+  @pointers.cancel(event)
+  if @is_bending { @world.start_sketch() }
+}
 
 pub fn leave() { @world.pointer = none }
 
