@@ -51,6 +51,8 @@ pub type Plasma {
       + @heat
 
 pub fn Plasma.new(gas: Gas, patch_count: Size) -> Plasma {
+  claim result.glows.is_empty() and result.ions.is_empty()
+
   Plasma { gas, glass: List.filled(patch_count, 0) }
 }
 
@@ -75,7 +77,7 @@ pub fn Plasma.balance(self) -> Balance {
 // leave, and the freed one's share of the leftover energy.
 pub data Scatter { heading: Vec2, freed_heading: Vec2, share: Percent }
 
-// An electron strikes the atom that's at `atom`. Nothing else makes a glow or an ion.
+// An electron strikes the atom that's at `atom`.
 pub fn Plasma.strike(edit self, striker: Size, atom: Vec2, scatter: Scatter) -> ignorable Effect {
   require striker < @electrons.size
   spec carried = (old @electrons)[striker].energy
@@ -115,8 +117,15 @@ pub fn Plasma.strike(edit self, striker: Size, atom: Vec2, scatter: Scatter) -> 
   impact.effect
 }
 
+// Every other method claims this, so only a collision can light an atom or ionize it.
+spec fn strikes_nothing(before: Plasma, after: Plasma) -> Bool {
+  after.glows.size <= before.glows.size and after.ions.size <= before.ions.size
+}
+
 // Glows that have lasted their `lifetime` are gone, and their energy has left as light.
 pub fn Plasma.shine(edit self, seconds: F32, lifetime: F32) {
+  claim strikes_nothing(old self, self)
+
   before = @glows.size
   for edit glow in @glows { glow.age += seconds }
   @glows.retain(glow => glow.age < lifetime)
@@ -127,16 +136,24 @@ pub fn Plasma.shine(edit self, seconds: F32, lifetime: F32) {
 
 // Any energy that an electron gains or loses in flight is the field's work.
 pub fn Plasma.move_electron(edit self, index: Size, take moved: Electron) {
+  claim strikes_nothing(old self, self)
+
   @work += moved.energy - @electrons[index].energy
   @electrons[index] = moved
 }
 
-pub fn Plasma.move_ion(edit self, index: Size, take moved: Ion) { @ions[index] = moved }
+pub fn Plasma.move_ion(edit self, index: Size, take moved: Ion) {
+  claim strikes_nothing(old self, self)
+
+  @ions[index] = moved
+}
 
 // ## Surfaces
 
 // An electron is pulled out of a surface and into the gas.
 pub fn Plasma.release(edit self, surface: Surface, take electron: Electron) {
+  claim strikes_nothing(old self, self)
+
   match surface {
     :cathode => @in_by_cathode += 1
     :anode => @out_by_anode -= 1
@@ -149,6 +166,8 @@ pub fn Plasma.release(edit self, surface: Surface, take electron: Electron) {
 
 // An electron lands on a surface and stays. The last electron takes its place in the list.
 pub fn Plasma.absorb(edit self, surface: Surface, index: Size) {
+  claim strikes_nothing(old self, self)
+
   match surface {
     :cathode => @in_by_cathode -= 1
     :anode => @out_by_anode += 1
@@ -161,6 +180,8 @@ pub fn Plasma.absorb(edit self, surface: Surface, index: Size) {
 // An ion takes an electron from a surface, and is a plain atom again. The last ion takes its place
 // in the list.
 pub fn Plasma.neutralize(edit self, surface: Surface, index: Size) {
+  claim strikes_nothing(old self, self)
+
   match surface {
     :cathode => @in_by_cathode += 1
     :anode => @out_by_anode -= 1
@@ -173,6 +194,8 @@ pub fn Plasma.neutralize(edit self, surface: Surface, index: Size) {
 
 // An electron creeps over the glass from one patch to another.
 pub fn Plasma.creep(edit self, from: Size, to: Size) {
+  claim strikes_nothing(old self, self)
+
   @glass[from] += 1
   @glass[to] -= 1
 }
