@@ -89,3 +89,12 @@ test "the lens follows one electron, whose ring is as full as the energy that's 
     expect is_electron(color) == is_filled
   }
 }
+
+test "the controls fit a phone, and no mix of them makes the page panic" {
+  set_time_limit(5m)
+  tab = open_straight_tube()
+  tab.resize(360, 700)
+  expect not tab.overflows_horizontally(css(".controls"))
+  expect tab.bounding_box(css(".controls")).height < 200.0
+  tab.run_random_steps(25)
+}

@@ -29,6 +29,8 @@ view Advice() {
       "It has lit {@deeds.atoms_lit.with_noun("atom", "atoms")}, "
       "and freed {@deeds.electrons_freed.with_noun("electron", "electrons")}."
     </p>
+  } else if state.magnification == :sign {
+    <p>"The pointer is a magnet. Choose Bands, or scroll or pinch, to look inside the tube."</p>
   } else {
     <p>
       "The pointer is a magnet, and a click flips it. Drag to move, and scroll or pinch to zoom."

@@ -51,8 +51,10 @@ test "the wheel zooms in, and the buttons show how far" {
   set_time_limit(5m)
   tab = open_straight_tube()
   expect tab.attribute("Sign", "aria-pressed") == "true"
+  expect tab.has_text(css("header"), "to look inside the tube")
   for _ in 0..20 { tab.scroll_by(large_view(), 0.0, -300.0) }
   expect tab.attribute("Atoms", "aria-pressed") == "true"
+  expect tab.has_text(css("header"), "a click flips it")
 }
 
 fn draw_line(tab: BrowserTab, line: [(F64, F64)]) {
