@@ -1,7 +1,7 @@
 import test_tabs { open_tab, wait }
 import ./viewing {
-  Area, colors_in, is_atom, is_dark, is_electron, is_ion, is_lit_atom, is_neon, is_white,
-  large_view, open_page, small_view, watch,
+  Area, colors_in, is_atom, is_dark, is_electron, is_ion, is_lit_atom, is_neon, is_new_ion,
+  is_white, large_view, open_page, small_view, watch,
 }
 
 with test_tabs
@@ -17,6 +17,8 @@ test "the small view shows the lit cocktail, and a click there moves the lens" {
   expect colors_in(tab, small_view(), stem).count(is_neon) > 10
   expect not colors_in(tab, small_view(), stem).any(is_dark)
   expect is_dark(tab.color_at(small_view(), 20.0, 120.0))
+  lit_wall = tab.color_at(small_view(), 108.0, 128.0)
+  expect lit_wall.r > lit_wall.b + 25
 
   beside_stem = Area { left: 128, top: 128, right: 148, bottom: 128 }
   expect not colors_in(tab, small_view(), beside_stem).any(is_white)
@@ -54,7 +56,18 @@ test "the lens shows each kind of particle inside the tube, and only photons out
   expect not dark_space.any(is_lit_atom)
   band =
     colors_in(tab, large_view(), Area { left: 310, top: 128, right: 430, bottom: 275, spacing: 4 })
-  expect band.any(is_lit_atom) and band.any(is_ion) and band.count(is_neon) > band.size / 4
+  expect band.any(is_lit_atom) and band.any(is_new_ion) and band.count(is_neon) > band.size / 4
+
+  // Trails cover much more of the next dark gap than the electrons alone would.
+  gap = colors_in(tab, large_view(), Area {
+    left: 480,
+    top: 140,
+    right: 620,
+    bottom: 266,
+    spacing: 7,
+  })
+
+  expect gap.count(color => color.b > color.r + 30) > gap.size / 6
 
   glass = colors_in(tab, large_view(), Area { left: 450, top: 286, right: 550, bottom: 287 })
   expect glass.count(is_electron) > 20

@@ -67,3 +67,6 @@ pub fn open_straight_tube() -> BrowserTab {
 pub fn along_straight_tube(tab: BrowserTab) -> List<TestColor> {
   colors_in(tab, small_view(), Area { left: 28, top: 95, right: 208, bottom: 95, spacing: 2 })
 }
+
+// An electron in the haze can pass for an ion, but not for the flash that one is born with.
+pub fn is_new_ion(color: TestColor) -> Bool { is_ion(color) and color.r >= color.b > 230 }

@@ -73,6 +73,8 @@ test "a line that's drawn becomes hot glass, and then the sign" {
   watch(tab, 100ms)
   expect is_neon(tab.color_at(large_view(), 560.0, 404.0))
   expect not is_neon(tab.color_at(large_view(), 343.0, 150.0))
+  flame = tab.color_at(large_view(), 600.0, 380.0)
+  expect flame.r > 150 and flame.b > 150
   expect tab.has_text(css("header"), "Glass left: 80%")
 
   // The small view has an L, with nothing in its middle.
