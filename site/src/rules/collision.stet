@@ -17,7 +17,9 @@ pub fn collide(gas: Gas, energy: Energy, share: Percent) -> Impact {
   claim (result.effect == :glow) == (gas.glow_energy <= energy < gas.ion_energy)
   claim if result.effect == :ionize { result.absorbed == gas.ion_energy }
   claim if result.effect == :glow { result.absorbed == gas.glow_energy }
-  claim if result.effect != :ionize { result.passed_on == 0 }
+  claim if result.effect == :bounce { result.absorbed == energy / bounce_loss }
+  claim result.passed_on
+    == (if result.effect == :ionize { (energy - gas.ion_energy) * share / 100 } else { 0 })
 
   // Whatever the thresholds are, a collision never makes energy or loses it.
   claim result.kept + result.absorbed + result.passed_on == energy

@@ -51,7 +51,11 @@ pub type Plasma {
       + @heat
 
 pub fn Plasma.new(gas: Gas, patch_count: Size) -> Plasma {
-  claim result.glows.is_empty() and result.ions.is_empty()
+  claim result.gas == gas and result.glass.size == patch_count
+  claim result.electrons.is_empty() and result.glows.is_empty() and result.ions.is_empty()
+  claim every charge in result.glass { charge == 0 }
+  claim result.in_by_cathode == 0 and result.out_by_anode == 0
+  claim result.work == 0 and result.light == 0 and result.heat == 0
 
   Plasma { gas, glass: List.filled(patch_count, 0) }
 }
@@ -62,6 +66,9 @@ pub fn Plasma.new(gas: Gas, patch_count: Size) -> Plasma {
 pub data Balance { gas: Int, glass: Int, wires: Int }
 
 pub fn Plasma.balance(self) -> Balance {
+  claim result.gas == @ions.size - @electrons.size
+  claim result.glass == @glass.sum()
+  claim result.wires == @in_by_cathode - @out_by_anode
   claim result.gas + result.glass + result.wires == 0
 
   Balance {
@@ -84,6 +91,7 @@ pub fn Plasma.strike(edit self, striker: Size, atom: Vec2, scatter: Scatter) -> 
   spec lights = old @gas.glow_energy <= carried < old @gas.ion_energy
   spec ionizes = carried >= old @gas.ion_energy
 
+  claim (result == :glow) == lights and (result == :ionize) == ionizes
   claim @glows.size == old @glows.size + (if lights { 1 } else { 0 })
   claim @ions.size == old @ions.size + (if ionizes { 1 } else { 0 })
   claim @electrons.size == old @electrons.size + (if ionizes { 1 } else { 0 })
@@ -92,10 +100,15 @@ pub fn Plasma.strike(edit self, striker: Size, atom: Vec2, scatter: Scatter) -> 
     @electrons[striker].energy + @electrons[@electrons.size - 1].energy == carried - @gas.ion_energy
   }
 
+  // It's the struck atom that glows, or that loses the electron.
+  claim if lights { identical(@glows[@glows.size - 1].at, atom) }
+  claim if ionizes { identical(@ions[@ions.size - 1].at, atom) }
+  claim if ionizes { identical(@electrons[@electrons.size - 1].at, atom) }
+
   // The striker never gains by it, and neither the supply nor a bystander pays for it.
-  claim @electrons[striker].energy <= carried and @work == old @work
+  claim @electrons[striker].energy <= carried and @work == old @work and @light == old @light
   claim every other in 0..old @electrons.size {
-    other == striker or @electrons[other].energy == (old @electrons)[other].energy
+    other == striker or identical(@electrons[other], (old @electrons)[other])
   }
 
   impact = collision.collide(@gas, @electrons[striker].energy, scatter.share)
