@@ -49,6 +49,30 @@ pub type Plasma {
       + @ions.size * @gas.ion_energy
       + @light
       + @heat
+  // Light and heat that have left never come back, and the gas and the glass stay the same ones.
+  claim every method {
+    @light >= old @light
+      and @heat >= old @heat
+      and @gas == old @gas
+      and @glass.size == old @glass.size
+  }
+  // Only a collision can light an atom or ionize it.
+  claim every method except [strike] {
+    @glows.size <= old @glows.size and @ions.size <= old @ions.size and @lit() == old @lit()
+  }
+  // Energy only comes in with an electron that's moved or released.
+  claim every method except [move_electron, release] { @work == old @work }
+
+// All the energy that has gone into lighting atoms, whether or not they still glow.
+pub spec fn Plasma.lit(self) -> Int { @glows.size * @gas.glow_energy + @light }
+
+// Says that every electron is as it was, but for the one at `index` and any that's come or gone at
+// the end of the list.
+pub spec fn spares_other_electrons(before: Plasma, after: Plasma, index: Int) -> Bool {
+  every other in 0..min(before.electrons.size, after.electrons.size) {
+    other == index or identical(after.electrons[other], before.electrons[other])
+  }
+}
 
 pub fn Plasma.new(gas: Gas, patch_count: Size) -> Plasma {
   claim result.gas == gas and result.glass.size == patch_count
@@ -107,9 +131,7 @@ pub fn Plasma.strike(edit self, striker: Size, atom: Vec2, scatter: Scatter) -> 
 
   // The striker never gains by it, and neither the supply nor a bystander pays for it.
   claim @electrons[striker].energy <= carried and @work == old @work and @light == old @light
-  claim every other in 0..old @electrons.size {
-    other == striker or identical(@electrons[other], (old @electrons)[other])
-  }
+  claim spares_other_electrons(old self, self, striker) and gives(old self, self, none, 0)
 
   impact = collision.collide(@gas, @electrons[striker].energy, scatter.share)
   @electrons[striker].energy = impact.kept
@@ -130,14 +152,9 @@ pub fn Plasma.strike(edit self, striker: Size, atom: Vec2, scatter: Scatter) -> 
   impact.effect
 }
 
-// Every other method claims this, so only a collision can light an atom or ionize it.
-spec fn strikes_nothing(before: Plasma, after: Plasma) -> Bool {
-  after.glows.size <= before.glows.size and after.ions.size <= before.ions.size
-}
-
 // Glows that have lasted their `lifetime` are gone, and their energy has left as light.
 pub fn Plasma.shine(edit self, seconds: F32, lifetime: F32) {
-  claim strikes_nothing(old self, self)
+  claim identical(self, Plasma { ..old self, glows: @glows, light: @light })
 
   before = @glows.size
   for edit glow in @glows { glow.age += seconds }
@@ -149,23 +166,39 @@ pub fn Plasma.shine(edit self, seconds: F32, lifetime: F32) {
 
 // Any energy that an electron gains or loses in flight is the field's work.
 pub fn Plasma.move_electron(edit self, index: Size, take moved: Electron) {
-  claim strikes_nothing(old self, self)
+  require index < @electrons.size
+  claim identical(self, Plasma { ..old self, electrons: @electrons, work: @work })
+  claim @electrons.size == old @electrons.size and identical(@electrons[index], moved)
+  claim spares_other_electrons(old self, self, index)
+  claim @work == old @work + moved.energy - (old @electrons)[index].energy
 
   @work += moved.energy - @electrons[index].energy
   @electrons[index] = moved
 }
 
 pub fn Plasma.move_ion(edit self, index: Size, take moved: Ion) {
-  claim strikes_nothing(old self, self)
+  claim identical(self, Plasma { ..old self, ions: @ions })
 
   @ions[index] = moved
 }
 
 // ## Surfaces
 
+// Says that a surface has given the gas this many electrons, and that no other surface has given or
+// taken any.
+pub spec fn gives(before: Plasma, after: Plasma, surface: Surface?, count: Int) -> Bool {
+  after.in_by_cathode == before.in_by_cathode + (if surface == :cathode { count } else { 0 })
+    and after.out_by_anode == before.out_by_anode - (if surface == :anode { count } else { 0 })
+    and after.glass.size == before.glass.size
+    and every patch, charge in before.glass {
+      after.glass[patch] == charge + (if surface == :glass(patch) { count } else { 0 })
+    }
+}
+
 // An electron is pulled out of a surface and into the gas.
 pub fn Plasma.release(edit self, surface: Surface, take electron: Electron) {
-  claim strikes_nothing(old self, self)
+  claim gives(old self, self, surface, 1)
+  claim identical(@electrons, old @electrons + [electron])
 
   match surface {
     :cathode => @in_by_cathode += 1
@@ -179,7 +212,10 @@ pub fn Plasma.release(edit self, surface: Surface, take electron: Electron) {
 
 // An electron lands on a surface and stays. The last electron takes its place in the list.
 pub fn Plasma.absorb(edit self, surface: Surface, index: Size) {
-  claim strikes_nothing(old self, self)
+  require index < @electrons.size
+  claim gives(old self, self, surface, -1)
+  claim @heat == old @heat + (old @electrons)[index].energy
+  claim spares_other_electrons(old self, self, index)
 
   match surface {
     :cathode => @in_by_cathode -= 1
@@ -193,7 +229,8 @@ pub fn Plasma.absorb(edit self, surface: Surface, index: Size) {
 // An ion takes an electron from a surface, and is a plain atom again. The last ion takes its place
 // in the list.
 pub fn Plasma.neutralize(edit self, surface: Surface, index: Size) {
-  claim strikes_nothing(old self, self)
+  claim gives(old self, self, surface, 1)
+  claim identical(@electrons, old @electrons)
 
   match surface {
     :cathode => @in_by_cathode += 1
@@ -207,7 +244,7 @@ pub fn Plasma.neutralize(edit self, surface: Surface, index: Size) {
 
 // An electron creeps over the glass from one patch to another.
 pub fn Plasma.creep(edit self, from: Size, to: Size) {
-  claim strikes_nothing(old self, self)
+  claim identical(self, Plasma { ..old self, glass: @glass })
 
   @glass[from] += 1
   @glass[to] -= 1

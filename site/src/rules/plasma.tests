@@ -40,3 +40,17 @@ test "charge is followed from one wire, through the gas and the glass, to the ot
   expect (plasma.in_by_cathode, plasma.out_by_anode) == (1, 1)
   expect plasma.heat == 25_600_000
 }
+
+test "an electron that falls back on the cathode goes out by the wire that it came in by" {
+  var plasma = neon_with_electron(0)
+  plasma.absorb(:cathode, 0)
+  expect (plasma.in_by_cathode, plasma.out_by_anode) == (0, 0)
+}
+
+test "an ion takes its electron from the wire that it lands on" {
+  (surface, wires) = each((Surface.cathode, (2, 0)), (Surface.anode, (1, -1)))
+  var plasma = neon_with_electron(21_600_000)
+  plasma.strike(0, atom, scatter)
+  plasma.neutralize(surface, 0)
+  expect (plasma.in_by_cathode, plasma.out_by_anode) == wires
+}
