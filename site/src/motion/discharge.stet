@@ -3,9 +3,10 @@ import math { tau }
 import random
 import shading { Vec2, direction, sqrt, vec2 }
 import ../rules/gas { Gas }
-import ../rules/plasma { Electron, Plasma, Scatter }
+import ../rules/plasma { Electron, Plasma, Scatter, spares_other_electrons, strikes_nothing }
 import ../tube/tube { Tube }
 import ./atoms { Atoms }
+import ./audit { arrival, pays }
 import ./dials { Dials }
 import ./field { Field }
 import ./flight
@@ -112,7 +113,20 @@ fn Discharge.emit(edit self, amount: F32) {
   }
 }
 
+// One electron's whole turn: it flies, and may then strike an atom, rebound or land.
 fn Discharge.move_electron(edit self, index: Size, room: F32, magnet: Magnet?, seconds: F32) {
+  require index < @plasma.electrons.size
+  spec before = old @plasma
+  spec arrived = arrival(before.electrons[index], old @tube, old @field, seconds)
+
+  claim spares_other_electrons(before, @plasma, index)
+  claim if @plasma.electrons.size == before.electrons.size - 1 {
+    strikes_nothing(before, @plasma) and @plasma.work == before.work
+  } else {
+    pays(before, @plasma, index, arrived.energy)
+      and @plasma.work == before.work + arrived.energy - before.electrons[index].energy
+  }
+
   slice = @tube.slice_at(@plasma.electrons[index].at.x)
   here = @field.slices[slice]
   var moved = flight.fly(@plasma.electrons[index], @tube, here.push, seconds)

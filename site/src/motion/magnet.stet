@@ -27,7 +27,7 @@ pub fn Magnet.strength_at(self, point: Vec2) -> F32 {
 // Turns an electron that's at `point` on the wall. A north pole's field runs into the wall, which
 // turns an electron clockwise.
 pub fn Magnet.deflect(self, electron: Electron, point: Vec2, seconds: F32) -> Electron {
-  claim result.energy == electron.energy
+  claim identical(result, Electron { ..electron, heading: result.heading })
 
   sense: F32 = if @pole == :north { 1 } else { -1 }
   turn = (sense - lean * electron.heading.y) * strongest_turn * @strength_at(point) * seconds

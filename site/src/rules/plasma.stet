@@ -57,14 +57,19 @@ pub type Plasma {
       and @glass.size == old @glass.size
   }
   // Only a collision can light an atom or ionize it.
-  claim every method except [strike] {
-    @glows.size <= old @glows.size and @ions.size <= old @ions.size and @lit() == old @lit()
-  }
+  claim every method except [strike] { strikes_nothing(old self, self) }
   // Energy only comes in with an electron that's moved or released.
   claim every method except [move_electron, release] { @work == old @work }
 
 // All the energy that has gone into lighting atoms, whether or not they still glow.
 pub spec fn Plasma.lit(self) -> Int { @glows.size * @gas.glow_energy + @light }
+
+// Says that no atom has been lit or ionized.
+pub spec fn strikes_nothing(before: Plasma, after: Plasma) -> Bool {
+  after.glows.size <= before.glows.size
+    and after.lit() == before.lit()
+    and after.ions.size <= before.ions.size
+}
 
 // Says that every electron is as it was, but for the one at `index` and any that's come or gone at
 // the end of the list.
