@@ -1,13 +1,36 @@
 // The words that discharge.stet's claims are written in. Nothing here is built into the page.
-import ../rules/plasma { Electron, Plasma }
+import ../rules/gas
+import ../rules/plasma { Electron, Plasma, strikes_nothing }
 import ../tube/tube { Tube }
 import ./field { Field }
 import ./flight
+import ./walls
 
-// An electron at the end of a step's flight, before it has met an atom or a surface.
-pub spec fn arrival(electron: Electron, shape: Tube, field: Field, seconds: F32) -> Electron {
-  push = field.slices.get(shape.slice_at(electron.at.x))?.push else 0
-  flight.fly(electron, shape, push, seconds)
+// Where the electrons fly in one step, and for how long.
+pub spec data Course { shape: Tube, field: Field, seconds: F32 }
+
+// An electron at the end of its flight, before it has met an atom or a surface.
+pub spec fn Course.arrival(self, electron: Electron) -> Electron {
+  push = @field.slices.get(@shape.slice_at(electron.at.x))?.push else 0
+  flight.fly(electron, @shape, push, @seconds)
+}
+
+// The most energy that one flight each can give these electrons. One that lands isn't credited with
+// its last stretch, or charged for it.
+pub spec fn Course.most_work(self, fliers: [Electron]) -> Int {
+  fliers.sum(flier => {
+    gain = @arrival(flier).energy - flier.energy
+    if walls.surface_at(@shape, @arrival(flier).at) is none { gain } else { max(gain, 0) }
+  })
+}
+
+// Says that for each atom that was lit or ionized, one of these electrons arrived with the energy
+// for it.
+pub spec fn Course.has_strikers(self, before: Plasma, after: Plasma, fliers: [Electron]) -> Bool {
+  (glow, ion) = (before.gas.glow_energy, before.gas.ion_energy)
+  most_lit = fliers.sum(flier => if glow <= @arrival(flier).energy < ion { glow } else { 0 })
+  most_ionized = fliers.count(flier => @arrival(flier).energy >= ion)
+  after.lit() <= before.lit() + most_lit and after.ions.size <= before.ions.size + most_ionized
 }
 
 // Says that the electron at `index`, which `carried` this much energy, has paid in full for any
@@ -26,4 +49,15 @@ pub spec fn pays(before: Plasma, after: Plasma, index: Int, carried: Int) -> Boo
 
   if ionized != 0 or freed != 0 { return false }
   if lit == 0 { kept <= carried } else { lit == before.gas.glow_energy and kept == carried - lit }
+}
+
+// Says that the electrons are as they were, but for new ones that have an electronvolt at most, and
+// that those brought the only new energy.
+pub spec fn only_seeds(before: Plasma, after: Plasma) -> Bool {
+  count = before.electrons.size
+  count <= after.electrons.size
+    and identical(after.electrons[..count], before.electrons)
+    and after.electrons[count..].all(seed => seed.energy <= gas.electronvolt)
+    and after.work == before.work + after.electrons[count..].sum(seed => seed.energy)
+    and strikes_nothing(before, after)
 }

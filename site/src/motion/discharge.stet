@@ -6,7 +6,7 @@ import ../rules/gas { Gas }
 import ../rules/plasma { Electron, Plasma, Scatter, spares_other_electrons, strikes_nothing }
 import ../tube/tube { Tube }
 import ./atoms { Atoms }
-import ./audit { arrival, pays }
+import ./audit { Course, only_seeds, pays }
 import ./dials { Dials }
 import ./field { Field }
 import ./flight
@@ -31,6 +31,7 @@ const usual_room: F32 = 9
 // What the electron that's being followed has done.
 pub data Deeds { atoms_lit: Int = 0, electrons_freed: Int = 0 }
 
+// `released` has the electrons that the cathode and the spark gave off in the latest step.
 pub type Discharge {
   pub readonly tube: Tube,
   pub readonly plasma: Plasma,
@@ -40,6 +41,17 @@ pub type Discharge {
   rng: random.Rng,
   was_on: Bool = false,
   emission_due: F32 = 0,
+  released: ProofOnly<List<Electron>> = proof_only([]),
+}
+  // Nothing takes energy back from the light or the heat.
+  claim every method {
+    @plasma.light >= old @plasma.light
+      and @plasma.heat >= old @plasma.heat
+      and @plasma.gas == old @plasma.gas
+  }
+
+spec fn Discharge.course(self, seconds: F32) -> Course {
+  Course { shape: @tube, field: @field, seconds }
 }
 
 pub fn Discharge.new(take shape: Tube, filling: Gas, seed: Int) -> Discharge {
@@ -79,6 +91,17 @@ pub fn Discharge.follow_one_near(edit self, point: Vec2) {
 
 // A step should be at most a sixtieth of a second, or fast electrons jump over atoms.
 pub fn Discharge.step(edit self, dials: Dials, seconds: F32, magnet: Magnet? = none) {
+  spec before = old @plasma
+
+  // All the energy that a step adds is the field's push on each electron, once, and the little that
+  // a new electron starts with. So there's none to pay a striker back.
+  claim every electron in @released { electron.energy <= gas.electronvolt }
+  claim @plasma.work
+    <= before.work
+      + @released.sum(electron => electron.energy)
+      + @course(seconds).most_work(before.electrons + @released)
+  claim @course(seconds).has_strikers(before, @plasma, before.electrons + @released)
+
   if dials.is_on and not @was_on { @spark() }
   @was_on = dials.is_on
 
@@ -86,18 +109,21 @@ pub fn Discharge.step(edit self, dials: Dials, seconds: F32, magnet: Magnet? = n
   @field.step(@plasma, @tube, dials.mean_field(@plasma.gas), seconds)
   @plasma.shine(seconds, glow_seconds)
   @emit(usual_emission * dials.drive() / sqrt(dials.density()) * seconds)
+  @released = proof_only(@plasma.electrons[before.electrons.size..])
+  prove identical(@plasma.electrons, before.electrons + @released)
 
-  // Going backward, a particle that's added or removed doesn't disturb those that are still to
-  // move.
-  room = usual_room * sqrt(dials.drive())
-  for index in reverse 0..@plasma.electrons.size { @move_electron(index, room, magnet, seconds) }
-  for index in reverse 0..@plasma.ions.size { @move_ion(index, dials.density(), seconds) }
+  @move_electrons(usual_room * sqrt(dials.drive()), magnet, seconds)
+  @move_ions(dials.density(), seconds)
   walls.leak(edit @plasma, edit @rng, seconds)
 }
 
 // The jolt of switching on pulls a few electrons off the glass, and the rest multiply from those.
 fn Discharge.spark(edit self) {
+  claim only_seeds(old @plasma, @plasma)
+
   for patch in 0..@plasma.glass.size {
+    invariant only_seeds(old @plasma, @plasma)
+
     at = walls.place_on(patch, F32(@rng.float()))
     inward = vec2(0, -at.y.sign())
     @plasma.release(:glass(patch), Electron { at, heading: inward, energy: gas.electronvolt })
@@ -105,11 +131,35 @@ fn Discharge.spark(edit self) {
 }
 
 fn Discharge.emit(edit self, amount: F32) {
+  claim only_seeds(old @plasma, @plasma)
+
   @emission_due += amount
   while @emission_due >= 1 {
+    invariant only_seeds(old @plasma, @plasma)
+
     @emission_due -= 1
     at = vec2(0, @either_way(tube.radius * 0.75))
     @plasma.release(:cathode, Electron { at, heading: vec2(1, 0), energy: gas.electronvolt / 10 })
+  }
+}
+
+// Going backward, a particle that's added or removed doesn't disturb those that are still to move.
+fn Discharge.move_electrons(edit self, room: F32, magnet: Magnet?, seconds: F32) {
+  spec before = old @plasma
+  spec course = old @course(seconds)
+  claim @plasma.work <= before.work + course.most_work(before.electrons)
+  claim course.has_strikers(before, @plasma, before.electrons)
+
+  for index in reverse 0..@plasma.electrons.size {
+    invariant index <= @plasma.electrons.size and @plasma.gas == before.gas
+    invariant every waiting in 0..index {
+      identical(@plasma.electrons[waiting], before.electrons[waiting])
+    }
+
+    invariant @plasma.work <= before.work + course.most_work(before.electrons[index..])
+    invariant course.has_strikers(before, @plasma, before.electrons[index..])
+
+    @move_electron(index, room, magnet, seconds)
   }
 }
 
@@ -117,7 +167,7 @@ fn Discharge.emit(edit self, amount: F32) {
 fn Discharge.move_electron(edit self, index: Size, room: F32, magnet: Magnet?, seconds: F32) {
   require index < @plasma.electrons.size
   spec before = old @plasma
-  spec arrived = arrival(before.electrons[index], old @tube, old @field, seconds)
+  spec arrived = (old @course(seconds)).arrival(before.electrons[index])
 
   claim spares_other_electrons(before, @plasma, index)
   claim if @plasma.electrons.size == before.electrons.size - 1 {
@@ -176,6 +226,10 @@ fn Discharge.strike(edit self, index: Size, square: Size, atom: Vec2) {
       @deeds.electrons_freed += credit
     }
   }
+}
+
+fn Discharge.move_ions(edit self, density: F32, seconds: F32) {
+  for index in reverse 0..@plasma.ions.size { @move_ion(index, density, seconds) }
 }
 
 fn Discharge.move_ion(edit self, index: Size, density: F32, seconds: F32) {
