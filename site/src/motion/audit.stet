@@ -1,18 +1,25 @@
 // The words that discharge.stet's claims are written in. Nothing here is built into the page.
 import ../rules/gas
-import ../rules/plasma { Electron, Plasma, strikes_nothing }
+import ../rules/plasma { Electron, Ion, Plasma, strikes_nothing }
 import ../tube/tube { Tube }
-import ./field { Field }
+import ./field { Conditions, Field }
 import ./flight
 import ./walls
 
 // Where the electrons fly in one step, and for how long.
 pub spec data Course { shape: Tube, field: Field, seconds: F32 }
 
+spec fn Course.conditions_at(self, along: F32) -> Conditions {
+  @field.slices.get(@shape.slice_at(along)) else Conditions {}
+}
+
 // An electron at the end of its flight, before it has met an atom or a surface.
 pub spec fn Course.arrival(self, electron: Electron) -> Electron {
-  push = @field.slices.get(@shape.slice_at(electron.at.x))?.push else 0
-  flight.fly(electron, @shape, push, @seconds)
+  flight.fly(electron, @shape, @conditions_at(electron.at.x).push, @seconds)
+}
+
+pub spec fn Course.drifted(self, ion: Ion, density: F32) -> Ion {
+  flight.drift(ion, @conditions_at(ion.at.x), density, @seconds)
 }
 
 // The most energy that one flight each can give these electrons. One that lands isn't credited with

@@ -3,7 +3,7 @@ import math { tau }
 import random
 import shading { Vec2, direction, sqrt, vec2 }
 import ../rules/gas { Gas }
-import ../rules/plasma { Electron, Plasma, Scatter, spares_other_electrons, strikes_nothing }
+import ../rules/plasma { Electron, Plasma, Scatter, gives, spares_other_electrons, strikes_nothing }
 import ../tube/tube { Tube }
 import ./atoms { Atoms }
 import ./audit { Course, only_seeds, pays }
@@ -120,9 +120,14 @@ pub fn Discharge.step(edit self, dials: Dials, seconds: F32, magnet: Magnet? = n
 // The jolt of switching on pulls a few electrons off the glass, and the rest multiply from those.
 fn Discharge.spark(edit self) {
   claim only_seeds(old @plasma, @plasma)
+  claim every patch, charge in old @plasma.glass { @plasma.glass[patch] == charge + 1 }
+  claim @plasma.electrons.size == old @plasma.electrons.size + @plasma.glass.size
 
   for patch in 0..@plasma.glass.size {
-    invariant only_seeds(old @plasma, @plasma)
+    invariant only_seeds(old @plasma, @plasma) and @plasma.glass.size == old @plasma.glass.size
+    invariant every other, charge in old @plasma.glass {
+      @plasma.glass[other] == charge + (if other < patch { 1 } else { 0 })
+    }
 
     at = walls.place_on(patch, F32(@rng.float()))
     inward = vec2(0, -at.y.sign())
@@ -132,6 +137,7 @@ fn Discharge.spark(edit self) {
 
 fn Discharge.emit(edit self, amount: F32) {
   claim only_seeds(old @plasma, @plasma)
+  claim gives(old @plasma, @plasma, :cathode, @plasma.electrons.size - old @plasma.electrons.size)
 
   @emission_due += amount
   while @emission_due >= 1 {
@@ -168,7 +174,16 @@ fn Discharge.move_electron(edit self, index: Size, room: F32, magnet: Magnet?, s
   require index < @plasma.electrons.size
   spec before = old @plasma
   spec arrived = (old @course(seconds)).arrival(before.electrons[index])
+  spec reached = walls.surface_at(old @tube, arrived.at)
 
+  // It only leaves the gas by the surface that it has reached, and an electrode always takes it.
+  claim if @plasma.electrons.size == before.electrons.size - 1 {
+    reached is not none and gives(before, @plasma, reached, -1)
+  } else {
+    reached != :cathode and reached != :anode and gives(before, @plasma, none, 0)
+  }
+
+  // Its flight is the only source of energy, and it pays for its own strike.
   claim spares_other_electrons(before, @plasma, index)
   claim if @plasma.electrons.size == before.electrons.size - 1 {
     strikes_nothing(before, @plasma) and @plasma.work == before.work
@@ -233,6 +248,15 @@ fn Discharge.move_ions(edit self, density: F32, seconds: F32) {
 }
 
 fn Discharge.move_ion(edit self, index: Size, density: F32, seconds: F32) {
+  require index < @plasma.ions.size
+  spec before = old @plasma
+  spec reached =
+    walls.surface_at(old @tube, (old @course(seconds)).drifted(before.ions[index], density).at)
+
+  // It takes one electron from any surface that it has reached, and is then no longer an ion.
+  claim gives(before, @plasma, reached, 1)
+  claim @plasma.ions.size == before.ions.size - (if reached is none { 0 } else { 1 })
+
   ion = @plasma.ions[index]
   moved = flight.drift(ion, @field.slices[@tube.slice_at(ion.at.x)], density, seconds)
   match walls.surface_at(@tube, moved.at) {

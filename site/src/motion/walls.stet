@@ -21,6 +21,16 @@ pub fn place_on(patch: Size, fraction: F32) -> Vec2 {
 
 // The surface that something at this place has run into, if any.
 pub fn surface_at(shape: Tube, place: Vec2) -> Surface? {
+  spec length = F32(shape.length())
+  claim (result == :cathode) == (place.x < 0)
+  claim (result == :anode) == (place.x > length)
+  claim if 0 <= place.x <= length { (result is none) == (-tube.radius <= place.y <= tube.radius) }
+  claim if result is some(:glass(patch)) {
+    patch < patch_count(shape)
+      and patch / 2 == shape.slice_at(place.x)
+      and (patch % 2 == 0) == (place.y < 0)
+  }
+
   if place.x < 0 { return :cathode }
   if place.x > F32(shape.length()) { return :anode }
   if place.y.abs() <= tube.radius { return none }
@@ -44,6 +54,9 @@ pub fn rebound(electron: Electron) -> Electron {
 // Charge slowly evens out, both along the glass and round it to the other side. Otherwise it would
 // pile up on bends, where the electrons are all flung to the outside.
 pub fn leak(edit plasma: Plasma, edit rng: random.Rng, seconds: F32) {
+  claim plasma.in_by_cathode == old plasma.in_by_cathode
+    and plasma.out_by_anode == old plasma.out_by_anode
+
   for patch in 1..plasma.glass.size {
     if patch % 2 == 1 {
       leak_between(edit plasma, edit rng, patch, patch - 1, seconds)
