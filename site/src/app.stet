@@ -4,10 +4,26 @@ import gpu
 import graphics
 import widgets/toasts
 import ./draw/painter { Painter }
+import ./motion/discharge { Discharge }
+import ./motion/walls
 import ./page/controls
 import ./page/notes
 import ./page/state
+import ./rules/plasma { Plasma }
 import ./world { step_seconds }
+
+// Charge and energy only change hands inside the functions whose claims account for them. These
+// cover the whole page, including any code that's added later.
+claim never uses Plasma.move_electron except [Discharge.move_electron, Discharge.follow_one_near]
+claim never uses Plasma.strike except [Discharge.move_electron]
+claim never uses Plasma.absorb except [Discharge.move_electron]
+claim never uses Plasma.release except [Discharge.spark, Discharge.emit]
+claim never uses Plasma.neutralize except [Discharge.move_ion]
+claim never uses Plasma.creep except [walls.leak]
+
+// Between steps, no electron flies or is released.
+claim never uses Discharge.move_electron except [Discharge.step]
+claim never uses Plasma.release except [Discharge.step]
 
 var large_view: HTMLCanvasElement? = none
 var small_view: HTMLCanvasElement? = none

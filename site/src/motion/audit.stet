@@ -68,3 +68,12 @@ pub spec fn only_seeds(before: Plasma, after: Plasma) -> Bool {
     and after.work == before.work + after.electrons[count..].sum(seed => seed.energy)
     and strikes_nothing(before, after)
 }
+
+// Says that no electron has changed, except in whether it's followed.
+pub spec fn only_marks(before: Plasma, after: Plasma) -> Bool {
+  after.work == before.work
+    and after.electrons.size == before.electrons.size
+    and every index, electron in after.electrons {
+      identical(electron, Electron { ..before.electrons[index], is_followed: electron.is_followed })
+    }
+}

@@ -6,7 +6,7 @@ import ../rules/gas { Gas }
 import ../rules/plasma { Electron, Plasma, Scatter, gives, spares_other_electrons, strikes_nothing }
 import ../tube/tube { Tube }
 import ./atoms { Atoms }
-import ./audit { Course, only_seeds, pays }
+import ./audit { Course, only_marks, only_seeds, pays }
 import ./dials { Dials }
 import ./field { Field }
 import ./flight
@@ -72,6 +72,8 @@ pub fn Discharge.followed(self) -> Electron? {
 // Follows an electron near a point on the wall, in place of any other. It favors one that has half
 // of the energy for a glow, since a slow one may idle in the dark for a long time.
 pub fn Discharge.follow_one_near(edit self, point: Vec2) {
+  claim only_marks(old @plasma, @plasma)
+
   place = vec2(@tube.nearest_to(point), 0)
   halfway = gas.in_electronvolts(@plasma.gas.glow_energy) / 2
   misfits = @plasma.electrons.map(electron => {
@@ -80,6 +82,8 @@ pub fn Discharge.follow_one_near(edit self, point: Vec2) {
 
   best = misfits.find(misfits.min() else return)
   for index in 0..misfits.size {
+    invariant only_marks(old @plasma, @plasma)
+
     @plasma.move_electron(index, Electron {
       ..@plasma.electrons[index],
       is_followed: index == best,

@@ -60,6 +60,11 @@ pub type Plasma {
   claim every method except [strike] { strikes_nothing(old self, self) }
   // Energy only comes in with an electron that's moved or released.
   claim every method except [move_electron, release] { @work == old @work }
+  // A method that changes an electron or a surface has to be listed here, and in app.stet's claims.
+  claim every method except [strike, move_electron, release, absorb] {
+    identical(@electrons, old @electrons)
+  }
+  claim every method except [release, absorb, neutralize, creep] { gives(old self, self, none, 0) }
 
 // All the energy that has gone into lighting atoms, whether or not they still glow.
 pub spec fn Plasma.lit(self) -> Int { @glows.size * @gas.glow_energy + @light }
@@ -136,7 +141,7 @@ pub fn Plasma.strike(edit self, striker: Size, atom: Vec2, scatter: Scatter) -> 
 
   // The striker never gains by it, and neither the supply nor a bystander pays for it.
   claim @electrons[striker].energy <= carried and @work == old @work and @light == old @light
-  claim spares_other_electrons(old self, self, striker) and gives(old self, self, none, 0)
+  claim spares_other_electrons(old self, self, striker)
 
   impact = collision.collide(@gas, @electrons[striker].energy, scatter.share)
   @electrons[striker].energy = impact.kept
@@ -235,7 +240,6 @@ pub fn Plasma.absorb(edit self, surface: Surface, index: Size) {
 // in the list.
 pub fn Plasma.neutralize(edit self, surface: Surface, index: Size) {
   claim gives(old self, self, surface, 1)
-  claim identical(@electrons, old @electrons)
 
   match surface {
     :cathode => @in_by_cathode += 1
