@@ -76,6 +76,7 @@ test "at the ends of the dials, nothing escapes or multiplies without limit" {
   expect plasma.ions.size < 30 * hairpin.slice_count()
   expect plasma.electrons.all(electron => walls.surface_at(hairpin, electron.at) is none)
   expect plasma.ions.all(ion => walls.surface_at(hairpin, ion.at) is none)
+  expect discharge.field.slices.all(slice => slice.push.abs() < flight.strongest_push)
 }
 
 // How far the glow in the middle of the tube is to one side, on average.

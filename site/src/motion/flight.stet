@@ -9,20 +9,35 @@ import ./field { Conditions }
 // eye, which a real one is not.
 const speed_squared_per_volt: F32 = 80
 
+// The claim about a flight covers any field up to this. The dials reach only about half of it.
+pub const strongest_push: F32 = 10
+
 pub fn speed(electron: Electron) -> F32 {
   sqrt(gas.in_electronvolts(electron.energy) * speed_squared_per_volt)
 }
 
 // Where an electron is after a short time, while the field pushes it along the tube.
-pub fn fly(electron: Electron, tube: Tube, push: F32, seconds: F32) -> Electron {
+pub fn fly(electron: Electron, shape: Tube, push: F32, seconds: F32) -> Electron {
+  spec stays_between_ends = 0 <= electron.at.x <= tube.longest and 0 <= result.at.x <= tube.longest
+
+  // It gains the volts that it falls through, to within 0.01 eV, and nothing without a field.
+  claim if stays_between_ends and push.abs() <= strongest_push {
+    fall = F64(push) * (F64(result.at.x) - F64(electron.at.x)) * gas.electronvolt
+    gain = F64(result.energy - electron.energy)
+    (gain <= fall + 10_000.0 or result.energy == 0)
+      and (gain >= fall - 10_000.0 or result.energy == gas.most_energy)
+  }
+
+  claim if push == 0 { result.energy <= electron.energy }
+
   before = electron.heading * speed(electron)
   after = before + vec2(push * speed_squared_per_volt / 2 * seconds, 0)
   travel = (before + after) * (seconds / 2)
 
   // The inside of a bend is the shorter way round. The tube turns and the electron doesn't, so
   // seen from the tube it swings toward the outer wall.
-  along = travel.x / (1 - tube.joint_at(electron.at.x).curvature * electron.at.y)
-  turn = tube.forward_at(electron.at.x).cross(tube.forward_at(electron.at.x + along))
+  along = travel.x / (1 - shape.joint_at(electron.at.x).curvature * electron.at.y)
+  turn = shape.forward_at(electron.at.x).cross(shape.forward_at(electron.at.x + along))
   heading = (after.normalize() else electron.heading).rotate(direction(-turn))
   gained = (push * along * gas.electronvolt).to_int_clamped(-gas.most_energy, gas.most_energy)
   Electron {
