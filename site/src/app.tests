@@ -1,7 +1,7 @@
 import test_tabs { open_tab, wait }
 import ./viewing {
   Area, colors_in, is_atom, is_dark, is_electron, is_ion, is_lit_atom, is_neon, is_new_ion,
-  is_white, large_view, open_page, small_view, watch,
+  is_trail, is_white, large_view, open_page, small_view, watch,
 }
 
 with test_tabs
@@ -97,4 +97,16 @@ test "electrons come to the cathode along a wire" {
   wait(70ms)
   wire = Area { left: 60, top: 198, right: 130, bottom: 216, spacing: 3 }
   expect colors_in(tab, large_view(), wire).any(is_electron)
+}
+
+test "a tube that's refilled has none of the old one's trails" {
+  set_time_limit(5m)
+  tab = open_page()
+  gap = Area { left: 480, top: 140, right: 620, bottom: 266, spacing: 7 }
+  tab.click("Pause")
+  expect colors_in(tab, large_view(), gap).count(is_trail) > 20
+
+  tab.type("Gas", "Argon")
+  wait(70ms)
+  expect colors_in(tab, large_view(), gap).count(is_trail) == 0
 }

@@ -45,6 +45,8 @@ pub fn is_dark(color: TestColor) -> Bool { max(color.r, max(color.g, color.b)) <
 
 pub fn is_electron(color: TestColor) -> Bool { color.b > 170 and color.b > color.r + 70 }
 
+pub fn is_trail(color: TestColor) -> Bool { color.b > color.r + 50 }
+
 pub fn is_ion(color: TestColor) -> Bool { min(color.r, color.b) > max(color.g + 45, 130) }
 
 pub fn is_atom(color: TestColor) -> Bool {

@@ -9,13 +9,21 @@ import ./sprites { Sprite }
 // A trail fades over about this many of the tube's seconds.
 const trail_seconds: F32 = 0.075
 
-// What's changed since the last frame: where the camera was, and how long the tube has run.
+// What's changed since the last frame: where the camera was, and how long the tube has run. A new
+// tube's clock starts again from 0, so `seconds` is negative if the tube has been replaced.
 pub data Lapse { camera: Camera2d, seconds: F32 }
+
+// How much is left of the last frame's trails.
+fn fade_after(seconds: F32) -> F32 {
+  if seconds < 0 { 0 } else { min(exp(-seconds / trail_seconds), 0.99) }
+}
+
+// How many seconds of each electron's path are added to its trail.
+fn stretch_after(seconds: F32) -> F32 { seconds.clamp(0, 0.04) }
 
 // Adds each electron's latest stretch to a faded copy of the last frame's trails.
 pub fn extend_trails(edit frame: Frame, shot: Shot, electrons: [Sprite], lapse: Lapse) -> Texture {
-  fade = min(exp(-lapse.seconds / trail_seconds), 0.99)
-  stretch = min(lapse.seconds, 0.04)
+  (fade, stretch) = (fade_after(lapse.seconds), stretch_after(lapse.seconds))
   frame.render_to_persistent_texture(0, frame.width, frame.height, (edit pass, before) => {
     pass.camera = shot.camera
     pass.fill(pixel => {

@@ -45,11 +45,9 @@ fn Painter.paint_large_view(self, world: World, take frame: Frame) {
   shot = shot_of(world, world.lens.camera(), frame)
   sight = Sight(world.discharge.tube, shot)
   sparks = sight.electrons(world.discharge)
-
-  // A new tube's clock starts again from 0.
   lapse = electrons.Lapse {
     camera: @last_camera else shot.camera,
-    seconds: F32(max(world.discharge.atoms.time - @last_time, 0.0)),
+    seconds: F32(world.discharge.atoms.time - @last_time),
   }
 
   trails = electrons.extend_trails(edit frame, shot, sparks, lapse)
