@@ -113,3 +113,22 @@ test "a line that's too short is refused, and Escape goes back to the old sign" 
   tab.press("escape")
   expect tab.value("Shape") == "straight" and not tab.has_text(css("header"), "Glass left")
 }
+
+test "a touch that's canceled leaves no glass, and the next one starts afresh" {
+  set_time_limit(5m)
+  tab = open_straight_tube()
+  tab.click("Bend a tube")
+  wait(1s)
+  tab.finger_down(large_view(), 340.0, 100.0)
+  tab.finger_move(large_view(), 340.0, 400.0)
+  expect tab.has_text(css("header"), "Glass left: 90%")
+
+  tab.cancel_touch()
+  expect tab.has_text(css("header"), "Glass left: 100%") and tab.value("Shape") == "straight"
+
+  tab.finger_down(large_view(), 600.0, 100.0, finger: 2)
+  tab.finger_move(large_view(), 600.0, 400.0, finger: 2)
+  expect tab.has_text(css("header"), "Glass left: 90%")
+  tab.finger_up(finger: 2)
+  expect tab.value("Shape") == ""
+}
