@@ -254,12 +254,13 @@ fn Discharge.move_ions(edit self, density: F32, seconds: F32) {
 fn Discharge.move_ion(edit self, index: Size, density: F32, seconds: F32) {
   require index < @plasma.ions.size
   spec before = old @plasma
-  spec reached =
-    walls.surface_at(old @tube, (old @course(seconds)).drifted(before.ions[index], density).at)
+  spec drifted = (old @course(seconds)).drifted(before.ions[index], density)
+  spec reached = walls.surface_at(old @tube, drifted.at)
 
   // It takes one electron from any surface that it has reached, and is then no longer an ion.
   claim gives(before, @plasma, reached, 1)
   claim @plasma.ions.size == before.ions.size - (if reached is none { 0 } else { 1 })
+  claim if reached is none { identical(@plasma.ions[index], drifted) }
 
   ion = @plasma.ions[index]
   moved = flight.drift(ion, @field.slices[@tube.slice_at(ion.at.x)], density, seconds)

@@ -1,3 +1,4 @@
+import ../rules/gas { Energy }
 import ../tube/samples
 
 const tick: F32 = 1.0 / 60.0
@@ -116,4 +117,97 @@ test "one electron is followed, and its deeds are the collisions that it paid fo
   }
 
   expect 0 < paid_for == discharge.deeds.atoms_lit + discharge.deeds.electrons_freed
+}
+
+// ## One electron's turn
+
+const target_square = 50 * atoms.lanes + 8
+
+// A full tube with no field, where the followed electron is about to hit the target square's atom.
+fn aimed_at_atom(energy: Energy) -> Discharge {
+  var discharge = Discharge(samples.straight(100), :neon, 1)
+  discharge.atoms.step(0, 1)
+  atom = discharge.atoms.atom_in(target_square) else never
+  discharge.plasma.release(:cathode, Electron {
+    at: atom - vec2(0.005, 0),
+    heading: vec2(1, 0),
+    energy,
+  })
+
+  discharge.follow_one_near(atom)
+  discharge
+}
+
+test "a struck atom becomes the glow or the ion, and the striker has the credit" {
+  (energy, deeds) = each(
+    (18_000_000, Deeds {}),
+    (20_000_000, Deeds { atoms_lit: 1 }),
+    (22_000_000, Deeds { electrons_freed: 1 }),
+  )
+
+  var discharge = aimed_at_atom(energy)
+  atom = discharge.atoms.atom_in(target_square) else never
+  discharge.move_electron(0, usual_room, none, 0.0001)
+  expect discharge.plasma.glows.map(glow => glow.at) == List.filled(deeds.atoms_lit, atom)
+  expect discharge.plasma.ions.map(ion => ion.at) == List.filled(deeds.electrons_freed, atom)
+  expect (discharge.atoms.atom_in(target_square) is none) == (deeds != Deeds {})
+  expect discharge.deeds == deeds
+
+  discharge.follow_one_near(atom)
+  expect discharge.deeds == Deeds {}
+}
+
+test "an electron only hits an atom that's in its way, and that it's about to reach" {
+  // It flies 0.2 in this time, and an atom's radius is 0.27.
+  electron = Electron { at: vec2(0, 0), heading: vec2(1, 0), energy: 5_000_000 }
+  expect [vec2(0.46, 0), vec2(0.2, 0.26), vec2(0.2, -0.26)].all(atom => hits(electron, atom, 0.01))
+  expect not [vec2(0.48, 0), vec2(0.2, 0.28), vec2(0.2, -0.28)].any(
+    atom => hits(electron, atom, 0.01)
+  )
+}
+
+test "whether an electron sticks depends on the patch that it touches, and not the one opposite" {
+  var discharge = Discharge(samples.straight(100), :neon, 1)
+  for _ in 0..12 { discharge.plasma.creep(25, 24) }
+  for side in [vec2(0, -1), vec2(0, 1)] {
+    discharge.plasma.release(:cathode, Electron {
+      at: vec2(50, 0) + side * 8,
+      heading: side,
+      energy: 1_000_000,
+    })
+  }
+
+  discharge.move_electrons(usual_room, none, tick)
+  expect discharge.plasma.glass[24..26] == [-12, 11]
+  expect discharge.plasma.electrons.map(electron => electron.at) == [vec2(50, -8)]
+}
+
+// ## The supply
+
+test "with the power off, no electron or energy comes in" {
+  plasma = lit_for(10, dials: Dials { is_on: false }).plasma
+  expect plasma.electrons.is_empty() and plasma.work == 0 and plasma.in_by_cathode == 0
+}
+
+test "each switching on sparks once, with an electron from each patch of glass" {
+  var discharge = Discharge(samples.straight(100), :neon, 1), counts = List<Int>()
+  for is_on in [false, true, true, false, true] {
+    discharge.step(Dials { is_on }, 0.001)
+    counts.push(discharge.plasma.electrons.size)
+  }
+
+  expect counts == [0, 50, 50, 50, 100]
+}
+
+test "the field along a lit tube adds up to the voltage that suits its gas" {
+  (filling, volts) = each((Gas.neon, F32(155.1)), (Gas.krypton, F32(100.4)))
+  slices = lit_for(8, filling: filling).field.slices
+  expect slices.sum(slice => slice.push * tube.slice_length).is_near(volts, 0.1)
+}
+
+test "charge on the glass evens out as the tube runs" {
+  var discharge = Discharge(samples.straight(100), :neon, 1)
+  for _ in 0..12 { discharge.plasma.creep(25, 24) }
+  run(edit discharge, Dials { is_on: false }, 10)
+  expect discharge.plasma.glass.all(charge => charge.abs() <= 1)
 }
