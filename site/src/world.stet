@@ -78,7 +78,7 @@ pub fn World.magnet(self) -> Magnet? {
 }
 
 pub fn World.step(edit self, dials: Dials, pace: Pace) {
-  if pace != :paused { @run_tube(dials, step_seconds * pace.rate) }
+  if pace == :paused { @discharge.pump(dials) } else { @run_tube(dials, step_seconds * pace.rate) }
   if @lens.magnification() == :electron { @chase_electron() }
   @lens.step(@discharge.tube, step_seconds)
 }

@@ -51,3 +51,12 @@ test "when the anode takes the electron that's followed, the lens goes on with a
 
   expect losses > 0
 }
+
+test "a paused tube holds as much gas as the dial says, even if it has never run" {
+  (pressure, least, most) = each((10, 740, 860), (20, 1600, 1600))
+  var world = World(samples.straight(100), :neon)
+  run(edit world, 1, dials: Dials { pressure }, pace: :paused)
+  atoms = List.filled_by(1600, square => world.discharge.atoms.atom_in(square))
+  expect least <= atoms.count(atom => atom is not none) <= most
+  expect world.discharge.plasma.electrons.is_empty()
+}

@@ -93,6 +93,9 @@ pub fn Discharge.follow_one_near(edit self, point: Vec2) {
   @deeds = Deeds {}
 }
 
+// Lets gas in or out to match the dial, without any time passing.
+pub fn Discharge.pump(edit self, dials: Dials) { @atoms.step(0, dials.density()) }
+
 // A step should be at most a sixtieth of a second, or fast electrons jump over atoms.
 pub fn Discharge.step(edit self, dials: Dials, seconds: F32, magnet: Magnet? = none) {
   spec before = old @plasma
