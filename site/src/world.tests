@@ -1,4 +1,5 @@
 import shading { vec2 }
+import ./tube/bending
 import ./tube/samples
 
 fn run(edit world: World, steps: Int, dials: Dials = Dials {}, pace: Pace = :normal) {
@@ -59,4 +60,54 @@ test "a paused tube holds as much gas as the dial says, even if it has never run
   atoms = List.filled_by(1600, square => world.discharge.atoms.atom_in(square))
   expect least <= atoms.count(atom => atom is not none) <= most
   expect world.discharge.plasma.electrons.is_empty()
+}
+
+// All that a person can do. A scribble is kept to four points, so that its tube is quick to run.
+type Scribble = List<(i8, i8)> where it.size <= 4
+
+type Act =
+  | wait
+  | point(u8, u8)
+  | flip
+  | zoom_out
+  | magnify(Magnification)
+  | refill(Gas)
+  | bend(Scribble)
+
+type Session = List<(Act, Dials, Pace)> where 1 <= it.size <= 8
+
+fn perform(edit world: World, act: Act) {
+  match act {
+    :wait => {}
+    :point(x, y) => world.pointer = vec2(F32(x), F32(y)) / 255
+    :flip => world.pole = world.pole.opposite()
+    :zoom_out => world.lens.zoom(0.1, vec2(0.5, 0.5))
+    :magnify(level) => world.magnify(level)
+    :refill(filling) => world.refill(filling)
+    :bend(scribble) =>
+      world.hang(bending.bend(scribble.map(((x, y)) => vec2(F32(x), F32(y)))) else return)
+  }
+}
+
+test "whatever a person does, the particles stay in the tube and the lens stays near it" (
+  session: Session,
+) {
+  set_time_limit(5m)
+  var world = glowing_argon()
+  for (act, dials, pace) in session {
+    perform(edit world, act)
+    for _ in 0..6 {
+      run(edit world, 10, dials: dials, pace: pace)
+      (glass, contents) = (world.discharge.tube, world.discharge.plasma)
+      places = contents.electrons.map(electron => electron.at)
+        + contents.ions.map(ion => ion.at)
+        + contents.glows.map(glow => glow.at)
+      expect places.all(
+        place => 0 <= place.x <= F32(glass.length()) and place.y.abs() <= tube.radius
+      )
+      expect contents.electrons.all(electron => electron.heading.length().is_near(1, 0.001))
+      expect contents.electrons.count(electron => electron.is_followed) <= 1
+      expect world.lens.center.length() < 1000
+    }
+  }
 }
