@@ -58,9 +58,22 @@ test "argon glows violet, and has its own thresholds in the key" {
     == ["At 13.1 eV, one can light an atom", "At 15.8 eV, it frees another electron"]
 }
 
+test "the key has each other gas's thresholds too" {
+  set_time_limit(2m)
+  tab = open_tab("/")
+  for (name, glow, ion) in [
+    ("Helium", "23.0", "24.6"), ("Krypton", "12.1", "14.0"), ("Neon", "18.7", "21.6"),
+  ] {
+    tab.type("Gas", name)
+    expect tab.texts(css("li"))[1..3]
+      == ["At {glow} eV, one can light an atom", "At {ion} eV, it frees another electron"]
+  }
+}
+
 test "the charges on the page add up, and each has the sign that a newly lit tube gives it" {
   set_time_limit(5m)
   tab = open_straight_tube()
+  expect tab.texts(css("dt")) == ["Charge in gas", "On the walls", "Out by the wires", "Total"]
   for _ in 0..3 {
     wait(600ms)
     figures = tab.texts(css("dd")).map(text => text.replace("−", "-").to_int() else never)
