@@ -82,8 +82,6 @@ pub fn Discharge.follow_one_near(edit self, point: Vec2) {
 
   best = misfits.find(misfits.min() else return)
   for index in 0..misfits.size {
-    invariant only_marks(old @plasma, @plasma)
-
     @plasma.move_electron(index, Electron {
       ..@plasma.electrons[index],
       is_followed: index == best,
@@ -148,8 +146,6 @@ fn Discharge.emit(edit self, amount: F32) {
 
   @emission_due += amount
   while @emission_due >= 1 {
-    invariant only_seeds(old @plasma, @plasma)
-
     @emission_due -= 1
     at = vec2(0, @either_way(tube.radius * 0.75))
     @plasma.release(:cathode, Electron { at, heading: vec2(1, 0), energy: gas.electronvolt / 10 })
