@@ -14,22 +14,33 @@ A neon sign, magnified until you can see its atoms. Electrons speed up along the
 
 ## The rules
 
-Charge and energy are kept in whole numbers, in site/src/rules. No other code can change them except by that folder's methods.
+Charge and energy are kept in whole numbers, in site/src/rules. No other code can change them except by that folder's methods, and the claims at the top of app.stet let the page call those only from functions whose own claims account for it. So the proofs cover the whole step that the page runs.
 
-These are **proved**:
+These are **proved** about charge:
 
-- The charge in the gas, on the walls and through the wires always adds up to exactly zero. The gas's share is counted from the electrons and ions that are really in it.
-- A struck atom glows if the striker has the energy for a glow but not for an ion, and loses an electron if the striker has the energy for that. A weaker strike does neither, and nothing but a strike adds a glow or an ion.
-- Exactly that energy is taken from the striker, which shares what's left with any electron that it frees. No other electron pays, and nor does the power supply.
-- All the energy that has been put into the tube is in its electrons, glows and ions, or has left as light or heat.
-- The magnet's turn leaves an electron's energy as it was.
+- The charge in the gas, on the walls and through the wires always adds up to exactly zero. The balance counts the gas's share from the electrons and ions that are really in it, the walls' from the patches of glass, and the wires' from what has passed through them.
+- An electron or an ion only leaves the gas by the electrode or the patch of glass that it has reached. That surface gets its charge, and no other does. An electrode takes every particle that reaches it.
+- The cathode's new electrons come in by its own wire, and the spark of switching on takes one from each patch of glass.
+
+These are **proved** about energy:
+
+- A struck atom glows if the striker has the energy for a glow but not for an ion, and loses an electron if the striker has the energy for that. A weaker strike does neither, and nothing but a strike adds a glow or an ion. A strike reports what it really did.
+- Exactly that energy is taken from the striker, which shares what's left with any electron that it frees. No other electron pays, nor does the power supply, and the striker isn't paid back.
+- A step adds no energy but what one flight gives each electron, and at most 1 eV with each electron from the cathode or the spark. Between steps, no electron's energy changes.
+- A flight gains the volts that it falls through, to within 0.01 eV, and gains nothing without a field. That's for a flight that stays between the tube's ends, in a field of up to 10 V for each unit of length. Energy stops at 0 and at 1,000 eV.
+- All the energy that has been put into the tube is in its electrons, glows and ions, or has left as light or heat, which never come back.
+- The magnet changes nothing about an electron but its heading.
+
+The proofs stop there. They take the gases' figures and the field as they find them, and say nothing of a step that panics. Indexes and number ranges that the compiler can't prove are **checked at run time**.
 
 These are **only tested**:
 
-- Everything about motion: that an electron gains the volts that it falls through, that it meets the atoms and the walls, and that its charge lands on the right wall or wire.
+- That each gas has its real energies for a glow and an ion.
+- That the field adds up to the voltage, stays under those 10 V, and is gone when the power is off, when no new electrons come in either.
+- Where the particles go, which atoms an electron hits, whether it sticks to the glass, and how charge spreads over the glass.
 - That bands form, that the voltage, the pressure and the magnet move them, and that particles stay in the tube and don't multiply without limit.
-- That no scribble kinks the glass.
-- That the pictures and the figures on the page show the world. The tests read pixels from a software GPU, and the page hasn't been tried on a real one.
+- That no scribble kinks the glass, that a canceled touch leaves no glass, and that the page doesn't panic.
+- That the pictures and the figures on the page show the world, with no trails left from an old tube. The tests read pixels from a software GPU, and the page hasn't been tried on a real one.
 
 ## What's made up
 
@@ -37,6 +48,6 @@ The gases' energies are real, but sizes, speeds and numbers are chosen to be wat
 
 ## The code
 
-It's all in site/src. rules/ has the collision and the books, tube/ the glass, motion/ the simulation, draw/ the shaders, and page/ the controls. Start with rules/plasma.stet, and then read motion/discharge.stet and world.stet.
+It's all in site/src. rules/ has the collision and the books, tube/ the glass, motion/ the simulation, draw/ the shaders, and page/ the controls. Start with rules/plasma.stet, and then read motion/discharge.stet and world.stet. motion/audit.stet defines the words that the step's claims use.
 
 The page uses Stet's look, icons, toasts and extra/gestures. It leaves extra/zoomable, which scales a finished picture where this one is drawn afresh at each magnification; extra/data_table, since the balance is one sum with nothing to sort; tabs, since the buttons set a lens and have no panels; and shortcuts, since Escape is the only key.
