@@ -166,6 +166,23 @@ test "an electron only hits an atom that's in its way, and that it's about to re
   )
 }
 
+test "an electron doesn't light an atom that it's flying away from" {
+  var discharge = Discharge(samples.straight(100), :neon, 1)
+  discharge.atoms.step(0, 1)
+  atom = discharge.atoms.atom_in(target_square) else never
+  far_corner = [vec2(50.01, 0.01), vec2(50.99, 0.01), vec2(50.01, 0.99), vec2(50.99, 0.99)].max_by(
+    corner => (corner - atom).length()
+  ) else never
+  discharge.plasma.release(:cathode, Electron {
+    at: far_corner,
+    heading: (far_corner - atom).normalize_or_zero(),
+    energy: 20_000_000,
+  })
+
+  discharge.move_electron(0, usual_room, none, 0.0001)
+  expect discharge.plasma.glows.is_empty()
+}
+
 test "whether an electron sticks depends on the patch that it touches, and not the one opposite" {
   var discharge = Discharge(samples.straight(100), :neon, 1)
   for _ in 0..12 { discharge.plasma.creep(25, 24) }
