@@ -119,6 +119,33 @@ test "one electron is followed, and its deeds are the collisions that it paid fo
   expect 0 < paid_for == discharge.deeds.atoms_lit + discharge.deeds.electrons_freed
 }
 
+// Whether an atom is by the path that an electron flies in this step, or would in the next.
+fn touches(electron: Electron, atom: Vec2, seconds: F32) -> Bool {
+  path = electron.heading * (2 * flight.speed(electron) * seconds)
+  nearest = ((atom - electron.at).dot(path) / path.length_squared()).clamp(0, 1)
+  (atom - electron.at - path * nearest).length() < 1.5 * atoms.radius
+}
+
+test "no atom is lit or ionized unless an electron touches it" {
+  set_time_limit(2m)
+  (filling, dials) = each((Gas.neon, Dials {}), (Gas.helium, Dials { voltage: 150, pressure: 20 }))
+  var discharge = Discharge(samples.straight(240), filling, 1), struck_count = 0
+  run(edit discharge, dials, 8)
+
+  // In steps as short as the slow pace's, an electron moves less than an atom's width.
+  seconds: F32 = 0.003
+  for _ in 0..4000 {
+    fliers = copy discharge.plasma.electrons
+    discharge.step(dials, seconds)
+    struck = discharge.plasma.glows.filter(glow => glow.age == 0).map(glow => glow.at)
+      + discharge.plasma.ions.filter(ion => ion.age <= seconds).map(ion => ion.at)
+    expect struck.all(atom => fliers.any(flier => touches(flier, atom, seconds)))
+    struck_count += struck.size
+  }
+
+  expect struck_count > 500
+}
+
 // ## One electron's turn
 
 const target_square = 50 * atoms.lanes + 8
