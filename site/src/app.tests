@@ -1,4 +1,4 @@
-import test_tabs { open_tab, wait }
+import test_tabs { becomes_true, open_tab, wait }
 import ./viewing {
   Area, colors_in, is_atom, is_dark, is_electron, is_ion, is_lit_atom, is_neon, is_new_ion,
   is_trail, is_white, large_view, open_page, small_view, watch,
@@ -82,12 +82,7 @@ test "the lens shows each kind of particle inside the tube, and only photons out
 
   // Before long, a photon from the first band crosses a line just outside the glass.
   line = Area { left: 280, top: 304, right: 440, bottom: 304, spacing: 2 }
-  var frames = 0
-  while not colors_in(tab, large_view(), line).any(color => color.r > 130) {
-    frames += 1
-    expect frames < 20
-    wait(34ms)
-  }
+  expect becomes_true(640ms, () => colors_in(tab, large_view(), line).any(color => color.r > 130))
 }
 
 test "electrons come to the cathode along a wire" {

@@ -209,7 +209,7 @@ fn Discharge.move_electron(edit self, index: Size, room: F32, magnet: Magnet?, s
   }
 }
 
-// An electron strikes the atom in its square if it's about to pass through it.
+// An electron strikes the atom in its square if it's within a step of passing through it.
 fn Discharge.pass_through_gas(edit self, index: Size, take moved: Electron, seconds: F32) {
   square = @atoms.square_at(moved.at)
   if moved.last_struck != square
@@ -225,7 +225,7 @@ fn Discharge.pass_through_gas(edit self, index: Size, take moved: Electron, seco
 fn hits(electron: Electron, atom: Vec2, seconds: F32) -> Bool {
   offset = atom - electron.at
   electron.heading.cross(offset).abs() < atoms.radius
-    and electron.heading.dot(offset) < atoms.radius + flight.speed(electron) * seconds
+    and electron.heading.dot(offset).abs() < atoms.radius + flight.speed(electron) * seconds
 }
 
 fn Discharge.strike(edit self, index: Size, square: Size, atom: Vec2) {
