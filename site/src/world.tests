@@ -39,6 +39,16 @@ test "the pointer is a magnet, except while a tube is being bent" {
   expect world.magnet() is none
 }
 
+test "a line that's begun at once stays where it was drawn" {
+  var world = World(samples.straight(100), :neon)
+  world.start_sketch()
+  run(edit world, 15)
+  world.pointer = vec2(0.1, 0.1)
+  world.extend_sketch()
+  run(edit world, 60)
+  expect world.sketch?.line.first() == world.pointed_at()
+}
+
 test "when the anode takes the electron that's followed, the lens goes on with another" {
   var world = glowing_argon(), losses = 0
   world.magnify(:electron)
