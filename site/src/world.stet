@@ -78,6 +78,9 @@ pub fn World.magnet(self) -> Magnet? {
 }
 
 pub fn World.step(edit self, dials: Dials, pace: Pace) {
+  // The wall holds still while someone is drawing on it.
+  claim if @sketch is not none { identical(@lens, old @lens) }
+
   if pace == :paused { @discharge.pump(dials) } else { @run_tube(dials, step_seconds * pace.rate) }
   if @lens.magnification() == :electron { @chase_electron() }
   @lens.step(@discharge.tube, step_seconds)
