@@ -91,8 +91,11 @@ pub fn Lens.magnify(edit self, level: Magnification, tube: Tube) {
   }
 }
 
-// Makes room to draw a new tube.
-pub fn Lens.stand_back(edit self) { (@goal_span, @mode) = (bending_span, :placed) }
+// Makes room to draw a new tube. It doesn't ease, since the drawing may begin at once.
+pub fn Lens.stand_back(edit self) {
+  (@span, @goal_span) = (bending_span, bending_span)
+  @look_at(@center)
+}
 
 pub fn Lens.look_at(edit self, point: Vec2) { (@goal_center, @mode) = (point, :placed) }
 

@@ -82,6 +82,7 @@ pub fn World.step(edit self, dials: Dials, pace: Pace) {
   claim if @sketch is not none { identical(@lens, old @lens) }
 
   if pace == :paused { @discharge.pump(dials) } else { @run_tube(dials, step_seconds * pace.rate) }
+  if @sketch is not none { return }
   if @lens.magnification() == :electron { @chase_electron() }
   @lens.step(@discharge.tube, step_seconds)
 }
