@@ -1,4 +1,4 @@
-import test_tabs { BrowserTab, css, wait }
+import test_tabs { BrowserTab, css, open_tab, wait }
 import ../viewing { Area, colors_in, is_neon, large_view, open_straight_tube, small_view, watch }
 
 with test_tabs
@@ -131,4 +131,23 @@ test "a touch that's canceled leaves no glass, and the next one starts afresh" {
   expect tab.has_text(css("header"), "Glass left: 90%")
   tab.finger_up(finger: 2)
   expect tab.value("Shape") == ""
+}
+
+// Bending needs no GPU, and these tests are much quicker without one. Here a line of 300 pixels
+// down the wall takes a tenth of the glass.
+fn open_workbench() -> BrowserTab {
+  tab = open_tab("/")
+  tab.resize(900, 600)
+  tab.click("Bend a tube")
+  tab
+}
+
+test "a palm that brushes the screen doesn't end the line" {
+  set_time_limit(2m)
+  tab = open_workbench()
+  tab.finger_down(large_view(), 340.0, 100.0)
+  tab.finger_move(large_view(), 340.0, 400.0)
+  tab.finger_down(large_view(), 600.0, 400.0, finger: 2)
+  tab.finger_up(finger: 2)
+  expect tab.has_text(css("header"), "Glass left: 90%") and tab.value("Shape") == "cocktail"
 }
