@@ -151,3 +151,36 @@ test "a palm that brushes the screen doesn't end the line" {
   tab.finger_up(finger: 2)
   expect tab.has_text(css("header"), "Glass left: 90%") and tab.value("Shape") == "cocktail"
 }
+
+// Draws a U in three legs, while a second finger is down and wandering during some of them. Returns
+// the advice after each leg, and then the new tube's voltage, which shows its length.
+fn draw_u(tab: BrowserTab, first_touched: Int, last_touched: Int) -> List<Text> {
+  var seen = List<Text>()
+  tab.finger_down(large_view(), 340.0, 100.0)
+  for leg, (x, y) in [(340.0, 400.0), (600.0, 400.0), (600.0, 100.0)] {
+    if leg == first_touched { tab.finger_down(large_view(), 100.0, 400.0, finger: 2) }
+    tab.finger_move(large_view(), x, y)
+    if first_touched <= leg <= last_touched { tab.finger_move(large_view(), y, 250.0, finger: 2) }
+    if leg == last_touched { tab.finger_up(finger: 2) }
+    seen.extend(tab.texts(css("header p")))
+  }
+
+  tab.finger_up()
+  seen.extend(tab.texts(css(".dial b")))
+  if last_touched == 3 { tab.finger_up(finger: 2) }
+  seen
+}
+
+test "a second finger makes no difference to a tube, whenever it comes and goes" {
+  set_time_limit(5m)
+  tab = open_workbench()
+  undisturbed = draw_u(tab, -1, -1)
+  expect undisturbed[2].ends_with("Glass left: 73%") and tab.value("Shape") == ""
+  for first_touched in 0..3 {
+    for last_touched in first_touched..=3 {
+      tab.type("Shape", "Straight")
+      tab.click("Bend a tube")
+      expect draw_u(tab, first_touched, last_touched) == undisturbed
+    }
+  }
+}
