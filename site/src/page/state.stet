@@ -61,8 +61,22 @@ pub fn magnify(level: Magnification) {
 pub live is_bending = @world.sketch is not none
 pub live glass_left = @world.sketch?.percent_left()
 
+// The id of the pointer that's drawing the line. Any other is ignored, since it may be a palm.
+var drawn_by: Int? = none
+
+fn is_drawing(event: PointerEvent) -> Bool { @is_bending and @drawn_by == event.id }
+
+fn is_bystander(event: PointerEvent) -> Bool {
+  @is_bending and @drawn_by is some(id) and id != event.id
+}
+
+fn start_bending() {
+  @drawn_by = none
+  @world.start_sketch()
+}
+
 pub fn toggle_bending() {
-  if @is_bending { @world.magnify(:sign) } else { @world.start_sketch() }
+  if @is_bending { @world.magnify(:sign) } else { start_bending() }
 }
 
 fn finish_bending() {
@@ -71,38 +85,42 @@ fn finish_bending() {
     @world.hang(tube)
   } else {
     toasts.show("That's too short for a tube. Try a longer line.")
-    @world.start_sketch()
+    start_bending()
   }
 }
 
 // ## The pointer in the large view
 
 pub fn press(event: PointerEvent) {
-  if event.button != 0 { return }
-  @pointers.press(event)
+  if event.button != 0 or is_bystander(event) { return }
   @world.pointer = uv_of(event, event.x, event.y)
-  if @pointers.count() == 1 { @world.extend_sketch() }
+  if @is_bending {
+    @drawn_by = event.id
+    @world.extend_sketch()
+  } else {
+    @pointers.press(event)
+  }
 }
 
 // A finger can't hover, so one finger carries the magnet, and it takes two to move the lens.
 pub fn move(event: PointerEvent) {
+  if is_bystander(event) { return }
   @world.pointer = if @pointers.count() > 1 { none } else { uv_of(event, event.x, event.y) }
+  if is_drawing(event) { return @world.extend_sketch() }
   motion = @pointers.move(event) else return
-  if @is_bending { return @world.extend_sketch() }
-  if event.touch and motion.pointer_count == 1 { return }
+  if @is_bending or (event.touch and motion.pointer_count == 1) { return }
   @world.lens.drag(uv_of(event, motion.dx, motion.dy))
   @world.lens.zoom(F32(motion.scale), uv_of(event, motion.x, motion.y))
 }
 
 pub fn lift(event: PointerEvent) {
-  if @pointers.count() == 0 { return }
-  was_click = @pointers.lift(event)
-  if @is_bending { finish_bending() } else if was_click { @world.pole = @world.pole.opposite() }
+  if @pointers.lift(event) { @world.pole = @world.pole.opposite() }
+  if is_drawing(event) { finish_bending() }
 }
 
 pub fn cancel(event: PointerEvent) {
   @pointers.cancel(event)
-  if @is_bending { @world.start_sketch() }
+  if is_drawing(event) { start_bending() }
 }
 
 pub fn leave() { @world.pointer = none }
