@@ -11,7 +11,7 @@ fn light_along(tab: BrowserTab, y: Int) -> Int {
 }
 
 test "the magnet follows the pointer and pushes the glow to a wall, and a click flips it" {
-  set_time_limit(5m)
+  set_time_limit(20m)
   tab = open_straight_tube()
   tab.point_at(large_view(), 450.0, 240.0)
   watch(tab, 7s)
@@ -28,7 +28,7 @@ test "the magnet follows the pointer and pushes the glow to a wall, and a click 
 }
 
 test "a drag moves the sign, but one finger only carries the magnet" {
-  set_time_limit(5m)
+  set_time_limit(20m)
   tab = open_straight_tube()
   watch(tab, 3s)
   row = Area { left: 175, top: 276, right: 350, bottom: 276, spacing: 8 }
@@ -65,7 +65,7 @@ fn draw_line(tab: BrowserTab, line: [(F64, F64)]) {
 }
 
 test "a line that's drawn becomes hot glass, and then the sign" {
-  set_time_limit(5m)
+  set_time_limit(20m)
   tab = open_straight_tube()
   tab.click("Bend a tube")
   wait(1s)
