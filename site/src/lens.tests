@@ -28,6 +28,24 @@ test "what's under the pointer stays there during a zoom" {
   expect lens.span.is_near(30, 0.01) and lens.magnification() == :atoms
 }
 
+test "a pinch zooms in on what's between the fingers" {
+  var lens = Lens(corner)
+  lens.magnify(:sign, corner)
+  settle(edit lens)
+  uv = vec2(0.75, 0.3)
+  before = point_in(lens.camera(), uv)
+
+  // Each move of a pinch is both a drag and a zoom.
+  for _ in 0..30 {
+    lens.drag(vec2(0, 0))
+    lens.zoom(1.05, uv)
+    lens.step(corner, 1.0 / 60.0)
+  }
+
+  settle(edit lens)
+  expect (point_in(lens.camera(), uv) - before).length() < 0.01
+}
+
 test "the sign can't be dragged or zoomed away" {
   var lens = Lens(corner)
   lens.drag(vec2(50, 50))
