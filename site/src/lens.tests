@@ -46,6 +46,35 @@ test "a pinch zooms in on what's between the fingers" {
   expect (point_in(lens.camera(), uv) - before).length() < 0.01
 }
 
+// These are small enough that the lens never reaches the edge of where it may go.
+type Move = drag(i8, i8) | zoom(i8) | wait
+type Gesture = List<Move> where it.size <= 10
+
+test "through any mix of dragging and zooming, the wall stays under the pointer" (
+  gesture: Gesture,
+) {
+  var lens = Lens(corner), uv = vec2(0.7, 0.4)
+  lens.resize(1.5)
+  lens.look_at(vec2(100, 50))
+  settle(edit lens)
+  held = point_in(lens.camera(), uv)
+  for move in gesture {
+    match move {
+      :drag(x, y) => {
+        uv += vec2(F32(x), F32(y)) / 4000
+        lens.drag(vec2(F32(x), F32(y)) / 4000)
+      }
+      :zoom(amount) => lens.zoom(1 + F32(amount) / 2000, uv)
+      :wait => lens.step(corner, 0.05)
+    }
+
+    expect (point_in(lens.camera(), uv) - held).length() < 0.01
+  }
+
+  settle(edit lens)
+  expect (point_in(lens.camera(), uv) - held).length() < 0.01
+}
+
 test "the sign can't be dragged or zoomed away" {
   var lens = Lens(corner)
   lens.drag(vec2(50, 50))
