@@ -43,6 +43,8 @@ pub fn Lens.resize(edit self, aspect: F32) { @aspect = aspect }
 
 pub fn Lens.camera(self) -> Camera2d { camera_around(@center, @span, @aspect) }
 
+fn Lens.goal_camera(self) -> Camera2d { camera_around(@goal_center, @goal_span, @aspect) }
+
 // The setting that the lens is nearest to.
 pub fn Lens.magnification(self) -> Magnification {
   if @mode == :following { return :electron }
@@ -101,14 +103,15 @@ pub fn Lens.look_at(edit self, point: Vec2) { (@goal_center, @mode) = (point, :p
 
 pub fn Lens.chase(edit self, point: Vec2) { @goal_center = point }
 
-// Here and below, a `uv` runs from (0, 0) to (1, 1) across the picture.
+// Here and below, a `uv` runs from (0, 0) to (1, 1) across the picture. A drag takes the goal along
+// with it, so that a zoom that's under way keeps its aim.
 pub fn Lens.drag(edit self, uv_moved: Vec2) {
   @center -= uv_moved * @camera().size
-  @look_at(@center)
+  @look_at(@goal_center - uv_moved * @goal_camera().size)
 }
 
 pub fn Lens.zoom(edit self, scale: F32, uv: Vec2) {
-  anchor = point_in(camera_around(@goal_center, @goal_span, @aspect), uv)
+  anchor = point_in(@goal_camera(), uv)
   span = (@goal_span / scale).clamp(least_span, most_span)
   @look_at(anchor.mix(@goal_center, span / @goal_span))
   @goal_span = span
