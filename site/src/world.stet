@@ -1,5 +1,5 @@
 // The sign, and the person's view of it.
-import shading { Vec2 }
+import shading { Vec2, vec2 }
 import ./draw/haze { Haze }
 import ./lens { Lens, Magnification }
 import ./motion/dials { Dials }
@@ -56,6 +56,12 @@ pub fn World.magnify(edit self, level: Magnification) {
   @sketch = none
   @lens.magnify(level, @discharge.tube)
   if level == :electron { @discharge.follow_one_near(@lens.center) }
+}
+
+// Looks inside the part of the tube that's nearest to a point on the wall.
+pub fn World.aim_lens(edit self, point: Vec2) {
+  @lens.look_at(@discharge.tube.point_at(vec2(@discharge.tube.nearest_to(point), 0)))
+  if @lens.magnification() == :sign { @magnify(:bands) }
 }
 
 pub fn World.start_sketch(edit self) {

@@ -1,4 +1,3 @@
-import shading { vec2 }
 import ./tube/bending
 import ./tube/samples
 

@@ -138,11 +138,8 @@ fn uv_of(event: PointerEvent, x: F64, y: F64) -> Vec2 {
 
 // ## The pointer in the small view
 
-// Moves the lens to the part of the tube that's nearest to the pointer.
 pub fn aim_lens(event: PointerEvent) {
-  tube = @world.discharge.tube
-  camera = lens.whole_sign(tube, F32(max(event.width, 1.0) / max(event.height, 1.0)))
-  along = tube.nearest_to(lens.point_in(camera, uv_of(event, event.x, event.y)))
-  @world.lens.look_at(tube.point_at(vec2(along, 0)))
-  if @world.lens.magnification() == :sign { @world.magnify(:bands) }
+  aspect = F32(max(event.width, 1.0) / max(event.height, 1.0))
+  camera = lens.whole_sign(@world.discharge.tube, aspect)
+  @world.aim_lens(lens.point_in(camera, uv_of(event, event.x, event.y)))
 }
