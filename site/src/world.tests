@@ -48,6 +48,16 @@ test "a line that's begun at once stays where it was drawn" {
   expect world.sketch?.line.first() == world.pointed_at()
 }
 
+test "from the whole sign, aiming at a hairpin bend brings it into view" {
+  hairpin = samples.bent([vec2(0, 0), vec2(0, 100), vec2(24, 100), vec2(24, 0)])
+  tip = hairpin.joints.max_by(joint => joint.point.y)?.point else never
+  var world = World(hairpin, :neon)
+  world.magnify(:sign)
+  world.aim_lens(tip)
+  run(edit world, 120, pace: :paused)
+  expect (world.lens.center - tip).length() < 0.1
+}
+
 test "when the anode takes the electron that's followed, the lens goes on with another" {
   var world = glowing_argon(), losses = 0
   world.magnify(:electron)
