@@ -48,14 +48,29 @@ test "a line that's begun at once stays where it was drawn" {
   expect world.sketch?.line.first() == world.pointed_at()
 }
 
+const hairpin = samples.bent([vec2(0, 0), vec2(0, 100), vec2(24, 100), vec2(24, 0)])
+
 test "from the whole sign, aiming at a hairpin bend brings it into view" {
-  hairpin = samples.bent([vec2(0, 0), vec2(0, 100), vec2(24, 100), vec2(24, 0)])
   tip = hairpin.joints.max_by(joint => joint.point.y)?.point else never
   var world = World(hairpin, :neon)
   world.magnify(:sign)
   world.aim_lens(tip)
   run(edit world, 120, pace: :paused)
   expect (world.lens.center - tip).length() < 0.1
+}
+
+test "whatever the lens was doing, it goes inside the tube where it's aimed, and stays there" (
+  level: Magnification,
+  is_bending: Bool,
+  along: u8,
+) {
+  var world = World(hairpin, :neon)
+  world.magnify(level)
+  if is_bending { world.start_sketch() }
+  point = hairpin.joint_at(F32(along)).point
+  world.aim_lens(point)
+  run(edit world, 120, pace: :paused)
+  expect (world.lens.center - point).length() < 0.1 and world.lens.span < 61
 }
 
 test "when the anode takes the electron that's followed, the lens goes on with another" {
