@@ -60,8 +60,8 @@ pub fn World.magnify(edit self, level: Magnification) {
 
 // Looks inside the part of the tube that's nearest to a point on the wall.
 pub fn World.aim_lens(edit self, point: Vec2) {
-  @lens.look_at(@discharge.tube.point_at(vec2(@discharge.tube.nearest_to(point), 0)))
   if @lens.magnification() == :sign { @magnify(:bands) }
+  @lens.look_at(@discharge.tube.point_at(vec2(@discharge.tube.nearest_to(point), 0)))
 }
 
 pub fn World.start_sketch(edit self) {
