@@ -103,6 +103,14 @@ test "the lens follows one electron, whose ring is as full as the energy that's 
   }
 }
 
+test "a new sign lights at the normal pace, though an electron was being followed" {
+  set_time_limit(2m)
+  tab = open_tab("/")
+  tab.click("One electron")
+  tab.type("Shape", "Heart")
+  expect tab.attribute("Normal", "aria-pressed") == "true"
+}
+
 test "the controls fit a phone, and no mix of them makes the page panic" {
   set_time_limit(5m)
   tab = open_straight_tube()
