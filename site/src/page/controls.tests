@@ -1,7 +1,8 @@
 import math { tau }
-import test_tabs { css, open_tab, wait }
+import test_tabs { BrowserTab, css, open_tab, wait }
 import ../viewing {
-  along_straight_tube, is_electron, is_neon, large_view, open_page, open_straight_tube, watch,
+  along_straight_tube, is_electron, is_neon, large_view, open_page, open_straight_tube, small_view,
+  watch,
 }
 
 with test_tabs
@@ -109,6 +110,45 @@ test "a new sign lights at the normal pace, though an electron was being followe
   tab.click("One electron")
   tab.type("Shape", "Heart")
   expect tab.attribute("Normal", "aria-pressed") == "true"
+}
+
+type WayOut = button | shape | bending | wheel | drag | small_view
+
+fn stop_following(tab: BrowserTab, way: WayOut) {
+  match way {
+    :button => tab.click("Bands")
+    :shape => tab.type("Shape", if tab.value("Shape") == "heart" { "Straight" } else { "Heart" })
+    :bending => tab.click("Bend a tube")
+    :wheel => tab.scroll_by(large_view(), 0.0, 100.0)
+    :drag => {
+      tab.point_at(large_view(), 600.0, 200.0)
+      tab.pointer_down()
+      tab.point_at(large_view(), 600.0, 250.0)
+      tab.pointer_up()
+    }
+    :small_view => tab.click(small_view())
+  }
+}
+
+test "however the following of an electron ends, the pace is again the one that was chosen" {
+  set_time_limit(5m)
+  tab = open_tab("/")
+  pace = css(`[aria-label="Pace"] [aria-pressed="true"]`)
+  for (chosen, while_following) in [("Normal", "Slow"), ("Slow", "Slow"), ("Pause", "Pause")] {
+    tab.click(chosen)
+    for way in WayOut.all {
+      tab.click("One electron")
+      expect tab.texts(pace) == [while_following]
+      stop_following(tab, way)
+      expect tab.attribute("One electron", "aria-pressed") == "false"
+      expect tab.texts(pace) == [chosen]
+    }
+  }
+
+  // The normal pace can still be had while following.
+  tab.click("One electron")
+  tab.click("Normal")
+  expect tab.texts(pace) == ["Normal"]
 }
 
 test "the controls fit a phone, and no mix of them makes the page panic" {
