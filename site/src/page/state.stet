@@ -10,7 +10,11 @@ import ../world { Pace, World }
 
 pub var world = first_world()
 pub var dials = Dials {}
-pub var pace = Pace.normal
+var chosen_pace = Pace.normal
+
+// One electron is too quick to follow at the normal pace, so time slows down while one is followed,
+// until the person chooses a pace.
+var may_slow_down = false
 
 // This is none while the tube is one that the person bent.
 pub var sign: Sign? = :cocktail
@@ -31,6 +35,9 @@ pub fn step() { @world.step(@dials, @pace) }
 pub live filling = @world.discharge.plasma.gas
 pub live magnification = @world.lens.magnification()
 
+live is_slowed = @may_slow_down and @magnification == :electron and @chosen_pace == :normal
+pub live pace = if @is_slowed { Pace.slow } else { @chosen_pace }
+
 pub live volts =
   (@dials.mean_field(@filling) * F32(@world.discharge.tube.length())).round().to_int_clamped()
 
@@ -40,7 +47,7 @@ pub fn set_voltage(voltage: Voltage) { @dials.voltage = voltage }
 
 pub fn set_pressure(pressure: Torr) { @dials.pressure = pressure }
 
-pub fn set_pace(chosen: Pace) { @pace = chosen }
+pub fn set_pace(chosen: Pace) { (@chosen_pace, @may_slow_down) = (chosen, false) }
 
 pub fn refill(chosen: Gas) { @world.refill(chosen) }
 
@@ -49,10 +56,8 @@ pub fn hang(chosen: Sign) {
   @world.hang(chosen.tube())
 }
 
-// One electron is too quick to follow at the normal pace.
 pub fn magnify(level: Magnification) {
-  if level == :electron and @pace == :normal { @pace = :slow }
-  if level != :electron and @magnification == :electron and @pace == :slow { @pace = :normal }
+  @may_slow_down = true
   @world.magnify(level)
 }
 
@@ -81,7 +86,7 @@ pub fn toggle_bending() {
 
 fn finish_bending() {
   if @world.sketch?.glass is some(tube) {
-    (@sign, @dials.is_on, @pace) = (none, true, :normal)
+    (@sign, @dials.is_on, @chosen_pace) = (none, true, :normal)
     @world.hang(tube)
   } else {
     toasts.show("That's too short for a tube. Try a longer line.")
