@@ -1,7 +1,7 @@
-import test_tabs { becomes_true, open_tab, wait }
+import test_tabs { BrowserTab, becomes_true, open_tab, wait }
 import ./viewing {
   Area, colors_in, is_atom, is_dark, is_electron, is_ion, is_lit_atom, is_neon, is_new_ion,
-  is_trail, is_white, large_view, open_page, small_view, watch,
+  is_trail, is_white, large_view, open_page, open_straight_tube, small_view, watch,
 }
 
 with test_tabs
@@ -104,4 +104,35 @@ test "a tube that's refilled has none of the old one's trails" {
   tab.type("Gas", "Argon")
   wait(70ms)
   expect colors_in(tab, large_view(), gap).count(is_trail) == 0
+}
+
+// The straight tube, paused, with fresh trails in it. The window is small so that it's quick to
+// draw.
+fn open_paused_bands() -> BrowserTab {
+  tab = open_straight_tube()
+  tab.resize(480, 320)
+  tab.click("Bands")
+  watch(tab, 4s)
+  wait(100ms)
+  tab.click("Pause")
+  tab
+}
+
+// The tube runs from y = 117 to y = 203.
+fn has_trails_on_wall(tab: BrowserTab) -> Bool {
+  above = Area { left: 0, top: 0, right: 479, bottom: 80, spacing: 20 }
+  wall = colors_in(tab, large_view(), above)
+    + colors_in(tab, large_view(), Area { ..above, top: 239, bottom: 319 })
+  wall.any(color => color.b > color.r + 25)
+}
+
+test "giving up on bending leaves no trails on the wall" {
+  set_time_limit(10m)
+  tab = open_paused_bands()
+  expect not has_trails_on_wall(tab)
+  tab.click("Bend a tube")
+  wait(70ms)
+  tab.click("Bands")
+  wait(800ms)
+  expect not has_trails_on_wall(tab)
 }
