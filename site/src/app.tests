@@ -126,11 +126,14 @@ fn has_trails_on_wall(tab: BrowserTab) -> Bool {
   wall.any(color => color.b > color.r + 25)
 }
 
-test "giving up on bending leaves no trails on the wall" {
+test "wherever the lens has been during a pause, it comes back to no trails on the wall" {
   set_time_limit(10m)
   tab = open_paused_bands()
   expect not has_trails_on_wall(tab)
-  tab.click("Bend a tube")
+  (detour, filling) = each(("Sign", "Neon"), ("Bend a tube", "Neon"), ("Bend a tube", "Argon"))
+  tab.click(detour)
+  wait(140ms)
+  tab.type("Gas", filling)
   wait(70ms)
   tab.click("Bands")
   wait(800ms)
