@@ -17,7 +17,7 @@ import ./sprites { Sight }
 import ./wires
 import ./workbench
 
-// The trails need to know the last frame's camera, and the tube's time at that frame.
+// The trails need to know the camera and the tube's time when they were last drawn.
 pub type Painter {
   glow: Texture,
   light_map: Texture,
@@ -38,10 +38,9 @@ pub fn Painter.paint(edit self, world: World, large: HTMLCanvasElement, small: H
   }
 
   @paint_small_view(world, Frame.new(small))
-  (@last_camera, @last_time) = (world.lens.camera(), world.discharge.atoms.time)
 }
 
-fn Painter.paint_large_view(self, world: World, take frame: Frame) {
+fn Painter.paint_large_view(edit self, world: World, take frame: Frame) {
   shot = shot_of(world, world.lens.camera(), frame)
   sight = Sight(world.discharge.tube, shot)
   sparks = sight.electrons(world.discharge)
@@ -51,6 +50,7 @@ fn Painter.paint_large_view(self, world: World, take frame: Frame) {
   }
 
   trails = electrons.extend_trails(edit frame, shot, sparks, lapse)
+  (@last_camera, @last_time) = (shot.camera, world.discharge.atoms.time)
   expose(frame, shot, (edit pass) => {
     @draw_sign(edit pass, shot, world)
     particles.draw(edit pass, shot, sight, world.discharge)
