@@ -184,3 +184,13 @@ test "a second finger makes no difference to a tube, whenever it comes and goes"
     }
   }
 }
+
+test "a tube that was bent can be hung again after a look at another shape" {
+  set_time_limit(2m)
+  tab = open_workbench()
+  _ = draw_u(tab, -1, -1)
+  expect tab.texts(css(".dial b"))[0] == "426 V"
+  tab.type("Shape", "Straight")
+  tab.type("Shape", "Your own")
+  expect tab.texts(css(".dial b"))[0] == "426 V"
+}
