@@ -194,3 +194,40 @@ test "a tube that was bent can be hung again after a look at another shape" {
   tab.type("Shape", "Your own")
   expect tab.texts(css(".dial b"))[0] == "426 V"
 }
+
+type Mishap = other_shape | other_gas | given_up | short_line | canceled_line | reload
+
+fn suffer(tab: BrowserTab, mishap: Mishap) {
+  match mishap {
+    :other_shape => tab.type("Shape", "Heart")
+    :other_gas => for name in ["Argon", "Neon"] { tab.type("Gas", name) }
+    :given_up | :short_line | :canceled_line => {
+      tab.click("Bend a tube")
+      tab.finger_down(large_view(), 340.0, 100.0)
+      tab.finger_move(large_view(), 340.0, if mishap == :short_line { 120.0 } else { 400.0 })
+      if mishap == :given_up { tab.press("escape") }
+      if mishap == :canceled_line { tab.cancel_touch() } else { tab.finger_up() }
+      tab.press("escape")
+    }
+    :reload => tab.reload()
+  }
+}
+
+test "nothing but bending another loses a person's own tube" {
+  set_time_limit(5m)
+  tab = open_workbench()
+  expect not tab.has_text("Shape", "Your own")
+  draw_line(tab, [(340.0, 100.0), (340.0, 400.0)])
+  tab.pointer_up()
+  expect tab.has_text("Shape", "Your own") and tab.texts(css(".dial b"))[0] == "168 V"
+
+  tab.click("Bend a tube")
+  _ = draw_u(tab, -1, -1)
+  for mishap in Mishap.all {
+    suffer(tab, mishap)
+    tab.type("Shape", "Straight")
+    expect tab.texts(css(".dial b"))[0] == "194 V"
+    tab.type("Shape", "Your own")
+    expect tab.texts(css(".dial b"))[0] == "426 V" and tab.value("Shape") == ""
+  }
+}
