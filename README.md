@@ -6,7 +6,7 @@ A neon sign, magnified until you can see its atoms. Electrons speed up along the
     stet prove    # proves the claims
     stet test     # runs the tests, which takes a few minutes
 
-- **Bend a tube** by drawing one line on the wall, or choose a ready-made sign. Fill it with neon, argon, helium or krypton.
+- **Bend a tube** by drawing one line on the wall, or choose a ready-made sign. The last one that you bent is saved in the browser, as "Your own" among the shapes. Fill it with neon, argon, helium or krypton.
 - **Turn the voltage and the pressure,** and the bands crowd together or spread out. Switch the power off and on to watch a few electrons multiply.
 - **The pointer is a magnet,** which pushes the glow against one wall. A click flips it.
 - **Drag, scroll or pinch** to move the lens, or click in the small view of the whole sign. On a touch screen, one finger carries the magnet and two move the lens. Until it's moved, the lens tours the tube.
@@ -44,7 +44,7 @@ These are **only tested**:
 
 ## What's made up
 
-The gases' energies are real, but sizes, speeds and numbers are chosen to be watched: the tube is 16 atoms wide, and its current is direct. Only the ions bend the field. An electron sticks to the glass when the gas around it is crowded, which stands in for a real tube's limit on its current. The magnet favors one wall more than a real one would. A new tube or a new gas starts its charge again from zero, and a tube that you bend isn't saved.
+The gases' energies are real, but sizes, speeds and numbers are chosen to be watched: the tube is 16 atoms wide, and its current is direct. Only the ions bend the field. An electron sticks to the glass when the gas around it is crowded, which stands in for a real tube's limit on its current. The magnet favors one wall more than a real one would. A new tube or a new gas starts its charge again from zero.
 
 ## The code
 

@@ -20,12 +20,8 @@ view TubeControls() {
       <Icon name={icons.flame}/>
       if state.is_bending { "Stop bending" } else { "Bend a tube" }
     </button>
-    <select
-      aria-label="Shape"
-      value={state.sign}
-      on.change={if value is some(sign) { state.hang(sign) }}
-    >
-      if state.sign is none { <option value="">"Your own"</option> }
+    <select aria-label="Shape" value={state.sign} on.change={state.hang(value)}>
+      if state.sign is none or state.own_tube is not none { <option value="">"Your own"</option> }
       for sign in Sign.all { <option value={sign.name}>{sign.label}</option> }
     </select>
     <select aria-label="Gas" value={state.filling} on.change={state.refill(value)}>

@@ -1,10 +1,12 @@
 // What the page knows, and all that a person can do to it.
 import shading { Vec2, vec2 }
+import storage
 import extra/gestures
 import widgets/toasts
 import ../lens { Magnification }
 import ../motion/dials { Dials, Torr, Voltage }
 import ../rules/gas { Gas }
+import ../tube/pattern { Pattern }
 import ../tube/signs { Sign }
 import ../world { Pace, World }
 
@@ -18,6 +20,9 @@ var may_slow_down = false
 
 // This is none while the tube is one that the person bent.
 pub var sign: Sign? = :cocktail
+live own_pattern = storage.slot("pattern", Pattern {})
+pub live own_tube = @own_pattern.value.tube()
+
 var pointers = gestures.Pointers.new()
 
 fn first_world() -> World {
@@ -51,9 +56,11 @@ pub fn set_pace(chosen: Pace) { (@chosen_pace, @may_slow_down) = (chosen, false)
 
 pub fn refill(chosen: Gas) { @world.refill(chosen) }
 
-pub fn hang(chosen: Sign) {
+// With none, it hangs the person's own tube.
+pub fn hang(chosen: Sign?) {
+  tube = (if chosen is some(ready_made) { ready_made.tube() } else { @own_tube }) else return
   @sign = chosen
-  @world.hang(chosen.tube())
+  @world.hang(tube)
 }
 
 pub fn magnify(level: Magnification) {
@@ -85,7 +92,8 @@ pub fn toggle_bending() {
 }
 
 fn finish_bending() {
-  if @world.sketch?.glass is some(tube) {
+  if @world.sketch is some(sketch) and sketch.glass is some(tube) {
+    @own_pattern.set(Pattern.of(sketch.line))
     (@sign, @dials.is_on, @chosen_pace) = (none, true, :normal)
     @world.hang(tube)
   } else {

@@ -195,6 +195,8 @@ test "a tube that was bent can be hung again after a look at another shape" {
   expect tab.texts(css(".dial b"))[0] == "426 V"
 }
 
+fn offers_own_tube(tab: BrowserTab) -> Bool { tab.count(css("option", text: "Your own")) == 1 }
+
 type Mishap = other_shape | other_gas | given_up | short_line | canceled_line | reload
 
 fn suffer(tab: BrowserTab, mishap: Mishap) {
@@ -216,10 +218,10 @@ fn suffer(tab: BrowserTab, mishap: Mishap) {
 test "nothing but bending another loses a person's own tube" {
   set_time_limit(5m)
   tab = open_workbench()
-  expect not tab.has_text("Shape", "Your own")
+  expect not offers_own_tube(tab)
   draw_line(tab, [(340.0, 100.0), (340.0, 400.0)])
   tab.pointer_up()
-  expect tab.has_text("Shape", "Your own") and tab.texts(css(".dial b"))[0] == "168 V"
+  expect offers_own_tube(tab) and tab.texts(css(".dial b"))[0] == "168 V"
 
   tab.click("Bend a tube")
   _ = draw_u(tab, -1, -1)
@@ -229,5 +231,28 @@ test "nothing but bending another loses a person's own tube" {
     expect tab.texts(css(".dial b"))[0] == "194 V"
     tab.type("Shape", "Your own")
     expect tab.texts(css(".dial b"))[0] == "426 V" and tab.value("Shape") == ""
+  }
+}
+
+test "a tube is kept until the page is closed, even if the browser can't save it" {
+  set_time_limit(2m)
+  tab = open_workbench()
+  tab.set_storage_full(true)
+  _ = draw_u(tab, -1, -1)
+  tab.type("Shape", "Straight")
+  tab.type("Shape", "Your own")
+  expect tab.texts(css(".dial b"))[0] == "426 V"
+}
+
+test "a saved pattern that makes no tube isn't offered" {
+  set_time_limit(2m)
+  tab = open_tab("/")
+  for (saved, is_offered) in [
+    (`{"marks":[{"x":0,"y":0},{"x":100,"y":0}]}`, true),
+    (`{"marks":[{"x":0,"y":0},{"x":10,"y":0}]}`, false),
+    ("scribble", false),
+  ] {
+    tab.store(:local, "pattern", saved)
+    expect offers_own_tube(tab) == is_offered
   }
 }
