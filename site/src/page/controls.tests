@@ -159,3 +159,10 @@ test "the controls fit a phone, and no mix of them makes the page panic" {
   expect tab.bounding_box(css(".controls")).height < 200.0
   tab.run_random_steps(25)
 }
+
+test "on a phone that's turned sideways, the controls don't cover the total charge" {
+  set_time_limit(2m)
+  tab = open_tab("/")
+  tab.resize(667, 290)
+  expect not tab.bounding_box(css("dd.total")).overlaps(tab.bounding_box(css(".controls")))
+}
