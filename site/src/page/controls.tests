@@ -166,3 +166,21 @@ test "on a phone that's turned sideways, the controls don't cover the total char
   tab.resize(667, 290)
   expect not tab.bounding_box(css("dd.total")).overlaps(tab.bounding_box(css(".controls")))
 }
+
+test "from a small phone to a desk, no panel covers another or leaves the window" {
+  set_time_limit(2m)
+  tab = open_tab("/")
+
+  // These include the smallest window on each side of the style sheet's limits.
+  for (width, height) in [
+    (320, 500), (360, 640), (480, 320), (568, 320), (667, 290), (700, 481), (701, 481), (844, 290),
+    (1280, 800),
+  ] {
+    tab.resize(width, height)
+    panels = [css("header"), css("aside"), css(".controls")].map(panel => tab.bounding_box(panel))
+    for index, panel in panels {
+      expect not panels[..index].any(other => other.overlaps(panel))
+      expect panel.x + panel.width <= F64(width) and panel.y + panel.height <= F64(height)
+    }
+  }
+}
