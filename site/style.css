@@ -26,3 +26,7 @@ main > [role="alert"] { position: fixed; inset: 45% 1rem auto; text-align: cente
   :root { --font-size: 12px; --spacing: 3px; --edge: 0.5rem; }
   aside { width: 8.5rem; }
 }
+
+@media (max-height: 360px) {
+  #sign { aspect-ratio: 2 / 1; }
+}
