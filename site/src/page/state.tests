@@ -256,3 +256,25 @@ test "a saved pattern that makes no tube isn't offered" {
     expect offers_own_tube(tab) == is_offered
   }
 }
+
+// ## The keyboard
+
+fn press_times(tab: BrowserTab, key: Str, count: Int) {
+  for _ in 0..count { tab.press(key) }
+}
+
+test "a tube can be bent with the keys alone" {
+  set_time_limit(2m)
+  tab = open_tab("/")
+  tab.press_in("Bend a tube", "enter")
+  tab.press("shift+tab")
+  expect tab.is_focused(large_view())
+
+  // The torch only draws once Enter has been pressed, and each arrow moves it 26 units.
+  press_times(tab, "up", 5)
+  tab.press("enter")
+  press_times(tab, "down", 10)
+  expect tab.has_text(css("header"), "Glass left: 90%")
+  tab.press("enter")
+  expect tab.value("Shape") == "" and tab.texts(css(".dial b"))[0] == "168 V"
+}
