@@ -11,6 +11,7 @@ A neon sign, magnified until you can see its atoms. Electrons speed up along the
 - **The pointer is a magnet,** which pushes the glow against one wall. A click flips it.
 - **Drag, scroll or pinch** to move the lens, or click in the small view of the whole sign. On a touch screen, one finger carries the magnet and two move the lens. Until it's moved, the lens tours the tube.
 - **Follow one electron** in slow motion, and watch its energy build up and be spent.
+- **With a keyboard,** tab to the picture. Arrows move the lens, + and − zoom, Enter holds up the magnet or flips it, and Escape puts it away. While bending, arrows move the torch, and Enter begins the line and ends it.
 
 ## The rules
 
@@ -50,4 +51,4 @@ The gases' energies are real, but sizes, speeds and numbers are chosen to be wat
 
 It's all in site/src. rules/ has the collision and the books, tube/ the glass, motion/ the simulation, draw/ the shaders, and page/ the controls. Start with rules/plasma.stet, and then read motion/discharge.stet and world.stet. motion/audit.stet defines the words that the step's claims use.
 
-The page uses Stet's look, icons, toasts and extra/gestures. It leaves extra/zoomable, which scales a finished picture where this one is drawn afresh at each magnification; extra/data_table, since the balance is one sum with nothing to sort; tabs, since the buttons set a lens and have no panels; and shortcuts, since Escape is the only key.
+The page uses Stet's look, icons, toasts and extra/gestures. It leaves extra/zoomable, which scales a finished picture where this one is drawn afresh at each magnification; extra/data_table, since the balance is one sum with nothing to sort; tabs, since the buttons set a lens and have no panels; and shortcuts, since the keys steer one picture and aren't commands to list or search.

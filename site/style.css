@@ -8,6 +8,8 @@ html, body { margin: 0; height: 100%; overflow: hidden; background: #07060c; }
 canvas { touch-action: none; }
 
 #lens { position: fixed; inset: 0; width: 100%; height: 100%; cursor: crosshair; }
+#lens:focus-visible { outline-offset: -3px; }
+#lens:not(:focus-visible) ~ header #keys { display: none; }
 #sign { display: block; width: 100%; aspect-ratio: 5 / 4; cursor: zoom-in; }
 
 aside, .controls {

@@ -66,7 +66,7 @@ task play {
 }
 
 view Page() {
-  <main class="dark" on.keydown.escape={if state.is_bending { state.toggle_bending() }}>
+  <main class="dark" on.keydown.escape={state.escape()}>
     <LargeView/>
     <notes.Heading/>
     <aside><SmallView/><notes.Ledger/></aside>
@@ -81,8 +81,10 @@ view Page() {
 view LargeView() {
   <canvas
     id="lens"
-    role="img"
+    role="application"
+    tabindex="0"
     aria-label="The inside of the tube, magnified, where electrons strike atoms and light them"
+    aria-describedby="keys"
     on.mount={@large_view = element}
     on.pointerdown={state.press(event)}
     on.pointermove={state.move(event)}
@@ -90,6 +92,8 @@ view LargeView() {
     on.pointercancel={state.cancel(event)}
     on.pointerleave={state.leave()}
     on.wheel.prevent={state.turn_wheel(event)}
+    on.keydown={state.press_key(event)}
+    on.blur={state.leave()}
   ></canvas>
 }
 

@@ -25,7 +25,7 @@ pub type World {
   pub readonly haze: Haze,
   pub lens: Lens,
   pub pointer: Vec2? = none,
-  pub pole: Pole = :north,
+  pole: Pole = :north,
   pub readonly sketch: Sketch? = none,
 }
 
@@ -82,6 +82,8 @@ pub fn World.magnet(self) -> Magnet? {
   if @sketch is not none { return none }
   Magnet { point: try @pointed_at(), reach: @lens.span.sqrt() * 4.6, pole: @pole }
 }
+
+pub fn World.flip_magnet(edit self) { @pole = @pole.opposite() }
 
 pub fn World.step(edit self, dials: Dials, pace: Pace) {
   // The wall holds still while someone is drawing on it.

@@ -114,7 +114,7 @@ fn perform(edit world: World, act: Act) {
   match act {
     :wait => {}
     :point(x, y) => world.pointer = vec2(F32(x), F32(y)) / 255
-    :flip => world.pole = world.pole.opposite()
+    :flip => world.flip_magnet()
     :zoom_out => world.lens.zoom(0.1, vec2(0.5, 0.5))
     :magnify(level) => world.magnify(level)
     :refill(filling) => world.refill(filling)

@@ -11,6 +11,7 @@ pub view Heading() {
       <li class="ion">"At {electronvolts(state.filling.ion_energy)}, it frees another electron"</li>
     </ul>
     <Advice/>
+    <KeyAdvice/>
   </header>
 }
 
@@ -36,6 +37,17 @@ view Advice() {
       "The pointer is a magnet, and a click flips it. Drag to move, and scroll or pinch to zoom."
     </p>
   }
+}
+
+// The style sheet shows this only while the keys are in use in the large view.
+view KeyAdvice() {
+  <p id="keys">
+    if state.is_bending {
+      "Arrows move the torch. Enter begins the line, and Enter again lights it."
+    } else {
+      "Arrows move, and + and − zoom. Enter holds up the magnet or flips it, and Escape puts it away."
+    }
+  </p>
 }
 
 fn electronvolts(energy: Energy) -> Text { "{gas.in_electronvolts(energy).to_fixed(1)} eV" }

@@ -1,5 +1,5 @@
 // What the page knows, and all that a person can do to it.
-import shading { Vec2, vec2 }
+import shading { Vec2, saturate, vec2 }
 import storage
 import extra/gestures
 import widgets/toasts
@@ -9,6 +9,8 @@ import ../rules/gas { Gas }
 import ../tube/pattern { Pattern }
 import ../tube/signs { Sign }
 import ../world { Pace, World }
+
+const middle = vec2(0.5, 0.5)
 
 pub var world = first_world()
 pub var dials = Dials {}
@@ -73,17 +75,22 @@ pub fn magnify(level: Magnification) {
 pub live is_bending = @world.sketch is not none
 pub live glass_left = @world.sketch?.percent_left()
 
-// The id of the pointer that's drawing the line. Any other is ignored, since it may be a palm.
-var drawn_by: Int? = none
+// What's drawing the line.
+type Hand = nobody | pointer(id: Int) | keys
+var drawn_by = Hand.nobody
 
-fn is_drawing(event: PointerEvent) -> Bool { @is_bending and @drawn_by == event.id }
+// Where the keys have moved the torch to.
+var torch = middle
 
+fn is_drawing(event: PointerEvent) -> Bool { @is_bending and @drawn_by == :pointer(event.id) }
+
+// While one pointer draws, any other is ignored, since it may be a palm.
 fn is_bystander(event: PointerEvent) -> Bool {
-  @is_bending and @drawn_by is some(id) and id != event.id
+  @is_bending and @drawn_by is :pointer(id) and id != event.id
 }
 
 fn start_bending() {
-  @drawn_by = none
+  (@drawn_by, @torch) = (:nobody, middle)
   @world.start_sketch()
 }
 
@@ -108,7 +115,7 @@ pub fn press(event: PointerEvent) {
   if event.button != 0 or is_bystander(event) { return }
   @world.pointer = uv_of(event, event.x, event.y)
   if @is_bending {
-    @drawn_by = event.id
+    @drawn_by = :pointer(event.id)
     @world.extend_sketch()
   } else {
     @pointers.press(event)
@@ -127,7 +134,7 @@ pub fn move(event: PointerEvent) {
 }
 
 pub fn lift(event: PointerEvent) {
-  if @pointers.lift(event) { @world.pole = @world.pole.opposite() }
+  if @pointers.lift(event) { @world.flip_magnet() }
   if is_drawing(event) { finish_bending() }
 }
 
@@ -147,6 +154,49 @@ pub fn turn_wheel(event: PointerEvent) {
 // Converts pixels to fractions of the element that an event came from.
 fn uv_of(event: PointerEvent, x: F64, y: F64) -> Vec2 {
   vec2(F32(x / max(event.width, 1.0)), F32(y / max(event.height, 1.0)))
+}
+
+// ## The keys in the large view
+
+pub fn press_key(event: KeyEvent) {
+  if @is_bending and @drawn_by is :pointer(_) { return }
+  if event.key is "Enter" | " " {
+    if not event.repeat { click_by_key() }
+  } else {
+    move_by_key(gestures.key(event, 1.0, 1.0) else return)
+  }
+
+  event.prevent_default()
+}
+
+// This begins a line or ends it. Otherwise it holds up the magnet, or flips one that's already up.
+fn click_by_key() {
+  if not @is_bending {
+    if @world.pointer is none { @world.pointer = middle } else { @world.flip_magnet() }
+  } else if @drawn_by == :keys {
+    finish_bending()
+  } else {
+    @drawn_by = :keys
+    move_torch(Vec2.zero())
+  }
+}
+
+// An arrow's motion is the wall's, which goes the other way from the arrow.
+fn move_by_key(motion: gestures.Motion) {
+  uv_moved = vec2(F32(motion.dx), F32(motion.dy))
+  if @is_bending { return move_torch(-uv_moved / 2) }
+  @world.lens.drag(uv_moved)
+  @world.lens.zoom(F32(motion.scale), middle)
+}
+
+fn move_torch(uv_moved: Vec2) {
+  @torch = (@torch + uv_moved).map(saturate)
+  @world.pointer = @torch
+  if @drawn_by == :keys { @world.extend_sketch() }
+}
+
+pub fn escape() {
+  if @is_bending { toggle_bending() } else { leave() }
 }
 
 // ## The pointer in the small view
