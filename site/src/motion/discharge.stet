@@ -3,7 +3,9 @@ import math { tau }
 import random
 import shading { Vec2, direction, sqrt, vec2 }
 import ../rules/gas { Gas }
-import ../rules/plasma { Electron, Plasma, Scatter, gives, spares_other_electrons, strikes_nothing }
+import ../rules/plasma {
+  Electron, Plasma, Scatter, gives, loses_only, spares_other_electrons, strikes_nothing,
+}
 import ../tube/tube { Tube }
 import ./atoms { Atoms }
 import ./audit { Course, only_marks, only_seeds, pays }
@@ -181,7 +183,9 @@ fn Discharge.move_electron(edit self, index: Size, room: F32, magnet: Magnet?, s
 
   // It only leaves the gas by the surface that it has reached, and an electrode always takes it.
   claim if @plasma.electrons.size == before.electrons.size - 1 {
-    reached is not none and gives(before, @plasma, reached, -1)
+    reached is not none
+      and gives(before, @plasma, reached, -1)
+      and loses_only(before.electrons, @plasma.electrons, index)
   } else {
     reached != :cathode and reached != :anode and gives(before, @plasma, none, 0)
   }
@@ -258,8 +262,13 @@ fn Discharge.move_ion(edit self, index: Size, density: F32, seconds: F32) {
 
   // It takes one electron from any surface that it has reached, and is then no longer an ion.
   claim gives(before, @plasma, reached, 1)
-  claim @plasma.ions.size == before.ions.size - (if reached is none { 0 } else { 1 })
-  claim if reached is none { identical(@plasma.ions[index], drifted) }
+  claim if reached is none {
+    @plasma.ions.size == before.ions.size and every other, ion in @plasma.ions {
+      identical(ion, if other == index { drifted } else { before.ions[other] })
+    }
+  } else {
+    loses_only(before.ions, @plasma.ions, index)
+  }
 
   ion = @plasma.ions[index]
   moved = flight.drift(ion, @field.slices[@tube.slice_at(ion.at.x)], density, seconds)

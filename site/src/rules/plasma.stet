@@ -205,6 +205,14 @@ pub spec fn gives(before: Plasma, after: Plasma, surface: Surface?, count: Int) 
     }
 }
 
+// Says that the particle at `index` has gone and the last has taken its place, and that no other
+// has gone or changed.
+pub spec fn loses_only<T>(before: [T], after: [T], index: Int) -> Bool {
+  after.size == before.size - 1 and every other, particle in after {
+    identical(particle, before[if other == index { after.size } else { other }])
+  }
+}
+
 // An electron is pulled out of a surface and into the gas.
 pub fn Plasma.release(edit self, surface: Surface, take electron: Electron) {
   claim gives(old self, self, surface, 1)
@@ -220,12 +228,12 @@ pub fn Plasma.release(edit self, surface: Surface, take electron: Electron) {
   @electrons.push(electron)
 }
 
-// An electron lands on a surface and stays. The last electron takes its place in the list.
+// An electron lands on a surface and stays.
 pub fn Plasma.absorb(edit self, surface: Surface, index: Size) {
   require index < @electrons.size
   claim gives(old self, self, surface, -1)
   claim @heat == old @heat + (old @electrons)[index].energy
-  claim spares_other_electrons(old self, self, index)
+  claim loses_only(old @electrons, @electrons, index)
 
   match surface {
     :cathode => @in_by_cathode -= 1
@@ -236,10 +244,10 @@ pub fn Plasma.absorb(edit self, surface: Surface, index: Size) {
   @heat += @electrons.swap_remove(index).energy
 }
 
-// An ion takes an electron from a surface, and is a plain atom again. The last ion takes its place
-// in the list.
+// An ion takes an electron from a surface, and is a plain atom again.
 pub fn Plasma.neutralize(edit self, surface: Surface, index: Size) {
   claim gives(old self, self, surface, 1)
+  claim loses_only(old @ions, @ions, index)
 
   match surface {
     :cathode => @in_by_cathode += 1
