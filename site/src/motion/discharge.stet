@@ -199,6 +199,11 @@ fn Discharge.move_electron(edit self, index: Size, room: F32, magnet: Magnet?, s
       and @plasma.work == before.work + arrived.energy - before.electrons[index].energy
   }
 
+  // It stays as far along as it flew, so it can't be paid twice for the same fall.
+  claim if @plasma.electrons.size >= before.electrons.size {
+    identical(@plasma.electrons[index].at.x, arrived.at.x)
+  }
+
   slice = @tube.slice_at(@plasma.electrons[index].at.x)
   here = @field.slices[slice]
   var moved = flight.fly(@plasma.electrons[index], @tube, here.push, seconds)
@@ -251,7 +256,17 @@ fn Discharge.strike(edit self, index: Size, square: Size, atom: Vec2) {
 }
 
 fn Discharge.move_ions(edit self, density: F32, seconds: F32) {
-  for index in reverse 0..@plasma.ions.size { @move_ion(index, density, seconds) }
+  // No ion is left on a surface, or beyond one.
+  claim every ion in @plasma.ions { walls.surface_at(@tube, ion.at) is none }
+
+  for index in reverse 0..@plasma.ions.size {
+    invariant index <= @plasma.ions.size
+    invariant every moved in index..@plasma.ions.size {
+      walls.surface_at(@tube, @plasma.ions[moved].at) is none
+    }
+
+    @move_ion(index, density, seconds)
+  }
 }
 
 fn Discharge.move_ion(edit self, index: Size, density: F32, seconds: F32) {

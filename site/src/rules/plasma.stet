@@ -262,6 +262,10 @@ pub fn Plasma.neutralize(edit self, surface: Surface, index: Size) {
 // An electron creeps over the glass from one patch to another.
 pub fn Plasma.creep(edit self, from: Size, to: Size) {
   claim identical(self, Plasma { ..old self, glass: @glass })
+  claim every patch, charge in old @glass {
+    @glass[patch]
+      == charge + (if patch == from { 1 } else { 0 }) - (if patch == to { 1 } else { 0 })
+  }
 
   @glass[from] += 1
   @glass[to] -= 1

@@ -36,6 +36,11 @@ pub fn Tube.slice_count(self) -> Size { @length() / slice_length }
 
 // A place that's past an end counts as being in the slice at that end.
 pub fn Tube.slice_at(self, along: F32) -> Size {
+  // The place is in that slice, give or take a hundredth for rounding.
+  claim if 0 <= along <= F32(@length()) {
+    -0.01 <= F64(along) - F64(result) * slice_length <= slice_length + 0.01
+  }
+
   (along / slice_length).to_int_clamped(0, @slice_count() - 1)
 }
 
