@@ -243,6 +243,15 @@ test "each switching on sparks once, with an electron from each patch of glass" 
   expect counts == [0, 50, 50, 50, 100]
 }
 
+test "each of the spark's electrons starts at the patch that it was taken from" {
+  var discharge = Discharge(samples.straight(100), :neon, 1)
+  discharge.spark()
+  expect discharge.plasma.electrons.size == 50
+  for patch, electron in discharge.plasma.electrons {
+    expect walls.surface_at(discharge.tube, electron.at * vec2(1, 1.01)) == :glass(patch)
+  }
+}
+
 test "the field along a lit tube adds up to the voltage that suits its gas" {
   (filling, volts) = each((Gas.neon, F32(155.1)), (Gas.krypton, F32(100.4)))
   slices = lit_for(8, filling: filling).field.slices
