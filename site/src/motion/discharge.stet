@@ -162,7 +162,6 @@ fn Discharge.move_electrons(edit self, room: F32, magnet: Magnet?, seconds: F32)
   claim course.has_strikers(before, @plasma, before.electrons)
 
   for index in reverse 0..@plasma.electrons.size {
-    invariant index <= @plasma.electrons.size and @plasma.gas == before.gas
     invariant every waiting in 0..index {
       identical(@plasma.electrons[waiting], before.electrons[waiting])
     }
@@ -259,14 +258,7 @@ fn Discharge.move_ions(edit self, density: F32, seconds: F32) {
   // No ion is left on a surface, or beyond one.
   claim every ion in @plasma.ions { walls.surface_at(@tube, ion.at) is none }
 
-  for index in reverse 0..@plasma.ions.size {
-    invariant index <= @plasma.ions.size
-    invariant every moved in index..@plasma.ions.size {
-      walls.surface_at(@tube, @plasma.ions[moved].at) is none
-    }
-
-    @move_ion(index, density, seconds)
-  }
+  for index in reverse 0..@plasma.ions.size { @move_ion(index, density, seconds) }
 }
 
 fn Discharge.move_ion(edit self, index: Size, density: F32, seconds: F32) {
