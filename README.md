@@ -10,8 +10,15 @@ A neon sign, magnified until you can see its atoms. Electrons speed up along the
 - **Turn the voltage and the pressure,** and the bands crowd together or spread out. Switch the power off and on to watch a few electrons multiply.
 - **The pointer is a magnet,** which pushes the glow against one wall. A click flips it.
 - **Drag, scroll or pinch** to move the lens, or click in the small view of the whole sign. On a touch screen, one finger carries the magnet and two move the lens. Until it's moved, the lens tours the tube.
-- **Follow one electron** in slow motion, and watch its energy build up and be spent.
+- **Follow one electron** in slow motion, and watch its energy build up and be spent. Moving the lens ends that, and brings back the pace that you last chose.
 - **With a keyboard,** tab to the picture. Arrows move the lens, + and − zoom, Enter holds up the magnet or flips it, and Escape puts it away. While bending, arrows move the torch, and Enter begins the line and ends it.
+
+## Questions for the owner
+
+- **Should pressure move the bands by itself?** Today it moves them by changing the tube's share of the voltage, which the voltage dial's figure shows. At the same number of volts, 6 and 13 torr give the same bands. The alternative is a fixed voltage, with thicker gas taking more from each bounce.
+- **Should more than one bent tube be kept?** Today a new one takes the last one's place. The alternative is a list of them, with a way to delete one.
+- **Should the magnet be as strong from close up?** Its reach shrinks with the view, so it moves the glow about 70% of the way to the wall at Bands, half of the way at Atoms, and a third at the closest.
+- **Should the balance carry over to a new tube or a new gas?** Today each of its figures starts again from zero.
 
 ## The rules
 
@@ -20,7 +27,7 @@ Charge and energy are kept in whole numbers, in site/src/rules. No other code ca
 These are **proved** about charge:
 
 - The charge in the gas, on the walls and through the wires always adds up to exactly zero. The balance counts the gas's share from the electrons and ions that are really in it, the walls' from the patches of glass, and the wires' from what has passed through them.
-- An electron or an ion only leaves the gas by the electrode or the patch of glass that it has reached. That surface gets its charge, and no other does. An electrode takes every particle that reaches it.
+- An electron or an ion only leaves the gas by the electrode or the patch of glass that it has reached. That surface gets its charge, no other does, and no other particle leaves in its place. An electrode takes every particle that reaches it.
 - The cathode's new electrons come in by its own wire, and the spark of switching on takes one from each patch of glass.
 
 These are **proved** about energy:
@@ -28,9 +35,11 @@ These are **proved** about energy:
 - A struck atom glows if the striker has the energy for a glow but not for an ion, and loses an electron if the striker has the energy for that. A weaker strike does neither, and nothing but a strike adds a glow or an ion. A strike reports what it really did.
 - Exactly that energy is taken from the striker, which shares what's left with any electron that it frees. No other electron pays, nor does the power supply, and the striker isn't paid back.
 - A step adds no energy but what one flight gives each electron, and at most 1 eV with each electron from the cathode or the spark. Between steps, no electron's energy changes.
-- A flight gains the volts that it falls through, to within 0.01 eV, and gains nothing without a field. That's for a flight that stays between the tube's ends, in a field of up to 10 V for each unit of length. Energy stops at 0 and at 1,000 eV.
+- A flight gains the volts that it falls through, to within 0.01 eV, and gains nothing without a field. That's for a flight that stays between the tube's ends, in a field of up to 10 V for each unit of length. The field is taken where the flight starts, and energy stops at 0 and at 1,000 eV. A strike or a rebound leaves the electron as far along the tube as it flew, so it isn't paid twice for one fall.
 - All the energy that has been put into the tube is in its electrons, glows and ions, or has left as light or heat, which never come back.
 - The magnet changes nothing about an electron but its heading.
+
+It's also proved that no step moves the lens while a tube is being bent.
 
 The proofs stop there. They take the gases' figures and the field as they find them, and say nothing of a step that panics. Indexes and number ranges that the compiler can't prove are **checked at run time**.
 
@@ -38,14 +47,15 @@ These are **only tested**:
 
 - That each gas has its real energies for a glow and an ion.
 - That the field adds up to the voltage, stays under those 10 V, and is gone when the power is off, when no new electrons come in either.
-- Where the particles go, which atoms an electron hits, whether it sticks to the glass, and how charge spreads over the glass.
+- That electrons move and speed up at all, where the particles go, that an electron only strikes an atom that it touches, whether it sticks to the glass, and how charge spreads over the glass.
 - That bands form, that the voltage, the pressure and the magnet move them, and that particles stay in the tube and don't multiply without limit.
-- That no scribble kinks the glass, that a canceled touch leaves no glass, and that the page doesn't panic.
+- That no scribble kinks the glass, that a canceled touch leaves no glass, that a second finger doesn't disturb a line, and that only bending another loses your own tube.
+- That the lens goes where it's dragged, pinched or aimed, that the keys do what the pointer does, and that the page doesn't panic.
 - That the pictures and the figures on the page show the world, with no trails left from an old tube. The tests read pixels from a software GPU, and the page hasn't been tried on a real one.
 
 ## What's made up
 
-The gases' energies are real, but sizes, speeds and numbers are chosen to be watched: the tube is 16 atoms wide, and its current is direct. Only the ions bend the field. An electron sticks to the glass when the gas around it is crowded, which stands in for a real tube's limit on its current. The magnet favors one wall more than a real one would. A new tube or a new gas starts its charge again from zero.
+The gases' energies are real, but sizes, speeds and numbers are chosen to be watched: the tube is 16 atoms wide, and its current is direct. Only the ions bend the field. An electron sticks to the glass when the gas around it is crowded, which stands in for a real tube's limit on its current. The magnet favors one wall more than a real one would. A fast electron can jump over an atom, so the normal pace has about 3% fewer strikes than the slow one.
 
 ## The code
 
