@@ -152,6 +152,16 @@ test "a palm that brushes the screen doesn't end the line" {
   expect tab.has_text(css("header"), "Glass left: 90%") and tab.value("Shape") == "cocktail"
 }
 
+test "a palm on the small view doesn't end the line either" {
+  set_time_limit(2m)
+  tab = open_workbench()
+  tab.finger_down(large_view(), 340.0, 100.0)
+  tab.finger_move(large_view(), 340.0, 400.0)
+  tab.finger_down(small_view(), 100.0, 100.0, finger: 2)
+  tab.finger_up(finger: 2)
+  expect tab.has_text(css("header"), "Glass left: 90%")
+}
+
 // Draws a U in three legs, while a second finger is down and wandering during some of them. Returns
 // the advice after each leg, and then the new tube's voltage, which shows its length.
 fn draw_u(tab: BrowserTab, first_touched: Int, last_touched: Int) -> List<Text> {
