@@ -202,6 +202,7 @@ pub fn escape() {
 // ## The pointer in the small view
 
 pub fn aim_lens(event: PointerEvent) {
+  if is_bystander(event) { return }
   aspect = F32(max(event.width, 1.0) / max(event.height, 1.0))
   camera = lens.whole_sign(@world.discharge.tube, aspect)
   @world.aim_lens(lens.point_in(camera, uv_of(event, event.x, event.y)))
