@@ -4,7 +4,7 @@ A neon sign, magnified until you can see its atoms. Electrons speed up along the
 
     stet run      # serves it at http://127.0.0.1:8080
     stet prove    # proves the claims
-    stet test     # runs the tests, which takes a few minutes
+    stet test     # runs the tests, which takes about ten minutes
 
 - **Bend a tube** by drawing one line on the wall, or choose a ready-made sign. The last one that you bent is saved in the browser, as "Your own" among the shapes. Fill it with neon, argon, helium or krypton.
 - **Turn the voltage and the pressure,** and the bands crowd together or spread out. Switch the power off and on to watch a few electrons multiply.

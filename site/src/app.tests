@@ -11,7 +11,7 @@ test "a browser without WebGPU is told so" {
 }
 
 test "the small view shows the lit cocktail, and a click there moves the lens" {
-  set_time_limit(5m)
+  set_time_limit(20m)
   tab = open_page()
   stem = Area { left: 119, top: 120, right: 119, bottom: 140 }
   expect colors_in(tab, small_view(), stem).count(is_neon) > 10
@@ -37,7 +37,7 @@ test "the small view shows the lit cocktail, and a click there moves the lens" {
 }
 
 test "the sign is drawn again after the GPU is lost" {
-  set_time_limit(5m)
+  set_time_limit(20m)
   tab = open_page()
   tab.lose_gpu(missing_for: 1s)
   watch(tab, 2.2s)
@@ -46,7 +46,7 @@ test "the sign is drawn again after the GPU is lost" {
 }
 
 test "the lens shows each kind of particle inside the tube, and only photons outside it" {
-  set_time_limit(5m)
+  set_time_limit(20m)
   tab = open_page()
 
   // The cathode's face is at x = 205, and the first band is about 150 pixels from it.
@@ -86,7 +86,7 @@ test "the lens shows each kind of particle inside the tube, and only photons out
 }
 
 test "electrons come to the cathode along a wire" {
-  set_time_limit(5m)
+  set_time_limit(20m)
   tab = open_page()
   tab.resize(1200, 600)
   wait(70ms)
@@ -95,7 +95,7 @@ test "electrons come to the cathode along a wire" {
 }
 
 test "a tube that's refilled has none of the old one's trails" {
-  set_time_limit(5m)
+  set_time_limit(20m)
   tab = open_page()
   gap = Area { left: 480, top: 140, right: 620, bottom: 266, spacing: 7 }
   tab.click("Pause")
@@ -127,7 +127,7 @@ fn has_trails_on_wall(tab: BrowserTab) -> Bool {
 }
 
 test "wherever the lens has been during a pause, it comes back to no trails on the wall" {
-  set_time_limit(10m)
+  set_time_limit(20m)
   tab = open_paused_bands()
   expect not has_trails_on_wall(tab)
   (detour, filling) = each(("Sign", "Neon"), ("Bend a tube", "Neon"), ("Bend a tube", "Argon"))

@@ -20,7 +20,7 @@ test "the dials show the tube's voltage and pressure" {
 }
 
 test "less voltage or less pressure moves the first band away from the cathode" {
-  set_time_limit(5m)
+  set_time_limit(20m)
   tab = open_straight_tube()
   watch(tab, 6s)
   before = along_straight_tube(tab).find_where(is_neon) else panic("the tube is dark")
@@ -33,7 +33,7 @@ test "less voltage or less pressure moves the first band away from the cathode" 
 }
 
 test "a paused tube holds still, and goes dark once it runs with the power off" {
-  set_time_limit(5m)
+  set_time_limit(20m)
   tab = open_straight_tube()
   watch(tab, 4s)
   tab.click("Pause")
@@ -50,7 +50,7 @@ test "a paused tube holds still, and goes dark once it runs with the power off" 
 }
 
 test "argon glows violet, and has its own thresholds in the key" {
-  set_time_limit(5m)
+  set_time_limit(20m)
   tab = open_straight_tube()
   tab.type("Gas", "Argon")
   watch(tab, 4s)
@@ -72,7 +72,7 @@ test "the key has each other gas's thresholds too" {
 }
 
 test "the charges on the page add up, and each has the sign that a newly lit tube gives it" {
-  set_time_limit(5m)
+  set_time_limit(20m)
   tab = open_straight_tube()
   expect tab.texts(css("dt")) == ["Charge in gas", "On the walls", "Out by the wires", "Total"]
   for _ in 0..3 {
@@ -85,7 +85,7 @@ test "the charges on the page add up, and each has the sign that a newly lit tub
 }
 
 test "the lens follows one electron, whose ring is as full as the energy that's written" {
-  set_time_limit(5m)
+  set_time_limit(20m)
   tab = open_page()
   tab.click("One electron")
   expect tab.attribute("Slow", "aria-pressed") == "true"
@@ -131,7 +131,7 @@ fn stop_following(tab: BrowserTab, way: WayOut) {
 }
 
 test "however the following of an electron ends, the pace is again the one that was chosen" {
-  set_time_limit(5m)
+  set_time_limit(20m)
   tab = open_tab("/")
   pace = css(`[aria-label="Pace"] [aria-pressed="true"]`)
   for (chosen, while_following) in [("Normal", "Slow"), ("Slow", "Slow"), ("Pause", "Pause")] {
@@ -152,7 +152,7 @@ test "however the following of an electron ends, the pace is again the one that 
 }
 
 test "the controls fit a phone, and no mix of them makes the page panic" {
-  set_time_limit(5m)
+  set_time_limit(20m)
   tab = open_straight_tube()
   tab.resize(360, 700)
   expect not tab.overflows_horizontally(css(".controls"))

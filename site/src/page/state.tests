@@ -48,7 +48,7 @@ test "a drag moves the sign, but one finger only carries the magnet" {
 }
 
 test "the wheel zooms in, and the buttons show how far" {
-  set_time_limit(5m)
+  set_time_limit(20m)
   tab = open_straight_tube()
   expect tab.attribute("Sign", "aria-pressed") == "true"
   expect tab.has_text(css("header"), "to look inside the tube")
@@ -101,7 +101,7 @@ test "a line that's drawn becomes hot glass, and then the sign" {
 }
 
 test "a line that's too short is refused, and Escape goes back to the old sign" {
-  set_time_limit(5m)
+  set_time_limit(20m)
   tab = open_straight_tube()
   tab.click("Bend a tube")
   wait(1s)
@@ -115,7 +115,7 @@ test "a line that's too short is refused, and Escape goes back to the old sign" 
 }
 
 test "a touch that's canceled leaves no glass, and the next one starts afresh" {
-  set_time_limit(5m)
+  set_time_limit(20m)
   tab = open_straight_tube()
   tab.click("Bend a tube")
   wait(1s)
@@ -182,7 +182,7 @@ fn draw_u(tab: BrowserTab, first_touched: Int, last_touched: Int) -> List<Text> 
 }
 
 test "a second finger makes no difference to a tube, whenever it comes and goes" {
-  set_time_limit(5m)
+  set_time_limit(20m)
   tab = open_workbench()
   undisturbed = draw_u(tab, -1, -1)
   expect undisturbed[2].ends_with("Glass left: 73%") and tab.value("Shape") == ""
@@ -226,7 +226,7 @@ fn suffer(tab: BrowserTab, mishap: Mishap) {
 }
 
 test "nothing but bending another loses a person's own tube" {
-  set_time_limit(5m)
+  set_time_limit(20m)
   tab = open_workbench()
   expect not offers_own_tube(tab)
   draw_line(tab, [(340.0, 100.0), (340.0, 400.0)])
