@@ -6,19 +6,14 @@ A neon sign, magnified until you can see its atoms. Electrons speed up along the
     stet prove    # proves the claims
     stet test     # runs the tests, which takes about ten minutes
 
-- **Bend a tube** by drawing one line on the wall, or choose a ready-made sign. The last one that you bent is saved in the browser, as "Your own" among the shapes. Fill it with neon, argon, helium or krypton.
-- **Turn the voltage and the pressure,** and the bands crowd together or spread out. Switch the power off and on to watch a few electrons multiply.
+- **Bend a tube** by drawing one line on the wall, or choose a ready-made sign. One bent tube is kept: the last one that you bent is saved in the browser, as "Your own" among the shapes. Fill it with neon, argon, helium or krypton.
+- **Turn the voltage and the pressure,** and the bands crowd together or spread out. Pressure moves them through the tube's share of the voltage: thicker gas takes more volts, so the voltage's figure moves too. Switching the power on frees one electron from each patch of glass, which is 756 in the cocktail, and you can watch those multiply.
+- **The key** shows a likeness of each thing in the picture, and the chosen gas's two energies. In a small window it folds away behind a button. At Bands or closer, an electrode that's in view is labeled "Cathode" or "Anode".
+- **The balance** of charge starts from zero with a new tube or a new gas.
 - **The pointer is a magnet,** which pushes the glow against one wall. A click flips it.
 - **Drag, scroll or pinch** to move the lens, or click in the small view of the whole sign. On a touch screen, one finger carries the magnet and two move the lens. Until it's moved, the lens tours the tube.
 - **Follow one electron** in slow motion, and watch its energy build up and be spent. Moving the lens ends that, and brings back the pace that you last chose.
 - **With a keyboard,** tab to the picture. Arrows move the lens, + and − zoom, Enter holds up the magnet or flips it, and Escape puts it away. While bending, arrows move the torch, and Enter begins the line and ends it.
-
-## Questions for the owner
-
-- **Should pressure move the bands by itself?** Today it moves them by changing the tube's share of the voltage, which the voltage dial's figure shows. At the same number of volts, 6 and 13 torr give the same bands. The alternative is a fixed voltage, with thicker gas taking more from each bounce.
-- **Should more than one bent tube be kept?** Today a new one takes the last one's place. The alternative is a list of them, with a way to delete one.
-- **Should the magnet be as strong from close up?** Its reach shrinks with the view, so it moves the glow about 70% of the way to the wall at Bands, half of the way at Atoms, and a third at the closest.
-- **Should the balance carry over to a new tube or a new gas?** Today each of its figures starts again from zero.
 
 ## The rules
 

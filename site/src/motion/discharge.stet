@@ -124,7 +124,8 @@ pub fn Discharge.step(edit self, dials: Dials, seconds: F32, magnet: Magnet? = n
   walls.leak(edit @plasma, edit @rng, seconds)
 }
 
-// The jolt of switching on pulls a few electrons off the glass, and the rest multiply from those.
+// The jolt of switching on pulls an electron off each patch of glass, and the rest multiply from
+// those.
 fn Discharge.spark(edit self) {
   claim only_seeds(old @plasma, @plasma)
   claim every patch, charge in old @plasma.glass { @plasma.glass[patch] == charge + 1 }

@@ -35,7 +35,7 @@ fn bands(dials: Dials) -> List<Int> {
   starts
 }
 
-test "a few electrons multiply until the tube glows" {
+test "the spark's electrons multiply until the tube glows" {
   (early, later) = (lit_for(1).plasma, lit_for(12).plasma)
   expect early.glows.is_empty() and early.ions.is_empty()
   expect later.electrons.size > 3 * early.electrons.size
