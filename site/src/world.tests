@@ -38,6 +38,30 @@ test "the pointer is a magnet, except while a tube is being bent" {
   expect world.magnet() is none
 }
 
+test "the magnet pushes the glow most of the way to a wall, from Bands to the closest zoom" {
+  set_time_limit(5m)
+  (level, scale) =
+    each((Magnification.bands, 1), (Magnification.atoms, 1), (Magnification.atoms, 99))
+  side: F32 = each(1, -1)
+  var world = World(samples.straight(300), :neon), offsets = List<F32>()
+  world.magnify(level)
+  world.lens.zoom(F32(scale), vec2(0.5, 0.5))
+  world.aim_lens(vec2(150, 0))
+  run(edit world, 12 * 60)
+  world.pointer = vec2(0.5, 0.5)
+  if side < 0 { world.flip_magnet() }
+  run(edit world, 2 * 60)
+  for _ in 0..30 * 4 {
+    run(edit world, 15)
+    for glow in world.discharge.plasma.glows {
+      if (glow.at.x - 150).abs() <= 2 * tube.radius { offsets.push(glow.at.y) }
+    }
+  }
+
+  expect offsets.size > 500
+  expect side * offsets.sum() / F32(offsets.size) >= 0.65 * tube.radius
+}
+
 test "a line that's begun at once stays where it was drawn" {
   var world = World(samples.straight(100), :neon)
   world.start_sketch()
