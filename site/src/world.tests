@@ -62,6 +62,31 @@ test "the magnet pushes the glow most of the way to a wall, from Bands to the cl
   expect side * offsets.sum() / F32(offsets.size) >= 0.65 * tube.radius
 }
 
+type Zooms = List<i8> where it.size <= 6
+
+test "however the lens comes closer than Bands, the magnet is the one at Bands" (
+  level: Magnification,
+  zooms: Zooms,
+) {
+  var world = World(samples.straight(100), :neon)
+  world.pointer = vec2(0.5, 0.5)
+  at_bands = world.magnet() else never
+  world.magnify(level)
+  for zoom in zooms + [0] {
+    for _ in 0..20 {
+      run(edit world, 1, pace: :paused)
+      held = world.magnet() else never
+      if world.lens.span <= 60 {
+        expect held == Magnet { ..at_bands, point: held.point }
+      } else {
+        expect held.reach.is_near(at_bands.reach * (world.lens.span / 60).sqrt(), 0.001)
+      }
+    }
+
+    world.lens.zoom((F32(zoom) / 32).exp2(), vec2(0.5, 0.5))
+  }
+}
+
 test "a line that's begun at once stays where it was drawn" {
   var world = World(samples.straight(100), :neon)
   world.start_sketch()
