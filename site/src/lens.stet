@@ -12,7 +12,7 @@ pub table Magnification | label: Str {
 // A span is how much of the wall the shorter side of the window shows.
 const least_span: F32 = 9
 const atoms_span: F32 = 24
-const bands_span: F32 = 60
+pub const bands_span: F32 = 60
 const least_sign_span: F32 = 180
 const bending_span: F32 = 520
 const most_span: F32 = 900

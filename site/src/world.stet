@@ -77,10 +77,11 @@ pub fn World.extend_sketch(edit self) {
 // The point on the wall that's under the pointer.
 pub fn World.pointed_at(self) -> Vec2? { lens.point_in(@lens.camera(), try @pointer) }
 
-// From farther off the magnet reaches farther, so that its effect can be seen at any magnification.
+// From farther off than Bands the magnet reaches farther, so that its effect can still be seen.
 pub fn World.magnet(self) -> Magnet? {
   if @sketch is not none { return none }
-  Magnet { point: try @pointed_at(), reach: @lens.span.sqrt() * 4.6, pole: @pole }
+  reach = max(@lens.span, lens.bands_span).sqrt() * 4.6
+  Magnet { point: try @pointed_at(), reach, pole: @pole }
 }
 
 pub fn World.flip_magnet(edit self) { @pole = @pole.opposite() }
