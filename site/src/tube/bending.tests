@@ -36,3 +36,38 @@ test "no scribble can kink or break the glass" (scribble: List<(i8, i8)>) {
     expect are_near(before.forward, after.forward, 1.001 / F32(tube.tightest_bend))
   }
 }
+
+// ## Corners
+
+const width = 2 * tube.radius
+const eighth = F32(width) / 8
+
+// The farthest that a tube's middle is from a path, leaving out two widths at each end.
+fn strays_from(glass: Tube, path: [Vec2]) -> F32 {
+  gaps = glass.joints[2 * width..=glass.length() - 2 * width].map(joint => {
+    path.map(point => (point - joint.point).length()).min() else never
+  })
+
+  gaps.max() else never
+}
+
+fn middle(glass: Tube) -> List<Vec2> { glass.joints.map(joint => joint.point) }
+
+// While a tube is bent in a window of 1000 by 640, its height shows 520 of the wall.
+fn on_wall(pixels: [(Int, Int)]) -> List<Vec2> {
+  pixels.map(((x, y)) => vec2(F32(x - 500), F32(y - 320)) * (520.0 / 640.0))
+}
+
+fn mirrored(points: [Vec2]) -> List<Vec2> { points.map(point => point * vec2(-1, 1)) }
+
+test "each arm of an even V is the mirror image of the other" {
+  glass = bent(on_wall([(350, 180), (500, 450), (650, 180)]))
+  expect strays_from(glass, mirrored(middle(glass))) <= eighth
+}
+
+test "a star gives the same glass whichever way round it's drawn" {
+  star = on_wall([(350, 450), (500, 60), (650, 450), (280, 210), (720, 210), (350, 450)])
+  (forward, backward) = (bent(star), bent(star.reversed()))
+  expect strays_from(forward, middle(backward)) <= eighth
+  expect strays_from(backward, middle(forward)) <= eighth
+}
