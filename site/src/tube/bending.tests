@@ -1,4 +1,4 @@
-import shading { vec2 }
+import shading { direction, vec2 }
 import ./samples { bent }
 
 fn are_near(a: Vec2, b: Vec2, tolerance: F32) -> Bool { (a - b).length() <= tolerance }
@@ -68,6 +68,55 @@ test "each arm of an even V is the mirror image of the other" {
 test "a star gives the same glass whichever way round it's drawn" {
   star = on_wall([(350, 450), (500, 60), (650, 450), (280, 210), (720, 210), (350, 450)])
   (forward, backward) = (bent(star), bent(star.reversed()))
+  expect strays_from(forward, middle(backward)) <= eighth
+  expect strays_from(backward, middle(forward)) <= eighth
+}
+
+// The same strokes as a hand draws them, with a point every so often.
+fn traced(corners: [Vec2], spacing: F32) -> List<Vec2> {
+  var line: List<Vec2> = [corners[0]]
+  for index in 1..corners.size {
+    (from, to) = (corners[index - 1], corners[index])
+    count = ((to - from).length() / spacing).ceil().to_int_clamped()
+    for step in 1..=count { line.push(from.mix(to, F32(step) / F32(count))) }
+  }
+
+  line
+}
+
+test "a corner of any angle is its own mirror image, and stays by its strokes" {
+  set_time_limit(5m)
+  (arm, spacing) = each((F32(64), F32(2)), (F32(100), F32(7)), (F32(200), F32(200)))
+  for degrees in 0..180 by 3 {
+    end = direction((90 - F32(degrees) / 2).to_radians()) * arm
+    for line in [[end, Vec2.zero(), end * vec2(-1, 1)], [end * vec2(-1, 1), Vec2.zero(), end]] {
+      glass = bent(traced(line, spacing))
+      expect strays_from(glass, mirrored(middle(glass))) <= eighth
+      expect strays_from(glass, traced(line, 1)) <= F32(width)
+      expect middle(glass).any(point => point.length() <= F32(2 * width))
+    }
+  }
+}
+
+// Each stroke is a heading, and how much longer it is than four widths.
+type Strokes = List<(u8, u8)> where 2 <= it.size <= 5
+
+fn outline_of(strokes: Strokes) -> List<Vec2> {
+  var corners: List<Vec2> = [Vec2.zero()]
+  for index, (heading, extra) in strokes {
+    corners.push(corners[index] + direction(F32(heading) / 40) * (F32(4 * width) + F32(extra)))
+  }
+
+  corners
+}
+
+test "any long straight strokes give the same glass, whichever way and however fast they're drawn" (
+  strokes: Strokes,
+  spacing: u8,
+) {
+  set_time_limit(5m)
+  corners = outline_of(strokes)
+  (forward, backward) = (bent(traced(corners, F32(spacing) + 2)), bent(corners.reversed()))
   expect strays_from(forward, middle(backward)) <= eighth
   expect strays_from(backward, middle(forward)) <= eighth
 }
