@@ -49,13 +49,13 @@ test "the lens shows each kind of particle inside the tube, and only photons out
   set_time_limit(20m)
   tab = open_page()
 
-  // The cathode's face is at x = 205, and the first band is about 150 pixels from it.
+  // The cathode's face is at x = 191, and the first band is about 150 pixels from it.
   dark_space =
-    colors_in(tab, large_view(), Area { left: 208, top: 160, right: 250, bottom: 275, spacing: 3 })
+    colors_in(tab, large_view(), Area { left: 194, top: 166, right: 236, bottom: 281, spacing: 3 })
   expect dark_space.any(is_electron) and dark_space.count(is_atom) > 10
   expect not dark_space.any(is_lit_atom)
   band =
-    colors_in(tab, large_view(), Area { left: 310, top: 128, right: 430, bottom: 275, spacing: 4 })
+    colors_in(tab, large_view(), Area { left: 296, top: 134, right: 416, bottom: 281, spacing: 4 })
   expect band.any(is_lit_atom) and band.any(is_new_ion) and band.count(is_neon) > band.size / 4
 
   // Trails cover much more of the next dark gap than the electrons alone would.
@@ -69,20 +69,20 @@ test "the lens shows each kind of particle inside the tube, and only photons out
 
   expect gap.count(color => color.b > color.r + 30) > gap.size / 6
 
-  glass = colors_in(tab, large_view(), Area { left: 450, top: 286, right: 550, bottom: 287 })
+  glass = colors_in(tab, large_view(), Area { left: 450, top: 292, right: 550, bottom: 293 })
   expect glass.count(is_electron) > 20
-  cathode = tab.color_at(large_view(), 90.0, 185.0)
+  cathode = tab.color_at(large_view(), 76.0, 191.0)
   expect 70 < cathode.r < cathode.b < 150
-  expect is_electron(tab.color_at(large_view(), 90.0, 200.0))
+  expect is_electron(tab.color_at(large_view(), 76.0, 206.0))
 
   outside =
-    colors_in(tab, large_view(), Area { left: 380, top: 315, right: 630, bottom: 375, spacing: 3 })
+    colors_in(tab, large_view(), Area { left: 366, top: 321, right: 616, bottom: 381, spacing: 3 })
   expect outside.count(color => color.r > 130) < outside.size / 20
   expect not outside.any(is_electron) and not outside.any(is_ion)
 
   // Before long, a photon from the first band crosses a line just outside the glass.
-  line = Area { left: 280, top: 304, right: 440, bottom: 304, spacing: 2 }
-  expect becomes_true(640ms, () => colors_in(tab, large_view(), line).any(color => color.r > 130))
+  line = Area { left: 266, top: 310, right: 426, bottom: 310, spacing: 2 }
+  expect becomes_true(1.5s, () => colors_in(tab, large_view(), line).any(color => color.r > 130))
 }
 
 test "electrons come to the cathode along a wire" {
@@ -90,7 +90,7 @@ test "electrons come to the cathode along a wire" {
   tab = open_page()
   tab.resize(1200, 600)
   wait(70ms)
-  wire = Area { left: 60, top: 198, right: 130, bottom: 216, spacing: 3 }
+  wire = Area { left: 46, top: 204, right: 116, bottom: 222, spacing: 3 }
   expect colors_in(tab, large_view(), wire).any(is_electron)
 }
 

@@ -1,5 +1,6 @@
 import ../rules/gas { Energy }
 import ../tube/samples
+import ../tube/signs
 
 const tick: F32 = 1.0 / 60.0
 
@@ -241,6 +242,12 @@ test "each switching on sparks once, with an electron from each patch of glass" 
   }
 
   expect counts == [0, 50, 50, 50, 100]
+}
+
+test "the cocktail's spark frees as many electrons as README.md says" {
+  var discharge = Discharge(signs.Sign.cocktail.tube(), :neon, 1)
+  discharge.spark()
+  expect discharge.plasma.electrons.size == 752
 }
 
 test "each of the spark's electrons starts at the patch that it was taken from" {

@@ -1,5 +1,7 @@
 import test_tabs { BrowserTab, css, open_tab, wait }
-import ../viewing { Area, colors_in, is_neon, large_view, open_straight_tube, small_view, watch }
+import ../viewing {
+  Area, colors_in, is_neon, large_view, open_page, open_straight_tube, small_view, watch,
+}
 
 with test_tabs
 
@@ -252,6 +254,26 @@ test "a tube is kept until the page is closed, even if the browser can't save it
   tab.type("Shape", "Straight")
   tab.type("Shape", "Your own")
   expect tab.texts(css(".dial b"))[0] == "426 V"
+}
+
+test "a tube that was saved before corners were made even still hangs and lights" {
+  set_time_limit(20m)
+  tab = open_page()
+  tab.set_gpu_drawing(false)
+  tab.store(
+    :local,
+    "pattern",
+    `{"marks":[{"x":-121.875,"y":-113.75},{"x":0,"y":105.625},{"x":121.875,"y":-113.75}]}`,
+  )
+
+  tab.reload()
+  tab.set_gpu_drawing(false)
+  tab.type("Shape", "Your own")
+  watch(tab, 4s)
+  across_arms = Area { left: 20, top: 95, right: 119, bottom: 95, spacing: 2 }
+  expect colors_in(tab, small_view(), across_arms).any(is_neon)
+  expect tab.value("Shape") == "" and tab.texts(css("dd.total")) == ["0"]
+  expect tab.texts(css("dd"))[0] != "0"
 }
 
 test "a saved pattern that makes no tube isn't offered" {

@@ -1,44 +1,77 @@
 // Bending glass along a line that someone has drawn.
 import shading { Vec2 }
+import ./corners { Turn }
+import ./line { Line }
 import ./tube { Joint, Tube }
 
 // The glass steers toward the part of the line that's this far ahead. That's more than its tightest
 // bend, so it can't be caught circling a point that it never reaches.
 const look_ahead = tube.tightest_bend + 2
 
+const most_curvature = 1 / F32(tube.tightest_bend)
+
 // The tube that follows a line as closely as glass can, or none if the line is too short. A line
 // that's too long is cut off where the glass runs out.
-pub fn bend(line: [Vec2]) -> Tube? {
-  start = try line.first()
-  first_goal = try line.first_where(point => (point - start).length() >= look_ahead)
-  var tip = Joint { point: start, forward: (first_goal - start).normalize_or_zero(), curvature: 0 }
-  var joints = List<Joint>()
-  for goal in filled_in(line) {
-    while (goal - tip.point).length() >= look_ahead and joints.size <= tube.longest {
-      tip.curvature = curvature_toward(tip, goal)
-      joints.push(tip)
-      tip = tip.next()
-    }
+pub fn bend(points: [Vec2]) -> Tube? {
+  start = try points.first()
+  first_goal = try points.first_where(point => (point - start).length() >= look_ahead)
+  forward = (first_goal - start).normalize_or_zero()
+  var glass = Glass { tip: Joint { point: start, forward, curvature: 0 } }
+
+  // Steering by what's ahead would make a corner lopsided, so the glass runs straight up to each
+  // one, and takes the turn that's planned for it.
+  line = Line(points)
+  var reached: F32 = 0
+  for turn in corners.turns(line) {
+    glass.follow(line.between(reached, turn.from) + [turn.start + turn.forward * (look_ahead - 1)])
+    glass.take_turn(turn)
+    reached = turn.to
   }
+
+  glass.follow(line.between(reached, line.length()))
 
   // The last stretch is left straight, to hold the electrode.
-  for _ in 0..=look_ahead {
-    joints.push(tip)
-    tip = tip.next()
-  }
+  for _ in 0..=look_ahead { glass.add_joint(0) }
 
+  var joints = take glass.joints
   slice_count = min(joints.size - 1, tube.longest) / tube.slice_length
   joints.truncate(slice_count * tube.slice_length + 1)
   if joints.size > tube.shortest { Tube { joints } } else { none }
 }
 
-// The curvature of the arc from a joint to a goal, unless that's too tight for glass.
+// The glass that's been bent so far, and the joint that comes next.
+type Glass { joints: List<Joint> = [], tip: Joint }
+
+// Every joint is added here, so none is too tight for glass.
+fn Glass.add_joint(edit self, curvature: F32) {
+  @tip.curvature = curvature.clamp(-most_curvature, most_curvature)
+  @joints.push(@tip)
+  @tip = @tip.next()
+}
+
+fn Glass.follow(edit self, line: [Vec2]) {
+  for goal in filled_in(line) {
+    while (goal - @tip.point).length() >= look_ahead and @joints.size <= tube.longest {
+      @add_joint(curvature_toward(@tip, goal))
+    }
+  }
+}
+
+fn Glass.take_turn(edit self, turn: Turn) {
+  var along = turn.forward.dot(@tip.point - turn.start)
+  while along < turn.length() and @joints.size <= tube.longest {
+    along += 1
+    wanted = turn.forward_at(along)
+    @add_joint(@tip.forward.cross(wanted).atan2(@tip.forward.dot(wanted)))
+  }
+}
+
+// The curvature of the arc from a joint to a goal, or the tightest if the goal is behind it.
 fn curvature_toward(joint: Joint, goal: Vec2) -> F32 {
   offset = goal - joint.point
   sideways = joint.forward.cross(offset)
-  limit = 1 / F32(tube.tightest_bend)
-  if joint.forward.dot(offset) < 0 { return limit.copysign(sideways) }
-  (2 * sideways / offset.length_squared()).clamp(-limit, limit)
+  if joint.forward.dot(offset) < 0 { return most_curvature.copysign(sideways) }
+  2 * sideways / offset.length_squared()
 }
 
 // The same line, with its points at most 1 apart, since a quick hand leaves gaps.

@@ -1,3 +1,4 @@
+import random
 import shading { direction, vec2 }
 import ./samples { bent }
 
@@ -119,4 +120,42 @@ test "any long straight strokes give the same glass, whichever way and however f
   (forward, backward) = (bent(traced(corners, F32(spacing) + 2)), bent(corners.reversed()))
   expect strays_from(forward, middle(backward)) <= eighth
   expect strays_from(backward, middle(forward)) <= eighth
+}
+
+test "a star's corners are even though the hand shakes by a pixel" (seed: u8) {
+  set_time_limit(5m)
+  var rng = random.new(Int(seed))
+  star = on_wall([(350, 450), (500, 60), (650, 450), (280, 210), (720, 210), (350, 450)])
+  var line = traced(star, 4)
+  for edit point in line {
+    (x, y) = rng.float32_pair()
+    point += (vec2(x, y) - 0.5) * 1.6
+  }
+
+  expect strays_from(bent(line), middle(bent(line.reversed()))) <= eighth
+}
+
+// A saved line may be from when the glass only steered, and an even turn can take less glass.
+fn is_long_enough_without_turns(line: [Vec2]) -> Bool {
+  goal = line.first_where(point => (point - line[0]).length() >= look_ahead) else return false
+  forward = (goal - line[0]).normalize_or_zero()
+  var glass = Glass { tip: Joint { point: line[0], forward, curvature: 0 } }
+  glass.follow(line)
+  glass.joints.size + look_ahead >= tube.shortest
+}
+
+test "no line is too short for a tube just because its corner is rounded" {
+  set_time_limit(5m)
+  for degrees in 0..=180 by 4 {
+    for first in 20..=80 by 4 {
+      for second in 20..=80 by 4 {
+        line = [
+          vec2(F32(first), 0),
+          Vec2.zero(),
+          direction(F32(degrees).to_radians()) * F32(second),
+        ]
+        expect (bend(line) is not none) == is_long_enough_without_turns(line)
+      }
+    }
+  }
 }
