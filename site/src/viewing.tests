@@ -1,5 +1,5 @@
 // Helpers for tests that open the page and look at its pictures.
-import test_tabs { BrowserTab, TestColor, css, open_blank_tab, wait }
+import test_tabs { BoundingBox, BrowserTab, TestColor, css, open_blank_tab, wait }
 
 // The large view is 900 by 600, so at first a unit of the wall is 10 pixels.
 pub fn open_page() -> BrowserTab {
@@ -72,3 +72,7 @@ pub fn along_straight_tube(tab: BrowserTab) -> List<TestColor> {
 
 // An electron in the haze can pass for an ion, but not for the flash that one is born with.
 pub fn is_new_ion(color: TestColor) -> Bool { is_ion(color) and color.r >= color.b > 230 }
+
+pub fn panel_boxes(tab: BrowserTab) -> List<BoundingBox> {
+  [css("header"), css("aside"), css(".controls")].map(panel => tab.bounding_box(panel))
+}
