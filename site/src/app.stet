@@ -2,6 +2,8 @@
 import browser
 import gpu
 import graphics
+import page
+import shading { vec2 }
 import widgets/toasts
 import ./draw/painter { Painter }
 import ./motion/discharge { Discharge }
@@ -10,6 +12,7 @@ import ./page/controls
 import ./page/notes
 import ./page/state
 import ./rules/plasma { Plasma }
+import ./stage { Box, Stage }
 import ./world { step_seconds }
 
 // Charge and energy only change hands inside the functions whose claims account for them. These
@@ -55,7 +58,7 @@ task play {
     last_frame = now
     graphics.resize_to_display(large)
     graphics.resize_to_display(small)
-    state.resize(F32(large.width) / F32(large.height))
+    state.resize(measure_stage())
     while unspent >= step_seconds {
       state.step()
       unspent -= step_seconds
@@ -63,6 +66,21 @@ task play {
 
     painter.paint(state.world, large, small)
   }
+}
+
+// A panel's size depends on its words as well as on the window, so they're measured for each frame.
+fn measure_stage() -> Stage {
+  window = box_of("#lens") else panic("the large view is missing")
+  Stage {
+    size: window.high.max(vec2(1, 1)),
+    panels: ["header", "aside", ".controls"].filter_map(box_of),
+  }
+}
+
+fn box_of(selector: Str) -> Box? {
+  rect = try page.rect(selector)
+  low = vec2(F32(rect.x), F32(rect.y))
+  Box { low, high: low + vec2(F32(rect.width), F32(rect.height)) }
 }
 
 view Page() {

@@ -1,5 +1,6 @@
 // The part of the sign that's in the large view. Left alone, the lens glides along the tube.
 import shading { Camera2d, Vec2, vec2 }
+import ./stage { Stage }
 import ./tube/tube { Tube }
 
 pub table Magnification | label: Str {
@@ -29,7 +30,7 @@ pub type Lens {
   pub readonly span: F32 = bands_span,
   goal_center: Vec2,
   goal_span: F32 = bands_span,
-  aspect: F32 = 1,
+  pub readonly stage: Stage = Stage {},
   mode: Mode = :touring(tour_start),
 }
 
@@ -38,12 +39,11 @@ pub fn Lens.new(tube: Tube) -> Lens {
   Lens { center, goal_center: center }
 }
 
-// `aspect` is the window's width over its height.
-pub fn Lens.resize(edit self, aspect: F32) { @aspect = aspect }
+pub fn Lens.resize(edit self, stage: Stage) { @stage = stage }
 
-pub fn Lens.camera(self) -> Camera2d { camera_around(@center, @span, @aspect) }
+pub fn Lens.camera(self) -> Camera2d { camera_around(@center, @span, @stage.aspect()) }
 
-fn Lens.goal_camera(self) -> Camera2d { camera_around(@goal_center, @goal_span, @aspect) }
+fn Lens.goal_camera(self) -> Camera2d { camera_around(@goal_center, @goal_span, @stage.aspect()) }
 
 // The setting that the lens is nearest to.
 pub fn Lens.magnification(self) -> Magnification {
@@ -83,7 +83,7 @@ pub fn Lens.magnify(edit self, level: Magnification, tube: Tube) {
   match level {
     :sign => {
       // The sign sits a little high and small, to keep clear of the controls.
-      whole = whole_sign(tube, @aspect)
+      whole = whole_sign(tube, @stage.aspect())
       @look_at(point_in(whole, vec2(0.5, 0.55)))
       @goal_span = max(min(whole.size.x, whole.size.y) * 1.25, least_sign_span)
     }

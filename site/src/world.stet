@@ -7,6 +7,7 @@ import ./motion/discharge { Discharge }
 import ./motion/magnet { Magnet, Pole }
 import ./rules/gas { Gas }
 import ./rules/plasma { Electron }
+import ./stage { Stage }
 import ./tube/sketch { Sketch }
 import ./tube/tube { Tube }
 
@@ -50,6 +51,8 @@ fn World.install(edit self, take tube: Tube, filling: Gas) {
 pub fn World.warm_up(edit self, dials: Dials) {
   for _ in 0..12 * 60 { @run_tube(dials, step_seconds) }
 }
+
+pub fn World.resize(edit self, stage: Stage) { @lens.resize(stage) }
 
 // Looking at the sign puts away any unfinished sketch.
 pub fn World.magnify(edit self, level: Magnification) {

@@ -1,5 +1,7 @@
+import ./stages { AnyWindow }
 import ./tube/bending
 import ./tube/samples
+import ./tube/signs { Sign }
 
 fn run(edit world: World, steps: Int, dials: Dials = Dials {}, pace: Pace = :normal) {
   for _ in 0..steps { world.step(dials, pace) }
@@ -193,4 +195,73 @@ test "whatever a person does, the particles stay in the tube and the lens stays 
       expect world.lens.center.length() < 1000
     }
   }
+}
+
+// ## The whole sign
+
+// The glass is everything within this distance of its middle, which runs on 14 into each electrode.
+const glass_radius: F32 = 9.6
+
+fn middle_of_glass(glass: Tube) -> List<Vec2> {
+  (first, last) = (glass.joints[0], glass.joints[glass.length()])
+  glass.joints.map(joint => joint.point)
+    + List.filled_by(15, step => first.point - first.forward * F32(step))
+    + List.filled_by(15, step => last.point + last.forward * F32(step))
+}
+
+// Whether discs at these pixels are all in the window, and off every panel.
+fn are_clear(stage: Stage, pixels: [Vec2], shift: Vec2, radius: F32) -> Bool {
+  pixels.all(unshifted => {
+    pixel = unshifted + shift
+    radius <= pixel.x <= stage.size.x - radius
+      and radius <= pixel.y <= stage.size.y - radius
+      and stage.panels.all(
+        panel => (pixel.max(panel.low).min(panel.high) - pixel).length() >= radius
+      )
+  })
+}
+
+// After three seconds all of the glass is in sight. If it were a twentieth larger, with 12 pixels
+// to spare, there'd be no place for it.
+fn expect_fitted(edit world: World, stage: Stage) {
+  run(edit world, 180, pace: :paused)
+  camera = world.lens.camera()
+  scale = stage.size.x / camera.size.x
+  pixels = middle_of_glass(world.discharge.tube).map(point => (point - camera.top_left) * scale)
+  expect are_clear(stage, pixels, Vec2.zero(), glass_radius * scale)
+  expect world.lens.magnification() == :sign
+
+  larger = pixels.map(pixel => (pixel - pixels[0]) * 1.05)
+  for y in 0..=60 {
+    for x in 0..=60 {
+      shift = stage.size * vec2(F32(x), F32(y)) / 60
+      expect not are_clear(stage, larger, shift, glass_radius * scale * 1.05 + 12)
+    }
+  }
+}
+
+test "any tube in any window is all in sight, as large as can be, and again in another window" (
+  scribble: Scribble,
+  stretch: u8,
+  first: AnyWindow,
+  second: AnyWindow,
+) {
+  set_time_limit(5m)
+  line = scribble.map(((x, y)) => vec2(F32(x), F32(y)) * (1 + F32(stretch) / 32))
+  var world = World(samples.straight(100), :neon)
+  world.resize(first.stage())
+  world.hang(bending.bend(line) else samples.straight(64))
+  expect_fitted(edit world, first.stage())
+  world.resize(second.stage())
+  expect_fitted(edit world, second.stage())
+}
+
+test "each ready-made sign is fitted when Sign is chosen, and so is the longest tube" {
+  set_time_limit(5m)
+  glass = each(Sign.all.map(sign => sign.tube()) + [samples.straight(2400)])
+  stage = each(stages.desk, stages.phone)
+  var world = World(glass, :neon)
+  world.resize(stage)
+  world.magnify(:sign)
+  expect_fitted(edit world, stage)
 }

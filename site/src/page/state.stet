@@ -6,6 +6,7 @@ import widgets/toasts
 import ../lens { Magnification }
 import ../motion/dials { Dials, Torr, Voltage }
 import ../rules/gas { Gas }
+import ../stage { Stage }
 import ../tube/pattern { Pattern }
 import ../tube/signs { Sign }
 import ../world { Pace, World }
@@ -33,7 +34,7 @@ fn first_world() -> World {
   first
 }
 
-pub fn resize(aspect: F32) { @world.lens.resize(aspect) }
+pub fn resize(stage: Stage) { @world.resize(stage) }
 
 pub fn step() { @world.step(@dials, @pace) }
 

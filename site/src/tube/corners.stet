@@ -60,7 +60,10 @@ pub fn turns(line: Line) -> List<Turn> {
 
     // A corner is the sharpest point of its tip, or the first of several that are as sharp.
     (first, end) = (line.count_up_to(along - tip_length), line.count_up_to(along + tip_length))
-    if any other in first..end { (sharpness[other], index) > (sharpness[index], other) } { continue }
+    if any other in first..end { (sharpness[other], index) > (sharpness[index], other) } {
+      continue
+    }
+
     found.push(turn_at(line, along) else continue)
   }
 
