@@ -11,6 +11,7 @@ A neon sign, magnified until you can see its atoms. Electrons speed up along the
 - **The key** shows a likeness of each thing in the picture, and the chosen gas's two energies. In a small window it folds away behind a button. At Bands or closer, an electrode that's in view is labeled "Cathode" or "Anode".
 - **The balance** of charge starts from zero with a new tube or a new gas.
 - **The pointer is a magnet,** which pushes the glow against one wall. A click flips it. Closer than Bands it acts just as it does at Bands, and farther out it reaches farther.
+- **Sign** shows all of the glass and both electrodes, as large as they can be while staying 8 pixels clear of the panels and the window's edges. So does hanging a tube. If the window or a panel changes size, the sign is fitted again, unless the lens has been moved since.
 - **Drag, scroll or pinch** to move the lens, or click in the small view of the whole sign. On a touch screen, one finger carries the magnet and two move the lens. Until it's moved, the lens tours the tube.
 - **Follow one electron** in slow motion, and watch its energy build up and be spent. Moving the lens ends that, and brings back the pace that you last chose.
 - **With a keyboard,** tab to the picture. Arrows move the lens, + and − zoom, Enter holds up the magnet or flips it, and Escape puts it away. While bending, arrows move the torch, and Enter begins the line and ends it.

@@ -1,19 +1,26 @@
 // Where the whole sign comes to rest on the page, going by its lit pixels.
-import test_tabs { BoundingBox, BrowserTab }
+import test_tabs { BoundingBox, BrowserTab, TestColor, css, wait }
 import ./viewing { is_neon, large_view, open_page, panel_boxes, watch }
 
 with test_tabs
+
+// A test reads only blanks after about 20,000 pixels in a row, which mustn't pass for a bare wall.
+fn color_at(tab: BrowserTab, x: F64, y: F64) -> TestColor {
+  color = tab.color_at(large_view(), x, y)
+  expect color.a == 255
+  color
+}
 
 // The box around the lit glass, which has to be clear of every panel and of the window's edges.
 fn clear_sign(tab: BrowserTab) -> BoundingBox {
   (window, panels) = (tab.bounding_box(large_view()), panel_boxes(tab))
   var xs = List<F64>(), ys = List<F64>()
-  for row in 0..window.height.to_int_clamped() by 6 {
-    for column in 0..window.width.to_int_clamped() by 6 {
+  for row in 0..window.height.to_int_clamped() by 8 {
+    for column in 0..window.width.to_int_clamped() by 8 {
       (x, y) = (F64(column), F64(row))
-      if not is_neon(tab.color_at(large_view(), x, y)) { continue }
+      if not is_neon(color_at(tab, x, y)) { continue }
       expect not panels.any(panel => panel.overlaps(BoundingBox { x, y, width: 1.0, height: 1.0 }))
-      expect 0.0 < x < window.width - 6.0 and 0.0 < y < window.height - 6.0
+      expect 0.0 < x < window.width - 8.0 and 0.0 < y < window.height - 8.0
       xs.push(x)
       ys.push(y)
     }
@@ -40,4 +47,66 @@ test "a sign that's chosen comes to rest clear of the panels, and large" {
   tab.type("Shape", "Cocktail")
   watch(tab, 3s)
   expect clear_sign(tab).height >= 350.0
+}
+
+// Which pixels are lit, in a grid around the middle of the window.
+fn around_middle(tab: BrowserTab) -> List<Bool> {
+  window = tab.bounding_box(large_view())
+  List.filled_by(31 * 31, index => {
+    (x, y) = (F64(index % 31 - 15) * 12.0 + 0.5, F64(index / 31 - 15) * 12.0 + 0.5)
+    is_neon(color_at(tab, window.width / 2.0 + x, window.height / 2.0 + y))
+  })
+}
+
+test "the sign is fitted again when the window changes, until the lens is moved" {
+  set_time_limit(20m)
+  tab = open_window(1000, 640)
+  tab.click("Sign")
+  for (width, height, least_height) in [(780, 390, 230.0), (390, 780, 350.0)] {
+    tab.resize(width, height)
+    watch(tab, 3s)
+    expect clear_sign(tab).height > least_height
+  }
+
+  // The window's middle shows the same place after a resize, at the same scale.
+  tab.click("Pause")
+  tab.point_at(large_view(), 200.0, 500.0)
+  tab.pointer_down()
+  tab.point_at(large_view(), 200.0, 470.0)
+  tab.pointer_up()
+  tab.point_at(css(".controls"), 5.0, 5.0)
+  watch(tab, 1s)
+  before = around_middle(tab)
+  tab.resize(780, 390)
+  watch(tab, 3s)
+  expect before.has(true) and around_middle(tab) == before
+}
+
+test "a tube that's bent is hung in sight, with its left electrode clear of the heading" {
+  set_time_limit(20m)
+  tab = open_window(1000, 640)
+  tab.click("Bend a tube")
+  wait(70ms)
+  for index, (x, y) in [(350.0, 180.0), (500.0, 450.0), (650.0, 180.0)] {
+    tab.point_at(large_view(), x, y)
+    if index == 0 { tab.pointer_down() }
+  }
+
+  tab.pointer_up()
+  tab.point_at(css(".controls"), 5.0, 5.0)
+  watch(tab, 3s)
+
+  heading = tab.bounding_box(css("header"))
+  expect clear_sign(tab).width > 300.0
+
+  // A wire is too thin to have two gray pixels so far apart.
+  var metal = List<F64>()
+  for y in 0..240 by 4 {
+    for x in 200..400 by 4 {
+      pair = [x, x + 8].map(column => color_at(tab, F64(column), F64(y)))
+      if pair.all(color => color.g > 55 and color.b > color.r) { metal.push(F64(x)) }
+    }
+  }
+
+  expect metal.size >= 5 and metal.all(x => x > heading.x + heading.width)
 }

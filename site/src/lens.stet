@@ -14,15 +14,15 @@ pub table Magnification | label: Str {
 const least_span: F32 = 9
 const atoms_span: F32 = 24
 pub const bands_span: F32 = 60
-const least_sign_span: F32 = 180
 const bending_span: F32 = 520
 const most_span: F32 = 900
 
 const tour_start: F32 = 36
 const tour_speed: F32 = 1.6
 
-// The lens is gliding along the tube, or has been put somewhere, or is chasing one electron.
-type Mode = touring(distance: F32) | placed | following
+// The lens is gliding along the tube, or is keeping the whole sign in sight, or has been put
+// somewhere, or is chasing one electron.
+type Mode = touring(distance: F32) | fitted | placed | following
 
 // The center and the span ease toward their goals.
 pub type Lens {
@@ -39,7 +39,20 @@ pub fn Lens.new(tube: Tube) -> Lens {
   Lens { center, goal_center: center }
 }
 
-pub fn Lens.resize(edit self, stage: Stage) { @stage = stage }
+pub fn Lens.resize(edit self, stage: Stage, tube: Tube) {
+  // A lens that someone has moved stays where it was put.
+  claim if old @mode != :fitted { identical(self, Lens { ..old self, stage: @stage }) }
+
+  if stage == @stage { return }
+  @stage = stage
+  if @mode == :fitted { @fit(tube) }
+}
+
+fn Lens.fit(edit self, tube: Tube) {
+  whole = @stage.fit(tube)
+  (@goal_center, @goal_span) = (point_in(whole, vec2(0.5, 0.5)), min(whole.size.x, whole.size.y))
+  @mode = :fitted
+}
 
 pub fn Lens.camera(self) -> Camera2d { camera_around(@center, @span, @stage.aspect()) }
 
@@ -48,6 +61,7 @@ fn Lens.goal_camera(self) -> Camera2d { camera_around(@goal_center, @goal_span, 
 // The setting that the lens is nearest to.
 pub fn Lens.magnification(self) -> Magnification {
   if @mode == :following { return :electron }
+  if @mode == :fitted { return :sign }
   if @goal_span < 36 { :atoms } else if @goal_span < 110 { :bands } else { :sign }
 }
 
@@ -60,8 +74,10 @@ pub fn Lens.step(edit self, tube: Tube, seconds: F32) {
   }
 
   // The sign can't be dragged out of reach.
-  bounds = tube.bounds(margin: @goal_span * 0.4)
-  @goal_center = @goal_center.max(bounds.top_left).min(bounds.top_left + bounds.size)
+  if @mode != :fitted {
+    bounds = tube.bounds(margin: @goal_span * 0.4)
+    @goal_center = @goal_center.max(bounds.top_left).min(bounds.top_left + bounds.size)
+  }
 
   // Both ease at the same rate, so that the point that's being zoomed on holds still.
   ease = min(seconds * 6, 1)
@@ -81,12 +97,7 @@ fn viewpoint(tube: Tube, along: F32, span: F32) -> Vec2 {
 
 pub fn Lens.magnify(edit self, level: Magnification, tube: Tube) {
   match level {
-    :sign => {
-      // The sign sits a little high and small, to keep clear of the controls.
-      whole = whole_sign(tube, @stage.aspect())
-      @look_at(point_in(whole, vec2(0.5, 0.55)))
-      @goal_span = max(min(whole.size.x, whole.size.y) * 1.25, least_sign_span)
-    }
+    :sign => @fit(tube)
     :bands => (@goal_span, @mode) = (bands_span, :touring(tube.nearest_to(@goal_center)))
     :atoms => (@goal_span, @mode) = (atoms_span, :touring(tube.nearest_to(@goal_center)))
     :electron => (@goal_span, @mode) = (atoms_span, :following)
@@ -112,14 +123,16 @@ pub fn Lens.drag(edit self, uv_moved: Vec2) {
 
 pub fn Lens.zoom(edit self, scale: F32, uv: Vec2) {
   anchor = point_in(@goal_camera(), uv)
-  span = (@goal_span / scale).clamp(least_span, most_span)
+
+  // It may have taken more than the usual limit to fit a long sign in.
+  span = (@goal_span / scale).clamp(least_span, max(most_span, @goal_span))
   @look_at(anchor.mix(@goal_center, span / @goal_span))
   @goal_span = span
 }
 
 pub fn point_in(camera: Camera2d, uv: Vec2) -> Vec2 { camera.top_left + uv * camera.size }
 
-// A camera that shows all of the sign, with a margin.
+// The small view's camera, which shows all of the sign with a margin.
 pub fn whole_sign(tube: Tube, aspect: F32) -> Camera2d {
   bounds = tube.bounds(margin: 35)
   span = (bounds.size / proportions(aspect)).max_abs_component()

@@ -16,7 +16,7 @@ test "left alone, the lens follows the tube to the anode and comes back" {
 
 test "what's under the pointer stays there during a zoom" {
   var lens = Lens(corner)
-  lens.resize(Stage { size: vec2(1200, 600) })
+  lens.resize(Stage { size: vec2(1200, 600) }, corner)
   uv = vec2(0.8, 0.6)
   before = point_in(lens.camera(), uv)
   lens.zoom(2, uv)
@@ -54,7 +54,7 @@ test "through any mix of dragging and zooming, the wall stays under the pointer"
   gesture: Gesture,
 ) {
   var lens = Lens(corner), uv = vec2(0.7, 0.4)
-  lens.resize(Stage { size: vec2(900, 600) })
+  lens.resize(Stage { size: vec2(900, 600) }, corner)
   lens.look_at(vec2(100, 50))
   settle(edit lens)
   held = point_in(lens.camera(), uv)
@@ -86,7 +86,7 @@ test "the sign can't be dragged or zoomed away" {
 
 test "the whole sign fits a wide window and a tall one" {
   var lens = Lens(corner)
-  lens.resize(Stage { size: each(vec2(300, 600), vec2(1500, 600)) })
+  lens.resize(Stage { size: each(vec2(300, 600), vec2(1500, 600)) }, corner)
   lens.magnify(:sign, corner)
   settle(edit lens)
   camera = lens.camera()
@@ -96,7 +96,7 @@ test "the whole sign fits a wide window and a tall one" {
 test "even the shortest tube is seen from afar when the whole sign is asked for" {
   stub = samples.straight(64)
   var lens = Lens(stub)
-  lens.resize(Stage { size: vec2(1500, 600) })
+  lens.resize(Stage { size: vec2(1500, 600) }, stub)
   lens.magnify(:sign, stub)
   expect lens.magnification() == :sign
 }

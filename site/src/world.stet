@@ -52,7 +52,7 @@ pub fn World.warm_up(edit self, dials: Dials) {
   for _ in 0..12 * 60 { @run_tube(dials, step_seconds) }
 }
 
-pub fn World.resize(edit self, stage: Stage) { @lens.resize(stage) }
+pub fn World.resize(edit self, stage: Stage) { @lens.resize(stage, @discharge.tube) }
 
 // Looking at the sign puts away any unfinished sketch.
 pub fn World.magnify(edit self, level: Magnification) {

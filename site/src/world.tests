@@ -265,3 +265,44 @@ test "each ready-made sign is fitted when Sign is chosen, and so is the longest 
   world.magnify(:sign)
   expect_fitted(edit world, stage)
 }
+
+type Nudge = drag | zoom | aim | bands
+
+test "once the lens has been moved, a new window leaves it where it was put" (
+  nudge: Nudge,
+  window: AnyWindow,
+) {
+  var world = World(hairpin, :neon)
+  world.resize(stages.desk)
+  world.magnify(:sign)
+  match nudge {
+    :drag => world.lens.drag(vec2(0.05, 0.02))
+    :zoom => world.lens.zoom(0.8, vec2(0.3, 0.6))
+    :aim => world.aim_lens(vec2(0, 50))
+    :bands => world.magnify(:bands)
+  }
+
+  var undisturbed = copy world
+  world.resize(window.stage())
+  run(edit world, 60, pace: :paused)
+  run(edit undisturbed, 60, pace: :paused)
+  expect (world.lens.center, world.lens.span) == (undisturbed.lens.center, undisturbed.lens.span)
+}
+
+test "zooming out from the longest sign on a phone doesn't bring it closer" {
+  var world = World(samples.straight(2400), :neon)
+  world.resize(stages.phone)
+  world.magnify(:sign)
+  world.lens.zoom(0.9, vec2(0.5, 0.5))
+  run(edit world, 180, pace: :paused)
+  expect world.lens.span > 2400
+}
+
+test "if the panels leave no room at all, the sign still fills the window" {
+  var world = World(hairpin, :neon)
+  size = each(vec2(200, 100), vec2(1, 1))
+  world.resize(Stage { size, panels: [stage.Box { low: Vec2.zero(), high: size }] })
+  world.magnify(:sign)
+  run(edit world, 180, pace: :paused)
+  expect 130 < world.lens.span < 200 and (world.lens.center - vec2(12, 40)).length() < 10
+}

@@ -4,14 +4,9 @@ import graphics { RenderPass }
 import shading {
   Rgb, Rgba, Vec2, abs, mix, noise, rgb, saturate, sin, smoothstep, sqrt, tanh, vec2,
 }
-import ../tube/tube { Joint, Tube }
+import ../tube/tube { Joint, Tube, electrode_length, outer_radius }
 import ./haze { Brightness }
 import ./look { Shot, bell }
-
-pub const outer_radius: F32 = 9.6
-
-// The glass goes on this far past each end of the gas, to hold an electrode.
-pub const electrode_length: F32 = 14
 
 const sheen = rgb(0.5, 0.68, 1)
 const toward_street_lamp = vec2(-0.5, -0.87)

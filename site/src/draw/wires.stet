@@ -4,7 +4,7 @@ import gpu
 import graphics { RenderPass }
 import shading { Quad, Rgba, Vec2, direction, fract, rgb, saturate, vec2 }
 import ../motion/discharge { Discharge }
-import ./glass
+import ../tube/tube { electrode_length }
 import ./look { Shot, bell, electron_color }
 
 const thickness: F32 = 1.5
@@ -33,7 +33,7 @@ fn both_wires(discharge: Discharge) -> List<Piece> {
 
 // A wire leaves the end of the tube in line with it, and sags until it hangs straight down.
 fn path(end: Vec2, outward: Vec2) -> List<Vec2> {
-  var point = end + outward * (glass.electrode_length + 6), heading = outward
+  var point = end + outward * (electrode_length + 6), heading = outward
   var points = List<Vec2>()
   for _ in 0..pieces_per_wire {
     points.push(point)

@@ -5,7 +5,7 @@ import ../viewing {
 
 with test_tabs
 
-// The whole straight tube runs along y = 276 in the large view, from its cathode at x = 170. Its
+// The whole straight tube runs along y = 392 in the large view, from its cathode at x = 68. Its
 // light is measured in green, since red is at its limit wherever the glow is bright.
 fn light_along(tab: BrowserTab, y: Int) -> Int {
   row = Area { left: 370, top: y, right: 540, bottom: y, spacing: 5 }
@@ -15,25 +15,25 @@ fn light_along(tab: BrowserTab, y: Int) -> Int {
 test "the magnet follows the pointer and pushes the glow to a wall, and a click flips it" {
   set_time_limit(20m)
   tab = open_straight_tube()
-  tab.point_at(large_view(), 450.0, 240.0)
+  tab.point_at(large_view(), 450.0, 340.0)
   watch(tab, 7s)
-  north = tab.color_at(large_view(), 437.0, 242.0)
+  north = tab.color_at(large_view(), 437.0, 342.0)
   expect north.r > 190 and north.b < 110
-  expect light_along(tab, 287) > light_along(tab, 265) * 3 / 2
+  expect light_along(tab, 408) > light_along(tab, 376) * 3 / 2
 
   tab.pointer_down()
   tab.pointer_up()
   watch(tab, 5s)
-  south = tab.color_at(large_view(), 437.0, 242.0)
+  south = tab.color_at(large_view(), 437.0, 342.0)
   expect south.b > 190 and south.r < 110
-  expect light_along(tab, 265) > light_along(tab, 287) * 3 / 2
+  expect light_along(tab, 376) > light_along(tab, 408) * 3 / 2
 }
 
 test "a drag moves the sign, but one finger only carries the magnet" {
   set_time_limit(20m)
   tab = open_straight_tube()
   watch(tab, 3s)
-  row = Area { left: 175, top: 276, right: 350, bottom: 276, spacing: 8 }
+  row = Area { left: 175, top: 392, right: 350, bottom: 392, spacing: 8 }
   tab.finger_down(large_view(), 600.0, 350.0)
   tab.finger_move(large_view(), 600.0, 450.0)
   tab.finger_up()
@@ -46,7 +46,7 @@ test "a drag moves the sign, but one finger only carries the magnet" {
   tab.pointer_up()
   watch(tab, 100ms)
   expect not colors_in(tab, large_view(), row).any(is_neon)
-  expect colors_in(tab, large_view(), Area { ..row, top: 376, bottom: 376 }).any(is_neon)
+  expect colors_in(tab, large_view(), Area { ..row, top: 492, bottom: 492 }).any(is_neon)
 }
 
 test "the wheel zooms in, and the buttons show how far" {
@@ -331,12 +331,12 @@ test "the keys do all else that the pointer does: they hold the magnet, flip it,
   expect tab.color_at(large_view(), 437.0, 302.0).b < 110
 
   // Looking up by two tenths of the view brings the sign down by 120 pixels.
-  row = Area { left: 175, top: 276, right: 350, bottom: 276, spacing: 8 }
+  row = Area { left: 175, top: 392, right: 350, bottom: 392, spacing: 8 }
   expect colors_in(tab, large_view(), row).any(is_neon)
   press_times(tab, "up", 2)
   wait(70ms)
   expect not colors_in(tab, large_view(), row).any(is_neon)
-  expect colors_in(tab, large_view(), Area { ..row, top: 396, bottom: 396 }).any(is_neon)
+  expect colors_in(tab, large_view(), Area { ..row, top: 512, bottom: 512 }).any(is_neon)
 
   tab.set_gpu_drawing(false)
   press_times(tab, "+", 20)

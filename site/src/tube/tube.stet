@@ -2,9 +2,13 @@
 //
 // A *place* in the tube has x along it from the cathode, and y across it from the middle. A *point*
 // is on the wall that the sign hangs on. The gas only uses places, so a tube can cross over itself.
-import shading { Camera2d, Vec2, direction }
+import shading { Camera2d, Vec2, direction, vec2 }
 
 pub const radius = 8
+pub const outer_radius: F32 = 9.6
+
+// The glass goes on this far past each end of the gas, to hold an electrode.
+pub const electrode_length: F32 = 14
 
 // The field and the charge on the glass are kept for slices of this length.
 pub const slice_length = 4
@@ -80,7 +84,21 @@ pub fn Tube.nearest_to(self, point: Vec2) -> F32 {
 
 // The smallest rectangle that holds the tube's bore, with a margin on each side.
 pub fn Tube.bounds(self, margin: F32 = 0) -> Camera2d {
-  var low = @joints[0].point, high = @joints[0].point
-  for joint in @joints { (low, high) = (low.min(joint.point), high.max(joint.point)) }
-  Camera2d { top_left: low - (radius + margin), size: high - low + 2 * (radius + margin) }
+  bounds_around(@joints.map(joint => joint.point), radius + margin)
+}
+
+pub fn bounds_around(points: [Vec2], margin: F32) -> Camera2d {
+  var low = points[0], high = points[0]
+  for point in points { (low, high) = (low.min(point), high.max(point)) }
+  Camera2d { top_left: low - margin, size: high - low + 2 * margin }
+}
+
+// Points along the middle of the tube, a slice apart, from the tip of one electrode to the other's.
+// The glass is what's within its outer radius of the line through them.
+pub fn Tube.spine(self) -> List<Vec2> {
+  count = ((F32(@length()) + 2 * electrode_length) / slice_length).to_int_clamped(0, longest)
+  List.filled_by(
+    count + 1,
+    index => @point_at(vec2(F32(index * slice_length) - electrode_length, 0)),
+  )
 }
