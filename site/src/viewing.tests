@@ -12,6 +12,14 @@ pub fn open_page() -> BrowserTab {
   tab
 }
 
+// The look has larger text and controls here. There's no GPU.
+pub fn open_touch_screen() -> BrowserTab {
+  tab = open_blank_tab()
+  tab.add_touch_screen()
+  tab.visit("/")
+  tab
+}
+
 // A test's GPU is slow, so only the last few frames are drawn.
 pub fn watch(tab: BrowserTab, time: Duration) {
   tab.set_gpu_drawing(false)

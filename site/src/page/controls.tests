@@ -1,8 +1,8 @@
 import math { tau }
 import test_tabs { BrowserTab, css, open_tab, wait }
 import ../viewing {
-  along_straight_tube, is_electron, is_neon, large_view, open_page, open_straight_tube, small_view,
-  watch,
+  along_straight_tube, is_electron, is_neon, large_view, open_page, open_straight_tube,
+  open_touch_screen, small_view, watch,
 }
 
 with test_tabs
@@ -164,6 +164,13 @@ test "on a phone that's turned sideways, the controls don't cover the total char
   set_time_limit(2m)
   tab = open_tab("/")
   tab.resize(667, 290)
+  expect not tab.bounding_box(css("dd.total")).overlaps(tab.bounding_box(css(".controls")))
+}
+
+test "on a sideways phone that has a touch screen, the controls don't cover the total charge" {
+  set_time_limit(2m)
+  tab = open_touch_screen()
+  tab.resize(780, 390)
   expect not tab.bounding_box(css("dd.total")).overlaps(tab.bounding_box(css(".controls")))
 }
 
