@@ -84,3 +84,11 @@ pub fn is_new_ion(color: TestColor) -> Bool { is_ion(color) and color.r >= color
 pub fn panel_boxes(tab: BrowserTab) -> List<BoundingBox> {
   [css("header"), css("aside"), css(".controls")].map(panel => tab.bounding_box(panel))
 }
+
+// Whether one box is inside another, give or take a pixel for rounding.
+pub fn holds(outer: BoundingBox, inner: BoundingBox) -> Bool {
+  outer.x - 1.0 <= inner.x
+    and outer.y - 1.0 <= inner.y
+    and inner.x + inner.width <= outer.x + outer.width + 1.0
+    and inner.y + inner.height <= outer.y + outer.height + 1.0
+}

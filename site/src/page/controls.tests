@@ -1,8 +1,8 @@
 import math { tau }
-import test_tabs { BrowserTab, css, open_tab, wait }
+import test_tabs { BoundingBox, BrowserTab, css, open_tab, wait }
 import ../viewing {
-  along_straight_tube, is_electron, is_neon, large_view, open_page, open_straight_tube,
-  open_touch_screen, small_view, watch,
+  along_straight_tube, holds, panel_boxes, is_electron, is_neon, large_view, open_page,
+  open_straight_tube, open_touch_screen, small_view, watch,
 }
 
 with test_tabs
@@ -174,20 +174,31 @@ test "on a sideways phone that has a touch screen, the controls don't cover the 
   expect not tab.bounding_box(css("dd.total")).overlaps(tab.bounding_box(css(".controls")))
 }
 
-test "from a small phone to a desk, no panel covers another or leaves the window" {
-  set_time_limit(2m)
-  tab = open_tab("/")
+// These include the smallest window on each side of the style sheets' limits.
+const windows = [
+  (320, 500), (360, 640), (390, 780), (480, 320), (568, 320), (667, 290), (700, 481), (701, 481),
+  (701, 561), (780, 390), (844, 290), (1280, 800),
+]
 
-  // These include the smallest window on each side of the style sheet's limits.
-  for (width, height) in [
-    (320, 500), (360, 640), (480, 320), (568, 320), (667, 290), (700, 481), (701, 481), (844, 290),
-    (1280, 800),
-  ] {
+test "from a small phone to a desk, no panel covers another or leaves the window" {
+  set_time_limit(20m)
+  tab = if each(false, true) { open_touch_screen() } else { open_tab("/") }
+  tab.resize(390, 780)
+
+  // The heading is at its largest with the keys in use.
+  (doing, is_busy) = each(("Bands", false), ("One electron", true), ("Bend a tube", true))
+  tab.click(doing)
+  if is_busy { tab.press_in(large_view(), "enter") }
+  expect tab.has_text(css("header"), "Arrows") == is_busy
+  for (width, height) in windows {
     tab.resize(width, height)
-    panels = [css("header"), css("aside"), css(".controls")].map(panel => tab.bounding_box(panel))
+    panels = panel_boxes(tab)
     for index, panel in panels {
       expect not panels[..index].any(other => other.overlaps(panel))
-      expect panel.x + panel.width <= F64(width) and panel.y + panel.height <= F64(height)
+      expect holds(BoundingBox { x: 0.0, y: 0.0, width: F64(width), height: F64(height) }, panel)
     }
+
+    expect holds(panels[1], tab.bounding_box(css("dd.total")))
+    expect tab.bounding_boxes(css("header p")).all(advice => holds(panels[0], advice))
   }
 }
