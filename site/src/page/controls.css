@@ -1,5 +1,5 @@
 .controls {
-  inset: auto var(--edge) var(--edge);
+  grid-column: 1 / -1;
   width: fit-content;
   margin-inline: auto;
   padding: 0.6em 1em;
@@ -15,3 +15,9 @@ label span { display: flex; justify-content: space-between; color: var(--muted-f
 label b { color: var(--foreground); font-weight: 500; font-variant-numeric: tabular-nums; }
 .dial { width: 9.5em; margin-left: 0.5em; }
 .power { grid-template-columns: auto; align-self: start; }
+
+/* On the smallest touch screens, this saves a row. */
+@media (pointer: coarse) and (max-width: 700px) {
+  .controls { column-gap: 1em; }
+  .dial { width: 8em; }
+}

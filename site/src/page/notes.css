@@ -4,10 +4,12 @@
 .krypton { --glow: #62e0a0; }
 
 header {
-  position: fixed;
-  top: var(--edge);
-  left: var(--edge);
-  max-width: calc(100% - 10rem);
+  position: relative;
+  display: flex;
+  flex-direction: column;
+  place-self: start;
+  max-height: 100%;
+  overflow: hidden;
   padding: 0.6em 1em 0.8em;
   border-radius: 0.75rem;
   background: #0b0a12b8;
@@ -25,7 +27,7 @@ h1 {
 
 p { max-width: 21em; margin: 0.5em 0 0; font-size: 0.86em; color: var(--muted-foreground); }
 .task { max-width: 19em; font-size: 1em; font-variant-numeric: tabular-nums; color: #ffd9a8; }
-ul { margin: 0; padding: 0; list-style: none; font-size: 0.93em; color: #d5d2df; }
+ul { margin: 0; padding: 0; overflow-y: auto; list-style: none; font-size: 0.93em; color: #d5d2df; }
 li { display: flex; align-items: baseline; gap: 0.6em; }
 
 li::before {
