@@ -58,7 +58,7 @@ fn around_middle(tab: BrowserTab) -> List<Bool> {
   })
 }
 
-test "the sign is fitted again when the window changes, until the lens is moved" {
+test "the sign is fitted again when the window or a panel changes, until the lens is moved" {
   set_time_limit(20m)
   tab = open_window(1000, 640)
   tab.click("Sign")
@@ -67,6 +67,11 @@ test "the sign is fitted again when the window changes, until the lens is moved"
     watch(tab, 3s)
     expect clear_sign(tab).height > least_height
   }
+
+  // The unfolded key reaches down to where the sign was.
+  tab.click("Key")
+  watch(tab, 3s)
+  expect 220.0 < clear_sign(tab).height < 350.0
 
   // The window's middle shows the same place after a resize, at the same scale.
   tab.click("Pause")

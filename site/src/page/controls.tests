@@ -55,8 +55,8 @@ test "argon glows violet, and has its own thresholds in the key" {
   tab.type("Gas", "Argon")
   watch(tab, 4s)
   expect along_straight_tube(tab).count(color => color.b > 170 and color.b > color.r > color.g) > 30
-  expect tab.texts(css("li"))[1..3]
-    == ["At 13.1 eV, one can light an atom", "At 15.8 eV, it frees another electron"]
+  expect tab.texts(css("li"))[2..4]
+    == ["A glowing atom, lit by a strike of 13.1 eV", "An ion, which lost an electron at 15.8 eV"]
 }
 
 test "the key has each other gas's thresholds too" {
@@ -66,8 +66,10 @@ test "the key has each other gas's thresholds too" {
     ("Helium", "23.0", "24.6"), ("Krypton", "12.1", "14.0"), ("Neon", "18.7", "21.6"),
   ] {
     tab.type("Gas", name)
-    expect tab.texts(css("li"))[1..3]
-      == ["At {glow} eV, one can light an atom", "At {ion} eV, it frees another electron"]
+    expect tab.texts(css("li"))[2..4] == [
+      "A glowing atom, lit by a strike of {glow} eV",
+      "An ion, which lost an electron at {ion} eV",
+    ]
   }
 }
 
@@ -185,8 +187,9 @@ test "from a small phone to a desk, no panel covers another or leaves the window
   tab = if each(false, true) { open_touch_screen() } else { open_tab("/") }
   tab.resize(390, 780)
 
-  // The heading is at its largest with the keys in use.
+  // The heading is at its largest with the key unfolded and the keys in use.
   (doing, is_busy) = each(("Bands", false), ("One electron", true), ("Bend a tube", true))
+  if is_busy { tab.click("Key") }
   tab.click(doing)
   if is_busy { tab.press_in(large_view(), "enter") }
   expect tab.has_text(css("header"), "Arrows") == is_busy

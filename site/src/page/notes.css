@@ -25,24 +25,13 @@ h1 {
   text-shadow: 0 0 0.12em var(--glow), 0 0 0.45em var(--glow), 0 0 1em var(--glow);
 }
 
-p { max-width: 21em; margin: 0.5em 0 0; font-size: 0.86em; color: var(--muted-foreground); }
-.task { max-width: 19em; font-size: 1em; font-variant-numeric: tabular-nums; color: #ffd9a8; }
-ul { margin: 0; padding: 0; overflow-y: auto; list-style: none; font-size: 0.93em; color: #d5d2df; }
-li { display: flex; align-items: baseline; gap: 0.6em; }
-
-li::before {
-  content: "";
-  flex: none;
-  width: 0.6em;
-  height: 0.6em;
-  border-radius: 50%;
-  background: var(--dot);
-  box-shadow: 0 0 0.5em var(--dot);
+/* This leaves room for the key's button. */
+@media (max-height: 480px) {
+  h1 { margin-right: 3.2em; }
 }
 
-.electron { --dot: #61ceff; }
-.glow { --dot: var(--glow); }
-.ion { --dot: #f97ced; }
+p { max-width: 21em; margin: 0.5em 0 0; font-size: 0.86em; color: var(--muted-foreground); }
+.task { max-width: 19em; font-size: 1em; font-variant-numeric: tabular-nums; color: #ffd9a8; }
 
 dl { display: grid; grid-template-columns: 1fr auto; gap: 0; margin: 0.5em 0.8em; font-size: 0.93em; }
 dt { color: var(--muted-foreground); font-weight: 400; }

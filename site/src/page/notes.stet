@@ -1,15 +1,12 @@
 // What's written over the picture: the title, the key, and the balance of charge.
-import ../rules/gas { Energy }
+import ./key { electronvolts }
 import ./state
 
 pub view Heading() {
   <header class={state.filling.name}>
     <h1>"Inside the Neon"</h1>
-    <ul aria-label="Key">
-      <li class="electron">"Electrons speed up along the tube"</li>
-      <li class="glow">"At {electronvolts(state.filling.glow_energy)}, one can light an atom"</li>
-      <li class="ion">"At {electronvolts(state.filling.ion_energy)}, it frees another electron"</li>
-    </ul>
+    // Nothing in the key is on the wall while a tube is being bent, so it makes room.
+    if not state.is_bending { <key.Key/> }
     <Advice/>
     <KeyAdvice/>
   </header>
@@ -49,8 +46,6 @@ view KeyAdvice() {
     }
   </p>
 }
-
-fn electronvolts(energy: Energy) -> Text { "{gas.in_electronvolts(energy).to_fixed(1)} eV" }
 
 pub view Ledger() {
   var balance = state.world.discharge.plasma.balance()
