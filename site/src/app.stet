@@ -9,6 +9,7 @@ import ./draw/painter { Painter }
 import ./motion/discharge { Discharge }
 import ./motion/walls
 import ./page/controls
+import ./page/names
 import ./page/notes
 import ./page/state
 import ./rules/plasma { Plasma }
@@ -86,6 +87,7 @@ fn box_of(selector: Str) -> Box? {
 view Page() {
   <main class="dark" on.keydown.escape={state.escape()}>
     <LargeView/>
+    if @has_gpu == true { <names.Names/> }
     <notes.Heading/>
     <aside><SmallView/><notes.Ledger/></aside>
     <controls.Controls/>

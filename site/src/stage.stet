@@ -2,6 +2,9 @@
 import shading { Camera2d, Vec2, mix, sqrt, vec2 }
 import ./tube/tube { Tube }
 
+// The sign and its labels keep this far from the panels and the window's edges.
+const margin: F32 = 8
+
 pub data Box { low: Vec2, high: Vec2 }
 
 pub data Stage { size: Vec2 = vec2(600, 600), panels: List<Box> = [] }
@@ -9,10 +12,34 @@ pub data Stage { size: Vec2 = vec2(600, 600), panels: List<Box> = [] }
 // The window's width over its height.
 pub fn Stage.aspect(self) -> F32 { @size.x / @size.y }
 
-// ## Fitting the sign
+// Whether a box is inside the window, and off every panel.
+pub fn Stage.is_clear(self, box: Box) -> Bool {
+  is_inside = 0 <= box.low.x and 0 <= box.low.y and box.high.x <= @size.x and box.high.y <= @size.y
+  is_inside and not @panels.any(panel => {
+    panel.low.x < box.high.x
+      and box.low.x < panel.high.x
+      and panel.low.y < box.high.y
+      and box.low.y < panel.high.y
+  })
+}
 
-// The glass keeps this far from the panels and the window's edges.
-const margin: F32 = 8
+// The clear box of a given size whose middle is nearest to a pixel. Each way, it's either in line
+// with the pixel, or up against a panel or an edge of the window.
+pub fn Stage.room_near(self, wanted: Vec2, size: Vec2) -> Box? {
+  reach = size / 2 + margin
+  stops = [wanted, reach, @size - reach]
+    + @panels.flat_map(panel => [panel.low - reach, panel.high + reach])
+  middles = stops.flat_map(column => stops.map(row => vec2(column.x, row.y)))
+  clear = middles.filter(middle => @is_clear(Box {
+    low: middle - reach + 0.5,
+    high: middle + reach - 0.5,
+  }))
+
+  nearest = try clear.min_by(middle => (middle - wanted).length())
+  Box { low: nearest - size / 2, high: nearest + size / 2 }
+}
+
+// ## Fitting the sign
 
 // How many heights in the window are tried for the sign at each size.
 const rows = 128

@@ -1,6 +1,7 @@
 // The sign, and the person's view of it.
 import shading { Vec2, vec2 }
 import ./draw/haze { Haze }
+import ./labels { Label }
 import ./lens { Lens, Magnification }
 import ./motion/dials { Dials }
 import ./motion/discharge { Discharge }
@@ -85,6 +86,12 @@ pub fn World.magnet(self) -> Magnet? {
   if @sketch is not none { return none }
   reach = max(@lens.span, lens.bands_span).sqrt() * 4.6
   Magnet { point: try @pointed_at(), reach, pole: @pole }
+}
+
+// The electrodes are named at Bands or closer.
+pub fn World.labels(self) -> List<Label> {
+  if @lens.magnification() == :sign { return [] }
+  labels.labels(@discharge.tube, @lens.camera(), @lens.stage)
 }
 
 pub fn World.flip_magnet(edit self) { @pole = @pole.opposite() }

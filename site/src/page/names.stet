@@ -1,0 +1,17 @@
+// The electrodes' names, which float over the picture.
+import ./state
+
+pub view Names() {
+  for label in state.world.labels() {
+    size = label.box.high - label.box.low
+    <span
+      class="name {label.electrode.name}"
+      style.left="{label.box.low.x}px"
+      style.top="{label.box.low.y}px"
+      style.width="{size.x}px"
+      style.height="{size.y}px"
+    >
+      {label.electrode.label}
+    </span>
+  }
+}

@@ -1,0 +1,24 @@
+import test_tabs { css }
+import ../viewing { large_view, open_straight_tube, panel_boxes, small_view, watch }
+
+with test_tabs
+
+test "the end that the electrons come from is the cathode, and the other is the anode" {
+  set_time_limit(20m)
+  tab = open_straight_tube()
+  expect tab.texts(css(".name")).is_empty()
+  for (x, expected) in [(20.0, "Cathode"), (119.0, ""), (217.0, "Anode")] {
+    tab.point_at(small_view(), x, 95.0)
+    tab.pointer_down()
+    tab.pointer_up()
+    watch(tab, 2s)
+    expect tab.texts(css(".name")).join(" ") == expected
+    if expected == "" { continue }
+    box = tab.bounding_box(css(".name"))
+    expect not panel_boxes(tab).any(panel => panel.overlaps(box))
+
+    // The lens is on the electrode's face, and the label is on its gray metal.
+    under = tab.color_at(large_view(), box.x + box.width / 2.0, box.y + box.height / 2.0)
+    expect (box.x < 450.0) == (expected == "Cathode") and 40 < under.g and under.b > under.g
+  }
+}
