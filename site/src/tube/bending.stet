@@ -13,6 +13,8 @@ const most_curvature = 1 / F32(tube.tightest_bend)
 // The tube that follows a line as closely as glass can, or none if the line is too short. A line
 // that's too long is cut off where the glass runs out.
 pub fn bend(points: [Vec2]) -> Tube? {
+  claim if result is some(bent) { every joint in bent.joints { not is_kinked(joint) } }
+
   start = try points.first()
   first_goal = try points.first_where(point => (point - start).length() >= look_ahead)
   forward = (first_goal - start).normalize_or_zero()
@@ -41,8 +43,11 @@ pub fn bend(points: [Vec2]) -> Tube? {
 
 // The glass that's been bent so far, and the joint that comes next.
 type Glass { joints: List<Joint> = [], tip: Joint }
+  claim every joint in @joints { not is_kinked(joint) }
 
-// Every joint is added here, so none is too tight for glass.
+// Whether the tube's inner wall would fold over on itself.
+spec fn is_kinked(joint: Joint) -> Bool { joint.curvature.abs() >= 1 / tube.outer_radius }
+
 fn Glass.add_joint(edit self, curvature: F32) {
   @tip.curvature = curvature.clamp(-most_curvature, most_curvature)
   @joints.push(@tip)
