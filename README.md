@@ -4,14 +4,14 @@ A neon sign, magnified until you can see its atoms. Electrons speed up along the
 
     stet run      # serves it at http://127.0.0.1:8080
     stet prove    # proves the claims
-    stet test     # runs the tests, which takes about ten minutes
+    stet test     # runs the tests, which takes about fifteen minutes
 
 - **Bend a tube** by drawing one line on the wall, or choose a ready-made sign. A corner between two straight strokes, each at least three tube widths long, is rounded evenly, whichever way it's drawn. Where the strokes are too close for the glass to turn between them, it makes an even bulb. One bent tube is kept: the last one that you bent is saved in the browser, as "Your own" among the shapes. Fill it with neon, argon, helium or krypton.
 - **Turn the voltage and the pressure,** and the bands crowd together or spread out. Pressure moves them through the tube's share of the voltage: thicker gas takes more volts, so the voltage's figure moves too. Switching the power on frees one electron from each patch of glass, which is 752 in the cocktail, and you can watch those multiply.
-- **The key** shows a likeness of each thing in the picture, and the chosen gas's two energies. In a small window it folds away behind a button. At Bands or closer, an electrode that's in view is labeled "Cathode" or "Anode".
+- **The key** shows a likeness of each thing in the picture, and the chosen gas's two energies. In a small window it folds away behind a button, and it's put away while a tube is being bent. At Bands or closer, an electrode that's in view is labeled "Cathode" or "Anode". One that's behind a panel isn't in view.
 - **The balance** of charge starts from zero with a new tube or a new gas.
 - **The pointer is a magnet,** which pushes the glow against one wall. A click flips it. Closer than Bands it acts just as it does at Bands, and farther out it reaches farther.
-- **Sign** shows all of the glass and both electrodes, as large as they can be while staying 8 pixels clear of the panels and the window's edges. So does hanging a tube. If the window or a panel changes size, the sign is fitted again, unless the lens has been moved since.
+- **Sign** shows all of the glass and both electrodes, as large as they can be while staying 8 pixels clear of the panels and the window's edges. So does hanging a tube. If the window or a panel changes size, the sign is fitted again, unless the lens has been moved since. The panels are the heading, the small view with the balance, and the controls, and none ever covers another. The brief notice that a line is too short isn't one.
 - **Drag, scroll or pinch** to move the lens, or click in the small view of the whole sign. On a touch screen, one finger carries the magnet and two move the lens. Until it's moved, the lens tours the tube.
 - **Follow one electron** in slow motion, and watch its energy build up and be spent. Moving the lens ends that, and brings back the pace that you last chose.
 - **With a keyboard,** tab to the picture. Arrows move the lens, + and − zoom, Enter holds up the magnet or flips it, and Escape puts it away. While bending, arrows move the torch, and Enter begins the line and ends it.
@@ -35,7 +35,11 @@ These are **proved** about energy:
 - All the energy that has been put into the tube is in its electrons, glows and ions, or has left as light or heat, which never come back.
 - The magnet changes nothing about an electron but its heading.
 
-It's also proved that no step moves the lens while a tube is being bent.
+These are **proved** about the glass and the lens:
+
+- Whatever line is drawn, no joint of its tube is given a bend so tight that the glass would fold. That each joint then meets the next smoothly is only tested.
+- No step moves the lens while a tube is being bent.
+- A change to the window or a panel doesn't move the lens, unless it's keeping the whole sign in sight. That dragging, zooming or aiming ends that is only tested.
 
 The proofs stop there. They take the gases' figures and the field as they find them, and say nothing of a step that panics. Indexes and number ranges that the compiler can't prove are **checked at run time**.
 
@@ -45,8 +49,10 @@ These are **only tested**:
 - That the field adds up to the voltage, stays under those 10 V, and is gone when the power is off, when no new electrons come in either.
 - That electrons move and speed up at all, where the particles go, that an electron only strikes an atom that it touches, whether it sticks to the glass, and how charge spreads over the glass.
 - That bands form, that the voltage, the pressure and the magnet move them, and that particles stay in the tube and don't multiply without limit.
-- That no scribble kinks the glass, that a canceled touch leaves no glass, that a second finger doesn't disturb a line, and that only bending another loses your own tube.
+- That the magnet is the same at Bands and closer. In the straight sign it holds the glow about 70% of the way to the wall. That's partly chance, and in other straight tubes it has ranged from 60% to 72%.
+- That no scribble breaks the glass, that corners are even, that a line that was long enough for a tube still is, that a canceled touch leaves no glass, that a second finger doesn't disturb a line, and that only bending another loses your own tube.
 - That the lens goes where it's dragged, pinched or aimed, that the keys do what the pointer does, and that the page doesn't panic.
+- That the whole sign is in sight and within about a twentieth of its largest size, that no panel covers another, and that the key and the labels can be read. Windows from 320 by 500, or 480 by 320, are tried.
 - That the pictures and the figures on the page show the world, with no trails left from an old tube. The tests read pixels from a software GPU, and the page hasn't been tried on a real one.
 
 ## What's made up
@@ -55,6 +61,6 @@ The gases' energies are real, but sizes, speeds and numbers are chosen to be wat
 
 ## The code
 
-It's all in site/src. rules/ has the collision and the books, tube/ the glass, motion/ the simulation, draw/ the shaders, and page/ the controls. Start with rules/plasma.stet, and then read motion/discharge.stet and world.stet. motion/audit.stet defines the words that the step's claims use.
+It's all in site/src. rules/ has the collision and the books, tube/ the glass, motion/ the simulation, draw/ the shaders, and page/ the controls. stage.stet finds room among the panels for the sign and the labels. Start with rules/plasma.stet, and then read motion/discharge.stet and world.stet. motion/audit.stet defines the words that the step's claims use.
 
-The page uses Stet's look, icons, toasts and extra/gestures. It leaves extra/zoomable, which scales a finished picture where this one is drawn afresh at each magnification; extra/data_table, since the balance is one sum with nothing to sort; tabs, since the buttons set a lens and have no panels; and shortcuts, since the keys steer one picture and aren't commands to list or search.
+The page uses Stet's look, icons, toasts and extra/gestures. It leaves extra/zoomable, which scales a finished picture where this one is drawn afresh at each magnification; extra/data_table, since the balance is one sum with nothing to sort; tabs, since the buttons set a lens and have no panels; shortcuts, since the keys steer one picture and aren't commands to list or search; dialog and menus' popover, since either would lay the key over the sign or another panel; and tooltips and floating, since a label shows without being pointed at, and has to keep off the panels.
