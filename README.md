@@ -4,7 +4,7 @@ A neon sign, magnified until you can see its atoms. Electrons speed up along the
 
     stet run      # serves it at http://127.0.0.1:8080
     stet prove    # proves the claims
-    stet test     # runs the tests, which takes about fifteen minutes
+    stet test     # runs the tests, which takes about ten minutes
 
 - **Bend a tube** by drawing one line on the wall, or choose a ready-made sign. A corner between two straight strokes, each at least three tube widths long, is rounded evenly, whichever way it's drawn. Where the strokes are too close for the glass to turn between them, it makes an even bulb. One bent tube is kept: the last one that you bent is saved in the browser, as "Your own" among the shapes. Fill it with neon, argon, helium or krypton.
 - **Turn the voltage and the pressure,** and the bands crowd together or spread out. Pressure moves them through the tube's share of the voltage: thicker gas takes more volts, so the voltage's figure moves too. Switching the power on frees one electron from each patch of glass, which is 752 in the cocktail, and you can watch those multiply.

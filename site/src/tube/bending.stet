@@ -13,7 +13,9 @@ const most_curvature = 1 / F32(tube.tightest_bend)
 // The tube that follows a line as closely as glass can, or none if the line is too short. A line
 // that's too long is cut off where the glass runs out.
 pub fn bend(points: [Vec2]) -> Tube? {
-  claim if result is some(bent) { every joint in bent.joints { not is_kinked(joint) } }
+  claim if result is some(bent) {
+    every joint in bent.joints { not is_kinked(joint) }
+  }
 
   start = try points.first()
   first_goal = try points.first_where(point => (point - start).length() >= look_ahead)
