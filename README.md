@@ -6,13 +6,19 @@ A neon sign, magnified until you can see its atoms. Electrons speed up along the
     stet prove    # proves the claims
     stet test     # runs the tests, which takes about ten minutes
 
-- **Bend a tube** by drawing one line on the wall, or choose a ready-made sign. A corner between two straight strokes, each at least three tube widths long, is rounded evenly, whichever way it's drawn. Where the strokes are too close for the glass to turn between them, it makes an even bulb. One bent tube is kept: the last one that you bent is saved in the browser, as "Your own" among the shapes. Fill it with neon, argon, helium or krypton.
+- **Bend a tube** by drawing one line on the wall, which starts a new sign, or choose a ready-made sign. A corner between two straight strokes, each at least three tube widths long, is rounded evenly, whichever way it's drawn. Where the strokes are too close for the glass to turn between them, it makes an even bulb. Fill each tube with neon, argon, helium or krypton. Martini comes with three gases, and any other new sign takes the chosen tube's.
+- **Add a tube** by drawing another line. It goes last, takes the chosen tube's gas, and becomes the chosen one. While you draw, the whole sign is in sight with room around it, except that tubes you've drawn since the page opened are just where you drew them, if the window is still the same size. A short or canceled line changes nothing. A sign has up to eight tubes, which share 150 tube widths of glass, and a line is cut off where that runs out. With eight, or less glass than the shortest tube's four widths, adding is unavailable and the heading says why.
+- **Remove** takes out the chosen tube, unless it's the only one, and chooses the one before it, or else the first. The rest keep their order, places and lengths.
+- **"Your own"** is the last sign that you bent, added to or removed from. It's saved in the browser with its order and gases, and so is a refill of it. Refilling a ready-made sign leaves it alone. A tube that was saved before signs had several opens with neon.
+- **Undo** takes back the last bend, add or removal, and so on back to the page's opening. The hung sign, its chosen tube and "Your own" return to how they were before it, so any refill since then goes too. If another tab saves a sign, this one has nothing left to undo, so that it can't erase that work.
+- **Choose a tube** by its number, and the small view outlines it if there are several. The Gas control, the key, the lens's tour and One electron are that tube's. At Bands or closer, choosing a tube takes the lens to it, and moving the lens chooses the tube nearest its middle, unless the chosen one is still under its middle. Tubes may cross without mixing, with the later one in front.
+- **The tubes are wired in series.** The transformer feeds the first cathode and the last anode, and a link joins each other anode to the next cathode. With the power on, a link's cathode gives off all that the link holds at each step, and with it off the link keeps them. An electron that falls back on that cathode is in the link again. An ion that reaches either end takes an electron from the link, which gives off none until any shortfall is made up. The switch and both dials serve every tube, and the voltage's figure is the sum of what each would take alone.
 - **Turn the voltage and the pressure,** and the bands crowd together or spread out. Pressure moves them through the tube's share of the voltage: thicker gas takes more volts, so the voltage's figure moves too. Switching the power on frees one electron from each patch of glass, which is 752 in the cocktail, and you can watch those multiply.
-- **The key** shows a likeness of each thing in the picture, and the chosen gas's two energies. In a small window it folds away behind a button, and it's put away while a tube is being bent. At Bands or closer, an electrode that's in view is labeled "Cathode" or "Anode". One that's behind a panel isn't in view.
-- **The balance** of charge starts from zero with a new tube or a new gas.
-- **The pointer is a magnet,** which pushes the glow against one wall. A click flips it. Closer than Bands it acts just as it does at Bands, and farther out it reaches farther.
-- **Sign** shows all of the glass and both electrodes, as large as they can be while staying 8 pixels clear of the panels and the window's edges. So does hanging a tube. If the window or a panel changes size, the sign is fitted again, unless the lens has been moved since. The panels are the heading, the small view with the balance, and the controls, and none ever covers another. The brief notice that a line is too short isn't one.
-- **Drag, scroll or pinch** to move the lens, or click in the small view of the whole sign. On a touch screen, one finger carries the magnet and two move the lens. Until it's moved, the lens tours the tube.
+- **The key** shows a likeness of each thing in the picture, and the chosen gas's two energies. A button folds it away in any window, and in a small one it starts folded. It's put away while a tube is being bent. At Bands or closer, an electrode that's in view is labeled "Cathode" or "Anode". One that's behind a panel isn't in view.
+- **The balance** of charge covers the whole sign, with links counted among the wires. Any change of tubes or gas starts it all from zero.
+- **The pointer is a magnet,** which pushes the glow against one wall of every tube within its reach. A click flips it. Closer than Bands it acts just as it does at Bands, and farther out it reaches farther.
+- **Sign** shows all of the glass and every electrode, as large as they can be while staying 8 pixels clear of the panels and the window's edges. So does hanging a sign, adding, removing or undoing. If the window or a panel changes size, the sign is fitted again, unless the lens has been moved since. The panels are the heading, the small view with the balance, and the controls, and none ever covers another. The brief notice that a line is too short isn't one.
+- **Drag, scroll or pinch** to move the lens, or click in the small view of the whole sign. On a touch screen, one finger carries the magnet and two move the lens. Until it's moved, the lens tours the chosen tube.
 - **Follow one electron** in slow motion, and watch its energy build up and be spent. Moving the lens ends that, and brings back the pace that you last chose.
 - **With a keyboard,** tab to the picture. Arrows move the lens, + and − zoom, Enter holds up the magnet or flips it, and Escape puts it away. While bending, arrows move the torch, and Enter begins the line and ends it.
 
