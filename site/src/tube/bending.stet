@@ -2,7 +2,7 @@
 import shading { Vec2 }
 import ./corners { Turn }
 import ./line { Line }
-import ./tube { Joint, Tube }
+import ./tube { Allowance, Joint, Tube }
 
 // The glass steers toward the part of the line that's this far ahead. That's more than its tightest
 // bend, so it can't be caught circling a point that it never reaches.
@@ -11,11 +11,13 @@ const look_ahead = tube.tightest_bend + 2
 const most_curvature = 1 / F32(tube.tightest_bend)
 
 // The tube that follows a line as closely as glass can, or none if the line is too short. A line
-// that's too long is cut off where the glass runs out.
-pub fn bend(points: [Vec2]) -> Tube? {
+// that's too long is cut off where the `allowance` of glass runs out.
+pub fn bend(points: [Vec2], allowance: Allowance = tube.longest) -> Tube? {
   claim if result is some(bent) {
     every joint in bent.joints { not is_kinked(joint) }
   }
+
+  claim if result is some(bent) { bent.length() <= allowance }
 
   start = try points.first()
   first_goal = try points.first_where(point => (point - start).length() >= look_ahead)
@@ -38,7 +40,7 @@ pub fn bend(points: [Vec2]) -> Tube? {
   for _ in 0..=look_ahead { glass.add_joint(0) }
 
   var joints = take glass.joints
-  slice_count = min(joints.size - 1, tube.longest) / tube.slice_length
+  slice_count = min(joints.size - 1, allowance) / tube.slice_length
   joints.truncate(slice_count * tube.slice_length + 1)
   if joints.size > tube.shortest { Tube { joints } } else { none }
 }

@@ -29,6 +29,17 @@ test "the glass runs out on a very long line" {
   expect bent([vec2(0, 0), vec2(9000, 0), vec2(0, 50)]).length() == tube.longest
 }
 
+test "with less glass, a line makes the start of the same tube, or none if that's too short" (
+  scribble: List<(i8, i8)>,
+  allowance: u8,
+) {
+  line = scribble.map(((x, y)) => vec2(F32(x), F32(y)))
+  whole = bend(line) else return
+  length = min(whole.length(), allowance - allowance % 4)
+  expected = if length < 64 { none } else { some(Tube { joints: whole.joints[..length + 1] }) }
+  expect bend(line, allowance: allowance) == expected
+}
+
 test "no scribble can kink or break the glass" (scribble: List<(i8, i8)>) {
   glass = bend(scribble.map(((x, y)) => vec2(F32(x), F32(y)))) else return
   for index in 1..glass.joints.size {

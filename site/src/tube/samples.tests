@@ -1,9 +1,27 @@
 // Tubes for other modules' tests.
 import shading { Vec2, vec2 }
+import ../rules/gas { Gas }
 import ./bending
+import ./layout { Layout, Part }
 import ./tube { Tube }
 
 pub fn bent(line: [Vec2]) -> Tube { bending.bend(line) else panic("the line is too short") }
 
 // Its places and its points are the same.
 pub fn straight(length: F32) -> Tube { bent([vec2(0, 0), vec2(length, 0)]) }
+
+pub fn part(line: [Vec2], gas: Gas = :neon) -> Part { Part { line, shape: bent(line), gas } }
+
+pub fn sign_of(parts: [Part]) -> Layout {
+  var sign = Layout(parts[0])
+  for later in parts[1..] { sign.add(later) }
+  sign
+}
+
+// Straight tubes of these lengths and gases, which start at x = 0, each 100 below the last.
+pub fn rows(tubes: [(F32, Gas)]) -> Layout {
+  sign_of(List.filled_by(tubes.size, row => {
+    ((length, gas), y) = (tubes[row], F32(row) * 100)
+    part([vec2(0, y), vec2(length, y)], gas: gas)
+  }))
+}

@@ -15,6 +15,9 @@ pub const slice_length = 4
 pub const shortest = 64
 pub const longest = 2400
 
+// A length of glass that may be used. A whole sign has enough for the longest tube.
+pub type Allowance = Int where 0 <= it <= longest
+
 // The radius of the tightest bend. It's more than the tube's own, so the glass never kinks.
 pub const tightest_bend = 12
 

@@ -1,0 +1,61 @@
+// The tubes that a sign is made of, in the order that they're wired.
+import shading { Vec2 }
+import ../rules/gas { Gas }
+import ./tube { Allowance, Tube }
+
+pub const most_tubes = 8
+
+// One tube of a sign, with the line that it was bent along.
+pub data Part { line: List<Vec2>, shape: Tube, gas: Gas }
+
+pub type Layout { pub readonly parts: List<Part> }
+  // However it's changed, a sign has from one to eight tubes, which share one allowance of glass.
+  claim 1 <= @parts.size <= most_tubes
+  claim @parts.sum(part => part.shape.length()) <= tube.longest
+
+pub fn Layout.new(take first: Part) -> Layout {
+  claim identical(result.parts, [first])
+
+  Layout { parts: [first] }
+}
+
+pub fn Layout.glass_left(self) -> Allowance {
+  tube.longest - @parts.sum(part => part.shape.length())
+}
+
+// Why no tube can be added.
+pub type Obstacle = too_many_tubes | too_little_glass
+
+pub fn Layout.obstacle(self) -> Obstacle? {
+  claim (result is none) == (@parts.size < most_tubes and @glass_left() >= tube.shortest)
+
+  if @parts.size == most_tubes { return :too_many_tubes }
+  if @glass_left() < tube.shortest { :too_little_glass } else { none }
+}
+
+pub fn Layout.has_room_for(self, shape: Tube) -> Bool {
+  @parts.size < most_tubes and shape.length() <= @glass_left()
+}
+
+pub fn Layout.add(edit self, take part: Part) {
+  require @has_room_for(part.shape)
+  claim identical(@parts, old @parts + [part])
+
+  @parts.push(part)
+}
+
+pub fn Layout.remove(edit self, index: Size) {
+  require index < @parts.size and @parts.size > 1
+  claim identical(@parts, (old @parts)[..index] + (old @parts)[index + 1..])
+
+  _ = @parts.remove(index)
+}
+
+pub fn Layout.refill(edit self, index: Size, filling: Gas) {
+  require index < @parts.size
+  claim @parts.size == old @parts.size and every other, part in old @parts {
+    identical(@parts[other], if other == index { Part { ..part, gas: filling } } else { part })
+  }
+
+  @parts[index].gas = filling
+}
