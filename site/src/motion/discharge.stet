@@ -25,10 +25,14 @@ const refill_seconds: F32 = 1
 // The most that an atom turns an electron aside, in radians.
 const widest_scatter: F32 = 0.7
 
-// At the usual voltage, the cathode gives off this many electrons a second into the thickest gas,
-// and the current has room for this many in a slice.
+// At the usual voltage, the transformer's cathode gives off this many electrons a second into the
+// thickest gas, and the current has room for this many in a slice.
 const usual_emission: F32 = 29
 const usual_room: F32 = 9
+
+// Where a cathode's electrons come from. The transformer has no end of them, but a link only has
+// those that it holds.
+pub type Feed = transformer | link(held: Int)
 
 // What the electron that's being followed has done.
 pub data Deeds { atoms_lit: Int = 0, electrons_freed: Int = 0 }
@@ -39,7 +43,7 @@ pub type Discharge {
   pub readonly plasma: Plasma,
   pub readonly atoms: Atoms,
   pub readonly deeds: Deeds = Deeds {},
-  field: Field,
+  pub readonly field: Field,
   rng: random.Rng,
   was_on: Bool = false,
   emission_due: F32 = 0,
@@ -97,8 +101,19 @@ pub fn Discharge.follow_one_near(edit self, point: Vec2) {
 pub fn Discharge.pump(edit self, dials: Dials) { @atoms.step(0, dials.density()) }
 
 // A step should be at most a sixtieth of a second, or fast electrons jump over atoms.
-pub fn Discharge.step(edit self, dials: Dials, seconds: F32, magnet: Magnet? = none) {
+pub fn Discharge.step(
+  edit self,
+  dials: Dials,
+  seconds: F32,
+  magnet: Magnet? = none,
+  feed: Feed = :transformer,
+) {
   spec before = old @plasma
+
+  claim if not dials.is_on { @plasma.given_off == before.given_off }
+  claim if dials.is_on and feed is :link(held) {
+    @plasma.given_off == before.given_off + max(held, 0)
+  }
 
   // All the energy that a step adds is the field's push on each electron, once, and the little that
   // a new electron starts with. So there's none to pay a striker back.
@@ -115,7 +130,7 @@ pub fn Discharge.step(edit self, dials: Dials, seconds: F32, magnet: Magnet? = n
   @atoms.step(seconds, dials.density())
   @field.step(@plasma, @tube, dials.mean_field(@plasma.gas), seconds)
   @plasma.shine(seconds, glow_seconds)
-  @emit(usual_emission * dials.drive() / sqrt(dials.density()) * seconds)
+  if dials.is_on { @emit(@draw_on(feed, dials, seconds)) }
   @released = proof_only(@plasma.electrons[before.electrons.size..])
   prove identical(@plasma.electrons, before.electrons + @released)
 
@@ -143,13 +158,22 @@ fn Discharge.spark(edit self) {
   }
 }
 
-fn Discharge.emit(edit self, amount: F32) {
-  claim only_seeds(old @plasma, @plasma)
-  claim gives(old @plasma, @plasma, :cathode, @plasma.electrons.size - old @plasma.electrons.size)
+// How many electrons the cathode gets in this step.
+fn Discharge.draw_on(edit self, feed: Feed, dials: Dials, seconds: F32) -> Size {
+  if feed is :link(held) { return max(held, 0) }
+  @emission_due += usual_emission * dials.drive() / sqrt(dials.density()) * seconds
+  count = @emission_due.to_int() else panic("the emission isn't a number")
+  @emission_due -= F32(count)
+  count
+}
 
-  @emission_due += amount
-  while @emission_due >= 1 {
-    @emission_due -= 1
+fn Discharge.emit(edit self, count: Size) {
+  claim only_seeds(old @plasma, @plasma)
+  claim gives(old @plasma, @plasma, :cathode, count)
+  claim @plasma.electrons.size == old @plasma.electrons.size + count
+  claim @plasma.given_off == old @plasma.given_off + count
+
+  for _ in 0..count {
     at = vec2(0, @either_way(tube.radius * 0.75))
     @plasma.release(:cathode, Electron { at, heading: vec2(1, 0), energy: gas.electronvolt / 10 })
   }

@@ -26,8 +26,9 @@ pub data Glow { at: Vec2, age: F32 = 0 }
 pub type Surface = cathode | anode | glass(patch: Size)
 
 // `glass` has the charge on each patch, where an electron's is -1. The two wires count the
-// electrons that have passed through them, less any that went the other way. `work` is the energy
-// that has been put into the tube, and `light` and `heat` have come out of it.
+// electrons that have passed through them, less any that went the other way, and `given_off` counts
+// just those that the cathode has sent into the gas. `work` is the energy that has been put into
+// the tube, and `light` and `heat` have come out of it.
 pub type Plasma {
   pub readonly gas: Gas,
   pub readonly electrons: List<Electron> = [],
@@ -36,6 +37,7 @@ pub type Plasma {
   pub readonly glass: List<Int>,
   pub readonly in_by_cathode: Int = 0,
   pub readonly out_by_anode: Int = 0,
+  pub readonly given_off: Int = 0,
   pub readonly work: Int = 0,
   pub readonly light: Int = 0,
   pub readonly heat: Int = 0,
@@ -60,6 +62,7 @@ pub type Plasma {
   claim every method except [strike] { strikes_nothing(old self, self) }
   // Energy only comes in with an electron that's moved or released.
   claim every method except [move_electron, release] { @work == old @work }
+  claim every method except [release] { @given_off == old @given_off }
   // A method that changes an electron or a surface has to be listed here, and in app.stet's claims.
   claim every method except [strike, move_electron, release, absorb] {
     identical(@electrons, old @electrons)
@@ -88,7 +91,7 @@ pub fn Plasma.new(gas: Gas, patch_count: Size) -> Plasma {
   claim result.gas == gas and result.glass.size == patch_count
   claim result.electrons.is_empty() and result.glows.is_empty() and result.ions.is_empty()
   claim every charge in result.glass { charge == 0 }
-  claim result.in_by_cathode == 0 and result.out_by_anode == 0
+  claim result.in_by_cathode == 0 and result.out_by_anode == 0 and result.given_off == 0
   claim result.work == 0 and result.light == 0 and result.heat == 0
 
   Plasma { gas, glass: List.filled(patch_count, 0) }
@@ -217,9 +220,10 @@ pub spec fn loses_only<T>(before: [T], after: [T], index: Int) -> Bool {
 pub fn Plasma.release(edit self, surface: Surface, take electron: Electron) {
   claim gives(old self, self, surface, 1)
   claim identical(@electrons, old @electrons + [electron])
+  claim @given_off == old @given_off + (if surface == :cathode { 1 } else { 0 })
 
   match surface {
-    :cathode => @in_by_cathode += 1
+    :cathode => (@in_by_cathode, @given_off) = (@in_by_cathode + 1, @given_off + 1)
     :anode => @out_by_anode -= 1
     :glass(patch) => @glass[patch] += 1
   }
