@@ -1,6 +1,8 @@
-// The part of the sign that's in the large view. Left alone, the lens glides along the tube.
+// The part of the sign that's in the large view. Left alone, the lens glides along the chosen
+// tube.
 import shading { Camera2d, Vec2, vec2 }
 import ./stage { Stage }
+import ./tube/layout { Layout }
 import ./tube/tube { Tube }
 
 pub table Magnification | label: Str {
@@ -39,17 +41,17 @@ pub fn Lens.new(tube: Tube) -> Lens {
   Lens { center, goal_center: center }
 }
 
-pub fn Lens.resize(edit self, stage: Stage, tube: Tube) {
+pub fn Lens.resize(edit self, stage: Stage, sign: Layout) {
   // A lens that someone has moved stays where it was put.
   claim if old @mode != :fitted { identical(self, Lens { ..old self, stage: @stage }) }
 
   if stage == @stage { return }
   @stage = stage
-  if @mode == :fitted { @fit(tube) }
+  if @mode == :fitted { @fit(sign) }
 }
 
-fn Lens.fit(edit self, tube: Tube) {
-  whole = @stage.fit(tube)
+fn Lens.fit(edit self, sign: Layout) {
+  whole = @stage.fit(sign)
   (@goal_center, @goal_span) = (point_in(whole, vec2(0.5, 0.5)), min(whole.size.x, whole.size.y))
   @mode = :fitted
 }
@@ -65,7 +67,8 @@ pub fn Lens.magnification(self) -> Magnification {
   if @goal_span < 36 { :atoms } else if @goal_span < 110 { :bands } else { :sign }
 }
 
-pub fn Lens.step(edit self, tube: Tube, seconds: F32) {
+// Here and below, `tube` is the one of the sign's that's toured.
+pub fn Lens.step(edit self, sign: Layout, tube: Tube, seconds: F32) {
   if @mode is :touring(distance) {
     // The tour goes to the anode and back.
     length = F32(tube.length())
@@ -75,7 +78,7 @@ pub fn Lens.step(edit self, tube: Tube, seconds: F32) {
 
   // The sign can't be dragged out of reach.
   if @mode != :fitted {
-    bounds = tube.bounds(margin: @goal_span * 0.4)
+    bounds = sign.bounds(margin: @goal_span * 0.4)
     @goal_center = @goal_center.max(bounds.top_left).min(bounds.top_left + bounds.size)
   }
 
@@ -95,9 +98,9 @@ fn viewpoint(tube: Tube, along: F32, span: F32) -> Vec2 {
   sum / 3
 }
 
-pub fn Lens.magnify(edit self, level: Magnification, tube: Tube) {
+pub fn Lens.magnify(edit self, level: Magnification, sign: Layout, tube: Tube) {
   match level {
-    :sign => @fit(tube)
+    :sign => @fit(sign)
     :bands => (@goal_span, @mode) = (bands_span, :touring(tube.nearest_to(@goal_center)))
     :atoms => (@goal_span, @mode) = (atoms_span, :touring(tube.nearest_to(@goal_center)))
     :electron => (@goal_span, @mode) = (atoms_span, :following)
@@ -133,8 +136,8 @@ pub fn Lens.zoom(edit self, scale: F32, uv: Vec2) {
 pub fn point_in(camera: Camera2d, uv: Vec2) -> Vec2 { camera.top_left + uv * camera.size }
 
 // The small view's camera, which shows all of the sign with a margin.
-pub fn whole_sign(tube: Tube, aspect: F32) -> Camera2d {
-  bounds = tube.bounds(margin: 35)
+pub fn whole_sign(sign: Layout, aspect: F32) -> Camera2d {
+  bounds = sign.bounds(margin: 35)
   span = (bounds.size / proportions(aspect)).max_abs_component()
   camera_around(point_in(bounds, vec2(0.5, 0.5)), span, aspect)
 }

@@ -1,6 +1,7 @@
 // The window, and the panels that lie over the picture in it. All of this is in pixels.
 import shading { Camera2d, Vec2, mix, sqrt, vec2 }
-import ./tube/tube { Tube }
+import ./tube/layout { Layout }
+import ./tube/tube
 
 // The sign and its labels keep this far from the panels and the window's edges.
 const margin: F32 = 8
@@ -44,11 +45,11 @@ pub fn Stage.room_near(self, wanted: Vec2, size: Vec2) -> Box? {
 // How many heights in the window are tried for the sign at each size.
 const rows = 128
 
-// The camera that shows all of a tube as large as it can be, clear of the panels. It goes by the
+// The camera that shows all of a sign as large as it can be, clear of the panels. It goes by the
 // glass itself, so a sign can reach into the gaps between them. If the panels leave no room at all,
 // the sign fills the window behind them.
-pub fn Stage.fit(self, shape: Tube) -> Camera2d {
-  spine = shape.spine()
+pub fn Stage.fit(self, sign: Layout) -> Camera2d {
+  spine = sign.spine()
   bounds = tube.bounds_around(spine, tube.outer_radius)
   room = (@size - 2 * margin).max(vec2(1, 1)) / bounds.size
   var fits: F32 = 0, too_large = min(room.x, room.y)

@@ -3,14 +3,15 @@ import shading { Vec2, vec2 }
 import ./draw/haze { Haze }
 import ./labels { Label }
 import ./lens { Lens, Magnification }
+import ./motion/circuit { Circuit }
 import ./motion/dials { Dials }
 import ./motion/discharge { Discharge }
 import ./motion/magnet { Magnet, Pole }
 import ./rules/gas { Gas }
 import ./rules/plasma { Electron }
 import ./stage { Stage }
+import ./tube/layout { Layout }
 import ./tube/sketch { Sketch }
-import ./tube/tube { Tube }
 
 pub const step_seconds: F32 = 1.0 / 60.0
 
@@ -21,51 +22,65 @@ pub table Pace | label: Str | rate: F32 {
   normal       | "Normal"   | 1
 }
 
-// `pointer` runs from (0, 0) to (1, 1) across the large view.
+// `chosen` is the index of the tube that's being looked at, and `pointer` runs from (0, 0) to
+// (1, 1) across the large view.
 pub type World {
-  pub readonly discharge: Discharge,
-  pub readonly haze: Haze,
+  pub readonly layout: Layout,
+  pub readonly chosen: Size = 0,
+  pub readonly circuit: Circuit,
+  pub readonly hazes: List<Haze>,
   pub lens: Lens,
   pub pointer: Vec2? = none,
   pole: Pole = :north,
   pub readonly sketch: Sketch? = none,
 }
 
-pub fn World.new(take tube: Tube, filling: Gas) -> World {
-  World { haze: Haze(tube.length()), lens: Lens(tube), discharge: Discharge(tube, filling, 1) }
+pub fn World.new(take sign: Layout) -> World {
+  World { circuit: Circuit(sign), hazes: dark(sign), lens: Lens(sign.parts[0].shape), layout: sign }
 }
 
-// Hangs up a new tube, and stands back to watch it light.
-pub fn World.hang(edit self, take tube: Tube) {
-  @install(tube, @discharge.plasma.gas)
+fn dark(sign: Layout) -> List<Haze> { sign.parts.map(part => Haze(part.shape.length())) }
+
+// What's in the chosen tube.
+pub fn World.discharge(self) -> read Discharge { @circuit.discharges[@chosen] }
+
+// Hangs up a new sign, and stands back to watch it light.
+pub fn World.hang(edit self, take sign: Layout, chosen: Size = 0) {
+  require chosen < sign.parts.size
+
+  @install(sign, chosen)
   @magnify(:sign)
 }
 
-pub fn World.refill(edit self, filling: Gas) { @install(@discharge.tube, filling) }
-
-fn World.install(edit self, take tube: Tube, filling: Gas) {
-  @haze = Haze(tube.length())
-  @discharge = Discharge(tube, filling, 1)
+pub fn World.refill(edit self, filling: Gas) {
+  var sign = @layout
+  sign.refill(@chosen, filling)
+  @install(sign, @chosen)
 }
 
-// Runs the tube for a while with nobody watching, so that the first picture isn't a dark one.
+fn World.install(edit self, take sign: Layout, chosen: Size) {
+  (@circuit, @hazes, @chosen) = (Circuit(sign), dark(sign), chosen)
+  @layout = sign
+}
+
+// Runs the sign for a while with nobody watching, so that the first picture isn't a dark one.
 pub fn World.warm_up(edit self, dials: Dials) {
-  for _ in 0..12 * 60 { @run_tube(dials, step_seconds) }
+  for _ in 0..12 * 60 { @run_tubes(dials, step_seconds) }
 }
 
-pub fn World.resize(edit self, stage: Stage) { @lens.resize(stage, @discharge.tube) }
+pub fn World.resize(edit self, stage: Stage) { @lens.resize(stage, @layout) }
 
 // Looking at the sign puts away any unfinished sketch.
 pub fn World.magnify(edit self, level: Magnification) {
   @sketch = none
-  @lens.magnify(level, @discharge.tube)
-  if level == :electron { @discharge.follow_one_near(@lens.center) }
+  @lens.magnify(level, @layout, @discharge().tube)
+  if level == :electron { @circuit.follow_one_near(@chosen, @lens.center) }
 }
 
 // Looks inside the part of the tube that's nearest to a point on the wall.
 pub fn World.aim_lens(edit self, point: Vec2) {
   if @lens.magnification() == :sign { @magnify(:bands) }
-  @lens.look_at(@discharge.tube.point_at(vec2(@discharge.tube.nearest_to(point), 0)))
+  @lens.look_at(@discharge().tube.point_at(vec2(@discharge().tube.nearest_to(point), 0)))
 }
 
 pub fn World.start_sketch(edit self) {
@@ -91,7 +106,7 @@ pub fn World.magnet(self) -> Magnet? {
 // The electrodes are named at Bands or closer.
 pub fn World.labels(self) -> List<Label> {
   if @lens.magnification() == :sign { return [] }
-  labels.labels(@discharge.tube, @lens.camera(), @lens.stage)
+  labels.labels(@layout, @lens.camera(), @lens.stage)
 }
 
 pub fn World.flip_magnet(edit self) { @pole = @pole.opposite() }
@@ -100,26 +115,26 @@ pub fn World.step(edit self, dials: Dials, pace: Pace) {
   // The wall holds still while someone is drawing on it.
   claim if @sketch is not none { identical(@lens, old @lens) }
 
-  if pace == :paused { @discharge.pump(dials) } else { @run_tube(dials, step_seconds * pace.rate) }
+  if pace == :paused { @circuit.pump(dials) } else { @run_tubes(dials, step_seconds * pace.rate) }
   if @sketch is not none { return }
   if @lens.magnification() == :electron { @chase_electron() }
-  @lens.step(@discharge.tube, step_seconds)
+  @lens.step(@layout, @discharge().tube, step_seconds)
 }
 
 // The electron that the lens is chasing.
 pub fn World.followed(self) -> Electron? {
-  if @lens.magnification() == :electron { @discharge.followed() } else { none }
+  if @lens.magnification() == :electron { @discharge().followed() } else { none }
 }
 
 // When the glass or the anode takes the electron, the lens goes on with the nearest other one.
 fn World.chase_electron(edit self) {
-  match @discharge.followed() {
-    some(electron) => @lens.chase(@discharge.tube.point_at(electron.at))
-    none => @discharge.follow_one_near(@lens.center)
+  match @discharge().followed() {
+    some(electron) => @lens.chase(@discharge().tube.point_at(electron.at))
+    none => @circuit.follow_one_near(@chosen, @lens.center)
   }
 }
 
-fn World.run_tube(edit self, dials: Dials, seconds: F32) {
-  @discharge.step(dials, seconds, magnet: @magnet())
-  @haze.step(@discharge.plasma.glows, seconds)
+fn World.run_tubes(edit self, dials: Dials, seconds: F32) {
+  @circuit.step(dials, seconds, magnet: @magnet())
+  for index, lit in @circuit.discharges { @hazes[index].step(lit.plasma.glows, seconds) }
 }

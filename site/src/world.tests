@@ -1,38 +1,74 @@
 import ./stages { AnyWindow }
 import ./tube/bending
-import ./tube/samples
+import ./tube/samples { alone }
 import ./tube/signs { Sign }
+import ./tube/tube { Tube }
 
 fn run(edit world: World, steps: Int, dials: Dials = Dials {}, pace: Pace = :normal) {
   for _ in 0..steps { world.step(dials, pace) }
 }
 
 fn glowing_argon() -> World {
-  var world = World(samples.straight(100), :argon)
+  var world = World(alone(samples.straight(100), gas: :argon))
   run(edit world, 300)
   world
 }
 
 test "the pace sets how fast the tube's clock runs" {
   (pace, seconds) = each((Pace.paused, 0.0), (Pace.slow, 0.18), (Pace.normal, 1.0))
-  var world = World(samples.straight(100), :neon)
+  var world = World(alone(samples.straight(100)))
   run(edit world, 60, pace: pace)
-  expect world.discharge.atoms.time.is_near(seconds, 0.0001)
+  expect world.discharge().atoms.time.is_near(seconds, 0.0001)
 }
 
 test "a new tube or a new gas starts dark and uncharged, and keeps the other as it was" {
   var world = glowing_argon()
-  expect world.haze != Haze(100) and world.discharge.plasma.in_by_cathode > 0
+  expect world.hazes != [Haze(100)] and world.discharge().plasma.in_by_cathode > 0
 
   (length, filling) = each((80, Gas.argon), (100, Gas.helium))
-  if length == 80 { world.hang(samples.straight(80)) } else { world.refill(:helium) }
-  expect world.discharge.tube.length() == length
-  expect world.discharge.plasma == plasma.Plasma(filling, length / 2)
-  expect world.haze == Haze(length)
+  if length == 80 {
+    world.hang(alone(samples.straight(80), gas: :argon))
+  } else {
+    world.refill(:helium)
+  }
+
+  expect world.discharge().tube.length() == length
+  expect world.discharge().plasma == plasma.Plasma(filling, length / 2)
+  expect world.hazes == [Haze(length)]
+}
+
+test "refilling one tube starts them all from zero, and the others keep their gases" {
+  var world = World(samples.rows([(100, :neon), (80, :argon)]))
+  run(edit world, 300)
+  expect world.hazes[0] != Haze(100) and world.hazes[1] != Haze(80)
+  world.refill(:helium)
+  expect world.circuit.discharges.map(lit => lit.plasma)
+    == [plasma.Plasma(:helium, 50), plasma.Plasma(:argon, 40)]
+  expect world.hazes == [Haze(100), Haze(80)]
+}
+
+test "the magnet pushes the glow in every tube within its reach, and in no other" {
+  set_time_limit(2m)
+  rows = [0, 24, 100].map(y => samples.part([vec2(0, F32(y)), vec2(200, F32(y))]))
+  var world = World(samples.sign_of(rows)), offsets = List.filled(3, List<F32>())
+  world.lens.look_at(vec2(100, 12))
+  run(edit world, 12 * 60)
+  world.pointer = vec2(0.5, 0.5)
+  for _ in 0..15 {
+    run(edit world, 60)
+    for index, lit in world.circuit.discharges {
+      for glow in lit.plasma.glows {
+        if 85 < glow.at.x < 115 { offsets[index].push(glow.at.y) }
+      }
+    }
+  }
+
+  [first, second, far] = offsets.map(ys => ys.sum() / F32(ys.size)) else never
+  expect first > 4 and second > 4 and far.abs() < 1.5
 }
 
 test "the pointer is a magnet, except while a tube is being bent" {
-  var world = World(samples.straight(100), :neon)
+  var world = World(alone(samples.straight(100)))
   expect world.magnet() is none
   world.pointer = vec2(0.5, 0.5)
   expect world.magnet()?.point == world.lens.center
@@ -45,7 +81,7 @@ test "the magnet pushes the glow most of the way to a wall, from Bands to the cl
   (level, scale) =
     each((Magnification.bands, 1), (Magnification.atoms, 1), (Magnification.atoms, 99))
   side: F32 = each(1, -1)
-  var world = World(samples.straight(300), :neon), offsets = List<F32>()
+  var world = World(alone(samples.straight(300))), offsets = List<F32>()
   world.magnify(level)
   world.lens.zoom(F32(scale), vec2(0.5, 0.5))
   world.aim_lens(vec2(150, 0))
@@ -55,7 +91,7 @@ test "the magnet pushes the glow most of the way to a wall, from Bands to the cl
   run(edit world, 2 * 60)
   for _ in 0..30 * 4 {
     run(edit world, 15)
-    for glow in world.discharge.plasma.glows {
+    for glow in world.discharge().plasma.glows {
       if (glow.at.x - 150).abs() <= 2 * tube.radius { offsets.push(glow.at.y) }
     }
   }
@@ -70,7 +106,7 @@ test "however the lens comes closer than Bands, the magnet is the one at Bands" 
   level: Magnification,
   zooms: Zooms,
 ) {
-  var world = World(samples.straight(100), :neon)
+  var world = World(alone(samples.straight(100)))
   world.pointer = vec2(0.5, 0.5)
   at_bands = world.magnet() else never
   world.magnify(level)
@@ -90,7 +126,7 @@ test "however the lens comes closer than Bands, the magnet is the one at Bands" 
 }
 
 test "a line that's begun at once stays where it was drawn" {
-  var world = World(samples.straight(100), :neon)
+  var world = World(alone(samples.straight(100)))
   world.start_sketch()
   run(edit world, 15)
   world.pointer = vec2(0.1, 0.1)
@@ -103,7 +139,7 @@ const hairpin = samples.bent([vec2(0, 0), vec2(0, 100), vec2(24, 100), vec2(24, 
 
 test "from the whole sign, aiming at a hairpin bend brings it into view" {
   tip = hairpin.joints.max_by(joint => joint.point.y)?.point else never
-  var world = World(hairpin, :neon)
+  var world = World(alone(hairpin))
   world.magnify(:sign)
   world.aim_lens(tip)
   run(edit world, 120, pace: :paused)
@@ -115,7 +151,7 @@ test "whatever the lens was doing, it goes inside the tube where it's aimed, and
   is_bending: Bool,
   along: u8,
 ) {
-  var world = World(hairpin, :neon)
+  var world = World(alone(hairpin))
   world.magnify(level)
   if is_bending { world.start_sketch() }
   point = hairpin.joint_at(F32(along)).point
@@ -140,11 +176,11 @@ test "when the anode takes the electron that's followed, the lens goes on with a
 
 test "a paused tube holds as much gas as the dial says, even if it has never run" {
   (pressure, least, most) = each((10, 740, 860), (20, 1600, 1600))
-  var world = World(samples.straight(100), :neon)
+  var world = World(alone(samples.straight(100)))
   run(edit world, 1, dials: Dials { pressure }, pace: :paused)
-  atoms = List.filled_by(1600, square => world.discharge.atoms.atom_in(square))
+  atoms = List.filled_by(1600, square => world.discharge().atoms.atom_in(square))
   expect least <= atoms.count(atom => atom is not none) <= most
-  expect world.discharge.plasma.electrons.is_empty()
+  expect world.discharge().plasma.electrons.is_empty()
 }
 
 // All that a person can do. A scribble is kept to four points, so that its tube is quick to run.
@@ -169,8 +205,10 @@ fn perform(edit world: World, act: Act) {
     :zoom_out => world.lens.zoom(0.1, vec2(0.5, 0.5))
     :magnify(level) => world.magnify(level)
     :refill(filling) => world.refill(filling)
-    :bend(scribble) =>
-      world.hang(bending.bend(scribble.map(((x, y)) => vec2(F32(x), F32(y)))) else return)
+    :bend(scribble) => {
+      shape = bending.bend(scribble.map(((x, y)) => vec2(F32(x), F32(y)))) else return
+      world.hang(alone(shape, gas: world.discharge().plasma.gas))
+    }
   }
 }
 
@@ -183,7 +221,7 @@ test "whatever a person does, the particles stay in the tube and the lens stays 
     perform(edit world, act)
     for _ in 0..6 {
       run(edit world, 10, dials: dials, pace: pace)
-      (glass, contents) = (world.discharge.tube, world.discharge.plasma)
+      (glass, contents) = (world.discharge().tube, world.discharge().plasma)
       places = contents.electrons.map(electron => electron.at)
         + contents.ions.map(ion => ion.at)
         + contents.glows.map(glow => glow.at)
@@ -227,7 +265,8 @@ fn expect_fitted(edit world: World, stage: Stage) {
   run(edit world, 180, pace: :paused)
   camera = world.lens.camera()
   scale = stage.size.x / camera.size.x
-  pixels = middle_of_glass(world.discharge.tube).map(point => (point - camera.top_left) * scale)
+  middles = world.layout.parts.flat_map(part => middle_of_glass(part.shape))
+  pixels = middles.map(point => (point - camera.top_left) * scale)
   expect are_clear(stage, pixels, Vec2.zero(), glass_radius * scale)
   expect world.lens.magnification() == :sign
 
@@ -248,9 +287,9 @@ test "any tube in any window is all in sight, as large as can be, and again in a
 ) {
   set_time_limit(5m)
   line = scribble.map(((x, y)) => vec2(F32(x), F32(y)) * (1 + F32(stretch) / 32))
-  var world = World(samples.straight(100), :neon)
+  var world = World(alone(samples.straight(100)))
   world.resize(first.stage())
-  world.hang(bending.bend(line) else samples.straight(64))
+  world.hang(alone(bending.bend(line) else samples.straight(64)))
   expect_fitted(edit world, first.stage())
   world.resize(second.stage())
   expect_fitted(edit world, second.stage())
@@ -258,12 +297,20 @@ test "any tube in any window is all in sight, as large as can be, and again in a
 
 test "each ready-made sign is fitted when Sign is chosen, and so is the longest tube" {
   set_time_limit(5m)
-  glass = each(Sign.all.map(sign => sign.tube()) + [samples.straight(2400)])
+  glass = each(Sign.all.map(sign => sign.layout(:neon)) + [alone(samples.straight(2400))])
   stage = each(stages.desk, stages.phone)
-  var world = World(glass, :neon)
+  var world = World(glass)
   world.resize(stage)
   world.magnify(:sign)
   expect_fitted(edit world, stage)
+}
+
+test "a sign of several tubes is fitted as a whole" (window: AnyWindow) {
+  set_time_limit(5m)
+  var world = World(samples.rows([(64, :neon), (400, :neon), (100, :neon)]))
+  world.resize(window.stage())
+  world.magnify(:sign)
+  expect_fitted(edit world, window.stage())
 }
 
 type Nudge = drag | zoom | aim | bands
@@ -272,7 +319,7 @@ test "once the lens has been moved, a new window leaves it where it was put" (
   nudge: Nudge,
   window: AnyWindow,
 ) {
-  var world = World(hairpin, :neon)
+  var world = World(alone(hairpin))
   world.resize(stages.desk)
   world.magnify(:sign)
   match nudge {
@@ -290,7 +337,7 @@ test "once the lens has been moved, a new window leaves it where it was put" (
 }
 
 test "zooming out from the longest sign on a phone doesn't bring it closer" {
-  var world = World(samples.straight(2400), :neon)
+  var world = World(alone(samples.straight(2400)))
   world.resize(stages.phone)
   world.magnify(:sign)
   world.lens.zoom(0.9, vec2(0.5, 0.5))
@@ -299,7 +346,7 @@ test "zooming out from the longest sign on a phone doesn't bring it closer" {
 }
 
 test "if the panels leave no room at all, the sign still fills the window" {
-  var world = World(hairpin, :neon)
+  var world = World(alone(hairpin))
   size = each(vec2(200, 100), vec2(1, 1))
   world.resize(Stage { size, panels: [stage.Box { low: Vec2.zero(), high: size }] })
   world.magnify(:sign)
@@ -314,7 +361,7 @@ fn names(world: World) -> List<Text> { world.labels().map(label => Text(label.el
 test "at Bands or closer an electrode that's in view is labeled, and from Sign neither is" {
   stage = each(stages.desk, stages.phone)
   scale: F32 = each(1, 2.5, 99)
-  var world = World(samples.straight(300), :neon)
+  var world = World(alone(samples.straight(300)))
   world.resize(stage)
   world.lens.zoom(scale, vec2(0.5, 0.5))
   for (along, expected) in [(0, "Cathode"), (150, ""), (300, "Anode")] {
@@ -328,8 +375,21 @@ test "at Bands or closer an electrode that's in view is labeled, and from Sign n
   expect names(world).is_empty()
 }
 
+test "the electrodes at both ends of a link have labels, which keep apart" {
+  var world = World(samples.sign_of([
+    samples.part([vec2(0, 0), vec2(100, 0)]),
+    samples.part([vec2(110, 0), vec2(210, 0)]),
+  ]))
+
+  world.lens.look_at(vec2(105, 0))
+  run(edit world, 120, pace: :paused)
+  [one, other] = world.labels() else panic("there aren't two labels")
+  expect names(world) == ["Anode", "Cathode"] and (one.tube, other.tube) == (0, 1)
+  expect Stage { panels: [one.box] }.is_clear(other.box)
+}
+
 test "two electrodes in one place each have a label, and one behind a panel has none" {
-  var world = World(samples.bent([vec2(0, 0), vec2(200, 0), vec2(0, 0)]), :neon)
+  var world = World(alone(samples.bent([vec2(0, 0), vec2(200, 0), vec2(0, 0)])))
   world.aim_lens(vec2(0, 0))
   run(edit world, 120, pace: :paused)
   [one, other] = world.labels() else panic("there aren't two labels")
@@ -340,7 +400,7 @@ test "two electrodes in one place each have a label, and one behind a panel has 
 }
 
 test "an electrode that only shows in the gap under the controls has no label" {
-  var world = World(samples.straight(300), :neon)
+  var world = World(alone(samples.straight(300)))
   world.resize(stages.desk)
   world.lens.look_at(vec2(-7, -36.6))
   run(edit world, 120, pace: :paused)
@@ -348,7 +408,7 @@ test "an electrode that only shows in the gap under the controls has no label" {
 }
 
 test "an electrode that shows on each side of the controls is labeled on one side" {
-  var world = World(samples.straight(300), :neon)
+  var world = World(alone(samples.straight(300)))
   world.resize(Stage {
     size: vec2(900, 600),
     panels: [stage.Box { low: vec2(200, 300), high: vec2(700, 600) }],
@@ -367,7 +427,7 @@ test "wherever the lens is, a label is in sight, and by an electrode that's in s
   zoom: u8,
 ) {
   stage = window.stage()
-  var world = World(samples.straight(300), :neon)
+  var world = World(alone(samples.straight(300)))
   world.resize(stage)
   world.lens.zoom(1 + F32(zoom) / 40, vec2(0.5, 0.5))
   world.lens.look_at(vec2(F32(offset.0), F32(offset.1)) / 4)

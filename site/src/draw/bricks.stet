@@ -4,7 +4,7 @@ import graphics { RenderPass, Texture }
 import shading {
   Camera2d, Quad, Rgb, Vec2, floor, fract, mix, noise, rgb, rgba, smoothstep, transparent, vec2,
 }
-import ../tube/tube { Tube }
+import ../tube/layout { Layout }
 import ./haze { Haze }
 import ./look { Shot, bell }
 
@@ -22,17 +22,19 @@ pub fn new_light_map() -> Texture {
 }
 
 // The part of the wall that the light map covers.
-pub fn lit_area(tube: Tube) -> Camera2d { tube.bounds(margin: reach) }
+pub fn lit_area(sign: Layout) -> Camera2d { sign.bounds(margin: reach) }
 
 // The map's red is the light that falls on the wall, and its green is the halo around the tube.
-pub fn paint_light(light_map: Texture, tube: Tube, haze: Haze) {
-  lamps = List.filled_by(tube.slice_count(), slice => Lamp {
-    point: tube.middle_of(slice),
-    power: haze.mean_of(slice),
-  })
+pub fn paint_light(light_map: Texture, sign: Layout, hazes: [Haze]) {
+  var lamps = List<Lamp>()
+  for index, part in sign.parts {
+    for slice in 0..part.shape.slice_count() {
+      lamps.push(Lamp { point: part.shape.middle_of(slice), power: hazes[index].mean_of(slice) })
+    }
+  }
 
   light_map.redraw(transparent, (edit pass) => {
-    pass.camera = lit_area(tube)
+    pass.camera = lit_area(sign)
     pass.draw_quads(
       gpu.Buffer.of(lamps),
       :sum,

@@ -30,8 +30,8 @@ pub fn Painter.new() -> Painter {
 }
 
 pub fn Painter.paint(edit self, world: World, large: HTMLCanvasElement, small: HTMLCanvasElement) {
-  world.haze.paint(@glow)
-  bricks.paint_light(@light_map, world.discharge.tube, world.haze)
+  world.hazes[0].paint(@glow)
+  bricks.paint_light(@light_map, world.layout, world.hazes)
   match world.sketch {
     some(sketch) => paint_workbench(world, sketch, Frame.new(large))
     none => @paint_large_view(world, Frame.new(large))
@@ -42,18 +42,18 @@ pub fn Painter.paint(edit self, world: World, large: HTMLCanvasElement, small: H
 
 fn Painter.paint_large_view(edit self, world: World, take frame: Frame) {
   shot = shot_of(world, world.lens.camera(), frame)
-  sight = Sight(world.discharge.tube, shot)
-  sparks = sight.electrons(world.discharge)
+  sight = Sight(world.discharge().tube, shot)
+  sparks = sight.electrons(world.discharge())
   lapse = electrons.Lapse {
     camera: @last_camera else shot.camera,
-    seconds: F32(world.discharge.atoms.time - @last_time),
+    seconds: F32(world.discharge().atoms.time - @last_time),
   }
 
   trails = electrons.extend_trails(edit frame, shot, sparks, lapse)
-  (@last_camera, @last_time) = (shot.camera, world.discharge.atoms.time)
+  (@last_camera, @last_time) = (shot.camera, world.discharge().atoms.time)
   expose(frame, shot, (edit pass) => {
     @draw_sign(edit pass, shot, world)
-    particles.draw(edit pass, shot, sight, world.discharge)
+    particles.draw(edit pass, shot, sight, world.discharge())
     electrons.draw(edit pass, shot, sparks, trails)
     draw_instruments(edit pass, shot, world)
   })
@@ -61,15 +61,15 @@ fn Painter.paint_large_view(edit self, world: World, take frame: Frame) {
 
 fn draw_instruments(edit pass: RenderPass, shot: Shot, world: World) {
   if world.followed() is some(electron) {
-    point = world.discharge.tube.point_at(electron.at)
-    gauge.draw(edit pass, shot, point, electron.energy, world.discharge.plasma.gas)
+    point = world.discharge().tube.point_at(electron.at)
+    gauge.draw(edit pass, shot, point, electron.energy, world.discharge().plasma.gas)
   }
 
   if world.magnet() is some(magnet) { horseshoe.draw(edit pass, shot, magnet) }
 }
 
 fn Painter.paint_small_view(self, world: World, take frame: Frame) {
-  camera = lens.whole_sign(world.discharge.tube, F32(frame.width) / F32(frame.height))
+  camera = lens.whole_sign(world.layout, F32(frame.width) / F32(frame.height))
   shot = shot_of(world, camera, frame)
   expose(frame, shot, (edit pass) => {
     @draw_sign(edit pass, Shot { ..shot, nearness: 0 }, world)
@@ -79,7 +79,7 @@ fn Painter.paint_small_view(self, world: World, take frame: Frame) {
 
 fn paint_workbench(world: World, sketch: Sketch, take frame: Frame) {
   shot = shot_of(world, world.lens.camera(), frame)
-  time = F32(world.discharge.atoms.time % 1000.0)
+  time = F32(world.discharge().atoms.time % 1000.0)
   expose(
     frame,
     shot,
@@ -104,15 +104,15 @@ fn shot_of(world: World, camera: Camera2d, frame: Frame) -> Shot {
     camera,
     pixel: camera.size.y / F32(frame.height),
     nearness: smoothstep(170, 70, min(camera.size.x, camera.size.y)),
-    tint: look.glow_color(world.discharge.plasma.gas),
+    tint: look.glow_color(world.discharge().plasma.gas),
   }
 }
 
 fn Painter.draw_sign(self, edit pass: RenderPass, shot: Shot, world: World) {
-  tube = world.discharge.tube
-  area = bricks.lit_area(tube)
+  tube = world.discharge().tube
+  area = bricks.lit_area(world.layout)
   bricks.draw(edit pass, shot, point => @light_map.sample((point - area.top_left) / area.size).rg())
-  wires.draw(edit pass, shot, world.discharge)
+  wires.draw(edit pass, shot, world.discharge())
   glass.draw(edit pass, shot, tube, :sealed, place => haze.brightness_at(@glow, place))
 }
 

@@ -245,7 +245,7 @@ test "each switching on sparks once, with an electron from each patch of glass" 
 }
 
 test "the cocktail's spark frees as many electrons as README.md says" {
-  var discharge = Discharge(signs.Sign.cocktail.tube(), :neon, 1)
+  var discharge = Discharge(signs.Sign.cocktail.layout(:neon).parts[0].shape, :neon, 1)
   discharge.spark()
   expect discharge.plasma.electrons.size == 752
 }

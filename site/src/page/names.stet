@@ -2,7 +2,7 @@
 import ./state
 
 pub view Names() {
-  for label in state.world.labels() {
+  for label in state.world.labels() key (label.tube, label.electrode) {
     size = label.box.high - label.box.low
     <span
       class="name {label.electrode.name}"

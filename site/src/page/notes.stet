@@ -14,7 +14,7 @@ pub view Heading() {
 
 view Advice() {
   live followed = state.world.followed()
-  live deeds = state.world.discharge.deeds
+  live deeds = state.world.discharge().deeds
 
   if state.glass_left is some(percent) {
     <p class="task">
@@ -48,13 +48,13 @@ view KeyAdvice() {
 }
 
 pub view Ledger() {
-  var balance = state.world.discharge.plasma.balance()
+  var balance = state.world.circuit.balance()
 
   // The figures change at every step, which is too fast to read.
   task recount {
     loop {
       await sleep(250ms)
-      @balance = state.world.discharge.plasma.balance()
+      @balance = state.world.circuit.balance()
     }
   }
 

@@ -7,6 +7,7 @@ import ../lens { Magnification }
 import ../motion/dials { Dials, Torr, Voltage }
 import ../rules/gas { Gas }
 import ../stage { Stage }
+import ../tube/layout { Layout, Part }
 import ../tube/pattern { Pattern }
 import ../tube/signs { Sign }
 import ../world { Pace, World }
@@ -29,7 +30,7 @@ pub live own_tube = @own_pattern.value.tube()
 var pointers = gestures.Pointers.new()
 
 fn first_world() -> World {
-  var first = World(Sign.cocktail.tube(), :neon)
+  var first = World(Sign.cocktail.layout(:neon))
   first.warm_up(Dials {})
   first
 }
@@ -40,14 +41,13 @@ pub fn step() { @world.step(@dials, @pace) }
 
 // ## The controls
 
-pub live filling = @world.discharge.plasma.gas
+pub live filling = @world.discharge().plasma.gas
 pub live magnification = @world.lens.magnification()
 
 live is_slowed = @may_slow_down and @magnification == :electron and @chosen_pace == :normal
 pub live pace = if @is_slowed { Pace.slow } else { @chosen_pace }
 
-pub live volts =
-  (@dials.mean_field(@filling) * F32(@world.discharge.tube.length())).round().to_int_clamped()
+pub live volts = @world.circuit.volts(@dials).round().to_int_clamped()
 
 pub fn set_power(is_on: Bool) { @dials.is_on = is_on }
 
@@ -61,9 +61,10 @@ pub fn refill(chosen: Gas) { @world.refill(chosen) }
 
 // With none, it hangs the person's own tube.
 pub fn hang(chosen: Sign?) {
-  tube = (if chosen is some(ready_made) { ready_made.tube() } else { @own_tube }) else return
+  own = @own_tube.map(shape => Layout(Part { line: [], shape, gas: @filling }))
+  hung = (if chosen is some(ready_made) { ready_made.layout(@filling) } else { own }) else return
   @sign = chosen
-  @world.hang(tube)
+  @world.hang(hung)
 }
 
 pub fn magnify(level: Magnification) {
@@ -103,7 +104,7 @@ fn finish_bending() {
   if @world.sketch is some(sketch) and sketch.glass is some(tube) {
     @own_pattern.set(Pattern.of(sketch.line))
     (@sign, @dials.is_on, @chosen_pace) = (none, true, :normal)
-    @world.hang(tube)
+    @world.hang(Layout(Part { line: sketch.line, shape: tube, gas: @filling }))
   } else {
     toasts.show("That's too short for a tube. Try a longer line.")
     start_bending()
@@ -205,6 +206,6 @@ pub fn escape() {
 pub fn aim_lens(event: PointerEvent) {
   if is_bystander(event) { return }
   aspect = F32(max(event.width, 1.0) / max(event.height, 1.0))
-  camera = lens.whole_sign(@world.discharge.tube, aspect)
+  camera = lens.whole_sign(@world.layout, aspect)
   @world.aim_lens(lens.point_in(camera, uv_of(event, event.x, event.y)))
 }

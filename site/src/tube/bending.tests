@@ -9,7 +9,8 @@ test "a straight line makes a straight tube" {
   expect glass.length() == 100
   expect are_near(glass.point_at(vec2(30.5, 3)), vec2(40.5, 23), 0.001)
   expect glass.nearest_to(vec2(60, -40)) == 50
-  expect glass.bounds().top_left == vec2(2, 12) and glass.bounds().size == vec2(116, 16)
+  bounds = samples.alone(glass).bounds()
+  expect bounds.top_left == vec2(2, 12) and bounds.size == vec2(116, 16)
   expect [-1.0, 3.9, 4.0, 100.0].map(along => glass.slice_at(F32(along))) == [0, 0, 1, 24]
 }
 

@@ -1,5 +1,5 @@
 // The tubes that a sign is made of, in the order that they're wired.
-import shading { Vec2 }
+import shading { Camera2d, Vec2 }
 import ../rules/gas { Gas }
 import ./tube { Allowance, Tube }
 
@@ -59,3 +59,14 @@ pub fn Layout.refill(edit self, index: Size, filling: Gas) {
 
   @parts[index].gas = filling
 }
+
+// ## On the wall
+
+// The smallest rectangle that holds every tube's bore, with a margin on each side.
+pub fn Layout.bounds(self, margin: F32 = 0) -> Camera2d {
+  points = @parts.flat_map(part => part.shape.joints.map(joint => joint.point))
+  tube.bounds_around(points, tube.radius + margin)
+}
+
+// The tubes' spines, one after another.
+pub fn Layout.spine(self) -> List<Vec2> { @parts.flat_map(part => part.shape.spine()) }

@@ -25,3 +25,6 @@ pub fn rows(tubes: [(F32, Gas)]) -> Layout {
     part([vec2(0, y), vec2(length, y)], gas: gas)
   }))
 }
+
+// A sign of one tube, for a test that has no use for its line.
+pub fn alone(take shape: Tube, gas: Gas = :neon) -> Layout { Layout(Part { line: [], shape, gas }) }

@@ -1,7 +1,8 @@
 // Ready-made signs. Each is one unbroken tube, like a sign that someone draws.
 import shading { Vec2, vec2 }
+import ../rules/gas { Gas }
 import ./bending
-import ./tube { Tube }
+import ./layout { Layout, Part }
 
 // `rounding` is how far from a corner the line may start to curve.
 pub table Sign | label: Str | rounding: F32 {
@@ -41,9 +42,11 @@ table outline(sign: Sign) -> Str {
   :straight => "-150,0 150,0"
 }
 
-pub fn Sign.tube(self) -> Tube {
+pub fn Sign.layout(self, filling: Gas) -> Layout {
   corners = outline(self).words().list().map(pair => parse_corner(pair) else panic("not a corner"))
-  bending.bend(rounded(corners, @rounding)) else panic("a ready-made sign is too short")
+  line = rounded(corners, @rounding)
+  shape = bending.bend(line) else panic("a ready-made sign is too short")
+  Layout(Part { line, shape, gas: filling })
 }
 
 fn parse_corner(pair: Str) -> Vec2? {

@@ -85,11 +85,6 @@ pub fn Tube.nearest_to(self, point: Vec2) -> F32 {
   F32(nearest)
 }
 
-// The smallest rectangle that holds the tube's bore, with a margin on each side.
-pub fn Tube.bounds(self, margin: F32 = 0) -> Camera2d {
-  bounds_around(@joints.map(joint => joint.point), radius + margin)
-}
-
 pub fn bounds_around(points: [Vec2], margin: F32) -> Camera2d {
   var low = points[0], high = points[0]
   for point in points { (low, high) = (low.min(point), high.max(point)) }
