@@ -1,7 +1,8 @@
 import test_tabs { BrowserTab, becomes_true, open_tab, wait }
 import ./viewing {
-  Area, colors_in, is_atom, is_dark, is_electron, is_ion, is_lit_atom, is_neon, is_new_ion,
-  is_trail, is_white, large_view, open_page, open_straight_tube, small_view, watch,
+  Area, colors_in, is_argon, is_atom, is_dark, is_electron, is_ion, is_krypton, is_lit_atom,
+  is_neon, is_new_ion, is_trail, is_white, large_view, open_page, open_straight_tube, small_view,
+  watch,
 }
 
 with test_tabs
@@ -34,6 +35,32 @@ test "the small view shows the lit cocktail, and a click there moves the lens" {
   middle = Area { left: 450, top: 0, right: 450, bottom: 590, spacing: 10 }
   expect colors_in(tab, large_view(), middle).any(color => color.r > 130)
   expect colors_in(tab, large_view(), Area { ..middle, left: 100, right: 100 }).all(is_dark)
+}
+
+test "each of the martini's tubes has its own color, on the wall too, and the stick is in front" {
+  set_time_limit(20m)
+  tab = open_page()
+  tab.set_gpu_drawing(false)
+  tab.resize(1000, 640)
+  tab.type("Shape", "Martini")
+  watch(tab, 8s)
+  rim = colors_in(tab, large_view(), Area {
+    left: 360,
+    top: 121,
+    right: 520,
+    bottom: 121,
+    spacing: 4,
+  })
+
+  expect rim.count(is_argon) > 30
+  olive = Area { left: 500, top: 240, right: 560, bottom: 250, spacing: 3 }
+  expect colors_in(tab, large_view(), olive).any(is_krypton)
+  crossing = colors_in(tab, large_view(), Area { left: 580, top: 117, right: 588, bottom: 125 })
+  expect crossing.all(color => color.r > color.b + 40)
+
+  (by_stem, by_stick) =
+    (tab.color_at(large_view(), 500.0, 390.0), tab.color_at(large_view(), 598.0, 55.0))
+  expect by_stem.b > by_stem.r + 25 and by_stick.r > by_stick.b + 25
 }
 
 test "the sign is drawn again after the GPU is lost" {

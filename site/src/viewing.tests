@@ -92,3 +92,7 @@ pub fn holds(outer: BoundingBox, inner: BoundingBox) -> Bool {
     and inner.x + inner.width <= outer.x + outer.width + 1.0
     and inner.y + inner.height <= outer.y + outer.height + 1.0
 }
+
+pub fn is_argon(color: TestColor) -> Bool { color.b > 170 and color.b > color.r > color.g }
+
+pub fn is_krypton(color: TestColor) -> Bool { color.g > 150 and color.g > color.r + 30 }

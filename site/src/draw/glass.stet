@@ -17,16 +17,25 @@ data Corner { place: Vec2, sideways: Vec2 }
 // A tube is sealed with its electrodes only when it's finished.
 pub type Ends = open | sealed
 
+// The wall shows through a sign's first tube. A later one hides what's behind it, so that two
+// gases' colors don't mix where they cross.
+pub table Backing | from_afar: F32 | from_close: F32 {
+  clear           | 0.45           | 0.8
+  dark            | 1              | 1
+}
+
 pub inline fn draw(
   edit pass: RenderPass,
   shot: Shot,
   shape: Tube,
   ends: Ends,
+  backing: Backing,
   brightness_at: pure fn(Vec2) -> Brightness,
 ) {
   joints = gpu.Buffer.of(shape.joints)
   length = F32(shape.length())
   overhang: F32 = if ends == :sealed { electrode_length + outer_radius + 2 } else { 0 }
+  opacity = mix(backing.from_afar, backing.from_close, shot.nearness)
   pass.draw(
     :triangle_strip,
     2 * (shape.joints.size + 2),
@@ -36,7 +45,7 @@ pub inline fn draw(
       (point, corner) = strip_corner(joints.items(), number, overhang)
       (shot.camera.project(point), corner)
     },
-    (_, corner, _) => color_at(corner, shot, length, brightness_at(corner.place)),
+    (_, corner, _) => color_at(corner, shot, length, opacity, brightness_at(corner.place)),
   )
 }
 
@@ -51,7 +60,7 @@ fn strip_corner(joints: [Joint], number: Size, overhang: F32) -> (Vec2, Corner) 
   (point, Corner { place, sideways: joints[index].forward.perpendicular() })
 }
 
-fn color_at(corner: Corner, shot: Shot, length: F32, brightness: Brightness) -> Rgba {
+fn color_at(corner: Corner, shot: Shot, length: F32, opacity: F32, brightness: Brightness) -> Rgba {
   place = corner.place
   past_end = max(-place.x, place.x - length)
   from_axis = vec2(max(past_end - electrode_length, 0), place.y).length()
@@ -65,7 +74,7 @@ fn color_at(corner: Corner, shot: Shot, length: F32, brightness: Brightness) -> 
   in_metal = shot.coverage(max(from_axis - tube.radius + 0.7, -past_end))
   metal = electrode_color(past_end, place.y, facing_lamp, shot.tint * brightness.spread)
     + polarity_mark(vec2(past_end - 11, place.y), place.x > 0, shot)
-  (light + metal * in_metal).with_alpha(max(in_metal, in_tube * mix(0.45, 0.8, shot.nearness)))
+  (light + metal * in_metal).with_alpha(max(in_metal, in_tube * opacity))
 }
 
 // From afar the tube is a solid rod of light. From close up it's a thin mist among the atoms.

@@ -1,6 +1,6 @@
 // The soft glow that many lit atoms add up to, as an eye would see it.
 import gpu
-import graphics { Texture }
+import graphics { RenderPass, Texture }
 import shading { Vec2, exp, rgb, transparent, vec2 }
 import ../rules/plasma { Glow }
 import ../tube/tube
@@ -46,6 +46,7 @@ pub fn Haze.mean_of(self, slice: Size) -> F32 {
 // `sharp` is the light that's made at a place, and `spread` is what reaches it from nearby.
 pub data Brightness { sharp: F32, spread: F32 }
 
+// It has room for a whole sign's tubes, end to end.
 pub fn new_texture() -> Texture {
   sampler = graphics.Sampler { repeats: false, mipmaps: false }
   graphics.create_texture_by_drawing(
@@ -57,13 +58,24 @@ pub fn new_texture() -> Texture {
   )
 }
 
-pub fn Haze.paint(self, texture: Texture) {
+pub fn paint(hazes: [Haze], texture: Texture) {
+  texture.redraw(transparent, (edit pass) => {
+    var first_column = 0
+    for haze in hazes {
+      haze.paint(edit pass, first_column)
+      first_column += haze.cells.size / rows
+    }
+  })
+}
+
+fn Haze.paint(self, edit pass: RenderPass, first_column: Size) {
   cells = gpu.Buffer.of(@cells)
   last_column = @cells.size / rows - 1
-  texture.redraw(transparent, (edit pass) => pass.fill(pixel => {
+  pass.set_scissor(first_column, 0, last_column + 1, rows)
+  pass.fill(pixel => {
     var light = Vec2.zero(), weights = Vec2.zero()
     for offset in -12..=12 {
-      column = (pixel.column() + offset).clamp(0, last_column)
+      column = (pixel.column() - first_column + offset).clamp(0, last_column)
       for row in 0..rows {
         (along, across) = (F32(offset), F32(row) + 0.5 - pixel.y)
         weight = vec2(exp(-along * along / 4 - across * across / 3), exp(-along * along / 50))
@@ -73,10 +85,13 @@ pub fn Haze.paint(self, texture: Texture) {
     }
 
     rgb(light.x / weights.x, light.y / weights.y, 0) * @exposure
-  }))
+  })
 }
 
-pub fn brightness_at(texture: Texture, place: Vec2) -> Brightness {
-  texel = texture.sample(vec2(place.x / tube.longest, place.y / (2 * tube.radius) + 0.5))
+// `start` is the length of all the tubes before this one. A place is kept to the tube's own cells,
+// so that its electrodes aren't lit by its neighbors in the texture.
+pub fn brightness_at(texture: Texture, start: F32, length: F32, place: Vec2) -> Brightness {
+  along = start + min(max(place.x, cell_size / 2), length - cell_size / 2)
+  texel = texture.sample(vec2(along / tube.longest, place.y / (2 * tube.radius) + 0.5))
   Brightness { sharp: texel.r, spread: texel.g }
 }

@@ -3,35 +3,34 @@ import browser
 import graphics { Frame, RenderPass, Texture }
 import shading { Camera2d, black, gray, smoothstep, transparent }
 import ../lens
+import ../rules/gas { Gas }
 import ../tube/sketch { Sketch }
 import ../world { World }
-import ./bricks
+import ./bricks { LightMap }
 import ./electrons
 import ./gauge
-import ./glass
+import ./glass { Backing }
 import ./haze
 import ./horseshoe
 import ./look { Shot }
 import ./particles
-import ./sprites { Sight }
+import ./sprites { Sight, Sprite }
 import ./wires
 import ./workbench
 
 // The trails need to know the camera and the tube's time when they were last drawn.
 pub type Painter {
   glow: Texture,
-  light_map: Texture,
+  light_map: LightMap,
   last_camera: Camera2d? = none,
   last_time: F64 = 0.0,
 }
 
-pub fn Painter.new() -> Painter {
-  Painter { glow: haze.new_texture(), light_map: bricks.new_light_map() }
-}
+pub fn Painter.new() -> Painter { Painter { glow: haze.new_texture(), light_map: LightMap() } }
 
 pub fn Painter.paint(edit self, world: World, large: HTMLCanvasElement, small: HTMLCanvasElement) {
-  world.hazes[0].paint(@glow)
-  bricks.paint_light(@light_map, world.layout, world.hazes)
+  haze.paint(world.hazes, @glow)
+  @light_map.paint(world.layout, world.hazes)
   match world.sketch {
     some(sketch) => paint_workbench(world, sketch, Frame.new(large))
     none => @paint_large_view(world, Frame.new(large))
@@ -42,8 +41,13 @@ pub fn Painter.paint(edit self, world: World, large: HTMLCanvasElement, small: H
 
 fn Painter.paint_large_view(edit self, world: World, take frame: Frame) {
   shot = shot_of(world, world.lens.camera(), frame)
-  sight = Sight(world.discharge().tube, shot)
-  sparks = sight.electrons(world.discharge())
+  (parts, discharges) = (world.layout.parts, world.circuit.discharges)
+  var sights = List<Sight>(), sparks = List<Sprite>()
+  for index, part in parts {
+    sights.push(Sight(part.shape, shot, later: parts[index + 1..]))
+    sparks.append(sights[index].electrons(discharges[index]))
+  }
+
   lapse = electrons.Lapse {
     camera: @last_camera else shot.camera,
     seconds: F32(world.discharge().atoms.time - @last_time),
@@ -53,7 +57,10 @@ fn Painter.paint_large_view(edit self, world: World, take frame: Frame) {
   (@last_camera, @last_time) = (shot.camera, world.discharge().atoms.time)
   expose(frame, shot, (edit pass) => {
     @draw_sign(edit pass, shot, world)
-    particles.draw(edit pass, shot, sight, world.discharge())
+    for index, lit in discharges {
+      particles.draw(edit pass, tinted(shot, lit.plasma.gas), sights[index], lit)
+    }
+
     electrons.draw(edit pass, shot, sparks, trails)
     draw_instruments(edit pass, shot, world)
   })
@@ -108,12 +115,22 @@ fn shot_of(world: World, camera: Camera2d, frame: Frame) -> Shot {
   }
 }
 
+fn tinted(shot: Shot, filling: Gas) -> Shot { Shot { ..shot, tint: look.glow_color(filling) } }
+
 fn Painter.draw_sign(self, edit pass: RenderPass, shot: Shot, world: World) {
-  tube = world.discharge().tube
   area = bricks.lit_area(world.layout)
-  bricks.draw(edit pass, shot, point => @light_map.sample((point - area.top_left) / area.size).rg())
-  wires.draw(edit pass, shot, world.discharge())
-  glass.draw(edit pass, shot, tube, :sealed, place => haze.brightness_at(@glow, place))
+  bricks.draw(edit pass, shot, point => @light_map.sample((point - area.top_left) / area.size))
+  wires.draw(edit pass, shot, world.circuit)
+  var start: F32 = 0
+  for index, part in world.layout.parts {
+    length = F32(part.shape.length())
+    backing: Backing = if index == 0 { :clear } else { :dark }
+    glass.draw(edit pass, tinted(shot, part.gas), part.shape, :sealed, backing, place => {
+      haze.brightness_at(@glow, start, length, place)
+    })
+
+    start += length
+  }
 }
 
 fn draw_outline(edit pass: RenderPass, shot: Shot, area: Camera2d) {

@@ -3,6 +3,7 @@ import shading { Vec2, direction, vec2 }
 import ../motion/atoms
 import ../motion/discharge { Discharge }
 import ../motion/walls
+import ../tube/layout { Part }
 import ../tube/tube { Tube }
 import ./look { Shot }
 
@@ -14,36 +15,50 @@ pub data Sprite { point: Vec2, strength: F32, motion: Vec2 = Vec2.zero(), level:
 // A patch of glass has room to show this many charges.
 const most_marks = 6
 
-// A particle is this faint where another part of the tube crosses in front of it.
+// A particle is this faint where another part of its own tube crosses in front of it. Another tube
+// hides it altogether, or its light would seem to be that gas's.
 const behind_glass: F32 = 0.06
 
-// For each slice that's in view, this has the middles of the slices that cross in front of it.
-pub type Sight { slices: List<List<Vec2>?> }
+// The middles of the slices that cross in front of a slice.
+data Cover { own: List<Vec2>, others: List<Vec2> }
 
-pub fn Sight.new(shape: Tube, shot: Shot) -> Sight {
+// This has the cover of each slice that's in view.
+pub type Sight { slices: List<Cover?> }
+
+// `later` has the sign's tubes that come after this one.
+pub fn Sight.new(shape: Tube, shot: Shot, later: [Part] = []) -> Sight {
+  others = later.flat_map(part => part.shape.spine())
   center = shot.camera.top_left + shot.camera.size / 2
   middles = List.filled_by(shape.slice_count(), slice => shape.middle_of(slice))
-  var slices = List<List<Vec2>?>()
+  var slices = List<Cover?>()
   for slice, middle in middles {
     outside = (middle - center).abs() - shot.camera.size / 2
     is_in_view = shot.nearness > 0 and max(outside.x, outside.y) < 2 * tube.radius
-    slices.push(if is_in_view { crossing(middles, slice) } else { none })
+    slices.push(if is_in_view { cover_of(middles, slice, others) } else { none })
   }
 
   Sight { slices }
 }
 
 // It takes more than ten slices for a tube to loop back over itself.
-fn crossing(middles: [Vec2], slice: Size) -> List<Vec2> {
+fn cover_of(middles: [Vec2], slice: Size, others: [Vec2]) -> Cover {
   later = middles[min(slice + 10, middles.size)..]
-  later.filter(other => (other - middles[slice]).length() < 2.5 * tube.radius)
+  Cover { own: close_to(later, middles[slice]), others: close_to(others, middles[slice]) }
+}
+
+fn close_to(middles: [Vec2], point: Vec2) -> List<Vec2> {
+  middles.filter(middle => (middle - point).length() < 2.5 * tube.radius)
 }
 
 fn Sight.sprite_at(self, shape: Tube, place: Vec2) -> Sprite? {
-  in_front = try @slices[shape.slice_at(place.x)]
+  cover = try @slices[shape.slice_at(place.x)]
   point = shape.point_at(place)
-  is_behind = in_front.any(middle => (middle - point).length() < tube.radius + 1.7)
-  Sprite { point, strength: if is_behind { behind_glass } else { 1 } }
+  if is_behind(cover.others, point) { return none }
+  Sprite { point, strength: if is_behind(cover.own, point) { behind_glass } else { 1 } }
+}
+
+fn is_behind(middles: [Vec2], point: Vec2) -> Bool {
+  middles.any(middle => (middle - point).length() < tube.radius + 1.7)
 }
 
 pub fn Sight.atoms(self, discharge: Discharge) -> List<Sprite> {
@@ -92,7 +107,7 @@ pub fn Sight.glass_charges(self, discharge: Discharge) -> List<Sprite> {
   for patch, charge in discharge.plasma.glass {
     for slot in [1, 4, 2, 5, 0, 3][..min(charge.abs(), most_marks)] {
       place = walls.place_on(patch, (F32(slot) + 0.5) / most_marks) * vec2(1, 1.07)
-      sprite = @sprite_at(discharge.tube, place) else break
+      sprite = @sprite_at(discharge.tube, place) else continue
       found.push(Sprite { ..sprite, level: F32(charge).sign() })
     }
   }

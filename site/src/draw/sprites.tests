@@ -39,6 +39,14 @@ test "where a tube crosses itself, only the part in front is clear" {
   expect sight.sprite_at(knot, vec2(F32(knot.length()) - 50, 0))?.strength == 1
 }
 
+test "where two tubes cross, the later one and its electrodes hide the earlier one's particles" {
+  level = samples.straight(100)
+  upright = samples.part([vec2(50, each(-50, 12)), vec2(50, 100)])
+  sight = Sight(level, shot_around(vec2(50, 0)), later: [upright])
+  expect sight.sprite_at(level, vec2(50, 0)) is none
+  expect sight.sprite_at(level, vec2(35, 0))?.strength == 1
+}
+
 // A tube that runs down the wall, just after the spark has pulled an electron from each patch. The
 // first patch is on the right.
 fn just_sparked() -> Discharge {

@@ -1,10 +1,10 @@
-// The two wires, which hang from the electrodes down to a transformer that's out of sight. The
-// beads on each one move a notch for every electron that passes through it.
+// The links between the tubes, and the two wires that hang down to a transformer that's out of
+// sight. The beads on each one move a notch for every electron that passes through it.
 import gpu
 import graphics { RenderPass }
 import shading { Quad, Rgba, Vec2, direction, fract, rgb, saturate, vec2 }
-import ../motion/discharge { Discharge }
-import ../tube/tube { electrode_length }
+import ../motion/circuit { Circuit }
+import ../tube/tube { Tube, electrode_length }
 import ./look { Shot, bell, electron_color }
 
 const thickness: F32 = 1.5
@@ -15,25 +15,60 @@ const pieces_per_wire = 48
 // `start` is how far `from` is past a bead.
 data Piece { from: Vec2, to: Vec2, start: F32 }
 
-pub fn draw(edit pass: RenderPass, shot: Shot, discharge: Discharge) {
+pub fn draw(edit pass: RenderPass, shot: Shot, circuit: Circuit) {
   pass.draw_quads(
-    gpu.Buffer.of(both_wires(discharge)),
+    gpu.Buffer.of(all_wires(circuit).flat_map(wire => wire)),
     :alpha,
     piece => Quad.stroke(piece.from, piece.to, thickness + shot.pixel),
     (pixel, piece) => piece.color_at(pixel.position_2d(), shot),
   )
 }
 
-fn both_wires(discharge: Discharge) -> List<Piece> {
-  (tube, plasma) = (discharge.tube, discharge.plasma)
-  (cathode, anode) = (tube.joints[0], tube.joints[tube.length()])
-  pieces(path(cathode.point, -cathode.forward), plasma.in_by_cathode)
-    + pieces(path(anode.point, anode.forward), -plasma.out_by_anode)
+// The wire that leads to each cathode, and then the last anode's.
+fn all_wires(circuit: Circuit) -> List<List<Piece>> {
+  tubes = circuit.discharges
+  var wires = List<List<Piece>>()
+  for index, lit in tubes {
+    cathode = cathode_of(lit.tube)
+    points = if index == 0 { path(cathode) } else { link(cathode, anode_of(tubes[index - 1].tube)) }
+    wires.push(pieces(points, lit.plasma.in_by_cathode))
+  }
+
+  last = tubes[tubes.size - 1]
+  wires + [pieces(path(anode_of(last.tube)), -last.plasma.out_by_anode)]
 }
 
-// A wire leaves the end of the tube in line with it, and sags until it hangs straight down.
-fn path(end: Vec2, outward: Vec2) -> List<Vec2> {
-  var point = end + outward * (electrode_length + 6), heading = outward
+// Where a wire leaves a tube, and the way that it heads.
+data Terminal { point: Vec2, outward: Vec2 }
+
+fn terminal(end: Vec2, outward: Vec2) -> Terminal {
+  Terminal { point: end + outward * (electrode_length + 6), outward }
+}
+
+fn cathode_of(shape: Tube) -> Terminal { terminal(shape.joints[0].point, -shape.joints[0].forward) }
+
+fn anode_of(shape: Tube) -> Terminal {
+  end = shape.joints[shape.length()]
+  terminal(end.point, end.forward)
+}
+
+// A link leaves each tube in line with it, and is a cubic curve between them.
+fn link(from: Terminal, to: Terminal) -> List<Vec2> {
+  slack = 30 + (to.point - from.point).length() / 4
+  (near, far) = (from.point + from.outward * slack, to.point + to.outward * slack)
+  List.filled_by(pieces_per_wire + 1, index => {
+    part = F32(index) / pieces_per_wire
+    middle = near.mix(far, part)
+    from.point
+      .mix(near, part)
+      .mix(middle, part)
+      .mix(middle.mix(far.mix(to.point, part), part), part)
+  })
+}
+
+// A wire to the transformer leaves its tube in line with it, and sags until it hangs straight down.
+fn path(from: Terminal) -> List<Vec2> {
+  var point = from.point, heading = from.outward
   var points = List<Vec2>()
   for _ in 0..pieces_per_wire {
     points.push(point)

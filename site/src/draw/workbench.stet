@@ -15,13 +15,16 @@ const flame_blue = rgb(0.08, 0.3, 1)
 pub fn draw(edit pass: RenderPass, whole_shot: Shot, sketch: Sketch, torch: Vec2?, time: F32) {
   shot = Shot { ..whole_shot, tint: ember, nearness: 0 }
   lamp = torch else shot.camera.top_left + shot.camera.size / 2
-  bricks.draw(edit pass, shot, point => vec2(bell((point - lamp).length(), 110) * 0.3, 0))
+  bricks.draw(edit pass, shot, point => bricks.Light {
+    thrown: ember * (bell((point - lamp).length(), 110) * 0.3),
+  })
+
   draw_chalk(edit pass, shot, sketch.line)
 
   // The glass is hottest where the flame has just been.
   if sketch.glass is some(tube) {
     length = F32(tube.length())
-    glass.draw(edit pass, shot, tube, :open, place => {
+    glass.draw(edit pass, shot, tube, :open, :clear, place => {
       heat = exp((place.x - length) / 70)
       Brightness { sharp: heat * heat * 2.2, spread: heat * 3 + 0.03 }
     })

@@ -1,6 +1,8 @@
+import shading { vec2 }
 import ../rules/gas { Gas }
 import ../rules/plasma { Surface }
 import ../tube/samples
+import ../tube/signs { Sign }
 import ./flight
 import ./walls
 
@@ -109,6 +111,19 @@ test "a link keeps its electrons while the power is off, and gives them off when
   (kept, before) = (circuit.held_for(1), circuit.discharges[1].plasma.given_off)
   audited_step(edit circuit, edit links, Dials {})
   expect kept > 20 and circuit.discharges[1].plasma.given_off == before + kept
+}
+
+test "the martini's books balance at every step of a minute, through a magnet and a power cut" {
+  set_time_limit(5m)
+  var circuit = Circuit(Sign.martini.layout(:neon)), links = [0, 0]
+  on_olive = Magnet { point: vec2(0, -60), reach: 100, pole: :north }
+  for step in 0..60 * 60 {
+    dials = Dials { is_on: not (20 * 60 <= step < 25 * 60) }
+    magnet = if 10 * 60 <= step < 40 * 60 { on_olive } else { none }
+    audited_step(edit circuit, edit links, dials, magnet: magnet)
+  }
+
+  expect circuit.discharges.all(lit => lit.plasma.glows.size > 10 and lit.plasma.given_off > 500)
 }
 
 test "ions at either end leave a link short, and it gives off none until that's made up" {

@@ -19,6 +19,14 @@ pub fn Layout.new(take first: Part) -> Layout {
   Layout { parts: [first] }
 }
 
+// This is none if there are no parts, or more than a sign has room for.
+pub fn Layout.of(parts: [Part]) -> Layout? {
+  claim if result is some(sign) { identical(sign.parts, parts) }
+
+  glass = parts.sum(part => part.shape.length())
+  if 1 <= parts.size <= most_tubes and glass <= tube.longest { Layout { parts } } else { none }
+}
+
 pub fn Layout.glass_left(self) -> Allowance {
   tube.longest - @parts.sum(part => part.shape.length())
 }

@@ -12,11 +12,7 @@ pub fn straight(length: F32) -> Tube { bent([vec2(0, 0), vec2(length, 0)]) }
 
 pub fn part(line: [Vec2], gas: Gas = :neon) -> Part { Part { line, shape: bent(line), gas } }
 
-pub fn sign_of(parts: [Part]) -> Layout {
-  var sign = Layout(parts[0])
-  for later in parts[1..] { sign.add(later) }
-  sign
-}
+pub fn sign_of(parts: [Part]) -> Layout { Layout.of(parts) else panic("they don't make a sign") }
 
 // Straight tubes of these lengths and gases, which start at x = 0, each 100 below the last.
 pub fn rows(tubes: [(F32, Gas)]) -> Layout {

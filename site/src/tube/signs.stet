@@ -1,4 +1,4 @@
-// Ready-made signs. Each is one unbroken tube, like a sign that someone draws.
+// Ready-made signs. Their tubes are bent along lines, like those that someone draws.
 import shading { Vec2, vec2 }
 import ../rules/gas { Gas }
 import ./bending
@@ -7,17 +7,22 @@ import ./layout { Layout, Part }
 // `rounding` is how far from a corner the line may start to curve.
 pub table Sign | label: Str | rounding: F32 {
   cocktail     | "Cocktail" | 26
+  martini      | "Martini"  | 26
   flamingo     | "Flamingo" | 60
   open         | "Open"     | 60
   heart        | "Heart"    | 70
   straight     | "Straight" | 0
 }
 
-// The corners of each sign's outline, from the cathode to the anode, as x,y pairs.
+// The corners of each tube's outline, from the cathode to the anode, as x,y pairs.
 const cocktail_outline = """
   34,140 92,140 92,168 -92,168 -92,140 0,140 0,32 -160,-128 160,-128 12,20 -24,-54 -20,-90 22,-92
   26,-50 -12,-44 -26,-76 -72,-182
   """
+
+const martini_glass = "34,140 92,140 92,168 -92,168 -92,140 0,140 0,32 -160,-128 160,-128 32,0"
+const martini_olive = "-34,-60 -20,-30 20,-30 36,-64 20,-98 -20,-98 -28,-90"
+const martini_stick = "6,-68 90,-196"
 
 const flamingo_outline = """
   -138,-104 -134,-138 -106,-140 -90,-176 -40,-172 -34,-120 -92,-62 -88,8 -10,34 70,18 140,22
@@ -34,19 +39,26 @@ const heart_outline = """
   -18,132 -160,0 -150,-125 -40,-135 30,-40 0,0 -30,-40 40,-135 150,-125 160,0 18,132
   """
 
-table outline(sign: Sign) -> Str {
-  :cocktail => cocktail_outline
-  :flamingo => flamingo_outline
-  :open     => open_outline
-  :heart    => heart_outline
-  :straight => "-150,0 150,0"
+// Each tube's outline and gas. Only the martini has gases of its own.
+fn Sign.outlines(self, filling: Gas) -> List<(Str, Gas)> {
+  match self {
+    :cocktail => [(cocktail_outline, filling)]
+    :martini => [(martini_glass, :argon), (martini_olive, :krypton), (martini_stick, :neon)]
+    :flamingo => [(flamingo_outline, filling)]
+    :open => [(open_outline, filling)]
+    :heart => [(heart_outline, filling)]
+    :straight => [("-150,0 150,0", filling)]
+  }
 }
 
 pub fn Sign.layout(self, filling: Gas) -> Layout {
-  corners = outline(self).words().list().map(pair => parse_corner(pair) else panic("not a corner"))
-  line = rounded(corners, @rounding)
-  shape = bending.bend(line) else panic("a ready-made sign is too short")
-  Layout(Part { line, shape, gas: filling })
+  parts = @outlines(filling).map(((outline, gas)) => {
+    corners = outline.words().list().map(pair => parse_corner(pair) else panic("not a corner"))
+    line = rounded(corners, @rounding)
+    Part { line, shape: bending.bend(line) else panic("a ready-made tube is too short"), gas }
+  })
+
+  Layout.of(parts) else panic("a ready-made sign is too large")
 }
 
 fn parse_corner(pair: Str) -> Vec2? {
