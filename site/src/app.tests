@@ -1,4 +1,4 @@
-import test_tabs { BrowserTab, becomes_true, open_tab, wait }
+import test_tabs { BrowserTab, TestColor, becomes_true, open_tab, wait }
 import ./viewing {
   Area, colors_in, is_argon, is_atom, is_dark, is_electron, is_ion, is_krypton, is_lit_atom,
   is_neon, is_new_ion, is_trail, is_white, large_view, open_page, open_straight_tube, small_view,
@@ -61,6 +61,25 @@ test "each of the martini's tubes has its own color, on the wall too, and the st
   (by_stem, by_stick) =
     (tab.color_at(large_view(), 500.0, 390.0), tab.color_at(large_view(), 598.0, 55.0))
   expect by_stem.b > by_stem.r + 25 and by_stick.r > by_stick.b + 25
+}
+
+fn is_outline(color: TestColor) -> Bool { min(color.r, color.g) > max(color.b + 40, 140) }
+
+test "the small view outlines the chosen tube, if there are several" {
+  set_time_limit(20m)
+  tab = open_page()
+  tab.click("Pause")
+  stem = Area { left: 105, top: 135, right: 133, bottom: 135 }
+  stick = Area { left: 135, top: 30, right: 165, bottom: 30 }
+  expect not colors_in(tab, small_view(), stem).any(is_outline)
+
+  tab.set_gpu_drawing(false)
+  tab.type("Shape", "Martini")
+  for (name, expected) in [("Tube 1", [true, false]), ("Tube 3", [false, true])] {
+    tab.type("Tube", name)
+    watch(tab, 100ms)
+    expect [stem, stick].map(area => colors_in(tab, small_view(), area).any(is_outline)) == expected
+  }
 }
 
 test "the sign is drawn again after the GPU is lost" {

@@ -30,7 +30,7 @@ type Mode = touring(distance: F32) | fitted | placed | following
 pub type Lens {
   pub readonly center: Vec2,
   pub readonly span: F32 = bands_span,
-  goal_center: Vec2,
+  pub readonly goal_center: Vec2,
   goal_span: F32 = bands_span,
   pub readonly stage: Stage = Stage {},
   mode: Mode = :touring(tour_start),
@@ -105,6 +105,12 @@ pub fn Lens.magnify(edit self, level: Magnification, sign: Layout, tube: Tube) {
     :atoms => (@goal_span, @mode) = (atoms_span, :touring(tube.nearest_to(@goal_center)))
     :electron => (@goal_span, @mode) = (atoms_span, :following)
   }
+}
+
+// Goes to the nearest part of a tube, and carries on there with what it was doing.
+pub fn Lens.visit(edit self, tube: Tube) {
+  if @mode is :touring(_) { @mode = :touring(tube.nearest_to(@goal_center)) }
+  @goal_center = tube.point_nearest(@goal_center)
 }
 
 // Makes room to draw a new tube. It doesn't ease, since the drawing may begin at once.

@@ -12,6 +12,7 @@ import ./rules/plasma { Electron }
 import ./stage { Stage }
 import ./tube/layout { Layout }
 import ./tube/sketch { Sketch }
+import ./tube/tube { outer_radius }
 
 pub const step_seconds: F32 = 1.0 / 60.0
 
@@ -77,10 +78,34 @@ pub fn World.magnify(edit self, level: Magnification) {
   if level == :electron { @circuit.follow_one_near(@chosen, @lens.center) }
 }
 
-// Looks inside the part of the tube that's nearest to a point on the wall.
+pub fn World.choose(edit self, index: Size) {
+  require index < @layout.parts.size
+
+  @chosen = index
+  level = @lens.magnification()
+  if level != :sign { @lens.visit(@discharge().tube) }
+  if level == :electron { @circuit.follow_one_near(index, @lens.center) }
+}
+
+// Looks inside the part of the sign that's nearest to a point on the wall.
 pub fn World.aim_lens(edit self, point: Vec2) {
   if @lens.magnification() == :sign { @magnify(:bands) }
-  @lens.look_at(@discharge().tube.point_at(vec2(@discharge().tube.nearest_to(point), 0)))
+  @lens.look_at(@layout.parts[@layout.nearest_to(point)].shape.point_nearest(point))
+  @choose_by_lens()
+}
+
+// Drags the lens, and then zooms it in on `uv`.
+pub fn World.move_lens(edit self, uv_moved: Vec2, scale: F32, uv: Vec2) {
+  @lens.drag(uv_moved)
+  @lens.zoom(scale, uv)
+  @choose_by_lens()
+}
+
+// This goes by where the lens will come to rest, and not by the tubes that it glides over.
+fn World.choose_by_lens(edit self) {
+  if @lens.magnification() == :sign { return }
+  middle = @lens.goal_center
+  if @discharge().tube.distance_to(middle) > outer_radius { @chosen = @layout.nearest_to(middle) }
 }
 
 pub fn World.start_sketch(edit self) {

@@ -456,3 +456,82 @@ test "wherever the lens is, a label is in sight, and by an electrode that's in s
     expect core.any(pixel => (pixel - middle).length() < 8 * scale + 60 + detour)
   }
 }
+
+// ## Choosing a tube
+
+// A tube of neon along y = 0, and one of argon along y = 100, which have been lit for a while.
+fn two_rows(level: Magnification) -> World {
+  var world = World(samples.rows([(200, :neon), (200, :argon)]))
+  run(edit world, 120)
+  world.magnify(level)
+  run(edit world, 120)
+  world
+}
+
+test "at Bands or closer, choosing a tube takes the lens to it at the same magnification" {
+  level = each(Magnification.bands, Magnification.atoms, Magnification.electron)
+  var world = two_rows(level)
+  if level != :electron and each(false, true) { world.aim_lens(vec2(50, 0)) }
+  for (index, y) in [(1, 100), (0, 0)] {
+    world.choose(index)
+    run(edit world, 120)
+    expect world.chosen == index and world.lens.magnification() == level
+    expect (world.lens.center.y - F32(y)).abs() <= tube.radius
+  }
+}
+
+test "from Sign, neither choosing nor dragging affects the other, and Bands tours the chosen tube" {
+  var world = two_rows(:sign)
+  before = world.lens
+  world.choose(1)
+  expect world.lens == before
+  world.move_lens(vec2(0, 0.2), 1, vec2(0.5, 0.5))
+  expect world.chosen == 1
+
+  world.magnify(:bands)
+  run(edit world, 120)
+  start = world.lens.center
+  run(edit world, 600)
+  expect world.lens.center.y.is_near(100, 0.01) and world.lens.center.x > start.x + 10
+}
+
+test "One electron follows one of the chosen tube's, and goes to that tube even if it has none" {
+  var world = two_rows(:electron)
+  world.choose(1)
+  expect world.circuit.discharges[1].plasma.electrons.has(world.followed() else never)
+
+  world.refill(:helium)
+  world.choose(0)
+  run(edit world, 120, pace: :paused)
+  expect world.followed() is none and world.lens.center.y.abs() < 0.1
+}
+
+test "moving the lens chooses the nearest tube, unless the chosen one is still under its middle" {
+  level = samples.part([vec2(0, 0), vec2(200, 0)])
+  var world = World(samples.sign_of([level, samples.part([vec2(100, -100), vec2(100, 100)])]))
+  world.aim_lens(vec2(50, 0))
+  for (x, y, expected) in [
+    (100, 0, 0), (100, 9, 0), (100, 11, 1), (100, 0, 1), (109, 0, 1), (111, 0, 0), (140, 30, 0),
+    (130, 40, 1),
+  ] {
+    run(edit world, 120, pace: :paused)
+    world.move_lens((world.lens.center - vec2(F32(x), F32(y))) / 60, 1, vec2(0.5, 0.5))
+    expect world.chosen == expected
+  }
+}
+
+test "zooming in on a tube from Sign chooses it, and so does aiming at it" {
+  var world = two_rows(:sign)
+  camera = world.lens.camera()
+  world.move_lens(Vec2.zero(), 5, (vec2(100, 100) - camera.top_left) / camera.size)
+  expect world.chosen == 1
+  world.aim_lens(vec2(100, 40))
+  expect world.chosen == 0 and world.lens.goal_center == vec2(100, 0)
+}
+
+test "a tour that crosses another tube doesn't choose it" {
+  upright = samples.part([vec2(60, -100), vec2(60, 100)])
+  var world = World(samples.sign_of([samples.part([vec2(0, 0), vec2(200, 0)]), upright]))
+  run(edit world, 30 * 60, pace: :paused)
+  expect world.chosen == 0 and world.lens.center.x > 75
+}

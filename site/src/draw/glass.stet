@@ -9,6 +9,7 @@ import ./haze { Brightness }
 import ./look { Shot, bell }
 
 const sheen = rgb(0.5, 0.68, 1)
+const outline_color = rgb(2, 1.7, 0.25)
 const toward_street_lamp = vec2(-0.5, -0.87)
 
 // What's blended between the corners of the strip that the tube is drawn on.
@@ -42,19 +43,47 @@ pub inline fn draw(
     1,
     :premultiplied,
     (number, _) => {
-      (point, corner) = strip_corner(joints.items(), number, overhang)
+      (point, corner) = strip_corner(joints.items(), number, overhang, tube.tightest_bend)
       (shot.camera.project(point), corner)
     },
     (_, corner, _) => color_at(corner, shot, length, opacity, brightness_at(corner.place)),
   )
 }
 
-// There's a pair of corners at each joint, and one more pair that overhangs each end.
-fn strip_corner(joints: [Joint], number: Size, overhang: F32) -> (Vec2, Corner) {
+// A line all round a tube, a little way off its glass.
+pub fn outline(edit pass: RenderPass, shot: Shot, shape: Tube) {
+  joints = gpu.Buffer.of(shape.joints)
+  length = F32(shape.length())
+  half_width = shot.camera.size.y * 0.003
+  radius = outer_radius + 4 * half_width
+  reach = radius + half_width + shot.pixel
+  pass.draw(
+    :triangle_strip,
+    2 * (shape.joints.size + 2),
+    1,
+    :alpha,
+    (number, _) => {
+      (point, corner) = strip_corner(joints.items(), number, electrode_length + reach, reach)
+      (shot.camera.project(point), corner.place)
+    },
+    (_, place, _) => {
+      off_line = abs(distance_from_axis(place, length) - radius)
+      outline_color.with_alpha(shot.coverage(off_line - half_width))
+    },
+  )
+}
+
+// The axis ends in each electrode, so the glass is round there.
+fn distance_from_axis(place: Vec2, length: F32) -> F32 {
+  vec2(max(max(-place.x, place.x - length) - electrode_length, 0), place.y).length()
+}
+
+// There's a pair of corners at each joint, `reach` to each side, and one more pair that overhangs
+// each end.
+fn strip_corner(joints: [Joint], number: Size, overhang: F32, reach: F32) -> (Vec2, Corner) {
   pair = F32(number / 2) - 1
   on_tube = pair.clamp(0, F32(joints.size - 1))
-  place =
-    vec2(on_tube + (pair - on_tube) * overhang, (F32(number % 2) * 2 - 1) * tube.tightest_bend)
+  place = vec2(on_tube + (pair - on_tube) * overhang, (F32(number % 2) * 2 - 1) * reach)
   index = on_tube.to_int_clamped(0, joints.size - 2)
   point = tube.between(joints[index], joints[index + 1], place.x - F32(index), place.y)
   (point, Corner { place, sideways: joints[index].forward.perpendicular() })
@@ -63,7 +92,7 @@ fn strip_corner(joints: [Joint], number: Size, overhang: F32) -> (Vec2, Corner) 
 fn color_at(corner: Corner, shot: Shot, length: F32, opacity: F32, brightness: Brightness) -> Rgba {
   place = corner.place
   past_end = max(-place.x, place.x - length)
-  from_axis = vec2(max(past_end - electrode_length, 0), place.y).length()
+  from_axis = distance_from_axis(place, length)
 
   in_gas = shot.coverage(max(from_axis - tube.radius, past_end))
   in_tube = shot.coverage(from_axis - outer_radius)

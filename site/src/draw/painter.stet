@@ -80,6 +80,7 @@ fn Painter.paint_small_view(self, world: World, take frame: Frame) {
   shot = shot_of(world, camera, frame)
   expose(frame, shot, (edit pass) => {
     @draw_sign(edit pass, Shot { ..shot, nearness: 0 }, world)
+    if world.layout.parts.size > 1 { glass.outline(edit pass, shot, world.discharge().tube) }
     if world.lens.magnification() != :sign { draw_outline(edit pass, shot, world.lens.camera()) }
   })
 }

@@ -24,6 +24,9 @@ view TubeControls() {
       if state.sign is none or state.own_tube is not none { <option value="">"Your own"</option> }
       for sign in Sign.all { <option value={sign.name}>{sign.label}</option> }
     </select>
+    <select aria-label="Tube" value={state.chosen_tube} on.change={state.choose(value)}>
+      for index in 0..state.tube_count { <option value="{index}">"Tube {index + 1}"</option> }
+    </select>
     <select aria-label="Gas" value={state.filling} on.change={state.refill(value)}>
       for filling in Gas.all { <option value={filling.name}>{filling.label}</option> }
     </select>

@@ -73,6 +73,22 @@ test "the key has each other gas's thresholds too" {
   }
 }
 
+test "the Gas control and the key are the chosen tube's, and a ready-made sign takes its gas" {
+  set_time_limit(2m)
+  tab = open_tab("/")
+  tab.type("Shape", "Martini")
+  expect tab.count(css(`[aria-label="Tube"] option`)) == 3
+  for (name, filling, glow) in [
+    ("Tube 3", "neon", "18.7"), ("Tube 1", "argon", "13.1"), ("Tube 2", "krypton", "12.1"),
+  ] {
+    tab.type("Tube", name)
+    expect tab.value("Gas") == filling and tab.texts(css("li"))[2].ends_with("{glow} eV")
+  }
+
+  tab.type("Shape", "Heart")
+  expect tab.value("Gas") == "krypton" and tab.count(css(`[aria-label="Tube"] option`)) == 1
+}
+
 test "the charges on the page add up, and each has the sign that a newly lit tube gives it" {
   set_time_limit(20m)
   tab = open_straight_tube()

@@ -41,6 +41,8 @@ pub fn step() { @world.step(@dials, @pace) }
 
 // ## The controls
 
+pub live tube_count = @world.layout.parts.size
+pub live chosen_tube = @world.chosen
 pub live filling = @world.discharge().plasma.gas
 pub live magnification = @world.lens.magnification()
 
@@ -56,6 +58,8 @@ pub fn set_voltage(voltage: Voltage) { @dials.voltage = voltage }
 pub fn set_pressure(pressure: Torr) { @dials.pressure = pressure }
 
 pub fn set_pace(chosen: Pace) { (@chosen_pace, @may_slow_down) = (chosen, false) }
+
+pub fn choose(index: Size) { @world.choose(index) }
 
 pub fn refill(chosen: Gas) { @world.refill(chosen) }
 
@@ -131,8 +135,8 @@ pub fn move(event: PointerEvent) {
   if is_drawing(event) { return @world.extend_sketch() }
   motion = @pointers.move(event) else return
   if @is_bending or (event.touch and motion.pointer_count == 1) { return }
-  @world.lens.drag(uv_of(event, motion.dx, motion.dy))
-  @world.lens.zoom(F32(motion.scale), uv_of(event, motion.x, motion.y))
+  uv_moved = uv_of(event, motion.dx, motion.dy)
+  @world.move_lens(uv_moved, F32(motion.scale), uv_of(event, motion.x, motion.y))
 }
 
 pub fn lift(event: PointerEvent) {
@@ -150,7 +154,7 @@ pub fn leave() { @world.pointer = none }
 pub fn turn_wheel(event: PointerEvent) {
   if @is_bending { return }
   motion = gestures.wheel(event, always_zooms: true)
-  @world.lens.zoom(F32(motion.scale), uv_of(event, motion.x, motion.y))
+  @world.move_lens(Vec2.zero(), F32(motion.scale), uv_of(event, motion.x, motion.y))
 }
 
 // Converts pixels to fractions of the element that an event came from.
@@ -187,8 +191,7 @@ fn click_by_key() {
 fn move_by_key(motion: gestures.Motion) {
   uv_moved = vec2(F32(motion.dx), F32(motion.dy))
   if @is_bending { return move_torch(-uv_moved / 2) }
-  @world.lens.drag(uv_moved)
-  @world.lens.zoom(F32(motion.scale), middle)
+  @world.move_lens(uv_moved, F32(motion.scale), middle)
 }
 
 fn move_torch(uv_moved: Vec2) {

@@ -78,3 +78,16 @@ pub fn Layout.bounds(self, margin: F32 = 0) -> Camera2d {
 
 // The tubes' spines, one after another.
 pub fn Layout.spine(self) -> List<Vec2> { @parts.flat_map(part => part.shape.spine()) }
+
+// The index of the tube that's nearest to a point, or of the one in front if several are as near.
+pub fn Layout.nearest_to(self, point: Vec2) -> Size {
+  claim result < @parts.size
+
+  var nearest = 0, least = F32.max_value()
+  for index, part in @parts {
+    distance = part.shape.distance_to(point)
+    if distance <= least { (nearest, least) = (index, distance) }
+  }
+
+  nearest
+}

@@ -85,6 +85,20 @@ pub fn Tube.nearest_to(self, point: Vec2) -> F32 {
   F32(nearest)
 }
 
+// How far a point is from the middle of the glass, which runs on through each electrode.
+pub fn Tube.distance_to(self, point: Vec2) -> F32 {
+  var least = F32.max_value(), along = -electrode_length
+  while along <= F32(@length()) + electrode_length {
+    least = min(least, (@point_at(vec2(along, 0)) - point).length())
+    along += 1
+  }
+
+  least
+}
+
+// The point in the middle of the bore that's nearest to another.
+pub fn Tube.point_nearest(self, point: Vec2) -> Vec2 { @point_at(vec2(@nearest_to(point), 0)) }
+
 pub fn bounds_around(points: [Vec2], margin: F32) -> Camera2d {
   var low = points[0], high = points[0]
   for point in points { (low, high) = (low.min(point), high.max(point)) }
