@@ -21,7 +21,7 @@ view TubeControls() {
       if state.is_bending { "Stop bending" } else { "Bend a tube" }
     </button>
     <select aria-label="Shape" value={state.sign} on.change={state.hang(value)}>
-      if state.sign is none or state.own_tube is not none { <option value="">"Your own"</option> }
+      if state.sign is none or state.own_sign is not none { <option value="">"Your own"</option> }
       for sign in Sign.all { <option value={sign.name}>{sign.label}</option> }
     </select>
     <select aria-label="Tube" value={state.chosen_tube} on.change={state.choose(value)}>

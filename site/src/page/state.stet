@@ -22,10 +22,10 @@ var chosen_pace = Pace.normal
 // until the person chooses a pace.
 var may_slow_down = false
 
-// This is none while the tube is one that the person bent.
+// This is none while the sign is the person's own.
 pub var sign: Sign? = :cocktail
 live own_pattern = storage.slot("pattern", Pattern {})
-pub live own_tube = @own_pattern.value.tube()
+pub live own_sign = @own_pattern.value.layout()
 
 var pointers = gestures.Pointers.new()
 
@@ -61,14 +61,26 @@ pub fn set_pace(chosen: Pace) { (@chosen_pace, @may_slow_down) = (chosen, false)
 
 pub fn choose(index: Size) { @world.choose(index) }
 
-pub fn refill(chosen: Gas) { @world.refill(chosen) }
+// Another tab may have saved a newer sign than the one that hangs here, which a refill mustn't
+// erase.
+pub fn refill(chosen: Gas) {
+  is_saved = @sign is none and @own_sign == @world.layout
+  @world.refill(chosen)
+  if is_saved { @own_pattern.set(Pattern.of(@world.layout)) }
+}
 
-// With none, it hangs the person's own tube.
+// With none, it hangs the person's own sign.
 pub fn hang(chosen: Sign?) {
-  own = @own_tube.map(shape => Layout(Part { line: [], shape, gas: @filling }))
-  hung = (if chosen is some(ready_made) { ready_made.layout(@filling) } else { own }) else return
+  hung = chosen.map(ready_made => ready_made.layout(@filling)) else @own_sign else return
   @sign = chosen
   @world.hang(hung)
+}
+
+// Hangs a sign that the person has made or changed, and saves it.
+fn make_own(take made: Layout, chosen: Size) {
+  @own_pattern.set(Pattern.of(made))
+  @sign = none
+  @world.hang(made, chosen: chosen)
 }
 
 pub fn magnify(level: Magnification) {
@@ -106,9 +118,8 @@ pub fn toggle_bending() {
 
 fn finish_bending() {
   if @world.sketch is some(sketch) and sketch.glass is some(tube) {
-    @own_pattern.set(Pattern.of(sketch.line))
-    (@sign, @dials.is_on, @chosen_pace) = (none, true, :normal)
-    @world.hang(Layout(Part { line: sketch.line, shape: tube, gas: @filling }))
+    make_own(Layout(Part { line: sketch.line, shape: tube, gas: @filling }), 0)
+    (@dials.is_on, @chosen_pace) = (true, :normal)
   } else {
     toasts.show("That's too short for a tube. Try a longer line.")
     start_bending()

@@ -246,6 +246,30 @@ test "nothing but bending another loses a person's own tube" {
   }
 }
 
+test "a person's own sign is saved with its gas, and refilling a ready-made one leaves it alone" {
+  set_time_limit(5m)
+  tab = open_workbench()
+  _ = draw_u(tab, -1, -1)
+  tab.type("Gas", "Argon")
+  tab.type("Shape", "Heart")
+  tab.type("Gas", "Helium")
+  expect tab.value("Shape") == "heart"
+  tab.reload()
+  tab.type("Shape", "Your own")
+  expect tab.value("Gas") == "argon" and tab.texts(css(".dial b"))[0] == "299 V"
+}
+
+const straight_pattern = `{"marks":[{"x":0,"y":0},{"x":100,"y":0}]}`
+
+test "a refill doesn't erase a sign that another tab has saved since" {
+  set_time_limit(5m)
+  tab = open_workbench()
+  _ = draw_u(tab, -1, -1)
+  tab.store(:local, "pattern", straight_pattern)
+  tab.type("Gas", "Argon")
+  expect tab.value("Gas") == "argon" and tab.stored(:local, "pattern") == straight_pattern
+}
+
 test "a tube is kept until the page is closed, even if the browser can't save it" {
   set_time_limit(2m)
   tab = open_workbench()

@@ -1,5 +1,6 @@
 // The gases that a tube can hold. Energy is counted in whole millionths of an electronvolt, so
 // that none is lost to rounding when it changes hands.
+import json { Json }
 
 pub const electronvolt = 1_000_000
 pub const most_energy = 1000 * electronvolt
@@ -14,6 +15,8 @@ pub table Gas | label: Str | glow_energy: Energy | ion_energy: Energy {
   helium      | "Helium"   | 23_000_000          | 24_600_000
   krypton     | "Krypton"  | 12_100_000          | 14_000_000
 }
+
+pub Gas is Json
 
 claim every gas: Gas { 0 < gas.glow_energy < gas.ion_energy }
 
