@@ -3,29 +3,43 @@ import icons { Icon }
 import ../rules/gas { Energy }
 import ./state
 
-// In a small window the style sheet shows the button, and hides the key until that's pressed. There
-// the key may have to scroll, so the keyboard can reach it.
+// This outlasts the view, so that a key that's been folded away doesn't come back after a bend.
+var is_folded_away = false
+
+// The key starts unfolded in a large window and folded in a small one, so each has its own button,
+// and the style sheet shows one. In a small window the key may have to scroll, so the keyboard can
+// reach it.
 pub view Key() {
   var is_unfolded = false
 
-  <button
-    class="small"
-    aria-expanded={@is_unfolded}
-    aria-controls="key"
-    on.click={@is_unfolded = not @is_unfolded}
-  >
-    "Key"
-    <Icon name={if @is_unfolded { icons.chevron_up } else { icons.chevron_down }}/>
-  </button>
+  <Fold
+    window="large"
+    is_open={not @is_folded_away}
+    on.fold={@is_folded_away = not @is_folded_away}
+  />
+  <Fold window="small" is_open={@is_unfolded} on.fold={@is_unfolded = not @is_unfolded}/>
   <section
     id="key"
     aria-label="What's in the picture"
+    class.folded-away={@is_folded_away}
     class.unfolded={@is_unfolded}
     tabindex={if @is_unfolded { 0 } else { none }}
   >
     <Entries/>
     <small>"Thicker gas takes more volts."</small>
   </section>
+}
+
+view Fold(window: Literal, is_open: Bool, on.fold) {
+  <button
+    class="small in-{window}"
+    aria-expanded={is_open}
+    aria-controls="key"
+    on.click={on.fold()}
+  >
+    "Key"
+    <Icon name={if is_open { icons.chevron_up } else { icons.chevron_down }}/>
+  </button>
 }
 
 view Entries() {

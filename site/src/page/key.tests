@@ -27,8 +27,26 @@ test "in a large window the key shows all seven things, in the chosen gas's colo
     expect tab.texts(css("#key li")) == argon_entries and tab.count(css("#key li svg")) == 7
     expect tab.count(css(".argon #key .glow")) == 1 and tab.count(css(".argon #key .light")) == 1
     expect tab.texts(css("#key small")) == ["Thicker gas takes more volts."]
-    expect is_in_sight(tab, css("#key small")) and not tab.is_visible("Key")
+    expect is_in_sight(tab, css("#key small")) and tab.attribute("Key", "aria-expanded") == "true"
   }
+}
+
+test "in a large window the key folds away, clear of the opening view's cathode, and stays away" {
+  set_time_limit(2m)
+  tab = open_tab("/")
+  tab.resize(1000, 640)
+  tab.press_in("Key", "enter")
+  expect tab.texts(css("#key li")).is_empty() and tab.attribute("Key", "aria-expanded") == "false"
+
+  // The cathode's metal starts at y = 140.
+  heading = tab.bounding_box(css("header"))
+  expect heading.y + heading.height < 140.0 and holds(heading, tab.bounding_box("Key"))
+
+  tab.click("Bend a tube")
+  tab.click("Stop bending")
+  expect tab.texts(css("#key li")).is_empty()
+  tab.click("Key")
+  expect tab.texts(css("#key li")).size == 7
 }
 
 test "on a phone a touch unfolds all of the key, and the total charge stays in sight" {

@@ -26,6 +26,10 @@ h1 {
 }
 
 /* This leaves room for the key's button. */
+@media (min-width: 701px) and (min-height: 561px) {
+  h1 { margin-right: 2.8em; }
+}
+
 @media (max-height: 480px) {
   h1 { margin-right: 3.2em; }
 }

@@ -339,7 +339,7 @@ test "the keys do all else that the pointer does: they hold the magnet, flip it,
   set_time_limit(20m)
   tab = open_straight_tube()
   expect not tab.has_text(css("header"), "Arrows")
-  tab.press_in("Bend a tube", "shift+tab")
+  tab.press_in("Key", "shift+tab")
   expect tab.has_text(css("header"), "Arrows")
 
   // The magnet is held in the middle of the view, and this is a pixel of its left arm.
