@@ -19,6 +19,9 @@ pub const bands_span: F32 = 60
 const bending_span: F32 = 520
 const most_span: F32 = 900
 
+// A sign that's being added to has at least this much bare wall in sight around it.
+const least_spare: F32 = 48
+
 const tour_start: F32 = 36
 const tour_speed: F32 = 1.6
 
@@ -51,9 +54,12 @@ pub fn Lens.resize(edit self, stage: Stage, sign: Layout) {
 }
 
 fn Lens.fit(edit self, sign: Layout) {
-  whole = @stage.fit(sign)
-  (@goal_center, @goal_span) = (point_in(whole, vec2(0.5, 0.5)), min(whole.size.x, whole.size.y))
+  @head_for(@stage.fit(sign))
   @mode = :fitted
+}
+
+fn Lens.head_for(edit self, camera: Camera2d) {
+  (@goal_center, @goal_span) = (point_in(camera, vec2(0.5, 0.5)), min(camera.size.x, camera.size.y))
 }
 
 pub fn Lens.camera(self) -> Camera2d { camera_around(@center, @span, @stage.aspect()) }
@@ -117,6 +123,19 @@ pub fn Lens.visit(edit self, tube: Tube) {
 pub fn Lens.stand_back(edit self) {
   (@span, @goal_span) = (bending_span, bending_span)
   @look_at(@center)
+}
+
+// Makes room to add a tube to a sign. `bench` is the lens that the sign was last drawn through. In
+// a window of the same size, going back to it puts the tubes where they were drawn.
+pub fn Lens.stand_back_from(edit self, sign: Layout, bench: Lens?) {
+  if bench is some(earlier) and earlier.stage.size == @stage.size {
+    (@goal_center, @goal_span) = (earlier.center, earlier.span)
+  } else {
+    spare = max(least_spare, sign.bounds().size.max_abs_component() / 8)
+    @head_for(@stage.fit(sign, spare: spare, least_span: bending_span))
+  }
+
+  (@center, @span, @mode) = (@goal_center, @goal_span, :placed)
 }
 
 pub fn Lens.look_at(edit self, point: Vec2) { (@goal_center, @mode) = (point, :placed) }

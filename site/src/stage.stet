@@ -47,17 +47,19 @@ const rows = 128
 
 // The camera that shows all of a sign as large as it can be, clear of the panels. It goes by the
 // glass itself, so a sign can reach into the gaps between them. If the panels leave no room at all,
-// the sign fills the window behind them.
-pub fn Stage.fit(self, sign: Layout) -> Camera2d {
-  spine = sign.spine()
-  bounds = tube.bounds_around(spine, tube.outer_radius)
+// the sign fills the window behind them. `spare` is a width of wall to keep clear around the glass,
+// and `least_span` is the least of the wall that the window's shorter side may show.
+pub fn Stage.fit(self, sign: Layout, spare: F32 = 0, least_span: F32? = none) -> Camera2d {
+  (spine, radius) = (sign.spine(), tube.outer_radius + spare)
+  bounds = tube.bounds_around(spine, radius)
   room = (@size - 2 * margin).max(vec2(1, 1)) / bounds.size
   var fits: F32 = 0, too_large = min(room.x, room.y)
+  if least_span is some(span) { too_large = min(too_large, min(@size.x, @size.y) / span) }
   var best = (too_large, (@size - bounds.size * too_large) / 2)
   for _ in 0..10 {
     scale = (fits + too_large) / 2
     pixels = spine.map(point => (point - bounds.top_left) * scale)
-    match @place(pixels, tube.outer_radius * scale + margin, bounds.size * scale) {
+    match @place(pixels, radius * scale + margin, bounds.size * scale) {
       some(corner) => (fits, best) = (scale, (scale, corner))
       none => too_large = scale
     }

@@ -10,7 +10,7 @@ import ./motion/magnet { Magnet, Pole }
 import ./rules/gas { Gas }
 import ./rules/plasma { Electron }
 import ./stage { Stage }
-import ./tube/layout { Layout }
+import ./tube/layout { Layout, Part }
 import ./tube/sketch { Sketch }
 import ./tube/tube { outer_radius }
 
@@ -69,7 +69,16 @@ pub fn World.warm_up(edit self, dials: Dials) {
   for _ in 0..12 * 60 { @run_tubes(dials, step_seconds) }
 }
 
-pub fn World.resize(edit self, stage: Stage) { @lens.resize(stage, @layout) }
+pub fn World.resize(edit self, stage: Stage) {
+  is_new_window = stage.size != @lens.stage.size
+  @lens.resize(stage, @layout)
+  if is_new_window and @awaits_addition() { @lens.stand_back_from(@layout, none) }
+}
+
+// Whether a tube is to be added, and its line hasn't been begun.
+fn World.awaits_addition(self) -> Bool {
+  @sketch is some(sketch) and sketch.purpose == :addition and sketch.line.is_empty()
+}
 
 // Looking at the sign puts away any unfinished sketch.
 pub fn World.magnify(edit self, level: Magnification) {
@@ -111,6 +120,28 @@ fn World.choose_by_lens(edit self) {
 pub fn World.start_sketch(edit self) {
   @sketch = Sketch()
   @lens.stand_back()
+}
+
+// `bench` is the lens that the sign was last drawn through, if it has been.
+pub fn World.start_addition(edit self, bench: Lens?) {
+  require @layout.obstacle() is none
+
+  @sketch = Sketch(purpose: :addition, allowance: @layout.glass_left())
+  @lens.stand_back_from(@layout, bench)
+}
+
+pub fn World.wipe_sketch(edit self) {
+  if edit @sketch is some(sketch) { sketch.wipe() }
+}
+
+// The sign that the sketch would make if it ended here, or none if its line is too short.
+pub fn World.sketched_sign(self) -> Layout? {
+  sketch = try @sketch
+  part = Part { line: sketch.line, shape: try sketch.glass, gas: @layout.parts[@chosen].gas }
+  if sketch.purpose == :new_sign { return Layout(part) }
+  var sign = @layout
+  sign.add(part)
+  sign
 }
 
 pub fn World.extend_sketch(edit self) {

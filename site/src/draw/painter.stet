@@ -32,7 +32,7 @@ pub fn Painter.paint(edit self, world: World, large: HTMLCanvasElement, small: H
   haze.paint(world.hazes, @glow)
   @light_map.paint(world.layout, world.hazes)
   match world.sketch {
-    some(sketch) => paint_workbench(world, sketch, Frame.new(large))
+    some(sketch) => @paint_workbench(world, sketch, Frame.new(large))
     none => @paint_large_view(world, Frame.new(large))
   }
 
@@ -85,14 +85,17 @@ fn Painter.paint_small_view(self, world: World, take frame: Frame) {
   })
 }
 
-fn paint_workbench(world: World, sketch: Sketch, take frame: Frame) {
+fn Painter.paint_workbench(self, world: World, sketch: Sketch, take frame: Frame) {
   shot = shot_of(world, world.lens.camera(), frame)
   time = F32(world.discharge().atoms.time % 1000.0)
-  expose(
-    frame,
-    shot,
-    (edit pass) => workbench.draw(edit pass, shot, sketch, world.pointed_at(), time),
-  )
+  expose(frame, shot, (edit pass) => {
+    match sketch.purpose {
+      :new_sign => workbench.draw_bare_wall(edit pass, shot, world.pointed_at())
+      :addition => @draw_sign(edit pass, shot, world)
+    }
+
+    workbench.draw(edit pass, shot, sketch, world.pointed_at(), time)
+  })
 }
 
 // Adds up all of a picture's light, and then develops it.

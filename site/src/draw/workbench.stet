@@ -11,14 +11,17 @@ import ./look { Shot, bell }
 const ember = rgb(1, 0.22, 0.03)
 const flame_blue = rgb(0.08, 0.3, 1)
 
-// `torch` is the point where the flame is, if it's in the picture.
-pub fn draw(edit pass: RenderPass, whole_shot: Shot, sketch: Sketch, torch: Vec2?, time: F32) {
-  shot = Shot { ..whole_shot, tint: ember, nearness: 0 }
+// The wall with no sign on it. Here and below, `torch` is the point where the flame is, if it's in
+// the picture.
+pub fn draw_bare_wall(edit pass: RenderPass, shot: Shot, torch: Vec2?) {
   lamp = torch else shot.camera.top_left + shot.camera.size / 2
   bricks.draw(edit pass, shot, point => bricks.Light {
     thrown: ember * (bell((point - lamp).length(), 110) * 0.3),
   })
+}
 
+pub fn draw(edit pass: RenderPass, whole_shot: Shot, sketch: Sketch, torch: Vec2?, time: F32) {
+  shot = Shot { ..whole_shot, tint: ember, nearness: 0 }
   draw_chalk(edit pass, shot, sketch.line)
 
   // The glass is hottest where the flame has just been.

@@ -59,6 +59,12 @@ test "the voltage is the sum of what each tube would take alone" {
   expect circuit.volts(Dials {}).is_near(155.1 + 100.4, 0.1)
 }
 
+test "a strike of 14 eV lights an atom in a tube of argon, and not in the neon before it" {
+  var circuit = Circuit(samples.rows([(100, :neon), (100, :argon)]))
+  for edit lit in circuit.discharges { discharge.strike_with(edit lit, 14_000_000) }
+  expect circuit.discharges.map(lit => lit.plasma.glows.size) == [0, 1]
+}
+
 // ## A second set of books for the links
 
 // How many electrons and how many ions reached an electrode in a step. This goes by where each one

@@ -272,12 +272,18 @@ test "charge on the glass evens out as the tube runs" {
   expect discharge.plasma.glass.all(charge => charge.abs() <= 1)
 }
 
-// An ion hardly ever drifts as far as an electrode, so this makes one and carries it there.
-pub fn carry_ion_to(edit discharge: Discharge, along: F32) {
+// ## For the tests of a circuit
+
+pub fn strike_with(edit discharge: Discharge, energy: Energy) {
   (at, heading) = (vec2(30, 0), vec2(1, 0))
   edit contents = discharge.plasma
-  contents.release(:glass(0), Electron { at, heading, energy: contents.gas.ion_energy })
+  contents.release(:glass(0), Electron { at, heading, energy })
   scatter = Scatter { heading, freed_heading: heading, share: 0 }
   contents.strike(contents.electrons.size - 1, at, scatter)
-  contents.move_ion(contents.ions.size - 1, plasma.Ion { at: vec2(along, 0) })
+}
+
+// An ion hardly ever drifts as far as an electrode, so this makes one and carries it there.
+pub fn carry_ion_to(edit discharge: Discharge, along: F32) {
+  strike_with(edit discharge, discharge.plasma.gas.ion_energy)
+  discharge.plasma.move_ion(discharge.plasma.ions.size - 1, plasma.Ion { at: vec2(along, 0) })
 }

@@ -16,9 +16,17 @@ pub view Controls() {
 
 view TubeControls() {
   <div class="group">
-    <button class="primary" on.click={state.toggle_bending()}>
+    <button class="primary" on.click={state.toggle_bending(:new_sign)}>
       <Icon name={icons.flame}/>
-      if state.is_bending { "Stop bending" } else { "Bend a tube" }
+      if state.purpose == :new_sign { "Stop bending" } else { "Bend a tube" }
+    </button>
+    <button
+      disabled={state.obstacle is not none}
+      aria-describedby={if state.obstacle is none { none } else { "obstacle" }}
+      on.click={state.toggle_bending(:addition)}
+    >
+      <Icon name={icons.plus}/>
+      if state.purpose == :addition { "Stop bending" } else { "Add a tube" }
     </button>
     <select aria-label="Shape" value={state.sign} on.change={state.hang(value)}>
       if state.sign is none or state.own_sign is not none { <option value="">"Your own"</option> }

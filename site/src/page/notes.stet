@@ -1,4 +1,5 @@
 // What's written over the picture: the title, the key, and the balance of charge.
+import ../tube/layout { Obstacle }
 import ./key { electronvolts }
 import ./state
 
@@ -8,8 +9,14 @@ pub view Heading() {
     // Nothing in the key is on the wall while a tube is being bent, so it makes room.
     if not state.is_bending { <key.Key/> }
     <Advice/>
+    if state.obstacle is some(why) { <p id="obstacle" role="status">{reason(why)}</p> }
     <KeyAdvice/>
   </header>
+}
+
+table reason(obstacle: Obstacle) -> Str {
+  :too_many_tubes   => "Eight tubes is the most, so no more can be added."
+  :too_little_glass => "Too little glass is left to add a tube."
 }
 
 view Advice() {
@@ -18,7 +25,8 @@ view Advice() {
 
   if state.glass_left is some(percent) {
     <p class="task">
-      "Draw one long line on the wall, and let go to light it. Glass left: {percent}%"
+      if state.purpose == :addition { "Draw another line" } else { "Draw one long line" }
+      " on the wall, and let go to light it. Glass left: {percent}%"
     </p>
   } else if @followed is some(electron) {
     <p class="task">

@@ -3,13 +3,14 @@ import shading { Vec2, saturate, vec2 }
 import storage
 import extra/gestures
 import widgets/toasts
-import ../lens { Magnification }
+import ../lens { Lens, Magnification }
 import ../motion/dials { Dials, Torr, Voltage }
 import ../rules/gas { Gas }
 import ../stage { Stage }
-import ../tube/layout { Layout, Part }
+import ../tube/layout { Layout }
 import ../tube/pattern { Pattern }
 import ../tube/signs { Sign }
+import ../tube/sketch { Purpose }
 import ../world { Pace, World }
 
 const middle = vec2(0.5, 0.5)
@@ -24,8 +25,12 @@ var may_slow_down = false
 
 // This is none while the sign is the person's own.
 pub var sign: Sign? = :cocktail
-live own_pattern = storage.slot("pattern", Pattern {})
+live own_pattern = storage.slot("pattern", Pattern {}, on.outside_change: @own_bench = none)
 pub live own_sign = @own_pattern.value.layout()
+
+// The lens that the person's own sign was last drawn through, if that was since the page opened.
+var own_bench: Lens? = none
+live hung_bench = if @sign is none { @own_bench } else { none }
 
 var pointers = gestures.Pointers.new()
 
@@ -77,9 +82,9 @@ pub fn hang(chosen: Sign?) {
 }
 
 // Hangs a sign that the person has made or changed, and saves it.
-fn make_own(take made: Layout, chosen: Size) {
+fn make_own(take made: Layout, chosen: Size, bench: Lens?) {
   @own_pattern.set(Pattern.of(made))
-  @sign = none
+  (@sign, @own_bench) = (none, bench)
   @world.hang(made, chosen: chosen)
 }
 
@@ -91,6 +96,8 @@ pub fn magnify(level: Magnification) {
 // ## Bending a tube
 
 pub live is_bending = @world.sketch is not none
+pub live purpose = @world.sketch?.purpose
+pub live obstacle = @world.layout.obstacle()
 pub live glass_left = @world.sketch?.percent_left()
 
 // What's drawing the line.
@@ -107,22 +114,30 @@ fn is_bystander(event: PointerEvent) -> Bool {
   @is_bending and @drawn_by is :pointer(id) and id != event.id
 }
 
-fn start_bending() {
+fn start_line() {
   (@drawn_by, @torch) = (:nobody, middle)
-  @world.start_sketch()
+  @world.wipe_sketch()
 }
 
-pub fn toggle_bending() {
-  if @is_bending { @world.magnify(:sign) } else { start_bending() }
+pub fn toggle_bending(wanted: Purpose) {
+  if @purpose == wanted { return stop_bending() }
+  match wanted {
+    :new_sign => @world.start_sketch()
+    :addition => @world.start_addition(@hung_bench)
+  }
+
+  start_line()
 }
+
+fn stop_bending() { @world.magnify(:sign) }
 
 fn finish_bending() {
-  if @world.sketch is some(sketch) and sketch.glass is some(tube) {
-    make_own(Layout(Part { line: sketch.line, shape: tube, gas: @filling }), 0)
+  if @world.sketched_sign() is some(made) {
+    make_own(made, made.parts.size - 1, @world.lens)
     (@dials.is_on, @chosen_pace) = (true, :normal)
   } else {
     toasts.show("That's too short for a tube. Try a longer line.")
-    start_bending()
+    start_line()
   }
 }
 
@@ -157,7 +172,7 @@ pub fn lift(event: PointerEvent) {
 
 pub fn cancel(event: PointerEvent) {
   @pointers.cancel(event)
-  if is_drawing(event) { start_bending() }
+  if is_drawing(event) { start_line() }
 }
 
 pub fn leave() { @world.pointer = none }
@@ -212,7 +227,7 @@ fn move_torch(uv_moved: Vec2) {
 }
 
 pub fn escape() {
-  if @is_bending { toggle_bending() } else { leave() }
+  if @is_bending { stop_bending() } else { leave() }
 }
 
 // ## The pointer in the small view

@@ -1,0 +1,178 @@
+// Making a sign of several tubes on the page. The window is 1000 by 640.
+import test_tabs { BrowserTab, TestColor, css, open_blank_tab, wait }
+import ../viewing {
+  Area, colors_in, is_argon, is_neon, is_white, large_view, open_page, small_view, watch,
+}
+
+with test_tabs
+
+// The lens only learns the window's size where there's a GPU.
+fn open_desk() -> BrowserTab {
+  tab = open_blank_tab()
+  tab.add_gpu()
+  tab.resize(1000, 640)
+  tab.set_frame_rate(30)
+  tab.visit("/")
+  tab.set_gpu_drawing(false)
+  wait(100ms)
+  tab
+}
+
+fn draw(tab: BrowserTab, line: [(Int, Int)]) {
+  for index, (x, y) in line {
+    tab.point_at(large_view(), F64(x), F64(y))
+    if index == 0 { tab.pointer_down() }
+  }
+
+  tab.pointer_up()
+}
+
+fn bend(tab: BrowserTab, line: [(Int, Int)]) {
+  tab.click("Bend a tube")
+  draw(tab, line)
+}
+
+fn add(tab: BrowserTab, line: [(Int, Int)]) {
+  tab.click("Add a tube")
+  draw(tab, line)
+}
+
+fn volts(tab: BrowserTab) -> Int {
+  tab.texts(css(".dial b"))[0].replace(" V", "").replace(",", "").to_int() else never
+}
+
+fn tube_count(tab: BrowserTab) -> Int { tab.count(css(`[aria-label="Tube"] option`)) }
+
+fn chosen_number(tab: BrowserTab) -> Int { (tab.value("Tube").to_int() else never) + 1 }
+
+test "a second tube doubles the voltage, and has its own gas, key and electrons" {
+  set_time_limit(20m)
+  tab = open_desk()
+  bend(tab, [(360, 200), (700, 200)])
+  single = volts(tab)
+  wait(500ms)
+  add(tab, [(360, 400), (700, 400)])
+  doubled = volts(tab)
+  expect single > 100 and (doubled - 2 * single).abs() <= 2
+  tab.type("Gas", "Argon")
+  expect (100 * volts(tab) - 85 * doubled).abs() <= 200
+
+  tab.click("Bands")
+  tab.type("Tube", "Tube 1")
+  watch(tab, 3s)
+  expect energies(tab) == ["18.7 eV", "21.6 eV"]
+  middle = Area { left: 320, top: 320, right: 720, bottom: 320, spacing: 8 }
+  expect colors_in(tab, large_view(), middle).count(color => color.r > color.b + 70) > 5
+
+  tab.set_gpu_drawing(false)
+  tab.point_at(small_view(), 119.0, 147.0)
+  tab.pointer_down()
+  tab.pointer_up()
+  expect chosen_number(tab) == 2 and energies(tab) == ["13.1 eV", "15.8 eV"]
+  tab.click("One electron")
+  watch(tab, 1s)
+  expect tab.has_text(css("header"), "This electron has") and chosen_number(tab) == 2
+
+  // The frame in the small view is on the lower tube.
+  for (y, has_frame) in [(42, false), (147, true)] {
+    row = colors_in(tab, small_view(), Area { left: 0, top: y, right: 237, bottom: y })
+    expect row.any(color => is_white(color) and color.r - color.b < 20) == has_frame
+  }
+}
+
+fn energies(tab: BrowserTab) -> List<Text> {
+  tab.texts(css("#key li"))[2..4].map(entry => Text(entry[entry.size - 7..]))
+}
+
+// A tube that has just been restarted shows less than a tenth of this.
+fn has_run_long(tab: BrowserTab) -> Bool {
+  by_wires = tab.texts(css("dd"))[2].replace("+", "").to_int() else never
+  by_wires > 250
+}
+
+test "a short or canceled line adds nothing, and a long one is cut off where the glass runs out" {
+  set_time_limit(20m)
+  tab = open_desk()
+  tab.click("Add a tube")
+  expect tab.has_text(css("header"), "Glass left: 38%")
+  draw(tab, [(400, 300), (430, 300)])
+  expect tab.is_visible("That's too short for a tube. Try a longer line.")
+  tab.finger_down(large_view(), 340.0, 100.0)
+  tab.finger_move(large_view(), 340.0, 400.0)
+  tab.cancel_touch()
+  expect tab.has_text(css("header"), "Glass left: 38%")
+  tab.click("Stop bending")
+  wait(300ms)
+  expect tab.value("Shape") == "cocktail" and tube_count(tab) == 1 and has_run_long(tab)
+
+  add(tab, [(340, 60), (700, 60), (340, 200), (700, 340), (340, 480), (700, 480)])
+  wait(300ms)
+  expect tab.value("Shape") == "" and chosen_number(tab) == 2 and not has_run_long(tab)
+
+  // That's the voltage of all the glass there is, full of neon.
+  expect volts(tab) == 1551 and tab.texts(css("dd"))[0] != "0"
+  expect tab.is_disabled("Add a tube") and tab.is_visible("Too little glass is left to add a tube.")
+}
+
+fn bend_eight(tab: BrowserTab) {
+  bend(tab, [(340, 200), (340, 320)])
+  for index in 1..8 { add(tab, [(340 + 45 * index, 200), (340 + 45 * index, 320)]) }
+}
+
+const eight_reason = "Eight tubes is the most, so no more can be added."
+
+test "a sign has at most eight tubes, and the page says so" {
+  set_time_limit(20m)
+  tab = open_desk()
+  bend_eight(tab)
+  expect tube_count(tab) == 8 and tab.is_disabled("Add a tube") and tab.is_visible(eight_reason)
+}
+
+const hi = [
+  [(360, 150), (360, 430)],
+  [(360, 290), (500, 290)],
+  [(500, 150), (500, 430)],
+  [(620, 150), (620, 430)],
+]
+
+fn colors_along(tab: BrowserTab, line: [(Int, Int)]) -> List<TestColor> {
+  colors_in(tab, large_view(), Area {
+    left: line[0].0,
+    top: line[0].1,
+    right: line[1].0,
+    bottom: line[1].1,
+    spacing: 5,
+  })
+}
+
+test "HI is four tubes that stay where they're drawn, and its I can be argon" {
+  set_time_limit(20m)
+  tab = open_desk()
+  bend(tab, hi[0])
+  for count in 1..4 {
+    wait(4s)
+    tab.click("Add a tube")
+    watch(tab, 100ms)
+    for earlier in hi[..count] {
+      along = colors_along(tab, earlier)
+      beside = colors_along(tab, earlier.map(((x, y)) => (x - 16, y - 16)))
+      expect along.count(is_neon) > along.size / 3 and beside.count(is_neon) < beside.size / 4
+    }
+
+    tab.set_gpu_drawing(false)
+    draw(tab, hi[count])
+  }
+
+  expect tube_count(tab) == 4 and chosen_number(tab) == 4 and tab.value("Shape") == ""
+  tab.type("Gas", "Argon")
+  watch(tab, 6s)
+  for (canvas, h, i) in [
+    (small_view(), Area { left: 30, top: 50, right: 140, bottom: 140, spacing: 3 }, 183),
+    (large_view(), Area { left: 310, top: 100, right: 560, bottom: 440, spacing: 8 }, 719),
+  ] {
+    in_h = colors_in(tab, canvas, h)
+    in_i = colors_in(tab, canvas, Area { ..h, left: i - 3, right: i + 3, spacing: 3 })
+    expect in_h.count(is_neon) > 40 and not in_h.any(is_argon)
+    expect in_i.count(is_argon) > 20 and not in_i.any(is_neon)
+  }
+}
