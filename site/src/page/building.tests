@@ -1,5 +1,5 @@
 // Making a sign of several tubes on the page. The window is 1000 by 640.
-import test_tabs { BrowserTab, TestColor, css, open_blank_tab, wait }
+import test_tabs { BrowserTab, TestColor, css, open_blank_tab, open_tab, wait }
 import ../viewing {
   Area, colors_in, is_argon, is_neon, is_white, large_view, open_page, small_view, watch,
 }
@@ -121,11 +121,14 @@ fn bend_eight(tab: BrowserTab) {
 
 const eight_reason = "Eight tubes is the most, so no more can be added."
 
-test "a sign has at most eight tubes, and the page says so" {
+test "a sign has at most eight tubes, and the page says so until one is removed" {
   set_time_limit(20m)
   tab = open_desk()
   bend_eight(tab)
   expect tube_count(tab) == 8 and tab.is_disabled("Add a tube") and tab.is_visible(eight_reason)
+  tab.click("Remove")
+  expect tube_count(tab) == 7 and chosen_number(tab) == 7
+  expect not tab.is_disabled("Add a tube") and not tab.is_visible(eight_reason)
 }
 
 const hi = [
@@ -175,4 +178,33 @@ test "HI is four tubes that stay where they're drawn, and its I can be argon" {
     expect in_h.count(is_neon) > 40 and not in_h.any(is_argon)
     expect in_i.count(is_argon) > 20 and not in_i.any(is_neon)
   }
+}
+
+// Each tube's gas. This leaves the last one chosen.
+fn gases(tab: BrowserTab) -> Text {
+  names = List.filled_by(tube_count(tab), index => {
+    tab.type("Tube", "Tube {index + 1}")
+    tab.value("Gas")
+  })
+
+  names.join(" ")
+}
+
+test "Remove takes out the chosen tube, and chooses the one before it, or else the first" {
+  set_time_limit(2m)
+  (removed, left, chosen) =
+    each((1, "krypton neon", 1), (2, "argon neon", 1), (3, "argon krypton", 2))
+
+  tab = open_tab("/")
+  expect tab.is_disabled("Remove")
+  tab.type("Shape", "Martini")
+  tab.type("Tube", "Tube {removed}")
+  tab.click("Remove")
+  expect tab.value("Shape") == "" and chosen_number(tab) == chosen and gases(tab) == left
+
+  tab.reload()
+  tab.type("Shape", "Your own")
+  expect gases(tab) == left
+  tab.click("Remove")
+  expect tab.is_disabled("Remove")
 }

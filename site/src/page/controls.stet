@@ -38,6 +38,7 @@ view TubeControls() {
     <select aria-label="Gas" value={state.filling} on.change={state.refill(value)}>
       for filling in Gas.all { <option value={filling.name}>{filling.label}</option> }
     </select>
+    <button disabled={state.tube_count == 1} on.click={state.remove_tube()}>"Remove"</button>
   </div>
 }
 

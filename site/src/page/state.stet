@@ -88,6 +88,12 @@ fn make_own(take made: Layout, chosen: Size, bench: Lens?) {
   @world.hang(made, chosen: chosen)
 }
 
+pub fn remove_tube() {
+  var rest = @world.layout
+  rest.remove(@chosen_tube)
+  make_own(rest, max(@chosen_tube - 1, 0), @hung_bench)
+}
+
 pub fn magnify(level: Magnification) {
   @may_slow_down = true
   @world.magnify(level)
