@@ -104,6 +104,7 @@ test "a short or canceled line adds nothing, and a long one is cut off where the
   tab.click("Stop bending")
   wait(300ms)
   expect tab.value("Shape") == "cocktail" and tube_count(tab) == 1 and has_run_long(tab)
+  expect tab.is_disabled("Undo")
 
   add(tab, [(340, 60), (700, 60), (340, 200), (700, 340), (340, 480), (700, 480)])
   wait(300ms)
@@ -207,4 +208,164 @@ test "Remove takes out the chosen tube, and chooses the one before it, or else t
   expect gases(tab) == left
   tab.click("Remove")
   expect tab.is_disabled("Remove")
+}
+
+// ## Undo
+
+fn make_hi(tab: BrowserTab) {
+  bend(tab, hi[0])
+  for line in hi[1..] { add(tab, line) }
+  tab.type("Gas", "Argon")
+}
+
+fn saved(tab: BrowserTab) -> Text? { tab.stored(:local, "pattern") }
+
+// Which of HI's tubes are lit where they were drawn, as it shows while another is being added.
+fn lit_in_hi(tab: BrowserTab) -> List<Bool> {
+  wait(4s)
+  tab.click("Add a tube")
+  watch(tab, 100ms)
+  lit = hi.map(line => {
+    along = colors_along(tab, line)
+    along.count(color => is_neon(color) or is_argon(color)) > along.size / 3
+  })
+
+  tab.set_gpu_drawing(false)
+  tab.click("Stop bending")
+  lit
+}
+
+test "without its crossbar the rest of HI stays put, Undo brings it back, and a reload keeps it" {
+  set_time_limit(20m)
+  tab = open_desk()
+  make_hi(tab)
+  whole = (volts(tab), saved(tab))
+  tab.type("Tube", "Tube 2")
+  tab.click("Remove")
+  expect chosen_number(tab) == 1 and gases(tab) == "neon neon argon"
+  expect lit_in_hi(tab) == [true, false, true, true]
+
+  tab.click("Undo")
+  expect chosen_number(tab) == 2 and (volts(tab), saved(tab)) == whole
+  expect lit_in_hi(tab) == [true, true, true, true]
+
+  tab.reload()
+  tab.set_gpu_drawing(false)
+  tab.type("Shape", "Your own")
+  expect gases(tab) == "neon neon neon argon" and volts(tab) == whole.0 and tab.is_disabled("Undo")
+}
+
+test "adding to a ready-made sign replaces Your own, and Undo brings both back" {
+  set_time_limit(20m)
+  tab = open_desk()
+  make_hi(tab)
+  saved_hi = saved(tab)
+  tab.type("Shape", "Martini")
+  tab.type("Tube", "Tube 3")
+  tab.type("Gas", "Helium")
+  expect tab.value("Shape") == "martini" and saved(tab) == saved_hi
+
+  tab.type("Shape", "Cocktail")
+  plain = volts(tab)
+  expect tab.is_disabled("Remove")
+  add(tab, [(320, 300), (320, 450)])
+  with_tube = volts(tab)
+  tab.type("Shape", "Heart")
+  tab.type("Shape", "Your own")
+  expect gases(tab) == "helium helium" and volts(tab) == with_tube > plain
+
+  tab.click("Undo")
+  expect tab.value("Shape") == "cocktail" and gases(tab) == "helium" and volts(tab) == plain
+  tab.type("Shape", "Your own")
+  expect gases(tab) == "neon neon neon argon"
+  tab.reload()
+  tab.set_gpu_drawing(false)
+  tab.type("Shape", "Your own")
+  expect gases(tab) == "neon neon neon argon"
+}
+
+// All that shows which sign hangs, and whether Your own is offered.
+fn glance(tab: BrowserTab) -> Text {
+  offers = tab.count(css("option", text: "Your own"))
+  "{tab.value("Shape")} {tube_count(tab)} {chosen_number(tab)} {volts(tab)} {offers}"
+}
+
+test "Undo takes back each bend, add and removal in turn, to the page's opening" {
+  set_time_limit(20m)
+  tab = open_desk()
+  var before = List<Text>()
+  for change in ["bend", "add", "add", "remove", "bend", "martini", "add"] {
+    if change == "martini" { tab.type("Shape", "Martini") }
+    before.push(glance(tab))
+    line = [(340, 100), (340, 200 + 30 * before.size)]
+    match change {
+      "bend" => bend(tab, line)
+      "add" => add(tab, line)
+      else => tab.click("Remove")
+    }
+  }
+
+  // It also ends a line that's being waited for.
+  tab.click("Add a tube")
+  for expected in reverse before {
+    tab.click("Undo")
+    expect glance(tab) == expected and not tab.is_visible("Stop bending")
+  }
+
+  expect tab.is_disabled("Undo") and before[0] == "cocktail 1 1 972 0"
+}
+
+const old_pattern = `{"marks":[{"x":-100,"y":0},{"x":100,"y":0}]}`
+
+test "Undo can't erase a sign that another tab has saved" {
+  set_time_limit(2m)
+  tab = open_tab("/")
+  tab.type("Shape", "Martini")
+  tab.click("Remove")
+  expect not tab.is_disabled("Undo")
+
+  other = open_tab("/")
+  other.type("Shape", "Martini")
+  for _ in 0..2 { other.click("Remove") }
+  expect tab.is_disabled("Undo") and not other.is_disabled("Undo")
+}
+
+// Presses Tab, or Shift and Tab, until a control has the focus.
+fn tab_to(tab: BrowserTab, target: Str, key: Str = "tab") {
+  for _ in 0..12 {
+    if not tab.is_focused(target) { tab.press(key) }
+  }
+
+  expect tab.is_focused(target)
+}
+
+test "a tube that was saved earlier opens with neon, and the keyboard alone can build on it" {
+  set_time_limit(20m)
+  tab = open_desk()
+  tab.store(:local, "pattern", old_pattern)
+  tab.reload()
+  tab.set_gpu_drawing(false)
+  tab.type("Gas", "Krypton")
+  tab.type("Shape", "Your own")
+  wait(500ms)
+  expect gases(tab) == "neon" and volts(tab) == 129 and tab.texts(css("dd.total")) == ["0"]
+
+  tab_to(tab, "Add a tube", key: "shift+tab")
+  tab.press("enter")
+  tab_to(tab, large_view(), key: "shift+tab")
+  for key in ["up", "up", "enter", "down", "down", "down", "down", "enter"] { tab.press(key) }
+  tab_to(tab, "Gas")
+  for _ in 0..2 { tab.press("down") }
+  expect chosen_number(tab) == 2 and tab.value("Gas") == "helium"
+
+  tab_to(tab, "Remove")
+  tab.press("enter")
+  expect tube_count(tab) == 1 and tab.value("Gas") == "neon"
+  tab_to(tab, "Undo")
+  tab.press("enter")
+  expect chosen_number(tab) == 2 and tab.value("Gas") == "helium"
+
+  tab_to(tab, "Key", key: "shift+tab")
+  tab.press("enter")
+  expect tab.texts(css("#key li")).is_empty()
 }

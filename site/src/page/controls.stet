@@ -39,6 +39,7 @@ view TubeControls() {
       for filling in Gas.all { <option value={filling.name}>{filling.label}</option> }
     </select>
     <button disabled={state.tube_count == 1} on.click={state.remove_tube()}>"Remove"</button>
+    <button disabled={not state.can_undo} on.click={state.take_back()}>"Undo"</button>
   </div>
 }
 

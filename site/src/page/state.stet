@@ -2,6 +2,7 @@
 import shading { Vec2, saturate, vec2 }
 import storage
 import extra/gestures
+import extra/undo
 import widgets/toasts
 import ../lens { Lens, Magnification }
 import ../motion/dials { Dials, Torr, Voltage }
@@ -25,7 +26,7 @@ var may_slow_down = false
 
 // This is none while the sign is the person's own.
 pub var sign: Sign? = :cocktail
-live own_pattern = storage.slot("pattern", Pattern {}, on.outside_change: @own_bench = none)
+live own_pattern = storage.slot("pattern", Pattern {}, on.outside_change: forget_own_work())
 pub live own_sign = @own_pattern.value.layout()
 
 // The lens that the person's own sign was last drawn through, if that was since the page opened.
@@ -81,22 +82,57 @@ pub fn hang(chosen: Sign?) {
   @world.hang(hung)
 }
 
+pub fn magnify(level: Magnification) {
+  @may_slow_down = true
+  @world.magnify(level)
+}
+
+// ## Changing the sign
+
+// How things were before a bend, an add or a removal.
+data Version { hung: Layout, chosen: Size, sign: Sign?, own: Pattern, own_bench: Lens? }
+
+// Undo goes all the way back to the page's opening.
+var history = undo.History<Version>.new(max_steps: Size.largest())
+pub live can_undo = @history.can_undo()
+
+fn present() -> Version {
+  Version {
+    hung: @world.layout,
+    chosen: @chosen_tube,
+    sign: @sign,
+    own: @own_pattern.value,
+    own_bench: @own_bench,
+  }
+}
+
+fn change_to(version: Version) {
+  @own_pattern.set(version.own)
+  (@sign, @own_bench) = (version.sign, version.own_bench)
+  @world.hang(version.hung, chosen: version.chosen)
+}
+
 // Hangs a sign that the person has made or changed, and saves it.
-fn make_own(take made: Layout, chosen: Size, bench: Lens?) {
-  @own_pattern.set(Pattern.of(made))
-  (@sign, @own_bench) = (none, bench)
-  @world.hang(made, chosen: chosen)
+fn make_own(made: Layout, chosen: Size, bench: Lens?) {
+  @history.record(present())
+  change_to(Version { hung: made, chosen, sign: none, own: Pattern.of(made), own_bench: bench })
 }
 
 pub fn remove_tube() {
-  var rest = @world.layout
+  var rest = copy @world.layout
   rest.remove(@chosen_tube)
   make_own(rest, max(@chosen_tube - 1, 0), @hung_bench)
 }
 
-pub fn magnify(level: Magnification) {
-  @may_slow_down = true
-  @world.magnify(level)
+pub fn take_back() {
+  var version = present()
+  if @history.undo(edit version) { change_to(version) }
+}
+
+// Another tab has saved a sign, which undoing anything here would erase.
+fn forget_own_work() {
+  @history.clear()
+  @own_bench = none
 }
 
 // ## Bending a tube
