@@ -1,6 +1,6 @@
 // Where the whole sign comes to rest on the page, going by its lit pixels.
 import test_tabs { BoundingBox, BrowserTab, TestColor, css, wait }
-import ./viewing { is_neon, large_view, open_page, panel_boxes, watch }
+import ./viewing { is_argon, is_neon, large_view, open_page, panel_boxes, watch }
 
 with test_tabs
 
@@ -12,13 +12,14 @@ fn color_at(tab: BrowserTab, x: F64, y: F64) -> TestColor {
 }
 
 // The box around the lit glass, which has to be clear of every panel and of the window's edges.
-fn clear_sign(tab: BrowserTab) -> BoundingBox {
+pub fn clear_sign(tab: BrowserTab) -> BoundingBox {
   (window, panels) = (tab.bounding_box(large_view()), panel_boxes(tab))
   var xs = List<F64>(), ys = List<F64>()
   for row in 0..window.height.to_int_clamped() by 8 {
     for column in 0..window.width.to_int_clamped() by 8 {
       (x, y) = (F64(column), F64(row))
-      if not is_neon(color_at(tab, x, y)) { continue }
+      color = color_at(tab, x, y)
+      if not is_neon(color) and not is_argon(color) { continue }
       expect not panels.any(panel => panel.overlaps(BoundingBox { x, y, width: 1.0, height: 1.0 }))
       expect 0.0 < x < window.width - 8.0 and 0.0 < y < window.height - 8.0
       xs.push(x)

@@ -1,7 +1,8 @@
 // Making a sign of several tubes on the page. The window is 1000 by 640.
 import test_tabs { BrowserTab, TestColor, css, open_blank_tab, open_tab, wait }
+import ../fitting { clear_sign }
 import ../viewing {
-  Area, colors_in, is_argon, is_neon, is_white, large_view, open_page, small_view, watch,
+  Area, colors_in, is_argon, is_neon, is_white, large_view, panel_boxes, small_view, watch,
 }
 
 with test_tabs
@@ -120,7 +121,7 @@ fn bend_eight(tab: BrowserTab) {
   for index in 1..8 { add(tab, [(340 + 45 * index, 200), (340 + 45 * index, 320)]) }
 }
 
-const eight_reason = "Eight tubes is the most, so no more can be added."
+const eight_reason = "Eight tubes is the most that a sign can have."
 
 test "a sign has at most eight tubes, and the page says so until one is removed" {
   set_time_limit(20m)
@@ -216,6 +217,24 @@ fn make_hi(tab: BrowserTab) {
   bend(tab, hi[0])
   for line in hi[1..] { add(tab, line) }
   tab.type("Gas", "Argon")
+}
+
+test "in a phone's window all of HI is clear of the panels, and no panel covers another" {
+  set_time_limit(20m)
+  tab = open_desk()
+  make_hi(tab)
+  for (width, height) in [(390, 780), (780, 390)] {
+    tab.resize(width, height)
+    watch(tab, 3s)
+
+    // Its lit part is about as wide as it's tall, which it wouldn't be with a tube missing.
+    lit = clear_sign(tab)
+    expect lit.height > 180.0 and lit.width > lit.height * 0.9
+    panels = panel_boxes(tab)
+    for index, panel in panels {
+      expect not panels[..index].any(other => other.overlaps(panel))
+    }
+  }
 }
 
 fn saved(tab: BrowserTab) -> Text? { tab.stored(:local, "pattern") }

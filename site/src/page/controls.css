@@ -3,7 +3,7 @@
   width: fit-content;
   margin-inline: auto;
   padding: 0.6em 1em;
-  gap: 0.5em 1.8em;
+  gap: 0.5em 1.2em;
 }
 
 .controls, .group { display: flex; flex-wrap: wrap; align-items: center; justify-content: center; }
@@ -16,8 +16,19 @@ label b { color: var(--foreground); font-weight: 500; font-variant-numeric: tabu
 .dial { width: 9.5em; margin-left: 0.5em; }
 .power { grid-template-columns: auto; align-self: start; }
 
-/* On the smallest touch screens, this saves a row. */
-@media (pointer: coarse) and (max-width: 700px) {
-  .controls { column-gap: 1em; }
+/* Where room is short, the controls fill each row, and a button has just its words or its icon. */
+@media (max-width: 880px), (max-height: 480px), (pointer: coarse) and (max-width: 1100px) {
+  .controls { padding-inline: 0.5em; gap: 0.4em 0.5em; }
+  .group:not(.supply) { display: contents; }
+  .supply { margin-inline: 0.5em; }
+  .controls button { padding-inline: 0.7em; }
+  .torch :global(svg) { display: none; }
+  .brief span { position: absolute; width: 1px; height: 1px; overflow: hidden; clip-path: inset(50%); }
+}
+
+/* On the smallest screens, this saves a row. */
+@media (max-width: 700px) {
+  .supply { margin-inline: 0; }
   .dial { width: 8em; }
+  .controls .segmented button { padding-inline: 0.4em; }
 }

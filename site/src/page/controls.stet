@@ -16,11 +16,12 @@ pub view Controls() {
 
 view TubeControls() {
   <div class="group">
-    <button class="primary" on.click={state.toggle_bending(:new_sign)}>
+    <button class="primary torch" on.click={state.toggle_bending(:new_sign)}>
       <Icon name={icons.flame}/>
       if state.purpose == :new_sign { "Stop bending" } else { "Bend a tube" }
     </button>
     <button
+      class="torch"
       disabled={state.obstacle is not none}
       aria-describedby={if state.obstacle is none { none } else { "obstacle" }}
       on.click={state.toggle_bending(:addition)}
@@ -38,13 +39,22 @@ view TubeControls() {
     <select aria-label="Gas" value={state.filling} on.change={state.refill(value)}>
       for filling in Gas.all { <option value={filling.name}>{filling.label}</option> }
     </select>
-    <button disabled={state.tube_count == 1} on.click={state.remove_tube()}>"Remove"</button>
-    <button disabled={not state.can_undo} on.click={state.take_back()}>"Undo"</button>
+    <button
+      class="brief"
+      title="Remove"
+      disabled={state.tube_count == 1}
+      on.click={state.remove_tube()}
+    >
+      <Icon name={icons.trash_2}/><span>"Remove"</span>
+    </button>
+    <button class="brief" title="Undo" disabled={not state.can_undo} on.click={state.take_back()}>
+      <Icon name={icons.undo_2}/><span>"Undo"</span>
+    </button>
   </div>
 }
 
 view SupplyControls() {
-  <div class="group">
+  <div class="group supply">
     <label class="power">
       <span>"Power"</span>
       <input

@@ -1,5 +1,5 @@
 import math { tau }
-import test_tabs { BoundingBox, BrowserTab, css, open_tab, wait }
+import test_tabs { BoundingBox, BrowserTab, css, open_blank_tab, open_tab, wait }
 import ../viewing {
   along_straight_tube, holds, panel_boxes, is_electron, is_neon, large_view, open_page,
   open_straight_tube, open_touch_screen, small_view, watch,
@@ -198,13 +198,36 @@ const windows = [
   (701, 561), (780, 390), (844, 290), (1280, 800),
 ]
 
+// With these the heading also says why no more can be added. They only get electrons to follow on a
+// page that has a GPU.
+fn hang_eight_tubes(tab: BrowserTab) {
+  stroke = `{"marks":[{"x":0,"y":0},{"x":100,"y":0}],"length":100,"gas":"neon"}`
+  strokes = List.filled(8, stroke).join(",")
+  tab.store(:local, "pattern", `{"stet_version":2,"strokes":[` + strokes + "]}")
+  tab.set_gpu_drawing(false)
+  tab.type("Shape", "Your own")
+  wait(500ms)
+  expect tab.is_disabled("Add a tube") and tab.texts(css("dd"))[0] != "0"
+}
+
 test "from a small phone to a desk, no panel covers another or leaves the window" {
   set_time_limit(20m)
-  tab = if each(false, true) { open_touch_screen() } else { open_tab("/") }
-  tab.resize(390, 780)
 
   // The heading is at its largest with the key unfolded and the keys in use.
-  (doing, is_busy) = each(("Bands", false), ("One electron", true), ("Bend a tube", true))
+  (doing, is_busy, is_full) = each(
+    ("Bands", false, false),
+    ("One electron", true, false),
+    ("One electron", true, true),
+    ("Bend a tube", true, false),
+    ("Add a tube", true, false),
+  )
+
+  tab = open_blank_tab()
+  if each(false, true) { tab.add_touch_screen() }
+  if is_full { tab.add_gpu() }
+  tab.resize(390, 780)
+  tab.visit("/")
+  if is_full { hang_eight_tubes(tab) }
   if is_busy { tab.click("Key") }
   tab.click(doing)
   if is_busy { tab.press_in(large_view(), "enter") }

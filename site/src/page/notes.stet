@@ -15,7 +15,7 @@ pub view Heading() {
 }
 
 table reason(obstacle: Obstacle) -> Str {
-  :too_many_tubes   => "Eight tubes is the most, so no more can be added."
+  :too_many_tubes   => "Eight tubes is the most that a sign can have."
   :too_little_glass => "Too little glass is left to add a tube."
 }
 
