@@ -6,6 +6,7 @@ import page
 import shading { vec2 }
 import widgets/toasts
 import ./draw/painter { Painter }
+import ./motion/circuit { Circuit }
 import ./motion/discharge { Discharge }
 import ./motion/walls
 import ./page/controls
@@ -28,6 +29,9 @@ claim never uses Plasma.creep except [walls.leak]
 // Between steps, no electron flies or is released.
 claim never uses Discharge.move_electron except [Discharge.step]
 claim never uses Plasma.release except [Discharge.step]
+
+// No tube runs outside its circuit, where a link's cathode could be given a supply of its own.
+claim never uses Discharge.step except [Circuit.step]
 
 var large_view: HTMLCanvasElement? = none
 var small_view: HTMLCanvasElement? = none

@@ -44,9 +44,16 @@ pub fn Lens.new(tube: Tube) -> Lens {
   Lens { center, goal_center: center }
 }
 
+pub spec fn Lens.is_fitted(self) -> Bool { @mode == :fitted }
+
+// Says that nothing but the window and its panels has changed.
+pub spec fn Lens.stays_as(self, before: Lens) -> Bool {
+  identical(self, Lens { ..before, stage: @stage })
+}
+
 pub fn Lens.resize(edit self, stage: Stage, sign: Layout) {
   // A lens that someone has moved stays where it was put.
-  claim if old @mode != :fitted { identical(self, Lens { ..old self, stage: @stage }) }
+  claim old @is_fitted() or @stays_as(old self)
 
   if stage == @stage { return }
   @stage = stage

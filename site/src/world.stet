@@ -35,6 +35,9 @@ pub type World {
   pole: Pole = :north,
   pub readonly sketch: Sketch? = none,
 }
+  // Each tube's strikes are at the price of the gas that it was filled with.
+  claim @circuit.has_gases_of(@layout)
+  claim @chosen < @layout.parts.size
 
 pub fn World.new(take sign: Layout) -> World {
   World { circuit: Circuit(sign), hazes: dark(sign), lens: Lens(sign.parts[0].shape), layout: sign }
@@ -47,19 +50,23 @@ pub fn World.discharge(self) -> read Discharge { @circuit.discharges[@chosen] }
 
 // Hangs up a new sign, and stands back to watch it light.
 pub fn World.hang(edit self, take sign: Layout, chosen: Size = 0) {
-  require chosen < sign.parts.size
+  claim identical(@layout, sign) and @chosen == chosen and @circuit.is_at_zero()
 
   @install(sign, chosen)
   @magnify(:sign)
 }
 
 pub fn World.refill(edit self, filling: Gas) {
+  claim @layout.parts[@chosen].gas == filling and @circuit.is_at_zero()
+
   var sign = @layout
   sign.refill(@chosen, filling)
   @install(sign, @chosen)
 }
 
 fn World.install(edit self, take sign: Layout, chosen: Size) {
+  require chosen < sign.parts.size
+
   (@circuit, @hazes, @chosen) = (Circuit(sign), dark(sign), chosen)
   @layout = sign
 }
@@ -70,6 +77,9 @@ pub fn World.warm_up(edit self, dials: Dials) {
 }
 
 pub fn World.resize(edit self, stage: Stage) {
+  // Unless it's keeping the whole sign in sight, the lens stays where it is.
+  claim old @lens.is_fitted() or old @awaits_addition() or @lens.stays_as(old @lens)
+
   is_new_window = stage.size != @lens.stage.size
   @lens.resize(stage, @layout)
   if is_new_window and @awaits_addition() { @lens.stand_back_from(@layout, none) }

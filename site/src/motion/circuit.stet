@@ -9,13 +9,40 @@ import ./magnet { Magnet }
 
 pub type Circuit { pub readonly discharges: List<Discharge> }
   claim @discharges.size >= 1
+  // No tube comes or goes, and each keeps its own gas.
+  claim every method {
+    @discharges.size == old @discharges.size
+      and every index, lit in old @discharges { @discharges[index].plasma.gas == lit.plasma.gas }
+  }
+  // Between steps, nothing enters or leaves a link.
+  claim every method except [step] {
+    every index in 1..@discharges.size { held(self, index) == held(old self, index) }
+  }
 
 // Each tube has its own seed, so that two alike don't flicker alike.
 pub fn Circuit.new(layout: Layout) -> Circuit {
+  claim result.has_gases_of(layout) and result.is_at_zero()
+
   Circuit {
     discharges: List.filled_by(layout.parts.size, index => {
       Discharge(layout.parts[index].shape, layout.parts[index].gas, index + 1)
     }),
+  }
+}
+
+pub spec fn Circuit.has_gases_of(self, layout: Layout) -> Bool {
+  @discharges.size == layout.parts.size
+    and every index, part in layout.parts { @discharges[index].plasma.gas == part.gas }
+}
+
+// Says that no charge is anywhere, and that none has passed through a wire or a link.
+pub spec fn Circuit.is_at_zero(self) -> Bool {
+  every lit in @discharges {
+    lit.plasma.electrons.is_empty()
+      and lit.plasma.ions.is_empty()
+      and lit.plasma.glass.all(charge => charge == 0)
+      and lit.plasma.in_by_cathode == 0
+      and lit.plasma.out_by_anode == 0
   }
 }
 
@@ -34,7 +61,7 @@ pub fn Circuit.step(edit self, dials: Dials, seconds: F32, magnet: Magnet? = non
   // gives off any.
   claim if dials.is_on {
     every index in 1..@discharges.size {
-      given_off(before, self, index) == max(before.held_for(index), 0)
+      given_off(before, self, index) == max(held(before, index), 0)
     }
   } else {
     every index in 0..@discharges.size { given_off(before, self, index) == 0 }
@@ -42,9 +69,28 @@ pub fn Circuit.step(edit self, dials: Dials, seconds: F32, magnet: Magnet? = non
 
   // Going backward, each cathode sees its link as it was when the step began.
   for index in reverse 0..@discharges.size {
+    invariant @discharges.size == before.discharges.size
+    invariant every waiting in 0..index {
+      identical(@discharges[waiting], before.discharges[waiting])
+    }
+
+    invariant every done in index..@discharges.size {
+      if not dials.is_on {
+        given_off(before, self, done) == 0
+      } else {
+        done == 0 or given_off(before, self, done) == max(held(before, done), 0)
+      }
+    }
+
     feed: Feed = if index == 0 { :transformer } else { :link(@held_for(index)) }
     @discharges[index].step(dials, seconds, magnet: magnet, feed: feed)
   }
+}
+
+// All that the link before a tube has taken in, less all that has left it.
+spec fn held(circuit: Circuit, index: Int) -> Int {
+  (before, after) = (circuit.discharges[index - 1].plasma, circuit.discharges[index].plasma)
+  before.out_by_anode - after.in_by_cathode
 }
 
 spec fn given_off(before: Circuit, after: Circuit, index: Int) -> Int {
@@ -64,13 +110,34 @@ pub fn Circuit.follow_one_near(edit self, index: Size, point: Vec2) {
 pub fn Circuit.balance(self) -> Balance {
   claim result.gas == @discharges.sum(lit => lit.plasma.ions.size - lit.plasma.electrons.size)
   claim result.glass == @discharges.sum(lit => lit.plasma.glass.sum())
+  claim result.wires
+    == @discharges[0].plasma.in_by_cathode
+      - @discharges[@discharges.size - 1].plasma.out_by_anode
+      - range_list(1, @discharges.size).sum(index => held(self, index))
   claim result.gas + result.glass + result.wires == 0
 
+  proof wires_add_up(self, @discharges.size)
   Balance {
     gas: @discharges.sum(discharge => discharge.plasma.balance().gas),
     glass: @discharges.sum(discharge => discharge.plasma.balance().glass),
     wires: @discharges.sum(discharge => discharge.plasma.balance().wires),
   }
+}
+
+// Among the first `count` tubes, each link's two ends add up to what it holds.
+proof fn wires_add_up(circuit: Circuit, count: Int) {
+  require 1 <= count <= circuit.discharges.size
+
+  spec tubes = circuit.discharges
+  claim tubes[..count].sum(lit => lit.plasma.in_by_cathode - lit.plasma.out_by_anode)
+    == tubes[0].plasma.in_by_cathode
+      - tubes[count - 1].plasma.out_by_anode
+      - range_list(1, count).sum(index => held(circuit, index))
+
+  if count == 1 { return }
+  wires_add_up(circuit, count - 1)
+  prove range_list(1, count) == range_list(1, count - 1) + [count - 1]
+  prove identical(tubes[..count], tubes[..count - 1] + [tubes[count - 1]])
 }
 
 pub fn Circuit.volts(self, dials: Dials) -> F32 {

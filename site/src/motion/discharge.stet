@@ -55,6 +55,7 @@ pub type Discharge {
       and @plasma.heat >= old @plasma.heat
       and @plasma.gas == old @plasma.gas
   }
+  claim every method except [step, emit] { @plasma.given_off == old @plasma.given_off }
 
 spec fn Discharge.course(self, seconds: F32) -> Course {
   Course { shape: @tube, field: @field, seconds }

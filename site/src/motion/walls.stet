@@ -56,6 +56,7 @@ pub fn rebound(electron: Electron) -> Electron {
 pub fn leak(edit plasma: Plasma, edit rng: random.Rng, seconds: F32) {
   claim plasma.in_by_cathode == old plasma.in_by_cathode
     and plasma.out_by_anode == old plasma.out_by_anode
+    and plasma.given_off == old plasma.given_off
 
   for patch in 1..plasma.glass.size {
     if patch % 2 == 1 {
