@@ -3,7 +3,7 @@
 import shading { Camera2d, Vec2, vec2 }
 import ./stage { Stage }
 import ./tube/layout { Layout }
-import ./tube/tube { Tube }
+import ./tube/tube { Tube, radius }
 
 pub table Magnification | label: Str {
   sign                  | "Sign"
@@ -85,7 +85,12 @@ pub fn Lens.step(edit self, sign: Layout, tube: Tube, seconds: F32) {
   if @mode is :touring(distance) {
     // The tour goes to the anode and back.
     length = F32(tube.length())
-    @goal_center = viewpoint(tube, length - (length - distance).abs(), @goal_span)
+    along = length - (length - distance).abs()
+    @goal_center = viewpoint(tube, along, @goal_span)
+    if sign.parts.size > 1 {
+      @goal_center = kept_over(tube.point_at(vec2(along, 0)), @goal_center)
+    }
+
     @mode = :touring((distance + tour_speed * @goal_span / bands_span * seconds) % (2 * length))
   }
 
@@ -109,6 +114,11 @@ fn viewpoint(tube: Tube, along: F32, span: F32) -> Vec2 {
   }
 
   sum / 3
+}
+
+// Among several tubes the lens only leans as far as the wall, or it might seem to be on another.
+fn kept_over(middle: Vec2, wanted: Vec2) -> Vec2 {
+  middle.mix(wanted, F32(radius) / max((wanted - middle).length(), radius))
 }
 
 pub fn Lens.magnify(edit self, level: Magnification, sign: Layout, tube: Tube) {

@@ -529,6 +529,16 @@ test "zooming in on a tube from Sign chooses it, and so does aiming at it" {
   expect world.chosen == 0 and world.lens.goal_center == vec2(100, 0)
 }
 
+test "the tour of one tube among several keeps that tube under the lens's middle" {
+  var world = World(Sign.martini.layout(:neon))
+  world.choose(each(0..3))
+  run(edit world, 120, pace: :paused)
+  for _ in 0..100 {
+    run(edit world, 60, pace: :paused)
+    expect world.discharge().tube.distance_to(world.lens.center) < glass_radius
+  }
+}
+
 test "a tour that crosses another tube doesn't choose it" {
   upright = samples.part([vec2(60, -100), vec2(60, 100)])
   var world = World(samples.sign_of([samples.part([vec2(0, 0), vec2(200, 0)]), upright]))
