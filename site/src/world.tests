@@ -194,6 +194,9 @@ type Act =
   | magnify(Magnification)
   | refill(Gas)
   | bend(Scribble)
+  | add(Scribble)
+  | choose(u8)
+  | drag(i8, i8)
 
 type Session = List<(Act, Dials, Pace)> where 1 <= it.size <= 8
 
@@ -205,6 +208,15 @@ fn perform(edit world: World, act: Act) {
     :zoom_out => world.lens.zoom(0.1, vec2(0.5, 0.5))
     :magnify(level) => world.magnify(level)
     :refill(filling) => world.refill(filling)
+    :choose(number) => world.choose(number % world.layout.parts.size)
+    :drag(x, y) => world.move_lens(vec2(F32(x), F32(y)) / 128, 1, vec2(0.5, 0.5))
+    :add(scribble) => {
+      if world.layout.obstacle() is not none { return }
+      world.start_addition(none)
+      draw(edit world, scribble.map(((x, y)) => vec2(F32(x), F32(y)) / 600 + 0.5))
+      made = world.sketched_sign() else return
+      world.hang(made, chosen: made.parts.size - 1)
+    }
     :bend(scribble) => {
       shape = bending.bend(scribble.map(((x, y)) => vec2(F32(x), F32(y)))) else return
       world.hang(alone(shape, gas: world.discharge().plasma.gas))
@@ -212,7 +224,7 @@ fn perform(edit world: World, act: Act) {
   }
 }
 
-test "whatever a person does, the particles stay in the tube and the lens stays near it" (
+test "whatever a person does, the particles stay in their tubes and the lens stays near them" (
   session: Session,
 ) {
   set_time_limit(5m)
@@ -221,15 +233,18 @@ test "whatever a person does, the particles stay in the tube and the lens stays 
     perform(edit world, act)
     for _ in 0..6 {
       run(edit world, 10, dials: dials, pace: pace)
-      (glass, contents) = (world.discharge().tube, world.discharge().plasma)
-      places = contents.electrons.map(electron => electron.at)
-        + contents.ions.map(ion => ion.at)
-        + contents.glows.map(glow => glow.at)
-      expect places.all(
-        place => 0 <= place.x <= F32(glass.length()) and place.y.abs() <= tube.radius
-      )
-      expect contents.electrons.all(electron => electron.heading.length().is_near(1, 0.001))
-      expect contents.electrons.count(electron => electron.is_followed) <= 1
+      for lit in world.circuit.discharges {
+        (glass, contents) = (lit.tube, lit.plasma)
+        places = contents.electrons.map(electron => electron.at)
+          + contents.ions.map(ion => ion.at)
+          + contents.glows.map(glow => glow.at)
+        expect places.all(
+          place => 0 <= place.x <= F32(glass.length()) and place.y.abs() <= tube.radius
+        )
+        expect contents.electrons.all(electron => electron.heading.length().is_near(1, 0.001))
+        expect contents.electrons.count(electron => electron.is_followed) <= 1
+      }
+
       expect world.lens.center.length() < 1000
     }
   }

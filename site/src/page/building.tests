@@ -2,7 +2,8 @@
 import test_tabs { BrowserTab, TestColor, css, open_blank_tab, open_tab, wait }
 import ../fitting { clear_sign }
 import ../viewing {
-  Area, colors_in, is_argon, is_neon, is_white, large_view, panel_boxes, small_view, watch,
+  Area, colors_in, is_argon, is_neon, is_white, large_view, open_touch_screen, panel_boxes,
+  small_view, watch,
 }
 
 with test_tabs
@@ -347,6 +348,21 @@ test "Undo can't erase a sign that another tab has saved" {
   other.type("Shape", "Martini")
   for _ in 0..2 { other.click("Remove") }
   expect tab.is_disabled("Undo") and not other.is_disabled("Undo")
+}
+
+test "on a phone, a finger adds a tube, removes it and undoes that" {
+  set_time_limit(5m)
+  tab = open_touch_screen()
+  tab.resize(390, 780)
+  tab.tap("Add a tube")
+  tab.finger_down(large_view(), 60.0, 250.0)
+  tab.finger_move(large_view(), 60.0, 550.0)
+  tab.finger_up()
+  expect tube_count(tab) == 2 and chosen_number(tab) == 2
+  tab.tap("Remove")
+  expect tube_count(tab) == 1 and tab.value("Shape") == ""
+  tab.tap("Undo")
+  expect tube_count(tab) == 2
 }
 
 // Presses Tab, or Shift and Tab, until a control has the focus.
