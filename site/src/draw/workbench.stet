@@ -4,7 +4,7 @@ import graphics { RenderPass }
 import shading { Quad, Rgb, Vec2, exp, gray, noise, rgb, smoothstep, vec2 }
 import ../tube/sketch { Sketch }
 import ./bricks
-import ./glass
+import ./glass { Backing }
 import ./haze { Brightness }
 import ./look { Shot, bell }
 
@@ -27,7 +27,8 @@ pub fn draw(edit pass: RenderPass, whole_shot: Shot, sketch: Sketch, torch: Vec2
   // The glass is hottest where the flame has just been.
   if sketch.glass is some(tube) {
     length = F32(tube.length())
-    glass.draw(edit pass, shot, tube, :open, :clear, place => {
+    backing: Backing = if sketch.purpose == :new_sign { :clear } else { :dark }
+    glass.draw(edit pass, shot, tube, :open, backing, place => {
       heat = exp((place.x - length) / 70)
       Brightness { sharp: heat * heat * 2.2, spread: heat * 3 + 0.03 }
     })
