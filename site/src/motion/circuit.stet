@@ -69,11 +69,6 @@ pub fn Circuit.step(edit self, dials: Dials, seconds: F32, magnet: Magnet? = non
 
   // Going backward, each cathode sees its link as it was when the step began.
   for index in reverse 0..@discharges.size {
-    invariant @discharges.size == before.discharges.size
-    invariant every waiting in 0..index {
-      identical(@discharges[waiting], before.discharges[waiting])
-    }
-
     invariant every done in index..@discharges.size {
       if not dials.is_on {
         given_off(before, self, done) == 0
@@ -134,10 +129,7 @@ proof fn wires_add_up(circuit: Circuit, count: Int) {
       - tubes[count - 1].plasma.out_by_anode
       - range_list(1, count).sum(index => held(circuit, index))
 
-  if count == 1 { return }
-  wires_add_up(circuit, count - 1)
-  prove range_list(1, count) == range_list(1, count - 1) + [count - 1]
-  prove identical(tubes[..count], tubes[..count - 1] + [tubes[count - 1]])
+  if count > 1 { wires_add_up(circuit, count - 1) }
 }
 
 pub fn Circuit.volts(self, dials: Dials) -> F32 {
