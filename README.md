@@ -4,7 +4,7 @@ A neon sign, magnified until you can see its atoms. Electrons speed up along the
 
     stet run      # serves it at http://127.0.0.1:8080
     stet prove    # proves the claims
-    stet test     # runs the tests, which takes about ten minutes
+    stet test     # runs the tests, which takes about fifteen minutes
 
 - **Bend a tube** by drawing one line on the wall, which starts a new sign, or choose a ready-made sign. A corner between two straight strokes, each at least three tube widths long, is rounded evenly, whichever way it's drawn. Where the strokes are too close for the glass to turn between them, it makes an even bulb. Fill each tube with neon, argon, helium or krypton. Martini comes with three gases, and any other new sign takes the chosen tube's.
 - **Add a tube** by drawing another line. It goes last, takes the chosen tube's gas, and becomes the chosen one. While you draw, the whole sign is in sight with room around it, except that tubes you've drawn since the page opened are just where you drew them, if the window is still the same size. A short or canceled line changes nothing. A sign has up to eight tubes, which share 150 tube widths of glass, and a line is cut off where that runs out. With eight, or less glass than the shortest tube's four widths, adding is unavailable and the heading says why.
@@ -28,11 +28,12 @@ Charge and energy are kept in whole numbers, in site/src/rules. No other code ca
 
 These are **proved** about charge:
 
-- The charge in the gas, on the walls and through the wires always adds up to exactly zero. The balance counts the gas's share from the electrons and ions that are really in it, the walls' from the patches of glass, and the wires' from what has passed through them.
+- The charge in the gas, on the walls and through the wires always adds up to exactly zero, in each tube and across the sign. The balance counts the gas's share from the electrons and ions that are really in it, the walls' from the patches of glass, and the wires' from what has passed through the transformer's two and what the links hold. Hanging a sign or refilling a tube starts all of it from zero.
 - An electron or an ion only leaves the gas by the electrode or the patch of glass that it has reached. That surface gets its charge, no other does, and no other particle leaves in its place. An electrode takes every particle that reaches it.
 - The cathode's new electrons come in by its own wire, and the spark of switching on takes one from each patch of glass.
+- A link holds what has come in at its two ends, less what has left by them, so it loses none, and that only changes in a step. With the power on, its cathode gives off exactly what it held as the step began, and none if it held none or was short. With the power off, no cathode gives off any.
 
-These are **proved** about energy:
+These are **proved** about energy, in each tube, at the prices of the gas that it was filled with:
 
 - A struck atom glows if the striker has the energy for a glow but not for an ion, and loses an electron if the striker has the energy for that. A weaker strike does neither, and nothing but a strike adds a glow or an ion. A strike reports what it really did.
 - Exactly that energy is taken from the striker, which shares what's left with any electron that it frees. No other electron pays, nor does the power supply, and the striker isn't paid back.
@@ -43,30 +44,33 @@ These are **proved** about energy:
 
 These are **proved** about the glass and the lens:
 
+- A sign has from one to eight tubes, which together use no more glass than the allowance. Adding a tube puts it last, and neither that nor removing or refilling one changes the others or their order. That the page adds and removes the right one is only tested.
 - Whatever line is drawn, no joint of its tube is given a bend so tight that the glass would fold. That each joint then meets the next smoothly is only tested.
 - No step moves the lens while a tube is being bent.
-- A change to the window or a panel doesn't move the lens, unless it's keeping the whole sign in sight. That dragging, zooming or aiming ends that is only tested.
+- A change to the window or a panel doesn't move the lens, unless it's keeping the whole sign in sight, as it does at Sign and until an added tube's line is begun. That dragging, zooming or aiming ends that is only tested.
 
 The proofs stop there. They take the gases' figures and the field as they find them, and say nothing of a step that panics. Indexes and number ranges that the compiler can't prove are **checked at run time**.
 
 These are **only tested**:
 
 - That each gas has its real energies for a glow and an ion.
-- That the field adds up to the voltage, stays under those 10 V, and is gone when the power is off, when no new electrons come in either.
+- That the field adds up to the voltage, stays under those 10 V, and is gone when the power is off, when there's no spark either.
 - That electrons move and speed up at all, where the particles go, that an electron only strikes an atom that it touches, whether it sticks to the glass, and how charge spreads over the glass.
+- That a single tube lights just as it did before there were links, and that each of six tubes in series has at least a third of the glow that it would have alone. In that test the dimmest has about three quarters.
 - That bands form, that the voltage, the pressure and the magnet move them, and that particles stay in the tube and don't multiply without limit.
 - That the magnet is the same at Bands and closer. In the straight sign it holds the glow about 70% of the way to the wall. That's partly chance, and in other straight tubes it has ranged from 60% to 72%.
-- That no scribble breaks the glass, that corners are even, that a line that was long enough for a tube still is, that a canceled touch leaves no glass, that a second finger doesn't disturb a line, and that only bending another loses your own tube.
-- That the lens goes where it's dragged, pinched or aimed, that the keys do what the pointer does, and that the page doesn't panic.
+- That no scribble breaks the glass, that corners are even, that a line that was long enough for a tube still is, that a canceled touch leaves no glass, that a second finger doesn't disturb a line, and that only a bend, an add or a removal replaces your own sign.
+- That your own sign is saved exactly, that Undo brings back each earlier one, and that tubes stay where they were drawn while another is added.
+- That the lens goes where it's dragged, pinched or aimed, that it and the list choose the right tube, that the keys do what the pointer does, and that the page doesn't panic.
 - That the whole sign is in sight and within about a twentieth of its largest size, that no panel covers another, and that the key and the labels can be read. Windows from 320 by 500, or 480 by 320, are tried.
 - That the pictures and the figures on the page show the world, with no trails left from an old tube. The tests read pixels from a software GPU, and the page hasn't been tried on a real one.
 
 ## What's made up
 
-The gases' energies are real, but sizes, speeds and numbers are chosen to be watched: the tube is 16 atoms wide, and its current is direct. Only the ions bend the field. An electron sticks to the glass when the gas around it is crowded, which stands in for a real tube's limit on its current. The magnet favors one wall more than a real one would. A fast electron can jump over an atom, so the normal pace has about 3% fewer strikes than the slow one.
+The gases' energies are real, but sizes, speeds and numbers are chosen to be watched: the tube is 16 atoms wide, and its current is direct. Only the ions bend the field. An electron sticks to the glass when the gas around it is crowded, which stands in for a real tube's limit on its current. A link can store any number of electrons, which a real wire can't. The magnet favors one wall more than a real one would. A fast electron can jump over an atom, so the normal pace has about 3% fewer strikes than the slow one.
 
 ## The code
 
-It's all in site/src. rules/ has the collision and the books, tube/ the glass, motion/ the simulation, draw/ the shaders, and page/ the controls. stage.stet finds room among the panels for the sign and the labels. Start with rules/plasma.stet, and then read motion/discharge.stet and world.stet. motion/audit.stet defines the words that the step's claims use.
+It's all in site/src. rules/ has the collision and the books, tube/ the glass and the sign's layout, motion/ the simulation, draw/ the shaders, and page/ the controls. stage.stet finds room among the panels for the sign and the labels. Start with rules/plasma.stet, and then read motion/discharge.stet, which is one tube, motion/circuit.stet, which wires them together, and world.stet. motion/audit.stet defines the words that the step's claims use.
 
-The page uses Stet's look, icons, toasts and extra/gestures. It leaves extra/zoomable, which scales a finished picture where this one is drawn afresh at each magnification; extra/data_table, since the balance is one sum with nothing to sort; tabs, since the buttons set a lens and have no panels; shortcuts, since the keys steer one picture and aren't commands to list or search; dialog and menus' popover, since either would lay the key over the sign or another panel; and tooltips and floating, since a label shows without being pointed at, and has to keep off the panels.
+The page uses Stet's look, icons, toasts, extra/gestures and extra/undo. It leaves extra/zoomable, which scales a finished picture where this one is drawn afresh at each magnification; extra/data_table, since the balance is one sum with nothing to sort; tabs, since the buttons set a lens and have no panels; shortcuts, since the keys steer one picture and aren't commands to list or search; dialog and menus' popover, since either would lay the key over the sign or another panel; and tooltips and floating, since a label shows without being pointed at, and has to keep off the panels.
