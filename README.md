@@ -11,11 +11,13 @@ A neon sign, magnified until you can see its atoms. Electrons speed up along the
 - **Remove** takes out the chosen tube, unless it's the only one, and chooses the one before it, or else the first. The rest keep their order, places and lengths.
 - **"Your own"** is the last sign that you bent, added to or removed from. It's saved in the browser with its order and gases, and so is a refill of it. Refilling a ready-made sign leaves it alone. A tube that was saved before signs had several opens with neon.
 - **Undo** takes back the last bend, add or removal, and so on back to the page's opening. The hung sign, its chosen tube and "Your own" return to how they were before it, so any refill since then goes too. If another tab saves a sign, this one has nothing left to undo, so that it can't erase that work.
-- **Choose a tube** by its number, and the small view outlines it if there are several. The Gas control, the key, the lens's tour and One electron are that tube's. At Bands or closer, choosing a tube takes the lens to it, and moving the lens chooses the tube nearest its middle, unless the chosen one is still under its middle. Tubes may cross without mixing, with the later one in front.
-- **The tubes are wired in series.** The transformer feeds the first cathode and the last anode, and a link joins each other anode to the next cathode. With the power on, a link's cathode gives off all that the link holds at each step, and with it off the link keeps them. An electron that falls back on that cathode is in the link again. An ion that reaches either end takes an electron from the link, which gives off none until any shortfall is made up. The switch and both dials serve every tube, and the voltage's figure is the sum of what each would take alone.
-- **Turn the voltage and the pressure,** and the bands crowd together or spread out. Pressure moves them through the tube's share of the voltage: thicker gas takes more volts, so the voltage's figure moves too. Switching the power on frees one electron from each patch of glass, which is 752 in the cocktail, and you can watch those multiply.
+- **Choose a tube** by its number, and the small view outlines it if there are several. The Lit switch, the Gas control, the key, the lens's tour and One electron are that tube's. At Bands or closer, choosing a tube takes the lens to it, and moving the lens chooses the tube nearest its middle, unless the chosen one is still under its middle. Tubes may cross without mixing, with the later one in front.
+- **The tubes are wired in series.** The transformer feeds the first cathode and the last anode, and a link joins each other anode to the next cathode. With the power on, a link's cathode gives off all that the link holds at each step, and with it off the link keeps them. An electron that falls back on that cathode is in the link again. An ion that reaches either end takes an electron from the link, which gives off none until any shortfall is made up. Power and both dials serve every tube, and the voltage's figure is the sum of what each one that's switched on would take alone.
+- **Lit** switches the chosen tube off, and the list marks it "off". It's then just as it would be with the power off: it has no field, no spark and nothing from its cathode, and its glow dies away. It stays hung, and can still be chosen and looked into. Switched on again, it alone gets a spark, once the power is on and the sign isn't paused. As with Power, switching off and on within one pause does nothing. Power and Lit leave each other as they are. Switching isn't a change to the sign, so it isn't saved, doesn't move the lens, and is nothing to undo.
+- **The current goes round a tube that's off,** so the others stay lit. What its cathode would have given off, from the transformer or from a link, takes a bypass to the wire at its anode. At the usual dials, each of the others keeps on average at least half of its glowing atoms. With every tube off no current flows, just as with the power off.
+- **Turn the voltage and the pressure,** and the bands crowd together or spread out. Pressure moves them through the tube's share of the voltage: thicker gas takes more volts, so the voltage's figure moves too. Switching the power on frees one electron from each patch of glass in the tubes that are switched on, which is 752 in the cocktail, and you can watch those multiply.
 - **The key** shows a likeness of each thing in the picture, and the chosen gas's two energies. A button folds it away in any window, and in a small one it starts folded. It's put away while a tube is being bent. At Bands or closer, an electrode that's in view is labeled "Cathode" or "Anode". One that's behind a panel isn't in view.
-- **The balance** of charge covers the whole sign, with links counted among the wires. Any change of tubes or gas starts it all from zero.
+- **The balance** of charge covers the whole sign, with links counted among the wires. Any change of tubes or gas starts it all from zero, and switches every tube on.
 - **The pointer is a magnet,** which pushes the glow against one wall of every tube within its reach. A click flips it. Closer than Bands it acts just as it does at Bands, and farther out it reaches farther.
 - **Sign** shows all of the glass and every electrode, as large as they can be while staying 8 pixels clear of the panels and the window's edges. So does hanging a sign, adding, removing or undoing. If the window or a panel changes size, the sign is fitted again, unless the lens has been moved since. The panels are the heading, the small view with the balance, and the controls, and none ever covers another. The brief notice that a line is too short isn't one.
 - **Drag, scroll or pinch** to move the lens, or click in the small view of the whole sign. On a touch screen, one finger carries the magnet and two move the lens. Until it's moved, the lens tours the chosen tube.
