@@ -4,7 +4,8 @@ import shading { Vec2 }
 import ../rules/plasma { Balance }
 import ../tube/layout { Layout }
 import ./dials { Dials }
-import ./discharge { Discharge, Feed }
+import ./discharge { Discharge }
+import ./feed { Feed }
 import ./magnet { Magnet }
 
 pub type Circuit { pub readonly discharges: List<Discharge> }

@@ -46,6 +46,21 @@ test "a single tube lights just as it did before there were links" {
     == [495, 531, 80, 16_596_971_762]
 }
 
+test "the martini lights just as it did before its tubes had switches" {
+  set_time_limit(2m)
+  var circuit = Circuit(Sign.martini.layout(:neon))
+  for step in 0..12 * 60 {
+    circuit.step(Dials { is_on: not (6 * 60 <= step < 8 * 60) }, tick)
+  }
+
+  figures = circuit.discharges.map(lit => {
+    (lit.plasma.electrons.size, lit.plasma.in_by_cathode, lit.plasma.out_by_anode, lit.plasma.work)
+  })
+
+  expect figures
+    == [(907, 359, 79, 42_376_655_574), (150, 79, 72, 5_506_856_941), (112, 72, 95, 7_992_095_357)]
+}
+
 test "switching on sparks every tube, and only the first cathode has a supply of its own" {
   var circuit = Circuit(samples.rows([(100, :neon), (200, :argon), (64, :helium)]))
   circuit.step(Dials {}, 0.001)

@@ -10,6 +10,7 @@ import ../tube/tube { Tube }
 import ./atoms { Atoms }
 import ./audit { Course, only_marks, only_seeds, pays }
 import ./dials { Dials }
+import ./feed { Feed, Tap }
 import ./field { Field }
 import ./flight
 import ./magnet { Magnet }
@@ -25,14 +26,8 @@ const refill_seconds: F32 = 1
 // The most that an atom turns an electron aside, in radians.
 const widest_scatter: F32 = 0.7
 
-// At the usual voltage, the transformer's cathode gives off this many electrons a second into the
-// thickest gas, and the current has room for this many in a slice.
-const usual_emission: F32 = 29
+// At the usual voltage, the current has room for this many electrons in a slice.
 const usual_room: F32 = 9
-
-// Where a cathode's electrons come from. The transformer has no end of them, but a link only has
-// those that it holds.
-pub type Feed = transformer | link(held: Int)
 
 // What the electron that's being followed has done.
 pub data Deeds { atoms_lit: Int = 0, electrons_freed: Int = 0 }
@@ -46,7 +41,7 @@ pub type Discharge {
   pub readonly field: Field,
   rng: random.Rng,
   was_on: Bool = false,
-  emission_due: F32 = 0,
+  cathode: Tap = Tap(),
   released: ProofOnly<List<Electron>> = proof_only([]),
 }
   // Nothing takes energy back from the light or the heat.
@@ -131,7 +126,7 @@ pub fn Discharge.step(
   @atoms.step(seconds, dials.density())
   @field.step(@plasma, @tube, dials.mean_field(@plasma.gas), seconds)
   @plasma.shine(seconds, glow_seconds)
-  if dials.is_on { @emit(@draw_on(feed, dials, seconds)) }
+  if dials.is_on { @emit(@cathode.draw_on(feed, dials, seconds)) }
   @released = proof_only(@plasma.electrons[before.electrons.size..])
   prove identical(@plasma.electrons, before.electrons + @released)
 
@@ -157,15 +152,6 @@ fn Discharge.spark(edit self) {
     inward = vec2(0, -at.y.sign())
     @plasma.release(:glass(patch), Electron { at, heading: inward, energy: gas.electronvolt })
   }
-}
-
-// How many electrons the cathode gets in this step.
-fn Discharge.draw_on(edit self, feed: Feed, dials: Dials, seconds: F32) -> Size {
-  if feed is :link(held) { return max(held, 0) }
-  @emission_due += usual_emission * dials.drive() / sqrt(dials.density()) * seconds
-  count = @emission_due.to_int() else panic("the emission isn't a number")
-  @emission_due -= F32(count)
-  count
 }
 
 fn Discharge.emit(edit self, count: Size) {
