@@ -1,15 +1,19 @@
 // A sign's tubes, wired in series. The transformer feeds the first cathode and the last anode, and
-// a link joins each other anode to the next cathode.
+// a link joins each other anode to the next cathode. A tube that's switched off would starve those
+// after it, so the current goes round it by a bypass.
 import shading { Vec2 }
 import ../rules/plasma { Balance }
 import ../tube/layout { Layout }
 import ./dials { Dials }
 import ./discharge { Discharge }
-import ./feed { Feed }
+import ./feed { Feed, Tap }
 import ./magnet { Magnet }
 
-pub type Circuit { pub readonly discharges: List<Discharge> }
-  claim @discharges.size >= 1
+// A tube's own switch. `bypassed` counts the electrons that have gone round the tube.
+type Switch { is_on: Bool = true, bypass: Tap = Tap(), bypassed: Int = 0 }
+
+pub type Circuit { pub readonly discharges: List<Discharge>, switches: List<Switch> }
+  claim @discharges.size >= 1 and @switches.size == @discharges.size
   // No tube comes or goes, and each keeps its own gas.
   claim every method {
     @discharges.size == old @discharges.size
@@ -28,6 +32,7 @@ pub fn Circuit.new(layout: Layout) -> Circuit {
     discharges: List.filled_by(layout.parts.size, index => {
       Discharge(layout.parts[index].shape, layout.parts[index].gas, index + 1)
     }),
+    switches: List.filled(layout.parts.size, Switch {}),
   }
 }
 
@@ -47,12 +52,36 @@ pub spec fn Circuit.is_at_zero(self) -> Bool {
   }
 }
 
+pub fn Circuit.is_switched_on(self, index: Size) -> Bool { @switches[index].is_on }
+
+// As with the power, the tube only feels this in its next step.
+pub fn Circuit.switch(edit self, index: Size, is_on: Bool) {
+  require index < @discharges.size
+
+  @switches[index].is_on = is_on
+}
+
+// To a tube that's switched off, the power is off.
+fn Circuit.dials_for(self, index: Size, dials: Dials) -> Dials {
+  Dials { ..dials, is_on: dials.is_on and @is_switched_on(index) }
+}
+
+// The electrons that have come along the wire to a tube's cathode, less any that went back.
+pub fn Circuit.inflow(self, index: Size) -> Int {
+  @discharges[index].plasma.in_by_cathode + @switches[index].bypassed
+}
+
+// The electrons that have gone along the wire from a tube's anode, less any that came back.
+pub fn Circuit.outflow(self, index: Size) -> Int {
+  @discharges[index].plasma.out_by_anode + @switches[index].bypassed
+}
+
 // The electrons in the link that leads to a tube's cathode, which is negative if ions have left it
 // short. A link keeps no count of its own, so it can't disagree with what has passed its two ends.
 pub fn Circuit.held_for(self, index: Size) -> Int {
   require 1 <= index < @discharges.size
 
-  @discharges[index - 1].plasma.out_by_anode - @discharges[index].plasma.in_by_cathode
+  @outflow(index - 1) - @inflow(index)
 }
 
 pub fn Circuit.step(edit self, dials: Dials, seconds: F32, magnet: Magnet? = none) {
@@ -68,6 +97,8 @@ pub fn Circuit.step(edit self, dials: Dials, seconds: F32, magnet: Magnet? = non
     every index in 0..@discharges.size { given_off(before, self, index) == 0 }
   }
 
+  has_current = dials.is_on and @switches.any(switch => switch.is_on)
+
   // Going backward, each cathode sees its link as it was when the step began.
   for index in reverse 0..@discharges.size {
     invariant every done in index..@discharges.size {
@@ -79,7 +110,11 @@ pub fn Circuit.step(edit self, dials: Dials, seconds: F32, magnet: Magnet? = non
     }
 
     feed: Feed = if index == 0 { :transformer } else { :link(@held_for(index)) }
-    @discharges[index].step(dials, seconds, magnet: magnet, feed: feed)
+    @discharges[index].step(@dials_for(index, dials), seconds, magnet: magnet, feed: feed)
+    edit switch = @switches[index]
+    if has_current and not switch.is_on {
+      switch.bypassed += switch.bypass.draw_on(feed, dials, seconds)
+    }
   }
 }
 
@@ -134,7 +169,10 @@ proof fn wires_add_up(circuit: Circuit, count: Int) {
 }
 
 pub fn Circuit.volts(self, dials: Dials) -> F32 {
-  @discharges.sum(
-    discharge => dials.mean_field(discharge.plasma.gas) * F32(discharge.tube.length())
-  )
+  var total: F32 = 0
+  for index, lit in @discharges {
+    total += @dials_for(index, dials).mean_field(lit.plasma.gas) * F32(lit.tube.length())
+  }
+
+  total
 }
