@@ -71,6 +71,8 @@ fn World.install(edit self, take sign: Layout, chosen: Size) {
   @layout = sign
 }
 
+pub fn World.switch_chosen(edit self, is_on: Bool) { @circuit.switch(@chosen, is_on) }
+
 // Runs the sign for a while with nobody watching, so that the first picture isn't a dark one.
 pub fn World.warm_up(edit self, dials: Dials) {
   for _ in 0..12 * 60 { @run_tubes(dials, step_seconds) }

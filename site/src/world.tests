@@ -196,6 +196,7 @@ type Act =
   | bend(Scribble)
   | add(Scribble)
   | choose(u8)
+  | switch(Bool)
   | drag(i8, i8)
 
 type Session = List<(Act, Dials, Pace)> where 1 <= it.size <= 8
@@ -209,6 +210,7 @@ fn perform(edit world: World, act: Act) {
     :magnify(level) => world.magnify(level)
     :refill(filling) => world.refill(filling)
     :choose(number) => world.choose(number % world.layout.parts.size)
+    :switch(is_on) => world.switch_chosen(is_on)
     :drag(x, y) => world.move_lens(vec2(F32(x), F32(y)) / 128, 1, vec2(0.5, 0.5))
     :add(scribble) => {
       if world.layout.obstacle() is not none { return }
@@ -559,6 +561,51 @@ test "a tour that crosses another tube doesn't choose it" {
   var world = World(samples.sign_of([samples.part([vec2(0, 0), vec2(200, 0)]), upright]))
   run(edit world, 30 * 60, pace: :paused)
   expect world.chosen == 0 and world.lens.center.x > 75
+}
+
+// ## Switching a tube off
+
+fn switches(world: World) -> List<Bool> {
+  List.filled_by(world.layout.parts.size, index => world.circuit.is_switched_on(index))
+}
+
+test "the chosen tube's haze dies away when it's off, and it can still be looked into" {
+  var world = two_rows(:bands)
+  world.choose(1)
+  run(edit world, 240)
+  world.switch_chosen(false)
+  world.choose(0)
+  run(edit world, 360)
+  brightness = world.hazes.map(haze => List.filled_by(50, slice => haze.mean_of(slice)).sum())
+  expect switches(world) == [true, false] and brightness[0] > 10 and brightness[1] < 0.1
+
+  world.aim_lens(vec2(100, 100))
+  run(edit world, 120)
+  expect world.chosen == 1 and (world.lens.center - vec2(100, 100)).length() < 0.1
+}
+
+test "a tube that's switched on during a pause gets its spark when the sign runs again" {
+  var world = World(alone(samples.straight(100)))
+  world.switch_chosen(false)
+  run(edit world, 10)
+  world.switch_chosen(true)
+  run(edit world, 10, pace: :paused)
+  expect world.discharge().plasma.electrons.is_empty()
+  run(edit world, 1, pace: :slow)
+  expect world.discharge().plasma.electrons.size == 50
+}
+
+test "refilling or hanging switches every tube on, and a line that's given up doesn't" {
+  var world = two_rows(:sign)
+  world.switch_chosen(false)
+  world.choose(1)
+  world.start_addition(none)
+  draw(edit world, [vec2(0.4, 0.1), vec2(0.4, 0.6)])
+  world.magnify(:sign)
+  expect switches(world) == [false, true]
+
+  if each(false, true) { world.refill(:helium) } else { world.hang(world.layout) }
+  expect switches(world) == [true, true]
 }
 
 // ## Adding a tube

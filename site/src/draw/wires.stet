@@ -31,11 +31,11 @@ fn all_wires(circuit: Circuit) -> List<List<Piece>> {
   for index, lit in tubes {
     cathode = cathode_of(lit.tube)
     points = if index == 0 { path(cathode) } else { link(cathode, anode_of(tubes[index - 1].tube)) }
-    wires.push(pieces(points, lit.plasma.in_by_cathode))
+    wires.push(pieces(points, circuit.inflow(index)))
   }
 
-  last = tubes[tubes.size - 1]
-  wires + [pieces(path(anode_of(last.tube)), -last.plasma.out_by_anode)]
+  last = tubes.size - 1
+  wires + [pieces(path(anode_of(tubes[last].tube)), -circuit.outflow(last))]
 }
 
 // Where a wire leaves a tube, and the way that it heads.

@@ -49,3 +49,11 @@ test "a link's beads move toward its cathode with each electron that passes" {
   expect passed != from_transformer and passed % 10 != 0
   expect all_wires(circuit)[1][0].start.is_near(F32(passed) * 0.35, 0.001)
 }
+
+test "the beads keep moving on both sides of a tube that's off, unless every tube is" {
+  var circuit = Circuit(samples.rows([(100, :neon), (100, :neon), (100, :neon)]))
+  is_middle_on = each(true, false)
+  for index, is_on in [false, is_middle_on, false] { circuit.switch(index, is_on) }
+  for _ in 0..200 { circuit.step(Dials {}, 1.0 / 60.0) }
+  expect all_wires(circuit).map(wire => wire[0].start > 0) == List.filled(4, is_middle_on)
+}
