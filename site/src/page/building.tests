@@ -9,7 +9,7 @@ import ../viewing {
 with test_tabs
 
 // The lens only learns the window's size where there's a GPU.
-fn open_desk() -> BrowserTab {
+pub fn open_desk() -> BrowserTab {
   tab = open_blank_tab()
   tab.add_gpu()
   tab.resize(1000, 640)
@@ -29,17 +29,17 @@ fn draw(tab: BrowserTab, line: [(Int, Int)]) {
   tab.pointer_up()
 }
 
-fn bend(tab: BrowserTab, line: [(Int, Int)]) {
+pub fn bend(tab: BrowserTab, line: [(Int, Int)]) {
   tab.click("Bend a tube")
   draw(tab, line)
 }
 
-fn add(tab: BrowserTab, line: [(Int, Int)]) {
+pub fn add(tab: BrowserTab, line: [(Int, Int)]) {
   tab.click("Add a tube")
   draw(tab, line)
 }
 
-fn volts(tab: BrowserTab) -> Int {
+pub fn volts(tab: BrowserTab) -> Int {
   tab.texts(css(".dial b"))[0].replace(" V", "").replace(",", "").to_int() else never
 }
 
@@ -87,7 +87,7 @@ fn energies(tab: BrowserTab) -> List<Text> {
 }
 
 // A tube that has just been restarted shows less than a tenth of this.
-fn has_run_long(tab: BrowserTab) -> Bool {
+pub fn has_run_long(tab: BrowserTab) -> Bool {
   by_wires = tab.texts(css("dd"))[2].replace("+", "").to_int() else never
   by_wires > 250
 }
@@ -238,7 +238,7 @@ test "in a phone's window all of HI is clear of the panels, and no panel covers 
   }
 }
 
-fn saved(tab: BrowserTab) -> Text? { tab.stored(:local, "pattern") }
+pub fn saved(tab: BrowserTab) -> Text? { tab.stored(:local, "pattern") }
 
 // Which of HI's tubes are lit where they were drawn, as it shows while another is being added.
 fn lit_in_hi(tab: BrowserTab) -> List<Bool> {
@@ -366,7 +366,7 @@ test "on a phone, a finger adds a tube, removes it and undoes that" {
 }
 
 // Presses Tab, or Shift and Tab, until a control has the focus.
-fn tab_to(tab: BrowserTab, target: Str, key: Str = "tab") {
+pub fn tab_to(tab: BrowserTab, target: Str, key: Str = "tab") {
   for _ in 0..12 {
     if not tab.is_focused(target) { tab.press(key) }
   }

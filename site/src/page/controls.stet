@@ -33,9 +33,7 @@ view TubeControls() {
       if state.sign is none or state.own_sign is not none { <option value="">"Your own"</option> }
       for sign in Sign.all { <option value={sign.name}>{sign.label}</option> }
     </select>
-    <select aria-label="Tube" value={state.chosen_tube} on.change={state.choose(value)}>
-      for index in 0..state.tube_count { <option value="{index}">"Tube {index + 1}"</option> }
-    </select>
+    <ChosenTube/>
     <select aria-label="Gas" value={state.filling} on.change={state.refill(value)}>
       for filling in Gas.all { <option value={filling.name}>{filling.label}</option> }
     </select>
@@ -50,6 +48,25 @@ view TubeControls() {
     <button class="brief" title="Undo" disabled={not state.can_undo} on.click={state.take_back()}>
       <Icon name={icons.undo_2}/><span>"Undo"</span>
     </button>
+  </div>
+}
+
+view ChosenTube() {
+  <div class="chosen">
+    <select aria-label="Tube" value={state.chosen_tube} on.change={state.choose(value)}>
+      for index, is_lit in state.are_lit key index {
+        <option value="{index}">"Tube {index + 1}{if is_lit { "" } else { " off" }}"</option>
+      }
+    </select>
+    <label>
+      <span>"Lit"</span>
+      <input
+        type="checkbox"
+        role="switch"
+        checked={state.are_lit[state.chosen_tube]}
+        on.change={state.set_lit(checked)}
+      />
+    </label>
   </div>
 }
 

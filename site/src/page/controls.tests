@@ -193,7 +193,7 @@ test "on a sideways phone that has a touch screen, the controls don't cover the 
 }
 
 // These include the smallest window on each side of the style sheets' limits.
-const windows = [
+pub const windows = [
   (320, 500), (360, 640), (390, 780), (480, 320), (568, 320), (667, 290), (700, 481), (701, 481),
   (701, 561), (780, 390), (844, 290), (1280, 800),
 ]

@@ -49,6 +49,7 @@ pub fn step() { @world.step(@dials, @pace) }
 
 pub live tube_count = @world.layout.parts.size
 pub live chosen_tube = @world.chosen
+pub live are_lit = List.filled_by(@tube_count, index => @world.circuit.is_switched_on(index))
 pub live filling = @world.discharge().plasma.gas
 pub live magnification = @world.lens.magnification()
 
@@ -58,6 +59,8 @@ pub live pace = if @is_slowed { Pace.slow } else { @chosen_pace }
 pub live volts = @world.circuit.volts(@dials).round().to_int_clamped()
 
 pub fn set_power(is_on: Bool) { @dials.is_on = is_on }
+
+pub fn set_lit(is_on: Bool) { @world.switch_chosen(is_on) }
 
 pub fn set_voltage(voltage: Voltage) { @dials.voltage = voltage }
 
