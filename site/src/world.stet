@@ -71,7 +71,13 @@ fn World.install(edit self, take sign: Layout, chosen: Size) {
   @layout = sign
 }
 
-pub fn World.switch_chosen(edit self, is_on: Bool) { @circuit.switch(@chosen, is_on) }
+pub fn World.switch_chosen(edit self, is_on: Bool) {
+  // It restarts no tube, and leaves the sign, the choice and the lens as they are.
+  claim @circuit.has_only_switched(old @circuit, @chosen, is_on)
+  claim identical(self, World { ..old self, circuit: @circuit })
+
+  @circuit.switch(@chosen, is_on)
+}
 
 // Runs the sign for a while with nobody watching, so that the first picture isn't a dark one.
 pub fn World.warm_up(edit self, dials: Dials) {

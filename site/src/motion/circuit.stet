@@ -23,6 +23,10 @@ pub type Circuit { pub readonly discharges: List<Discharge>, switches: List<Swit
   claim every method except [step] {
     every index in 1..@discharges.size { held(self, index) == held(old self, index) }
   }
+  // Neither the power nor the dials throw a tube's switch.
+  claim every method except [switch] {
+    every index, before in old @switches { @switches[index].is_on == before.is_on }
+  }
 
 // Each tube has its own seed, so that two alike don't flicker alike.
 pub fn Circuit.new(layout: Layout) -> Circuit {
@@ -41,9 +45,10 @@ pub spec fn Circuit.has_gases_of(self, layout: Layout) -> Bool {
     and every index, part in layout.parts { @discharges[index].plasma.gas == part.gas }
 }
 
-// Says that no charge is anywhere, and that none has passed through a wire or a link.
+// Says that no charge is anywhere, that none has passed through a wire or a link, and that every
+// tube is switched on.
 pub spec fn Circuit.is_at_zero(self) -> Bool {
-  every lit in @discharges {
+  @switches.all(switch => switch.is_on and switch.bypassed == 0) and every lit in @discharges {
     lit.plasma.electrons.is_empty()
       and lit.plasma.ions.is_empty()
       and lit.plasma.glass.all(charge => charge == 0)
@@ -57,8 +62,16 @@ pub fn Circuit.is_switched_on(self, index: Size) -> Bool { @switches[index].is_o
 // As with the power, the tube only feels this in its next step.
 pub fn Circuit.switch(edit self, index: Size, is_on: Bool) {
   require index < @discharges.size
+  claim @has_only_switched(old self, index, is_on)
 
   @switches[index].is_on = is_on
+}
+
+// Says that one switch has been set, and that nothing else has changed in any tube or wire.
+pub spec fn Circuit.has_only_switched(self, before: Circuit, index: Int, is_on: Bool) -> Bool {
+  identical(@discharges, before.discharges) and every other, switch in before.switches {
+    identical(@switches[other], if other == index { Switch { ..switch, is_on } } else { switch })
+  }
 }
 
 // To a tube that's switched off, the power is off.
@@ -87,26 +100,24 @@ pub fn Circuit.held_for(self, index: Size) -> Int {
 pub fn Circuit.step(edit self, dials: Dials, seconds: F32, magnet: Magnet? = none) {
   spec before = old self
 
-  // With the power on, a link's cathode gives off just what the link holds. With it off, no cathode
-  // gives off any.
-  claim if dials.is_on {
-    every index in 1..@discharges.size {
-      given_off(before, self, index) == max(held(before, index), 0)
-    }
-  } else {
-    every index in 0..@discharges.size { given_off(before, self, index) == 0 }
+  spec flows = dials.is_on and before.switches.any(switch => switch.is_on)
+
+  // While the current flows, a link passes on just what it holds. Otherwise nothing is passed on.
+  claim every index in 0..@discharges.size { passes_on(before, self, index, flows) }
+
+  // A tube gets no field, no spark and nothing from its cathode unless both the power and its own
+  // switch are on. Whatever happens to the others, it only gets a spark if it has just been off.
+  claim every index, switch in before.switches {
+    obeys(before.discharges[index], @discharges[index], dials.is_on and switch.is_on)
   }
 
   has_current = dials.is_on and @switches.any(switch => switch.is_on)
 
   // Going backward, each cathode sees its link as it was when the step began.
   for index in reverse 0..@discharges.size {
+    invariant every done in index..@discharges.size { passes_on(before, self, done, flows) }
     invariant every done in index..@discharges.size {
-      if not dials.is_on {
-        given_off(before, self, done) == 0
-      } else {
-        done == 0 or given_off(before, self, done) == max(held(before, done), 0)
-      }
+      obeys(before.discharges[done], @discharges[done], dials.is_on and before.switches[done].is_on)
     }
 
     feed: Feed = if index == 0 { :transformer } else { :link(@held_for(index)) }
@@ -121,11 +132,26 @@ pub fn Circuit.step(edit self, dials: Dials, seconds: F32, magnet: Magnet? = non
 // All that the link before a tube has taken in, less all that has left it.
 spec fn held(circuit: Circuit, index: Int) -> Int {
   (before, after) = (circuit.discharges[index - 1].plasma, circuit.discharges[index].plasma)
-  before.out_by_anode - after.in_by_cathode
+  taken_in = before.out_by_anode + circuit.switches[index - 1].bypassed
+  taken_in - after.in_by_cathode - circuit.switches[index].bypassed
 }
 
-spec fn given_off(before: Circuit, after: Circuit, index: Int) -> Int {
-  after.discharges[index].plasma.given_off - before.discharges[index].plasma.given_off
+// Says what a tube drew from the wire to its cathode in a step. That all went into its gas if it's
+// switched on, and all round it if it's off.
+spec fn passes_on(before: Circuit, after: Circuit, index: Int, flows: Bool) -> Bool {
+  given_off = after.discharges[index].plasma.given_off - before.discharges[index].plasma.given_off
+  bypassed = after.switches[index].bypassed - before.switches[index].bypassed
+  if not flows { return given_off == 0 and bypassed == 0 }
+  (if before.switches[index].is_on { bypassed == 0 } else { given_off == 0 })
+    and (index == 0 or given_off + bypassed == max(held(before, index), 0))
+}
+
+spec fn obeys(before: Discharge, after: Discharge, is_powered: Bool) -> Bool {
+  spark = if is_powered and not before.was_on { before.plasma.glass.size } else { 0 }
+  after.was_on == is_powered
+    and after.sparked_since(before) == spark
+    and (is_powered
+      or (after.field.is_gone() and after.plasma.given_off == before.plasma.given_off))
 }
 
 pub fn Circuit.pump(edit self, dials: Dials) {
@@ -137,13 +163,15 @@ pub fn Circuit.follow_one_near(edit self, index: Size, point: Vec2) {
 }
 
 // The tubes' balances, added up. What has left one tube for a link and not yet entered the next is
-// in that link, so it counts among the wires.
+// in that link, so it counts among the wires. What goes round a tube never leaves them.
 pub fn Circuit.balance(self) -> Balance {
   claim result.gas == @discharges.sum(lit => lit.plasma.ions.size - lit.plasma.electrons.size)
   claim result.glass == @discharges.sum(lit => lit.plasma.glass.sum())
   claim result.wires
     == @discharges[0].plasma.in_by_cathode
+      + @switches[0].bypassed
       - @discharges[@discharges.size - 1].plasma.out_by_anode
+      - @switches[@discharges.size - 1].bypassed
       - range_list(1, @discharges.size).sum(index => held(self, index))
   claim result.gas + result.glass + result.wires == 0
 
@@ -162,7 +190,9 @@ proof fn wires_add_up(circuit: Circuit, count: Int) {
   spec tubes = circuit.discharges
   claim tubes[..count].sum(lit => lit.plasma.in_by_cathode - lit.plasma.out_by_anode)
     == tubes[0].plasma.in_by_cathode
+      + circuit.switches[0].bypassed
       - tubes[count - 1].plasma.out_by_anode
+      - circuit.switches[count - 1].bypassed
       - range_list(1, count).sum(index => held(circuit, index))
 
   if count > 1 { wires_add_up(circuit, count - 1) }

@@ -40,7 +40,7 @@ pub type Discharge {
   pub readonly deeds: Deeds = Deeds {},
   pub readonly field: Field,
   rng: random.Rng,
-  was_on: Bool = false,
+  pub readonly was_on: Bool = false,
   cathode: Tap = Tap(),
   released: ProofOnly<List<Electron>> = proof_only([]),
 }
@@ -50,10 +50,16 @@ pub type Discharge {
       and @plasma.heat >= old @plasma.heat
       and @plasma.gas == old @plasma.gas
   }
+  claim every method except [step] { @was_on == old @was_on }
   claim every method except [step, emit] { @plasma.given_off == old @plasma.given_off }
 
 spec fn Discharge.course(self, seconds: F32) -> Course {
   Course { shape: @tube, field: @field, seconds }
+}
+
+// How many electrons a spark freed in the step that led here from `before`.
+pub spec fn Discharge.sparked_since(self, before: Discharge) -> Int {
+  @released.size - (@plasma.given_off - before.plasma.given_off)
 }
 
 pub fn Discharge.new(take shape: Tube, filling: Gas, seed: Int) -> Discharge {
@@ -106,7 +112,12 @@ pub fn Discharge.step(
 ) {
   spec before = old @plasma
 
-  claim if not dials.is_on { @plasma.given_off == before.given_off }
+  // There's a spark just when the power has come on since the last step.
+  claim @was_on == dials.is_on
+  claim @sparked_since(old self)
+    == (if dials.is_on and not old @was_on { before.glass.size } else { 0 })
+
+  claim if not dials.is_on { @plasma.given_off == before.given_off and @field.is_gone() }
   claim if dials.is_on and feed is :link(held) {
     @plasma.given_off == before.given_off + max(held, 0)
   }

@@ -23,13 +23,21 @@ const memory: F32 = 0.5
 pub data Conditions { push: F32 = 0, electron_crowd: F32 = 0, ion_crowd: F32 = 0 }
 
 pub type Field { pub readonly slices: List<Conditions>, electrons: List<F32>, ions: List<F32> }
+  claim @electrons.size == @slices.size and @ions.size == @slices.size
 
 pub fn Field.new(slice_count: Size) -> Field {
   nobody = List.filled(slice_count, F32(0))
   Field { slices: List.filled(slice_count, Conditions {}), electrons: nobody, ions: nobody }
 }
 
+// Says that no slice pushes an electron either way. That each push is a number is only tested.
+pub spec fn Field.is_gone(self) -> Bool {
+  every slice in @slices { not (slice.push.abs() > 0) }
+}
+
 pub fn Field.step(edit self, plasma: Plasma, tube: Tube, mean_field: F32, seconds: F32) {
+  claim if mean_field == 0 { @is_gone() }
+
   @count_particles(plasma, tube, seconds / memory)
   (electrons, ions) = (surroundings(@electrons), surroundings(@ions))
   pulls = ions.map(near => most_ion_pull * tanh(ion_pull / most_ion_pull * near.lopsidedness()))
@@ -37,6 +45,8 @@ pub fn Field.step(edit self, plasma: Plasma, tube: Tube, mean_field: F32, second
   // The ions only share out the transformer's voltage, and can't add to it.
   mean_pull = pulls.sum() / F32(pulls.size)
   for slice, pull in pulls {
+    invariant mean_field != 0 or every done in 0..slice { not (@slices[done].push.abs() > 0) }
+
     @slices[slice] = Conditions {
       push: mean_field * (1 + pull - mean_pull),
       electron_crowd: electrons[slice].crowd(),
