@@ -99,7 +99,6 @@ pub fn Circuit.held_for(self, index: Size) -> Int {
 
 pub fn Circuit.step(edit self, dials: Dials, seconds: F32, magnet: Magnet? = none) {
   spec before = old self
-
   spec flows = dials.is_on and before.switches.any(switch => switch.is_on)
 
   // While the current flows, a link passes on just what it holds. Otherwise nothing is passed on.
@@ -113,12 +112,9 @@ pub fn Circuit.step(edit self, dials: Dials, seconds: F32, magnet: Magnet? = non
 
   has_current = dials.is_on and @switches.any(switch => switch.is_on)
 
-  // Going backward, each cathode sees its link as it was when the step began.
+  // Going backward, each tube sees its link as it was when the step began.
   for index in reverse 0..@discharges.size {
     invariant every done in index..@discharges.size { passes_on(before, self, done, flows) }
-    invariant every done in index..@discharges.size {
-      obeys(before.discharges[done], @discharges[done], dials.is_on and before.switches[done].is_on)
-    }
 
     feed: Feed = if index == 0 { :transformer } else { :link(@held_for(index)) }
     @discharges[index].step(@dials_for(index, dials), seconds, magnet: magnet, feed: feed)
@@ -146,6 +142,8 @@ spec fn passes_on(before: Circuit, after: Circuit, index: Int, flows: Bool) -> B
     and (index == 0 or given_off + bypassed == max(held(before, index), 0))
 }
 
+// Says that a tube was sparked in a step just if its power had come on, and that it got nothing if
+// it had none.
 spec fn obeys(before: Discharge, after: Discharge, is_powered: Bool) -> Bool {
   spark = if is_powered and not before.was_on { before.plasma.glass.size } else { 0 }
   after.was_on == is_powered
