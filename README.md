@@ -12,7 +12,7 @@ A neon sign, magnified until you can see its atoms. Electrons speed up along the
 - **"Your own"** is the last sign that you bent, added to or removed from. It's saved in the browser with its order and gases, and so is a refill of it. Refilling a ready-made sign leaves it alone. A tube that was saved before signs had several opens with neon.
 - **Undo** takes back the last bend, add or removal, and so on back to the page's opening. The hung sign, its chosen tube and "Your own" return to how they were before it, so any refill since then goes too. If another tab saves a sign, this one has nothing left to undo, so that it can't erase that work.
 - **Choose a tube** by its number, and the small view outlines it if there are several. The Lit switch, the Gas control, the key, the lens's tour and One electron are that tube's. At Bands or closer, choosing a tube takes the lens to it, and moving the lens chooses the tube nearest its middle, unless the chosen one is still under its middle. Tubes may cross without mixing, with the later one in front.
-- **The tubes are wired in series.** The transformer feeds the first cathode and the last anode, and a link joins each other anode to the next cathode. With the power on, a link's cathode gives off all that the link holds at each step, and with it off the link keeps them. An electron that falls back on that cathode is in the link again. An ion that reaches either end takes an electron from the link, which gives off none until any shortfall is made up. Power and both dials serve every tube, and the voltage's figure is the sum of what each one that's switched on would take alone.
+- **The tubes are wired in series.** The transformer feeds the first cathode and the last anode, and a link joins each other anode to the next cathode. With the power on, a link's cathode gives off all that the link holds at each step, unless its tube is switched off. With the power off, the link keeps them. An electron that falls back on that cathode is in the link again. An ion that reaches either end takes an electron from the link, which gives off none until any shortfall is made up. Power and both dials serve every tube, and the voltage's figure is the sum of what each one that's switched on would take alone.
 - **Lit** switches the chosen tube off, and the list marks it "off". It's then just as it would be with the power off: it has no field, no spark and nothing from its cathode, and its glow dies away. It stays hung, and can still be chosen and looked into. Switched on again, it alone gets a spark, once the power is on and the sign isn't paused. As with Power, switching off and on within one pause does nothing. Power and Lit leave each other as they are. Switching isn't a change to the sign, so it isn't saved, doesn't move the lens, and is nothing to undo.
 - **The current goes round a tube that's off,** so the others stay lit. What its cathode would have given off, from the transformer or from a link, takes a bypass to the wire at its anode. At the usual dials, each of the others keeps on average at least half of its glowing atoms. With every tube off no current flows, just as with the power off.
 - **Turn the voltage and the pressure,** and the bands crowd together or spread out. Pressure moves them through the tube's share of the voltage: thicker gas takes more volts, so the voltage's figure moves too. Switching the power on frees one electron from each patch of glass in the tubes that are switched on, which is 752 in the cocktail, and you can watch those multiply.
@@ -33,7 +33,13 @@ These are **proved** about charge:
 - The charge in the gas, on the walls and through the wires always adds up to exactly zero, in each tube and across the sign. The balance counts the gas's share from the electrons and ions that are really in it, the walls' from the patches of glass, and the wires' from what has passed through the transformer's two and what the links hold. Hanging a sign or refilling a tube starts all of it from zero.
 - An electron or an ion only leaves the gas by the electrode or the patch of glass that it has reached. That surface gets its charge, no other does, and no other particle leaves in its place. An electrode takes every particle that reaches it.
 - The cathode's new electrons come in by its own wire, and the spark of switching on takes one from each patch of glass.
-- A link holds what has come in at its two ends, less what has left by them, so it loses none, and that only changes in a step. With the power on, its cathode gives off exactly what it held as the step began, and none if it held none or was short. With the power off, no cathode gives off any.
+- A link holds what has come in at its two ends, less what has left by them, so it loses none, and that only changes in a step. With the power on, it passes on exactly what it held as the step began, and none if it held none or was short. Its cathode gives off all of that if the tube is switched on, and otherwise it all goes round the tube. With the power off, or every tube, no cathode gives off any, and none goes round.
+
+These are **proved** about Lit:
+
+- In a step, a tube that's switched off gets no spark, nothing from its cathode, and no push either way from its field, whatever the power and the dials do. The same goes for every tube while the power is off.
+- Switching the chosen tube sets its switch and nothing else: no particle, count or other switch changes, nor does the sign, the choice or the lens. A tube gets a spark just when it has power and had none in its last step, so switching one never sparks another.
+- No step throws a switch, and hanging a sign or refilling a tube switches them all on. That the page's controls throw the right switch, and only that one, is only tested.
 
 These are **proved** about energy, in each tube, at the prices of the gas that it was filled with:
 
@@ -56,9 +62,11 @@ The proofs stop there. They take the gases' figures and the field as they find t
 These are **only tested**:
 
 - That each gas has its real energies for a glow and an ion.
-- That the field adds up to the voltage, stays under those 10 V, and is gone when the power is off, when there's no spark either.
+- That the field is always a number, adds up to the voltage, and stays under those 10 V.
 - That electrons move and speed up at all, where the particles go, that an electron only strikes an atom that it touches, whether it sticks to the glass, and how charge spreads over the glass.
-- That a single tube lights just as it did before there were links, and that each of six tubes in series has at least a third of the glow that it would have alone. In that test the dimmest has about three quarters.
+- That a single tube lights just as it did before there were links, and Martini as it did before there were switches. That each of six tubes in series has at least a third of the glow that it would have alone. In that test the dimmest has about three quarters.
+- That a tube that's off runs exactly as it would with the power off, and that switching one never puts out another. That the others keep half of their glow, as an average over a minute. In Martini they keep about all of it. The worst that has been found is a very short tube that was fed by a long one of helium, after a lot of argon. It kept 52% in its worst minute, and 41% in the worst ten seconds that were measured.
+- That switching isn't saved, is nothing to undo, and doesn't change a panel's size, which would move the lens.
 - That bands form, that the voltage, the pressure and the magnet move them, and that particles stay in the tube and don't multiply without limit.
 - That the magnet is the same at Bands and closer. In the straight sign it holds the glow about 70% of the way to the wall. That's partly chance, and in other straight tubes it has ranged from 60% to 72%.
 - That no scribble breaks the glass, that corners are even, that a line that was long enough for a tube still is, that a canceled touch leaves no glass, that a second finger doesn't disturb a line, and that only a bend, an add or a removal replaces your own sign.
@@ -69,10 +77,10 @@ These are **only tested**:
 
 ## What's made up
 
-The gases' energies are real, but sizes, speeds and numbers are chosen to be watched: the tube is 16 atoms wide, and its current is direct. Only the ions bend the field. An electron sticks to the glass when the gas around it is crowded, which stands in for a real tube's limit on its current. A link can store any number of electrons, which a real wire can't. The magnet favors one wall more than a real one would. A fast electron can jump over an atom, so the normal pace has about 3% fewer strikes than the slow one.
+The gases' energies are real, but sizes, speeds and numbers are chosen to be watched: the tube is 16 atoms wide, and its current is direct. Only the ions bend the field. An electron sticks to the glass when the gas around it is crowded, which stands in for a real tube's limit on its current. A link can store any number of electrons, which a real wire can't. The bypass round a tube that's off isn't drawn, though the beads on the wires at each end show its current. The magnet favors one wall more than a real one would. A fast electron can jump over an atom, so the normal pace has about 3% fewer strikes than the slow one.
 
 ## The code
 
-It's all in site/src. rules/ has the collision and the books, tube/ the glass and the sign's layout, motion/ the simulation, draw/ the shaders, and page/ the controls. stage.stet finds room among the panels for the sign and the labels. Start with rules/plasma.stet, and then read motion/discharge.stet, which is one tube, motion/circuit.stet, which wires them together, and world.stet. motion/audit.stet defines the words that the step's claims use.
+It's all in site/src. rules/ has the collision and the books, tube/ the glass and the sign's layout, motion/ the simulation, draw/ the shaders, and page/ the controls. stage.stet finds room among the panels for the sign and the labels. Start with rules/plasma.stet, and then read motion/discharge.stet, which is one tube, motion/circuit.stet, which wires them together and switches them, and world.stet. motion/audit.stet defines the words that the step's claims use.
 
 The page uses Stet's look, icons, toasts, extra/gestures and extra/undo. It leaves extra/zoomable, which scales a finished picture where this one is drawn afresh at each magnification; extra/data_table, since the balance is one sum with nothing to sort; tabs, since the buttons set a lens and have no panels; shortcuts, since the keys steer one picture and aren't commands to list or search; dialog and menus' popover, since either would lay the key over the sign or another panel; and tooltips and floating, since a label shows without being pointed at, and has to keep off the panels.
