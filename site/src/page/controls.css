@@ -40,3 +40,10 @@ label b { color: var(--foreground); font-weight: 500; font-variant-numeric: tabu
   .chosen select { width: calc(5.3em + 22px); }
   .controls .segmented button { padding-inline: 0.4em; }
 }
+
+/* On the narrowest, one more row would cut off the heading. */
+@media (max-width: 350px) {
+  .controls { padding-inline: 0.25em; column-gap: 0.3em; }
+  .chosen { gap: 0.3em; }
+  .chosen label { flex-direction: column; justify-content: center; gap: 0; line-height: 1; }
+}
