@@ -26,36 +26,42 @@ A neon sign, magnified until you can see its atoms. Electrons speed up along the
 
 ## The rules
 
-Charge and energy are kept in whole numbers, in site/src/rules. No other code can change them except by that folder's methods, and the claims at the top of app.stet let the page call those only from functions whose own claims account for it. So the proofs cover the whole step that the page runs.
+The sign runs in steps, sixty to a second. Charge and energy are kept in whole numbers, in site/src/rules, and the claims at the top of app.stet let the page change them only in ways that the proofs account for.
+
+The proofs are about the tubes, the wires and the lens. **How the page works them is only tested:** that it passes on Power and the dials as you set them, that a control acts on the chosen tube, that nothing but Lit switches one tube, and that the sign only restarts when you hang one or change its tubes or gas.
 
 These are **proved** about charge:
 
-- The charge in the gas, on the walls and through the wires always adds up to exactly zero, in each tube and across the sign. The balance counts the gas's share from the electrons and ions that are really in it, the walls' from the patches of glass, and the wires' from what has passed through the transformer's two and what the links hold. Hanging a sign or refilling a tube starts all of it from zero.
+- The charge in the gas, on the walls and through the wires always adds up to exactly zero, in each tube and across the sign. Each figure is a real count: of the electrons and ions in the gas, of the charge on the patches of glass, and of what has passed through the transformer's two wires or is held in a link. Hanging a sign or refilling a tube starts all of it from zero.
 - An electron or an ion only leaves the gas by the electrode or the patch of glass that it has reached. That surface gets its charge, no other does, and no other particle leaves in its place. An electrode takes every particle that reaches it.
 - The cathode's new electrons come in by its own wire, and the spark of switching on takes one from each patch of glass.
-- A link holds what has come in at its two ends, less what has left by them, so it loses none, and that only changes in a step. With the power on, it passes on exactly what it held as the step began, and none if it held none or was short. Its cathode gives off all of that if the tube is switched on, and otherwise it all goes round the tube. With the power off, or every tube, no cathode gives off any, and none goes round.
+- A link never makes an electron or loses one. It holds what has come in at its two ends, less what has left by them.
+- In each step with the power on, a link passes on just the electrons that it held as the step began. They all go into the next tube if that's switched on, and all round it if it's off.
+- With the power off, or with every tube off, no cathode gives off an electron, and none goes round a tube.
 
 These are **proved** about Lit:
 
-- In a step, a tube that's switched off gets no spark, nothing from its cathode, and no push either way from its field, whatever the power and the dials do. The same goes for every tube while the power is off.
-- Switching the chosen tube sets its switch and nothing else: no particle, count or other switch changes, nor does the sign, the choice or the lens. A tube gets a spark just when it has power and had none in its last step, so switching one never sparks another.
-- No step throws a switch, and hanging a sign or refilling a tube switches them all on. That the page's controls throw the right switch, and only that one, is only tested.
+- A tube that's switched off gets no spark, nothing from its cathode, and no push from its field, whatever the power and the dials do. The same goes for every tube while the power is off.
+- Switching a tube changes its switch and nothing else. The particles, the balance, the other switches, the sign, the choice of tube and the lens all stay as they were.
+- A tube gets a spark just when it has power and had none in its last step, so switching one never sparks another. That the others stay lit is only tested.
+- Hanging a sign or refilling a tube switches every tube on.
 
-These are **proved** about energy, in each tube, at the prices of the gas that it was filled with:
+These are **proved** about energy, in each tube, with the two energies of its own gas:
 
 - A struck atom glows if the striker has the energy for a glow but not for an ion, and loses an electron if the striker has the energy for that. A weaker strike does neither, and nothing but a strike adds a glow or an ion. A strike reports what it really did.
 - Exactly that energy is taken from the striker, which shares what's left with any electron that it frees. No other electron pays, nor does the power supply, and the striker isn't paid back.
-- A step adds no energy but what one flight gives each electron, and at most 1 eV with each electron from the cathode or the spark. Between steps, no electron's energy changes.
-- A flight gains the volts that it falls through, to within 0.01 eV, and gains nothing without a field. That's for a flight that stays between the tube's ends, in a field of up to 10 V for each unit of length. The field is taken where the flight starts, and energy stops at 0 and at 1,000 eV. A strike or a rebound leaves the electron as far along the tube as it flew, so it isn't paid twice for one fall.
+- A step adds no energy but what each electron gains in that step's flight, and at most 1 eV with each electron from the cathode or the spark. Between steps, no electron's energy changes.
+- In flight an electron gains the volts that it falls through, to within 0.01 eV, and nothing without a field. That goes by the field where the flight starts, and holds between the tube's ends, in a field of up to 10 V from one atom to the next. Its energy stops at 0 and at 1,000 eV.
+- A strike or a rebound leaves the electron as far along the tube as it flew, so it isn't paid twice for one fall.
 - All the energy that has been put into the tube is in its electrons, glows and ions, or has left as light or heat, which never come back.
 - The magnet changes nothing about an electron but its heading.
 
 These are **proved** about the glass and the lens:
 
-- A sign has from one to eight tubes, which together use no more glass than the allowance. Adding a tube puts it last, and neither that nor removing or refilling one changes the others or their order. That the page adds and removes the right one is only tested.
-- Whatever line is drawn, no joint of its tube is given a bend so tight that the glass would fold. That each joint then meets the next smoothly is only tested.
-- No step moves the lens while a tube is being bent.
-- A change to the window or a panel doesn't move the lens, unless it's keeping the whole sign in sight, as it does at Sign and until an added tube's line is begun. That dragging, zooming or aiming ends that is only tested.
+- A sign has from one to eight tubes, which together use no more glass than the allowance. Adding a tube puts it last. Adding, removing or refilling one leaves the others with the same glass, gas and order.
+- Whatever line is drawn, its tube is never given a bend so tight that the glass would fold. That the short pieces of the tube then meet smoothly is only tested.
+- The lens doesn't glide or tour while a tube is being bent.
+- A change to the window or a panel can only move the lens at two times: while the sign is fitted, as by Sign, and between "Add a tube" and the start of the line. That the sign is then all in sight, and that dragging, zooming or aiming ends the fit, is only tested.
 
 The proofs stop there. They take the gases' figures and the field as they find them, and say nothing of a step that panics. Indexes and number ranges that the compiler can't prove are **checked at run time**.
 
@@ -63,9 +69,9 @@ These are **only tested**:
 
 - That each gas has its real energies for a glow and an ion.
 - That the field is always a number, adds up to the voltage, and stays under those 10 V.
-- That electrons move and speed up at all, where the particles go, that an electron only strikes an atom that it touches, whether it sticks to the glass, and how charge spreads over the glass.
+- That the transformer sends any current, that electrons move and speed up at all, where the particles go, that an electron only strikes an atom that it touches, whether it sticks to the glass, and how charge spreads over the glass.
 - That a single tube lights just as it did before there were links, and Martini as it did before there were switches. That each of six tubes in series has at least a third of the glow that it would have alone. In that test the dimmest has about three quarters.
-- That a tube that's off runs exactly as it would with the power off, and that switching one never puts out another. That the others keep half of their glow, as an average over a minute. In Martini they keep about all of it. The worst that has been found is a very short tube that was fed by a long one of helium, after a lot of argon. It kept 52% in its worst minute, and 41% in the worst ten seconds that were measured.
+- That a tube that's off runs exactly as it would with the power off, and that switching one never puts out another. That the others keep half of their glow, as an average over a minute. In Martini they keep about all of it. A few signs fall short. In the worst that has been found, a very short tube was fed by a long one of helium, after a lot of krypton. It kept under 47% in its worst minute, and 59% over five (see REVIEWS.md).
 - That switching isn't saved, is nothing to undo, and doesn't change a panel's size, which would move the lens.
 - That bands form, that the voltage, the pressure and the magnet move them, and that particles stay in the tube and don't multiply without limit.
 - That the magnet is the same at Bands and closer. In the straight sign it holds the glow about 70% of the way to the wall. That's partly chance, and in other straight tubes it has ranged from 60% to 72%.
