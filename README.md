@@ -6,7 +6,7 @@ A neon sign, magnified until you can see its atoms. Electrons speed up along the
     stet prove    # proves the claims
     stet test     # runs the tests, which takes about fifteen minutes
 
-- **Bend a tube** by drawing one line on the wall, which starts a new sign, or choose a ready-made sign. A corner between two straight strokes, each at least three tube widths long, is rounded evenly, whichever way it's drawn. Where the strokes are too close for the glass to turn between them, it makes an even bulb. Fill each tube with neon, argon, helium or krypton. Martini comes with three gases, and any other new sign takes the chosen tube's.
+- **Bend a tube** by drawing one line on the wall, which starts a new sign, or choose a ready-made sign. A corner between two straight strokes, each at least three tube widths long, is rounded evenly, whichever way it's drawn. Where the strokes are too close for the glass to turn between them, it makes an even bulb. Fill each tube with neon, argon, helium or krypton. Martini comes with three gases, and any other new sign takes the chosen tube's. Finishing a bend or an add switches Power on, and sets the pace to Normal.
 - **Add a tube** by drawing another line. It goes last, takes the chosen tube's gas, and becomes the chosen one. While you draw, the whole sign is in sight with room around it, except that tubes you've drawn since the page opened are just where you drew them, if the window is still the same size. A short or canceled line changes nothing. A sign has up to eight tubes, which share 150 tube widths of glass, and a line is cut off where that runs out. With eight, or less glass than the shortest tube's four widths, adding is unavailable and the heading says why.
 - **Remove** takes out the chosen tube, unless it's the only one, and chooses the one before it, or else the first. The rest keep their order, places and lengths.
 - **"Your own"** is the last sign that you bent, added to or removed from. It's saved in the browser with its order and gases, and so is a refill of it. Refilling a ready-made sign leaves it alone. A tube that was saved before signs had several opens with neon.
@@ -14,9 +14,9 @@ A neon sign, magnified until you can see its atoms. Electrons speed up along the
 - **Choose a tube** by its number, and the small view outlines it if there are several. The Lit switch, the Gas control, the key, the lens's tour and One electron are that tube's. At Bands or closer, choosing a tube takes the lens to it, and moving the lens chooses the tube nearest its middle, unless the chosen one is still under its middle. Tubes may cross without mixing, with the later one in front.
 - **The tubes are wired in series.** The transformer feeds the first cathode and the last anode, and a link joins each other anode to the next cathode. With the power on, a link's cathode gives off all that the link holds at each step, unless its tube is switched off. With the power off, the link keeps them. An electron that falls back on that cathode is in the link again. An ion that reaches either end takes an electron from the link, which gives off none until any shortfall is made up. Power and both dials serve every tube, and the voltage's figure is the sum of what each one that's switched on would take alone.
 - **Lit** switches the chosen tube off, and the list marks it "off". It's then just as it would be with the power off: it has no field, no spark and nothing from its cathode, and its glow dies away. It stays hung, and can still be chosen and looked into. Switched on again, it alone gets a spark, once the power is on and the sign isn't paused. As with Power, switching off and on within one pause does nothing. Power and Lit leave each other as they are. Switching isn't a change to the sign, so it isn't saved, doesn't move the lens, and is nothing to undo.
-- **The current goes round a tube that's off,** so the others stay lit. What its cathode would have given off, from the transformer or from a link, takes a bypass to the wire at its anode. At the usual dials, each of the others keeps on average at least half of its glowing atoms. With every tube off no current flows, just as with the power off.
+- **The current goes round a tube that's off,** so the others stay lit. What its cathode would have given off, from the transformer or from a link, takes a bypass to the wire at its anode. At the usual dials, each of the others keeps at least half of its glowing atoms, as an average over five minutes. A single minute may fall short. With every tube off no current flows, just as with the power off.
 - **Turn the voltage and the pressure,** and the bands crowd together or spread out. Pressure moves them through the tube's share of the voltage: thicker gas takes more volts, so the voltage's figure moves too. Switching the power on frees one electron from each patch of glass in the tubes that are switched on, which is 752 in the cocktail, and you can watch those multiply.
-- **The key** shows a likeness of each thing in the picture, and the chosen gas's two energies. A button folds it away in any window, and in a small one it starts folded. It's put away while a tube is being bent. At Bands or closer, an electrode that's in view is labeled "Cathode" or "Anode". One that's behind a panel isn't in view.
+- **The key** shows a likeness of each thing in the picture, and the chosen gas's two energies. A button folds it away in any window, and in a small one it starts folded. It's put away while a tube is being bent. At Bands or closer, an electrode that's in view is labeled "Cathode" or "Anode". One that's behind a panel isn't in view, but one that's behind another tube keeps its label.
 - **The balance** of charge covers the whole sign, with links counted among the wires. Any change of tubes or gas starts it all from zero, and switches every tube on.
 - **The pointer is a magnet,** which pushes the glow against one wall of every tube within its reach. A click flips it. Closer than Bands it acts just as it does at Bands, and farther out it reaches farther.
 - **Sign** shows all of the glass and every electrode, as large as they can be while staying 8 pixels clear of the panels and the window's edges. So does hanging a sign, adding, removing or undoing. If the window or a panel changes size, the sign is fitted again, unless the lens has been moved since. The panels are the heading, the small view with the balance, and the controls, and none ever covers another. The brief notice that a line is too short isn't one.
@@ -71,7 +71,7 @@ These are **only tested**:
 - That the field is always a number, adds up to the voltage, and stays under those 10 V.
 - That the transformer sends any current, that electrons move and speed up at all, where the particles go, that an electron only strikes an atom that it touches, whether it sticks to the glass, and how charge spreads over the glass.
 - That a single tube lights just as it did before there were links, and Martini as it did before there were switches. That each of six tubes in series has at least a third of the glow that it would have alone. In that test the dimmest has about three quarters.
-- That a tube that's off runs exactly as it would with the power off, and that switching one never puts out another. That the others keep half of their glow, as an average over a minute. In Martini they keep about all of it. A few signs fall short. In the worst that has been found, a very short tube was fed by a long one of helium, after a lot of krypton. It kept under 47% in its worst minute, and 59% over five (see REVIEWS.md).
+- That a tube that's off runs exactly as it would with the power off, and that switching one never puts out another. That the others keep half of their glow. The tests ask that of one minute, which is stricter than the rule's five, and a few other signs fall short of it. In Martini they keep about all of it. In the worst that has been found, a very short tube was fed by a long one of helium, after a lot of krypton. It kept under 47% in its worst minute, and 59% over five (see REVIEWS.md).
 - That switching isn't saved, is nothing to undo, and doesn't change a panel's size, which would move the lens.
 - That bands form, that the voltage, the pressure and the magnet move them, and that particles stay in the tube and don't multiply without limit.
 - That the magnet is the same at Bands and closer. In the straight sign it holds the glow about 70% of the way to the wall. That's partly chance, and in other straight tubes it has ranged from 60% to 72%.
@@ -80,6 +80,11 @@ These are **only tested**:
 - That the lens goes where it's dragged, pinched or aimed, that it and the list choose the right tube, that the keys do what the pointer does, and that the page doesn't panic.
 - That the whole sign is in sight and within about a twentieth of its largest size, that no panel covers another, and that the key and the labels can be read. Windows from 320 by 500, or 480 by 320, are tried.
 - That the pictures and the figures on the page show the world, with no trails left from an old tube. The tests read pixels from a software GPU, and the page hasn't been tried on a real one.
+
+## Limits
+
+- The page is laid out for any window from 320 by 500, 480 by 320 or 568 by 270 up. In a smaller one, it only has to keep running.
+- Flashing a tube dozens of times piles charge on its glass, which leaves it too bright or too dim for minutes.
 
 ## What's made up
 
