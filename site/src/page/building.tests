@@ -20,7 +20,7 @@ pub fn open_desk() -> BrowserTab {
   tab
 }
 
-fn draw(tab: BrowserTab, line: [(Int, Int)]) {
+pub fn draw(tab: BrowserTab, line: [(Int, Int)]) {
   for index, (x, y) in line {
     tab.point_at(large_view(), F64(x), F64(y))
     if index == 0 { tab.pointer_down() }
@@ -43,9 +43,9 @@ pub fn volts(tab: BrowserTab) -> Int {
   tab.texts(css(".dial b"))[0].replace(" V", "").replace(",", "").to_int() else never
 }
 
-fn tube_count(tab: BrowserTab) -> Int { tab.count(css(`[aria-label="Tube"] option`)) }
+pub fn tube_count(tab: BrowserTab) -> Int { tab.count(css(`[aria-label="Tube"] option`)) }
 
-fn chosen_number(tab: BrowserTab) -> Int { (tab.value("Tube").to_int() else never) + 1 }
+pub fn chosen_number(tab: BrowserTab) -> Int { (tab.value("Tube").to_int() else never) + 1 }
 
 test "a second tube doubles the voltage, and has its own gas, key and electrons" {
   set_time_limit(20m)
@@ -184,7 +184,7 @@ test "HI is four tubes that stay where they're drawn, and its I can be argon" {
 }
 
 // Each tube's gas. This leaves the last one chosen.
-fn gases(tab: BrowserTab) -> Text {
+pub fn gases(tab: BrowserTab) -> Text {
   names = List.filled_by(tube_count(tab), index => {
     tab.type("Tube", "Tube {index + 1}")
     tab.value("Gas")
