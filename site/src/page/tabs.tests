@@ -1,5 +1,8 @@
 // "Your own", when the page is open in several tabs.
+import json
 import test_tabs { BrowserTab, css, open_tab, wait }
+import ../rules/gas { Gas }
+import ../tube/pattern { Mark, Pattern, Stroke }
 import ../viewing { large_view }
 import ./building {
   add, bend, chosen_number, gases, has_run_long, open_desk, saved, tube_count, volts,
@@ -129,4 +132,87 @@ test "a tab with a ready-made sign is left alone, and its Undo brings back the o
   expect a.value("Shape") == "martini"
   a.type("Shape", "Your own")
   expect [a, b, open_own()].all(tab => tube_count(tab) == 1 and volts(tab) == bent)
+}
+
+// ## Any change, after any save
+
+// Level tubes, which can be told apart by their lengths.
+fn rows(tubes: [(Int, Gas)]) -> List<Stroke> {
+  tubes.map(((length, gas)) => Stroke {
+    marks: [0, length].map(x => Mark { x: F32(x), y: F32(length) }),
+    length,
+    gas,
+  })
+}
+
+const ours = rows([(100, :neon), (120, :neon), (140, :neon), (160, :neon)])
+
+const theirs = [
+  rows([(200, :argon)]),
+  rows([(120, :neon), (140, :neon)]),
+  rows([(100, :argon), (120, :neon), (140, :neon)]),
+  ours + rows([(180, :helium)]),
+]
+
+fn save_elsewhere(tab: BrowserTab, strokes: [Stroke], is_heard: Bool = true) {
+  tab.store(:local, "pattern", json.encode(Pattern { strokes }), is_heard: is_heard)
+}
+
+fn saved_strokes(tab: BrowserTab) -> List<Stroke> {
+  json.decode<Pattern>(saved(tab) else never).strokes
+}
+
+fn begin_line(tab: BrowserTab) {
+  tab.click("Add a tube")
+  for key in ["enter", "down", "down", "down"] { tab.press_in(large_view(), key) }
+}
+
+type Change = add | end_line | remove | refill | undo | hang_again | replace_and_undo
+
+fn make(tab: BrowserTab, change: Change) {
+  match change {
+    :add => {
+      begin_line(tab)
+      tab.press("enter")
+    }
+    :end_line => tab.press("enter")
+    :remove => if tab.is_enabled("Remove") { tab.click("Remove") }
+    :refill => tab.type("Gas", "Krypton")
+    :undo => if tab.is_enabled("Undo") { tab.click("Undo") }
+    :hang_again => for shape in ["Martini", "Your own"] { tab.type("Shape", shape) }
+    :replace_and_undo => {
+      tab.type("Shape", "Martini")
+      for button in ["Remove", "Undo"] { tab.click(button) }
+      tab.type("Shape", "Your own")
+    }
+  }
+}
+
+test "every change starts from the sign that was last saved, even if this tab hasn't heard of it" {
+  set_time_limit(20m)
+  is_heard = each(true, false)
+  tab = open_window()
+  for change in Change.all {
+    for latest in theirs {
+      // This leaves three tubes with the last one chosen, and something to undo.
+      save_elsewhere(tab, ours)
+      for shape in ["Straight", "Your own"] { tab.type("Shape", shape) }
+      tab.type("Tube", "Tube 4")
+      tab.click("Remove")
+      if change == :end_line { begin_line(tab) }
+      save_elsewhere(tab, latest, is_heard: is_heard)
+      make(tab, change)
+
+      var expected = copy latest
+      (found, chosen) = (saved_strokes(tab), min(2, latest.size - 1))
+      match change {
+        :add => expected.push(found[found.size - 1])
+        :remove => if latest.size > 1 { _ = expected.remove(chosen) }
+        :refill => expected[chosen].gas = :krypton
+        else => {}
+      }
+
+      expect found == expected and gases(tab) == expected.map(stroke => stroke.gas.name).join(" ")
+    }
+  }
 }
