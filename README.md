@@ -7,9 +7,10 @@ A neon sign, magnified until you can see its atoms. Electrons speed up along the
     stet test     # runs the tests, which takes about fifteen minutes
 
 - **Bend a tube** by drawing one line on the wall, which starts a new sign, or choose a ready-made sign. A corner between two straight strokes, each at least three tube widths long, is rounded evenly, whichever way it's drawn. Where the strokes are too close for the glass to turn between them, it makes an even bulb. Fill each tube with neon, argon, helium or krypton. Martini comes with three gases, and any other new sign takes the chosen tube's. Finishing a bend or an add switches Power on, and sets the pace to Normal.
-- **Add a tube** by drawing another line. It goes last, takes the chosen tube's gas, and becomes the chosen one. While you draw, the whole sign is in sight with room around it, except that tubes you've drawn since the page opened are just where you drew them, if the window is still the same size. A short or canceled line changes nothing. A sign has up to eight tubes, which share 150 tube widths of glass, and a line is cut off where that runs out. With eight, or less glass than the shortest tube's four widths, adding is unavailable and the heading says why.
+- **Add a tube** by drawing another line. It goes last, takes the chosen tube's gas, and becomes the chosen one. While you draw, the whole sign is in sight with room around it, except that tubes you've drawn since the page opened are just where you drew them, if the window is still the same size and no other tab has saved a sign since. A short or canceled line changes nothing. A sign has up to eight tubes, which share 150 tube widths of glass, and a line is cut off where that runs out. With eight, or less glass than the shortest tube's four widths, adding is unavailable and the heading says why.
 - **Remove** takes out the chosen tube, unless it's the only one, and chooses the one before it, or else the first. The rest keep their order, places and lengths.
 - **"Your own"** is the last sign that you bent, added to or removed from. It's saved in the browser with its order and gases, and so is a refill of it. Refilling a ready-made sign leaves it alone. A tube that was saved before signs had several opens with neon.
+- **When another tab saves "Your own",** a tab that has it hung hangs the new one, and says why in a brief notice, which waits until the tab is in sight. The sign lights from zero, and any unfinished line is dropped. The chosen tube keeps its number if there is one, and otherwise is the last. Power, the dials and the pace stay as they were. If the other tab's Undo leaves no "Your own" at all, this one hangs the cocktail. A tab with a ready-made sign is left alone. One that was frozen, or is reached by Back, catches up when it's shown, and adding, removing or refilling always starts from the sign that was last saved.
 - **Undo** takes back the last bend, add or removal, and so on back to the page's opening. The hung sign, its chosen tube and "Your own" return to how they were before it, so any refill since then goes too. If another tab saves a sign, this one has nothing left to undo, so that it can't erase that work.
 - **Choose a tube** by its number, and the small view outlines it if there are several. The Lit switch, the Gas control, the key, the lens's tour and One electron are that tube's. At Bands or closer, choosing a tube takes the lens to it, and moving the lens chooses the tube nearest its middle, unless the chosen one is still under its middle. Tubes may cross without mixing, with the later one in front.
 - **The tubes are wired in series.** The transformer feeds the first cathode and the last anode, and a link joins each other anode to the next cathode. With the power on, a link's cathode gives off all that the link holds at each step, unless its tube is switched off. With the power off, the link keeps them. An electron that falls back on that cathode is in the link again. An ion that reaches either end takes an electron from the link, which gives off none until any shortfall is made up. Power and both dials serve every tube, and the voltage's figure is the sum of what each one that's switched on would take alone.
@@ -19,7 +20,7 @@ A neon sign, magnified until you can see its atoms. Electrons speed up along the
 - **The key** shows a likeness of each thing in the picture, and the chosen gas's two energies. A button folds it away in any window, and in a small one it starts folded. It's put away while a tube is being bent. At Bands or closer, an electrode that's in view is labeled "Cathode" or "Anode". One that's behind a panel isn't in view, but one that's behind another tube keeps its label.
 - **The balance** of charge covers the whole sign, with links counted among the wires. Any change of tubes or gas starts it all from zero, and switches every tube on.
 - **The pointer is a magnet,** which pushes the glow against one wall of every tube within its reach. A click flips it. Closer than Bands it acts just as it does at Bands, and farther out it reaches farther.
-- **Sign** shows all of the glass and every electrode, as large as they can be while staying 8 pixels clear of the panels and the window's edges. So does hanging a sign, adding, removing or undoing. If the window or a panel changes size, the sign is fitted again, unless the lens has been moved since. The panels are the heading, the small view with the balance, and the controls, and none ever covers another. The brief notice that a line is too short isn't one.
+- **Sign** shows all of the glass and every electrode, as large as they can be while staying 8 pixels clear of the panels and the window's edges. So does hanging a sign, adding, removing or undoing. If the window or a panel changes size, the sign is fitted again, unless the lens has been moved since. The panels are the heading, the small view with the balance, and the controls, and none ever covers another. A brief notice isn't one.
 - **Drag, scroll or pinch** to move the lens, or click in the small view of the whole sign. On a touch screen, one finger carries the magnet and two move the lens. Until it's moved, the lens tours the chosen tube.
 - **Follow one electron** in slow motion, and watch its energy build up and be spent. Moving the lens ends that, and brings back the pace that you last chose.
 - **With a keyboard,** tab to the picture. Arrows move the lens, + and − zoom, Enter holds up the magnet or flips it, and Escape puts it away. While bending, arrows move the torch, and Enter begins the line and ends it.
@@ -28,7 +29,7 @@ A neon sign, magnified until you can see its atoms. Electrons speed up along the
 
 The sign runs in steps, sixty to a second. Charge and energy are kept in whole numbers, in site/src/rules, and the claims at the top of app.stet let the page change them only in ways that the proofs account for.
 
-The proofs are about the tubes, the wires and the lens. **How the page works them is only tested:** that it passes on Power and the dials as you set them, that a control acts on the chosen tube, that nothing but Lit switches one tube, and that the sign only restarts when you hang one or change its tubes or gas.
+The proofs are about the tubes, the wires and the lens. **How the page works them is only tested:** that it passes on Power and the dials as you set them, that a control acts on the chosen tube, that nothing but Lit switches one tube, and that the sign only restarts when you hang one or change its tubes or gas, in this tab or another.
 
 These are **proved** about charge:
 
@@ -77,6 +78,7 @@ These are **only tested**:
 - That the magnet is the same at Bands and closer. In the straight sign it holds the glow about 70% of the way to the wall. That's partly chance, and in other straight tubes it has ranged from 60% to 72%.
 - That no scribble breaks the glass, that corners are even, that a line that was long enough for a tube still is, that a canceled touch leaves no glass, that a second finger doesn't disturb a line, and that only a bend, an add or a removal replaces your own sign.
 - That your own sign is saved exactly, that Undo brings back each earlier one, and that tubes stay where they were drawn while another is added.
+- That a tab follows what another saves, and that each change starts from the sign that was last saved. A browser has no lock on its storage, so of two saves within a few milliseconds, one may still be lost.
 - That the lens goes where it's dragged, pinched or aimed, that it and the list choose the right tube, that the keys do what the pointer does, and that the page doesn't panic.
 - That the whole sign is in sight and within about a twentieth of its largest size, that no panel covers another, and that the key and the labels can be read. Windows from 320 by 500, or 480 by 320, are tried.
 - That the pictures and the figures on the page show the world, with no trails left from an old tube. The tests read pixels from a software GPU, and the page hasn't been tried on a real one.

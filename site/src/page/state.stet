@@ -26,7 +26,7 @@ var may_slow_down = false
 
 // This is none while the sign is the person's own.
 pub var sign: Sign? = :cocktail
-live own_pattern = storage.slot("pattern", Pattern {}, on.outside_change: forget_own_work())
+live own_pattern = storage.slot("pattern", Pattern {}, on.outside_change: follow_other_tab())
 pub live own_sign = @own_pattern.value.layout()
 
 // The lens that the person's own sign was last drawn through, if that was since the page opened.
@@ -70,16 +70,15 @@ pub fn set_pace(chosen: Pace) { (@chosen_pace, @may_slow_down) = (chosen, false)
 
 pub fn choose(index: Size) { @world.choose(index) }
 
-// Another tab may have saved a newer sign than the one that hangs here, which a refill mustn't
-// erase.
 pub fn refill(chosen: Gas) {
-  is_saved = @sign is none and @own_sign == @world.layout
+  catch_up()
   @world.refill(chosen)
-  if is_saved { @own_pattern.set(Pattern.of(@world.layout)) }
+  if @sign is none { @own_pattern.set(Pattern.of(@world.layout)) }
 }
 
 // With none, it hangs the person's own sign.
 pub fn hang(chosen: Sign?) {
+  if chosen is none { catch_up() }
   hung = chosen.map(ready_made => ready_made.layout(@filling)) else @own_sign else return
   @sign = chosen
   @world.hang(hung)
@@ -122,20 +121,53 @@ fn make_own(made: Layout, chosen: Size, bench: Lens?) {
 }
 
 pub fn remove_tube() {
+  catch_up()
+  if @tube_count == 1 { return }
   var rest = copy @world.layout
   rest.remove(@chosen_tube)
   make_own(rest, max(@chosen_tube - 1, 0), @hung_bench)
 }
 
 pub fn take_back() {
+  catch_up()
   var version = present()
   if @history.undo(edit version) { change_to(version) }
 }
 
-// Another tab has saved a sign, which undoing anything here would erase.
-fn forget_own_work() {
+// ## Other tabs
+
+// A tab that's frozen, or kept for Back, doesn't hear what others save. This runs
+// `follow_other_tab` if it has missed anything, so each change to the sign begins with it.
+fn catch_up() { @own_pattern.read_again() }
+
+task catch_up_on_return {
+  loop {
+    await Window.wait_for(["visibilitychange", "pageshow"])
+    catch_up()
+  }
+}
+
+// Another tab has saved a sign. Undoing anything here would erase it, and so would changing the one
+// that it has replaced.
+fn follow_other_tab() {
   @history.clear()
   @own_bench = none
+  if @sign is not none { return }
+  if @own_sign is some(latest) {
+    @world.hang(latest, chosen: min(@chosen_tube, latest.parts.size - 1))
+    announce("“Your own” was changed in another tab.")
+  } else {
+    hang(:cocktail)
+    announce("“Your own” was taken back in another tab.")
+  }
+}
+
+// This tab is usually hidden while another is used, and a notice would be gone before it was seen.
+action announce(notice: Text) {
+  restart if running
+
+  while not Window.is_visible() { await Window.wait_for(["visibilitychange"]) }
+  toasts.show(notice)
 }
 
 // ## Bending a tube
@@ -166,9 +198,11 @@ fn start_line() {
 
 pub fn toggle_bending(wanted: Purpose) {
   if @purpose == wanted { return stop_bending() }
+  catch_up()
   match wanted {
     :new_sign => @world.start_sketch()
-    :addition => @world.start_addition(@hung_bench)
+    :addition if @obstacle is none => @world.start_addition(@hung_bench)
+    :addition => return
   }
 
   start_line()
@@ -177,6 +211,8 @@ pub fn toggle_bending(wanted: Purpose) {
 fn stop_bending() { @world.magnify(:sign) }
 
 fn finish_bending() {
+  catch_up()
+  if not @is_bending { return }
   if @world.sketched_sign() is some(made) {
     make_own(made, made.parts.size - 1, @world.lens)
     (@dials.is_on, @chosen_pace) = (true, :normal)

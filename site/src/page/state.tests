@@ -267,7 +267,9 @@ test "a refill doesn't erase a sign that another tab has saved since" {
   _ = draw_u(tab, -1, -1)
   tab.store(:local, "pattern", straight_pattern)
   tab.type("Gas", "Argon")
-  expect tab.value("Gas") == "argon" and tab.stored(:local, "pattern") == straight_pattern
+  refilled = `{"marks":[{"x":0,"y":0},{"x":100,"y":0}],"length":100,"gas":"argon"}`
+  expect tab.value("Gas") == "argon"
+  expect tab.stored(:local, "pattern") == `{"stet_version":2,"strokes":[` + refilled + "]}"
 }
 
 test "a tube is kept until the page is closed, even if the browser can't save it" {

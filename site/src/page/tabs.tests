@@ -10,7 +10,7 @@ import ./building {
 
 with test_tabs
 
-const notice = "Another tab changed “Your own”, so this one has too."
+const notice = "“Your own” was changed in another tab."
 
 // Most of these need no GPU, and are much quicker without one.
 fn open_window(browser: Str = "tab") -> BrowserTab {
@@ -132,6 +132,39 @@ test "a tab with a ready-made sign is left alone, and its Undo brings back the o
   expect a.value("Shape") == "martini"
   a.type("Shape", "Your own")
   expect [a, b, open_own()].all(tab => tube_count(tab) == 1 and volts(tab) == bent)
+}
+
+test "if another tab undoes the first bend, this one goes back to the cocktail too" {
+  set_time_limit(5m)
+  a = open_window()
+  bend(a, upright(400))
+  b = open_own()
+  a.click("Undo")
+  expect b.value("Shape") == "cocktail" and b.count(css("option", text: "Your own")) == 0
+  expect b.is_visible("“Your own” was taken back in another tab.") and volts(b) == volts(a)
+}
+
+test "no ninth tube is begun, though this tab hadn't heard of the eighth" {
+  set_time_limit(2m)
+  tab = open_window()
+  save_elsewhere(tab, ours)
+  tab.type("Shape", "Your own")
+  save_elsewhere(tab, ours + ours, is_heard: false)
+  tab.click("Add a tube")
+  expect tube_count(tab) == 8 and tab.is_disabled("Add a tube") and tab.is_visible(notice)
+}
+
+test "a save that fails isn't taken for another tab's" {
+  set_time_limit(5m)
+  tab = open_window()
+  if each(false, true) { save_elsewhere(tab, ours) }
+  tab.set_storage_full(true)
+  bend(tab, upright(400))
+  add(tab, upright(500))
+  tab.hide()
+  tab.show()
+  tab.type("Gas", "Argon")
+  expect gases(tab) == "neon argon" and tab.is_enabled("Undo") and not tab.is_visible(notice)
 }
 
 // ## Any change, after any save
