@@ -1,4 +1,6 @@
+import math { tau }
 import test_tabs { BrowserTab, TestColor, becomes_true, open_tab, wait }
+import ./page/building { add, bend, open_desk }
 import ./viewing {
   Area, colors_in, is_argon, is_atom, is_dark, is_electron, is_ion, is_krypton, is_lit_atom,
   is_neon, is_new_ion, is_trail, is_white, large_view, open_page, open_straight_tube, small_view,
@@ -129,6 +131,50 @@ test "the lens shows each kind of particle inside the tube, and only photons out
   // Before long, a photon from the first band crosses a line just outside the glass.
   line = Area { left: 266, top: 310, right: 426, bottom: 310, spacing: 2 }
   expect becomes_true(1.5s, () => colors_in(tab, large_view(), line).any(color => color.r > 130))
+}
+
+fn look_inside(tab: BrowserTab, x: F64, y: F64) {
+  wait(12s)
+  tab.point_at(small_view(), x, y)
+  tab.pointer_down()
+  tab.pointer_up()
+  watch(tab, 2s)
+}
+
+fn is_bright_particle(color: TestColor) -> Bool { is_electron(color) or is_lit_atom(color) }
+
+test "at the join of a ring, nothing shines on the anode, and the gas on each side of it does" {
+  set_time_limit(20m)
+  tab = open_desk()
+  circle = List.filled_by(73, step => {
+    angle = F64(step) / 72.0 * tau
+    ((500.0 + 130.0 * angle.sin()).to_int_clamped(), (280.0 - 130.0 * angle.cos()).to_int_clamped())
+  })
+
+  bend(tab, circle)
+  look_inside(tab, 119.0, 28.0)
+  metal =
+    colors_in(tab, large_view(), Area { left: 560, top: 240, right: 700, bottom: 350, spacing: 3 })
+
+  // The plus on the anode is an ion's color, and shows that this is the metal.
+  expect metal.any(is_ion) and not metal.any(is_bright_particle)
+  for (left, top) in [(360, 250), (780, 300)] {
+    gas = Area { left, top, right: left + 120, bottom: top + 120, spacing: 3 }
+    expect colors_in(tab, large_view(), gas).any(is_bright_particle)
+  }
+}
+
+test "an anode that lies over another tube hides that tube's particles" {
+  set_time_limit(20m)
+  tab = open_desk()
+  bend(tab, [(340, 300), (660, 300)])
+  add(tab, [(500, 100), (500, 291)])
+  look_inside(tab, 119.0, 160.0)
+  metal =
+    colors_in(tab, large_view(), Area { left: 440, top: 350, right: 560, bottom: 470, spacing: 3 })
+  expect metal.any(is_ion) and not metal.any(is_bright_particle)
+  gas = Area { left: 240, top: 330, right: 380, bottom: 450, spacing: 3 }
+  expect colors_in(tab, large_view(), gas).any(is_bright_particle)
 }
 
 test "electrons come to the cathode along a wire" {
