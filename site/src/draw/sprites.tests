@@ -66,3 +66,50 @@ test "a charge is marked in the glass that its electron left" {
   first = Sight(lit.tube, shot_around(vec2(0, 0))).glass_charges(lit)[0]
   expect (first.point - vec2(8.56, 1)).length() < 0.01 and first.level == 1
 }
+
+// ## Whatever is in front
+
+// How near a point is to the middle of a tube's glass, from some way along it to the anode's tip.
+fn distance_to_rest(shape: Tube, from: Int, point: Vec2) -> F32 {
+  var least = F32.max_value()
+  for along in from..=shape.length() + 14 {
+    least = min(least, (shape.point_at(vec2(F32(along), 0)) - point).length())
+  }
+
+  least
+}
+
+// These are cramped, so that they often cross and end on themselves.
+type Scribble = List<(i8, i8)> where 3 <= it.size <= 5
+
+fn tangle(scribble: Scribble) -> Part {
+  line = [vec2(-70, 0), vec2(0, 0)] + scribble.map(((x, y)) => vec2(F32(x), F32(y)) / 2)
+  samples.part(line)
+}
+
+test "a particle is faint behind its own tube, hidden behind a later one, and otherwise clear" (
+  first: Scribble,
+  second: Scribble?,
+) {
+  set_time_limit(5m)
+  (shape, later) = (tangle(first).shape, second.map(scribble => [tangle(scribble)].list()) else [])
+  shot = Shot {
+    ..shot_around(Vec2.zero()),
+    camera: Camera2d { top_left: vec2(-200, -200), size: vec2(400, 400) },
+  }
+
+  sight = Sight(shape, shot, later: later)
+  for along in 0..shape.length() by 3 {
+    for across in [-7, 0, 7] {
+      place = vec2(F32(along), F32(across))
+      (point, strength) = (shape.point_at(place), sight.sprite_at(shape, place)?.strength)
+
+      // The glass's outside is 9.6 from its middle, and no tube loops back within 44.
+      own = distance_to_rest(shape, along + 44, point)
+      other = later.map(part => distance_to_rest(part.shape, -14, point)).min() else 99
+      if other < 9 { expect strength is none }
+      if other > 10 and own < 9 { expect strength == behind_glass }
+      if other > 10 and distance_to_rest(shape, along + 36, point) > 10 { expect strength == 1 }
+    }
+  }
+}
