@@ -12,7 +12,7 @@ A neon sign, magnified until you can see its atoms. Electrons speed up along the
 - **"Your own"** is the last sign that you bent, added to or removed from. It's saved in the browser with its order and gases, and so is a refill of it. Refilling a ready-made sign leaves it alone. A tube that was saved before signs had several opens with neon.
 - **When another tab saves "Your own",** a tab that has it hung hangs the new one, and says why in a brief notice, which waits until the tab is in sight. The sign lights from zero, and any unfinished line is dropped. The chosen tube keeps its number if there is one, and otherwise is the last. Power, the dials and the pace stay as they were. If the other tab's Undo leaves no "Your own" at all, this one hangs the cocktail. A tab with a ready-made sign is left alone. One that was frozen, or is reached by Back, catches up when it's shown, and adding, removing or refilling always starts from the sign that was last saved.
 - **Undo** takes back the last bend, add or removal, and so on back to the page's opening. The hung sign, its chosen tube and "Your own" return to how they were before it, so any refill since then goes too. If another tab saves a sign, this one has nothing left to undo, so that it can't erase that work.
-- **Choose a tube** by its number, and the small view outlines it if there are several. The Lit switch, the Gas control, the key, the lens's tour and One electron are that tube's. At Bands or closer, choosing a tube takes the lens to it, and moving the lens chooses the tube nearest its middle, unless the chosen one is still under its middle. Tubes may cross without mixing, with the later one in front.
+- **Choose a tube** by its number, and the small view outlines it if there are several. The Lit switch, the Gas control, the key, the lens's tour and One electron are that tube's. At Bands or closer, choosing a tube takes the lens to it, and moving the lens chooses the tube nearest its middle, unless the chosen one is still under its middle. Tubes may cross without mixing, with the later one in front. It hides the particles behind it, and so do its electrodes. Where a tube or its anode lies over its own gas, they're dimmed.
 - **The tubes are wired in series.** The transformer feeds the first cathode and the last anode, and a link joins each other anode to the next cathode. With the power on, a link's cathode gives off all that the link holds at each step, unless its tube is switched off. With the power off, the link keeps them. An electron that falls back on that cathode is in the link again. An ion that reaches either end takes an electron from the link, which gives off none until any shortfall is made up. Power and both dials serve every tube, and the voltage's figure is the sum of what each one that's switched on would take alone.
 - **Lit** switches the chosen tube off, and the list marks it "off". It's then just as it would be with the power off: it has no field, no spark and nothing from its cathode, and its glow dies away. It stays hung, and can still be chosen and looked into. Switched on again, it alone gets a spark, once the power is on and the sign isn't paused. As with Power, switching off and on within one pause does nothing. Power and Lit leave each other as they are. Switching isn't a change to the sign, so it isn't saved, doesn't move the lens, and is nothing to undo.
 - **The current goes round a tube that's off,** so the others stay lit. What its cathode would have given off, from the transformer or from a link, takes a bypass to the wire at its anode. At the usual dials, each of the others keeps at least half of its glowing atoms, as an average over five minutes. A single minute may fall short. With every tube off no current flows, just as with the power off.
@@ -81,7 +81,7 @@ These are **only tested**:
 - That a tab follows what another saves, and that each change starts from the sign that was last saved. A browser has no lock on its storage, so of two saves within a few milliseconds, one may still be lost.
 - That the lens goes where it's dragged, pinched or aimed, that it and the list choose the right tube, that the keys do what the pointer does, and that the page doesn't panic.
 - That the whole sign is in sight and within about a twentieth of its largest size, that no panel covers another, and that the key and the labels can be read. Windows from 320 by 500, or 480 by 320, are tried.
-- That the pictures and the figures on the page show the world, with no trails left from an old tube. The tests read pixels from a software GPU, and the page hasn't been tried on a real one.
+- That the pictures and the figures on the page show the world, with no trails left from an old tube and nothing bright behind an electrode. The tests read pixels from a software GPU, and the page hasn't been tried on a real one.
 
 ## Limits
 

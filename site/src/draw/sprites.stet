@@ -15,11 +15,15 @@ pub data Sprite { point: Vec2, strength: F32, motion: Vec2 = Vec2.zero(), level:
 // A patch of glass has room to show this many charges.
 const most_marks = 6
 
-// A particle is this faint where another part of its own tube crosses in front of it. Another tube
-// hides it altogether, or its light would seem to be that gas's.
+// A particle is this faint where another part of its own tube, or its anode, is in front of it.
+// Another tube hides it altogether, or its light would seem to be that gas's.
 const behind_glass: F32 = 0.06
 
-// The middles of the slices that cross in front of a slice.
+// It takes more than ten slices for a tube to loop back over itself, and its spine has four points
+// in the cathode before the first slice's.
+const loop_back = 4 + 10
+
+// Points along the middle of the glass that crosses in front of a slice.
 data Cover { own: List<Vec2>, others: List<Vec2> }
 
 // This has the cover of each slice that's in view.
@@ -27,23 +31,22 @@ pub type Sight { slices: List<Cover?> }
 
 // `later` has the sign's tubes that come after this one.
 pub fn Sight.new(shape: Tube, shot: Shot, later: [Part] = []) -> Sight {
-  others = later.flat_map(part => part.shape.spine())
+  (spine, others) = (shape.spine(), later.flat_map(part => part.shape.spine()))
   center = shot.camera.top_left + shot.camera.size / 2
-  middles = List.filled_by(shape.slice_count(), slice => shape.middle_of(slice))
   var slices = List<Cover?>()
-  for slice, middle in middles {
+  for slice in 0..shape.slice_count() {
+    middle = shape.middle_of(slice)
     outside = (middle - center).abs() - shot.camera.size / 2
     is_in_view = shot.nearness > 0 and max(outside.x, outside.y) < 2 * tube.radius
-    slices.push(if is_in_view { cover_of(middles, slice, others) } else { none })
+    own = spine[min(slice + loop_back, spine.size)..]
+    slices.push(if is_in_view { cover_of(middle, own, others) } else { none })
   }
 
   Sight { slices }
 }
 
-// It takes more than ten slices for a tube to loop back over itself.
-fn cover_of(middles: [Vec2], slice: Size, others: [Vec2]) -> Cover {
-  later = middles[min(slice + 10, middles.size)..]
-  Cover { own: close_to(later, middles[slice]), others: close_to(others, middles[slice]) }
+fn cover_of(middle: Vec2, own: [Vec2], others: [Vec2]) -> Cover {
+  Cover { own: close_to(own, middle), others: close_to(others, middle) }
 }
 
 fn close_to(middles: [Vec2], point: Vec2) -> List<Vec2> {
