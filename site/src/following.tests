@@ -1,8 +1,13 @@
 // Where the ring around the followed electron comes to rest.
 import shading { Vec2, direction, vec2 }
-import test_tabs { BrowserTab, TestColor, open_blank_tab, wait }
+import test_tabs { BrowserTab, TestColor, css, open_blank_tab, wait }
+import ./motion/dials { Dials }
+import ./page/controls { hang_eight_tubes }
 import ./stage { Box, Stage }
+import ./stages { AnyWindow }
+import ./tube/samples
 import ./viewing { large_view, panel_boxes, watch }
+import ./world { World }
 
 fn open_window(width: Int, height: Int, has_touch: Bool) -> BrowserTab {
   tab = open_blank_tab()
@@ -95,4 +100,69 @@ test "on a desk, the ring is around the window's middle" with test_tabs {
   tab.tap("Key")
   follow_and_pause(tab)
   expect (find_ring(tab, stage_of(tab), 60) - vec2(500, 320)).length() < 3
+}
+
+// ## In any window
+
+// The sign is as small as can be, so that the lens is always near the edge of where it may go.
+fn following(steps: Int) -> World {
+  var world = World(samples.alone(samples.straight(64)))
+  for _ in 0..120 { world.step(Dials {}, :normal) }
+  world.magnify(:electron)
+  for _ in 0..steps { world.step(Dials {}, :normal) }
+  world
+}
+
+// The pixel where the electron comes to rest.
+fn held_at(edit world: World, stage: Stage) -> Vec2 {
+  world.resize(stage)
+  for _ in 0..120 { world.step(Dials {}, :paused) }
+  camera = world.lens.camera()
+  point = world.discharge().tube.point_at(world.followed()?.at else never)
+  (point - camera.top_left) / camera.size * stage.size
+}
+
+fn expect_in_sight(edit world: World, stage: Stage) {
+  (pixel, middle) = (held_at(edit world, stage), stage.size / 2)
+  expect room_at(stage, pixel) >= ring_radius(stage) - 0.1
+  if room_at(stage, middle) > ring_radius(stage) + 0.1 { expect (pixel - middle).length() < 0.1 }
+}
+
+test "wherever the panels are, the ring is clear of them, and in the middle if there's room" (
+  window: AnyWindow,
+  controls_top: u8,
+  steps: u8,
+) {
+  set_time_limit(5m)
+  var stage = window.stage(), world = following(Int(steps))
+  stage.panels[2].low.y = stage.size.y * (0.25 + F32(controls_top) / 512)
+  grid = List.filled_by(40 * 40, index => stage.size * vec2(F32(index % 40), F32(index / 40)) / 40)
+
+  // A gap has to be wide enough for the square around the ring.
+  if grid.any(pixel => room_at(stage, pixel) > 1.5 * ring_radius(stage)) {
+    expect_in_sight(edit world, stage)
+  }
+}
+
+test "the page's own panels leave room for the ring, from the smallest windows up" with test_tabs {
+  set_time_limit(20m)
+  tab = open_window(390, 780, each(false, true))
+  tab.set_frame_rate(4)
+
+  // With the key folded, this is the heading at its largest.
+  is_busy = each(false, true)
+  if is_busy { hang_eight_tubes(tab) }
+  tab.click("One electron")
+  if is_busy { tab.press_in(large_view(), "enter") }
+  wait(500ms)
+  expect tab.has_text(css("header"), "This electron has")
+
+  var world = following(30)
+  for width in [320, 351, 380, 420, 480, 500, 568, 640, 701, 881, 1101] {
+    for height in [270, 320, 361, 380, 420, 481, 500, 560] {
+      if height < 500 and width < 480 or height < 320 and width < 568 { continue }
+      tab.resize(width, height)
+      expect_in_sight(edit world, stage_of(tab))
+    }
+  }
 }

@@ -200,7 +200,7 @@ pub const windows = [
 
 // With these the heading also says why no more can be added. They only get electrons to follow on a
 // page that has a GPU.
-fn hang_eight_tubes(tab: BrowserTab) {
+pub fn hang_eight_tubes(tab: BrowserTab) {
   stroke = `{"marks":[{"x":0,"y":0},{"x":100,"y":0}],"length":100,"gas":"neon"}`
   strokes = List.filled(8, stroke).join(",")
   tab.store(:local, "pattern", `{"stet_version":2,"strokes":[` + strokes + "]}")
