@@ -22,7 +22,7 @@ A neon sign, magnified until you can see its atoms. Electrons speed up along the
 - **The pointer is a magnet,** which pushes the glow against one wall of every tube within its reach. A click flips it. Closer than Bands it acts just as it does at Bands, and farther out it reaches farther.
 - **Sign** shows all of the glass and every electrode, as large as they can be while staying 8 pixels clear of the panels and the window's edges. So does hanging a sign, adding, removing or undoing. If the window or a panel changes size, the sign is fitted again, unless the lens has been moved since. The panels are the heading, the small view with the balance, and the controls, and none ever covers another. A brief notice isn't one.
 - **Drag, scroll or pinch** to move the lens, or click in the small view of the whole sign. On a touch screen, one finger carries the magnet and two move the lens. Until it's moved, the lens tours the chosen tube.
-- **Follow one electron** in slow motion, and watch its energy build up and be spent. Moving the lens ends that, and brings back the pace that you last chose.
+- **Follow one electron** in slow motion, and watch its energy build up and be spent. The lens holds its ring in the window's middle, or if a panel is in the way, in the nearest place that's clear. With the key folded, every window that the page is laid out for has one. The lens may lag behind an electron that's moving. Moving the lens ends that, and brings back the pace that you last chose.
 - **With a keyboard,** tab to the picture. Arrows move the lens, + and − zoom, Enter holds up the magnet or flips it, and Escape puts it away. While bending, arrows move the torch, and Enter begins the line and ends it.
 
 ## The rules
@@ -62,7 +62,7 @@ These are **proved** about the glass and the lens:
 - A sign has from one to eight tubes, which together use no more glass than the allowance. Adding a tube puts it last. Adding, removing or refilling one leaves the others with the same glass, gas and order.
 - Whatever line is drawn, its tube is never given a bend so tight that the glass would fold. That the short pieces of the tube then meet smoothly is only tested.
 - The lens doesn't glide or tour while a tube is being bent.
-- A change to the window or a panel can only move the lens at two times: while the sign is fitted, as by Sign, and between "Add a tube" and the start of the line. That the sign is then all in sight, and that dragging, zooming or aiming ends the fit, is only tested.
+- A change to the window or a panel only refits the lens at two times: while the sign is fitted, as by Sign, and between "Add a tube" and the start of the line. That the sign is then all in sight, and that dragging, zooming or aiming ends the fit, is only tested. A lens that's following an electron also steers round the panels as it glides, which is only tested too.
 
 The proofs stop there. They take the gases' figures and the field as they find them, and say nothing of a step that panics. Indexes and number ranges that the compiler can't prove are **checked at run time**.
 
@@ -80,7 +80,7 @@ These are **only tested**:
 - That your own sign is saved exactly, that Undo brings back each earlier one, and that tubes stay where they were drawn while another is added.
 - That a tab follows what another saves, and that each change starts from the sign that was last saved. A browser has no lock on its storage, so of two saves within a few milliseconds, one may still be lost.
 - That the lens goes where it's dragged, pinched or aimed, that it and the list choose the right tube, that the keys do what the pointer does, and that the page doesn't panic.
-- That the whole sign is in sight and within about a twentieth of its largest size, that no panel covers another, and that the key and the labels can be read. Windows from 320 by 500, or 480 by 320, are tried.
+- That the whole sign is in sight and within about a twentieth of its largest size, that no panel covers another, and that the key and the labels can be read. That the followed electron's ring is clear of the panels. Windows from 320 by 500, or 480 by 320, are tried, and for the ring from 568 by 270 too.
 - That the pictures and the figures on the page show the world, with no trails left from an old tube and nothing bright behind an electrode. The tests read pixels from a software GPU, and the page hasn't been tried on a real one.
 
 ## Limits
@@ -94,6 +94,6 @@ The gases' energies are real, but sizes, speeds and numbers are chosen to be wat
 
 ## The code
 
-It's all in site/src. rules/ has the collision and the books, tube/ the glass and the sign's layout, motion/ the simulation, draw/ the shaders, and page/ the controls. stage.stet finds room among the panels for the sign and the labels. Start with rules/plasma.stet, and then read motion/discharge.stet, which is one tube, motion/circuit.stet, which wires them together and switches them, and world.stet. motion/audit.stet defines the words that the step's claims use.
+It's all in site/src. rules/ has the collision and the books, tube/ the glass and the sign's layout, motion/ the simulation, draw/ the shaders, and page/ the controls. stage.stet finds room among the panels for the sign, the labels and the followed electron. Start with rules/plasma.stet, and then read motion/discharge.stet, which is one tube, motion/circuit.stet, which wires them together and switches them, and world.stet. motion/audit.stet defines the words that the step's claims use.
 
 The page uses Stet's look, icons, toasts, extra/gestures and extra/undo. It leaves extra/zoomable, which scales a finished picture where this one is drawn afresh at each magnification; extra/data_table, since the balance is one sum with nothing to sort; tabs, since the buttons set a lens and have no panels; shortcuts, since the keys steer one picture and aren't commands to list or search; dialog and menus' popover, since either would lay the key over the sign or another panel; and tooltips and floating, since a label shows without being pointed at, and has to keep off the panels.

@@ -1,6 +1,7 @@
 // The part of the sign that's in the large view. Left alone, the lens glides along the chosen
 // tube.
 import shading { Camera2d, Vec2, vec2 }
+import ./draw/gauge
 import ./stage { Stage }
 import ./tube/layout { Layout }
 import ./tube/tube { Tube, radius }
@@ -97,7 +98,8 @@ pub fn Lens.step(edit self, sign: Layout, tube: Tube, seconds: F32) {
   // The sign can't be dragged out of reach.
   if @mode != :fitted {
     bounds = sign.bounds(margin: @goal_span * 0.4)
-    @goal_center = @goal_center.max(bounds.top_left).min(bounds.top_left + bounds.size)
+    low = bounds.top_left - @offset()
+    @goal_center = @goal_center.max(low).min(low + bounds.size)
   }
 
   // Both ease at the same rate, so that the point that's being zoomed on holds still.
@@ -157,7 +159,17 @@ pub fn Lens.stand_back_from(edit self, sign: Layout, bench: Lens?) {
 
 pub fn Lens.look_at(edit self, point: Vec2) { (@goal_center, @mode) = (point, :placed) }
 
-pub fn Lens.chase(edit self, point: Vec2) { @goal_center = point }
+pub fn Lens.chase(edit self, point: Vec2) { @goal_center = point - @offset() }
+
+// The point on the wall where the lens holds an electron that it's following.
+pub fn Lens.focus(self) -> Vec2 { @center + @offset() }
+
+// How far that is from the center, which may be under a panel.
+fn Lens.offset(self) -> Vec2 {
+  if @mode != :following { return Vec2.zero() }
+  scale = min(@stage.size.x, @stage.size.y) / @goal_span
+  (@stage.room_for_ring(gauge.outer_radius * scale) - @stage.size / 2) / scale
+}
 
 // Here and below, a `uv` runs from (0, 0) to (1, 1) across the picture. A drag takes the goal along
 // with it, so that a zoom that's under way keeps its aim.

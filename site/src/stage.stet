@@ -25,9 +25,9 @@ pub fn Stage.is_clear(self, box: Box) -> Bool {
 }
 
 // The clear box of a given size whose middle is nearest to a pixel. Each way, it's either in line
-// with the pixel, or up against a panel or an edge of the window.
-pub fn Stage.room_near(self, wanted: Vec2, size: Vec2) -> Box? {
-  reach = size / 2 + margin
+// with the pixel, or `gap` away from a panel or an edge of the window.
+pub fn Stage.room_near(self, wanted: Vec2, size: Vec2, gap: F32 = margin) -> Box? {
+  reach = size / 2 + gap
   stops = [wanted, reach, @size - reach]
     + @panels.flat_map(panel => [panel.low - reach, panel.high + reach])
   middles = stops.flat_map(column => stops.map(row => vec2(column.x, row.y)))
@@ -39,6 +39,17 @@ pub fn Stage.room_near(self, wanted: Vec2, size: Vec2) -> Box? {
   nearest = try clear.min_by(middle => (middle - wanted).length())
   Box { low: nearest - size / 2, high: nearest + size / 2 }
 }
+
+// Where to put a ring's middle so that the panels don't cover it. That's the window's middle if
+// there's room there, or if there's none anywhere.
+pub fn Stage.room_for_ring(self, radius: F32) -> Vec2 {
+  (middle, size) = (@size / 2, vec2(radius, radius) * 2)
+  if @panels.all(panel => panel.distance_to(middle) >= radius) { return middle }
+  box = @room_near(middle, size) else @room_near(middle, size, gap: 1) else return middle
+  box.low + radius
+}
+
+fn Box.distance_to(self, pixel: Vec2) -> F32 { (pixel.max(@low).min(@high) - pixel).length() }
 
 // ## Fitting the sign
 

@@ -102,7 +102,7 @@ fn World.awaits_addition(self) -> Bool {
 pub fn World.magnify(edit self, level: Magnification) {
   @sketch = none
   @lens.magnify(level, @layout, @discharge().tube)
-  if level == :electron { @circuit.follow_one_near(@chosen, @lens.center) }
+  if level == :electron { @circuit.follow_one_near(@chosen, @lens.focus()) }
 }
 
 pub fn World.choose(edit self, index: Size) {
@@ -111,7 +111,7 @@ pub fn World.choose(edit self, index: Size) {
   @chosen = index
   level = @lens.magnification()
   if level != :sign { @lens.visit(@discharge().tube) }
-  if level == :electron { @circuit.follow_one_near(index, @lens.center) }
+  if level == :electron { @circuit.follow_one_near(index, @lens.focus()) }
 }
 
 // Looks inside the part of the sign that's nearest to a point on the wall.
@@ -204,7 +204,7 @@ pub fn World.followed(self) -> Electron? {
 fn World.chase_electron(edit self) {
   match @discharge().followed() {
     some(electron) => @lens.chase(@discharge().tube.point_at(electron.at))
-    none => @circuit.follow_one_near(@chosen, @lens.center)
+    none => @circuit.follow_one_near(@chosen, @lens.focus())
   }
 }
 

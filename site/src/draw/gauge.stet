@@ -9,6 +9,8 @@ import ./look { Shot, electron_color, ion_color }
 
 const radius: F32 = 1.7
 const half_width: F32 = 0.11
+const half_width_with_border = half_width * 1.7
+pub const outer_radius = radius + half_width_with_border
 
 // Each of these is a fraction of the ring.
 data Gauge { filled: F32, glow_mark: F32, ion_mark: F32 }
@@ -34,7 +36,7 @@ fn Gauge.color_at(self, offset: Vec2, shot: Shot) -> Rgba {
   off_ring = (offset.length() - radius).abs()
   brightness = 0.12 + step(around, @filled) * 2.4
   light = @zone_color(around, shot) * (brightness * shot.coverage(off_ring - half_width))
-  light.with_alpha(shot.coverage(off_ring - half_width * 1.7))
+  light.with_alpha(shot.coverage(off_ring - half_width_with_border))
 }
 
 fn Gauge.zone_color(self, around: F32, shot: Shot) -> Rgb {
