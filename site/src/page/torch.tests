@@ -1,8 +1,11 @@
 // Where the flame is, and where the keys' line goes. An arrow moves it 50 pixels across, or 32
 // down.
-import test_tabs { BrowserTab, css, wait }
+import json
+import shading { Vec2, vec2 }
+import test_tabs { BrowserTab, css, open_tab }
+import ../tube/pattern { Pattern }
 import ../viewing { large_view, watch }
-import ./building { open_desk }
+import ./building { open_desk, saved }
 
 with test_tabs
 
@@ -41,4 +44,86 @@ test "Enter begins a line at the flame, after a line that was too short or a mov
   tab.point_at(large_view(), 600.0, 200.0)
   press_all(tab, "enter down down down down")
   expect shows_glass(tab, 600.0, 200.0, 328.0)
+}
+
+// ## However the flame got there
+
+const middle = vec2(500, 320)
+
+type Nudge = arrow | mouse | mouse_leaves | focus_leaves | short_by_keys | short_by_mouse
+
+// Returns where the flame is afterward. The mouse goes to `spot`.
+fn nudge(tab: BrowserTab, how: Nudge, flame: Vec2?, spot: Vec2) -> Vec2? {
+  if how is :mouse | :mouse_leaves | :short_by_mouse {
+    tab.point_at(large_view(), F64(spot.x), F64(spot.y))
+  }
+
+  match how {
+    :arrow => tab.press("left")
+    :mouse => {}
+    :mouse_leaves => tab.hover("Stop bending")
+    :focus_leaves => press_all(tab, "tab shift+tab")
+    :short_by_keys => press_all(tab, "enter down enter")
+    :short_by_mouse => tab.click(large_view())
+  }
+
+  match how {
+    :arrow => (flame else middle) + vec2(-50, 0)
+    :short_by_keys => (flame else middle) + vec2(0, 32)
+    :mouse | :short_by_mouse => spot
+    :mouse_leaves | :focus_leaves => none
+  }
+}
+
+fn start_bending(tab: BrowserTab) {
+  tab.click("Bend a tube")
+  tab.focus(large_view())
+}
+
+// Goes five arrows down and lights the tube. Returns its line, on the wall.
+fn finish_line(tab: BrowserTab) -> List<Vec2> {
+  press_all(tab, "down down down down down enter")
+  json.decode<Pattern>(saved(tab) else never).strokes[0].marks.map(mark => vec2(mark.x, mark.y))
+}
+
+// With no GPU the lens never glides, and the window shows 520 units of the wall each way. This
+// returns the tab, and the point on the wall that's in its middle.
+fn open_still_wall() -> (BrowserTab, Vec2) {
+  tab = open_tab("/")
+  tab.resize(1000, 640)
+  start_bending(tab)
+  tab.press("enter")
+  (tab, finish_line(tab)[0])
+}
+
+fn is_at(point: Vec2, center: Vec2, pixel: Vec2) -> Bool {
+  ((point - center) / 520 * vec2(1000, 640) + middle - pixel).length() < 0.1
+}
+
+test "the keys' line begins at the flame, or with none, in the window's middle" {
+  set_time_limit(20m)
+  (tab, center) = open_still_wall()
+  for first in Nudge.all {
+    for second in Nudge.all {
+      start_bending(tab)
+      flame = nudge(tab, second, nudge(tab, first, none, vec2(600, 200)), vec2(420, 150))
+      tab.press("enter")
+      line = finish_line(tab)
+      start = flame else middle
+      expect is_at(line[0], center, start) and is_at(line[5], center, start + vec2(0, 160))
+    }
+  }
+}
+
+test "during a line, arrows go on from the flame, which goes back to the line if it's left" {
+  set_time_limit(20m)
+  (tab, center) = open_still_wall()
+  for how in [Nudge.arrow, Nudge.mouse, Nudge.mouse_leaves, Nudge.focus_leaves] {
+    start_bending(tab)
+    press_all(tab, "up enter left")
+    end = middle - vec2(50, 32)
+    flame = nudge(tab, how, end, vec2(600, 200))
+    line = finish_line(tab)
+    expect is_at(line[line.size - 1], center, (flame else end) + vec2(0, 160))
+  }
 }
