@@ -23,7 +23,7 @@ A neon sign, magnified until you can see its atoms. Electrons speed up along the
 - **Sign** shows all of the glass and every electrode, as large as they can be while staying 8 pixels clear of the panels and the window's edges. So does hanging a sign, adding, removing or undoing. If the window or a panel changes size, the sign is fitted again, unless the lens has been moved since. The panels are the heading, the small view with the balance, and the controls, and none ever covers another. A brief notice isn't one.
 - **Drag, scroll or pinch** to move the lens, or click in the small view of the whole sign. On a touch screen, one finger carries the magnet and two move the lens. Until it's moved, the lens tours the chosen tube.
 - **Follow one electron** in slow motion, and watch its energy build up and be spent. The lens holds its ring in the window's middle, or if a panel is in the way, in the nearest place that's clear. With the key folded, every window that the page is laid out for has one. The lens may lag behind an electron that's moving. Moving the lens ends that, and brings back the pace that you last chose.
-- **With a keyboard,** tab to the picture. Arrows move the lens, + and − zoom, Enter holds up the magnet or flips it, and Escape puts it away. While bending, arrows move the torch, and Enter begins the line and ends it.
+- **With a keyboard,** tab to the picture. Arrows move the lens, + and − zoom, Enter holds up the magnet or flips it, and Escape puts it away. While bending, Enter begins the line where the flame is shown, and ends it. Arrows move the flame on from where it is, however it got there. With no flame shown, both start from the window's middle. If the pointer or the focus leaves the picture during a line, the flame waits at the line's end.
 
 ## The rules
 
@@ -79,7 +79,7 @@ These are **only tested**:
 - That no scribble breaks the glass, that corners are even, that a line that was long enough for a tube still is, that a canceled touch leaves no glass, that a second finger doesn't disturb a line, and that only a bend, an add or a removal replaces your own sign.
 - That your own sign is saved exactly, that Undo brings back each earlier one, and that tubes stay where they were drawn while another is added.
 - That a tab follows what another saves, and that each change starts from the sign that was last saved. A browser has no lock on its storage, so of two saves within a few milliseconds, one may still be lost.
-- That the lens goes where it's dragged, pinched or aimed, that it and the list choose the right tube, that the keys do what the pointer does, and that the page doesn't panic.
+- That the lens goes where it's dragged, pinched or aimed, that it and the list choose the right tube, that the keys do what the pointer does, that a line begins at the flame, and that the page doesn't panic.
 - That the whole sign is in sight and within about a twentieth of its largest size, that no panel covers another, and that the key and the labels can be read. That the followed electron's ring is clear of the panels. Windows from 320 by 500, or 480 by 320, are tried, and for the ring from 568 by 270 too.
 - That the pictures and the figures on the page show the world, with no trails left from an old tube and nothing bright behind an electrode. The tests read pixels from a software GPU, and the page hasn't been tried on a real one.
 

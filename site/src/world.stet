@@ -167,6 +167,12 @@ pub fn World.extend_sketch(edit self) {
   if edit @sketch is some(sketch) { sketch.extend(point) }
 }
 
+// During a line, the flame waits at its end, so that the keys can go on from there.
+pub fn World.put_pointer_away(edit self) {
+  camera = @lens.camera()
+  @pointer = (@sketch?.line.last()).map(end => (end - camera.top_left) / camera.size)
+}
+
 // The point on the wall that's under the pointer.
 pub fn World.pointed_at(self) -> Vec2? { lens.point_in(@lens.camera(), try @pointer) }
 

@@ -181,9 +181,6 @@ pub live glass_left = @world.sketch?.percent_left()
 type Hand = nobody | pointer(id: Int) | keys
 var drawn_by = Hand.nobody
 
-// Where the keys have moved the torch to.
-var torch = middle
-
 fn is_drawing(event: PointerEvent) -> Bool { @is_bending and @drawn_by == :pointer(event.id) }
 
 // While one pointer draws, any other is ignored, since it may be a palm.
@@ -192,7 +189,7 @@ fn is_bystander(event: PointerEvent) -> Bool {
 }
 
 fn start_line() {
-  (@drawn_by, @torch) = (:nobody, middle)
+  @drawn_by = :nobody
   @world.wipe_sketch()
 }
 
@@ -256,7 +253,7 @@ pub fn cancel(event: PointerEvent) {
   if is_drawing(event) { start_line() }
 }
 
-pub fn leave() { @world.pointer = none }
+pub fn leave() { @world.put_pointer_away() }
 
 pub fn turn_wheel(event: PointerEvent) {
   if @is_bending { return }
@@ -301,9 +298,9 @@ fn move_by_key(motion: gestures.Motion) {
   @world.move_lens(uv_moved, F32(motion.scale), middle)
 }
 
+// The flame is drawn at the pointer, so the keys move that.
 fn move_torch(uv_moved: Vec2) {
-  @torch = (@torch + uv_moved).map(saturate)
-  @world.pointer = @torch
+  @world.pointer = ((@world.pointer else middle) + uv_moved).map(saturate)
   if @drawn_by == :keys { @world.extend_sketch() }
 }
 

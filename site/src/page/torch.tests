@@ -64,7 +64,10 @@ fn nudge(tab: BrowserTab, how: Nudge, flame: Vec2?, spot: Vec2) -> Vec2? {
     :mouse_leaves => tab.hover("Stop bending")
     :focus_leaves => press_all(tab, "tab shift+tab")
     :short_by_keys => press_all(tab, "enter down enter")
-    :short_by_mouse => tab.click(large_view())
+    :short_by_mouse => {
+      tab.pointer_down()
+      tab.pointer_up()
+    }
   }
 
   match how {
