@@ -635,6 +635,31 @@ test "a sign that's added to is all in sight with room around it, and again in a
   if second.stage().size != first.stage().size { expect_room_to_add(world, second.stage()) }
 }
 
+test "however the panels change before a line, the sign has room, unless it's where it was drawn" (
+  sign: Sign,
+  first: AnyWindow,
+  second: AnyWindow,
+) {
+  set_time_limit(5m)
+  changed = AnyWindow { ..second, size: first.size }.stage()
+  var world = World(sign.layout(:neon))
+  world.resize(first.stage())
+  world.start_addition(none)
+  bench = copy world.lens
+  world.resize(changed)
+  expect_room_to_add(world, changed)
+
+  // Nor does the wall move once the line has begun.
+  draw(edit world, [vec2(0.5, 0.5)])
+  begun = world.lens.camera()
+  world.resize(first.stage())
+  expect world.lens.camera() == begun
+
+  world.start_addition(bench)
+  world.resize(changed)
+  expect world.lens.camera() == bench.camera()
+}
+
 fn draw(edit world: World, line: [Vec2]) {
   for uv in line {
     world.pointer = uv

@@ -1,8 +1,11 @@
 // The sign stays in sight while a tube is added to it.
-import test_tabs { css, wait }
+import test_tabs { css, open_tab, wait }
 import ../fitting { clear_sign }
-import ../viewing { Area, colors_in, is_argon, is_neon, large_view, watch }
+import ../viewing {
+  Area, colors_in, is_argon, is_neon, large_view, open_touch_screen, panel_boxes, watch, holds,
+}
 import ./building { open_desk, tab_to }
+import ./controls { windows }
 
 with test_tabs
 
@@ -29,4 +32,25 @@ test "in a small window, the keys' advice doesn't cover the sign, before a line 
   _ = clear_sign(tab)
   expect colors_in(tab, large_view(), left_of_line) == before
   expect tab.has_text(css("header"), "Arrows move the torch")
+}
+
+// The wall can't move during a line, or from under tubes that were drawn on it. So the room that's
+// made for the sign has to last, whichever hand takes over.
+test "once room has been made for a line, no panel grows, for the keys or for the pointer" {
+  set_time_limit(20m)
+  tab = if each(false, true) { open_touch_screen() } else { open_tab("/") }
+  tab.type("Shape", "Straight")
+  for (width, height) in windows {
+    tab.resize(width, height)
+    tab.click("Add a tube")
+    expect tab.has_text(css("header"), "let go to light it")
+    at_first = panel_boxes(tab)
+    for key in ["enter", "left", "left", "left", "left", "left", "left", "up"] {
+      tab.press_in(large_view(), key)
+      expect tab.has_text(css("header"), "Arrows") and tab.has_text(css("header"), "Glass left")
+      for index, panel in panel_boxes(tab) { expect holds(at_first[index], panel) }
+    }
+
+    tab.click("Stop bending")
+  }
 }
