@@ -7,7 +7,7 @@ A neon sign, magnified until you can see its atoms. Electrons speed up along the
     stet test     # runs the tests, which takes about fifteen minutes
 
 - **Bend a tube** by drawing one line on the wall, which starts a new sign, or choose a ready-made sign. A corner between two straight strokes, each at least three tube widths long, is rounded evenly, whichever way it's drawn. Where the strokes are too close for the glass to turn between them, it makes an even bulb. Fill each tube with neon, argon, helium or krypton. Martini comes with three gases, and any other new sign takes the chosen tube's. Finishing a bend or an add switches Power on, and sets the pace to Normal.
-- **Add a tube** by drawing another line. It goes last, takes the chosen tube's gas, and becomes the chosen one. While you draw, the whole sign is in sight with room around it, except that tubes you've drawn since the page opened are just where you drew them, if the window is still the same size and no other tab has saved a sign since. A short or canceled line changes nothing. A sign has up to eight tubes, which share 150 tube widths of glass, and a line is cut off where that runs out. With eight, or less glass than the shortest tube's four widths, adding is unavailable and the heading says why.
+- **Add a tube** by drawing another line. It goes last, takes the chosen tube's gas, and becomes the chosen one. Before the line and during it, by pointer or by keyboard, the whole sign is clear of the panels with room around it, except that tubes you've drawn since the page opened are just where you drew them, if the window is still the same size and no other tab has saved a sign since. The wall never moves during a line. A short or canceled line changes nothing. A sign has up to eight tubes, which share 150 tube widths of glass, and a line is cut off where that runs out. With eight, or less glass than the shortest tube's four widths, adding is unavailable and the heading says why.
 - **Remove** takes out the chosen tube, unless it's the only one, and chooses the one before it, or else the first. The rest keep their order, places and lengths.
 - **"Your own"** is the last sign that you bent, added to or removed from. It's saved in the browser with its order and gases, and so is a refill of it. Refilling a ready-made sign leaves it alone. A tube that was saved before signs had several opens with neon.
 - **When another tab saves "Your own",** a tab that has it hung hangs the new one, and says why in a brief notice, which waits until the tab is in sight. The sign lights from zero, and any unfinished line is dropped. The chosen tube keeps its number if there is one, and otherwise is the last. Power, the dials and the pace stay as they were. If the other tab's Undo leaves no "Your own" at all, this one hangs the cocktail. A tab with a ready-made sign is left alone. One that was frozen, or is reached by Back, catches up when it's shown, and adding, removing or refilling always starts from the sign that was last saved.
@@ -23,7 +23,7 @@ A neon sign, magnified until you can see its atoms. Electrons speed up along the
 - **Sign** shows all of the glass and every electrode, as large as they can be while staying 8 pixels clear of the panels and the window's edges. So does hanging a sign, adding, removing or undoing. If the window or a panel changes size, the sign is fitted again, unless the lens has been moved since. The panels are the heading, the small view with the balance, and the controls, and none ever covers another. A brief notice isn't one.
 - **Drag, scroll or pinch** to move the lens, or click in the small view of the whole sign. On a touch screen, one finger carries the magnet and two move the lens. Until it's moved, the lens tours the chosen tube.
 - **Follow one electron** in slow motion, and watch its energy build up and be spent. The lens holds its ring in the window's middle, or if a panel is in the way, in the nearest place that's clear. With the key folded, every window that the page is laid out for has one. The lens may lag behind an electron that's moving. Moving the lens ends that, and brings back the pace that you last chose.
-- **With a keyboard,** tab to the picture. Arrows move the lens, + and − zoom, Enter holds up the magnet or flips it, and Escape puts it away. While bending, Enter begins the line where the flame is shown, and ends it. Arrows move the flame on from where it is, however it got there. With no flame shown, both start from the window's middle. If the pointer or the focus leaves the picture during a line, the flame waits at the line's end.
+- **With a keyboard,** tab to the picture. Arrows move the lens, + and − zoom, Enter holds up the magnet or flips it, and Escape puts it away. While bending, Enter begins the line where the flame is shown, and ends it. Arrows move the flame on from where it is, however it got there. With no flame shown, both start from the window's middle. If the pointer or the focus leaves the picture during a line, the flame waits at the line's end. The advice about these keys takes the place of the pointer's, so the heading keeps its size.
 
 ## The rules
 
@@ -77,7 +77,7 @@ These are **only tested**:
 - That bands form, that the voltage, the pressure and the magnet move them, and that particles stay in the tube and don't multiply without limit.
 - That the magnet is the same at Bands and closer. In the straight sign it holds the glow about 70% of the way to the wall. That's partly chance, and in other straight tubes it has ranged from 60% to 72%.
 - That no scribble breaks the glass, that corners are even, that a line that was long enough for a tube still is, that a canceled touch leaves no glass, that a second finger doesn't disturb a line, and that only a bend, an add or a removal replaces your own sign.
-- That your own sign is saved exactly, that Undo brings back each earlier one, and that tubes stay where they were drawn while another is added.
+- That your own sign is saved exactly, that Undo brings back each earlier one, and that tubes stay where they were drawn while another is added. That otherwise the sign is then clear of the panels, and that no panel grows during a line.
 - That a tab follows what another saves, and that each change starts from the sign that was last saved. A browser has no lock on its storage, so of two saves within a few milliseconds, one may still be lost.
 - That the lens goes where it's dragged, pinched or aimed, that it and the list choose the right tube, that the keys do what the pointer does, that a line begins at the flame, and that the page doesn't panic.
 - That the whole sign is in sight and within about a twentieth of its largest size, that no panel covers another, and that the key and the labels can be read. That the followed electron's ring is clear of the panels. Windows from 320 by 500, or 480 by 320, are tried, and for the ring from 568 by 270 too.

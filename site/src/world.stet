@@ -24,7 +24,8 @@ pub table Pace | label: Str | rate: F32 {
 }
 
 // `chosen` is the index of the tube that's being looked at, and `pointer` runs from (0, 0) to
-// (1, 1) across the large view.
+// (1, 1) across the large view. While a tube is being added, `bench` is the lens that the sign was
+// last drawn through, if it has been.
 pub type World {
   pub readonly layout: Layout,
   pub readonly chosen: Size = 0,
@@ -34,6 +35,7 @@ pub type World {
   pub pointer: Vec2? = none,
   pole: Pole = :north,
   pub readonly sketch: Sketch? = none,
+  bench: Lens? = none,
 }
   // Each tube's strikes are at the price of the gas that it was filled with.
   claim @circuit.has_gases_of(@layout)
@@ -88,9 +90,9 @@ pub fn World.resize(edit self, stage: Stage) {
   // Unless it's keeping the whole sign in sight, the lens stays where it is.
   claim old @lens.is_fitted() or old @awaits_addition() or @lens.stays_as(old @lens)
 
-  is_new_window = stage.size != @lens.stage.size
+  if stage == @lens.stage { return }
   @lens.resize(stage, @layout)
-  if is_new_window and @awaits_addition() { @lens.stand_back_from(@layout, none) }
+  if @awaits_addition() { @lens.stand_back_from(@layout, @bench) }
 }
 
 // Whether a tube is to be added, and its line hasn't been begun.
@@ -140,16 +142,19 @@ pub fn World.start_sketch(edit self) {
   @lens.stand_back()
 }
 
-// `bench` is the lens that the sign was last drawn through, if it has been.
 pub fn World.start_addition(edit self, bench: Lens?) {
   require @layout.obstacle() is none
 
   @sketch = Sketch(purpose: :addition, allowance: @layout.glass_left())
+  @bench = bench
   @lens.stand_back_from(@layout, bench)
 }
 
 pub fn World.wipe_sketch(edit self) {
   if edit @sketch is some(sketch) { sketch.wipe() }
+
+  // The window may have changed during the line.
+  if @awaits_addition() { @lens.stand_back_from(@layout, @bench) }
 }
 
 // The sign that the sketch would make if it ended here, or none if its line is too short.

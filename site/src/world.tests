@@ -654,6 +654,8 @@ test "however the panels change before a line, the sign has room, unless it's wh
   begun = world.lens.camera()
   world.resize(first.stage())
   expect world.lens.camera() == begun
+  world.wipe_sketch()
+  expect_room_to_add(world, first.stage())
 
   world.start_addition(bench)
   world.resize(changed)

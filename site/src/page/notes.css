@@ -37,6 +37,8 @@ h1 {
 p { max-width: 21em; margin: 0.5em 0 0; font-size: 0.86em; color: var(--muted-foreground); }
 #obstacle { color: #ffd9a8; }
 .task { max-width: 19em; font-size: 1em; font-variant-numeric: tabular-nums; color: #ffd9a8; }
+.bending { display: grid; }
+.bending p { grid-area: 1 / 1; font-variant-numeric: tabular-nums; color: #ffd9a8; }
 
 dl { display: grid; grid-template-columns: 1fr auto; gap: 0; margin: 0.5em 0.8em; font-size: 0.93em; }
 dt { color: var(--muted-foreground); font-weight: 400; }

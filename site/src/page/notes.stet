@@ -10,7 +10,7 @@ pub view Heading() {
     if not state.is_bending { <key.Key/> }
     <Advice/>
     if state.obstacle is some(why) { <p id="obstacle" role="status">{reason(why)}</p> }
-    <KeyAdvice/>
+    if not state.is_bending { <KeyAdvice/> }
   </header>
 }
 
@@ -24,10 +24,7 @@ view Advice() {
   live deeds = state.world.discharge().deeds
 
   if state.glass_left is some(percent) {
-    <p class="task">
-      if state.purpose == :addition { "Draw another line" } else { "Draw one long line" }
-      " on the wall, and let go to light it. Glass left: {percent}%"
-    </p>
+    <BendingAdvice percent={percent}/>
   } else if @followed is some(electron) {
     <p class="task">
       "This electron has " <b>{electronvolts(electron.energy)}</b> "."
@@ -44,14 +41,25 @@ view Advice() {
   }
 }
 
+// The style sheet shows one of these, and keeps room for both. The wall can't move during a line,
+// so a heading that grew when the keys took over would cover the sign.
+view BendingAdvice(percent: Int) {
+  <div class="bending">
+    <p class="task">
+      if state.purpose == :addition { "Draw another line" } else { "Draw one long line" }
+      " on the wall, and let go to light it. Glass left: {percent}%"
+    </p>
+    <p id="keys">
+      "Arrows move the torch. Enter begins the line, and Enter again lights it. "
+      "Glass left: {percent}%"
+    </p>
+  </div>
+}
+
 // The style sheet shows this only while the keys are in use in the large view.
 view KeyAdvice() {
   <p id="keys">
-    if state.is_bending {
-      "Arrows move the torch. Enter begins the line, and Enter again lights it."
-    } else {
-      "Arrows move, and + and − zoom. Enter holds up the magnet or flips it, and Escape puts it away."
-    }
+    "Arrows move, and + and − zoom. Enter holds up the magnet or flips it, and Escape puts it away."
   </p>
 }
 
