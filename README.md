@@ -29,7 +29,7 @@ A neon sign, magnified until you can see its atoms. Electrons speed up along the
 
 The sign runs in steps, sixty to a second. Charge and energy are kept in whole numbers, in site/src/rules, and the claims at the top of app.stet let the page change them only in ways that the proofs account for.
 
-The proofs are about the tubes, the wires and the lens. **How the page works them is only tested:** that it passes on Power and the dials as you set them, that a control acts on the chosen tube, that nothing but Lit switches one tube, and that the sign only restarts when you hang one or change its tubes or gas, in this tab or another.
+The proofs are mostly about the tubes, the wires and the lens. **How the page works them is only tested:** that it passes on Power and the dials as you set them, that a control acts on the chosen tube, that nothing but Lit switches one tube, and that the sign only restarts when you hang one or change its tubes or gas, in this tab or another.
 
 These are **proved** about charge:
 
@@ -63,6 +63,10 @@ These are **proved** about the glass and the lens:
 - Whatever line is drawn, its tube is never given a bend so tight that the glass would fold. That the short pieces of the tube then meet smoothly is only tested.
 - The lens doesn't glide or tour while a tube is being bent.
 - A change to the window or a panel only refits the lens at two times: while the sign is fitted, as by Sign, and between "Add a tube" and the start of the line. That the sign is then all in sight, and that dragging, zooming or aiming ends the fit, is only tested. A lens that's following an electron also steers round the panels as it glides, which is only tested too.
+
+This is **proved** about saving:
+
+- Nothing is saved without first looking for what another tab has saved. That the page then takes up what it finds is only tested.
 
 The proofs stop there. They take the gases' figures and the field as they find them, and say nothing of a step that panics. Indexes and number ranges that the compiler can't prove are **checked at run time**.
 

@@ -33,6 +33,10 @@ claim never uses Plasma.release except [Discharge.step]
 // No tube runs outside its circuit, where a link's cathode could be given a supply of its own.
 claim never uses Discharge.step except [Circuit.step]
 
+// Nothing is saved without first looking for what another tab has saved.
+claim before state.save(_) { state.catch_up called }
+claim never uses Storage.set except [state.save]
+
 var large_view: HTMLCanvasElement? = none
 var small_view: HTMLCanvasElement? = none
 var has_gpu: Bool? = none

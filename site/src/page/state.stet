@@ -73,7 +73,7 @@ pub fn choose(index: Size) { @world.choose(index) }
 pub fn refill(chosen: Gas) {
   catch_up()
   @world.refill(chosen)
-  if @sign is none { @own_pattern.set(Pattern.of(@world.layout)) }
+  if @sign is none { save(Pattern.of(@world.layout)) }
 }
 
 // With none, it hangs the person's own sign.
@@ -109,7 +109,7 @@ fn present() -> Version {
 }
 
 fn change_to(version: Version) {
-  @own_pattern.set(version.own)
+  save(version.own)
   (@sign, @own_bench) = (version.sign, version.own_bench)
   @world.hang(version.hung, chosen: version.chosen)
 }
@@ -139,6 +139,8 @@ pub fn take_back() {
 // A tab that's frozen, or kept for Back, doesn't hear what others save. This runs
 // `follow_other_tab` if it has missed anything, so each change to the sign begins with it.
 fn catch_up() { @own_pattern.read_again() }
+
+fn save(own: Pattern) { @own_pattern.set(own) }
 
 task catch_up_on_return {
   loop {
