@@ -85,7 +85,7 @@ These are **only tested**:
 - That a tab follows what another saves, and that each change starts from the sign that was last saved. A browser has no lock on its storage, so of two saves within a few milliseconds, one may still be lost.
 - That the lens goes where it's dragged, pinched or aimed, that it and the list choose the right tube, that the keys do what the pointer does, that a line begins at the flame, and that the page doesn't panic.
 - That the whole sign is in sight and within about a twentieth of its largest size, that no panel covers another, and that the key and the labels can be read. That the followed electron's ring is clear of the panels. Windows from 320 by 500, or 480 by 320, are tried, and for the ring from 568 by 270 too.
-- That the pictures and the figures on the page show the world, with no trails left from an old tube and nothing bright behind an electrode. The tests read pixels from a software GPU, and the page hasn't been tried on a real one.
+- That the pictures and the figures on the page show the world, with no trails left from an old tube, and with what's behind an electrode hidden or dimmed. The tests read pixels from a software GPU, and the page hasn't been tried on a real one.
 
 ## Limits
 
