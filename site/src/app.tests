@@ -1,10 +1,11 @@
 import math { tau }
 import test_tabs { BrowserTab, TestColor, becomes_true, open_tab, wait }
-import ./page/building { add, bend, open_desk }
-import ./viewing {
+import ./helpers/pictures {
   Area, colors_in, is_argon, is_atom, is_dark, is_electron, is_ion, is_krypton, is_lit_atom,
-  is_neon, is_new_ion, is_trail, is_white, large_view, open_page, open_straight_tube, small_view,
-  watch,
+  is_neon, is_new_ion, is_trail, is_white, watch,
+}
+import ./helpers/visiting {
+  add, bend, large_view, open_desk, open_page, open_straight_tube, small_view,
 }
 
 with test_tabs

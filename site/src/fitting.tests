@@ -1,35 +1,9 @@
 // Where the whole sign comes to rest on the page, going by its lit pixels.
-import test_tabs { BoundingBox, BrowserTab, TestColor, css, wait }
-import ./viewing { is_argon, is_neon, large_view, open_page, panel_boxes, watch }
+import test_tabs { BrowserTab, css, wait }
+import ./helpers/pictures { clear_sign, drawn_color, is_neon, watch }
+import ./helpers/visiting { large_view, open_page }
 
 with test_tabs
-
-// A test reads only blanks after about 20,000 pixels in a row, which mustn't pass for a bare wall.
-fn color_at(tab: BrowserTab, x: F64, y: F64) -> TestColor {
-  color = tab.color_at(large_view(), x, y)
-  expect color.a == 255
-  color
-}
-
-// The box around the lit glass, which has to be clear of every panel and of the window's edges.
-pub fn clear_sign(tab: BrowserTab) -> BoundingBox {
-  (window, panels) = (tab.bounding_box(large_view()), panel_boxes(tab))
-  var xs = List<F64>(), ys = List<F64>()
-  for row in 0..window.height.to_int_clamped() by 8 {
-    for column in 0..window.width.to_int_clamped() by 8 {
-      (x, y) = (F64(column), F64(row))
-      color = color_at(tab, x, y)
-      if not is_neon(color) and not is_argon(color) { continue }
-      expect not panels.any(panel => panel.overlaps(BoundingBox { x, y, width: 1.0, height: 1.0 }))
-      expect 0.0 < x < window.width - 8.0 and 0.0 < y < window.height - 8.0
-      xs.push(x)
-      ys.push(y)
-    }
-  }
-
-  (x, y) = (xs.min() else panic("the tube is dark"), ys.min() else never)
-  BoundingBox { x, y, width: (xs.max() else never) - x, height: (ys.max() else never) - y }
-}
 
 fn open_window(width: Int, height: Int) -> BrowserTab {
   tab = open_page()
@@ -55,7 +29,7 @@ fn around_middle(tab: BrowserTab) -> List<Bool> {
   window = tab.bounding_box(large_view())
   List.filled_by(31 * 31, index => {
     (x, y) = (F64(index % 31 - 15) * 12.0 + 0.5, F64(index / 31 - 15) * 12.0 + 0.5)
-    is_neon(color_at(tab, window.width / 2.0 + x, window.height / 2.0 + y))
+    is_neon(drawn_color(tab, window.width / 2.0 + x, window.height / 2.0 + y))
   })
 }
 
@@ -109,7 +83,7 @@ test "a tube that's bent is hung in sight, with its left electrode clear of the 
   var metal = List<F64>()
   for y in 0..240 by 4 {
     for x in 200..400 by 4 {
-      pair = [x, x + 8].map(column => color_at(tab, F64(column), F64(y)))
+      pair = [x, x + 8].map(column => drawn_color(tab, F64(column), F64(y)))
       if pair.all(color => color.g > 55 and color.b > color.r) { metal.push(F64(x)) }
     }
   }

@@ -1,12 +1,13 @@
 // Where the ring around the followed electron comes to rest.
 import shading { Vec2, direction, vec2 }
 import test_tabs { BrowserTab, TestColor, css, open_blank_tab, wait }
+import ./helpers/pictures { watch }
+import ./helpers/reading { panel_boxes }
+import ./helpers/visiting { hang_eight_tubes, large_view }
 import ./motion/dials { Dials }
-import ./page/controls { hang_eight_tubes }
 import ./stage { Box, Stage }
 import ./stages { AnyWindow }
 import ./tube/samples
-import ./viewing { large_view, panel_boxes, watch }
 import ./world { World }
 
 fn open_window(width: Int, height: Int, has_touch: Bool) -> BrowserTab {

@@ -1,51 +1,14 @@
 // Making a sign of several tubes on the page. The window is 1000 by 640.
-import test_tabs { BrowserTab, TestColor, css, open_blank_tab, open_tab, wait }
-import ../fitting { clear_sign }
-import ../viewing {
-  Area, colors_in, is_argon, is_neon, is_white, large_view, open_touch_screen, panel_boxes,
-  small_view, watch,
+import test_tabs { BrowserTab, TestColor, css, open_tab, wait }
+import ../helpers/pictures { Area, clear_sign, colors_in, is_argon, is_neon, is_white, watch }
+import ../helpers/reading {
+  chosen_number, gases, has_run_long, panel_boxes, saved, tube_count, volts,
+}
+import ../helpers/visiting {
+  add, bend, draw, large_view, open_desk, open_touch_screen, small_view, tab_to,
 }
 
 with test_tabs
-
-// The lens only learns the window's size where there's a GPU.
-pub fn open_desk() -> BrowserTab {
-  tab = open_blank_tab()
-  tab.add_gpu()
-  tab.resize(1000, 640)
-  tab.set_frame_rate(30)
-  tab.visit("/")
-  tab.set_gpu_drawing(false)
-  wait(100ms)
-  tab
-}
-
-pub fn draw(tab: BrowserTab, line: [(Int, Int)]) {
-  for index, (x, y) in line {
-    tab.point_at(large_view(), F64(x), F64(y))
-    if index == 0 { tab.pointer_down() }
-  }
-
-  tab.pointer_up()
-}
-
-pub fn bend(tab: BrowserTab, line: [(Int, Int)]) {
-  tab.click("Bend a tube")
-  draw(tab, line)
-}
-
-pub fn add(tab: BrowserTab, line: [(Int, Int)]) {
-  tab.click("Add a tube")
-  draw(tab, line)
-}
-
-pub fn volts(tab: BrowserTab) -> Int {
-  tab.texts(css(".dial b"))[0].replace(" V", "").replace(",", "").to_int() else never
-}
-
-pub fn tube_count(tab: BrowserTab) -> Int { tab.count(css(`[aria-label="Tube"] option`)) }
-
-pub fn chosen_number(tab: BrowserTab) -> Int { (tab.value("Tube").to_int() else never) + 1 }
 
 test "a second tube doubles the voltage, and has its own gas, key and electrons" {
   set_time_limit(20m)
@@ -84,12 +47,6 @@ test "a second tube doubles the voltage, and has its own gas, key and electrons"
 
 fn energies(tab: BrowserTab) -> List<Text> {
   tab.texts(css("#key li"))[2..4].map(entry => Text(entry[entry.size - 7..]))
-}
-
-// A tube that has just been restarted shows less than a tenth of this.
-pub fn has_run_long(tab: BrowserTab) -> Bool {
-  by_wires = tab.texts(css("dd"))[2].replace("+", "").to_int() else never
-  by_wires > 250
 }
 
 test "a short or canceled line adds nothing, and a long one is cut off where the glass runs out" {
@@ -183,16 +140,6 @@ test "HI is four tubes that stay where they're drawn, and its I can be argon" {
   }
 }
 
-// Each tube's gas. This leaves the last one chosen.
-pub fn gases(tab: BrowserTab) -> Text {
-  names = List.filled_by(tube_count(tab), index => {
-    tab.type("Tube", "Tube {index + 1}")
-    tab.value("Gas")
-  })
-
-  names.join(" ")
-}
-
 test "Remove takes out the chosen tube, and chooses the one before it, or else the first" {
   set_time_limit(2m)
   (removed, left, chosen) =
@@ -237,8 +184,6 @@ test "in a phone's window all of HI is clear of the panels, and no panel covers 
     }
   }
 }
-
-pub fn saved(tab: BrowserTab) -> Text? { tab.stored(:local, "pattern") }
 
 // Which of HI's tubes are lit where they were drawn, as it shows while another is being added.
 fn lit_in_hi(tab: BrowserTab) -> List<Bool> {
@@ -363,15 +308,6 @@ test "on a phone, a finger adds a tube, removes it and undoes that" {
   expect tube_count(tab) == 1 and tab.value("Shape") == ""
   tab.tap("Undo")
   expect tube_count(tab) == 2
-}
-
-// Presses Tab, or Shift and Tab, until a control has the focus.
-pub fn tab_to(tab: BrowserTab, target: Str, key: Str = "tab") {
-  for _ in 0..12 {
-    if not tab.is_focused(target) { tab.press(key) }
-  }
-
-  expect tab.is_focused(target)
 }
 
 test "a tube that was saved earlier opens with neon, and the keyboard alone can build on it" {

@@ -1,8 +1,9 @@
 import math { tau }
 import test_tabs { BoundingBox, BrowserTab, css, open_blank_tab, open_tab, wait }
-import ../viewing {
-  along_straight_tube, holds, panel_boxes, is_electron, is_neon, large_view, open_page,
-  open_straight_tube, open_touch_screen, small_view, watch,
+import ../helpers/pictures { along_straight_tube, is_electron, is_neon, watch }
+import ../helpers/reading { holds, panel_boxes, windows }
+import ../helpers/visiting {
+  hang_eight_tubes, large_view, open_page, open_straight_tube, open_touch_screen, small_view,
 }
 
 with test_tabs
@@ -190,24 +191,6 @@ test "on a sideways phone that has a touch screen, the controls don't cover the 
   tab = open_touch_screen()
   tab.resize(780, 390)
   expect not tab.bounding_box(css("dd.total")).overlaps(tab.bounding_box(css(".controls")))
-}
-
-// These include the smallest window on each side of the style sheets' limits.
-pub const windows = [
-  (320, 500), (360, 640), (390, 780), (480, 320), (568, 320), (667, 290), (700, 481), (701, 481),
-  (701, 561), (780, 390), (844, 290), (1280, 800),
-]
-
-// With these the heading also says why no more can be added. They only get electrons to follow on a
-// page that has a GPU.
-pub fn hang_eight_tubes(tab: BrowserTab) {
-  stroke = `{"marks":[{"x":0,"y":0},{"x":100,"y":0}],"length":100,"gas":"neon"}`
-  strokes = List.filled(8, stroke).join(",")
-  tab.store(:local, "pattern", `{"stet_version":2,"strokes":[` + strokes + "]}")
-  tab.set_gpu_drawing(false)
-  tab.type("Shape", "Your own")
-  wait(500ms)
-  expect tab.is_disabled("Add a tube") and tab.texts(css("dd"))[0] != "0"
 }
 
 test "from a small phone to a desk, no panel covers another or leaves the window" {

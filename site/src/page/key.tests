@@ -1,5 +1,6 @@
 import test_tabs { BrowserTab, becomes_true, css, open_tab }
-import ../viewing { holds, open_touch_screen, panel_boxes }
+import ../helpers/reading { holds, panel_boxes }
+import ../helpers/visiting { open_touch_screen }
 
 with test_tabs
 

@@ -1,5 +1,7 @@
 import test_tabs { css }
-import ../viewing { large_view, open_straight_tube, panel_boxes, small_view, watch }
+import ../helpers/pictures { watch }
+import ../helpers/reading { panel_boxes }
+import ../helpers/visiting { large_view, open_straight_tube, small_view }
 
 with test_tabs
 

@@ -1,11 +1,8 @@
 // The sign stays in sight while a tube is added to it.
 import test_tabs { css, open_tab, wait }
-import ../fitting { clear_sign }
-import ../viewing {
-  Area, colors_in, is_argon, is_neon, large_view, open_touch_screen, panel_boxes, watch, holds,
-}
-import ./building { open_desk, tab_to }
-import ./controls { windows }
+import ../helpers/pictures { Area, clear_sign, colors_in, is_argon, is_neon, watch }
+import ../helpers/reading { holds, panel_boxes, windows }
+import ../helpers/visiting { large_view, open_desk, open_touch_screen, tab_to }
 
 with test_tabs
 

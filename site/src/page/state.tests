@@ -1,7 +1,6 @@
 import test_tabs { BrowserTab, css, open_tab, wait }
-import ../viewing {
-  Area, colors_in, is_neon, large_view, open_page, open_straight_tube, small_view, watch,
-}
+import ../helpers/pictures { Area, colors_in, is_neon, watch }
+import ../helpers/visiting { large_view, open_page, open_straight_tube, small_view }
 
 with test_tabs
 

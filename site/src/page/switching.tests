@@ -1,12 +1,10 @@
 // Switching one tube off on the page.
 import test_tabs { BrowserTab, css, open_blank_tab, open_tab, wait }
-import ../fitting { clear_sign }
-import ../viewing {
-  Area, colors_in, is_argon, is_dark, is_neon, large_view, open_touch_screen, panel_boxes,
-  small_view, watch,
+import ../helpers/pictures { Area, clear_sign, colors_in, is_argon, is_dark, is_neon, watch }
+import ../helpers/reading { has_run_long, panel_boxes, saved, volts, windows }
+import ../helpers/visiting {
+  add, bend, large_view, open_desk, open_touch_screen, small_view, tab_to,
 }
-import ./building { add, bend, has_run_long, open_desk, saved, tab_to, volts }
-import ./controls
 
 with test_tabs
 
@@ -175,7 +173,7 @@ test "no panel changes its size when a tube is switched, in any window" {
   tab = if each(false, true) { open_touch_screen() } else { open_tab("/") }
   tab.type("Gas", "Helium")
   tab.type("Voltage", "150")
-  for (width, height) in controls.windows {
+  for (width, height) in windows {
     tab.resize(width, height)
     before = (panel_boxes(tab), tab.bounding_box("Lit"))
     for _ in 0..2 {

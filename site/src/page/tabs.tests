@@ -1,12 +1,10 @@
 // "Your own", when the page is open in several tabs.
 import json
 import test_tabs { BrowserTab, css, open_tab, wait }
+import ../helpers/reading { chosen_number, gases, has_run_long, saved, tube_count, volts }
+import ../helpers/visiting { add, bend, large_view, open_desk }
 import ../rules/gas { Gas }
 import ../tube/pattern { Mark, Pattern, Stroke }
-import ../viewing { large_view }
-import ./building {
-  add, bend, chosen_number, gases, has_run_long, open_desk, saved, tube_count, volts,
-}
 
 with test_tabs
 

@@ -2,10 +2,11 @@
 // down.
 import json
 import shading { Vec2, vec2 }
-import test_tabs { BrowserTab, css, open_tab }
+import test_tabs { BrowserTab, open_tab }
+import ../helpers/pictures { watch }
+import ../helpers/reading { saved }
+import ../helpers/visiting { large_view, open_desk }
 import ../tube/pattern { Pattern }
-import ../viewing { large_view, watch }
-import ./building { open_desk, saved }
 
 with test_tabs
 
