@@ -5,7 +5,7 @@ import ./helpers/pictures {
   is_neon, is_new_ion, is_trail, is_white, watch,
 }
 import ./helpers/visiting {
-  add, bend, large_view, open_desk, open_page, open_straight_tube, small_view,
+  add, bend, large_view, open_drawn_page, open_page, open_straight_tube, small_view,
 }
 
 with test_tabs
@@ -16,7 +16,7 @@ test "a browser without WebGPU is told so" {
 
 test "the small view shows the lit cocktail, and a click there moves the lens" {
   set_time_limit(20m)
-  tab = open_page()
+  tab = open_drawn_page()
   stem = Area { left: 119, top: 120, right: 119, bottom: 140 }
   expect colors_in(tab, small_view(), stem).count(is_neon) > 10
   expect not colors_in(tab, small_view(), stem).any(is_dark)
@@ -43,8 +43,6 @@ test "the small view shows the lit cocktail, and a click there moves the lens" {
 test "each of the martini's tubes has its own color, on the wall too, and the stick is in front" {
   set_time_limit(20m)
   tab = open_page()
-  tab.set_gpu_drawing(false)
-  tab.resize(1000, 640)
   tab.type("Shape", "Martini")
   watch(tab, 8s)
   rim = colors_in(tab, large_view(), Area {
@@ -70,7 +68,7 @@ fn is_outline(color: TestColor) -> Bool { min(color.r, color.g) > max(color.b + 
 
 test "the small view outlines the chosen tube, if there are several" {
   set_time_limit(20m)
-  tab = open_page()
+  tab = open_drawn_page()
   tab.click("Pause")
   stem = Area { left: 105, top: 135, right: 133, bottom: 135 }
   stick = Area { left: 135, top: 30, right: 165, bottom: 30 }
@@ -87,7 +85,7 @@ test "the small view outlines the chosen tube, if there are several" {
 
 test "the sign is drawn again after the GPU is lost" {
   set_time_limit(20m)
-  tab = open_page()
+  tab = open_drawn_page()
   tab.lose_gpu(missing_for: 1s)
   watch(tab, 2.2s)
   expect colors_in(tab, small_view(), Area { left: 119, top: 120, right: 119, bottom: 140 })
@@ -96,7 +94,7 @@ test "the sign is drawn again after the GPU is lost" {
 
 test "the lens shows each kind of particle inside the tube, and only photons outside it" {
   set_time_limit(20m)
-  tab = open_page()
+  tab = open_drawn_page()
 
   // The cathode's face is at x = 191, and the first band is about 150 pixels from it.
   dark_space =
@@ -146,7 +144,7 @@ fn is_bright_particle(color: TestColor) -> Bool { is_electron(color) or is_lit_a
 
 test "at the join of a ring, nothing shines on the anode, and the gas on each side of it does" {
   set_time_limit(20m)
-  tab = open_desk()
+  tab = open_page()
   circle = List.filled_by(73, step => {
     angle = F64(step) / 72.0 * tau
     ((500.0 + 130.0 * angle.sin()).to_int_clamped(), (280.0 - 130.0 * angle.cos()).to_int_clamped())
@@ -167,7 +165,7 @@ test "at the join of a ring, nothing shines on the anode, and the gas on each si
 
 test "an anode that lies over another tube hides that tube's particles" {
   set_time_limit(20m)
-  tab = open_desk()
+  tab = open_page()
   bend(tab, [(340, 300), (660, 300)])
   add(tab, [(500, 100), (500, 291)])
   look_inside(tab, 119.0, 160.0)
@@ -180,7 +178,7 @@ test "an anode that lies over another tube hides that tube's particles" {
 
 test "electrons come to the cathode along a wire" {
   set_time_limit(20m)
-  tab = open_page()
+  tab = open_drawn_page()
   tab.resize(1200, 600)
   wait(70ms)
   wire = Area { left: 46, top: 204, right: 116, bottom: 222, spacing: 3 }
@@ -189,7 +187,7 @@ test "electrons come to the cathode along a wire" {
 
 test "a tube that's refilled has none of the old one's trails" {
   set_time_limit(20m)
-  tab = open_page()
+  tab = open_drawn_page()
   gap = Area { left: 480, top: 140, right: 620, bottom: 266, spacing: 7 }
   tab.click("Pause")
   expect colors_in(tab, large_view(), gap).count(is_trail) > 20

@@ -5,16 +5,9 @@ import ./helpers/visiting { large_view, open_page }
 
 with test_tabs
 
-fn open_window(width: Int, height: Int) -> BrowserTab {
-  tab = open_page()
-  tab.set_gpu_drawing(false)
-  tab.resize(width, height)
-  tab
-}
-
 test "a sign that's chosen comes to rest clear of the panels, and large" {
   set_time_limit(20m)
-  tab = open_window(1000, 640)
+  tab = open_page()
   tab.type("Shape", "Open")
   watch(tab, 3s)
   expect clear_sign(tab).width >= 400.0
@@ -35,7 +28,7 @@ fn around_middle(tab: BrowserTab) -> List<Bool> {
 
 test "the sign is fitted again when the window or a panel changes, until the lens is moved" {
   set_time_limit(20m)
-  tab = open_window(1000, 640)
+  tab = open_page()
   tab.click("Sign")
   for (width, height, least_height) in [(780, 390, 230.0), (390, 780, 350.0)] {
     tab.resize(width, height)
@@ -64,7 +57,7 @@ test "the sign is fitted again when the window or a panel changes, until the len
 
 test "a tube that's bent is hung in sight, with its left electrode clear of the heading" {
   set_time_limit(20m)
-  tab = open_window(1000, 640)
+  tab = open_page()
   tab.click("Bend a tube")
   wait(70ms)
   for index, (x, y) in [(350.0, 180.0), (500.0, 450.0), (650.0, 180.0)] {

@@ -1,26 +1,14 @@
 // Where the ring around the followed electron comes to rest.
 import shading { Vec2, direction, vec2 }
-import test_tabs { BrowserTab, TestColor, css, open_blank_tab, wait }
+import test_tabs { BrowserTab, TestColor, css, wait }
 import ./helpers/pictures { watch }
 import ./helpers/reading { panel_boxes }
-import ./helpers/visiting { hang_eight_tubes, large_view }
+import ./helpers/visiting { hang_eight_tubes, large_view, open_page }
 import ./motion/dials { Dials }
 import ./stage { Box, Stage }
 import ./stages { AnyWindow }
 import ./tube/samples
 import ./world { World }
-
-fn open_window(width: Int, height: Int, has_touch: Bool) -> BrowserTab {
-  tab = open_blank_tab()
-  if has_touch { tab.add_touch_screen() }
-  tab.add_gpu()
-  tab.resize(width, height)
-  tab.set_frame_rate(30)
-  tab.visit("/")
-  tab.set_gpu_drawing(false)
-  wait(100ms)
-  tab
-}
 
 fn stage_of(tab: BrowserTab) -> Stage {
   window = tab.bounding_box(large_view())
@@ -89,7 +77,7 @@ fn follow_and_pause(tab: BrowserTab) {
 test "on a phone, all of the ring is in sight" with test_tabs {
   set_time_limit(20m)
   (width, height) = each((740, 280), (568, 270), (480, 320), (320, 500))
-  tab = open_window(width, height, true)
+  tab = open_page(width: width, height: height, has_touch: true)
   follow_and_pause(tab)
   stage = stage_of(tab)
   expect room_at(stage, find_ring(tab, stage, 100)) > ring_radius(stage)
@@ -97,7 +85,7 @@ test "on a phone, all of the ring is in sight" with test_tabs {
 
 test "on a desk, the ring is around the window's middle" with test_tabs {
   set_time_limit(20m)
-  tab = open_window(1000, 640, true)
+  tab = open_page(has_touch: true)
   tab.tap("Key")
   follow_and_pause(tab)
   expect (find_ring(tab, stage_of(tab), 60) - vec2(500, 320)).length() < 3
@@ -147,7 +135,7 @@ test "wherever the panels are, the ring is clear of them, and in the middle if t
 
 test "the page's own panels leave room for the ring, from the smallest windows up" with test_tabs {
   set_time_limit(20m)
-  tab = open_window(390, 780, each(false, true))
+  tab = open_page(width: 390, height: 780, has_touch: each(false, true))
   tab.set_frame_rate(4)
 
   // With the key folded, this is the heading at its largest.

@@ -7,42 +7,42 @@ pub fn small_view() -> Text { css("#sign") }
 
 // ## Opening the page
 
-// The large view is 900 by 600, so at first a unit of the wall is 10 pixels.
-pub fn open_page() -> BrowserTab {
-  tab = open_blank_tab()
-  tab.add_gpu()
-  tab.resize(900, 600)
+// A test's GPU is slow. The page is much quicker with none, but then the sign doesn't run, and the
+// lens never learns the window's size. One that's idle runs each frame without drawing it.
+pub type Gpu = missing | idle | drawing
+
+// With a touch screen, the look has larger text and controls.
+pub fn open_page(
+  width: Int = 1000,
+  height: Int = 640,
+  gpu: Gpu = :idle,
+  has_touch: Bool = false,
+  browser: Str = "tab",
+) -> BrowserTab {
+  tab = open_blank_tab(browser: browser)
+  if has_touch { tab.add_touch_screen() }
+  if gpu != :missing { tab.add_gpu() }
+  tab.resize(width, height)
   tab.set_frame_rate(30)
   tab.visit("/")
-  wait(100ms)
+  if gpu == :idle { tab.set_gpu_drawing(false) }
+  if gpu != :missing { wait(100ms) }
   tab
 }
 
-// The look has larger text and controls here. There's no GPU.
-pub fn open_touch_screen() -> BrowserTab {
-  tab = open_blank_tab()
-  tab.add_touch_screen()
-  tab.visit("/")
-  tab
-}
-
-// The lens only learns the window's size where there's a GPU.
-pub fn open_desk() -> BrowserTab {
-  tab = open_blank_tab()
-  tab.add_gpu()
-  tab.resize(1000, 640)
-  tab.set_frame_rate(30)
-  tab.visit("/")
-  tab.set_gpu_drawing(false)
-  wait(100ms)
-  tab
-}
+// In a window of this size, a unit of the wall is 10 pixels at first.
+pub fn open_drawn_page() -> BrowserTab { open_page(width: 900, height: 600, gpu: :drawing) }
 
 pub fn open_straight_tube() -> BrowserTab {
-  tab = open_page()
-  tab.set_gpu_drawing(false)
+  tab = open_page(width: 900, height: 600)
   tab.type("Shape", "Straight")
   tab
+}
+
+// Reloads a page whose GPU is idle, and keeps it so.
+pub fn reload(tab: BrowserTab) {
+  tab.reload()
+  tab.set_gpu_drawing(false)
 }
 
 // With these the heading also says why no more can be added. They only get electrons to follow on a
@@ -51,7 +51,6 @@ pub fn hang_eight_tubes(tab: BrowserTab) {
   stroke = `{"marks":[{"x":0,"y":0},{"x":100,"y":0}],"length":100,"gas":"neon"}`
   strokes = List.filled(8, stroke).join(",")
   tab.store(:local, "pattern", `{"stet_version":2,"strokes":[` + strokes + "]}")
-  tab.set_gpu_drawing(false)
   tab.type("Shape", "Your own")
   wait(500ms)
   expect tab.is_disabled("Add a tube") and tab.texts(css("dd"))[0] != "0"

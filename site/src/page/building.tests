@@ -4,15 +4,13 @@ import ../helpers/pictures { Area, clear_sign, colors_in, is_argon, is_neon, is_
 import ../helpers/reading {
   chosen_number, gases, has_run_long, panel_boxes, saved, tube_count, volts,
 }
-import ../helpers/visiting {
-  add, bend, draw, large_view, open_desk, open_touch_screen, small_view, tab_to,
-}
+import ../helpers/visiting { add, bend, draw, large_view, open_page, reload, small_view, tab_to }
 
 with test_tabs
 
 test "a second tube doubles the voltage, and has its own gas, key and electrons" {
   set_time_limit(20m)
-  tab = open_desk()
+  tab = open_page()
   bend(tab, [(360, 200), (700, 200)])
   single = volts(tab)
   wait(500ms)
@@ -51,7 +49,7 @@ fn energies(tab: BrowserTab) -> List<Text> {
 
 test "a short or canceled line adds nothing, and a long one is cut off where the glass runs out" {
   set_time_limit(20m)
-  tab = open_desk()
+  tab = open_page()
   tab.click("Add a tube")
   expect tab.has_text(css("header"), "Glass left: 38%")
   draw(tab, [(400, 300), (430, 300)])
@@ -83,7 +81,7 @@ const eight_reason = "Eight tubes is the most that a sign can have."
 
 test "a sign has at most eight tubes, and the page says so until one is removed" {
   set_time_limit(20m)
-  tab = open_desk()
+  tab = open_page()
   bend_eight(tab)
   expect tube_count(tab) == 8 and tab.is_disabled("Add a tube") and tab.is_visible(eight_reason)
   tab.click("Remove")
@@ -110,7 +108,7 @@ fn colors_along(tab: BrowserTab, line: [(Int, Int)]) -> List<TestColor> {
 
 test "HI is four tubes that stay where they're drawn, and its I can be argon" {
   set_time_limit(20m)
-  tab = open_desk()
+  tab = open_page()
   bend(tab, hi[0])
   for count in 1..4 {
     wait(4s)
@@ -169,7 +167,7 @@ fn make_hi(tab: BrowserTab) {
 
 test "in a phone's window all of HI is clear of the panels, and no panel covers another" {
   set_time_limit(20m)
-  tab = open_desk()
+  tab = open_page()
   make_hi(tab)
   for (width, height) in [(390, 780), (780, 390)] {
     tab.resize(width, height)
@@ -202,7 +200,7 @@ fn lit_in_hi(tab: BrowserTab) -> List<Bool> {
 
 test "without its crossbar the rest of HI stays put, Undo brings it back, and a reload keeps it" {
   set_time_limit(20m)
-  tab = open_desk()
+  tab = open_page()
   make_hi(tab)
   whole = (volts(tab), saved(tab))
   tab.type("Tube", "Tube 2")
@@ -214,15 +212,14 @@ test "without its crossbar the rest of HI stays put, Undo brings it back, and a 
   expect chosen_number(tab) == 2 and (volts(tab), saved(tab)) == whole
   expect lit_in_hi(tab) == [true, true, true, true]
 
-  tab.reload()
-  tab.set_gpu_drawing(false)
+  reload(tab)
   tab.type("Shape", "Your own")
   expect gases(tab) == "neon neon neon argon" and volts(tab) == whole.0 and tab.is_disabled("Undo")
 }
 
 test "adding to a ready-made sign replaces Your own, and Undo brings both back" {
   set_time_limit(20m)
-  tab = open_desk()
+  tab = open_page()
   make_hi(tab)
   saved_hi = saved(tab)
   tab.type("Shape", "Martini")
@@ -243,8 +240,7 @@ test "adding to a ready-made sign replaces Your own, and Undo brings both back" 
   expect tab.value("Shape") == "cocktail" and gases(tab) == "helium" and volts(tab) == plain
   tab.type("Shape", "Your own")
   expect gases(tab) == "neon neon neon argon"
-  tab.reload()
-  tab.set_gpu_drawing(false)
+  reload(tab)
   tab.type("Shape", "Your own")
   expect gases(tab) == "neon neon neon argon"
 }
@@ -257,7 +253,7 @@ fn glance(tab: BrowserTab) -> Text {
 
 test "Undo takes back each bend, add and removal in turn, to the page's opening" {
   set_time_limit(20m)
-  tab = open_desk()
+  tab = open_page()
   var before = List<Text>()
   for change in ["bend", "add", "add", "remove", "bend", "martini", "add"] {
     if change == "martini" { tab.type("Shape", "Martini") }
@@ -297,8 +293,7 @@ test "Undo can't erase a sign that another tab has saved" {
 
 test "on a phone, a finger adds a tube, removes it and undoes that" {
   set_time_limit(5m)
-  tab = open_touch_screen()
-  tab.resize(390, 780)
+  tab = open_page(width: 390, height: 780, gpu: :missing, has_touch: true)
   tab.tap("Add a tube")
   tab.finger_down(large_view(), 60.0, 250.0)
   tab.finger_move(large_view(), 60.0, 550.0)
@@ -312,10 +307,9 @@ test "on a phone, a finger adds a tube, removes it and undoes that" {
 
 test "a tube that was saved earlier opens with neon, and the keyboard alone can build on it" {
   set_time_limit(20m)
-  tab = open_desk()
+  tab = open_page()
   tab.store(:local, "pattern", old_pattern)
-  tab.reload()
-  tab.set_gpu_drawing(false)
+  reload(tab)
   tab.type("Gas", "Krypton")
   tab.type("Shape", "Your own")
   wait(500ms)

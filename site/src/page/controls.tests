@@ -1,9 +1,9 @@
 import math { tau }
-import test_tabs { BoundingBox, BrowserTab, css, open_blank_tab, open_tab, wait }
+import test_tabs { BoundingBox, BrowserTab, css, open_tab, wait }
 import ../helpers/pictures { along_straight_tube, is_electron, is_neon, watch }
 import ../helpers/reading { holds, panel_boxes, windows }
 import ../helpers/visiting {
-  hang_eight_tubes, large_view, open_page, open_straight_tube, open_touch_screen, small_view,
+  Gpu, hang_eight_tubes, large_view, open_drawn_page, open_page, open_straight_tube, small_view,
 }
 
 with test_tabs
@@ -105,7 +105,7 @@ test "the charges on the page add up, and each has the sign that a newly lit tub
 
 test "the lens follows one electron, whose ring is as full as the energy that's written" {
   set_time_limit(20m)
-  tab = open_page()
+  tab = open_drawn_page()
   tab.click("One electron")
   expect tab.attribute("Slow", "aria-pressed") == "true"
   expect tab.has_text(css("header"), "It has lit 0 atoms, and freed 0 electrons.")
@@ -181,15 +181,13 @@ test "the controls fit a phone, and no mix of them makes the page panic" {
 
 test "on a phone that's turned sideways, the controls don't cover the total charge" {
   set_time_limit(2m)
-  tab = open_tab("/")
-  tab.resize(667, 290)
+  tab = open_page(width: 667, height: 290, gpu: :missing)
   expect not tab.bounding_box(css("dd.total")).overlaps(tab.bounding_box(css(".controls")))
 }
 
 test "on a sideways phone that has a touch screen, the controls don't cover the total charge" {
   set_time_limit(2m)
-  tab = open_touch_screen()
-  tab.resize(780, 390)
+  tab = open_page(width: 780, height: 390, gpu: :missing, has_touch: true)
   expect not tab.bounding_box(css("dd.total")).overlaps(tab.bounding_box(css(".controls")))
 }
 
@@ -205,11 +203,8 @@ test "from a small phone to a desk, no panel covers another or leaves the window
     ("Add a tube", true, false),
   )
 
-  tab = open_blank_tab()
-  if each(false, true) { tab.add_touch_screen() }
-  if is_full { tab.add_gpu() }
-  tab.resize(390, 780)
-  tab.visit("/")
+  gpu: Gpu = if is_full { :idle } else { :missing }
+  tab = open_page(width: 390, height: 780, gpu: gpu, has_touch: each(false, true))
   if is_full { hang_eight_tubes(tab) }
   if is_busy { tab.click("Key") }
   tab.click(doing)

@@ -1,6 +1,6 @@
 import test_tabs { BrowserTab, becomes_true, css, open_tab }
 import ../helpers/reading { holds, panel_boxes }
-import ../helpers/visiting { open_touch_screen }
+import ../helpers/visiting { open_page }
 
 with test_tabs
 
@@ -34,8 +34,7 @@ test "in a large window the key shows all seven things, in the chosen gas's colo
 
 test "in a large window the key folds away, clear of the opening view's cathode, and stays away" {
   set_time_limit(2m)
-  tab = open_tab("/")
-  tab.resize(1000, 640)
+  tab = open_page(gpu: :missing)
   tab.press_in("Key", "enter")
   expect tab.texts(css("#key li")).is_empty() and tab.attribute("Key", "aria-expanded") == "false"
 
@@ -52,7 +51,7 @@ test "in a large window the key folds away, clear of the opening view's cathode,
 
 test "on a phone a touch unfolds all of the key, and the total charge stays in sight" {
   set_time_limit(2m)
-  tab = open_touch_screen()
+  tab = open_page(gpu: :missing, has_touch: true)
   tab.type("Gas", "Argon")
   for (width, height) in [(390, 780), (780, 390)] {
     tab.resize(width, height)
@@ -70,8 +69,7 @@ test "on a phone a touch unfolds all of the key, and the total charge stays in s
 
 test "the keyboard unfolds the key, and scrolls it where it doesn't all fit" {
   set_time_limit(2m)
-  tab = open_tab("/")
-  tab.resize(568, 320)
+  tab = open_page(width: 568, height: 320, gpu: :missing)
   tab.press_in("Bend a tube", "shift+tab")
   expect tab.is_focused("Key")
   tab.press("enter")

@@ -1,16 +1,15 @@
 // The sign stays in sight while a tube is added to it.
-import test_tabs { css, open_tab, wait }
+import test_tabs { css, wait }
 import ../helpers/pictures { Area, clear_sign, colors_in, is_argon, is_neon, watch }
 import ../helpers/reading { holds, panel_boxes, windows }
-import ../helpers/visiting { large_view, open_desk, open_touch_screen, tab_to }
+import ../helpers/visiting { large_view, open_page, tab_to }
 
 with test_tabs
 
 test "in a small window, the keys' advice doesn't cover the sign, before a line or during it" {
   set_time_limit(20m)
   (width, height, shape) = each((480, 320, "Open"), (320, 500, "Martini"))
-  tab = open_desk()
-  tab.resize(width, height)
+  tab = open_page(width: width, height: height)
   tab.type("Shape", shape)
   wait(3s)
   tab.click("Pause")
@@ -35,7 +34,7 @@ test "in a small window, the keys' advice doesn't cover the sign, before a line 
 // made for the sign has to last, whichever hand takes over.
 test "once room has been made for a line, no panel grows, for the keys or for the pointer" {
   set_time_limit(20m)
-  tab = if each(false, true) { open_touch_screen() } else { open_tab("/") }
+  tab = open_page(gpu: :missing, has_touch: each(false, true))
   tab.type("Shape", "Straight")
   for (width, height) in windows {
     tab.resize(width, height)

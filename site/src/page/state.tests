@@ -1,6 +1,6 @@
 import test_tabs { BrowserTab, css, open_tab, wait }
 import ../helpers/pictures { Area, colors_in, is_neon, watch }
-import ../helpers/visiting { large_view, open_page, open_straight_tube, small_view }
+import ../helpers/visiting { large_view, open_page, open_straight_tube, reload, small_view }
 
 with test_tabs
 
@@ -137,8 +137,7 @@ test "a touch that's canceled leaves no glass, and the next one starts afresh" {
 // Bending needs no GPU, and these tests are much quicker without one. Here a line of 300 pixels
 // down the wall takes a tenth of the glass.
 fn open_workbench() -> BrowserTab {
-  tab = open_tab("/")
-  tab.resize(900, 600)
+  tab = open_page(width: 900, height: 600, gpu: :missing)
   tab.click("Bend a tube")
   tab
 }
@@ -283,16 +282,14 @@ test "a tube is kept until the page is closed, even if the browser can't save it
 
 test "a tube that was saved before corners were made even still hangs and lights" {
   set_time_limit(20m)
-  tab = open_page()
-  tab.set_gpu_drawing(false)
+  tab = open_page(width: 900, height: 600)
   tab.store(
     :local,
     "pattern",
     `{"marks":[{"x":-121.875,"y":-113.75},{"x":0,"y":105.625},{"x":121.875,"y":-113.75}]}`,
   )
 
-  tab.reload()
-  tab.set_gpu_drawing(false)
+  reload(tab)
   tab.type("Shape", "Your own")
   watch(tab, 4s)
   across_arms = Area { left: 20, top: 95, right: 119, bottom: 95, spacing: 2 }

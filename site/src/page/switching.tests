@@ -1,10 +1,8 @@
 // Switching one tube off on the page.
-import test_tabs { BrowserTab, css, open_blank_tab, open_tab, wait }
+import test_tabs { BrowserTab, css, open_tab, wait }
 import ../helpers/pictures { Area, clear_sign, colors_in, is_argon, is_dark, is_neon, watch }
 import ../helpers/reading { has_run_long, panel_boxes, saved, volts, windows }
-import ../helpers/visiting {
-  add, bend, large_view, open_desk, open_touch_screen, small_view, tab_to,
-}
+import ../helpers/visiting { add, bend, large_view, open_page, reload, small_view, tab_to }
 
 with test_tabs
 
@@ -18,7 +16,7 @@ fn switch_off_stick(tab: BrowserTab) {
 
 test "the stick goes dark but stays hung, the list marks it, and the balance keeps running" {
   set_time_limit(20m)
-  tab = open_desk()
+  tab = open_page()
   tab.type("Shape", "Martini")
   tab.type("Tube", "Tube 3")
   watch(tab, 20s)
@@ -83,7 +81,7 @@ test "the voltage counts the tubes that are on, and Lit and Power leave each oth
 
 test "a sign of one tube can be switched off, and a refill lights it from zero" {
   set_time_limit(20m)
-  tab = open_desk()
+  tab = open_page()
   tab.click("Lit")
   wait(300ms)
   expect volts(tab) == 0 and tubes(tab) == "Tube 1 off" and has_run_long(tab)
@@ -95,7 +93,7 @@ test "a sign of one tube can be switched off, and a refill lights it from zero" 
 
 test "switching isn't saved and is nothing to undo, and a change to the sign switches all on" {
   set_time_limit(20m)
-  tab = open_desk()
+  tab = open_page()
   bend(tab, [(360, 200), (700, 200)])
   add(tab, [(360, 400), (700, 400)])
   own = saved(tab)
@@ -107,8 +105,7 @@ test "switching isn't saved and is nothing to undo, and a change to the sign swi
   tab.click("Stop bending")
   expect tubes(tab) == "Tube 1, Tube 2 off"
 
-  tab.reload()
-  tab.set_gpu_drawing(false)
+  reload(tab)
   tab.type("Shape", "Your own")
   expect tubes(tab) == "Tube 1, Tube 2"
 
@@ -141,13 +138,7 @@ test "the keyboard alone switches the stick off and on" {
 
 test "on a phone a finger switches the stick, and the sign and the panels keep clear" {
   set_time_limit(20m)
-  tab = open_blank_tab()
-  tab.add_gpu()
-  tab.add_touch_screen()
-  tab.resize(390, 780)
-  tab.set_frame_rate(30)
-  tab.visit("/")
-  tab.set_gpu_drawing(false)
+  tab = open_page(width: 390, height: 780, has_touch: true)
   tab.type("Shape", "Martini")
   tab.type("Tube", "Tube 3")
   for (width, height) in [(390, 780), (780, 390)] {
@@ -170,7 +161,7 @@ test "on a phone a finger switches the stick, and the sign and the panels keep c
 // At Sign, a panel that changed its size would move the lens.
 test "no panel changes its size when a tube is switched, in any window" {
   set_time_limit(20m)
-  tab = if each(false, true) { open_touch_screen() } else { open_tab("/") }
+  tab = open_page(gpu: :missing, has_touch: each(false, true))
   tab.type("Gas", "Helium")
   tab.type("Voltage", "150")
   for (width, height) in windows {

@@ -1,8 +1,8 @@
 // "Your own", when the page is open in several tabs.
 import json
-import test_tabs { BrowserTab, css, open_tab, wait }
+import test_tabs { BrowserTab, css, wait }
 import ../helpers/reading { chosen_number, gases, has_run_long, saved, tube_count, volts }
-import ../helpers/visiting { add, bend, large_view, open_desk }
+import ../helpers/visiting { add, bend, large_view, open_page }
 import ../rules/gas { Gas }
 import ../tube/pattern { Mark, Pattern, Stroke }
 
@@ -10,15 +10,8 @@ with test_tabs
 
 const notice = "“Your own” was changed in another tab."
 
-// Most of these need no GPU, and are much quicker without one.
-fn open_window(browser: Str = "tab") -> BrowserTab {
-  tab = open_tab("/", browser: browser)
-  tab.resize(1000, 640)
-  tab
-}
-
 fn open_own() -> BrowserTab {
-  tab = open_window()
+  tab = open_page(gpu: :missing)
   tab.type("Shape", "Your own")
   tab
 }
@@ -33,7 +26,7 @@ fn expect_caught_up(tab: BrowserTab, other: BrowserTab) {
 test "tubes that another tab adds are hung here, and kept when one more is added" {
   set_time_limit(5m)
   is_hidden = each(false, true)
-  a = open_window()
+  a = open_page(gpu: :missing)
   bend(a, upright(400))
   if is_hidden { a.hide() }
   b = open_own()
@@ -51,10 +44,10 @@ test "tubes that another tab adds are hung here, and kept when one more is added
 // It misses what's saved meanwhile, so here the other tab's saves are carried over by hand.
 test "a tab that was frozen, or kept for Back, catches up as soon as it's seen again" {
   set_time_limit(5m)
-  a = open_window()
+  a = open_page(gpu: :missing)
   bend(a, upright(400))
   a.hide()
-  b = open_window(browser: "other")
+  b = open_page(gpu: :missing, browser: "other")
   b.store(:local, "pattern", saved(a))
   b.type("Shape", "Your own")
   for x in [500, 600] { add(b, upright(x)) }
@@ -68,9 +61,9 @@ test "a tab that was frozen, or kept for Back, catches up as soon as it's seen a
 
 test "a refill in either tab shows in the other, which restarts just once" {
   set_time_limit(20m)
-  a = open_desk()
+  a = open_page()
   bend(a, upright(400))
-  b = open_desk()
+  b = open_page()
   b.type("Shape", "Your own")
   a.type("Gas", "Argon")
   expect b.value("Gas") == "argon"
@@ -88,7 +81,7 @@ test "a refill in either tab shows in the other, which restarts just once" {
 test "another tab's removal drops a line, and leaves Power, the dials and the pace alone" {
   set_time_limit(5m)
   (chosen_before, chosen_after) = each((3, 2), (1, 1))
-  a = open_window()
+  a = open_page(gpu: :missing)
   bend(a, upright(400))
   for x in [500, 600] { add(a, upright(x)) }
   b = open_own()
@@ -114,10 +107,10 @@ test "another tab's removal drops a line, and leaves Power, the dials and the pa
 
 test "a tab with a ready-made sign is left alone, and its Undo brings back the other tab's sign" {
   set_time_limit(20m)
-  a = open_desk()
+  a = open_page()
   a.type("Shape", "Martini")
   wait(20s)
-  b = open_window()
+  b = open_page(gpu: :missing)
   bend(b, upright(400))
   bent = volts(b)
   wait(300ms)
@@ -134,7 +127,7 @@ test "a tab with a ready-made sign is left alone, and its Undo brings back the o
 
 test "if another tab undoes the first bend, this one goes back to the cocktail too" {
   set_time_limit(5m)
-  a = open_window()
+  a = open_page(gpu: :missing)
   bend(a, upright(400))
   b = open_own()
   a.click("Undo")
@@ -144,7 +137,7 @@ test "if another tab undoes the first bend, this one goes back to the cocktail t
 
 test "no ninth tube is begun, though this tab hadn't heard of the eighth" {
   set_time_limit(2m)
-  tab = open_window()
+  tab = open_page(gpu: :missing)
   save_elsewhere(tab, ours)
   tab.type("Shape", "Your own")
   save_elsewhere(tab, ours + ours, is_heard: false)
@@ -154,7 +147,7 @@ test "no ninth tube is begun, though this tab hadn't heard of the eighth" {
 
 test "a save that fails isn't taken for another tab's" {
   set_time_limit(5m)
-  tab = open_window()
+  tab = open_page(gpu: :missing)
   if each(false, true) { save_elsewhere(tab, ours) }
   tab.set_storage_full(true)
   bend(tab, upright(400))
@@ -222,7 +215,7 @@ fn make(tab: BrowserTab, change: Change) {
 test "every change starts from the sign that was last saved, even if this tab hasn't heard of it" {
   set_time_limit(20m)
   is_heard = each(true, false)
-  tab = open_window()
+  tab = open_page(gpu: :missing)
   for change in Change.all {
     for latest in theirs {
       // This leaves three tubes with the last one chosen, and something to undo.

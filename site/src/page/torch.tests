@@ -2,10 +2,10 @@
 // down.
 import json
 import shading { Vec2, vec2 }
-import test_tabs { BrowserTab, open_tab }
+import test_tabs { BrowserTab }
 import ../helpers/pictures { watch }
 import ../helpers/reading { saved }
-import ../helpers/visiting { large_view, open_desk }
+import ../helpers/visiting { large_view, open_page }
 import ../tube/pattern { Pattern }
 
 with test_tabs
@@ -31,7 +31,7 @@ fn shows_glass(tab: BrowserTab, x: F64, top: F64, bottom: F64) -> Bool {
 
 test "Enter begins a line at the flame, after a line that was too short or a move of the mouse" {
   set_time_limit(20m)
-  tab = open_desk()
+  tab = open_page()
   tab.click("Bend a tube")
   tab.focus(large_view())
   press_all(tab, "left left left left up up up up enter down enter")
@@ -93,8 +93,7 @@ fn finish_line(tab: BrowserTab) -> List<Vec2> {
 // With no GPU the lens never glides, and the window shows 520 units of the wall each way. This
 // returns the tab, and the point on the wall that's in its middle.
 fn open_still_wall() -> (BrowserTab, Vec2) {
-  tab = open_tab("/")
-  tab.resize(1000, 640)
+  tab = open_page(gpu: :missing)
   start_bending(tab)
   tab.press("enter")
   (tab, finish_line(tab)[0])
