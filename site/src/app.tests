@@ -5,7 +5,8 @@ import ./helpers/pictures {
   is_neon, is_new_ion, is_trail, is_white, watch,
 }
 import ./helpers/visiting {
-  add, bend, large_view, open_drawn_page, open_page, open_straight_tube, small_view,
+  add, bend, click_small_view, large_view, open_drawn_page, open_page, open_straight_tube,
+  small_view,
 }
 
 with test_tabs
@@ -26,9 +27,7 @@ test "the small view shows the lit cocktail, and a click there moves the lens" {
 
   beside_stem = Area { left: 128, top: 128, right: 148, bottom: 128 }
   expect not colors_in(tab, small_view(), beside_stem).any(is_white)
-  tab.point_at(small_view(), 123.0, 130.0)
-  tab.pointer_down()
-  tab.pointer_up()
+  click_small_view(tab, 123, 130)
   watch(tab, 1s)
   expect colors_in(tab, small_view(), beside_stem).any(is_white)
 
@@ -132,11 +131,9 @@ test "the lens shows each kind of particle inside the tube, and only photons out
   expect becomes_true(1.5s, () => colors_in(tab, large_view(), line).any(color => color.r > 130))
 }
 
-fn look_inside(tab: BrowserTab, x: F64, y: F64) {
+fn look_inside(tab: BrowserTab, x: Int, y: Int) {
   wait(12s)
-  tab.point_at(small_view(), x, y)
-  tab.pointer_down()
-  tab.pointer_up()
+  click_small_view(tab, x, y)
   watch(tab, 2s)
 }
 
@@ -151,7 +148,7 @@ test "at the join of a ring, nothing shines on the anode, and the gas on each si
   })
 
   bend(tab, circle)
-  look_inside(tab, 119.0, 28.0)
+  look_inside(tab, 119, 28)
   metal =
     colors_in(tab, large_view(), Area { left: 560, top: 240, right: 700, bottom: 350, spacing: 3 })
 
@@ -168,7 +165,7 @@ test "an anode that lies over another tube hides that tube's particles" {
   tab = open_page()
   bend(tab, [(340, 300), (660, 300)])
   add(tab, [(500, 100), (500, 291)])
-  look_inside(tab, 119.0, 160.0)
+  look_inside(tab, 119, 160)
   metal =
     colors_in(tab, large_view(), Area { left: 440, top: 350, right: 560, bottom: 470, spacing: 3 })
   expect metal.any(is_ion) and not metal.any(is_bright_particle)

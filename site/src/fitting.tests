@@ -1,7 +1,7 @@
 // Where the whole sign comes to rest on the page, going by its lit pixels.
 import test_tabs { BrowserTab, css, wait }
 import ./helpers/pictures { clear_sign, drawn_color, is_neon, watch }
-import ./helpers/visiting { large_view, open_page }
+import ./helpers/visiting { draw, large_view, open_page }
 
 with test_tabs
 
@@ -43,10 +43,7 @@ test "the sign is fitted again when the window or a panel changes, until the len
 
   // The window's middle shows the same place after a resize, at the same scale.
   tab.click("Pause")
-  tab.point_at(large_view(), 200.0, 500.0)
-  tab.pointer_down()
-  tab.point_at(large_view(), 200.0, 470.0)
-  tab.pointer_up()
+  draw(tab, [(200, 500), (200, 470)])
   tab.point_at(css(".controls"), 5.0, 5.0)
   watch(tab, 1s)
   before = around_middle(tab)
@@ -60,12 +57,7 @@ test "a tube that's bent is hung in sight, with its left electrode clear of the 
   tab = open_page()
   tab.click("Bend a tube")
   wait(70ms)
-  for index, (x, y) in [(350.0, 180.0), (500.0, 450.0), (650.0, 180.0)] {
-    tab.point_at(large_view(), x, y)
-    if index == 0 { tab.pointer_down() }
-  }
-
-  tab.pointer_up()
+  draw(tab, [(350, 180), (500, 450), (650, 180)])
   tab.point_at(css(".controls"), 5.0, 5.0)
   watch(tab, 3s)
 

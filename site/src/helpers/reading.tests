@@ -2,7 +2,8 @@
 import test_tabs { BoundingBox, BrowserTab, css }
 
 pub fn volts(tab: BrowserTab) -> Int {
-  tab.texts(css(".dial b"))[0].replace(" V", "").replace(",", "").to_int() else never
+  figure = tab.texts(css(".dial b"))[0].strip_suffix(" V") else panic("the voltage has no unit")
+  figure.replace(",", "").to_int() else never
 }
 
 pub fn tube_count(tab: BrowserTab) -> Int { tab.count(css(`[aria-label="Tube"] option`)) }
@@ -25,6 +26,12 @@ pub fn has_run_long(tab: BrowserTab) -> Bool {
   by_wires > 250
 }
 
+pub fn offers_own_sign(tab: BrowserTab) -> Bool {
+  offers = tab.count(css("option", text: "Your own"))
+  expect offers <= 1
+  offers == 1
+}
+
 pub fn saved(tab: BrowserTab) -> Text? { tab.stored(:local, "pattern") }
 
 // ## The panels
@@ -45,4 +52,11 @@ pub fn holds(outer: BoundingBox, inner: BoundingBox) -> Bool {
     and outer.y - 1.0 <= inner.y
     and inner.x + inner.width <= outer.x + outer.width + 1.0
     and inner.y + inner.height <= outer.y + outer.height + 1.0
+}
+
+pub fn expect_panels_apart(tab: BrowserTab) {
+  panels = panel_boxes(tab)
+  for index, panel in panels {
+    expect not panels[..index].any(other => other.overlaps(panel))
+  }
 }

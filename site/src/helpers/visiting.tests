@@ -58,12 +58,17 @@ pub fn hang_eight_tubes(tab: BrowserTab) {
 
 // ## The pointer
 
-pub fn draw(tab: BrowserTab, line: [(Int, Int)]) {
+// Takes the pointer through these pixels of the large view, and leaves its button down.
+pub fn trace_line(tab: BrowserTab, line: [(Int, Int)]) {
   for index, (x, y) in line {
     tab.point_at(large_view(), F64(x), F64(y))
     if index == 0 { tab.pointer_down() }
   }
+}
 
+// Unless a tube is being bent, this drags the lens.
+pub fn draw(tab: BrowserTab, line: [(Int, Int)]) {
+  trace_line(tab, line)
   tab.pointer_up()
 }
 
@@ -77,7 +82,20 @@ pub fn add(tab: BrowserTab, line: [(Int, Int)]) {
   draw(tab, line)
 }
 
+pub fn click_small_view(tab: BrowserTab, x: Int, y: Int) {
+  tab.point_at(small_view(), F64(x), F64(y))
+  tab.pointer_down()
+  tab.pointer_up()
+}
+
 // ## The keyboard
+
+// Presses each of the keys, whose names have spaces between them.
+pub fn press_keys(tab: BrowserTab, keys: Str, times: Int = 1) {
+  for _ in 0..times {
+    for key in keys.words() { tab.press(key) }
+  }
+}
 
 // Presses Tab, or Shift and Tab, until a control has the focus.
 pub fn tab_to(tab: BrowserTab, target: Str, key: Str = "tab") {

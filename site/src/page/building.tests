@@ -2,9 +2,11 @@
 import test_tabs { BrowserTab, TestColor, css, open_tab, wait }
 import ../helpers/pictures { Area, clear_sign, colors_in, is_argon, is_neon, is_white, watch }
 import ../helpers/reading {
-  chosen_number, gases, has_run_long, panel_boxes, saved, tube_count, volts,
+  chosen_number, expect_panels_apart, gases, has_run_long, saved, tube_count, volts,
 }
-import ../helpers/visiting { add, bend, draw, large_view, open_page, reload, small_view, tab_to }
+import ../helpers/visiting {
+  add, bend, click_small_view, draw, large_view, open_page, press_keys, reload, small_view, tab_to,
+}
 
 with test_tabs
 
@@ -28,9 +30,7 @@ test "a second tube doubles the voltage, and has its own gas, key and electrons"
   expect colors_in(tab, large_view(), middle).count(color => color.r > color.b + 70) > 5
 
   tab.set_gpu_drawing(false)
-  tab.point_at(small_view(), 119.0, 147.0)
-  tab.pointer_down()
-  tab.pointer_up()
+  click_small_view(tab, 119, 147)
   expect chosen_number(tab) == 2 and energies(tab) == ["13.1 eV", "15.8 eV"]
   tab.click("One electron")
   watch(tab, 1s)
@@ -176,10 +176,7 @@ test "in a phone's window all of HI is clear of the panels, and no panel covers 
     // Its lit part is about as wide as it's tall, which it wouldn't be with a tube missing.
     lit = clear_sign(tab)
     expect lit.height > 180.0 and lit.width > lit.height * 0.9
-    panels = panel_boxes(tab)
-    for index, panel in panels {
-      expect not panels[..index].any(other => other.overlaps(panel))
-    }
+    expect_panels_apart(tab)
   }
 }
 
@@ -318,9 +315,9 @@ test "a tube that was saved earlier opens with neon, and the keyboard alone can 
   tab_to(tab, "Add a tube", key: "shift+tab")
   tab.press("enter")
   tab_to(tab, large_view(), key: "shift+tab")
-  for key in ["up", "up", "enter", "down", "down", "down", "down", "enter"] { tab.press(key) }
+  press_keys(tab, "up up enter down down down down enter")
   tab_to(tab, "Gas")
-  for _ in 0..2 { tab.press("down") }
+  press_keys(tab, "down down")
   expect chosen_number(tab) == 2 and tab.value("Gas") == "helium"
 
   tab_to(tab, "Remove")

@@ -1,9 +1,10 @@
 import math { tau }
 import test_tabs { BoundingBox, BrowserTab, css, open_tab, wait }
-import ../helpers/pictures { along_straight_tube, is_electron, is_neon, watch }
-import ../helpers/reading { holds, panel_boxes, windows }
+import ../helpers/pictures { along_straight_tube, is_argon, is_electron, is_neon, watch }
+import ../helpers/reading { expect_panels_apart, holds, panel_boxes, tube_count, windows }
 import ../helpers/visiting {
-  Gpu, hang_eight_tubes, large_view, open_drawn_page, open_page, open_straight_tube, small_view,
+  Gpu, draw, hang_eight_tubes, large_view, open_drawn_page, open_page, open_straight_tube,
+  small_view,
 }
 
 with test_tabs
@@ -55,7 +56,7 @@ test "argon glows violet, and has its own thresholds in the key" {
   tab = open_straight_tube()
   tab.type("Gas", "Argon")
   watch(tab, 4s)
-  expect along_straight_tube(tab).count(color => color.b > 170 and color.b > color.r > color.g) > 30
+  expect along_straight_tube(tab).count(is_argon) > 30
   expect tab.texts(css("li"))[2..4]
     == ["A glowing atom, lit by a strike of 13.1 eV", "An ion, which lost an electron at 15.8 eV"]
 }
@@ -78,7 +79,7 @@ test "the Gas control and the key are the chosen tube's, and a ready-made sign t
   set_time_limit(2m)
   tab = open_tab("/")
   tab.type("Shape", "Martini")
-  expect tab.count(css(`[aria-label="Tube"] option`)) == 3
+  expect tube_count(tab) == 3
   for (name, filling, glow) in [
     ("Tube 3", "neon", "18.7"), ("Tube 1", "argon", "13.1"), ("Tube 2", "krypton", "12.1"),
   ] {
@@ -87,7 +88,7 @@ test "the Gas control and the key are the chosen tube's, and a ready-made sign t
   }
 
   tab.type("Shape", "Heart")
-  expect tab.value("Gas") == "krypton" and tab.count(css(`[aria-label="Tube"] option`)) == 1
+  expect tab.value("Gas") == "krypton" and tube_count(tab) == 1
 }
 
 test "the charges on the page add up, and each has the sign that a newly lit tube gives it" {
@@ -139,12 +140,7 @@ fn stop_following(tab: BrowserTab, way: WayOut) {
     :shape => tab.type("Shape", if tab.value("Shape") == "heart" { "Straight" } else { "Heart" })
     :bending => tab.click("Bend a tube")
     :wheel => tab.scroll_by(large_view(), 0.0, 100.0)
-    :drag => {
-      tab.point_at(large_view(), 600.0, 200.0)
-      tab.pointer_down()
-      tab.point_at(large_view(), 600.0, 250.0)
-      tab.pointer_up()
-    }
+    :drag => draw(tab, [(600, 200), (600, 250)])
     :small_view => tab.click(small_view())
   }
 }
@@ -212,12 +208,10 @@ test "from a small phone to a desk, no panel covers another or leaves the window
   expect tab.has_text(css("header"), "Arrows") == is_busy
   for (width, height) in windows {
     tab.resize(width, height)
+    expect_panels_apart(tab)
+    window = BoundingBox { x: 0.0, y: 0.0, width: F64(width), height: F64(height) }
     panels = panel_boxes(tab)
-    for index, panel in panels {
-      expect not panels[..index].any(other => other.overlaps(panel))
-      expect holds(BoundingBox { x: 0.0, y: 0.0, width: F64(width), height: F64(height) }, panel)
-    }
-
+    expect panels.all(panel => holds(window, panel))
     expect holds(panels[1], tab.bounding_box(css("dd.total")))
     expect tab.bounding_boxes(css("header p")).all(advice => holds(panels[0], advice))
   }

@@ -1,7 +1,7 @@
 import test_tabs { css }
 import ../helpers/pictures { watch }
 import ../helpers/reading { panel_boxes }
-import ../helpers/visiting { large_view, open_straight_tube, small_view }
+import ../helpers/visiting { click_small_view, large_view, open_straight_tube }
 
 with test_tabs
 
@@ -9,10 +9,8 @@ test "the end that the electrons come from is the cathode, and the other is the 
   set_time_limit(20m)
   tab = open_straight_tube()
   expect tab.texts(css(".name")).is_empty()
-  for (x, expected) in [(20.0, "Cathode"), (119.0, ""), (217.0, "Anode")] {
-    tab.point_at(small_view(), x, 95.0)
-    tab.pointer_down()
-    tab.pointer_up()
+  for (x, expected) in [(20, "Cathode"), (119, ""), (217, "Anode")] {
+    click_small_view(tab, x, 95)
     watch(tab, 2s)
     expect tab.texts(css(".name")).join(" ") == expected
     if expected == "" { continue }

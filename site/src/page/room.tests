@@ -2,7 +2,7 @@
 import test_tabs { css, wait }
 import ../helpers/pictures { Area, clear_sign, colors_in, is_argon, is_neon, watch }
 import ../helpers/reading { holds, panel_boxes, windows }
-import ../helpers/visiting { large_view, open_page, tab_to }
+import ../helpers/visiting { large_view, open_page, press_keys, tab_to }
 
 with test_tabs
 
@@ -23,7 +23,7 @@ test "in a small window, the keys' advice doesn't cover the sign, before a line 
   before = colors_in(tab, large_view(), left_of_line)
   expect before.any(color => is_neon(color) or is_argon(color))
 
-  for key in ["enter", "right", "right"] { tab.press(key) }
+  press_keys(tab, "enter right right")
   watch(tab, 100ms)
   _ = clear_sign(tab)
   expect colors_in(tab, large_view(), left_of_line) == before

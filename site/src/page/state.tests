@@ -1,6 +1,9 @@
 import test_tabs { BrowserTab, css, open_tab, wait }
 import ../helpers/pictures { Area, colors_in, is_neon, watch }
-import ../helpers/visiting { large_view, open_page, open_straight_tube, reload, small_view }
+import ../helpers/reading { offers_own_sign, volts }
+import ../helpers/visiting {
+  draw, large_view, open_page, open_straight_tube, press_keys, reload, small_view, trace_line,
+}
 
 with test_tabs
 
@@ -39,10 +42,7 @@ test "a drag moves the sign, but one finger only carries the magnet" {
   watch(tab, 100ms)
   expect colors_in(tab, large_view(), row).any(is_neon)
 
-  tab.point_at(large_view(), 600.0, 350.0)
-  tab.pointer_down()
-  tab.point_at(large_view(), 600.0, 450.0)
-  tab.pointer_up()
+  draw(tab, [(600, 350), (600, 450)])
   watch(tab, 100ms)
   expect not colors_in(tab, large_view(), row).any(is_neon)
   expect colors_in(tab, large_view(), Area { ..row, top: 492, bottom: 492 }).any(is_neon)
@@ -58,19 +58,12 @@ test "the wheel zooms in, and the buttons show how far" {
   expect tab.has_text(css("header"), "a click flips it")
 }
 
-fn draw_line(tab: BrowserTab, line: [(F64, F64)]) {
-  for index, (x, y) in line {
-    tab.point_at(large_view(), x, y)
-    if index == 0 { tab.pointer_down() }
-  }
-}
-
 test "a line that's drawn becomes hot glass, and then the sign" {
   set_time_limit(20m)
   tab = open_straight_tube()
   tab.click("Bend a tube")
   wait(1s)
-  draw_line(tab, [(340.0, 100.0), (340.0, 400.0), (600.0, 400.0)])
+  trace_line(tab, [(340, 100), (340, 400), (600, 400)])
   watch(tab, 100ms)
   expect is_neon(tab.color_at(large_view(), 560.0, 404.0))
   expect not is_neon(tab.color_at(large_view(), 343.0, 150.0))
@@ -106,8 +99,7 @@ test "a line that's too short is refused, and Escape goes back to the old sign" 
   tab = open_straight_tube()
   tab.click("Bend a tube")
   wait(1s)
-  draw_line(tab, [(400.0, 300.0), (430.0, 300.0)])
-  tab.pointer_up()
+  draw(tab, [(400, 300), (430, 300)])
   expect tab.is_visible("That's too short for a tube. Try a longer line.")
   expect tab.has_text(css("header"), "Glass left: 100%")
 
@@ -176,7 +168,7 @@ fn draw_u(tab: BrowserTab, first_touched: Int, last_touched: Int) -> List<Text> 
   }
 
   tab.finger_up()
-  seen.extend(tab.texts(css(".dial b")))
+  seen.push("{volts(tab)} V at {tab.value("Pressure")} torr")
   if last_touched == 3 { tab.finger_up(finger: 2) }
   seen
 }
@@ -199,13 +191,11 @@ test "a tube that was bent can be hung again after a look at another shape" {
   set_time_limit(2m)
   tab = open_workbench()
   _ = draw_u(tab, -1, -1)
-  expect tab.texts(css(".dial b"))[0] == "426 V"
+  expect volts(tab) == 426
   tab.type("Shape", "Straight")
   tab.type("Shape", "Your own")
-  expect tab.texts(css(".dial b"))[0] == "426 V"
+  expect volts(tab) == 426
 }
-
-fn offers_own_tube(tab: BrowserTab) -> Bool { tab.count(css("option", text: "Your own")) == 1 }
 
 type Mishap = other_shape | other_gas | given_up | short_line | canceled_line | reload
 
@@ -228,19 +218,18 @@ fn suffer(tab: BrowserTab, mishap: Mishap) {
 test "nothing but bending another loses a person's own tube" {
   set_time_limit(20m)
   tab = open_workbench()
-  expect not offers_own_tube(tab)
-  draw_line(tab, [(340.0, 100.0), (340.0, 400.0)])
-  tab.pointer_up()
-  expect offers_own_tube(tab) and tab.texts(css(".dial b"))[0] == "168 V"
+  expect not offers_own_sign(tab)
+  draw(tab, [(340, 100), (340, 400)])
+  expect offers_own_sign(tab) and volts(tab) == 168
 
   tab.click("Bend a tube")
   _ = draw_u(tab, -1, -1)
   for mishap in Mishap.all {
     suffer(tab, mishap)
     tab.type("Shape", "Straight")
-    expect tab.texts(css(".dial b"))[0] == "194 V"
+    expect volts(tab) == 194
     tab.type("Shape", "Your own")
-    expect tab.texts(css(".dial b"))[0] == "426 V" and tab.value("Shape") == ""
+    expect volts(tab) == 426 and tab.value("Shape") == ""
   }
 }
 
@@ -254,7 +243,7 @@ test "a person's own sign is saved with its gas, and refilling a ready-made one 
   expect tab.value("Shape") == "heart"
   tab.reload()
   tab.type("Shape", "Your own")
-  expect tab.value("Gas") == "argon" and tab.texts(css(".dial b"))[0] == "299 V"
+  expect tab.value("Gas") == "argon" and volts(tab) == 299
 }
 
 const straight_pattern = `{"marks":[{"x":0,"y":0},{"x":100,"y":0}]}`
@@ -277,7 +266,7 @@ test "a tube is kept until the page is closed, even if the browser can't save it
   _ = draw_u(tab, -1, -1)
   tab.type("Shape", "Straight")
   tab.type("Shape", "Your own")
-  expect tab.texts(css(".dial b"))[0] == "426 V"
+  expect volts(tab) == 426
 }
 
 test "a tube that was saved before corners were made even still hangs and lights" {
@@ -307,15 +296,11 @@ test "a saved pattern that makes no tube isn't offered" {
     ("scribble", false),
   ] {
     tab.store(:local, "pattern", saved)
-    expect offers_own_tube(tab) == is_offered
+    expect offers_own_sign(tab) == is_offered
   }
 }
 
 // ## The keyboard
-
-fn press_times(tab: BrowserTab, key: Str, count: Int) {
-  for _ in 0..count { tab.press(key) }
-}
 
 test "a tube can be bent with the keys alone" {
   set_time_limit(2m)
@@ -325,12 +310,12 @@ test "a tube can be bent with the keys alone" {
   expect tab.is_focused(large_view())
 
   // The torch only draws once Enter has been pressed, and each arrow moves it 26 units.
-  press_times(tab, "up", 5)
+  press_keys(tab, "up", times: 5)
   tab.press("enter")
-  press_times(tab, "down", 10)
+  press_keys(tab, "down", times: 10)
   expect tab.has_text(css("header"), "Glass left: 90%")
   tab.press("enter")
-  expect tab.value("Shape") == "" and tab.texts(css(".dial b"))[0] == "168 V"
+  expect tab.value("Shape") == "" and volts(tab) == 168
 }
 
 test "the keys do all else that the pointer does: they hold the magnet, flip it, move and zoom" {
@@ -355,14 +340,14 @@ test "the keys do all else that the pointer does: they hold the magnet, flip it,
   // Looking up by two tenths of the view brings the sign down by 120 pixels.
   row = Area { left: 175, top: 392, right: 350, bottom: 392, spacing: 8 }
   expect colors_in(tab, large_view(), row).any(is_neon)
-  press_times(tab, "up", 2)
+  press_keys(tab, "up", times: 2)
   wait(70ms)
   expect not colors_in(tab, large_view(), row).any(is_neon)
   expect colors_in(tab, large_view(), Area { ..row, top: 512, bottom: 512 }).any(is_neon)
 
   tab.set_gpu_drawing(false)
-  press_times(tab, "+", 20)
+  press_keys(tab, "+", times: 20)
   expect tab.attribute("Atoms", "aria-pressed") == "true"
-  press_times(tab, "-", 20)
+  press_keys(tab, "-", times: 20)
   expect tab.attribute("Sign", "aria-pressed") == "true"
 }

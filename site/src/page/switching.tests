@@ -1,8 +1,10 @@
 // Switching one tube off on the page.
 import test_tabs { BrowserTab, css, open_tab, wait }
 import ../helpers/pictures { Area, clear_sign, colors_in, is_argon, is_dark, is_neon, watch }
-import ../helpers/reading { has_run_long, panel_boxes, saved, volts, windows }
-import ../helpers/visiting { add, bend, large_view, open_page, reload, small_view, tab_to }
+import ../helpers/reading { expect_panels_apart, has_run_long, panel_boxes, saved, volts, windows }
+import ../helpers/visiting {
+  add, bend, large_view, open_page, press_keys, reload, small_view, tab_to,
+}
 
 with test_tabs
 
@@ -128,7 +130,7 @@ test "the keyboard alone switches the stick off and on" {
   tab_to(tab, "Shape")
   tab.press("down")
   tab_to(tab, "Tube")
-  for _ in 0..2 { tab.press("down") }
+  press_keys(tab, "down down")
   tab_to(tab, "Lit")
   for expected in [586, 684] {
     tab.press("space")
@@ -146,10 +148,7 @@ test "on a phone a finger switches the stick, and the sign and the panels keep c
     for expected in [586, 684] {
       tab.tap("Lit")
       expect volts(tab) == expected
-      panels = panel_boxes(tab)
-      for index, panel in panels {
-        expect not panels[..index].any(other => other.overlaps(panel))
-      }
+      expect_panels_apart(tab)
     }
 
     watch(tab, 4s)

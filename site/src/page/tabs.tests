@@ -1,8 +1,10 @@
 // "Your own", when the page is open in several tabs.
 import json
 import test_tabs { BrowserTab, css, wait }
-import ../helpers/reading { chosen_number, gases, has_run_long, saved, tube_count, volts }
-import ../helpers/visiting { add, bend, large_view, open_page }
+import ../helpers/reading {
+  chosen_number, gases, has_run_long, offers_own_sign, saved, tube_count, volts,
+}
+import ../helpers/visiting { add, bend, large_view, open_page, trace_line }
 import ../rules/gas { Gas }
 import ../tube/pattern { Mark, Pattern, Stroke }
 
@@ -92,9 +94,7 @@ test "another tab's removal drops a line, and leaves Power, the dials and the pa
   a.type("Pressure", "9")
   a.click("Slow")
   a.click("Add a tube")
-  a.point_at(large_view(), 700.0, 100.0)
-  a.pointer_down()
-  a.point_at(large_view(), 700.0, 400.0)
+  trace_line(a, [(700, 100), (700, 400)])
   expect a.has_text(css("header"), "Glass left")
 
   b.click("Remove")
@@ -131,7 +131,7 @@ test "if another tab undoes the first bend, this one goes back to the cocktail t
   bend(a, upright(400))
   b = open_own()
   a.click("Undo")
-  expect b.value("Shape") == "cocktail" and b.count(css("option", text: "Your own")) == 0
+  expect b.value("Shape") == "cocktail" and not offers_own_sign(b)
   expect b.is_visible("“Your own” was taken back in another tab.") and volts(b) == volts(a)
 }
 
@@ -186,7 +186,7 @@ fn saved_strokes(tab: BrowserTab) -> List<Stroke> {
   json.decode<Pattern>(saved(tab) else never).strokes
 }
 
-fn begin_line(tab: BrowserTab) {
+fn begin_adding(tab: BrowserTab) {
   tab.click("Add a tube")
   for key in ["enter", "down", "down", "down"] { tab.press_in(large_view(), key) }
 }
@@ -196,7 +196,7 @@ type Change = add | end_line | remove | refill | undo | hang_again | replace_and
 fn make(tab: BrowserTab, change: Change) {
   match change {
     :add => {
-      begin_line(tab)
+      begin_adding(tab)
       tab.press("enter")
     }
     :end_line => tab.press("enter")
@@ -223,7 +223,7 @@ test "every change starts from the sign that was last saved, even if this tab ha
       for shape in ["Straight", "Your own"] { tab.type("Shape", shape) }
       tab.type("Tube", "Tube 4")
       tab.click("Remove")
-      if change == :end_line { begin_line(tab) }
+      if change == :end_line { begin_adding(tab) }
       save_elsewhere(tab, latest, is_heard: is_heard)
       make(tab, change)
 

@@ -5,14 +5,10 @@ import shading { Vec2, vec2 }
 import test_tabs { BrowserTab }
 import ../helpers/pictures { watch }
 import ../helpers/reading { saved }
-import ../helpers/visiting { large_view, open_page }
+import ../helpers/visiting { large_view, open_page, press_keys }
 import ../tube/pattern { Pattern }
 
 with test_tabs
-
-fn press_all(tab: BrowserTab, keys: Str) {
-  for key in keys.words() { tab.press(key) }
-}
 
 fn shows_flame_at(tab: BrowserTab, x: F64, y: F64) -> Bool {
   watch(tab, 100ms)
@@ -34,16 +30,16 @@ test "Enter begins a line at the flame, after a line that was too short or a mov
   tab = open_page()
   tab.click("Bend a tube")
   tab.focus(large_view())
-  press_all(tab, "left left left left up up up up enter down enter")
+  press_keys(tab, "left left left left up up up up enter down enter")
   expect tab.is_visible("That's too short for a tube. Try a longer line.")
   expect shows_flame_at(tab, 300.0, 224.0) and not shows_flame_at(tab, 500.0, 320.0)
-  press_all(tab, "enter down down down down")
+  press_keys(tab, "enter down down down down")
   expect shows_glass(tab, 300.0, 224.0, 352.0)
 
   for button in ["Stop bending", "Bend a tube"] { tab.click(button) }
   tab.focus(large_view())
   tab.point_at(large_view(), 600.0, 200.0)
-  press_all(tab, "enter down down down down")
+  press_keys(tab, "enter down down down down")
   expect shows_glass(tab, 600.0, 200.0, 328.0)
 }
 
@@ -63,8 +59,8 @@ fn nudge(tab: BrowserTab, how: Nudge, flame: Vec2?, spot: Vec2) -> Vec2? {
     :arrow => tab.press("left")
     :mouse => {}
     :mouse_leaves => tab.hover("Stop bending")
-    :focus_leaves => press_all(tab, "tab shift+tab")
-    :short_by_keys => press_all(tab, "enter down enter")
+    :focus_leaves => press_keys(tab, "tab shift+tab")
+    :short_by_keys => press_keys(tab, "enter down enter")
     :short_by_mouse => {
       tab.pointer_down()
       tab.pointer_up()
@@ -86,7 +82,7 @@ fn start_bending(tab: BrowserTab) {
 
 // Goes five arrows down and lights the tube. Returns its line, on the wall.
 fn finish_line(tab: BrowserTab) -> List<Vec2> {
-  press_all(tab, "down down down down down enter")
+  press_keys(tab, "down down down down down enter")
   json.decode<Pattern>(saved(tab) else never).strokes[0].marks.map(mark => vec2(mark.x, mark.y))
 }
 
@@ -123,7 +119,7 @@ test "during a line, arrows go on from the flame, which goes back to the line if
   (tab, center) = open_still_wall()
   for how in [Nudge.arrow, Nudge.mouse, Nudge.mouse_leaves, Nudge.focus_leaves] {
     start_bending(tab)
-    press_all(tab, "up enter left")
+    press_keys(tab, "up enter left")
     end = middle - vec2(50, 32)
     flame = nudge(tab, how, end, vec2(600, 200))
     line = finish_line(tab)
