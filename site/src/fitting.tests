@@ -1,6 +1,9 @@
 // Where the whole sign comes to rest on the page, going by its lit pixels.
 import test_tabs { BrowserTab, css, wait }
-import ./helpers/pictures { clear_sign, drawn_color, is_neon, watch }
+import ./helpers/pictures {
+  Area, clear_sign, colors_in, drawn_color, is_argon, is_krypton, is_neon, watch,
+}
+import ./helpers/reading { volts }
 import ./helpers/visiting { draw, large_view, open_page }
 
 with test_tabs
@@ -74,4 +77,23 @@ test "a tube that's bent is hung in sight, with its left electrode clear of the 
   }
 
   expect metal.size >= 5 and metal.all(x => x > heading.x + heading.width)
+}
+
+test "a sign runs on in a window that's far too small, and is fitted again afterward" {
+  set_time_limit(20m)
+  tab = open_page()
+  tab.type("Shape", "Martini")
+  tab.resize(100, 60)
+  wait(5s)
+  tab.resize(1000, 640)
+  watch(tab, 3s)
+  expect clear_sign(tab).height > 350.0
+  expect volts(tab) == 684 and tab.texts(css("dd.total")) == ["0"]
+
+  rim = Area { left: 360, top: 121, right: 520, bottom: 121, spacing: 4 }
+  olive = Area { left: 500, top: 240, right: 560, bottom: 250, spacing: 3 }
+  stick = Area { left: 585, top: 70, right: 645, bottom: 70 }
+  expect colors_in(tab, large_view(), rim).any(is_argon)
+  expect colors_in(tab, large_view(), olive).any(is_krypton)
+  expect colors_in(tab, large_view(), stick).any(is_neon)
 }

@@ -6,6 +6,14 @@ pub fn volts(tab: BrowserTab) -> Int {
   figure.replace(",", "").to_int() else never
 }
 
+pub fn pace(tab: BrowserTab) -> Text {
+  tab.texts(css(`[aria-label="Pace"] [aria-pressed="true"]`)).join(" and ")
+}
+
+pub fn magnification(tab: BrowserTab) -> Text {
+  tab.texts(css(`[aria-label="Magnification"] [aria-pressed="true"]`)).join(" and ")
+}
+
 pub fn tube_count(tab: BrowserTab) -> Int { tab.count(css(`[aria-label="Tube"] option`)) }
 
 pub fn chosen_number(tab: BrowserTab) -> Int { (tab.value("Tube").to_int() else never) + 1 }
@@ -20,11 +28,13 @@ pub fn gases(tab: BrowserTab) -> Text {
   names.join(" ")
 }
 
-// A tube that has just been restarted shows less than a tenth of this.
-pub fn has_run_long(tab: BrowserTab) -> Bool {
-  by_wires = tab.texts(css("dd"))[2].replace("+", "").to_int() else never
-  by_wires > 250
+// The balance's four figures: in the gas, on the walls, out by the wires, and the total.
+pub fn charges(tab: BrowserTab) -> List<Int> {
+  tab.texts(css("dd")).map(text => text.replace("−", "-").replace(",", "").to_int() else never)
 }
+
+// A tube that has just been restarted shows less than a tenth of this.
+pub fn has_run_long(tab: BrowserTab) -> Bool { charges(tab)[2] > 250 }
 
 pub fn offers_own_sign(tab: BrowserTab) -> Bool {
   offers = tab.count(css("option", text: "Your own"))

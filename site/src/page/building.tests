@@ -2,7 +2,7 @@
 import test_tabs { BrowserTab, TestColor, css, open_tab, wait }
 import ../helpers/pictures { Area, clear_sign, colors_in, is_argon, is_neon, is_white, watch }
 import ../helpers/reading {
-  chosen_number, expect_panels_apart, gases, has_run_long, saved, tube_count, volts,
+  chosen_number, expect_panels_apart, gases, has_run_long, pace, saved, tube_count, volts,
 }
 import ../helpers/visiting {
   add, bend, click_small_view, draw, large_view, open_page, press_keys, reload, small_view, tab_to,
@@ -70,6 +70,36 @@ test "a short or canceled line adds nothing, and a long one is cut off where the
   // That's the voltage of all the glass there is, full of neon.
   expect volts(tab) == 1551 and tab.texts(css("dd"))[0] != "0"
   expect tab.is_disabled("Add a tube") and tab.is_visible("Too little glass is left to add a tube.")
+}
+
+fn cut_power_at(tab: BrowserTab, chosen_pace: Str) {
+  tab.click("Power")
+  tab.click(chosen_pace)
+}
+
+test "only finishing a bend or an add switches Power on and sets the pace to Normal" {
+  set_time_limit(20m)
+  tab = open_page()
+  cut_power_at(tab, "Pause")
+  tab.type("Voltage", "70")
+  tab.type("Pressure", "9")
+  bend(tab, [(400, 300), (430, 300)])
+  expect tab.is_visible("That's too short for a tube. Try a longer line.")
+  expect not tab.is_checked("Power") and pace(tab) == "Pause"
+
+  draw(tab, [(400, 100), (400, 400)])
+  expect tab.is_checked("Power") and pace(tab) == "Normal" and volts(tab) == 87
+  expect (tab.value("Voltage"), tab.value("Pressure")) == ("70", "9")
+
+  cut_power_at(tab, "Slow")
+  add(tab, [(500, 100), (500, 400)])
+  expect tab.is_checked("Power") and pace(tab) == "Normal" and volts(tab) == 174
+
+  cut_power_at(tab, "Slow")
+  for (button, count) in [("Remove", 1), ("Undo", 2)] {
+    tab.click(button)
+    expect tube_count(tab) == count and not tab.is_checked("Power") and pace(tab) == "Slow"
+  }
 }
 
 fn bend_eight(tab: BrowserTab) {

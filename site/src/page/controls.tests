@@ -1,7 +1,9 @@
 import math { tau }
 import test_tabs { BoundingBox, BrowserTab, css, open_tab, wait }
 import ../helpers/pictures { along_straight_tube, is_argon, is_electron, is_neon, watch }
-import ../helpers/reading { expect_panels_apart, holds, panel_boxes, tube_count, windows }
+import ../helpers/reading {
+  charges, expect_panels_apart, holds, pace, panel_boxes, tube_count, volts, windows,
+}
 import ../helpers/visiting {
   Gpu, draw, hang_eight_tubes, large_view, open_drawn_page, open_page, open_straight_tube,
   small_view,
@@ -19,6 +21,20 @@ test "the dials show the tube's voltage and pressure" {
   expect tab.texts(css(".dial b")) == ["123 V", "20 torr"]
   tab.click("Power")
   expect tab.texts(css(".dial b")) == ["0 V", "20 torr"]
+}
+
+test "each ready-made sign of neon has its own voltage, and leaves its own share of the glass" {
+  set_time_limit(2m)
+  tab = open_page(gpu: :missing)
+  for (shape, expected, percent) in [
+    ("Cocktail", 972, 38), ("Flamingo", 794, 49), ("Open", 1111, 29), ("Heart", 703, 55),
+    ("Straight", 194, 88),
+  ] {
+    tab.type("Shape", shape)
+    expect volts(tab) == expected
+    tab.click("Add a tube")
+    expect tab.has_text(css("header"), "Glass left: {percent}%")
+  }
 }
 
 test "less voltage or less pressure moves the first band away from the cathode" {
@@ -97,8 +113,7 @@ test "the charges on the page add up, and each has the sign that a newly lit tub
   expect tab.texts(css("dt")) == ["Charge in gas", "On the walls", "Out by the wires", "Total"]
   for _ in 0..3 {
     wait(600ms)
-    figures = tab.texts(css("dd")).map(text => text.replace("−", "-").to_int() else never)
-    [in_gas, on_walls, by_wires, total] = figures else never
+    [in_gas, on_walls, by_wires, total] = charges(tab) else never
     expect in_gas < 0 and on_walls > by_wires > 0
     expect in_gas + on_walls + by_wires == 0 and total == 0
   }
@@ -148,22 +163,21 @@ fn stop_following(tab: BrowserTab, way: WayOut) {
 test "however the following of an electron ends, the pace is again the one that was chosen" {
   set_time_limit(20m)
   tab = open_tab("/")
-  pace = css(`[aria-label="Pace"] [aria-pressed="true"]`)
   for (chosen, while_following) in [("Normal", "Slow"), ("Slow", "Slow"), ("Pause", "Pause")] {
     tab.click(chosen)
     for way in WayOut.all {
       tab.click("One electron")
-      expect tab.texts(pace) == [while_following]
+      expect pace(tab) == while_following
       stop_following(tab, way)
       expect tab.attribute("One electron", "aria-pressed") == "false"
-      expect tab.texts(pace) == [chosen]
+      expect pace(tab) == chosen
     }
   }
 
   // The normal pace can still be had while following.
   tab.click("One electron")
   tab.click("Normal")
-  expect tab.texts(pace) == ["Normal"]
+  expect pace(tab) == "Normal"
 }
 
 test "the controls fit a phone, and no mix of them makes the page panic" {

@@ -49,6 +49,23 @@ test "in a large window the key folds away, clear of the opening view's cathode,
   expect tab.texts(css("#key li")).size == 7
 }
 
+test "large and small windows each keep their own folding, and a bend folds a small one's key" {
+  set_time_limit(2m)
+  tab = open_page(gpu: :missing)
+  tab.click("Key")
+  tab.resize(390, 780)
+  expect tab.texts(css("#key li")).is_empty()
+  tab.click("Key")
+  for (width, height, entries) in [(390, 780, 7), (1000, 640, 0), (390, 780, 7)] {
+    tab.resize(width, height)
+    expect tab.texts(css("#key li")).size == entries
+  }
+
+  tab.click("Bend a tube")
+  tab.click("Stop bending")
+  expect tab.texts(css("#key li")).is_empty()
+}
+
 test "on a phone a touch unfolds all of the key, and the total charge stays in sight" {
   set_time_limit(2m)
   tab = open_page(gpu: :missing, has_touch: true)

@@ -1,7 +1,9 @@
-import test_tabs { css }
+import test_tabs { css, wait }
 import ../helpers/pictures { watch }
-import ../helpers/reading { panel_boxes }
-import ../helpers/visiting { click_small_view, large_view, open_straight_tube }
+import ../helpers/reading { chosen_number, magnification, panel_boxes }
+import ../helpers/visiting {
+  add, bend, click_small_view, large_view, open_page, open_straight_tube,
+}
 
 with test_tabs
 
@@ -21,4 +23,15 @@ test "the end that the electrons come from is the cathode, and the other is the 
     under = tab.color_at(large_view(), box.x + box.width / 2.0, box.y + box.height / 2.0)
     expect (box.x < 450.0) == (expected == "Cathode") and 40 < under.g and under.b > under.g
   }
+}
+
+test "an anode that's behind another tube keeps its label" {
+  set_time_limit(20m)
+  tab = open_page()
+  bend(tab, [(500, 420), (500, 150)])
+  add(tab, [(360, 150), (640, 150)])
+  click_small_view(tab, 119, 27)
+  wait(2s)
+  expect magnification(tab) == "Bands" and chosen_number(tab) == 2
+  expect tab.texts(css(".name")) == ["Anode"]
 }

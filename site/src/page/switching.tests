@@ -1,10 +1,15 @@
 // Switching one tube off on the page.
 import test_tabs { BrowserTab, css, open_tab, wait }
 import ../helpers/pictures { Area, clear_sign, colors_in, is_argon, is_dark, is_neon, watch }
-import ../helpers/reading { expect_panels_apart, has_run_long, panel_boxes, saved, volts, windows }
+import ../helpers/reading {
+  charges, expect_panels_apart, has_run_long, panel_boxes, saved, volts, windows,
+}
 import ../helpers/visiting {
   add, bend, large_view, open_page, press_keys, reload, small_view, tab_to,
 }
+import ../motion/circuit { Circuit }
+import ../motion/dials { Dials }
+import ../tube/signs { Sign }
 
 with test_tabs
 
@@ -79,6 +84,37 @@ test "the voltage counts the tubes that are on, and Lit and Power leave each oth
   tab.type("Tube", "Tube 3 off")
   tab.click("Lit")
   expect volts(tab) == 0 and tab.is_checked("Lit") and not tab.is_checked("Power")
+}
+
+// A frame takes at most two steps, so at 25 frames a second each one takes just two.
+fn run_steps(tab: BrowserTab, steps: Int) {
+  tab.click("Normal")
+  wait(20ms * steps)
+  tab.click("Pause")
+}
+
+test "switching Lit or Power off and on within one pause does nothing" {
+  set_time_limit(20m)
+  tab = open_page()
+  tab.set_frame_rate(25)
+  tab.click("Pause")
+  tab.type("Shape", "Martini")
+  wait(100ms)
+  run_steps(tab, 5 * 60)
+  switch = each("Lit", "Power")
+  for is_on in [false, true] {
+    tab.click(switch)
+    wait(100ms)
+    expect tab.is_checked(switch) == is_on
+  }
+
+  run_steps(tab, 2 * 60)
+  wait(300ms)
+
+  var untouched = Circuit(Sign.martini.layout(:neon))
+  for _ in 0..7 * 60 { untouched.step(Dials {}, 1.0 / 60.0) }
+  balance = untouched.balance()
+  expect charges(tab) == [balance.gas, balance.glass, balance.wires, 0]
 }
 
 test "a sign of one tube can be switched off, and a refill lights it from zero" {

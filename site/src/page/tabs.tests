@@ -2,7 +2,8 @@
 import json
 import test_tabs { BrowserTab, css, wait }
 import ../helpers/reading {
-  chosen_number, gases, has_run_long, offers_own_sign, saved, tube_count, volts,
+  chosen_number, gases, has_run_long, magnification, offers_own_sign, pace, saved, tube_count,
+  volts,
 }
 import ../helpers/visiting { add, bend, large_view, open_page, trace_line }
 import ../rules/gas { Gas }
@@ -103,6 +104,22 @@ test "another tab's removal drops a line, and leaves Power, the dials and the pa
   expect tube_count(a) == 2 and tube_count(b) == 2 and chosen_number(a) == chosen_after
   expect not a.is_checked("Power") and a.attribute("Slow", "aria-pressed") == "true"
   expect (a.value("Voltage"), a.value("Pressure")) == ("70", "9")
+}
+
+test "another tab's refill switches every tube on here, and ends the following of an electron" {
+  set_time_limit(5m)
+  a = open_page(gpu: :missing)
+  a.type("Shape", "Martini")
+  a.click("Remove")
+  a.type("Tube", "Tube 2")
+  a.click("Lit")
+  a.click("One electron")
+  expect volts(a) == 77 and pace(a) == "Slow"
+
+  open_own().type("Gas", "Helium")
+  expect a.texts(css(`[aria-label="Tube"] option`)) == ["Tube 1", "Tube 2"] and volts(a) == 244
+  expect magnification(a) == "Sign" and pace(a) == "Normal" and a.is_disabled("Undo")
+  expect chosen_number(a) == 2 and a.value("Gas") == "neon"
 }
 
 test "a tab with a ready-made sign is left alone, and its Undo brings back the other tab's sign" {

@@ -2,9 +2,9 @@
 // down.
 import json
 import shading { Vec2, vec2 }
-import test_tabs { BrowserTab }
+import test_tabs { BrowserTab, css }
 import ../helpers/pictures { watch }
-import ../helpers/reading { saved }
+import ../helpers/reading { magnification, saved }
 import ../helpers/visiting { large_view, open_page, press_keys }
 import ../tube/pattern { Pattern }
 
@@ -41,6 +41,24 @@ test "Enter begins a line at the flame, after a line that was too short or a mov
   tab.point_at(large_view(), 600.0, 200.0)
   press_keys(tab, "enter down down down down")
   expect shows_glass(tab, 600.0, 200.0, 328.0)
+}
+
+test "Add a tube drops a new sign's unfinished line, and Escape then leaves the sign as it was" {
+  set_time_limit(20m)
+  tab = open_page()
+  start_bending(tab)
+  press_keys(tab, "enter down down down down")
+  expect tab.has_text(css("header"), "Glass left: 96%")
+
+  tab.click("Add a tube")
+  expect tab.has_text(css("header"), "Draw another line")
+  expect tab.has_text(css("header"), "Glass left: 38%")
+  expect tab.texts(css(".torch")) == ["Bend a tube", "Stop bending"]
+
+  tab.press("escape")
+  expect tab.texts(css(".torch")) == ["Bend a tube", "Add a tube"]
+  expect tab.value("Shape") == "cocktail" and magnification(tab) == "Sign"
+  expect tab.is_disabled("Undo")
 }
 
 // ## However the flame got there
