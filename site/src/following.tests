@@ -3,11 +3,11 @@ import shading { Vec2, direction, vec2 }
 import test_tabs { BrowserTab, TestColor, css, wait }
 import ./helpers/pictures { watch }
 import ./helpers/reading { panel_boxes }
+import ./helpers/samples
 import ./helpers/visiting { hang_eight_tubes, large_view, open_page }
+import ./helpers/windows { AnyWindow }
 import ./motion/dials { Dials }
 import ./stage { Box, Stage }
-import ./stages { AnyWindow }
-import ./tube/samples
 import ./world { World }
 
 fn stage_of(tab: BrowserTab) -> Stage {

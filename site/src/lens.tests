@@ -1,4 +1,4 @@
-import ./tube/samples
+import ./helpers/samples
 
 const corner = samples.bent([vec2(0, 0), vec2(200, 0), vec2(200, 100)])
 const sign = samples.alone(corner)

@@ -1,6 +1,6 @@
 import shading { Camera2d, white }
+import ../helpers/samples
 import ../motion/dials { Dials }
-import ../tube/samples
 
 fn shot_around(point: Vec2) -> Shot {
   Shot {

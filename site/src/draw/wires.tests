@@ -1,5 +1,5 @@
+import ../helpers/samples
 import ../motion/dials { Dials }
-import ../tube/samples
 
 test "a wire ends up hanging down, whichever way it starts" {
   points = path(terminal(Vec2.zero(), each(vec2(1, 0), vec2(-1, 0), vec2(0, 1), vec2(0, -1))))

@@ -47,7 +47,7 @@ pub fn saved(tab: BrowserTab) -> Text? { tab.stored(:local, "pattern") }
 // ## The panels
 
 // These include the smallest window on each side of the style sheets' limits.
-pub const windows = [
+pub const window_sizes = [
   (320, 500), (360, 640), (390, 780), (480, 320), (568, 320), (667, 290), (700, 481), (701, 481),
   (701, 561), (780, 390), (844, 290), (1280, 800),
 ]

@@ -1,7 +1,7 @@
 import shading { vec2 }
+import ../helpers/samples
 import ../rules/gas { Gas }
 import ../rules/plasma { Surface }
-import ../tube/samples
 import ../tube/signs { Sign }
 import ./flight
 import ./walls
@@ -41,7 +41,8 @@ test "six tubes in series each have at least a third of the glow that they would
   }
 }
 
-test "a single tube lights just as it did before there were links" {
+// This test and the next pin the simulation's figures, so that no change to it goes unnoticed.
+test "one tube of argon reaches exactly these counts, through a power cut and a turn of the dials" {
   var circuit = Circuit(samples.rows([(240, :argon)]))
   for (dials, seconds) in [
     (Dials {}, 6),
@@ -56,7 +57,7 @@ test "a single tube lights just as it did before there were links" {
     == [495, 531, 80, 16_596_971_762]
 }
 
-test "the martini lights just as it did before its tubes had switches" {
+test "with every tube switched on, the martini reaches exactly these counts through a power cut" {
   set_time_limit(2m)
   var circuit = Circuit(Sign.martini.layout(:neon))
   for step in 0..12 * 60 {

@@ -1,5 +1,5 @@
+import ../helpers/samples
 import ../rules/gas { Energy }
-import ../tube/samples
 import ../tube/signs
 
 const tick: F32 = 1.0 / 60.0

@@ -1,6 +1,6 @@
 import shading { vec2 }
+import ../helpers/samples
 import ../rules/plasma { Electron, Scatter }
-import ../tube/samples
 
 // A tube of 25 slices, with a cloud of ions and twice as many electrons in slice 12.
 fn field_around_cloud(ion_count: Int, mean_field: F32) -> Field {

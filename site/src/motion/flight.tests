@@ -1,4 +1,4 @@
-import ../tube/samples
+import ../helpers/samples
 
 const tick: F32 = 1.0 / 60.0
 const straight = samples.straight(100)

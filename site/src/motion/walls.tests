@@ -1,4 +1,4 @@
-import ../tube/samples
+import ../helpers/samples
 
 test "each way out of the gas leads to its own surface" {
   shape = samples.straight(100)

@@ -2,7 +2,7 @@ import math { tau }
 import test_tabs { BoundingBox, BrowserTab, css, open_tab, wait }
 import ../helpers/pictures { along_straight_tube, is_argon, is_electron, is_neon, watch }
 import ../helpers/reading {
-  charges, expect_panels_apart, holds, pace, panel_boxes, tube_count, volts, windows,
+  charges, expect_panels_apart, holds, pace, panel_boxes, tube_count, volts, window_sizes,
 }
 import ../helpers/visiting {
   Gpu, draw, hang_eight_tubes, large_view, open_drawn_page, open_page, open_straight_tube,
@@ -220,7 +220,7 @@ test "from a small phone to a desk, no panel covers another or leaves the window
   tab.click(doing)
   if is_busy { tab.press_in(large_view(), "enter") }
   expect tab.has_text(css("header"), "Arrows") == is_busy
-  for (width, height) in windows {
+  for (width, height) in window_sizes {
     tab.resize(width, height)
     expect_panels_apart(tab)
     window = BoundingBox { x: 0.0, y: 0.0, width: F64(width), height: F64(height) }

@@ -1,7 +1,7 @@
 // The sign stays in sight while a tube is added to it.
 import test_tabs { css, wait }
 import ../helpers/pictures { Area, clear_sign, colors_in, is_argon, is_neon, watch }
-import ../helpers/reading { holds, panel_boxes, windows }
+import ../helpers/reading { holds, panel_boxes, window_sizes }
 import ../helpers/visiting { large_view, open_page, press_keys, tab_to }
 
 with test_tabs
@@ -36,7 +36,7 @@ test "once room has been made for a line, no panel grows, for the keys or for th
   set_time_limit(20m)
   tab = open_page(gpu: :missing, has_touch: each(false, true))
   tab.type("Shape", "Straight")
-  for (width, height) in windows {
+  for (width, height) in window_sizes {
     tab.resize(width, height)
     tab.click("Add a tube")
     expect tab.has_text(css("header"), "let go to light it")

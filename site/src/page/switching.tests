@@ -2,7 +2,7 @@
 import test_tabs { BrowserTab, css, open_tab, wait }
 import ../helpers/pictures { Area, clear_sign, colors_in, is_argon, is_dark, is_neon, watch }
 import ../helpers/reading {
-  charges, expect_panels_apart, has_run_long, panel_boxes, saved, volts, windows,
+  charges, expect_panels_apart, has_run_long, panel_boxes, saved, volts, window_sizes,
 }
 import ../helpers/visiting {
   add, bend, large_view, open_page, press_keys, reload, small_view, tab_to,
@@ -199,7 +199,7 @@ test "no panel changes its size when a tube is switched, in any window" {
   tab = open_page(gpu: :missing, has_touch: each(false, true))
   tab.type("Gas", "Helium")
   tab.type("Voltage", "150")
-  for (width, height) in windows {
+  for (width, height) in window_sizes {
     tab.resize(width, height)
     before = (panel_boxes(tab), tab.bounding_box("Lit"))
     for _ in 0..2 {

@@ -1,6 +1,6 @@
 import random
 import shading { direction, vec2 }
-import ./samples { bent }
+import ../helpers/samples { bent }
 
 fn are_near(a: Vec2, b: Vec2, tolerance: F32) -> Bool { (a - b).length() <= tolerance }
 

@@ -1,4 +1,4 @@
-import ./samples
+import ../helpers/samples
 
 test "the tubes share the glass, and one more needs enough for the shortest" {
   (lengths, left, obstacle) = each(

@@ -1,4 +1,4 @@
-import ./samples
+import ../helpers/samples
 import ./signs { Sign }
 
 fn saved_and_opened(sign: Layout) -> Layout? {

@@ -1,9 +1,9 @@
 // Tubes for other modules' tests.
 import shading { Vec2, vec2 }
 import ../rules/gas { Gas }
-import ./bending
-import ./layout { Layout, Part }
-import ./tube { Tube }
+import ../tube/bending
+import ../tube/layout { Layout, Part }
+import ../tube/tube { Tube }
 
 pub fn bent(line: [Vec2]) -> Tube { bending.bend(line) else panic("the line is too short") }
 

@@ -1,6 +1,6 @@
-// Windows for other modules' tests.
+// Windows and their panels, for tests that don't open the page.
 import shading { Vec2, vec2 }
-import ./stage { Box, Stage }
+import ../stage { Box, Stage }
 
 // A heading and a small view in the top corners, and controls in the middle of the bottom.
 pub fn with_panels(size: Vec2, heading: Vec2, small_view: Vec2, controls: Vec2) -> Stage {
