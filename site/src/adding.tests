@@ -43,7 +43,7 @@ test "however the panels change before a line, the sign has room, unless it's wh
   var world = World(sign.layout(:neon))
   world.resize(first.stage())
   world.start_addition(none)
-  bench = copy world.lens
+  (bench, drawn_through) = (world.lens.bench(), world.lens.camera())
   world.resize(changed)
   expect_room_to_add(world, changed)
 
@@ -52,27 +52,27 @@ test "however the panels change before a line, the sign has room, unless it's wh
   begun = world.lens.camera()
   world.resize(first.stage())
   expect world.lens.camera() == begun
-  world.wipe_sketch()
+  world.wipe_line()
   expect_room_to_add(world, first.stage())
 
   world.start_addition(bench)
   world.resize(changed)
-  expect world.lens.camera() == bench.camera()
+  expect world.lens.camera() == drawn_through
 }
 
 test "tubes that were just drawn are where they were drawn, unless the window has changed" {
   var world = World(Sign.heart.layout(:argon))
   world.resize(windows.desk)
-  if each(false, true) { world.start_sketch() } else { world.start_addition(none) }
+  if each(false, true) { world.start_new_sign() } else { world.start_addition(none) }
   sketch_line(edit world, [vec2(0.4, 0.1), vec2(0.4, 0.6)])
-  bench = copy world.lens
+  (bench, drawn_through) = (world.lens.bench(), world.lens.camera())
   world.hang(world.sketched_sign() else never)
   run(edit world, 60, pace: :paused)
-  expect world.lens.camera() != bench.camera()
+  expect world.lens.camera() != drawn_through
 
   world.start_addition(bench)
-  expect world.lens.camera() == bench.camera()
-  world.magnify(:sign)
+  expect world.lens.camera() == drawn_through
+  world.stop_bending()
   world.resize(windows.phone)
   world.start_addition(bench)
   expect_room_to_add(world, windows.phone)

@@ -61,7 +61,7 @@ pub fn Lens.resize(edit self, stage: Stage, sign: Layout) {
   if @mode == :fitted { @fit(sign) }
 }
 
-fn Lens.fit(edit self, sign: Layout) {
+pub fn Lens.fit(edit self, sign: Layout) {
   @head_for(@stage.fit(sign))
   @mode = :fitted
 }
@@ -144,10 +144,17 @@ pub fn Lens.stand_back(edit self) {
   @look_at(@center)
 }
 
-// Makes room to add a tube to a sign. `bench` is the lens that the sign was last drawn through. In
-// a window of the same size, going back to it puts the tubes where they were drawn.
-pub fn Lens.stand_back_from(edit self, sign: Layout, bench: Lens?) {
-  if bench is some(earlier) and earlier.stage.size == @stage.size {
+// Where the lens stood while a sign was drawn. In a window of the same size, going back there puts
+// the tubes where they were drawn.
+pub type Bench { center: Vec2, span: F32, window_size: Vec2 }
+
+pub fn Lens.bench(self) -> Bench {
+  Bench { center: @center, span: @span, window_size: @stage.size }
+}
+
+// Makes room to add a tube to a sign, from the sign's bench if it has one for this window.
+pub fn Lens.stand_back_from(edit self, sign: Layout, bench: Bench?) {
+  if bench is some(earlier) and earlier.window_size == @stage.size {
     (@goal_center, @goal_span) = (earlier.center, earlier.span)
   } else {
     spare = max(least_spare, sign.bounds().size.max_abs_component() / 8)

@@ -2,7 +2,7 @@
 import shading { Vec2, vec2 }
 import ./draw/haze { Haze }
 import ./labels { Label }
-import ./lens { Lens, Magnification }
+import ./lens { Bench, Lens, Magnification }
 import ./motion/circuit { Circuit }
 import ./motion/dials { Dials }
 import ./motion/discharge { Discharge }
@@ -10,6 +10,7 @@ import ./motion/magnet { Magnet, Pole }
 import ./rules/gas { Gas }
 import ./rules/plasma { Electron }
 import ./stage { Stage }
+import ./tool { Tool, Torch }
 import ./tube/layout { Layout, Part }
 import ./tube/sketch { Sketch }
 import ./tube/tube { outer_radius }
@@ -23,19 +24,15 @@ pub table Pace | label: Str | rate: F32 {
   normal       | "Normal"   | 1
 }
 
-// `chosen` is the index of the tube that's being looked at, and `pointer` runs from (0, 0) to
-// (1, 1) across the large view. While a tube is being added, `bench` is the lens that the sign was
-// last drawn through, if it has been.
+// `chosen` is the index of the tube that's being looked at.
 pub type World {
   pub readonly layout: Layout,
   pub readonly chosen: Size = 0,
   pub readonly circuit: Circuit,
   pub readonly hazes: List<Haze>,
   pub lens: Lens,
-  pub pointer: Vec2? = none,
+  pub readonly tool: Tool = :magnet(none),
   pole: Pole = :north,
-  pub readonly sketch: Sketch? = none,
-  bench: Lens? = none,
 }
   // Each tube's strikes are at the price of the gas that it was filled with.
   claim @circuit.has_gases_of(@layout)
@@ -86,23 +83,20 @@ pub fn World.warm_up(edit self, dials: Dials) {
   for _ in 0..12 * 60 { @run_tubes(dials, step_seconds) }
 }
 
+// ## The lens
+
 pub fn World.resize(edit self, stage: Stage) {
   // Unless it's keeping the whole sign in sight, the lens stays where it is.
-  claim old @lens.is_fitted() or old @awaits_addition() or @lens.stays_as(old @lens)
+  claim old @lens.is_fitted() or old @tool.awaits_addition() or @lens.stays_as(old @lens)
 
   if stage == @lens.stage { return }
   @lens.resize(stage, @layout)
-  if @awaits_addition() { @lens.stand_back_from(@layout, @bench) }
+  @keep_room_to_add()
 }
 
-// Whether a tube is to be added, and its line hasn't been begun.
-fn World.awaits_addition(self) -> Bool {
-  @sketch is some(sketch) and sketch.purpose == :addition and sketch.line.is_empty()
-}
-
-// Looking at the sign puts away any unfinished sketch.
+// Looking at the sign ends any bending, since the wall has to hold still for that.
 pub fn World.magnify(edit self, level: Magnification) {
-  @sketch = none
+  @put_down_torch()
   @lens.magnify(level, @layout, @discharge().tube)
   if level == :electron { @circuit.follow_one_near(@chosen, @lens.focus()) }
 }
@@ -137,29 +131,90 @@ fn World.choose_by_lens(edit self) {
   if @discharge().tube.distance_to(middle) > outer_radius { @chosen = @layout.nearest_to(middle) }
 }
 
-pub fn World.start_sketch(edit self) {
-  @sketch = Sketch()
+// The electrodes are named at Bands or closer.
+pub fn World.labels(self) -> List<Label> {
+  if @lens.magnification() == :sign { return [] }
+  labels.labels(@layout, @lens.camera(), @lens.stage)
+}
+
+// ## The magnet and the torch
+
+pub fn World.move_tool(edit self, position: Vec2?) { @tool.move_to(position) }
+
+// The point on the wall that the tool is over.
+pub fn World.pointed_at(self) -> Vec2? { lens.point_in(@lens.camera(), try @tool.position()) }
+
+// From farther off than Bands the magnet reaches farther, so that its effect can still be seen.
+pub fn World.magnet(self) -> Magnet? {
+  if @tool is not :magnet(_) { return none }
+  reach = max(@lens.span, lens.bands_span).sqrt() * 4.6
+  Magnet { point: try @pointed_at(), reach, pole: @pole }
+}
+
+pub fn World.flip_magnet(edit self) { @pole = @pole.opposite() }
+
+pub fn World.put_magnet_away(edit self) {
+  if @tool is :magnet(_) { @tool = :magnet(none) }
+}
+
+// Takes the flame back to the end of its line, so that the keys can go on from there. With no line,
+// it's out of the picture.
+pub fn World.rest_flame(edit self) {
+  camera = @lens.camera()
+  if edit @tool is :torch(torch) {
+    torch.flame = torch.sketch.line.last().map(end => (end - camera.top_left) / camera.size)
+  }
+}
+
+// ## Bending a tube
+
+pub fn World.sketch(self) -> read Sketch? {
+  if @tool is :torch(torch) { torch.sketch } else { none }
+}
+
+// Here and below, each tool is taken up where the last one was.
+pub fn World.start_new_sign(edit self) {
+  @tool = :torch(Torch { flame: @tool.position(), sketch: Sketch() })
   @lens.stand_back()
 }
 
-pub fn World.start_addition(edit self, bench: Lens?) {
+pub fn World.start_addition(edit self, bench: Bench?) {
   require @layout.obstacle() is none
 
-  @sketch = Sketch(purpose: :addition, allowance: @layout.glass_left())
-  @bench = bench
-  @lens.stand_back_from(@layout, bench)
+  sketch = Sketch(purpose: :addition, allowance: @layout.glass_left())
+  @tool = :torch(Torch { flame: @tool.position(), sketch, bench })
+  @keep_room_to_add()
 }
 
-pub fn World.wipe_sketch(edit self) {
-  if edit @sketch is some(sketch) { sketch.wipe() }
+fn World.put_down_torch(edit self) { @tool = :magnet(@tool.position()) }
 
-  // The window may have changed during the line.
-  if @awaits_addition() { @lens.stand_back_from(@layout, @bench) }
+// Drops any unfinished line, and shows the whole sign again.
+pub fn World.stop_bending(edit self) {
+  @put_down_torch()
+  @lens.fit(@layout)
+}
+
+pub fn World.extend_line(edit self) {
+  point = @pointed_at() else return
+  if edit @tool is :torch(torch) { torch.sketch.extend(point) }
+}
+
+pub fn World.wipe_line(edit self) {
+  if edit @tool is :torch(torch) { torch.sketch.wipe() }
+  @keep_room_to_add()
+}
+
+// The lens stands back from a sign that's being added to until the line is begun, and then holds
+// still. So this follows each change to the window, and each return to an empty line.
+fn World.keep_room_to_add(edit self) {
+  if @tool.awaits_addition() and @tool is :torch(torch) {
+    @lens.stand_back_from(@layout, torch.bench)
+  }
 }
 
 // The sign that the sketch would make if it ended here, or none if its line is too short.
 pub fn World.sketched_sign(self) -> Layout? {
-  sketch = try @sketch
+  sketch = try @sketch()
   part = Part { line: sketch.line, shape: try sketch.glass, gas: @layout.parts[@chosen].gas }
   if sketch.purpose == :new_sign { return Layout(part) }
   var sign = @layout
@@ -167,41 +222,14 @@ pub fn World.sketched_sign(self) -> Layout? {
   sign
 }
 
-pub fn World.extend_sketch(edit self) {
-  point = @pointed_at() else return
-  if edit @sketch is some(sketch) { sketch.extend(point) }
-}
-
-// During a line, the flame waits at its end, so that the keys can go on from there.
-pub fn World.put_pointer_away(edit self) {
-  camera = @lens.camera()
-  @pointer = (@sketch?.line.last()).map(end => (end - camera.top_left) / camera.size)
-}
-
-// The point on the wall that's under the pointer.
-pub fn World.pointed_at(self) -> Vec2? { lens.point_in(@lens.camera(), try @pointer) }
-
-// From farther off than Bands the magnet reaches farther, so that its effect can still be seen.
-pub fn World.magnet(self) -> Magnet? {
-  if @sketch is not none { return none }
-  reach = max(@lens.span, lens.bands_span).sqrt() * 4.6
-  Magnet { point: try @pointed_at(), reach, pole: @pole }
-}
-
-// The electrodes are named at Bands or closer.
-pub fn World.labels(self) -> List<Label> {
-  if @lens.magnification() == :sign { return [] }
-  labels.labels(@layout, @lens.camera(), @lens.stage)
-}
-
-pub fn World.flip_magnet(edit self) { @pole = @pole.opposite() }
+// ## Running
 
 pub fn World.step(edit self, dials: Dials, pace: Pace) {
   // The wall holds still while someone is drawing on it.
-  claim if @sketch is not none { identical(@lens, old @lens) }
+  claim if @tool is :torch(_) { identical(@lens, old @lens) }
 
   if pace == :paused { @circuit.pump(dials) } else { @run_tubes(dials, step_seconds * pace.rate) }
-  if @sketch is not none { return }
+  if @tool is :torch(_) { return }
   if @lens.magnification() == :electron { @chase_electron() }
   @lens.step(@layout, @discharge().tube, step_seconds)
 }

@@ -60,7 +60,7 @@ test "the magnet pushes the glow in every tube within its reach, and in no other
   var world = World(samples.sign_of(rows)), offsets = List.filled(3, List<F32>())
   world.lens.look_at(vec2(100, 12))
   run(edit world, 12 * 60)
-  world.pointer = vec2(0.5, 0.5)
+  world.move_tool(vec2(0.5, 0.5))
   for _ in 0..15 {
     run(edit world, 60)
     for index, lit in world.circuit.discharges {
@@ -77,9 +77,21 @@ test "the magnet pushes the glow in every tube within its reach, and in no other
 test "the pointer is a magnet, except while a tube is being bent" {
   var world = World(alone(samples.straight(100)))
   expect world.magnet() is none
-  world.pointer = vec2(0.5, 0.5)
+  world.move_tool(vec2(0.5, 0.5))
   expect world.magnet()?.point == world.lens.center
-  world.start_sketch()
+  world.start_new_sign()
+  expect world.magnet() is none
+}
+
+test "the flame is lit where the magnet was, and the magnet comes back where the flame was" {
+  var world = World(alone(samples.straight(100)))
+  world.move_tool(vec2(0.2, 0.3))
+  if each(false, true) { world.start_new_sign() } else { world.start_addition(none) }
+  expect world.tool.position() == vec2(0.2, 0.3)
+  world.move_tool(vec2(0.7, 0.6))
+  if each(false, true) { world.stop_bending() } else { world.magnify(:bands) }
+  expect world.tool == :magnet(vec2(0.7, 0.6))
+  world.put_magnet_away()
   expect world.magnet() is none
 }
 
@@ -93,7 +105,7 @@ test "the magnet pushes the glow most of the way to a wall, from Bands to the cl
   world.lens.zoom(F32(scale), vec2(0.5, 0.5))
   world.aim_lens(vec2(150, 0))
   run(edit world, 12 * 60)
-  world.pointer = vec2(0.5, 0.5)
+  world.move_tool(vec2(0.5, 0.5))
   if side < 0 { world.flip_magnet() }
   run(edit world, 2 * 60)
   for _ in 0..30 * 4 {
@@ -114,7 +126,7 @@ test "however the lens comes closer than Bands, the magnet is the one at Bands" 
   zooms: Zooms,
 ) {
   var world = World(alone(samples.straight(100)))
-  world.pointer = vec2(0.5, 0.5)
+  world.move_tool(vec2(0.5, 0.5))
   at_bands = world.magnet() else never
   world.magnify(level)
   for zoom in zooms + [0] {
@@ -136,12 +148,12 @@ test "however the lens comes closer than Bands, the magnet is the one at Bands" 
 
 test "a line that's begun at once stays where it was drawn" {
   var world = World(alone(samples.straight(100)))
-  world.start_sketch()
+  world.start_new_sign()
   run(edit world, 15)
-  world.pointer = vec2(0.1, 0.1)
-  world.extend_sketch()
+  world.move_tool(vec2(0.1, 0.1))
+  world.extend_line()
   run(edit world, 60)
-  expect world.sketch?.line.first() == world.pointed_at()
+  expect world.sketch()?.line.first() == world.pointed_at()
 }
 
 test "from the whole sign, aiming at a hairpin bend brings it into view" {
@@ -160,7 +172,7 @@ test "whatever the lens was doing, it goes inside the tube where it's aimed, and
 ) {
   var world = World(alone(hairpin))
   world.magnify(level)
-  if is_bending { world.start_sketch() }
+  if is_bending { world.start_new_sign() }
   point = hairpin.joint_at(F32(along)).point
   world.aim_lens(point)
   run(edit world, 120, pace: :paused)
@@ -308,7 +320,7 @@ test "refilling or hanging switches every tube on, and a line that's given up do
   world.choose(1)
   world.start_addition(none)
   sketch_line(edit world, [vec2(0.4, 0.1), vec2(0.4, 0.6)])
-  world.magnify(:sign)
+  world.stop_bending()
   expect switches(world) == [false, true]
 
   if each(false, true) { world.refill(:helium) } else { world.hang(world.layout) }
@@ -336,7 +348,7 @@ type Session = List<(Act, Dials, Pace)> where 1 <= it.size <= 8
 fn perform(edit world: World, act: Act) {
   match act {
     :wait => {}
-    :point(x, y) => world.pointer = vec2(F32(x), F32(y)) / 255
+    :point(x, y) => world.move_tool(vec2(F32(x), F32(y)) / 255)
     :flip => world.flip_magnet()
     :zoom_out => world.lens.zoom(0.1, vec2(0.5, 0.5))
     :magnify(level) => world.magnify(level)

@@ -31,9 +31,9 @@ pub fn Painter.new() -> Painter { Painter { glow: haze.new_texture(), light_map:
 pub fn Painter.paint(edit self, world: World, large: HTMLCanvasElement, small: HTMLCanvasElement) {
   haze.paint(world.hazes, @glow)
   @light_map.paint(world.layout, world.hazes)
-  match world.sketch {
-    some(sketch) => @paint_workbench(world, sketch, Frame.new(large))
-    none => @paint_large_view(world, Frame.new(large))
+  match world.tool {
+    :torch(torch) => @paint_workbench(world, torch.sketch, Frame.new(large))
+    :magnet(_) => @paint_large_view(world, Frame.new(large))
   }
 
   @paint_small_view(world, Frame.new(small))

@@ -15,7 +15,7 @@ pub fn run(edit world: World, steps: Int, dials: Dials = Dials {}, pace: Pace = 
 
 pub fn sketch_line(edit world: World, line: [Vec2]) {
   for uv in line {
-    world.pointer = uv
-    world.extend_sketch()
+    world.move_tool(uv)
+    world.extend_line()
   }
 }

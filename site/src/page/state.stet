@@ -4,7 +4,7 @@ import storage
 import extra/gestures
 import extra/undo
 import widgets/toasts
-import ../lens { Lens, Magnification }
+import ../lens { Bench, Magnification }
 import ../motion/dials { Dials, Torr, Voltage }
 import ../rules/gas { Gas }
 import ../stage { Stage }
@@ -29,8 +29,8 @@ pub var sign: Sign? = :cocktail
 live own_pattern = storage.slot("pattern", Pattern {}, on.outside_change: follow_other_tab())
 pub live own_sign = @own_pattern.value.layout()
 
-// The lens that the person's own sign was last drawn through, if that was since the page opened.
-var own_bench: Lens? = none
+// Where the person's own sign was last drawn, if that was since the page opened.
+var own_bench: Bench? = none
 live hung_bench = if @sign is none { @own_bench } else { none }
 
 var pointers = gestures.Pointers.new()
@@ -92,7 +92,7 @@ pub fn magnify(level: Magnification) {
 // ## Changing the sign
 
 // How things were before a bend, an add or a removal.
-data Version { hung: Layout, chosen: Size, sign: Sign?, own: Pattern, own_bench: Lens? }
+data Version { hung: Layout, chosen: Size, sign: Sign?, own: Pattern, own_bench: Bench? }
 
 // Undo goes all the way back to the page's opening.
 var history = undo.History<Version>.new(max_steps: Size.largest())
@@ -115,7 +115,7 @@ fn change_to(version: Version) {
 }
 
 // Hangs a sign that the person has made or changed, and saves it.
-fn make_own(made: Layout, chosen: Size, bench: Lens?) {
+fn make_own(made: Layout, chosen: Size, bench: Bench?) {
   @history.record(present())
   change_to(Version { hung: made, chosen, sign: none, own: Pattern.of(made), own_bench: bench })
 }
@@ -174,10 +174,10 @@ action announce(notice: Text) {
 
 // ## Bending a tube
 
-pub live is_bending = @world.sketch is not none
-pub live purpose = @world.sketch?.purpose
+pub live is_bending = @world.sketch() is not none
+pub live purpose = @world.sketch()?.purpose
 pub live obstacle = @world.layout.obstacle()
-pub live glass_left = @world.sketch?.percent_left()
+pub live glass_left = @world.sketch()?.percent_left()
 
 // What's drawing the line.
 type Hand = nobody | pointer(id: Int) | keys
@@ -190,34 +190,34 @@ fn is_bystander(event: PointerEvent) -> Bool {
   @is_bending and @drawn_by is :pointer(id) and id != event.id
 }
 
-fn start_line() {
+fn wipe_line() {
   @drawn_by = :nobody
-  @world.wipe_sketch()
+  @world.wipe_line()
 }
 
 pub fn toggle_bending(wanted: Purpose) {
   if @purpose == wanted { return stop_bending() }
   catch_up()
   match wanted {
-    :new_sign => @world.start_sketch()
+    :new_sign => @world.start_new_sign()
     :addition if @obstacle is none => @world.start_addition(@hung_bench)
     :addition => return
   }
 
-  start_line()
+  @drawn_by = :nobody
 }
 
-fn stop_bending() { @world.magnify(:sign) }
+fn stop_bending() { @world.stop_bending() }
 
 fn finish_bending() {
   catch_up()
   if not @is_bending { return }
   if @world.sketched_sign() is some(made) {
-    make_own(made, made.parts.size - 1, @world.lens)
+    make_own(made, made.parts.size - 1, @world.lens.bench())
     (@dials.is_on, @chosen_pace) = (true, :normal)
   } else {
     toasts.show("That's too short for a tube. Try a longer line.")
-    start_line()
+    wipe_line()
   }
 }
 
@@ -225,10 +225,10 @@ fn finish_bending() {
 
 pub fn press(event: PointerEvent) {
   if event.button != 0 or is_bystander(event) { return }
-  @world.pointer = uv_of(event, event.x, event.y)
+  @world.move_tool(uv_of(event, event.x, event.y))
   if @is_bending {
     @drawn_by = :pointer(event.id)
-    @world.extend_sketch()
+    @world.extend_line()
   } else {
     @pointers.press(event)
   }
@@ -237,8 +237,8 @@ pub fn press(event: PointerEvent) {
 // A finger can't hover, so one finger carries the magnet, and it takes two to move the lens.
 pub fn move(event: PointerEvent) {
   if is_bystander(event) { return }
-  @world.pointer = if @pointers.count() > 1 { none } else { uv_of(event, event.x, event.y) }
-  if is_drawing(event) { return @world.extend_sketch() }
+  @world.move_tool(if @pointers.count() > 1 { none } else { uv_of(event, event.x, event.y) })
+  if is_drawing(event) { return @world.extend_line() }
   motion = @pointers.move(event) else return
   if @is_bending or (event.touch and motion.pointer_count == 1) { return }
   uv_moved = uv_of(event, motion.dx, motion.dy)
@@ -252,10 +252,12 @@ pub fn lift(event: PointerEvent) {
 
 pub fn cancel(event: PointerEvent) {
   @pointers.cancel(event)
-  if is_drawing(event) { start_line() }
+  if is_drawing(event) { wipe_line() }
 }
 
-pub fn leave() { @world.put_pointer_away() }
+pub fn leave() {
+  if @is_bending { @world.rest_flame() } else { @world.put_magnet_away() }
+}
 
 pub fn turn_wheel(event: PointerEvent) {
   if @is_bending { return }
@@ -284,7 +286,7 @@ pub fn press_key(event: KeyEvent) {
 // This begins a line or ends it. Otherwise it holds up the magnet, or flips one that's already up.
 fn click_by_key() {
   if not @is_bending {
-    if @world.pointer is none { @world.pointer = middle } else { @world.flip_magnet() }
+    if @world.tool.position() is none { @world.move_tool(middle) } else { @world.flip_magnet() }
   } else if @drawn_by == :keys {
     finish_bending()
   } else {
@@ -300,14 +302,13 @@ fn move_by_key(motion: gestures.Motion) {
   @world.move_lens(uv_moved, F32(motion.scale), middle)
 }
 
-// The flame is drawn at the pointer, so the keys move that.
 fn move_torch(uv_moved: Vec2) {
-  @world.pointer = ((@world.pointer else middle) + uv_moved).map(saturate)
-  if @drawn_by == :keys { @world.extend_sketch() }
+  @world.move_tool(((@world.tool.position() else middle) + uv_moved).map(saturate))
+  if @drawn_by == :keys { @world.extend_line() }
 }
 
 pub fn escape() {
-  if @is_bending { stop_bending() } else { leave() }
+  if @is_bending { stop_bending() } else { @world.put_magnet_away() }
 }
 
 // ## The pointer in the small view
