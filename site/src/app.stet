@@ -15,6 +15,8 @@ import ./page/notes
 import ./page/state
 import ./rules/plasma { Plasma }
 import ./stage { Box, Stage }
+import ./state/scene
+import ./state/settings
 import ./world { step_seconds }
 
 // Charge and energy only change hands inside the functions whose claims account for them. These
@@ -67,13 +69,13 @@ task play {
     last_frame = now
     graphics.resize_to_display(large)
     graphics.resize_to_display(small)
-    state.resize(measure_stage())
+    scene.resize(measure_stage())
     while unspent >= step_seconds {
-      state.step()
+      scene.step(settings.dials, settings.pace)
       unspent -= step_seconds
     }
 
-    painter.paint(state.world, large, small)
+    painter.paint(scene.world, large, small)
   }
 }
 

@@ -2,6 +2,8 @@
 import icons { Icon }
 import ../lens { Magnification }
 import ../rules/gas { Gas }
+import ../state/scene
+import ../state/settings
 import ../tube/signs { Sign }
 import ../world { Pace }
 import ./state
@@ -22,8 +24,8 @@ view TubeControls() {
     </button>
     <button
       class="torch"
-      disabled={state.obstacle is not none}
-      aria-describedby={if state.obstacle is none { none } else { "obstacle" }}
+      disabled={scene.obstacle is not none}
+      aria-describedby={if scene.obstacle is none { none } else { "obstacle" }}
       on.click={state.toggle_bending(:addition)}
     >
       <Icon name={icons.plus}/>
@@ -34,13 +36,13 @@ view TubeControls() {
       for sign in Sign.all { <option value={sign.name}>{sign.label}</option> }
     </select>
     <ChosenTube/>
-    <select aria-label="Gas" value={state.filling} on.change={state.refill(value)}>
+    <select aria-label="Gas" value={scene.filling} on.change={state.refill(value)}>
       for filling in Gas.all { <option value={filling.name}>{filling.label}</option> }
     </select>
     <button
       class="brief"
       title="Remove"
-      disabled={state.tube_count == 1}
+      disabled={scene.tube_count == 1}
       on.click={state.remove_tube()}
     >
       <Icon name={icons.trash_2}/><span>"Remove"</span>
@@ -53,8 +55,8 @@ view TubeControls() {
 
 view ChosenTube() {
   <div class="chosen">
-    <select aria-label="Tube" value={state.chosen_tube} on.change={state.choose(value)}>
-      for index, is_lit in state.are_lit key index {
+    <select aria-label="Tube" value={scene.chosen_tube} on.change={scene.choose(value)}>
+      for index, is_lit in scene.are_lit key index {
         <option value="{index}">"Tube {index + 1}{if is_lit { "" } else { " off" }}"</option>
       }
     </select>
@@ -63,8 +65,8 @@ view ChosenTube() {
       <input
         type="checkbox"
         role="switch"
-        checked={state.are_lit[state.chosen_tube]}
-        on.change={state.set_lit(checked)}
+        checked={scene.are_lit[scene.chosen_tube]}
+        on.change={scene.set_lit(checked)}
       />
     </label>
   </div>
@@ -77,31 +79,31 @@ view SupplyControls() {
       <input
         type="checkbox"
         role="switch"
-        checked={state.dials.is_on}
-        on.change={state.set_power(checked)}
+        checked={settings.dials.is_on}
+        on.change={settings.set_power(checked)}
       />
     </label>
     <label class="dial">
-      <span>"Voltage " <b>"{state.volts.with_commas()} V"</b></span>
+      <span>"Voltage " <b>"{settings.volts.with_commas()} V"</b></span>
       <input
         type="range"
         aria-label="Voltage"
-        aria-valuetext="{state.volts} volts"
+        aria-valuetext="{settings.volts} volts"
         min="50"
         max="150"
-        value={state.dials.voltage}
-        on.input={state.set_voltage(value)}
+        value={settings.dials.voltage}
+        on.input={settings.set_voltage(value)}
       />
     </label>
     <label class="dial">
-      <span>"Pressure " <b>"{state.dials.pressure} torr"</b></span>
+      <span>"Pressure " <b>"{settings.dials.pressure} torr"</b></span>
       <input
         type="range"
         aria-label="Pressure"
         min="6"
         max="20"
-        value={state.dials.pressure}
-        on.input={state.set_pressure(value)}
+        value={settings.dials.pressure}
+        on.input={settings.set_pressure(value)}
       />
     </label>
   </div>
@@ -111,14 +113,17 @@ view ViewControls() {
   <div class="group">
     <div class="segmented" role="group" aria-label="Magnification">
       for level in Magnification.all {
-        <button aria-pressed={state.magnification == level} on.click={state.magnify(level)}>
+        <button
+          aria-pressed={scene.magnification == level}
+          on.click={settings.choose_magnification(level)}
+        >
           {level.label}
         </button>
       }
     </div>
     <div class="segmented" role="group" aria-label="Pace">
       for pace in Pace.all {
-        <button aria-pressed={state.pace == pace} on.click={state.set_pace(pace)}>
+        <button aria-pressed={settings.pace == pace} on.click={settings.set_pace(pace)}>
           {pace.label}
         </button>
       }

@@ -1,7 +1,7 @@
 // The key, which has a likeness of each thing in the picture.
 import icons { Icon }
 import ../rules/gas { Energy }
-import ./state
+import ../state/scene
 
 // This outlasts the view, so that a key that's been folded away doesn't come back after a bend.
 var is_folded_away = false
@@ -43,7 +43,7 @@ view Fold(window: Literal, is_open: Bool, on.fold) {
 }
 
 view Entries() {
-  live filling = state.filling
+  live filling = scene.filling
 
   <ul>
     <Entry words="An electron, speeding up along the tube">

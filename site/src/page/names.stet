@@ -1,8 +1,8 @@
 // The electrodes' names, which float over the picture.
-import ./state
+import ../state/scene
 
 pub view Names() {
-  for label in state.world.labels() key (label.tube, label.electrode) {
+  for label in scene.world.labels() key (label.tube, label.electrode) {
     size = label.box.high - label.box.low
     <span
       class="name {label.electrode.name}"

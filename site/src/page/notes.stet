@@ -1,15 +1,16 @@
 // What's written over the picture: the title, the key, and the balance of charge.
+import ../state/scene
 import ../tube/layout { Obstacle }
 import ./key { electronvolts }
 import ./state
 
 pub view Heading() {
-  <header class={state.filling.name}>
+  <header class={scene.filling.name}>
     <h1>"Inside the Neon"</h1>
     // Nothing in the key is on the wall while a tube is being bent, so it makes room.
     if not state.is_bending { <key.Key/> }
     <Advice/>
-    if state.obstacle is some(why) { <p id="obstacle" role="status">{reason(why)}</p> }
+    if scene.obstacle is some(why) { <p id="obstacle" role="status">{reason(why)}</p> }
     if not state.is_bending { <KeyAdvice/> }
   </header>
 }
@@ -20,8 +21,8 @@ table reason(obstacle: Obstacle) -> Str {
 }
 
 view Advice() {
-  live followed = state.world.followed()
-  live deeds = state.world.discharge().deeds
+  live followed = scene.world.followed()
+  live deeds = scene.world.discharge().deeds
 
   if state.glass_left is some(percent) {
     <BendingAdvice percent={percent}/>
@@ -32,7 +33,7 @@ view Advice() {
       "It has lit {@deeds.atoms_lit.with_noun("atom", "atoms")}, "
       "and freed {@deeds.electrons_freed.with_noun("electron", "electrons")}."
     </p>
-  } else if state.magnification == :sign {
+  } else if scene.magnification == :sign {
     <p>"The pointer is a magnet. Choose Bands, or scroll or pinch, to look inside the tube."</p>
   } else {
     <p>
@@ -64,13 +65,13 @@ view KeyAdvice() {
 }
 
 pub view Ledger() {
-  var balance = state.world.circuit.balance()
+  var balance = scene.world.circuit.balance()
 
   // The figures change at every step, which is too fast to read.
   task recount {
     loop {
       await sleep(250ms)
-      @balance = state.world.circuit.balance()
+      @balance = scene.world.circuit.balance()
     }
   }
 

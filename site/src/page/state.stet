@@ -4,25 +4,16 @@ import storage
 import extra/gestures
 import extra/undo
 import widgets/toasts
-import ../lens { Bench, Magnification }
-import ../motion/dials { Dials, Torr, Voltage }
+import ../lens { Bench }
 import ../rules/gas { Gas }
-import ../stage { Stage }
+import ../state/scene
+import ../state/settings
 import ../tube/layout { Layout }
 import ../tube/pattern { Pattern }
 import ../tube/signs { Sign }
 import ../tube/sketch { Purpose }
-import ../world { Pace, World }
 
 const middle = vec2(0.5, 0.5)
-
-pub var world = first_world()
-pub var dials = Dials {}
-var chosen_pace = Pace.normal
-
-// One electron is too quick to follow at the normal pace, so time slows down while one is followed,
-// until the person chooses a pace.
-var may_slow_down = false
 
 // This is none while the sign is the person's own.
 pub var sign: Sign? = :cocktail
@@ -35,58 +26,20 @@ live hung_bench = if @sign is none { @own_bench } else { none }
 
 var pointers = gestures.Pointers.new()
 
-fn first_world() -> World {
-  var first = World(Sign.cocktail.layout(:neon))
-  first.warm_up(Dials {})
-  first
-}
-
-pub fn resize(stage: Stage) { @world.resize(stage) }
-
-pub fn step() { @world.step(@dials, @pace) }
-
 // ## The controls
-
-pub live tube_count = @world.layout.parts.size
-pub live chosen_tube = @world.chosen
-pub live are_lit = List.filled_by(@tube_count, index => @world.circuit.is_switched_on(index))
-pub live filling = @world.discharge().plasma.gas
-pub live magnification = @world.lens.magnification()
-
-live is_slowed = @may_slow_down and @magnification == :electron and @chosen_pace == :normal
-pub live pace = if @is_slowed { Pace.slow } else { @chosen_pace }
-
-pub live volts = @world.circuit.volts(@dials).round().to_int_clamped()
-
-pub fn set_power(is_on: Bool) { @dials.is_on = is_on }
-
-pub fn set_lit(is_on: Bool) { @world.switch_chosen(is_on) }
-
-pub fn set_voltage(voltage: Voltage) { @dials.voltage = voltage }
-
-pub fn set_pressure(pressure: Torr) { @dials.pressure = pressure }
-
-pub fn set_pace(chosen: Pace) { (@chosen_pace, @may_slow_down) = (chosen, false) }
-
-pub fn choose(index: Size) { @world.choose(index) }
 
 pub fn refill(chosen: Gas) {
   catch_up()
-  @world.refill(chosen)
-  if @sign is none { save(Pattern.of(@world.layout)) }
+  scene.refill(chosen)
+  if @sign is none { save(Pattern.of(scene.world.layout)) }
 }
 
 // With none, it hangs the person's own sign.
 pub fn hang(chosen: Sign?) {
   if chosen is none { catch_up() }
-  hung = chosen.map(ready_made => ready_made.layout(@filling)) else @own_sign else return
+  hung = chosen.map(ready_made => ready_made.layout(scene.filling)) else @own_sign else return
   @sign = chosen
-  @world.hang(hung)
-}
-
-pub fn magnify(level: Magnification) {
-  @may_slow_down = true
-  @world.magnify(level)
+  scene.hang(hung)
 }
 
 // ## Changing the sign
@@ -100,8 +53,8 @@ pub live can_undo = @history.can_undo()
 
 fn present() -> Version {
   Version {
-    hung: @world.layout,
-    chosen: @chosen_tube,
+    hung: scene.world.layout,
+    chosen: scene.chosen_tube,
     sign: @sign,
     own: @own_pattern.value,
     own_bench: @own_bench,
@@ -111,7 +64,7 @@ fn present() -> Version {
 fn change_to(version: Version) {
   save(version.own)
   (@sign, @own_bench) = (version.sign, version.own_bench)
-  @world.hang(version.hung, chosen: version.chosen)
+  scene.hang(version.hung, chosen: version.chosen)
 }
 
 // Hangs a sign that the person has made or changed, and saves it.
@@ -122,10 +75,10 @@ fn make_own(made: Layout, chosen: Size, bench: Bench?) {
 
 pub fn remove_tube() {
   catch_up()
-  if @tube_count == 1 { return }
-  var rest = copy @world.layout
-  rest.remove(@chosen_tube)
-  make_own(rest, max(@chosen_tube - 1, 0), @hung_bench)
+  if scene.tube_count == 1 { return }
+  var rest = copy scene.world.layout
+  rest.remove(scene.chosen_tube)
+  make_own(rest, max(scene.chosen_tube - 1, 0), @hung_bench)
 }
 
 pub fn take_back() {
@@ -156,7 +109,7 @@ fn follow_other_tab() {
   @own_bench = none
   if @sign is not none { return }
   if @own_sign is some(latest) {
-    @world.hang(latest, chosen: min(@chosen_tube, latest.parts.size - 1))
+    scene.hang(latest, chosen: min(scene.chosen_tube, latest.parts.size - 1))
     announce("“Your own” was changed in another tab.")
   } else {
     hang(:cocktail)
@@ -174,10 +127,9 @@ action announce(notice: Text) {
 
 // ## Bending a tube
 
-pub live is_bending = @world.sketch() is not none
-pub live purpose = @world.sketch()?.purpose
-pub live obstacle = @world.layout.obstacle()
-pub live glass_left = @world.sketch()?.percent_left()
+pub live is_bending = scene.world.sketch() is not none
+pub live purpose = scene.world.sketch()?.purpose
+pub live glass_left = scene.world.sketch()?.percent_left()
 
 // What's drawing the line.
 type Hand = nobody | pointer(id: Int) | keys
@@ -192,29 +144,28 @@ fn is_bystander(event: PointerEvent) -> Bool {
 
 fn wipe_line() {
   @drawn_by = :nobody
-  @world.wipe_line()
+  scene.wipe_line()
 }
 
 pub fn toggle_bending(wanted: Purpose) {
-  if @purpose == wanted { return stop_bending() }
+  if @purpose == wanted { return scene.stop_bending() }
   catch_up()
   match wanted {
-    :new_sign => @world.start_new_sign()
-    :addition if @obstacle is none => @world.start_addition(@hung_bench)
+    :new_sign => scene.start_new_sign()
+    :addition if scene.obstacle is none => scene.start_addition(@hung_bench)
     :addition => return
   }
 
   @drawn_by = :nobody
 }
 
-fn stop_bending() { @world.stop_bending() }
-
 fn finish_bending() {
   catch_up()
   if not @is_bending { return }
-  if @world.sketched_sign() is some(made) {
-    make_own(made, made.parts.size - 1, @world.lens.bench())
-    (@dials.is_on, @chosen_pace) = (true, :normal)
+  if scene.world.sketched_sign() is some(made) {
+    make_own(made, made.parts.size - 1, scene.world.lens.bench())
+    settings.set_power(true)
+    settings.set_pace(:normal)
   } else {
     toasts.show("That's too short for a tube. Try a longer line.")
     wipe_line()
@@ -225,10 +176,10 @@ fn finish_bending() {
 
 pub fn press(event: PointerEvent) {
   if event.button != 0 or is_bystander(event) { return }
-  @world.move_tool(uv_of(event, event.x, event.y))
+  scene.move_tool(uv_of(event, event.x, event.y))
   if @is_bending {
     @drawn_by = :pointer(event.id)
-    @world.extend_line()
+    scene.extend_line()
   } else {
     @pointers.press(event)
   }
@@ -237,16 +188,16 @@ pub fn press(event: PointerEvent) {
 // A finger can't hover, so one finger carries the magnet, and it takes two to move the lens.
 pub fn move(event: PointerEvent) {
   if is_bystander(event) { return }
-  @world.move_tool(if @pointers.count() > 1 { none } else { uv_of(event, event.x, event.y) })
-  if is_drawing(event) { return @world.extend_line() }
+  scene.move_tool(if @pointers.count() > 1 { none } else { uv_of(event, event.x, event.y) })
+  if is_drawing(event) { return scene.extend_line() }
   motion = @pointers.move(event) else return
   if @is_bending or (event.touch and motion.pointer_count == 1) { return }
   uv_moved = uv_of(event, motion.dx, motion.dy)
-  @world.move_lens(uv_moved, F32(motion.scale), uv_of(event, motion.x, motion.y))
+  scene.move_lens(uv_moved, F32(motion.scale), uv_of(event, motion.x, motion.y))
 }
 
 pub fn lift(event: PointerEvent) {
-  if @pointers.lift(event) { @world.flip_magnet() }
+  if @pointers.lift(event) { scene.flip_magnet() }
   if is_drawing(event) { finish_bending() }
 }
 
@@ -256,13 +207,13 @@ pub fn cancel(event: PointerEvent) {
 }
 
 pub fn leave() {
-  if @is_bending { @world.rest_flame() } else { @world.put_magnet_away() }
+  if @is_bending { scene.rest_flame() } else { scene.put_magnet_away() }
 }
 
 pub fn turn_wheel(event: PointerEvent) {
   if @is_bending { return }
   motion = gestures.wheel(event, always_zooms: true)
-  @world.move_lens(Vec2.zero(), F32(motion.scale), uv_of(event, motion.x, motion.y))
+  scene.move_lens(Vec2.zero(), F32(motion.scale), uv_of(event, motion.x, motion.y))
 }
 
 // Converts pixels to fractions of the element that an event came from.
@@ -286,7 +237,7 @@ pub fn press_key(event: KeyEvent) {
 // This begins a line or ends it. Otherwise it holds up the magnet, or flips one that's already up.
 fn click_by_key() {
   if not @is_bending {
-    if @world.tool.position() is none { @world.move_tool(middle) } else { @world.flip_magnet() }
+    if scene.world.tool.position() is none { scene.move_tool(middle) } else { scene.flip_magnet() }
   } else if @drawn_by == :keys {
     finish_bending()
   } else {
@@ -299,16 +250,16 @@ fn click_by_key() {
 fn move_by_key(motion: gestures.Motion) {
   uv_moved = vec2(F32(motion.dx), F32(motion.dy))
   if @is_bending { return move_torch(-uv_moved / 2) }
-  @world.move_lens(uv_moved, F32(motion.scale), middle)
+  scene.move_lens(uv_moved, F32(motion.scale), middle)
 }
 
 fn move_torch(uv_moved: Vec2) {
-  @world.move_tool(((@world.tool.position() else middle) + uv_moved).map(saturate))
-  if @drawn_by == :keys { @world.extend_line() }
+  scene.move_tool(((scene.world.tool.position() else middle) + uv_moved).map(saturate))
+  if @drawn_by == :keys { scene.extend_line() }
 }
 
 pub fn escape() {
-  if @is_bending { stop_bending() } else { @world.put_magnet_away() }
+  if @is_bending { scene.stop_bending() } else { scene.put_magnet_away() }
 }
 
 // ## The pointer in the small view
@@ -316,6 +267,6 @@ pub fn escape() {
 pub fn aim_lens(event: PointerEvent) {
   if is_bystander(event) { return }
   aspect = F32(max(event.width, 1.0) / max(event.height, 1.0))
-  camera = lens.whole_sign(@world.layout, aspect)
-  @world.aim_lens(lens.point_in(camera, uv_of(event, event.x, event.y)))
+  camera = lens.whole_sign(scene.world.layout, aspect)
+  scene.aim_lens(lens.point_in(camera, uv_of(event, event.x, event.y)))
 }
