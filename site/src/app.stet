@@ -17,6 +17,7 @@ import ./rules/plasma { Plasma }
 import ./stage { Box, Stage }
 import ./state/scene
 import ./state/settings
+import ./state/your_own
 import ./world { step_seconds }
 
 // Charge and energy only change hands inside the functions whose claims account for them. These
@@ -36,8 +37,8 @@ claim never uses Plasma.release except [Discharge.step]
 claim never uses Discharge.step except [Circuit.step]
 
 // Nothing is saved without first looking for what another tab has saved.
-claim before state.save(_) { state.catch_up called }
-claim never uses Storage.set except [state.save]
+claim before your_own.save(_) { your_own.catch_up called }
+claim never uses Storage.set except [your_own.save]
 
 var large_view: HTMLCanvasElement? = none
 var small_view: HTMLCanvasElement? = none

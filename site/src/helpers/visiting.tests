@@ -39,6 +39,13 @@ pub fn open_straight_tube() -> BrowserTab {
   tab
 }
 
+// Bending needs no GPU. Here a line of 300 pixels down the wall takes a tenth of the glass.
+pub fn open_workbench() -> BrowserTab {
+  tab = open_page(width: 900, height: 600, gpu: :missing)
+  tab.click("Bend a tube")
+  tab
+}
+
 // Reloads a page whose GPU is idle, and keeps it so.
 pub fn reload(tab: BrowserTab) {
   tab.reload()

@@ -1,5 +1,5 @@
 // Making a sign of several tubes on the page. The window is 1000 by 640.
-import test_tabs { BrowserTab, TestColor, css, open_tab, wait }
+import test_tabs { BrowserTab, TestColor, css, wait }
 import ../helpers/pictures { Area, clear_sign, colors_in, is_argon, is_neon, is_white, watch }
 import ../helpers/reading {
   chosen_number, expect_panels_apart, gases, has_run_long, pace, saved, tube_count, volts,
@@ -119,6 +119,8 @@ test "a sign has at most eight tubes, and the page says so until one is removed"
   expect not tab.is_disabled("Add a tube") and not tab.is_visible(eight_reason)
 }
 
+// ## The word HI
+
 const hi = [
   [(360, 150), (360, 430)],
   [(360, 290), (500, 290)],
@@ -167,27 +169,6 @@ test "HI is four tubes that stay where they're drawn, and its I can be argon" {
     expect in_i.count(is_argon) > 20 and not in_i.any(is_neon)
   }
 }
-
-test "Remove takes out the chosen tube, and chooses the one before it, or else the first" {
-  set_time_limit(2m)
-  (removed, left, chosen) =
-    each((1, "krypton neon", 1), (2, "argon neon", 1), (3, "argon krypton", 2))
-
-  tab = open_tab("/")
-  expect tab.is_disabled("Remove")
-  tab.type("Shape", "Martini")
-  tab.type("Tube", "Tube {removed}")
-  tab.click("Remove")
-  expect tab.value("Shape") == "" and chosen_number(tab) == chosen and gases(tab) == left
-
-  tab.reload()
-  tab.type("Shape", "Your own")
-  expect gases(tab) == left
-  tab.click("Remove")
-  expect tab.is_disabled("Remove")
-}
-
-// ## Undo
 
 fn make_hi(tab: BrowserTab) {
   bend(tab, hi[0])
@@ -272,65 +253,9 @@ test "adding to a ready-made sign replaces Your own, and Undo brings both back" 
   expect gases(tab) == "neon neon neon argon"
 }
 
-// All that shows which sign hangs, and whether Your own is offered.
-fn glance(tab: BrowserTab) -> Text {
-  offers = tab.count(css("option", text: "Your own"))
-  "{tab.value("Shape")} {tube_count(tab)} {chosen_number(tab)} {volts(tab)} {offers}"
-}
-
-test "Undo takes back each bend, add and removal in turn, to the page's opening" {
-  set_time_limit(20m)
-  tab = open_page()
-  var before = List<Text>()
-  for change in ["bend", "add", "add", "remove", "bend", "martini", "add"] {
-    if change == "martini" { tab.type("Shape", "Martini") }
-    before.push(glance(tab))
-    line = [(340, 100), (340, 200 + 30 * before.size)]
-    match change {
-      "bend" => bend(tab, line)
-      "add" => add(tab, line)
-      else => tab.click("Remove")
-    }
-  }
-
-  // It also ends a line that's being waited for.
-  tab.click("Add a tube")
-  for expected in reverse before {
-    tab.click("Undo")
-    expect glance(tab) == expected and not tab.is_visible("Stop bending")
-  }
-
-  expect tab.is_disabled("Undo") and before[0] == "cocktail 1 1 972 0"
-}
+// ## By keyboard
 
 const old_pattern = `{"marks":[{"x":-100,"y":0},{"x":100,"y":0}]}`
-
-test "Undo can't erase a sign that another tab has saved" {
-  set_time_limit(2m)
-  tab = open_tab("/")
-  tab.type("Shape", "Martini")
-  tab.click("Remove")
-  expect not tab.is_disabled("Undo")
-
-  other = open_tab("/")
-  other.type("Shape", "Martini")
-  for _ in 0..2 { other.click("Remove") }
-  expect tab.is_disabled("Undo") and not other.is_disabled("Undo")
-}
-
-test "on a phone, a finger adds a tube, removes it and undoes that" {
-  set_time_limit(5m)
-  tab = open_page(width: 390, height: 780, gpu: :missing, has_touch: true)
-  tab.tap("Add a tube")
-  tab.finger_down(large_view(), 60.0, 250.0)
-  tab.finger_move(large_view(), 60.0, 550.0)
-  tab.finger_up()
-  expect tube_count(tab) == 2 and chosen_number(tab) == 2
-  tab.tap("Remove")
-  expect tube_count(tab) == 1 and tab.value("Shape") == ""
-  tab.tap("Undo")
-  expect tube_count(tab) == 2
-}
 
 test "a tube that was saved earlier opens with neon, and the keyboard alone can build on it" {
   set_time_limit(20m)

@@ -2,8 +2,11 @@
 import icons { Icon }
 import ../lens { Magnification }
 import ../rules/gas { Gas }
+import ../state/changes
+import ../state/hanging
 import ../state/scene
 import ../state/settings
+import ../state/your_own
 import ../tube/signs { Sign }
 import ../world { Pace }
 import ./state
@@ -31,26 +34,42 @@ view TubeControls() {
       <Icon name={icons.plus}/>
       if state.purpose == :addition { "Stop bending" } else { "Add a tube" }
     </button>
-    <select aria-label="Shape" value={state.sign} on.change={state.hang(value)}>
-      if state.sign is none or state.own_sign is not none { <option value="">"Your own"</option> }
-      for sign in Sign.all { <option value={sign.name}>{sign.label}</option> }
-    </select>
+    <ShapeList/>
     <ChosenTube/>
-    <select aria-label="Gas" value={scene.filling} on.change={state.refill(value)}>
+    <select aria-label="Gas" value={scene.filling} on.change={hanging.refill(value)}>
       for filling in Gas.all { <option value={filling.name}>{filling.label}</option> }
     </select>
     <button
       class="brief"
       title="Remove"
       disabled={scene.tube_count == 1}
-      on.click={state.remove_tube()}
+      on.click={changes.remove_tube()}
     >
       <Icon name={icons.trash_2}/><span>"Remove"</span>
     </button>
-    <button class="brief" title="Undo" disabled={not state.can_undo} on.click={state.take_back()}>
+    <button
+      class="brief"
+      title="Undo"
+      disabled={not changes.can_undo}
+      on.click={changes.take_back()}
+    >
       <Icon name={icons.undo_2}/><span>"Undo"</span>
     </button>
   </div>
+}
+
+// The list's value is a ready-made sign, or none for "Your own".
+view ShapeList() {
+  live listed: Sign? = if hanging.shape is :ready_made(sign) { sign } else { none }
+
+  <select
+    aria-label="Shape"
+    value={@listed}
+    on.change={if value is some(sign) { hanging.hang_ready_made(sign) } else { hanging.hang_own() }}
+  >
+    if hanging.shape == :own or your_own.layout is not none { <option value="">"Your own"</option> }
+    for sign in Sign.all { <option value={sign.name}>{sign.label}</option> }
+  </select>
 }
 
 view ChosenTube() {

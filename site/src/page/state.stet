@@ -1,129 +1,18 @@
-// What the page knows, and all that a person can do to it.
+// Bending a tube, and the pointer and the keys in the two views.
 import shading { Vec2, saturate, vec2 }
-import storage
 import extra/gestures
-import extra/undo
 import widgets/toasts
-import ../lens { Bench }
-import ../rules/gas { Gas }
+import ../lens
+import ../state/changes
+import ../state/hanging
 import ../state/scene
 import ../state/settings
-import ../tube/layout { Layout }
-import ../tube/pattern { Pattern }
-import ../tube/signs { Sign }
+import ../state/your_own
 import ../tube/sketch { Purpose }
 
 const middle = vec2(0.5, 0.5)
 
-// This is none while the sign is the person's own.
-pub var sign: Sign? = :cocktail
-live own_pattern = storage.slot("pattern", Pattern {}, on.outside_change: follow_other_tab())
-pub live own_sign = @own_pattern.value.layout()
-
-// Where the person's own sign was last drawn, if that was since the page opened.
-var own_bench: Bench? = none
-live hung_bench = if @sign is none { @own_bench } else { none }
-
 var pointers = gestures.Pointers.new()
-
-// ## The controls
-
-pub fn refill(chosen: Gas) {
-  catch_up()
-  scene.refill(chosen)
-  if @sign is none { save(Pattern.of(scene.world.layout)) }
-}
-
-// With none, it hangs the person's own sign.
-pub fn hang(chosen: Sign?) {
-  if chosen is none { catch_up() }
-  hung = chosen.map(ready_made => ready_made.layout(scene.filling)) else @own_sign else return
-  @sign = chosen
-  scene.hang(hung)
-}
-
-// ## Changing the sign
-
-// How things were before a bend, an add or a removal.
-data Version { hung: Layout, chosen: Size, sign: Sign?, own: Pattern, own_bench: Bench? }
-
-// Undo goes all the way back to the page's opening.
-var history = undo.History<Version>.new(max_steps: Size.largest())
-pub live can_undo = @history.can_undo()
-
-fn present() -> Version {
-  Version {
-    hung: scene.world.layout,
-    chosen: scene.chosen_tube,
-    sign: @sign,
-    own: @own_pattern.value,
-    own_bench: @own_bench,
-  }
-}
-
-fn change_to(version: Version) {
-  save(version.own)
-  (@sign, @own_bench) = (version.sign, version.own_bench)
-  scene.hang(version.hung, chosen: version.chosen)
-}
-
-// Hangs a sign that the person has made or changed, and saves it.
-fn make_own(made: Layout, chosen: Size, bench: Bench?) {
-  @history.record(present())
-  change_to(Version { hung: made, chosen, sign: none, own: Pattern.of(made), own_bench: bench })
-}
-
-pub fn remove_tube() {
-  catch_up()
-  if scene.tube_count == 1 { return }
-  var rest = copy scene.world.layout
-  rest.remove(scene.chosen_tube)
-  make_own(rest, max(scene.chosen_tube - 1, 0), @hung_bench)
-}
-
-pub fn take_back() {
-  catch_up()
-  var version = present()
-  if @history.undo(edit version) { change_to(version) }
-}
-
-// ## Other tabs
-
-// A tab that's frozen, or kept for Back, doesn't hear what others save. This runs
-// `follow_other_tab` if it has missed anything, so each change to the sign begins with it.
-fn catch_up() { @own_pattern.read_again() }
-
-fn save(own: Pattern) { @own_pattern.set(own) }
-
-task catch_up_on_return {
-  loop {
-    await Window.wait_for(["visibilitychange", "pageshow"])
-    catch_up()
-  }
-}
-
-// Another tab has saved a sign. Undoing anything here would erase it, and so would changing the one
-// that it has replaced.
-fn follow_other_tab() {
-  @history.clear()
-  @own_bench = none
-  if @sign is not none { return }
-  if @own_sign is some(latest) {
-    scene.hang(latest, chosen: min(scene.chosen_tube, latest.parts.size - 1))
-    announce("“Your own” was changed in another tab.")
-  } else {
-    hang(:cocktail)
-    announce("“Your own” was taken back in another tab.")
-  }
-}
-
-// This tab is usually hidden while another is used, and a notice would be gone before it was seen.
-action announce(notice: Text) {
-  restart if running
-
-  while not Window.is_visible() { await Window.wait_for(["visibilitychange"]) }
-  toasts.show(notice)
-}
 
 // ## Bending a tube
 
@@ -149,10 +38,10 @@ fn wipe_line() {
 
 pub fn toggle_bending(wanted: Purpose) {
   if @purpose == wanted { return scene.stop_bending() }
-  catch_up()
+  your_own.catch_up()
   match wanted {
     :new_sign => scene.start_new_sign()
-    :addition if scene.obstacle is none => scene.start_addition(@hung_bench)
+    :addition if scene.obstacle is none => scene.start_addition(hanging.bench)
     :addition => return
   }
 
@@ -160,10 +49,10 @@ pub fn toggle_bending(wanted: Purpose) {
 }
 
 fn finish_bending() {
-  catch_up()
+  your_own.catch_up()
   if not @is_bending { return }
   if scene.world.sketched_sign() is some(made) {
-    make_own(made, made.parts.size - 1, scene.world.lens.bench())
+    changes.make_own(made, made.parts.size - 1, scene.world.lens.bench())
     settings.set_power(true)
     settings.set_pace(:normal)
   } else {

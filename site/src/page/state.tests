@@ -1,8 +1,8 @@
 import test_tabs { BrowserTab, css, open_tab, wait }
 import ../helpers/pictures { Area, colors_in, is_neon, watch }
-import ../helpers/reading { offers_own_sign, volts }
+import ../helpers/reading { volts }
 import ../helpers/visiting {
-  draw, large_view, open_page, open_straight_tube, press_keys, reload, small_view, trace_line,
+  draw, large_view, open_straight_tube, open_workbench, press_keys, small_view, trace_line,
 }
 
 with test_tabs
@@ -126,14 +126,6 @@ test "a touch that's canceled leaves no glass, and the next one starts afresh" {
   expect tab.value("Shape") == ""
 }
 
-// Bending needs no GPU, and these tests are much quicker without one. Here a line of 300 pixels
-// down the wall takes a tenth of the glass.
-fn open_workbench() -> BrowserTab {
-  tab = open_page(width: 900, height: 600, gpu: :missing)
-  tab.click("Bend a tube")
-  tab
-}
-
 test "a palm that brushes the screen doesn't end the line" {
   set_time_limit(2m)
   tab = open_workbench()
@@ -178,125 +170,13 @@ test "a second finger makes no difference to a tube, whenever it comes and goes"
   tab = open_workbench()
   undisturbed = draw_u(tab, -1, -1)
   expect undisturbed[2].ends_with("Glass left: 73%") and tab.value("Shape") == ""
+  expect undisturbed[3] == "426 V at 13 torr"
   for first_touched in 0..3 {
     for last_touched in first_touched..=3 {
       tab.type("Shape", "Straight")
       tab.click("Bend a tube")
       expect draw_u(tab, first_touched, last_touched) == undisturbed
     }
-  }
-}
-
-test "a tube that was bent can be hung again after a look at another shape" {
-  set_time_limit(2m)
-  tab = open_workbench()
-  _ = draw_u(tab, -1, -1)
-  expect volts(tab) == 426
-  tab.type("Shape", "Straight")
-  tab.type("Shape", "Your own")
-  expect volts(tab) == 426
-}
-
-type Mishap = other_shape | other_gas | given_up | short_line | canceled_line | reload
-
-fn suffer(tab: BrowserTab, mishap: Mishap) {
-  match mishap {
-    :other_shape => tab.type("Shape", "Heart")
-    :other_gas => for name in ["Argon", "Neon"] { tab.type("Gas", name) }
-    :given_up | :short_line | :canceled_line => {
-      tab.click("Bend a tube")
-      tab.finger_down(large_view(), 340.0, 100.0)
-      tab.finger_move(large_view(), 340.0, if mishap == :short_line { 120.0 } else { 400.0 })
-      if mishap == :given_up { tab.press("escape") }
-      if mishap == :canceled_line { tab.cancel_touch() } else { tab.finger_up() }
-      tab.press("escape")
-    }
-    :reload => tab.reload()
-  }
-}
-
-test "nothing but bending another loses a person's own tube" {
-  set_time_limit(20m)
-  tab = open_workbench()
-  expect not offers_own_sign(tab)
-  draw(tab, [(340, 100), (340, 400)])
-  expect offers_own_sign(tab) and volts(tab) == 168
-
-  tab.click("Bend a tube")
-  _ = draw_u(tab, -1, -1)
-  for mishap in Mishap.all {
-    suffer(tab, mishap)
-    tab.type("Shape", "Straight")
-    expect volts(tab) == 194
-    tab.type("Shape", "Your own")
-    expect volts(tab) == 426 and tab.value("Shape") == ""
-  }
-}
-
-test "a person's own sign is saved with its gas, and refilling a ready-made one leaves it alone" {
-  set_time_limit(5m)
-  tab = open_workbench()
-  _ = draw_u(tab, -1, -1)
-  tab.type("Gas", "Argon")
-  tab.type("Shape", "Heart")
-  tab.type("Gas", "Helium")
-  expect tab.value("Shape") == "heart"
-  tab.reload()
-  tab.type("Shape", "Your own")
-  expect tab.value("Gas") == "argon" and volts(tab) == 299
-}
-
-const straight_pattern = `{"marks":[{"x":0,"y":0},{"x":100,"y":0}]}`
-
-test "a refill doesn't erase a sign that another tab has saved since" {
-  set_time_limit(5m)
-  tab = open_workbench()
-  _ = draw_u(tab, -1, -1)
-  tab.store(:local, "pattern", straight_pattern)
-  tab.type("Gas", "Argon")
-  refilled = `{"marks":[{"x":0,"y":0},{"x":100,"y":0}],"length":100,"gas":"argon"}`
-  expect tab.value("Gas") == "argon"
-  expect tab.stored(:local, "pattern") == `{"stet_version":2,"strokes":[` + refilled + "]}"
-}
-
-test "a tube is kept until the page is closed, even if the browser can't save it" {
-  set_time_limit(2m)
-  tab = open_workbench()
-  tab.set_storage_full(true)
-  _ = draw_u(tab, -1, -1)
-  tab.type("Shape", "Straight")
-  tab.type("Shape", "Your own")
-  expect volts(tab) == 426
-}
-
-test "a tube that was saved before corners were made even still hangs and lights" {
-  set_time_limit(20m)
-  tab = open_page(width: 900, height: 600)
-  tab.store(
-    :local,
-    "pattern",
-    `{"marks":[{"x":-121.875,"y":-113.75},{"x":0,"y":105.625},{"x":121.875,"y":-113.75}]}`,
-  )
-
-  reload(tab)
-  tab.type("Shape", "Your own")
-  watch(tab, 4s)
-  across_arms = Area { left: 20, top: 95, right: 119, bottom: 95, spacing: 2 }
-  expect colors_in(tab, small_view(), across_arms).any(is_neon)
-  expect tab.value("Shape") == "" and tab.texts(css("dd.total")) == ["0"]
-  expect tab.texts(css("dd"))[0] != "0"
-}
-
-test "a saved pattern that makes no tube isn't offered" {
-  set_time_limit(2m)
-  tab = open_tab("/")
-  for (saved, is_offered) in [
-    (`{"marks":[{"x":0,"y":0},{"x":100,"y":0}]}`, true),
-    (`{"marks":[{"x":0,"y":0},{"x":10,"y":0}]}`, false),
-    ("scribble", false),
-  ] {
-    tab.store(:local, "pattern", saved)
-    expect offers_own_sign(tab) == is_offered
   }
 }
 

@@ -1,11 +1,11 @@
 // "Your own", when the page is open in several tabs.
 import json
-import test_tabs { BrowserTab, css, wait }
+import test_tabs { BrowserTab, css, open_tab, wait }
 import ../helpers/reading {
   chosen_number, gases, has_run_long, magnification, offers_own_sign, pace, saved, tube_count,
   volts,
 }
-import ../helpers/visiting { add, bend, large_view, open_page, trace_line }
+import ../helpers/visiting { add, bend, draw, large_view, open_page, open_workbench, trace_line }
 import ../rules/gas { Gas }
 import ../tube/pattern { Mark, Pattern, Stroke }
 
@@ -150,6 +150,32 @@ test "if another tab undoes the first bend, this one goes back to the cocktail t
   a.click("Undo")
   expect b.value("Shape") == "cocktail" and not offers_own_sign(b)
   expect b.is_visible("“Your own” was taken back in another tab.") and volts(b) == volts(a)
+}
+
+const straight_pattern = `{"marks":[{"x":0,"y":0},{"x":100,"y":0}]}`
+
+test "a refill doesn't erase a sign that another tab has saved since" {
+  set_time_limit(5m)
+  tab = open_workbench()
+  draw(tab, upright(340))
+  tab.store(:local, "pattern", straight_pattern)
+  tab.type("Gas", "Argon")
+  refilled = `{"marks":[{"x":0,"y":0},{"x":100,"y":0}],"length":100,"gas":"argon"}`
+  expect tab.value("Gas") == "argon"
+  expect tab.stored(:local, "pattern") == `{"stet_version":2,"strokes":[` + refilled + "]}"
+}
+
+test "Undo can't erase a sign that another tab has saved" {
+  set_time_limit(2m)
+  tab = open_tab("/")
+  tab.type("Shape", "Martini")
+  tab.click("Remove")
+  expect not tab.is_disabled("Undo")
+
+  other = open_tab("/")
+  other.type("Shape", "Martini")
+  for _ in 0..2 { other.click("Remove") }
+  expect tab.is_disabled("Undo") and not other.is_disabled("Undo")
 }
 
 test "no ninth tube is begun, though this tab hadn't heard of the eighth" {
