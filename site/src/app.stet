@@ -12,9 +12,10 @@ import ./motion/walls
 import ./page/controls
 import ./page/names
 import ./page/notes
-import ./page/state
 import ./rules/plasma { Plasma }
 import ./stage { Box, Stage }
+import ./state/keyboard
+import ./state/pointer
 import ./state/scene
 import ./state/settings
 import ./state/your_own
@@ -96,7 +97,7 @@ fn box_of(selector: Str) -> Box? {
 }
 
 view Page() {
-  <main class="dark" on.keydown.escape={state.escape()}>
+  <main class="dark" on.keydown.escape={keyboard.escape()}>
     <LargeView/>
     if @has_gpu == true { <names.Names/> }
     <notes.Heading/>
@@ -117,14 +118,14 @@ view LargeView() {
     aria-label="The inside of the tube, magnified, where electrons strike atoms and light them"
     aria-describedby="keys"
     on.mount={@large_view = element}
-    on.pointerdown={state.press(event)}
-    on.pointermove={state.move(event)}
-    on.pointerup={state.lift(event)}
-    on.pointercancel={state.cancel(event)}
-    on.pointerleave={state.leave()}
-    on.wheel.prevent={state.turn_wheel(event)}
-    on.keydown={state.press_key(event)}
-    on.blur={state.leave()}
+    on.pointerdown={pointer.press(event)}
+    on.pointermove={pointer.move(event)}
+    on.pointerup={pointer.lift(event)}
+    on.pointercancel={pointer.cancel(event)}
+    on.pointerleave={pointer.leave()}
+    on.wheel.prevent={pointer.turn_wheel(event)}
+    on.keydown={keyboard.press(event)}
+    on.blur={pointer.leave()}
   ></canvas>
 }
 
@@ -134,7 +135,7 @@ view SmallView() {
     role="img"
     aria-label="The whole sign, with a frame around the part that's magnified"
     on.mount={@small_view = element}
-    on.pointerdown={state.aim_lens(event)}
-    on.pointermove={if event.pressure > 0.0 { state.aim_lens(event) }}
+    on.pointerdown={pointer.aim_lens(event)}
+    on.pointermove={if event.pressure > 0.0 { pointer.aim_lens(event) }}
   ></canvas>
 }

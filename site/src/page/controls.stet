@@ -6,10 +6,10 @@ import ../state/changes
 import ../state/hanging
 import ../state/scene
 import ../state/settings
+import ../state/torch
 import ../state/your_own
 import ../tube/signs { Sign }
 import ../world { Pace }
-import ./state
 
 pub view Controls() {
   <div class="controls">
@@ -21,18 +21,18 @@ pub view Controls() {
 
 view TubeControls() {
   <div class="group">
-    <button class="primary torch" on.click={state.toggle_bending(:new_sign)}>
+    <button class="primary torch" on.click={torch.toggle_bending(:new_sign)}>
       <Icon name={icons.flame}/>
-      if state.purpose == :new_sign { "Stop bending" } else { "Bend a tube" }
+      if torch.purpose == :new_sign { "Stop bending" } else { "Bend a tube" }
     </button>
     <button
       class="torch"
       disabled={scene.obstacle is not none}
       aria-describedby={if scene.obstacle is none { none } else { "obstacle" }}
-      on.click={state.toggle_bending(:addition)}
+      on.click={torch.toggle_bending(:addition)}
     >
       <Icon name={icons.plus}/>
-      if state.purpose == :addition { "Stop bending" } else { "Add a tube" }
+      if torch.purpose == :addition { "Stop bending" } else { "Add a tube" }
     </button>
     <ShapeList/>
     <ChosenTube/>

@@ -1,17 +1,17 @@
 // What's written over the picture: the title, the key, and the balance of charge.
 import ../state/scene
+import ../state/torch
 import ../tube/layout { Obstacle }
 import ./key { electronvolts }
-import ./state
 
 pub view Heading() {
   <header class={scene.filling.name}>
     <h1>"Inside the Neon"</h1>
     // Nothing in the key is on the wall while a tube is being bent, so it makes room.
-    if not state.is_bending { <key.Key/> }
+    if not torch.is_bending { <key.Key/> }
     <Advice/>
     if scene.obstacle is some(why) { <p id="obstacle" role="status">{reason(why)}</p> }
-    if not state.is_bending { <KeyAdvice/> }
+    if not torch.is_bending { <KeyAdvice/> }
   </header>
 }
 
@@ -24,7 +24,7 @@ view Advice() {
   live followed = scene.world.followed()
   live deeds = scene.world.discharge().deeds
 
-  if state.glass_left is some(percent) {
+  if torch.glass_left is some(percent) {
     <BendingAdvice percent={percent}/>
   } else if @followed is some(electron) {
     <p class="task">
@@ -47,7 +47,7 @@ view Advice() {
 view BendingAdvice(percent: Int) {
   <div class="bending">
     <p class="task">
-      if state.purpose == :addition { "Draw another line" } else { "Draw one long line" }
+      if torch.purpose == :addition { "Draw another line" } else { "Draw one long line" }
       " on the wall, and let go to light it. Glass left: {percent}%"
     </p>
     <p id="keys">

@@ -1,62 +1,17 @@
+import json
+import shading { Vec2, vec2 }
 import test_tabs { BrowserTab, css, open_tab, wait }
 import ../helpers/pictures { Area, colors_in, is_neon, watch }
-import ../helpers/reading { volts }
+import ../helpers/reading { magnification, saved, volts }
 import ../helpers/visiting {
-  draw, large_view, open_straight_tube, open_workbench, press_keys, small_view, trace_line,
+  draw, large_view, open_page, open_straight_tube, open_workbench, press_keys, small_view,
+  trace_line,
 }
+import ../tube/pattern { Pattern }
 
 with test_tabs
 
-// The whole straight tube runs along y = 392 in the large view, from its cathode at x = 68. Its
-// light is measured in green, since red is at its limit wherever the glow is bright.
-fn light_along(tab: BrowserTab, y: Int) -> Int {
-  row = Area { left: 370, top: y, right: 540, bottom: y, spacing: 5 }
-  colors_in(tab, large_view(), row).sum(color => color.g)
-}
-
-test "the magnet follows the pointer and pushes the glow to a wall, and a click flips it" {
-  set_time_limit(20m)
-  tab = open_straight_tube()
-  tab.point_at(large_view(), 450.0, 340.0)
-  watch(tab, 7s)
-  north = tab.color_at(large_view(), 437.0, 342.0)
-  expect north.r > 190 and north.b < 110
-  expect light_along(tab, 408) > light_along(tab, 376) * 3 / 2
-
-  tab.pointer_down()
-  tab.pointer_up()
-  watch(tab, 5s)
-  south = tab.color_at(large_view(), 437.0, 342.0)
-  expect south.b > 190 and south.r < 110
-  expect light_along(tab, 376) > light_along(tab, 408) * 3 / 2
-}
-
-test "a drag moves the sign, but one finger only carries the magnet" {
-  set_time_limit(20m)
-  tab = open_straight_tube()
-  watch(tab, 3s)
-  row = Area { left: 175, top: 392, right: 350, bottom: 392, spacing: 8 }
-  tab.finger_down(large_view(), 600.0, 350.0)
-  tab.finger_move(large_view(), 600.0, 450.0)
-  tab.finger_up()
-  watch(tab, 100ms)
-  expect colors_in(tab, large_view(), row).any(is_neon)
-
-  draw(tab, [(600, 350), (600, 450)])
-  watch(tab, 100ms)
-  expect not colors_in(tab, large_view(), row).any(is_neon)
-  expect colors_in(tab, large_view(), Area { ..row, top: 492, bottom: 492 }).any(is_neon)
-}
-
-test "the wheel zooms in, and the buttons show how far" {
-  set_time_limit(20m)
-  tab = open_straight_tube()
-  expect tab.attribute("Sign", "aria-pressed") == "true"
-  expect tab.has_text(css("header"), "to look inside the tube")
-  for _ in 0..20 { tab.scroll_by(large_view(), 0.0, -300.0) }
-  expect tab.attribute("Atoms", "aria-pressed") == "true"
-  expect tab.has_text(css("header"), "a click flips it")
-}
+// ## By a pointer
 
 test "a line that's drawn becomes hot glass, and then the sign" {
   set_time_limit(20m)
@@ -180,7 +135,7 @@ test "a second finger makes no difference to a tube, whenever it comes and goes"
   }
 }
 
-// ## The keyboard
+// ## By the keyboard
 
 test "a tube can be bent with the keys alone" {
   set_time_limit(2m)
@@ -198,36 +153,139 @@ test "a tube can be bent with the keys alone" {
   expect tab.value("Shape") == "" and volts(tab) == 168
 }
 
-test "the keys do all else that the pointer does: they hold the magnet, flip it, move and zoom" {
+// From here on the window is 1000 by 640, so an arrow moves the flame 50 pixels across, or 32 down.
+
+fn shows_flame_at(tab: BrowserTab, x: F64, y: F64) -> Bool {
+  watch(tab, 100ms)
+  color = tab.color_at(large_view(), x, y)
+  color.b > 200
+}
+
+// Whether there's hot glass from one height to another, and none beyond.
+fn shows_glass(tab: BrowserTab, x: F64, top: F64, bottom: F64) -> Bool {
+  watch(tab, 100ms)
+  reds = [top - 6.0, top + 6.0, bottom - 6.0, bottom + 6.0].map(
+    y => tab.color_at(large_view(), x + 7.0, y).r
+  )
+  reds.map(red => red > 150) == [false, true, true, false]
+}
+
+test "Enter begins a line at the flame, after a line that was too short or a move of the mouse" {
   set_time_limit(20m)
-  tab = open_straight_tube()
-  expect not tab.has_text(css("header"), "Arrows")
-  tab.press_in("Key", "shift+tab")
-  expect tab.has_text(css("header"), "Arrows")
+  tab = open_page()
+  tab.click("Bend a tube")
+  tab.focus(large_view())
+  press_keys(tab, "left left left left up up up up enter down enter")
+  expect tab.is_visible("That's too short for a tube. Try a longer line.")
+  expect shows_flame_at(tab, 300.0, 224.0) and not shows_flame_at(tab, 500.0, 320.0)
+  press_keys(tab, "enter down down down down")
+  expect shows_glass(tab, 300.0, 224.0, 352.0)
 
-  // The magnet is held in the middle of the view, and this is a pixel of its left arm.
-  tab.press("enter")
-  watch(tab, 3s)
-  north = tab.color_at(large_view(), 437.0, 302.0)
-  expect north.r > 190 and north.b < 110
-  tab.press("space")
-  wait(70ms)
-  expect tab.color_at(large_view(), 437.0, 302.0).b > 190
+  for button in ["Stop bending", "Bend a tube"] { tab.click(button) }
+  tab.focus(large_view())
+  tab.point_at(large_view(), 600.0, 200.0)
+  press_keys(tab, "enter down down down down")
+  expect shows_glass(tab, 600.0, 200.0, 328.0)
+}
+
+test "Add a tube drops a new sign's unfinished line, and Escape then leaves the sign as it was" {
+  set_time_limit(20m)
+  tab = open_page()
+  start_bending(tab)
+  press_keys(tab, "enter down down down down")
+  expect tab.has_text(css("header"), "Glass left: 96%")
+
+  tab.click("Add a tube")
+  expect tab.has_text(css("header"), "Draw another line")
+  expect tab.has_text(css("header"), "Glass left: 38%")
+  expect tab.texts(css(".torch")) == ["Bend a tube", "Stop bending"]
+
   tab.press("escape")
-  wait(70ms)
-  expect tab.color_at(large_view(), 437.0, 302.0).b < 110
+  expect tab.texts(css(".torch")) == ["Bend a tube", "Add a tube"]
+  expect tab.value("Shape") == "cocktail" and magnification(tab) == "Sign"
+  expect tab.is_disabled("Undo")
+}
 
-  // Looking up by two tenths of the view brings the sign down by 120 pixels.
-  row = Area { left: 175, top: 392, right: 350, bottom: 392, spacing: 8 }
-  expect colors_in(tab, large_view(), row).any(is_neon)
-  press_keys(tab, "up", times: 2)
-  wait(70ms)
-  expect not colors_in(tab, large_view(), row).any(is_neon)
-  expect colors_in(tab, large_view(), Area { ..row, top: 512, bottom: 512 }).any(is_neon)
+// ## However the flame got there
 
-  tab.set_gpu_drawing(false)
-  press_keys(tab, "+", times: 20)
-  expect tab.attribute("Atoms", "aria-pressed") == "true"
-  press_keys(tab, "-", times: 20)
-  expect tab.attribute("Sign", "aria-pressed") == "true"
+const middle = vec2(500, 320)
+
+type Nudge = arrow | mouse | mouse_leaves | focus_leaves | short_by_keys | short_by_mouse
+
+// Returns where the flame is afterward. The mouse goes to `spot`.
+fn nudge(tab: BrowserTab, how: Nudge, flame: Vec2?, spot: Vec2) -> Vec2? {
+  if how is :mouse | :mouse_leaves | :short_by_mouse {
+    tab.point_at(large_view(), F64(spot.x), F64(spot.y))
+  }
+
+  match how {
+    :arrow => tab.press("left")
+    :mouse => {}
+    :mouse_leaves => tab.hover("Stop bending")
+    :focus_leaves => press_keys(tab, "tab shift+tab")
+    :short_by_keys => press_keys(tab, "enter down enter")
+    :short_by_mouse => {
+      tab.pointer_down()
+      tab.pointer_up()
+    }
+  }
+
+  match how {
+    :arrow => (flame else middle) + vec2(-50, 0)
+    :short_by_keys => (flame else middle) + vec2(0, 32)
+    :mouse | :short_by_mouse => spot
+    :mouse_leaves | :focus_leaves => none
+  }
+}
+
+fn start_bending(tab: BrowserTab) {
+  tab.click("Bend a tube")
+  tab.focus(large_view())
+}
+
+// Goes five arrows down and lights the tube. Returns its line, on the wall.
+fn end_by_keys(tab: BrowserTab) -> List<Vec2> {
+  press_keys(tab, "down down down down down enter")
+  json.decode<Pattern>(saved(tab) else never).strokes[0].marks.map(mark => vec2(mark.x, mark.y))
+}
+
+// With no GPU the lens never glides, and the window shows 520 units of the wall each way. This
+// returns the tab, and the point on the wall that's in its middle.
+fn open_still_wall() -> (BrowserTab, Vec2) {
+  tab = open_page(gpu: :missing)
+  start_bending(tab)
+  tab.press("enter")
+  (tab, end_by_keys(tab)[0])
+}
+
+fn is_at(point: Vec2, center: Vec2, pixel: Vec2) -> Bool {
+  ((point - center) / 520 * vec2(1000, 640) + middle - pixel).length() < 0.1
+}
+
+test "the keys' line begins at the flame, or with none, in the window's middle" {
+  set_time_limit(20m)
+  (tab, center) = open_still_wall()
+  for first in Nudge.all {
+    for second in Nudge.all {
+      start_bending(tab)
+      flame = nudge(tab, second, nudge(tab, first, none, vec2(600, 200)), vec2(420, 150))
+      tab.press("enter")
+      line = end_by_keys(tab)
+      start = flame else middle
+      expect is_at(line[0], center, start) and is_at(line[5], center, start + vec2(0, 160))
+    }
+  }
+}
+
+test "during a line, arrows go on from the flame, which goes back to the line if it's left" {
+  set_time_limit(20m)
+  (tab, center) = open_still_wall()
+  for how in [Nudge.arrow, Nudge.mouse, Nudge.mouse_leaves, Nudge.focus_leaves] {
+    start_bending(tab)
+    press_keys(tab, "up enter left")
+    end = middle - vec2(50, 32)
+    flame = nudge(tab, how, end, vec2(600, 200))
+    line = end_by_keys(tab)
+    expect is_at(line[line.size - 1], center, (flame else end) + vec2(0, 160))
+  }
 }
