@@ -10,7 +10,7 @@ import ./motion/circuit { Circuit }
 import ./motion/discharge { Discharge }
 import ./motion/walls
 import ./page/controls
-import ./page/names
+import ./page/labels
 import ./page/notes
 import ./rules/plasma { Plasma }
 import ./stage { Box, Stage }
@@ -99,7 +99,7 @@ fn box_of(selector: Str) -> Box? {
 view Page() {
   <main class="dark" on.keydown.escape={keyboard.escape()}>
     <LargeView/>
-    if @has_gpu == true { <names.Names/> }
+    if @has_gpu == true { <labels.Labels/> }
     <notes.Heading/>
     <aside><SmallView/><notes.Ledger/></aside>
     <controls.Controls/>

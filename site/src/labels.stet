@@ -1,4 +1,4 @@
-// Where the electrodes' names go in the window.
+// Where the electrodes' labels go in the window.
 import shading { Camera2d, Vec2, vec2 }
 import ./stage { Box, Stage }
 import ./tube/layout { Layout }

@@ -126,15 +126,15 @@ fn kept_over(middle: Vec2, wanted: Vec2) -> Vec2 {
 pub fn Lens.magnify(edit self, level: Magnification, sign: Layout, tube: Tube) {
   match level {
     :sign => @fit(sign)
-    :bands => (@goal_span, @mode) = (bands_span, :touring(tube.nearest_to(@goal_center)))
-    :atoms => (@goal_span, @mode) = (atoms_span, :touring(tube.nearest_to(@goal_center)))
+    :bands => (@goal_span, @mode) = (bands_span, :touring(tube.along_nearest(@goal_center)))
+    :atoms => (@goal_span, @mode) = (atoms_span, :touring(tube.along_nearest(@goal_center)))
     :electron => (@goal_span, @mode) = (atoms_span, :following)
   }
 }
 
 // Goes to the nearest part of a tube, and carries on there with what it was doing.
 pub fn Lens.visit(edit self, tube: Tube) {
-  if @mode is :touring(_) { @mode = :touring(tube.nearest_to(@goal_center)) }
+  if @mode is :touring(_) { @mode = :touring(tube.along_nearest(@goal_center)) }
   @goal_center = tube.point_nearest(@goal_center)
 }
 

@@ -113,7 +113,7 @@ pub fn World.choose(edit self, index: Size) {
 // Looks inside the part of the sign that's nearest to a point on the wall.
 pub fn World.aim_lens(edit self, point: Vec2) {
   if @lens.magnification() == :sign { @magnify(:bands) }
-  @lens.look_at(@layout.parts[@layout.nearest_to(point)].shape.point_nearest(point))
+  @lens.look_at(@layout.parts[@layout.index_nearest(point)].shape.point_nearest(point))
   @choose_by_lens()
 }
 
@@ -128,10 +128,12 @@ pub fn World.move_lens(edit self, uv_moved: Vec2, scale: F32, uv: Vec2) {
 fn World.choose_by_lens(edit self) {
   if @lens.magnification() == :sign { return }
   middle = @lens.goal_center
-  if @discharge().tube.distance_to(middle) > outer_radius { @chosen = @layout.nearest_to(middle) }
+  if @discharge().tube.distance_to(middle) > outer_radius {
+    @chosen = @layout.index_nearest(middle)
+  }
 }
 
-// The electrodes are named at Bands or closer.
+// The electrodes are labeled at Bands or closer.
 pub fn World.labels(self) -> List<Label> {
   if @lens.magnification() == :sign { return [] }
   labels.labels(@layout, @lens.camera(), @lens.stage)
@@ -249,5 +251,7 @@ fn World.chase_electron(edit self) {
 
 fn World.run_tubes(edit self, dials: Dials, seconds: F32) {
   @circuit.step(dials, seconds, magnet: @magnet())
-  for index, lit in @circuit.discharges { @hazes[index].step(lit.plasma.glows, seconds) }
+  for index, discharge in @circuit.discharges {
+    @hazes[index].step(discharge.plasma.glows, seconds)
+  }
 }

@@ -38,7 +38,7 @@ test "refilling one tube starts them all from zero, and the others keep their ga
   run(edit world, 300)
   expect world.hazes[0] != Haze(100) and world.hazes[1] != Haze(80)
   world.refill(:helium)
-  expect world.circuit.discharges.map(lit => lit.plasma)
+  expect world.circuit.discharges.map(discharge => discharge.plasma)
     == [plasma.Plasma(:helium, 50), plasma.Plasma(:argon, 40)]
   expect world.hazes == [Haze(100), Haze(80)]
 }
@@ -63,8 +63,8 @@ test "the magnet pushes the glow in every tube within its reach, and in no other
   world.move_tool(vec2(0.5, 0.5))
   for _ in 0..15 {
     run(edit world, 60)
-    for index, lit in world.circuit.discharges {
-      for glow in lit.plasma.glows {
+    for index, discharge in world.circuit.discharges {
+      for glow in discharge.plasma.glows {
         if 85 < glow.at.x < 115 { offsets[index].push(glow.at.y) }
       }
     }
@@ -379,8 +379,8 @@ test "whatever a person does, the particles stay in their tubes and the lens sta
     perform(edit world, act)
     for _ in 0..6 {
       run(edit world, 10, dials: dials, pace: pace)
-      for lit in world.circuit.discharges {
-        (glass, contents) = (lit.tube, lit.plasma)
+      for discharge in world.circuit.discharges {
+        (glass, contents) = (discharge.tube, discharge.plasma)
         places = contents.electrons.map(electron => electron.at)
           + contents.ions.map(ion => ion.at)
           + contents.glows.map(glow => glow.at)

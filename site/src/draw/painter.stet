@@ -57,8 +57,8 @@ fn Painter.paint_large_view(edit self, world: World, take frame: Frame) {
   (@last_camera, @last_time) = (shot.camera, world.discharge().atoms.time)
   expose(frame, shot, (edit pass) => {
     @draw_sign(edit pass, shot, world)
-    for index, lit in discharges {
-      particles.draw(edit pass, tinted(shot, lit.plasma.gas), sights[index], lit)
+    for index, discharge in discharges {
+      particles.draw(edit pass, tinted(shot, discharge.plasma.gas), sights[index], discharge)
     }
 
     electrons.draw(edit pass, shot, sparks, trails)

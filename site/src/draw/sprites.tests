@@ -50,20 +50,20 @@ test "where two tubes cross, the later one and its electrodes hide the earlier o
 // A tube that runs down the wall, just after the spark has pulled an electron from each patch. The
 // first patch is on the right.
 fn just_sparked() -> Discharge {
-  var lit = Discharge(samples.bent([vec2(0, 0), vec2(0, 100)]), :neon, 1)
-  lit.step(Dials {}, 0.0001)
-  lit
+  var discharge = Discharge(samples.bent([vec2(0, 0), vec2(0, 100)]), :neon, 1)
+  discharge.step(Dials {}, 0.0001)
+  discharge
 }
 
 test "an electron's sprite has its velocity on the wall, and its share of the energy for a glow" {
-  lit = just_sparked()
-  first = Sight(lit.tube, shot_around(vec2(0, 0))).electrons(lit)[0]
+  discharge = just_sparked()
+  first = Sight(discharge.tube, shot_around(vec2(0, 0))).electrons(discharge)[0]
   expect (first.motion - vec2(-8.94, 0)).length() < 0.01 and first.level.is_near(1 / 18.7, 0.0001)
 }
 
 test "a charge is marked in the glass that its electron left" {
-  lit = just_sparked()
-  first = Sight(lit.tube, shot_around(vec2(0, 0))).glass_charges(lit)[0]
+  discharge = just_sparked()
+  first = Sight(discharge.tube, shot_around(vec2(0, 0))).glass_charges(discharge)[0]
   expect (first.point - vec2(8.56, 1)).length() < 0.01 and first.level == 1
 }
 

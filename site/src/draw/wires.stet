@@ -28,8 +28,8 @@ pub fn draw(edit pass: RenderPass, shot: Shot, circuit: Circuit) {
 fn all_wires(circuit: Circuit) -> List<List<Piece>> {
   tubes = circuit.discharges
   var wires = List<List<Piece>>()
-  for index, lit in tubes {
-    cathode = cathode_of(lit.tube)
+  for index, discharge in tubes {
+    cathode = cathode_of(discharge.tube)
     points = if index == 0 { path(cathode) } else { link(cathode, anode_of(tubes[index - 1].tube)) }
     wires.push(pieces(points, circuit.inflow(index)))
   }

@@ -15,8 +15,9 @@ test "the beads move toward the tube as electrons flow in, and away as they flow
 test "each wire's beads show its own count of electrons" {
   var circuit = Circuit(samples.rows([(100, :neon)]))
   for _ in 0..120 { circuit.step(Dials {}, 1.0 / 60.0) }
-  lit = circuit.discharges[0]
-  (notches_in, notches_out) = (lit.plasma.in_by_cathode % 20, lit.plasma.out_by_anode % 20)
+  discharge = circuit.discharges[0]
+  (notches_in, notches_out) =
+    (discharge.plasma.in_by_cathode % 20, discharge.plasma.out_by_anode % 20)
   expect notches_in != notches_out and notches_in % 10 != 0 and notches_out % 10 != 0
 
   [at_cathode, at_anode] = all_wires(circuit).map(wire => wire[0]) else never
@@ -45,7 +46,8 @@ test "four tubes have three links and two wires to the transformer, and a remova
 test "a link's beads move toward its cathode with each electron that passes" {
   var circuit = Circuit(samples.rows([(100, :neon), (100, :neon)]))
   for _ in 0..200 { circuit.step(Dials {}, 1.0 / 60.0) }
-  [from_transformer, passed] = circuit.discharges.map(lit => lit.plasma.given_off % 20) else never
+  [from_transformer, passed] =
+    circuit.discharges.map(discharge => discharge.plasma.given_off % 20) else never
   expect passed != from_transformer and passed % 10 != 0
   expect all_wires(circuit)[1][0].start.is_near(F32(passed) * 0.35, 0.001)
 }

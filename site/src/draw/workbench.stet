@@ -45,14 +45,14 @@ pub fn draw(edit pass: RenderPass, whole_shot: Shot, sketch: Sketch, torch: Vec2
 }
 
 fn draw_chalk(edit pass: RenderPass, shot: Shot, line: [Vec2]) {
-  strokes = List.filled_by(max(line.size - 1, 0), index => (line[index], line[index + 1]))
+  segments = List.filled_by(max(line.size - 1, 0), index => (line[index], line[index + 1]))
   pass.draw_quads(
-    gpu.Buffer.of(strokes),
+    gpu.Buffer.of(segments),
     :max,
-    stroke => Quad.stroke(stroke.0, stroke.1, 2),
-    (pixel, stroke) => {
+    segment => Quad.stroke(segment.0, segment.1, 2),
+    (pixel, segment) => {
       point = pixel.position_2d()
-      on_line = shot.coverage(look.distance_to_segment(point, stroke.0, stroke.1) - 0.8)
+      on_line = shot.coverage(look.distance_to_segment(point, segment.0, segment.1) - 0.8)
       gray(on_line * (0.08 + noise(point * 0.8) * 0.2)).opaque()
     },
   )

@@ -35,27 +35,32 @@ pub spec fn Course.most_work(self, fliers: [Electron]) -> Int {
 // for it.
 pub spec fn Course.has_strikers(self, before: Plasma, after: Plasma, fliers: [Electron]) -> Bool {
   (glow, ion) = (before.gas.glow_energy, before.gas.ion_energy)
-  most_lit = fliers.sum(flier => if glow <= @arrival(flier).energy < ion { glow } else { 0 })
+  most_spent = fliers.sum(flier => if glow <= @arrival(flier).energy < ion { glow } else { 0 })
   most_ionized = fliers.count(flier => @arrival(flier).energy >= ion)
-  after.lit() <= before.lit() + most_lit and after.ions.size <= before.ions.size + most_ionized
+  after.spent_on_glows() <= before.spent_on_glows() + most_spent
+    and after.ions.size <= before.ions.size + most_ionized
 }
 
 // Says that the electron at `index`, which `carried` this much energy, has paid in full for any
 // atom that was lit or ionized, and has nothing back. It can't have lit or ionized more than one.
 pub spec fn pays(before: Plasma, after: Plasma, index: Int, carried: Int) -> Bool {
   kept = after.electrons.get(index)?.energy else return false
-  lit = after.lit() - before.lit()
+  spent = after.spent_on_glows() - before.spent_on_glows()
   ionized = after.ions.size - before.ions.size
   freed = after.electrons.size - before.electrons.size
   if after.electrons.get(before.electrons.size) is some(newcomer) {
-    return lit == 0
+    return spent == 0
       and ionized == 1
       and freed == 1
       and kept + newcomer.energy == carried - before.gas.ion_energy
   }
 
   if ionized != 0 or freed != 0 { return false }
-  if lit == 0 { kept <= carried } else { lit == before.gas.glow_energy and kept == carried - lit }
+  if spent == 0 {
+    kept <= carried
+  } else {
+    spent == before.gas.glow_energy and kept == carried - spent
+  }
 }
 
 // Says that the electrons are as they were, but for new ones that have an electronvolt at most, and

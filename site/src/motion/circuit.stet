@@ -16,8 +16,9 @@ pub type Circuit { pub readonly discharges: List<Discharge>, switches: List<Swit
   claim @discharges.size >= 1 and @switches.size == @discharges.size
   // No tube comes or goes, and each keeps its own gas.
   claim every method {
-    @discharges.size == old @discharges.size
-      and every index, lit in old @discharges { @discharges[index].plasma.gas == lit.plasma.gas }
+    @discharges.size == old @discharges.size and every index, discharge in old @discharges {
+      @discharges[index].plasma.gas == discharge.plasma.gas
+    }
   }
   // Between steps, nothing enters or leaves a link.
   claim every method except [step] {
@@ -48,13 +49,14 @@ pub spec fn Circuit.has_gases_of(self, layout: Layout) -> Bool {
 // Says that no charge is anywhere, that none has passed through a wire or a link, and that every
 // tube is switched on.
 pub spec fn Circuit.is_at_zero(self) -> Bool {
-  @switches.all(switch => switch.is_on and switch.bypassed == 0) and every lit in @discharges {
-    lit.plasma.electrons.is_empty()
-      and lit.plasma.ions.is_empty()
-      and lit.plasma.glass.all(charge => charge == 0)
-      and lit.plasma.in_by_cathode == 0
-      and lit.plasma.out_by_anode == 0
-  }
+  @switches.all(switch => switch.is_on and switch.bypassed == 0)
+    and every discharge in @discharges {
+      discharge.plasma.electrons.is_empty()
+        and discharge.plasma.ions.is_empty()
+        and discharge.plasma.glass.all(charge => charge == 0)
+        and discharge.plasma.in_by_cathode == 0
+        and discharge.plasma.out_by_anode == 0
+    }
 }
 
 pub fn Circuit.is_switched_on(self, index: Size) -> Bool { @switches[index].is_on }
@@ -163,8 +165,9 @@ pub fn Circuit.follow_one_near(edit self, index: Size, point: Vec2) {
 // The tubes' balances, added up. What has left one tube for a link and not yet entered the next is
 // in that link, so it counts among the wires. What goes round a tube never leaves them.
 pub fn Circuit.balance(self) -> Balance {
-  claim result.gas == @discharges.sum(lit => lit.plasma.ions.size - lit.plasma.electrons.size)
-  claim result.glass == @discharges.sum(lit => lit.plasma.glass.sum())
+  claim result.gas
+    == @discharges.sum(discharge => discharge.plasma.ions.size - discharge.plasma.electrons.size)
+  claim result.glass == @discharges.sum(discharge => discharge.plasma.glass.sum())
   claim result.wires
     == @discharges[0].plasma.in_by_cathode
       + @switches[0].bypassed
@@ -186,7 +189,9 @@ proof fn wires_add_up(circuit: Circuit, count: Int) {
   require 1 <= count <= circuit.discharges.size
 
   spec tubes = circuit.discharges
-  claim tubes[..count].sum(lit => lit.plasma.in_by_cathode - lit.plasma.out_by_anode)
+  claim tubes[..count].sum(
+    discharge => discharge.plasma.in_by_cathode - discharge.plasma.out_by_anode
+  )
     == tubes[0].plasma.in_by_cathode
       + circuit.switches[0].bypassed
       - tubes[count - 1].plasma.out_by_anode
@@ -198,8 +203,9 @@ proof fn wires_add_up(circuit: Circuit, count: Int) {
 
 pub fn Circuit.volts(self, dials: Dials) -> F32 {
   var total: F32 = 0
-  for index, lit in @discharges {
-    total += @dials_for(index, dials).mean_field(lit.plasma.gas) * F32(lit.tube.length())
+  for index, discharge in @discharges {
+    total += @dials_for(index, dials).mean_field(discharge.plasma.gas)
+      * F32(discharge.tube.length())
   }
 
   total

@@ -17,7 +17,7 @@ fn glows_over(edit circuit: Circuit, seconds: Int) -> List<Int> {
   var totals = List.filled(circuit.discharges.size, 0)
   for _ in 0..seconds * 60 {
     circuit.step(Dials {}, tick)
-    for index, lit in circuit.discharges { totals[index] += lit.plasma.glows.size }
+    for index, discharge in circuit.discharges { totals[index] += discharge.plasma.glows.size }
   }
 
   totals.map(total => total / (seconds * 60))
@@ -52,8 +52,8 @@ test "one tube of argon reaches exactly these counts, through a power cut and a 
     for _ in 0..seconds * 60 { circuit.step(dials, tick) }
   }
 
-  lit = circuit.discharges[0].plasma
-  expect [lit.electrons.size, lit.in_by_cathode, lit.out_by_anode, lit.work]
+  argon = circuit.discharges[0].plasma
+  expect [argon.electrons.size, argon.in_by_cathode, argon.out_by_anode, argon.work]
     == [495, 531, 80, 16_596_971_762]
 }
 
@@ -64,8 +64,9 @@ test "with every tube switched on, the martini reaches exactly these counts thro
     circuit.step(Dials { is_on: not (6 * 60 <= step < 8 * 60) }, tick)
   }
 
-  figures = circuit.discharges.map(lit => {
-    (lit.plasma.electrons.size, lit.plasma.in_by_cathode, lit.plasma.out_by_anode, lit.plasma.work)
+  figures = circuit.discharges.map(discharge => {
+    contents = discharge.plasma
+    (contents.electrons.size, contents.in_by_cathode, contents.out_by_anode, contents.work)
   })
 
   expect figures
@@ -75,9 +76,9 @@ test "with every tube switched on, the martini reaches exactly these counts thro
 test "switching on sparks every tube, and only the first cathode has a supply of its own" {
   var circuit = Circuit(samples.rows([(100, :neon), (200, :argon), (64, :helium)]))
   circuit.step(Dials {}, 0.001)
-  expect circuit.discharges.map(lit => lit.plasma.electrons.size) == [50, 100, 32]
+  expect circuit.discharges.map(discharge => discharge.plasma.electrons.size) == [50, 100, 32]
   for _ in 0..3 { circuit.step(Dials {}, tick) }
-  expect circuit.discharges.map(lit => lit.plasma.given_off) == [1, 0, 0]
+  expect circuit.discharges.map(discharge => discharge.plasma.given_off) == [1, 0, 0]
 }
 
 test "the voltage is the sum of what each tube would take alone" {
@@ -87,8 +88,8 @@ test "the voltage is the sum of what each tube would take alone" {
 
 test "a strike of 14 eV lights an atom in a tube of argon, and not in the neon before it" {
   var circuit = Circuit(samples.rows([(100, :neon), (100, :argon)]))
-  for edit lit in circuit.discharges { discharge.strike_with(edit lit, 14_000_000) }
-  expect circuit.discharges.map(lit => lit.plasma.glows.size) == [0, 1]
+  for edit struck in circuit.discharges { discharge.strike_with(edit struck, 14_000_000) }
+  expect circuit.discharges.map(discharge => discharge.plasma.glows.size) == [0, 1]
 }
 
 // ## Switching one tube off
@@ -104,7 +105,9 @@ fn martini_after(seconds: Int) -> Circuit {
   circuit
 }
 
-fn glows(circuit: Circuit) -> List<Int> { circuit.discharges.map(lit => lit.plasma.glows.size) }
+fn glows(circuit: Circuit) -> List<Int> {
+  circuit.discharges.map(discharge => discharge.plasma.glows.size)
+}
 
 fn whole_volts(circuit: Circuit, dials: Dials = Dials {}) -> Int {
   circuit.volts(dials).round().to_int_clamped()
@@ -113,7 +116,9 @@ fn whole_volts(circuit: Circuit, dials: Dials = Dials {}) -> Int {
 // How many electrons a spark frees in each tube in the next step. That step takes no time, so none
 // lands or strikes.
 fn sparks(edit circuit: Circuit, dials: Dials = Dials {}) -> List<Int> {
-  before = circuit.discharges.map(lit => lit.plasma.electrons.size - lit.plasma.given_off)
+  before = circuit.discharges.map(
+    discharge => discharge.plasma.electrons.size - discharge.plasma.given_off
+  )
   circuit.step(dials, 0)
   List.filled_by(before.size, index => {
     after = circuit.discharges[index].plasma
@@ -186,8 +191,8 @@ test "switching off every tube is just like cutting the power, at every step" {
     for _ in 0..seconds * 60 {
       by_switch.step(Dials {}, tick)
       by_power.step(Dials { is_on }, tick)
-      for index, lit in by_switch.discharges {
-        expect lit.plasma == by_power.discharges[index].plasma
+      for index, discharge in by_switch.discharges {
+        expect discharge.plasma == by_power.discharges[index].plasma
         expect by_switch.inflow(index) == by_power.inflow(index)
       }
 
@@ -304,7 +309,9 @@ test "the martini's books balance at every step of a minute, through a magnet an
     audited_step(edit circuit, edit links, dials, magnet: magnet)
   }
 
-  expect circuit.discharges.all(lit => lit.plasma.glows.size > 10 and lit.plasma.given_off > 500)
+  expect circuit.discharges.all(
+    discharge => discharge.plasma.glows.size > 10 and discharge.plasma.given_off > 500
+  )
 }
 
 // In each turn, a tube's switch is thrown and the dials are set.
@@ -320,11 +327,11 @@ test "however the switches and dials are used, a tube that's off runs as if it h
     circuit.switch(number % 3, not circuit.is_switched_on(number % 3))
     var unpowered = copy circuit.discharges
     audited_run(edit circuit, edit links, dials, 1)
-    for index, lit in circuit.discharges {
+    for index, discharge in circuit.discharges {
       if circuit.is_switched_on(index) { continue }
       for _ in 0..60 { unpowered[index].step(Dials { ..dials, is_on: false }, tick) }
-      expect lit.plasma == unpowered[index].plasma
-      expect lit.field.slices.all(slice => slice.push == 0)
+      expect discharge.plasma == unpowered[index].plasma
+      expect discharge.field.slices.all(slice => slice.push == 0)
     }
   }
 }

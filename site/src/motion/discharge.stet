@@ -1,4 +1,4 @@
-// A lit tube: the whole simulation, with nothing in it about drawing.
+// What goes on in one tube, whether it has power or not. circuit.stet wires the tubes together.
 import math { tau }
 import random
 import shading { Vec2, direction, sqrt, vec2 }
@@ -82,7 +82,7 @@ pub fn Discharge.followed(self) -> Electron? {
 pub fn Discharge.follow_one_near(edit self, point: Vec2) {
   claim only_marks(old @plasma, @plasma)
 
-  place = vec2(@tube.nearest_to(point), 0)
+  place = vec2(@tube.along_nearest(point), 0)
   halfway = gas.in_electronvolts(@plasma.gas.glow_energy) / 2
   misfits = @plasma.electrons.map(electron => {
     (electron.at - place).length() + 2 * (gas.in_electronvolts(electron.energy) - halfway).abs()

@@ -70,12 +70,12 @@ pub type Plasma {
   claim every method except [release, absorb, neutralize, creep] { gives(old self, self, none, 0) }
 
 // All the energy that has gone into lighting atoms, whether or not they still glow.
-pub spec fn Plasma.lit(self) -> Int { @glows.size * @gas.glow_energy + @light }
+pub spec fn Plasma.spent_on_glows(self) -> Int { @glows.size * @gas.glow_energy + @light }
 
 // Says that no atom has been lit or ionized.
 pub spec fn strikes_nothing(before: Plasma, after: Plasma) -> Bool {
   after.glows.size <= before.glows.size
-    and after.lit() == before.lit()
+    and after.spent_on_glows() == before.spent_on_glows()
     and after.ions.size <= before.ions.size
 }
 

@@ -8,7 +8,7 @@ test "a straight line makes a straight tube" {
   glass = bent([vec2(10, 20), vec2(110, 20)])
   expect glass.length() == 100
   expect are_near(glass.point_at(vec2(30.5, 3)), vec2(40.5, 23), 0.001)
-  expect glass.nearest_to(vec2(60, -40)) == 50
+  expect glass.along_nearest(vec2(60, -40)) == 50
   bounds = samples.alone(glass).bounds()
   expect bounds.top_left == vec2(2, 12) and bounds.size == vec2(116, 16)
   expect [-1.0, 3.9, 4.0, 100.0].map(along => glass.slice_at(F32(along))) == [0, 0, 1, 24]
@@ -85,7 +85,7 @@ test "a star gives the same glass whichever way round it's drawn" {
   expect strays_from(backward, middle(forward)) <= eighth
 }
 
-// The same strokes as a hand draws them, with a point every so often.
+// The same legs as a hand draws them, with a point every so often.
 fn traced(corners: [Vec2], spacing: F32) -> List<Vec2> {
   var line: List<Vec2> = [corners[0]]
   for index in 1..corners.size {
@@ -97,7 +97,7 @@ fn traced(corners: [Vec2], spacing: F32) -> List<Vec2> {
   line
 }
 
-test "a corner of any angle is its own mirror image, and stays by its strokes" {
+test "a corner of any angle is its own mirror image, and stays by its legs" {
   set_time_limit(5m)
   (arm, spacing) = each((F32(64), F32(2)), (F32(100), F32(7)), (F32(200), F32(200)))
   for degrees in 0..180 by 3 {
@@ -111,24 +111,24 @@ test "a corner of any angle is its own mirror image, and stays by its strokes" {
   }
 }
 
-// Each stroke is a heading, and how much longer it is than four widths.
-type Strokes = List<(u8, u8)> where 2 <= it.size <= 5
+// Each leg is a heading, and how much longer it is than four widths.
+type Legs = List<(u8, u8)> where 2 <= it.size <= 5
 
-fn outline_of(strokes: Strokes) -> List<Vec2> {
+fn outline_of(legs: Legs) -> List<Vec2> {
   var corners: List<Vec2> = [Vec2.zero()]
-  for index, (heading, extra) in strokes {
+  for index, (heading, extra) in legs {
     corners.push(corners[index] + direction(F32(heading) / 40) * (F32(4 * width) + F32(extra)))
   }
 
   corners
 }
 
-test "any long straight strokes give the same glass, whichever way and however fast they're drawn" (
-  strokes: Strokes,
+test "any long straight legs give the same glass, whichever way and however fast they're drawn" (
+  legs: Legs,
   spacing: u8,
 ) {
   set_time_limit(5m)
-  corners = outline_of(strokes)
+  corners = outline_of(legs)
   (forward, backward) = (bent(traced(corners, F32(spacing) + 2)), bent(corners.reversed()))
   expect strays_from(forward, middle(backward)) <= eighth
   expect strays_from(backward, middle(forward)) <= eighth

@@ -1,5 +1,5 @@
-// Finds the corners between a line's long straight strokes, and plans an even turn for each. Both
-// strokes count alike, so it makes no difference which was drawn first.
+// Finds the corners between a line's long straight parts, its legs, and plans an even turn for
+// each. Both legs count alike, so it makes no difference which was drawn first.
 import math { tau }
 import shading { Vec2, cos, direction, saturate, sin }
 import ./line { Line }
@@ -13,23 +13,23 @@ const widest_turn = 2 * tightest_turn
 // A change of direction that's less than this many radians isn't a corner.
 const least_angle: F32 = 0.2
 
-// A hand may round off this much of each stroke at a corner.
+// A hand may round off this much of each leg at a corner.
 const tip_length = 16
 
-// The rest of a straight stroke strays no more than this far, or than this share of its length.
+// The rest of a straight leg strays no more than this far, or than this share of its length.
 const most_wobble: F32 = 3
 const most_bow: F32 = 0.025
 
-// A long stroke is at least the first of these. No turn needs more than half of the second.
-const shortest_stroke = 48
-const ample_stroke = 128
+// A long leg is at least the first of these. No turn needs more than half of the second.
+const shortest_leg = 48
+const ample_leg = 128
 
-// How far inside the sharpest corners a turn stays, for each radian between the strokes. It's
+// How far inside the sharpest corners a turn stays, for each radian between the legs. It's
 // enough for a plain arc in the point of a five-pointed star.
 const deepest_cut: F32 = 50
 
-// The glass leaves the first stroke at `start`, and turns through `angle` radians toward `side`,
-// which is 1 or -1. Where the strokes are too close for that, it swerves outward before and after,
+// The glass leaves the first leg at `start`, and turns through `angle` radians toward `side`,
+// which is 1 or -1. Where the legs are too close for that, it swerves outward before and after,
 // which makes a bulb. This takes the place of the line between the distances `from` and `to`.
 pub type Turn {
   pub readonly from: F32,
@@ -77,24 +77,24 @@ fn sharpness_at(line: Line, along: F32) -> F32 {
 }
 
 // A straight part of the line, which runs through `point` and `away` from a corner.
-data Stroke { point: Vec2, away: Vec2, length: F32 }
+data Leg { point: Vec2, away: Vec2, length: F32 }
 
-// The long stroke that comes after a corner if `way` is 1, or before it if that's -1.
-fn stroke_from(line: Line, corner: F32, way: F32) -> Stroke? {
+// The long leg that comes after a corner if `way` is 1, or before it if that's -1.
+fn leg_from(line: Line, corner: F32, way: F32) -> Leg? {
   var points = List<Vec2>(), length = 0
-  for reach in tip_length..=ample_stroke by 4 {
+  for reach in tip_length..=ample_leg by 4 {
     points.push(line.point_at(corner + way * F32(reach)))
     if not is_straight(points, most_wobble) { break }
     if is_straight(points, F32(reach) * most_bow) { length = reach }
   }
 
-  if length < shortest_stroke { return none }
+  if length < shortest_leg { return none }
 
   // Both of its ends may be starting to curve, so its direction is taken from between them.
   far = F32(min(length - 8, 80))
   point = line.point_at(corner + way * min(far / 2, 2 * tip_length))
   away = try (line.point_at(corner + way * far) - point).normalize()
-  Stroke { point, away, length: F32(length) }
+  Leg { point, away, length: F32(length) }
 }
 
 // Whether the points go steadily from the first to the last, which they don't past the line's end.
@@ -106,15 +106,15 @@ fn is_straight(points: [Vec2], tolerance: F32) -> Bool {
 }
 
 fn turn_at(line: Line, corner: F32) -> Turn? {
-  (before, after) = (try stroke_from(line, corner, -1), try stroke_from(line, corner, 1))
+  (before, after) = (try leg_from(line, corner, -1), try leg_from(line, corner, 1))
   (tip, forward) = (line.point_at(corner), -before.away)
   side = F32(1).copysign(forward.cross(after.point + after.away * tip_length - before.point))
 
-  // Strokes that close in on each other turn through a little more than half a circle.
+  // Legs that close in on each other turn through a little more than half a circle.
   angle = (side * forward.cross(after.away).atan2(forward.dot(after.away)) + 1).floor_mod(tau) - 1
   if not (least_angle <= angle <= tau / 2 + least_angle) { return none }
 
-  // A tip that the hand has rounded is inside both strokes, and the turn is no tighter than it.
+  // A tip that the hand has rounded is inside both legs, and the turn is no tighter than it.
   inside_before = side * forward.cross(tip - before.point)
   inside_after = side * after.away.cross(tip - after.point)
   inside = (inside_before + inside_after) / 2
@@ -123,7 +123,7 @@ fn turn_at(line: Line, corner: F32) -> Turn? {
   if radius > widest_turn { return none }
 
   // The turn's center is on the line that halves the corner, `depth` behind the tip. Going deeper
-  // gives it more `clearance` from the strokes, but each stroke has to keep half for its other end.
+  // gives it more `clearance` from the legs, but each leg has to keep half for its other end.
   var depth = radius + deepest_cut * max(tau / 2 - angle, 0)
   if opening > 0 { depth = min(depth, (radius - inside) / opening) }
   while depth >= 0 {

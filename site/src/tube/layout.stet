@@ -80,7 +80,7 @@ pub fn Layout.bounds(self, margin: F32 = 0) -> Camera2d {
 pub fn Layout.spine(self) -> List<Vec2> { @parts.flat_map(part => part.shape.spine()) }
 
 // The index of the tube that's nearest to a point, or of the one in front if several are as near.
-pub fn Layout.nearest_to(self, point: Vec2) -> Size {
+pub fn Layout.index_nearest(self, point: Vec2) -> Size {
   claim result < @parts.size
 
   var nearest = 0, least = F32.max_value()

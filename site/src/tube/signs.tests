@@ -28,7 +28,7 @@ test "a rounded corner stays inside the sharp one" {
 }
 
 fn distance_to(glass: Tube, point: Vec2) -> F32 {
-  (glass.point_at(vec2(glass.nearest_to(point), 0)) - point).length()
+  (glass.point_at(vec2(glass.along_nearest(point), 0)) - point).length()
 }
 
 test "every ready-made sign keeps as close to its outline as glass can bend" {

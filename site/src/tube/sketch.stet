@@ -4,7 +4,7 @@ import ./bending
 import ./tube { Allowance, Tube }
 
 // A hand's tremor is smaller than this, and is ignored.
-const least_stroke: F32 = 2
+const least_move: F32 = 2
 
 // The tube starts a new sign, or is added to the one that hangs.
 pub type Purpose = new_sign | addition
@@ -25,7 +25,7 @@ pub fn Sketch.wipe(edit self) { (@line, @glass) = ([], none) }
 
 pub fn Sketch.extend(edit self, point: Vec2) {
   if @percent_left() == 0 { return }
-  if @line.last() is some(last) and (point - last).length() < least_stroke { return }
+  if @line.last() is some(last) and (point - last).length() < least_move { return }
   @line.push(point)
   @glass = bending.bend(@line, allowance: @allowance)
 }

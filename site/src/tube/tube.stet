@@ -74,8 +74,8 @@ pub fn between(from: Joint, to: Joint, fraction: F32, across: F32) -> Vec2 {
   from.point.mix(to.point, fraction) + sideways * across
 }
 
-// How far along the tube it comes closest to a point.
-pub fn Tube.nearest_to(self, point: Vec2) -> F32 {
+// How far along the tube it comes nearest to a point.
+pub fn Tube.along_nearest(self, point: Vec2) -> F32 {
   var nearest = 0, least = F32.max_value()
   for index, joint in @joints {
     distance = (joint.point - point).length()
@@ -97,7 +97,7 @@ pub fn Tube.distance_to(self, point: Vec2) -> F32 {
 }
 
 // The point in the middle of the bore that's nearest to another.
-pub fn Tube.point_nearest(self, point: Vec2) -> Vec2 { @point_at(vec2(@nearest_to(point), 0)) }
+pub fn Tube.point_nearest(self, point: Vec2) -> Vec2 { @point_at(vec2(@along_nearest(point), 0)) }
 
 pub fn bounds_around(points: [Vec2], margin: F32) -> Camera2d {
   var low = points[0], high = points[0]

@@ -1,11 +1,11 @@
-// The electrodes' names, which float over the picture.
+// The electrodes' labels, which float over the picture.
 import ../state/scene
 
-pub view Names() {
+pub view Labels() {
   for label in scene.world.labels() key (label.tube, label.electrode) {
     size = label.box.high - label.box.low
     <span
-      class="name {label.electrode.name}"
+      class="label {label.electrode.name}"
       style.left="{label.box.low.x}px"
       style.top="{label.box.low.y}px"
       style.width="{size.x}px"

@@ -10,13 +10,13 @@ with test_tabs
 test "the end that the electrons come from is the cathode, and the other is the anode" {
   set_time_limit(20m)
   tab = open_straight_tube()
-  expect tab.texts(css(".name")).is_empty()
+  expect tab.texts(css(".label")).is_empty()
   for (x, expected) in [(20, "Cathode"), (119, ""), (217, "Anode")] {
     click_small_view(tab, x, 95)
     watch(tab, 2s)
-    expect tab.texts(css(".name")).join(" ") == expected
+    expect tab.texts(css(".label")).join(" ") == expected
     if expected == "" { continue }
-    box = tab.bounding_box(css(".name"))
+    box = tab.bounding_box(css(".label"))
     expect not panel_boxes(tab).any(panel => panel.overlaps(box))
 
     // The lens is on the electrode's face, and the label is on its gray metal.
@@ -33,5 +33,5 @@ test "an anode that's behind another tube keeps its label" {
   click_small_view(tab, 119, 27)
   wait(2s)
   expect magnification(tab) == "Bands" and chosen_number(tab) == 2
-  expect tab.texts(css(".name")) == ["Anode"]
+  expect tab.texts(css(".label")) == ["Anode"]
 }

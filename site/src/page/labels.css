@@ -1,4 +1,4 @@
-.name {
+.label {
   position: fixed;
   display: grid;
   place-content: center;
