@@ -19,9 +19,16 @@ const most_marks = 6
 // Another tube hides it altogether, or its light would seem to be that gas's.
 const behind_glass: F32 = 0.06
 
-// It takes more than ten slices for a tube to loop back over itself, and its spine has four points
-// in the cathode before the first slice's.
-const loop_back = 4 + 10
+// It takes more than this many slices for a tube to loop back over itself.
+const shortest_loop = 10
+
+// Glass is taken to cover a disc around each point of its spine. Its wall is 1.6 thick, and the
+// extra tenth makes up for half of the notch that's left between one disc and the next.
+const cover_radius: F32 = tube.radius + 1.7
+
+// A slice's particles are less than 1.25 radii from its middle, and a disc is no wider than that.
+// So a disc that's farther off than both together covers none of them.
+const cover_reach: F32 = 2.5 * tube.radius
 
 // Points along the middle of the glass that crosses in front of a slice.
 data Cover { own: List<Vec2>, others: List<Vec2> }
@@ -38,7 +45,7 @@ pub fn Sight.new(shape: Tube, shot: Shot, later: [Part] = []) -> Sight {
     middle = shape.middle_of(slice)
     outside = (middle - center).abs() - shot.camera.size / 2
     is_in_view = shot.nearness > 0 and max(outside.x, outside.y) < 2 * tube.radius
-    own = spine[min(slice + loop_back, spine.size)..]
+    own = spine[min(tube.spine_index(slice + shortest_loop), spine.size)..]
     slices.push(if is_in_view { cover_of(middle, own, others) } else { none })
   }
 
@@ -50,7 +57,7 @@ fn cover_of(middle: Vec2, own: [Vec2], others: [Vec2]) -> Cover {
 }
 
 fn close_to(middles: [Vec2], point: Vec2) -> List<Vec2> {
-  middles.filter(middle => (middle - point).length() < 2.5 * tube.radius)
+  middles.filter(middle => (middle - point).length() < cover_reach)
 }
 
 fn Sight.sprite_at(self, shape: Tube, place: Vec2) -> Sprite? {
@@ -61,7 +68,7 @@ fn Sight.sprite_at(self, shape: Tube, place: Vec2) -> Sprite? {
 }
 
 fn is_behind(middles: [Vec2], point: Vec2) -> Bool {
-  middles.any(middle => (middle - point).length() < tube.radius + 1.7)
+  middles.any(middle => (middle - point).length() < cover_radius)
 }
 
 pub fn Sight.atoms(self, discharge: Discharge) -> List<Sprite> {

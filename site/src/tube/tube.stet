@@ -114,3 +114,9 @@ pub fn Tube.spine(self) -> List<Vec2> {
     index => @point_at(vec2(F32(index * slice_length) - electrode_length, 0)),
   )
 }
+
+// How many of the spine's points are in the cathode.
+const points_in_cathode = (electrode_length / slice_length).ceil().to_int_clamped(0, longest)
+
+// The index in the spine of a slice's point.
+pub fn spine_index(slice: Size) -> Size { points_in_cathode + slice }
