@@ -19,9 +19,6 @@ main {
 
 #lens { position: fixed; inset: 0; width: 100%; height: 100%; cursor: crosshair; }
 #lens:focus-visible { outline-offset: -3px; }
-#lens:not(:focus-visible) ~ header > #keys { display: none; }
-#lens:not(:focus-visible) ~ header .bending #keys,
-#lens:focus-visible ~ header .bending .task { visibility: hidden; }
 #sign { display: block; width: 100%; min-height: 0; aspect-ratio: 5 / 4; cursor: zoom-in; }
 
 aside, .controls {

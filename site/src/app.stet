@@ -116,7 +116,7 @@ view LargeView() {
     role="application"
     tabindex="0"
     aria-label="The inside of the tube, magnified, where electrons strike atoms and light them"
-    aria-describedby="keys"
+    aria-describedby="keyboard-advice"
     on.mount={@large_view = element}
     on.pointerdown={pointer.press(event)}
     on.pointermove={pointer.move(event)}

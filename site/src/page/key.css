@@ -1,6 +1,7 @@
 button { flex: none; align-self: start; pointer-events: auto; }
 .in-large { position: absolute; top: 0.8em; right: 0.8em; }
-.in-small, .folded-away { display: none; }
+.in-small, section { display: none; }
+.open-in-large { display: block; }
 section { overflow-y: auto; outline-offset: -2px; }
 ul { margin: 0; padding: 0; list-style: none; font-size: 0.93em; color: #d5d2df; }
 li { display: flex; align-items: baseline; gap: 0.5em; }
@@ -29,8 +30,8 @@ circle.electron, circle.glow, circle.field { fill: currentColor; stroke: none; }
 
 @media (max-width: 700px), (max-height: 560px) {
   .in-small { display: inline-flex; }
-  .unfolded { display: block; }
-  .in-large, section:not(.unfolded) { display: none; }
+  .in-large, .open-in-large { display: none; }
+  .open-in-small { display: block; }
   section { margin-top: 0.4em; pointer-events: auto; }
 }
 

@@ -3,42 +3,38 @@ import icons { Icon }
 import ../rules/gas { Energy }
 import ../state/scene
 
-// This outlasts the view, so that a key that's been folded away doesn't come back after a bend.
-var is_folded_away = false
+// This outlasts the view, so that in a large window a folded key doesn't come back after a bend.
+var is_open_in_large = true
 
-// The key starts unfolded in a large window and folded in a small one, so each has its own button,
-// and the style sheet shows one. In a small window the key may have to scroll, so the keyboard can
+// The key starts open in a large window and folded in a small one, so each has its own button, and
+// the style sheet shows one. In a small window the key may have to scroll, so the keyboard can
 // reach it.
 pub view Key() {
-  var is_unfolded = false
+  var is_open_in_small = false
 
-  <Fold
-    window="large"
-    is_open={not @is_folded_away}
-    on.fold={@is_folded_away = not @is_folded_away}
-  />
-  <Fold window="small" is_open={@is_unfolded} on.fold={@is_unfolded = not @is_unfolded}/>
+  <Fold window="large" is_open={edit @is_open_in_large}/>
+  <Fold window="small" is_open={edit @is_open_in_small}/>
   <section
     id="key"
     aria-label="What's in the picture"
-    class.folded-away={@is_folded_away}
-    class.unfolded={@is_unfolded}
-    tabindex={if @is_unfolded { 0 } else { none }}
+    class.open-in-large={@is_open_in_large}
+    class.open-in-small={@is_open_in_small}
+    tabindex={if @is_open_in_small { 0 } else { none }}
   >
     <Entries/>
     <small>"Thicker gas takes more volts."</small>
   </section>
 }
 
-view Fold(window: Literal, is_open: Bool, on.fold) {
+view Fold(window: Literal, edit is_open: Bool) {
   <button
     class="small in-{window}"
-    aria-expanded={is_open}
+    aria-expanded={@is_open}
     aria-controls="key"
-    on.click={on.fold()}
+    on.click={@is_open = not @is_open}
   >
     "Key"
-    <Icon name={if is_open { icons.chevron_up } else { icons.chevron_down }}/>
+    <Icon name={if @is_open { icons.chevron_up } else { icons.chevron_down }}/>
   </button>
 }
 

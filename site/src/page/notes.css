@@ -37,8 +37,20 @@ h1 {
 p { max-width: 21em; margin: 0.5em 0 0; font-size: 0.86em; color: var(--muted-foreground); }
 #obstacle { color: #ffd9a8; }
 .task { max-width: 19em; font-size: 1em; font-variant-numeric: tabular-nums; color: #ffd9a8; }
-.bending { display: grid; }
-.bending p { grid-area: 1 / 1; font-variant-numeric: tabular-nums; color: #ffd9a8; }
+.advice { display: grid; }
+
+/* While a tube is being bent, the keyboard's advice takes the pointer's place, and there's room for
+   either. The wall can't move during a line, so a heading that grew then would cover the sign. */
+.bending .task, .bending #keyboard-advice {
+  grid-area: 1 / 1;
+  font-variant-numeric: tabular-nums;
+  color: #ffd9a8;
+}
+
+/* Advice is hidden when it's for the other hand, and only keeps its room during bending. */
+:global(#lens:focus-visible) ~ header .bending .task,
+:global(#lens:not(:focus-visible)) ~ header #keyboard-advice { visibility: hidden; }
+:global(#lens:not(:focus-visible)) ~ header .advice:not(.bending) #keyboard-advice { position: fixed; }
 
 dl { display: grid; grid-template-columns: 1fr auto; gap: 0; margin: 0.5em 0.8em; font-size: 0.93em; }
 dt { color: var(--muted-foreground); font-weight: 400; }

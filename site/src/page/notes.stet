@@ -9,9 +9,11 @@ pub view Heading() {
     <h1>"Inside the Neon"</h1>
     // Nothing in the key is on the wall while a tube is being bent, so it makes room.
     if not torch.is_bending { <key.Key/> }
-    <Advice/>
-    if scene.obstacle is some(why) { <p id="obstacle" role="status">{reason(why)}</p> }
-    if not torch.is_bending { <KeyAdvice/> }
+    <div class="advice" class.bending={torch.is_bending}>
+      <Advice/>
+      if scene.obstacle is some(why) { <p id="obstacle" role="status">{reason(why)}</p> }
+      <KeyboardAdvice/>
+    </div>
   </header>
 }
 
@@ -25,7 +27,10 @@ view Advice() {
   live deeds = scene.world.discharge().deeds
 
   if torch.glass_left is some(percent) {
-    <BendingAdvice percent={percent}/>
+    <p class="task">
+      if torch.purpose == :addition { "Draw another line" } else { "Draw one long line" }
+      " on the wall, and let go to light it. Glass left: {percent}%"
+    </p>
   } else if @followed is some(electron) {
     <p class="task">
       "This electron has " <b>{electronvolts(electron.energy)}</b> "."
@@ -42,25 +47,16 @@ view Advice() {
   }
 }
 
-// The style sheet shows one of these, and keeps room for both. The wall can't move during a line,
-// so a heading that grew when the keys took over would cover the sign.
-view BendingAdvice(percent: Int) {
-  <div class="bending">
-    <p class="task">
-      if torch.purpose == :addition { "Draw another line" } else { "Draw one long line" }
-      " on the wall, and let go to light it. Glass left: {percent}%"
-    </p>
-    <p id="keys">
+// notes.css shows this only while the keyboard is in use in the large view.
+view KeyboardAdvice() {
+  <p id="keyboard-advice">
+    if torch.glass_left is some(percent) {
       "Arrows move the torch. Enter begins the line, and Enter again lights it. "
       "Glass left: {percent}%"
-    </p>
-  </div>
-}
-
-// The style sheet shows this only while the keys are in use in the large view.
-view KeyAdvice() {
-  <p id="keys">
-    "Arrows move, and + and − zoom. Enter holds up the magnet or flips it, and Escape puts it away."
+    } else {
+      "Arrows move, and + and − zoom. "
+      "Enter holds up the magnet or flips it, and Escape puts it away."
+    }
   </p>
 }
 

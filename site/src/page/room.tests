@@ -6,7 +6,7 @@ import ../helpers/visiting { large_view, open_page, press_keys, tab_to }
 
 with test_tabs
 
-test "in a small window, the keys' advice doesn't cover the sign, before a line or during it" {
+test "in a small window, the keyboard's advice doesn't cover the sign, before a line or during it" {
   set_time_limit(20m)
   (width, height, shape) = each((480, 320, "Open"), (320, 500, "Martini"))
   tab = open_page(width: width, height: height)
