@@ -116,7 +116,7 @@ The gases' energies are real, but sizes, speeds and numbers are chosen to be wat
 ## The code
 
     stet prove    # proves the claims
-    stet test     # runs the tests, which takes about fifteen minutes
+    stet test     # runs the tests, which takes ten to fifteen minutes
 
 It's all in site/src. Start with rules/plasma.stet, and then read motion/discharge.stet, motion/circuit.stet and world.stet.
 
